@@ -1,0 +1,62 @@
+// A shift pattern is one cycle of whole weeks, which every crew works from its own offset.
+import json { Json }
+import time
+import ./shifts { Duty, Span, Times }
+
+pub const max_weeks = 16
+pub const crew_names = ["A", "B", "C", "D", "E", "F", "G", "H"]
+pub const max_crews = 8
+
+// How many days after the pattern's first Monday a crew begins the cycle.
+pub type Offset = Int where 0 <= it < max_weeks * 7
+
+pub data Pattern {
+  name: Text,
+  days: List<Duty>,
+  times: Times,
+  offsets: List<Offset>,
+  first_monday: time.Date,
+}
+  where 7 <= days.size <= max_weeks * 7
+    and days.size % 7 == 0
+    and 1 <= offsets.size <= max_crews
+    and first_monday.weekday() == 1
+
+pub Pattern is Json
+
+pub fn Pattern.weeks(self) -> Int { @days.size / 7 }
+
+// The cycle repeats without end in both directions, so `day` may be any number.
+pub fn Pattern.duty(self, day: Int) -> Duty { @days[day.floor_mod(@days.size)] }
+
+pub fn Pattern.shift(self, day: Int) -> Span? { (try @times.span(@duty(day))).days_later(day) }
+
+// Adds a week of days off at the end of the cycle.
+pub fn Pattern.add_week(edit self) {
+  if @weeks() < max_weeks { @days += List.filled(7, Duty.off) }
+}
+
+// Takes away the last week. An offset that no longer fits goes round the shorter cycle.
+pub fn Pattern.remove_week(edit self) {
+  if @weeks() == 1 { return }
+  size = @days.size - 7
+  @days.truncate(size)
+  for edit offset in @offsets { offset = offset % size }
+}
+
+// The new crew follows the last by as much as that one follows the one before it.
+pub fn Pattern.add_crew(edit self) {
+  count = @offsets.size
+  if count == max_crews { return }
+  last = @offsets[count - 1]
+  step = if count == 1 { 7 } else { last - @offsets[count - 2] }
+  @offsets.push((last + step).floor_mod(@days.size))
+}
+
+pub fn Pattern.remove_crew(edit self) {
+  if @offsets.size > 1 { _ = @offsets.pop() }
+}
+
+pub fn Pattern.set_offset(edit self, crew: Int, days: Int) {
+  @offsets[crew] = days.floor_mod(@days.size)
+}
