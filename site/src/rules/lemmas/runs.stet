@@ -1,0 +1,61 @@
+part of runs
+
+// Whole laps don't change a place in the cycle.
+proof fn laps_are_ignored(place: Int, laps: Int, size: Int) {
+  require 0 <= place < size
+  claim (place + laps * size).floor_mod(size) == place
+}
+
+// A walk ends at the same place in the cycle, whichever lap it begins on.
+pub proof fn same_walk(from: Int, steps: Int, size: Int) {
+  require size > 0
+  claim (from + steps).floor_mod(size) == (from.floor_mod(size) + steps).floor_mod(size)
+
+  end = from.floor_mod(size) + steps
+  laps_are_ignored(end.floor_mod(size), from.floor_div(size) + end.floor_div(size), size)
+}
+
+proof fn one_lap_reaches(from: Int, place: Int, size: Int) {
+  require 0 <= place < size
+  claim (from + (place - from).floor_mod(size)).floor_mod(size) == place
+
+  same_walk(place - from, from, size)
+}
+
+// Walks back from `first` to where its run begins, which can't be before the gap.
+proof fn stops_after_gap(marks: [Bool], gap: Int, first: Int, limit: Int) {
+  require marks.size > 0, limit >= 0, gap < first, not is_marked(marks, gap)
+  require every start in 0..marks.size {
+    is_marked(marks, start - 1) or stops_within(marks, start, limit)
+  }
+
+  claim stops_within(marks, first, limit)
+  decreases first - gap
+
+  if is_marked(marks, first - 1) {
+    stops_after_gap(marks, gap, first - 1, limit)
+  } else {
+    start = first.floor_mod(marks.size)
+    same_walk(first, -1, marks.size)
+    prove stops_within(marks, start, limit)
+    prove every place in start..=start + limit {
+      is_marked(marks, place) == is_marked(marks, first + (place - start))
+    } by {
+      same_walk(first, place - start, marks.size)
+    }
+  }
+}
+
+// If each run that begins in the first lap stops in time, so does any part of a run in any lap.
+proof fn every_run_stops(marks: [Bool], gap: Int, limit: Int) {
+  require 0 <= gap < marks.size, not marks[gap], limit >= 0
+  require every start in 0..marks.size {
+    is_marked(marks, start - 1) or stops_within(marks, start, limit)
+  }
+
+  claim every first: Int { stops_within(marks, first, limit) } by {
+    lap_before = first - marks.size
+    one_lap_reaches(lap_before, gap, marks.size)
+    stops_after_gap(marks, lap_before + (gap - lap_before).floor_mod(marks.size), first, limit)
+  }
+}
