@@ -1,7 +1,7 @@
 // A shift pattern is one cycle of whole weeks, which every crew works from its own offset.
 import json { Json }
 import time
-import ./shifts { Duty, Span, Times }
+import ./shifts { Duty, Span, Times, minutes_per_day }
 
 pub const max_weeks = 16
 pub const crew_names = ["A", "B", "C", "D", "E", "F", "G", "H"]
@@ -28,6 +28,9 @@ pub fn Pattern.weeks(self) -> Int { @days.size / 7 }
 
 // The cycle repeats without end in both directions, so `day` may be any number.
 pub fn Pattern.duty(self, day: Int) -> Duty { @days[day.floor_mod(@days.size)] }
+
+// Which days of the cycle have one of these duties.
+pub fn Pattern.marks(self, duties: [Duty]) -> List<Bool> { @days.map(duty => duties.has(duty)) }
 
 pub fn Pattern.shift(self, day: Int) -> Span? { (try @times.span(@duty(day))).days_later(day) }
 
@@ -59,4 +62,17 @@ pub fn Pattern.remove_crew(edit self) {
 
 pub fn Pattern.set_offset(edit self, crew: Int, days: Int) {
   @offsets[crew] = days.floor_mod(@days.size)
+}
+
+// The claims about rest and weekends are made of these three, whose numbers have no limit.
+pub spec fn duty_on(pattern: Pattern, day: Int) -> Duty {
+  pattern.days[day.floor_mod(pattern.days.size)]
+}
+
+pub spec fn starts_at(pattern: Pattern, day: Int) -> Int {
+  day * minutes_per_day + (pattern.times.span(duty_on(pattern, day))?.start else 0)
+}
+
+pub spec fn ends_at(pattern: Pattern, day: Int) -> Int {
+  day * minutes_per_day + (pattern.times.span(duty_on(pattern, day))?.end else 0)
 }

@@ -1,0 +1,77 @@
+// The rest between one shift and the next. After the cycle's last shift comes its first.
+import ./pattern { Pattern, duty_on, ends_at, starts_at }
+import ./runs
+import ./shifts { Span }
+
+part lemmas/rest
+
+// The span ends before it starts if the two shifts overlap.
+pub data Rest { day: Int, next_day: Int, span: Span }
+
+// Which shifts a limit on rest applies after.
+pub type After = any_shift | last_night
+
+pub spec fn applies(pattern: Pattern, after: After, day: Int) -> Bool {
+  after == :any_shift or (duty_on(pattern, day) == :night and duty_on(pattern, day + 1) != :night)
+}
+
+// Both days have a shift, and no day between them does.
+pub spec fn are_consecutive(pattern: Pattern, day: Int, next_day: Int) -> Bool {
+  day < next_day
+    and duty_on(pattern, day) != :off
+    and duty_on(pattern, next_day) != :off
+    and every between in day + 1..next_day { duty_on(pattern, between) == :off }
+}
+
+pub spec fn is_short(pattern: Pattern, after: After, day: Int, next_day: Int, least: Int) -> Bool {
+  applies(pattern, after, day)
+    and are_consecutive(pattern, day, next_day)
+    and starts_at(pattern, next_day) - ends_at(pattern, day) < least
+}
+
+pub fn rest_after(pattern: Pattern, after: After, day: Int) -> Rest? {
+  claim (result is not none) == (duty_on(pattern, day) != :off and applies(pattern, after, day))
+  claim if result is some(rest) {
+    rest.day == day
+      and are_consecutive(pattern, day, rest.next_day)
+      and rest.span.start == ends_at(pattern, day)
+      and rest.span.end == starts_at(pattern, rest.next_day)
+  }
+
+  shift = try pattern.shift(day)
+  is_last_night = pattern.duty(day) == :night and pattern.duty(day + 1) != :night
+  if after == :last_night and not is_last_night { return none }
+  days_off = runs.length_from(pattern.marks([:off]), day + 1) else panic("this day is worked")
+  next_day = day + 1 + days_off
+  next = pattern.shift(next_day) else panic("days off end with a shift")
+  Rest { day, next_day, span: Span { start: shift.end, end: next.start } }
+}
+
+// The rests in one cycle that are shorter than `least` minutes.
+pub fn short_rests(pattern: Pattern, after: After, least: Int) -> List<Rest> {
+  claim every rest in result { is_short(pattern, after, rest.day, rest.next_day, least) }
+
+  // If none is found, then there's none on any day at all, however often the cycle repeats.
+  claim if result.is_empty() {
+    every day: Int {
+      every next_day: Int { not is_short(pattern, after, day, next_day, least) }
+    }
+  }
+
+  var found = List<Rest>()
+  for day in 0..pattern.days.size {
+    invariant every rest in found { is_short(pattern, after, rest.day, rest.next_day, least) }
+    invariant if found.is_empty() {
+      every earlier in 0..day { is_rested(pattern, after, earlier, least) }
+    }
+
+    rest = rest_after(pattern, after, day) else continue
+    if rest.span.minutes() < least { found.push(rest) }
+  }
+
+  if found.is_empty() {
+    proof one_lap_is_enough(pattern, after, least)
+  }
+
+  found
+}
