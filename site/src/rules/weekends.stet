@@ -8,9 +8,13 @@ pub spec fn is_touched_by(pattern: Pattern, saturday: Int, day: Int) -> Bool {
     and starts_at(pattern, day) < (saturday + 2) * minutes_per_day
 }
 
+pub spec fn is_untouched(pattern: Pattern, saturday: Int) -> Bool {
+  every day: Int { not is_touched_by(pattern, saturday, day) }
+}
+
 // `saturday` is the day of the cycle that a crew has reached on that Saturday.
 pub fn is_free(pattern: Pattern, saturday: Int) -> Bool {
-  claim result == every day: Int { not is_touched_by(pattern, saturday, day) }
+  claim result == is_untouched(pattern, saturday)
 
   // Whatever the shifts' hours, nobody who works Friday night is told that their weekend is free.
   claim if result { duty_on(pattern, saturday - 1) != :night }

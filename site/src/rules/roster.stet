@@ -1,0 +1,81 @@
+// One crew's year, unrolled from the pattern. A shift belongs, whole, to the day that it's drawn
+// on, and a weekend belongs to the year of its Saturday.
+import time
+import ./pattern { Pattern, duty_on, ends_at, starts_at }
+import ./shifts { Duty, minutes_per_day }
+import ./weekends
+import ./year { Year, weekday, winter_time }
+
+pub const saturday = 5
+
+pub data Day { key number: time.DayNumber, duty: Duty, minutes: Int, begins_free_weekend: Bool }
+
+pub fn Day.date(self) -> time.Date { time.Date.from_day_number(@number) }
+
+// `origin` is a calendar day on which the crew begins the cycle.
+pub type Roster {
+  pub readonly origin: Int,
+  pub readonly days: List<Day>,
+  pub readonly minutes: Int,
+}
+  // A crew's yearly minutes are the sum of its actual shifts.
+  claim @minutes == @days.sum(day => day.minutes)
+  claim every day in @days { day.duty != :off or day.minutes == 0 }
+
+pub fn unroll(pattern: Pattern, crew: Int, year: Year) -> Roster {
+  require 0 <= crew < pattern.offsets.size
+  claim result.origin == pattern.first_monday.day_number() + pattern.offsets[crew]
+
+  // Every day of the year is there once, and has what the cycle gives the crew on it.
+  claim result.days.size == year.end_day - year.first_day
+  claim every i, day in result.days {
+    day.number == year.first_day + i and follows_pattern(day, pattern, result.origin, year)
+  }
+
+  origin = pattern.first_monday.day_number() + pattern.offsets[crew]
+  var days = List<Day>()
+  for number in year.first_day..year.end_day {
+    invariant days.size == number - year.first_day
+    invariant every i, day in days {
+      day.number == year.first_day + i and follows_pattern(day, pattern, origin, year)
+    }
+
+    days.push(unroll_day(pattern, origin, year, number))
+  }
+
+  minutes = days.sum(day => day.minutes)
+  Roster { origin, days, minutes }
+}
+
+pub spec fn follows_pattern(day: Day, pattern: Pattern, origin: Int, year: Year) -> Bool {
+  place = day.number - origin
+  midnight = origin * minutes_per_day
+  day.duty == duty_on(pattern, place)
+    and day.minutes
+      == winter_time(year, midnight + ends_at(pattern, place))
+        - winter_time(year, midnight + starts_at(pattern, place))
+    and day.begins_free_weekend
+      == (weekday(day.number) == saturday and weekends.is_untouched(pattern, place))
+}
+
+fn unroll_day(pattern: Pattern, origin: Int, year: Year, number: time.DayNumber) -> Day {
+  claim result.number == number and follows_pattern(result, pattern, origin, year)
+
+  place = number - origin
+  Day {
+    number,
+    duty: pattern.duty(place),
+    minutes: if pattern.shift(place) is some(shift) {
+      year.elapsed(shift.days_later(origin))
+    } else {
+      0
+    },
+    begins_free_weekend: weekday(number) == saturday and weekends.is_free(pattern, place),
+  }
+}
+
+pub fn Roster.count(self, duty: Duty) -> Int { @days.count(day => day.duty == duty) }
+
+pub fn Roster.saturdays(self) -> List<Day> { @days.filter(day => weekday(day.number) == saturday) }
+
+pub fn Roster.free_weekends(self) -> Int { @days.count(day => day.begins_free_weekend) }
