@@ -24,13 +24,7 @@ pub type Roster {
 
 pub fn unroll(pattern: Pattern, crew: Int, year: Year) -> Roster {
   require 0 <= crew < pattern.offsets.size
-  claim result.origin == pattern.first_monday.day_number() + pattern.offsets[crew]
-
-  // Every day of the year is there once, and has what the cycle gives the crew on it.
-  claim result.days.size == year.end_day - year.first_day
-  claim every i, day in result.days {
-    day.number == year.first_day + i and follows_pattern(day, pattern, result.origin, year)
-  }
+  claim is_unrolled(result, pattern, crew, year)
 
   origin = pattern.first_monday.day_number() + pattern.offsets[crew]
   var days = List<Day>()
@@ -45,6 +39,16 @@ pub fn unroll(pattern: Pattern, crew: Int, year: Year) -> Roster {
 
   minutes = days.sum(day => day.minutes)
   Roster { origin, days, minutes }
+}
+
+// Every day of the year is there once, and has what the cycle gives the crew on it.
+pub spec fn is_unrolled(roster: Roster, pattern: Pattern, crew: Int, year: Year) -> Bool {
+  0 <= crew < pattern.offsets.size
+    and roster.origin == pattern.first_monday.day_number() + pattern.offsets[crew]
+    and roster.days.size == year.end_day - year.first_day
+    and every i, day in roster.days {
+      day.number == year.first_day + i and follows_pattern(day, pattern, roster.origin, year)
+    }
 }
 
 pub spec fn follows_pattern(day: Day, pattern: Pattern, origin: Int, year: Year) -> Bool {
