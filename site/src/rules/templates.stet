@@ -5,7 +5,7 @@ import ./shifts { Duty, Hours, Times, eight_hour_times }
 
 pub table Template | label: Str            | crews: Int | days_apart: Int {
   continental      | "Continental 2-2-3"   | 4          | 7
-  long_blocks      | "Long blocks"         | 4          | 7
+  long_break       | "Four-day break"      | 4          | 7
   five_crews       | "Five crews, 2-2-2-4" | 5          | 14
   panama           | "Panama, 12 hours"    | 4          | 7
   blank            | "Blank cycle"         | 4          | 7
@@ -13,7 +13,7 @@ pub table Template | label: Str            | crews: Int | days_apart: Int {
 
 table letters(template: Template) -> Str {
   :continental => "EELLNNN --EELLL NN--EEE LLNN---"
-  :long_blocks => "NN--LLL LEEEE-- -LLL-EE E---NNN"
+  :long_break  => "NNN--LL LLLNN-- --ELLEE EE-EENN"
   :five_crews  => "EELLNN- ---EELL NN----E ELLNN-- --EELLN N----EE LLNN--- -EELLNN ----EEL LNN----"
   :panama      => "EE--EEE --EE--- NN--NNN --NN---"
   :blank       => "------- ------- ------- -------"

@@ -1,0 +1,44 @@
+import ./samples { date, drawn, hours }
+import ./shifts { Duty, Hours }
+import ./templates { Template }
+
+test "every template but the blank one is staffed round the clock" {
+  for template in Template.all {
+    expect gaps(template.pattern(date("2027-01-04"))).is_empty() == (template != :blank)
+  }
+}
+
+test "the last night covers the first morning" {
+  expect gaps(drawn("E-----N")) == [Span { start: 14 * 60, end: 166 * 60 }]
+}
+
+test "the gaps are the minutes that no shift covers" (
+  days: [Duty; 7],
+  offset: Offset,
+  late: Hours,
+  night: Hours,
+) {
+  var pattern = drawn(days.map(duty => duty.letter).join(""), offsets: [0, offset])
+  pattern.times.late = late
+  pattern.times.night = if night.suits_a_night() { night } else { hours(0, 8) }
+  var is_empty = List.filled(7 * minutes_per_day, true)
+  for day, duty in days {
+    span = pattern.times.span(duty) else continue
+    for later in [0, offset] {
+      for minute in span.start..span.end {
+        is_empty[((day + later) * minutes_per_day + minute) % is_empty.size] = false
+      }
+    }
+  }
+
+  var is_gap = List.filled(is_empty.size, false)
+  for gap in gaps(pattern) { is_gap[gap.start..gap.end].fill(true) }
+  expect is_gap == is_empty
+}
+
+test "staggering finds the step that staffs the works, in whole weeks if it can" {
+  expect best_stagger(drawn("EELLNNN --EELLL NN--EEE LLNN---", offsets: [3, 0, 0, 0]))
+    == [3, 10, 17, 24]
+  expect best_stagger(drawn("EELLNN--".repeat(7), offsets: [0, 0, 0, 0])) == [0, 14, 28, 42]
+  expect best_stagger(drawn("ELN----", offsets: [0, 0, 0, 0, 0, 0, 0])) == [0, 1, 2, 3, 4, 5, 6]
+}
