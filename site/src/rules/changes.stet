@@ -1,0 +1,34 @@
+// The things that a member can do to a pattern. They're values, so that the page can show one
+// while a drag is under way, and keep or drop it when that ends.
+import time
+import ./cover
+import ./pattern { Pattern }
+import ./shifts { Duty, Times }
+import ./templates { Template }
+
+pub type Change =
+  | paint(days: List<Int>, duty: Duty)
+  | add_week
+  | remove_week
+  | add_crew
+  | remove_crew
+  | set_offset(crew: Int, days: Int)
+  | stagger
+  | describe(name: Text, first_monday: time.Date, times: Times)
+  | start_from(Template)
+
+pub fn changed(take pattern: Pattern, change: Change) -> Pattern {
+  match change {
+    :paint(days, duty) => for day in days { pattern.days[day] = duty }
+    :add_week => pattern.add_week()
+    :remove_week => pattern.remove_week()
+    :add_crew => pattern.add_crew()
+    :remove_crew => pattern.remove_crew()
+    :set_offset(crew, days) => pattern.set_offset(crew, days)
+    :stagger => pattern.offsets = cover.best_stagger(pattern)
+    :describe(name, first_monday, times) => return Pattern { ..pattern, name, first_monday, times }
+    :start_from(template) => return template.pattern(pattern.first_monday)
+  }
+
+  pattern
+}

@@ -1,0 +1,101 @@
+// One week of the cycle, with its shifts drawn to scale and its breaches marked where they happen.
+import ../rules/breaches { Breach, Verdict }
+import ../rules/pattern { Pattern }
+import ../rules/roster { saturday }
+import ../rules/shifts { Span, minutes_per_day }
+import ../rules/terms { Term }
+import ../rules/weekends
+import ./timeline { Piece, pieces }
+import ./words
+
+pub view WeekdayNames() {
+  <div class="week names" aria-hidden="true">
+    <span></span>
+    <div class="days">
+      for name in words.weekdays { <span>{name[..3]}</span> }
+    </div>
+    <span class="weekend">"Weekend"</span>
+  </div>
+}
+
+// `children` are laid under the drawing, one to a day.
+pub view Week(pattern: Pattern, verdicts: [Verdict], week: Int, children: view(), ...div) {
+  <div class="week" ...>
+    <span class="week-number"><span>"Week "</span>"{week + 1}"</span>
+    <div class="days track">
+      children()
+      <div class="drawing" aria-hidden="true">
+        <Blocks pattern={pattern} week={week}/>
+        for verdict in verdicts {
+          <Flags pattern={pattern} verdict={verdict} week={week}/>
+        }
+      </div>
+    </div>
+    <Weekend pattern={pattern} day={week * 7 + saturday}/>
+  </div>
+}
+
+view Blocks(pattern: Pattern, week: Int) {
+  for day, duty in pattern.days key day {
+    shift = pattern.shift(day) else continue
+    for i, piece in pieces(shift, week, pattern.weeks()) key i {
+      <Bar piece={piece} class="block duty-{duty.name}">
+        if piece.width > 2.0 { {duty.letter} }
+      </Bar>
+    }
+  }
+}
+
+view Flags(pattern: Pattern, verdict: Verdict, week: Int) {
+  for n, breach in verdict.breaches key n {
+    (span, label) = flag(pattern, verdict.term, breach) else continue
+    for i, piece in pieces(span, week, pattern.weeks()) key i {
+      <Bar piece={piece} class="flag flag-{verdict.term.name}"><span>{label}</span></Bar>
+    }
+  }
+}
+
+view Bar(piece: Piece, children: view(), ...div) {
+  <div
+    style.left="{piece.left.round_to(2)}%"
+    style.width="{piece.width.round_to(2)}%"
+    class.carried-in={not piece.is_first}
+    class.carried-on={not piece.is_last}
+    ...
+  >
+    children()
+  </div>
+}
+
+// Where to mark a breach, and what to write on it. One that's about a single crew has no mark.
+fn flag(pattern: Pattern, term: Term, breach: Breach) -> (Span, Text)? {
+  match breach {
+    :short_rest(rest) => {
+      (start, end) = (rest.span.start, rest.span.end)
+      (Span { start: min(start, end), end: max(start, end) }, words.duration(end - start))
+    }
+    :long_run(run) => {
+      whole_cycle = Span { start: 0, end: pattern.days.size * minutes_per_day }
+      length = run.length else return (whole_cycle, "no end")
+      first = try pattern.shift(run.first)
+      last = try pattern.shift(run.first + length - 1)
+      (Span { start: first.start, end: last.end }, "{length} in a row")
+    }
+    else => none
+  }
+}
+
+view Weekend(pattern: Pattern, day: Int) {
+  looks_free = pattern.duty(day) == :off and pattern.duty(day + 1) == :off
+  friday = pattern.duty(day - 1)
+
+  if weekends.is_free(pattern, day) {
+    <span class="weekend is-free">"Free"</span>
+  } else if looks_free and friday == :night {
+    <span class="weekend is-spoiled">"Lost to Friday night"</span>
+  } else if looks_free {
+    <span class="weekend is-spoiled">"A shift runs into it"</span>
+  } else {
+    <span class="weekend">"Worked"</span>
+  }
+}

@@ -1,0 +1,25 @@
+// How times and dates are written on the page.
+import time
+import ../rules/shifts { Hours }
+
+pub const weekdays = ["Monday", "Tuesday", "Wednesday", "Thursday", "Friday", "Saturday", "Sunday"]
+
+pub fn duration(minutes: Int) -> Text {
+  if minutes < 0 { return "−{duration(-minutes)}" }
+  hours = "{(minutes / 60).with_commas()} h"
+  if minutes % 60 == 0 { hours } else { "{hours} {(minutes % 60).zero_pad(2)}" }
+}
+
+pub fn clock(minute: Int) -> Text { "{(minute / 60).zero_pad(2)}:{(minute % 60).zero_pad(2)}" }
+
+pub fn clock_range(hours: Hours) -> Text { "{clock(hours.start)}–{clock(hours.end)}" }
+
+pub fn date(day: time.Date) -> Text { "{day.day} {time.month_names[day.month - 1]} {day.year}" }
+
+// `day` may be in the cycle's next lap.
+pub fn cycle_day(day: Int, weeks: Int) -> Text {
+  "{weekdays[day % 7]} of week {day / 7 % weeks + 1}"
+}
+
+expect [0, 485, -30, 131_040].map(duration) == ["0 h", "8 h 05", "−0 h 30", "2,184 h"]
+expect cycle_day(29, 4) == "Tuesday of week 1"
