@@ -19,9 +19,9 @@
 .duty-early { --duty: var(--early); --on-duty: #453200 }
 .duty-late { --duty: var(--late); --on-duty: #3f1702 }
 .duty-night { --duty: var(--night); --on-duty: white }
-.duty-off { --duty: var(--weekday); --on-duty: var(--muted-foreground) }
+.duty-off { --duty: var(--weekend); --on-duty: var(--foreground) }
 
-body { background: var(--paper) }
+html, body { background: var(--paper) }
 
 .app { max-width: 90rem; margin-inline: auto; padding: 1.1rem clamp(0.6rem, 2.5vw, 2rem) 3rem }
 
@@ -38,7 +38,7 @@ body { background: var(--paper) }
 hgroup p { margin: 0; font-size: 0.85rem }
 
 .card { min-width: 0; background: var(--card); --gap: 0.85rem }
-.card h2 { font-size: 1.3rem }
+.card h2 { font-family: var(--font-heading); font-size: 1.3rem }
 
 @media (width < 40rem) {
   .card { padding: 0.75rem }

@@ -1,13 +1,51 @@
+import widgets/shortcuts { Command }
+import widgets/tooltips { Tooltips }
+import ./state
 import ./views/cycle { CycleCard }
+import ./views/toolbar { Toolbar }
+
+type Shortcut = undo | redo
 
 view Page() {
-  <div class="app">
+  var listener = shortcuts.Listener()
+  live commands = [
+    Command { id: Shortcut.undo, label: "Undo", keys: "mod+z" },
+    Command { id: Shortcut.redo, label: "Redo", keys: "mod+shift+z" },
+    Command { id: Shortcut.redo, label: "Redo", keys: "mod+y" },
+  ]
+
+  fn press_key(event: KeyEvent) {
+    if event.key == "Escape" { state.drop_draft() }
+    match @listener.press(event, @commands) else return {
+      :undo => state.undo()
+      :redo => state.redo()
+    }
+  }
+
+  <div class="app" on.keydown={press_key(event)}>
     <header class="masthead">
       <hgroup>
         <h1>"Shift Pattern Review"</h1>
         <p>"Test a rotating shift pattern against the works council’s terms."</p>
       </hgroup>
+      <Toolbar/>
     </header>
     <main><CycleCard/></main>
+    <Tooltips/>
   </div>
+}
+
+// A drag may be let go anywhere, even outside the window.
+task keep_finished_drags {
+  loop {
+    await Window.wait_for(["pointerup"])
+    state.keep_draft()
+  }
+}
+
+task drop_interrupted_drags {
+  loop {
+    await Window.wait_for(["pointercancel", "blur", "contextmenu"])
+    state.drop_draft()
+  }
 }

@@ -1,26 +1,101 @@
 // The review, which is saved in the browser, and all that's worked out from it.
 import storage
 import time
+import extra/undo { History }
 import ./rules/breaches { verdicts }
-import ./rules/review { Side, example }
+import ./rules/changes { Change, changed }
+import ./rules/review { Review, Side, example }
 import ./rules/schedule { Schedule }
 import ./rules/year { Year, YearNumber }
 
 var first_review = example(YearNumber.of(time.date(Clock.now()).year) else 2027)
-live saved = storage.slot("shift-review", @first_review)
+live saved = storage.slot("shift-review", @first_review, on.outside_change: forget_steps())
+
+var history = History<Review>.new(max_steps: 200)
 
 // The pattern that's being looked at and changed.
 pub var side = Side.proposed
 
+// What a drag that's under way would do. It's shown and checked, but it isn't saved.
+pub var draft: Change? = none
+
 pub live review = @saved.value
+pub live can_undo = @history.can_undo()
+pub live can_redo = @history.can_redo()
+
+live present_pattern = if @side == :present and @draft is some(change) {
+  changed(@review.present, change)
+} else {
+  @review.present
+}
+
+live proposed_pattern = if @side == :proposed and @draft is some(change) {
+  changed(@review.proposed, change)
+} else {
+  @review.proposed
+}
 
 live year = Year(@review.year, @review.clocks)
-pub live present = Schedule(@review.present, @year)
-pub live proposed = Schedule(@review.proposed, @year)
+pub live present = Schedule(@present_pattern, @year)
+pub live proposed = Schedule(@proposed_pattern, @year)
 pub live present_verdicts = verdicts(@present, @review.terms)
 pub live proposed_verdicts = verdicts(@proposed, @review.terms)
 
 pub live shown = if @side == :present { @present } else { @proposed }
 pub live shown_verdicts = if @side == :present { @present_verdicts } else { @proposed_verdicts }
 
-pub fn show(chosen: Side) { @side = chosen }
+pub fn show(chosen: Side) {
+  drop_draft()
+  @side = chosen
+}
+
+// Saves the review as one step that can be undone.
+pub fn save(next: Review) {
+  drop_draft()
+  if next == @review { return }
+  @history.record(@review)
+  @saved.set(next)
+}
+
+pub fn make(change: Change) {
+  var next = copy @review
+  next.change(@side, change)
+  save(next)
+}
+
+pub fn set_draft(change: Change) { @draft = change }
+
+pub fn drop_draft() { @draft = none }
+
+pub fn keep_draft() {
+  if @draft.take() is some(change) { make(change) }
+}
+
+pub fn undo() {
+  var earlier = copy @review
+  if @draft is none and @history.undo(edit earlier) { restore(earlier) }
+  drop_draft()
+}
+
+pub fn redo() {
+  var later = copy @review
+  drop_draft()
+  if @history.redo(edit later) { restore(later) }
+}
+
+// This turns to the pattern that changes, so that nothing is undone out of sight.
+fn restore(other: Review) {
+  if other.proposed != @review.proposed {
+    @side = :proposed
+  } else if other.present != @review.present {
+    @side = :present
+  }
+
+  @saved.set(other)
+}
+
+// Another tab has changed the review, and Undo here would erase its work.
+fn forget_steps() {
+  drop_draft()
+  @history.clear()
+}

@@ -1,28 +1,99 @@
 // The card on which the cycle is drawn.
 import icons { Icon }
+import ../painting
+import ../rules/pattern { Pattern, max_weeks }
+import ../rules/shifts { Duty }
 import ../state
-import ./week { Week, WeekdayNames }
+import ./stepper { Stepper }
+import ./timeline { pieces }
+import ./week { Bar, Week, WeekdayNames }
+import ./words
 
 pub view CycleCard() {
+  live pattern = state.shown.pattern
+
   <section class="card stack cycle">
     <header>
-      <h2>"The cycle"</h2>
+      <hgroup>
+        <h2>"The cycle"</h2>
+        <p>
+          "Pick a shift, then the days to work it."
+          <span class="wide-only">" You can drag, or type E, L, N and O from any day."</span>
+        </p>
+      </hgroup>
+      <Stepper
+        count={@pattern.weeks()}
+        most={max_weeks}
+        noun="week"
+        on.remove={state.make(:remove_week)}
+        on.add={state.make(:add_week)}
+      />
     </header>
-    <Weeks/>
+    <div class="row">
+      <Brushes pattern={@pattern}/>
+    </div>
+    <Weeks pattern={@pattern}/>
   </section>
 }
 
-view Weeks() {
-  live pattern = state.shown.pattern
+view Brushes(pattern: Pattern) {
+  <div class="brushes" role="group" aria-label="Shift to draw">
+    for duty in Duty.all {
+      <button
+        class="plain brush duty-{duty.name}"
+        aria-label={duty.label}
+        aria-pressed={duty == painting.brush}
+        on.click={painting.choose(duty)}
+      >
+        <strong>{duty.label}</strong>
+        <small>{pattern.times.hours(duty).map(words.clock_range) else "No shift"}</small>
+      </button>
+    }
+  </div>
+}
 
-  <div class="weeks">
+view Weeks(pattern: Pattern) {
+  <div class="weeks duty-{painting.brush.name}" role="group" aria-label="Days of the cycle">
     <WeekdayNames/>
-    for week in 0..@pattern.weeks() {
-      <Week pattern={@pattern} verdicts={state.shown_verdicts} week={week} data-week={week + 1}/>
+    for week in 0..pattern.weeks() {
+      <Week pattern={pattern} verdicts={state.shown_verdicts} week={week} data-week={week + 1}>
+        for day in week * 7..week * 7 + 7 { <DayButton pattern={pattern} day={day}/> }
+        <NightHandles pattern={pattern} week={week}/>
+      </Week>
     }
     <p class="join"><Icon name={icons.repeat}/>"The join, where the cycle begins again"</p>
     <div class="again" aria-hidden="true">
-      <Week pattern={@pattern} verdicts={state.shown_verdicts} week={0}/>
+      <Week pattern={pattern} verdicts={state.shown_verdicts} week={0}/>
     </div>
   </div>
+}
+
+view DayButton(pattern: Pattern, day: Int) {
+  <button
+    id="day-{day}"
+    class="plain day"
+    tabindex={if day == painting.cursor { 0 } else { -1 }}
+    aria-label="{words.cycle_day(day, pattern.weeks())}: {pattern.duty(day).label}"
+    on.pointerdown={painting.press(day, event)}
+    on.pointerenter={painting.enter(day)}
+    on.click={painting.click(day, event)}
+    on.keydown={painting.press_key(day, event)}
+  ></button>
+}
+
+// Most of a night lies over the next day, but a press on it means the day that it belongs to.
+view NightHandles(pattern: Pattern, week: Int) {
+  for day, duty in pattern.days key day {
+    if duty != :night { continue }
+    shift = pattern.shift(day) else continue
+    for i, piece in pieces(shift, week, pattern.weeks()) key i {
+      <Bar
+        piece={piece}
+        class="night-handle"
+        data-day={day}
+        on.pointerdown={painting.press(day, event)}
+        on.click={painting.click(day, event)}
+      />
+    }
+  }
 }

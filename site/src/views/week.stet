@@ -55,7 +55,7 @@ view Flags(pattern: Pattern, verdict: Verdict, week: Int) {
   }
 }
 
-view Bar(piece: Piece, children: view(), ...div) {
+pub view Bar(piece: Piece, children: view(), ...div) {
   <div
     style.left="{piece.left.round_to(2)}%"
     style.width="{piece.width.round_to(2)}%"

@@ -1,0 +1,27 @@
+import json
+import test_tabs { BrowserTab, css, open_tab }
+import ./rules/review { Review, example }
+
+pub const example_cycle = "NNN--LL LLLNN-- --ELLEE EE-EENN"
+
+// Opens the page in 2027, whatever the test's clock says.
+pub fn open(review: Review = example(2027)) -> BrowserTab {
+  tab = open_tab("/")
+  tab.store(:local, "shift-review", json.encode(review))
+  tab
+}
+
+pub fn day(number: Int) -> Text { css("#day-{number}") }
+
+// Reads the cycle back from its buttons' labels.
+pub fn cycle(tab: BrowserTab) -> Text {
+  var letters = ""
+  for number in 0..tab.count(css(".day")) {
+    label = tab.attribute(day(number), "aria-label") else panic("a day has a label")
+    duty = label.cut_text(": ").1 else panic("a label names the duty")
+    if number > 0 and number % 7 == 0 { letters.add(" ") }
+    letters.add(if duty == "Off" { "-" } else { duty[..1] })
+  }
+
+  letters
+}

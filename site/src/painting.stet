@@ -1,0 +1,65 @@
+// Drawing shifts on the cycle with a mouse, a finger or the keys.
+import ./rules/shifts { Duty }
+import ./state
+
+pub var brush = Duty.early
+
+// The day that the Tab key stops at.
+var last_day = 0
+pub live cursor = min(@last_day, state.shown.pattern.days.size - 1)
+
+var was_finger = false
+
+pub fn choose(duty: Duty) { @brush = duty }
+
+// A finger draws nothing until its tap, so that it can still scroll the page.
+pub fn press(day: Int, event: PointerEvent) {
+  @was_finger = event.touch
+  @last_day = day
+  if event.button == 0 and not event.touch { state.set_draft(:paint([day], @brush)) }
+}
+
+pub fn enter(day: Int) {
+  if state.draft is some(:paint(days, duty)) and not days.has(day) {
+    state.set_draft(:paint(days + [day], duty))
+  }
+}
+
+// A mouse has already drawn by the time that it clicks. A key's click has no count.
+pub fn click(day: Int, event: PointerEvent) {
+  if @was_finger or event.click_count == 0 { state.make(:paint([day], @brush)) }
+}
+
+pub fn press_key(day: Int, event: KeyEvent) {
+  if event.ctrl or event.meta or event.alt { return }
+  if typed_duty(event.key.lower_ascii()) is some(duty) {
+    if state.draft is not none { return }
+    state.make(:paint([day], duty))
+    move_to(day + 1)
+  } else {
+    move_to(day + (arrow_step(event.key) else return))
+  }
+
+  event.prevent_default()
+}
+
+fn move_to(day: Int) {
+  @last_day = day.floor_mod(state.shown.pattern.days.size)
+  Window.focus("day-{@last_day}")
+}
+
+table typed_duty(key: Str) -> Duty? {
+  "e"                    => :early
+  "l"                    => :late
+  "n"                    => :night
+  "o" or "-" or "delete" => :off
+  else                   => none
+}
+
+table arrow_step(key: Str) -> Int? {
+  "ArrowLeft"  => -1
+  "ArrowRight" => 1
+  "ArrowUp"    => -7
+  "ArrowDown"  => 7
+  else         => none
+}

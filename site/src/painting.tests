@@ -1,0 +1,86 @@
+import test_tabs { BrowserTab, css, open_blank_tab, open_tab }
+import ./helpers { cycle, day, example_cycle, open }
+
+with test_tabs
+
+fn begin_stroke(tab: BrowserTab, days: [Int]) {
+  tab.hover(day(days[0]))
+  tab.pointer_down()
+  for number in days[1..] { tab.point_at(day(number), 20.0, 5.0) }
+}
+
+test "a click draws the chosen shift, and a second click adds no step" {
+  tab = open()
+  tab.click("Late")
+  tab.click(day(14))
+  tab.click(day(14))
+  expect cycle(tab) == "NNN--LL LLLNN-- L-ELLEE EE-EENN"
+  tab.click("Undo")
+  expect cycle(tab) == example_cycle and tab.is_disabled("Undo")
+  tab.click("Redo")
+  tab.reload()
+  expect cycle(tab) == "NNN--LL LLLNN-- L-ELLEE EE-EENN"
+}
+
+test "a drag is one step, even if it's let go outside the cycle" {
+  tab = open()
+  begin_stroke(tab, [7, 8, 9])
+  tab.point_at(css("h1"), 5.0, 5.0)
+  tab.pointer_up()
+  tab.hover(day(14))
+  expect cycle(tab) == "NNN--LL EEENN-- --ELLEE EE-EENN"
+  tab.press("ctrl+z")
+  expect cycle(tab) == example_cycle and tab.is_disabled("Undo") and not tab.is_disabled("Redo")
+}
+
+test "Escape or Undo drops a drag that's under way" {
+  tab = open()
+  begin_stroke(tab, [7, 8, 7])
+  expect cycle(tab) == "NNN--LL EELNN-- --ELLEE EE-EENN"
+  tab.press(each("escape", "ctrl+z"))
+  tab.pointer_up()
+  expect cycle(tab) == example_cycle and tab.is_disabled("Undo")
+}
+
+test "a press on the morning end of a night erases that night, across the join too" {
+  tab = open()
+  tab.click("Off")
+  tab.click(css(`[data-week="1"] [data-day="27"]`))
+  expect cycle(tab) == "NNN--LL LLLNN-- --ELLEE EE-EEN-"
+}
+
+test "the keys draw and move on, round the join" {
+  tab = open()
+  tab.focus(day(26))
+  for key in ["l", "o", "e", "down", "enter", "left", "n"] { tab.press(key) }
+  expect cycle(tab) == "ENN--LL NELNN-- --ELLEE EE-EEL-"
+  expect tab.is_focused(day(8))
+}
+
+test "a finger draws with a tap" {
+  tab = open_blank_tab()
+  tab.add_touch_screen()
+  tab.visit("/")
+  tab.tap(day(4))
+  expect cycle(tab) == "NNN-ELL LLLNN-- --ELLEE EE-EENN"
+}
+
+test "weeks come and go at the end, and one always stays" {
+  tab = open()
+  tab.click("Add a week")
+  expect cycle(tab) == "{example_cycle} -------"
+  tab.click(day(34))
+  for _ in 0..4 { tab.click("Remove the last week") }
+  expect cycle(tab) == "NNN--LL" and tab.is_disabled("Remove the last week")
+  expect tab.count(css(`.day[tabindex="0"]`)) == 1
+}
+
+test "Undo can't erase another tab's work, and nor can a drag that it interrupts" {
+  tab = open()
+  other = open_tab("/")
+  tab.click(day(4))
+  begin_stroke(tab, [23])
+  other.click("Remove the last week")
+  tab.pointer_up()
+  expect cycle(tab) == "NNN-ELL LLLNN-- --ELLEE" and tab.is_disabled("Undo")
+}
