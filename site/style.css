@@ -40,6 +40,13 @@ hgroup p { margin: 0; font-size: 0.85rem }
 .card { min-width: 0; background: var(--card); --gap: 0.85rem }
 .card h2 { font-family: var(--font-heading); font-size: 1.3rem }
 
+.workspace { display: grid; grid-template-columns: minmax(0, 1fr) 22rem; gap: 1rem; align-items: start }
+.workspace > .stack { --gap: 0.85rem }
+
+@media (width < 66rem) {
+  .workspace { grid-template-columns: minmax(0, 1fr) }
+}
+
 @media (width < 40rem) {
   .card { padding: 0.75rem }
 }

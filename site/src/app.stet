@@ -2,6 +2,8 @@ import widgets/shortcuts { Command }
 import widgets/tooltips { Tooltips }
 import ./state
 import ./views/cycle { CycleCard }
+import ./views/sides { Sides }
+import ./views/terms_card { TermsCard }
 import ./views/toolbar { Toolbar }
 
 type Shortcut = undo | redo
@@ -30,7 +32,13 @@ view Page() {
       </hgroup>
       <Toolbar/>
     </header>
-    <main><CycleCard/></main>
+    <main class="workspace">
+      <div class="stack">
+        <Sides/>
+        <CycleCard/>
+      </div>
+      <TermsCard/>
+    </main>
     <Tooltips/>
   </div>
 }

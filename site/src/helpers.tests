@@ -1,6 +1,9 @@
 import json
 import test_tabs { BrowserTab, css, open_tab }
+import ./rules/pattern { Offset }
 import ./rules/review { Review, example }
+import ./rules/samples { drawn }
+import ./rules/terms { Term }
 
 pub const example_cycle = "NNN--LL LLLNN-- --ELLEE EE-EENN"
 
@@ -9,6 +12,15 @@ pub fn open(review: Review = example(2027)) -> BrowserTab {
   tab = open_tab("/")
   tab.store(:local, "shift-review", json.encode(review))
   tab
+}
+
+// Opens the page with this cycle as the proposal.
+pub fn open_cycle(letters: Str, offsets: List<Offset> = [0]) -> BrowserTab {
+  open(review: Review { ..example(2027), proposed: drawn(letters, offsets: offsets) })
+}
+
+pub fn findings(tab: BrowserTab, term: Term) -> List<Text> {
+  tab.texts(css("[data-term={term.name}] .findings p"))
 }
 
 pub fn day(number: Int) -> Text { css("#day-{number}") }

@@ -1,0 +1,73 @@
+// Puts breaches into words.
+import ../rules/breaches { Breach, Verdict }
+import ../rules/pattern { Pattern, crew_names }
+import ../rules/rest { Rest }
+import ../rules/runs { Run }
+import ./words { cycle_day, duration }
+
+// One sentence for each breach. Crews that have the same breach share a sentence.
+pub fn findings(pattern: Pattern, verdict: Verdict) -> List<Text> {
+  var crews_by_text = Map<Text, List<Text>>()
+  for breach in verdict.breaches {
+    edit crews = crews_by_text.get_or_insert(describe(pattern, breach), [])
+    if crew_of(breach) is some(crew) { crews.push(crew_names[crew]) }
+  }
+
+  crews_by_text.map((text, crews) => match crews.size {
+    0 => text
+    1 => "Crew {crews[0]}: {text}"
+    else => "Crews {crews.join(", ")}: {text}"
+  })
+}
+
+fn crew_of(breach: Breach) -> Int? {
+  match breach {
+    :clock_change(crew, _) | :few_weekends(crew, _) | :weekend_run(crew, _) => crew
+    :short_rest(_) | :long_run(_) => none
+  }
+}
+
+fn describe(pattern: Pattern, breach: Breach) -> Text {
+  match breach {
+    :short_rest(rest) => describe_rest(pattern, rest)
+    :long_run(run) => describe_run(pattern, run)
+    :clock_change(_, minutes) => "only {duration(minutes)} when the clocks go forward."
+    :few_weekends(_, 0) => "no free weekend all year."
+    :few_weekends(_, free) => "only {free.with_noun("free weekend", "free weekends")}."
+    :weekend_run(_, none) => "every weekend, without end."
+    :weekend_run(_, some(length)) => "{length} in a row."
+  }
+}
+
+fn describe_rest(pattern: Pattern, rest: Rest) -> Text {
+  minutes = rest.span.minutes()
+  amount = if minutes < 0 {
+    "An overlap of {duration(-minutes)}"
+  } else {
+    "Only {duration(minutes)}"
+  }
+
+  shift = "the {pattern.duty(rest.day).name} shift on {cycle_day(rest.day, pattern.weeks())}"
+  "{amount} after {shift}{join_note(pattern, rest.next_day)}."
+}
+
+fn describe_run(pattern: Pattern, run: Run) -> Text {
+  length = run.length else return "Every day of the cycle, without end."
+  last_day = run.first + length - 1
+  "{length} in a row from {cycle_day(run.first, pattern.weeks())}{join_note(pattern, last_day)}."
+}
+
+fn join_note(pattern: Pattern, last_day: Int) -> Str {
+  if last_day >= pattern.days.size { ", across the join" } else { "" }
+}
+
+pub fn summary(verdicts: [Verdict]) -> Text {
+  agreed = verdicts.count(verdict => verdict.limit is not none)
+  broken = verdicts.count(verdict => verdict.is_broken())
+  if agreed == 0 { return "No terms agreed" }
+  if broken == 0 {
+    "Keeps every term"
+  } else {
+    "Breaks {broken} of {agreed.with_noun("term", "terms")}"
+  }
+}

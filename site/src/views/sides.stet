@@ -1,0 +1,37 @@
+// Chooses between the present pattern and the proposed one.
+import ../rules/breaches { Verdict }
+import ../rules/review { Side }
+import ../state
+import ./findings { summary }
+
+pub view Sides() {
+  <div class="sides" role="group" aria-label="Pattern to work on">
+    <SideButton side={:present} name={state.review.present.name} verdicts={state.present_verdicts}/>
+    <SideButton
+      side={:proposed}
+      name={state.review.proposed.name}
+      verdicts={state.proposed_verdicts}
+    />
+  </div>
+}
+
+view SideButton(side: Side, name: Str, verdicts: [Verdict]) {
+  <button
+    class="plain choice"
+    data-side={side.name}
+    aria-pressed={side == state.side}
+    on.click={state.show(side)}
+  >
+    <span class="names"><small>"{side.label} pattern"</small><strong>{name}</strong></span>
+    <Summary verdicts={verdicts}/>
+  </button>
+}
+
+pub view Summary(verdicts: [Verdict]) {
+  is_broken = verdicts.any(verdict => verdict.is_broken())
+  is_checked = verdicts.any(verdict => verdict.limit is not none)
+
+  <span class="badge" class.danger={is_broken} class.success={is_checked and not is_broken}>
+    {summary(verdicts)}
+  </span>
+}

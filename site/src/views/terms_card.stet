@@ -1,0 +1,72 @@
+// The council's limits, and how the pattern that's shown fares against each.
+import icons { Icon }
+import ../rules/breaches { Verdict }
+import ../rules/terms { Limit, Term }
+import ../state
+import ./findings { findings }
+
+const findings_at_a_glance = 3
+
+pub view TermsCard() {
+  <aside class="card stack terms" aria-label="The council’s terms">
+    <hgroup>
+      <h2>"The council’s terms"</h2>
+      <p>"Enter your own limits. A blank one isn’t checked."</p>
+    </hgroup>
+    <div>
+      for verdict in state.shown_verdicts { <TermRow verdict={verdict}/> }
+    </div>
+  </aside>
+}
+
+fn set_limit(term: Term, limit: Limit?) {
+  var next = copy state.review
+  next.terms.set(term, limit)
+  state.save(next)
+}
+
+view TermRow(verdict: Verdict) {
+  term = verdict.term
+
+  <div class="term" data-term={term.name}>
+    <Outcome verdict={verdict}/>
+    <h3>{term.title}</h3>
+    <label class="limit">
+      if term.is_minimum { "at least" } else { "at most" }
+      <input
+        aria-label={term.title}
+        inputmode="numeric"
+        value={verdict.limit}
+        on.change={set_limit(term, value)}
+      />
+      {term.unit}
+    </label>
+    if verdict.is_broken() {
+      <Findings sentences={findings(state.shown.pattern, verdict)}/>
+    }
+  </div>
+}
+
+view Outcome(verdict: Verdict) {
+  if verdict.limit is none {
+    <span class="outcome" role="img" aria-label="Not checked"><Icon name={icons.minus}/></span>
+  } else if verdict.is_broken() {
+    <span class="outcome is-broken" role="img" aria-label="Broken"><Icon name={icons.x}/></span>
+  } else {
+    <span class="outcome is-kept" role="img" aria-label="Kept"><Icon name={icons.check}/></span>
+  }
+}
+
+view Findings(sentences: [Text]) {
+  shown = min(sentences.size, findings_at_a_glance)
+
+  <div class="findings">
+    for sentence in sentences[..shown] { <p>{sentence}</p> }
+    if sentences.size > shown {
+      <details>
+        <summary>"{sentences.size - shown} more"</summary>
+        for sentence in sentences[shown..] { <p>{sentence}</p> }
+      </details>
+    }
+  </div>
+}

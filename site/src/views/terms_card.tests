@@ -1,0 +1,80 @@
+import test_tabs { BrowserTab, css }
+import ../helpers { cycle, day, open, open_cycle }
+
+with test_tabs
+
+fn enter(tab: BrowserTab, term: Term, text: Str) {
+  tab.type(term.title, text)
+  tab.press("enter")
+}
+
+fn summaries(tab: BrowserTab) -> List<Text> { tab.texts(css(".sides .badge")) }
+
+test "the example's faults are each put into words" {
+  tab = open()
+  expect summaries(tab) == ["Keeps every term", "Breaks 4 of 6 terms"]
+  expect tab.texts(css(".terms .findings p")) == [
+    "Only 8 h after the late shift on Friday of week 3.",
+    "5 in a row from Saturday of week 4, across the join.",
+    "Crews A, B, C, D: no free weekend all year.",
+    "Crews A, B, C, D: every weekend, without end.",
+  ]
+}
+
+test "erasing Friday's night frees the weekend" {
+  tab = open()
+  tab.press_in(day(11), "o")
+  expect tab.texts(css(`.cycle [data-week="2"] .weekend`)) == ["Free"]
+  expect summaries(tab)[1] == "Breaks 2 of 6 terms"
+  enter(tab, :free_weekends, "14")
+  enter(tab, :weekend_run, "2")
+  expect helpers.findings(tab, :free_weekends) == ["Crews A, B, C, D: only 13 free weekends."]
+  expect helpers.findings(tab, :weekend_run) == ["Crews A, B, C, D: 3 in a row."]
+  expect summaries(tab)[0] == "Breaks 2 of 6 terms"
+}
+
+test "rest and working days are checked across the join" {
+  tab = open_cycle("EEEEE-- ----NNN")
+  at_join = "Only 0 h after the night shift on Sunday of week 2, across the join."
+  expect helpers.findings(tab, :rest) == [at_join]
+  expect helpers.findings(tab, :recovery) == [at_join]
+  expect helpers.findings(tab, :shift_run) == ["8 in a row from Friday of week 2, across the join."]
+}
+
+test "a rest that only the clock change shortens is reported" {
+  tab = open_cycle("E---N--")
+  expect helpers.findings(tab, :recovery) == ["Crew A: only 47 h when the clocks go forward."]
+}
+
+test "nights that never stop break any limit" {
+  tab = open_cycle("NNNNNNN")
+  enter(tab, :night_run, "999")
+  expect helpers.findings(tab, :night_run) == ["Every day of the cycle, without end."]
+}
+
+test "a blank limit isn't checked" {
+  tab = open()
+  enter(tab, :rest, "")
+  expect summaries(tab)[1] == "Breaks 3 of 5 terms"
+  expect tab.attribute(css("[data-term=rest] .outcome"), "aria-label") == "Not checked"
+  for term in Term.all { enter(tab, term, "") }
+  tab.reload()
+  expect summaries(tab) == ["No terms agreed", "No terms agreed"]
+}
+
+test "a limit that can't be read leaves the old one in force" {
+  tab = open()
+  enter(tab, :rest, each("eleven", "-1", "7.5", "1000"))
+  expect summaries(tab)[1] == "Breaks 4 of 6 terms" and tab.is_disabled("Undo")
+}
+
+test "each pattern is drawn by itself, and Undo turns to the one that it changes" {
+  tab = open()
+  tab.click(css("[data-side=present]"))
+  tab.click(day(4))
+  expect cycle(tab) == "EELLENN --EELLL NN--EEE LLNN---"
+  expect summaries(tab) == ["Breaks 1 of 6 terms", "Breaks 4 of 6 terms"]
+  tab.click(css("[data-side=proposed]"))
+  tab.click("Undo")
+  expect cycle(tab) == "EELLNNN --EELLL NN--EEE LLNN---"
+}
