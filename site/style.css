@@ -33,6 +33,7 @@ html, body { background: var(--paper) }
   gap: 0.5rem 1rem;
 }
 
+.card > header hgroup { flex: 1 1 14rem }
 .masthead { margin-bottom: 0.75rem }
 .masthead h1 { font-size: 1.75rem }
 hgroup p { margin: 0; font-size: 0.85rem }

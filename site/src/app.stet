@@ -1,6 +1,8 @@
 import widgets/shortcuts { Command }
+import widgets/toasts { ToastList }
 import widgets/tooltips { Tooltips }
 import ./state
+import ./views/crews { CrewsCard }
 import ./views/cycle { CycleCard }
 import ./views/sides { Sides }
 import ./views/terms_card { TermsCard }
@@ -36,10 +38,12 @@ view Page() {
       <div class="stack">
         <Sides/>
         <CycleCard/>
+        <CrewsCard/>
       </div>
       <TermsCard/>
     </main>
     <Tooltips/>
+    <ToastList/>
   </div>
 }
 

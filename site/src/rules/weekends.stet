@@ -2,6 +2,10 @@
 import ./pattern { Pattern, duty_on, ends_at, starts_at }
 import ./shifts { Span, minutes_per_day }
 
+pub fn span(saturday: Int) -> Span {
+  Span { start: 0, end: 2 * minutes_per_day }.days_later(saturday)
+}
+
 pub spec fn is_touched_by(pattern: Pattern, saturday: Int, day: Int) -> Bool {
   duty_on(pattern, day) != :off
     and ends_at(pattern, day) > saturday * minutes_per_day
@@ -20,13 +24,11 @@ pub fn is_free(pattern: Pattern, saturday: Int) -> Bool {
   claim if result { duty_on(pattern, saturday - 1) != :night }
   claim if result { duty_on(pattern, saturday) == :off }
 
-  weekend = Span { start: 0, end: 2 * minutes_per_day }.days_later(saturday)
-
   // Even Thursday's night could reach Saturday, if it began on Friday morning and were very long.
   for day in saturday - 2..saturday + 2 {
     invariant every earlier in saturday - 2..day { not is_touched_by(pattern, saturday, earlier) }
 
-    if pattern.shift(day) is some(shift) and shift.touches(weekend) {
+    if pattern.shift(day) is some(shift) and shift.touches(span(saturday)) {
       prove is_touched_by(pattern, saturday, day)
       return false
     }

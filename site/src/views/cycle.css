@@ -17,6 +17,7 @@
 .brush {
   display: grid;
   gap: 0;
+  justify-content: start;
   padding: 0.3rem 0.5rem;
   border: 1px solid var(--border);
   border-left: 7px solid var(--duty);

@@ -3,7 +3,8 @@ import ../rules/breaches { Breach, Verdict }
 import ../rules/pattern { Pattern, crew_names }
 import ../rules/rest { Rest }
 import ../rules/runs { Run }
-import ./words { cycle_day, duration }
+import ../rules/shifts { Span, minutes_per_day }
+import ./words { clock, cycle_day, duration }
 
 // One sentence for each breach. Crews that have the same breach share a sentence.
 pub fn findings(pattern: Pattern, verdict: Verdict) -> List<Text> {
@@ -70,4 +71,11 @@ pub fn summary(verdicts: [Verdict]) -> Text {
   } else {
     "Breaks {broken} of {agreed.with_noun("term", "terms")}"
   }
+}
+
+pub fn staffing(pattern: Pattern, gaps: [Span]) -> Text {
+  first = gaps.first() else return "A crew is at work at every hour."
+  total = duration(gaps.sum(gap => gap.minutes()))
+  day = cycle_day(first.start / minutes_per_day, pattern.weeks())
+  "No crew is at work for {total} of each cycle, first at {clock(first.start % minutes_per_day)} on {day}."
 }

@@ -8,7 +8,7 @@
 }
 
 .term:last-child { padding-bottom: 0 }
-h3 { font-size: 0.95rem }
+h3 { margin: 0; font-size: 0.95rem }
 .limit, .findings { grid-column: 2; font-size: 0.85rem }
 .limit { display: flex; align-items: center; gap: 0.4rem; font-weight: 400; color: var(--muted-foreground) }
 .limit input { width: 3rem; min-height: 0; height: 1.8rem; padding: 0; text-align: center; font-weight: 600 }
@@ -19,3 +19,7 @@ h3 { font-size: 0.95rem }
 
 .findings p { margin: 0.2rem 0 0; color: var(--destructive); line-height: 1.35 }
 .findings details { margin-top: 0.25rem }
+
+@media (width >= 66rem) and (height >= 52rem) {
+  .terms { position: sticky; top: 1rem }
+}
