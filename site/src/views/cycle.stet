@@ -1,15 +1,19 @@
 // The card on which the cycle is drawn.
 import icons { Icon }
+import widgets/menus { Menu, MenuItem }
 import ../painting
 import ../rules/pattern { Pattern, max_weeks }
 import ../rules/shifts { Duty }
+import ../rules/templates { Template }
 import ../state
+import ./details { DetailsDialog }
 import ./stepper { Stepper }
 import ./timeline { pieces }
 import ./week { Bar, Week, WeekdayNames }
 import ./words
 
 pub view CycleCard() {
+  var is_describing = false
   live pattern = state.shown.pattern
 
   <section class="card stack cycle">
@@ -31,9 +35,30 @@ pub view CycleCard() {
     </header>
     <div class="row">
       <Brushes pattern={@pattern}/>
+      <button class="ghost end" on.click={@is_describing = true}>
+        <Icon name={icons.clock}/>"Name and times"
+      </button>
+      <TemplateMenu/>
     </div>
     <Weeks pattern={@pattern}/>
+    if @pattern.offsets.any(offset => offset % 7 != 0) {
+      <small class="muted offset-note">
+        "A crew that isn’t offset by whole weeks works these shifts on other weekdays. The terms go by each crew’s own weekends."
+      </small>
+    }
+    if @is_describing {
+      <DetailsDialog pattern={@pattern} on.close={@is_describing = false}/>
+    }
   </section>
+}
+
+view TemplateMenu() {
+  <Menu class="ghost">
+    view label() { "Start from" <Icon name={icons.chevron_down}/> }
+    for template in Template.all {
+      <MenuItem on.click={state.make(:start_from(template))}>{template.label}</MenuItem>
+    }
+  </Menu>
 }
 
 view Brushes(pattern: Pattern) {

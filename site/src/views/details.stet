@@ -1,0 +1,106 @@
+// A pattern's name, first Monday and shift times. They're saved together, since a time that's half
+// typed would otherwise be checked as if it were meant.
+import time { Date, TimeOfDay }
+import widgets/dialog { Dialog }
+import ../rules/changes { Change }
+import ../rules/pattern { Pattern }
+import ../rules/shifts { Duty, Hours, Times }
+import ../state
+import ./words
+
+data HoursForm { start: TimeOfDay?, end: TimeOfDay? }
+data Form { name: Text, first_monday: Date?, early: HoursForm, late: HoursForm, night: HoursForm }
+data Mistake { advice: Text }
+
+fn HoursForm.new(hours: Hours) -> HoursForm {
+  HoursForm {
+    start: TimeOfDay.of(hours.start / 60, hours.start % 60, 0),
+    end: TimeOfDay.of(hours.end / 60, hours.end % 60, 0),
+  }
+}
+
+fn HoursForm.hours(self, duty: Duty) -> Hours {
+  (some(start), some(end)) = (@start.map(minute_of_day), @end.map(minute_of_day))
+    else fail Mistake { advice: "Give the {duty.name} shift a start and an end." }
+  if start == end {
+    fail Mistake { advice: "The {duty.name} shift can’t end at the time it starts." }
+  }
+
+  Hours { start, end }
+}
+
+fn minute_of_day(time_of_day: TimeOfDay) -> Int { time_of_day.hour * 60 + time_of_day.minute }
+
+fn Form.new(pattern: Pattern) -> Form {
+  Form {
+    name: pattern.name,
+    first_monday: pattern.first_monday,
+    early: HoursForm(pattern.times.early),
+    late: HoursForm(pattern.times.late),
+    night: HoursForm(pattern.times.night),
+  }
+}
+
+fn Form.change(self) -> Change {
+  if @name.is_blank() { fail Mistake { advice: "Give the pattern a name." } }
+  first = @first_monday else fail Mistake { advice: "Give the Monday on which week 1 begins." }
+  if first.weekday() != 1 {
+    fail Mistake {
+      advice: "{words.date(first)} is a {words.weekdays[first.weekday() - 1]}. Week 1 has to begin on a Monday.",
+    }
+  }
+
+  (early, late, night) = (@early.hours(:early), @late.hours(:late), @night.hours(:night))
+  if not night.suits_a_night() {
+    fail Mistake { advice: "The night shift has to run past midnight, or begin after it." }
+  }
+
+  :describe(@name.trim(), first, Times { early, late, night })
+}
+
+pub view DetailsDialog(pattern: Pattern, on.close) {
+  var entered = Form(pattern)
+  var advice: Text? = none
+
+  fn submit() {
+    change = @entered.change() catch mistake {
+      @advice = mistake.advice
+      return
+    }
+
+    state.make(change)
+    on.close()
+  }
+
+  <Dialog aria-label="Name and times" on.close={on.close()}>
+    <form on.submit={submit()}>
+      <h2>"Name and times"</h2>
+      <label>"Name" <input maxlength="60" value={edit @entered.name}/></label>
+      <label>
+        "Week 1 begins on"
+        <input type="date" aria-label="Week 1 begins on" value={edit @entered.first_monday}/>
+        <small>"A Monday, for a crew with no offset. The cycle is unrolled before it too."</small>
+      </label>
+      <HoursFields duty={:early} hours={edit @entered.early}/>
+      <HoursFields duty={:late} hours={edit @entered.late}/>
+      <HoursFields duty={:night} hours={edit @entered.night}/>
+      <small class="muted">
+        "A day’s night shift is the one that follows it, even if it begins after midnight."
+      </small>
+      if @advice is some(advice) { <p class="alert danger" role="alert">{advice}</p> }
+      <footer>
+        <button type="button" on.click={on.close()}>"Cancel"</button>
+        <button class="primary">"Save"</button>
+      </footer>
+    </form>
+  </Dialog>
+}
+
+view HoursFields(duty: Duty, edit hours: HoursForm) {
+  <div class="hours duty-{duty.name}">
+    <strong>{duty.label}</strong>
+    <input type="time" aria-label="{duty.label} shift starts" value={edit @hours.start}/>
+    "to"
+    <input type="time" aria-label="{duty.label} shift ends" value={edit @hours.end}/>
+  </div>
+}

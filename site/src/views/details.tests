@@ -1,0 +1,51 @@
+import test_tabs { css, role }
+import ../helpers { cycle, example_cycle, findings, open, open_cycle }
+
+with test_tabs
+
+test "new times move the shifts, their rests and the weekend" {
+  tab = open_cycle("--LEL--")
+  expect tab.texts(css(".cycle [data-week] .weekend")) == ["Free"]
+  tab.click("Name and times")
+  tab.type("Name", " Long lates ")
+  tab.type("Late shift ends", "00:30")
+  tab.click("Save")
+  expect tab.texts(css("[data-side=proposed] strong")) == ["Long lates"]
+  expect tab.is_visible("14:00–00:30")
+  expect findings(tab, :rest) == ["Only 5 h 30 after the late shift on Wednesday of week 1."]
+  expect tab.texts(css(".cycle [data-week] .weekend")) == ["A shift runs into it"]
+}
+
+test "a mistake is explained, and nothing is saved" {
+  (field, text, advice) = each(
+    ("Name", " ", "Give the pattern a name."),
+    ("Week 1 begins on", "", "Give the Monday on which week 1 begins."),
+    (
+      "Week 1 begins on",
+      "2027-01-01",
+      "1 January 2027 is a Friday. Week 1 has to begin on a Monday.",
+    ),
+    ("Late shift starts", "", "Give the late shift a start and an end."),
+    ("Early shift ends", "06:00", "The early shift can’t end at the time it starts."),
+    ("Night shift ends", "00:00", "The night shift has to run past midnight, or begin after it."),
+  )
+  tab = open()
+  tab.click("Name and times")
+  before = tab.value(field)
+  tab.type(field, text)
+  tab.click("Save")
+  expect tab.texts(css("dialog .alert")) == [advice]
+  tab.click("Cancel")
+  expect tab.is_disabled("Undo")
+  tab.click("Name and times")
+  expect tab.value(field) == before
+}
+
+test "a template replaces the pattern, and Undo brings it back" {
+  tab = open()
+  tab.click("Start from")
+  tab.click("Panama, 12 hours")
+  expect cycle(tab) == "EE--EEE --EE--- NN--NNN --NN---" and tab.is_visible("18:00–06:00")
+  tab.click("Undo")
+  expect cycle(tab) == example_cycle
+}
