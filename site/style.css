@@ -51,3 +51,6 @@ hgroup p { margin: 0; font-size: 0.85rem }
 @media (width < 40rem) {
   .card { padding: 0.75rem }
 }
+
+[role="tablist"] { margin-bottom: 1rem }
+[role="tab"] { font-size: 1rem; font-weight: 600 }

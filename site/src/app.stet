@@ -1,4 +1,5 @@
 import widgets/shortcuts { Command }
+import widgets/tabs { Panel, Tabs }
 import widgets/toasts { ToastList }
 import widgets/tooltips { Tooltips }
 import ./state
@@ -7,10 +8,17 @@ import ./views/cycle { CycleCard }
 import ./views/sides { Sides }
 import ./views/terms_card { TermsCard }
 import ./views/toolbar { Toolbar }
+import ./views/year_card { YearCard }
+
+table Step | label: Str {
+  draw     | "Draw"
+  unroll   | "Unroll the year"
+}
 
 type Shortcut = undo | redo
 
 view Page() {
+  var step = Step.draw
   var listener = shortcuts.Listener()
   live commands = [
     Command { id: Shortcut.undo, label: "Undo", keys: "mod+z" },
@@ -34,16 +42,35 @@ view Page() {
       </hgroup>
       <Toolbar/>
     </header>
-    <main class="workspace">
-      <div class="stack">
-        <Sides/>
-        <CycleCard/>
-        <CrewsCard/>
-      </div>
-      <TermsCard/>
+    <main>
+      <Tabs
+        id="steps"
+        aria-label="Steps"
+        items={Step.all}
+        selected={@step}
+        on.select={@step = value}
+      >
+        view label(item) { {item.label} }
+      </Tabs>
+      <Panel id="steps">
+        match @step {
+          :draw => <Workspace><CycleCard/><CrewsCard/></Workspace>
+          :unroll => <Workspace><YearCard/></Workspace>
+        }
+      </Panel>
     </main>
     <Tooltips/>
     <ToastList/>
+  </div>
+}
+
+view Workspace(children: view()) {
+  <div class="workspace">
+    <div class="stack">
+      <Sides/>
+      children()
+    </div>
+    <TermsCard/>
   </div>
 }
 

@@ -83,3 +83,22 @@ pub fn Roster.count(self, duty: Duty) -> Int { @days.count(day => day.duty == du
 pub fn Roster.saturdays(self) -> List<Day> { @days.filter(day => weekday(day.number) == saturday) }
 
 pub fn Roster.free_weekends(self) -> Int { @days.count(day => day.begins_free_weekend) }
+
+// Shifts of one kind and length.
+pub data Tally { duty: Duty, minutes_each: Int, count: Int }
+
+// The sum behind the yearly minutes, in a form that can be checked by hand.
+pub fn Roster.tallies(self) -> List<Tally> {
+  var counts = Map<(Duty, Int), Int>()
+  for day in @days {
+    if day.duty != :off { counts.get_or_insert((day.duty, day.minutes), 0) += 1 }
+  }
+
+  tallies = counts.map((kind, count) => Tally { duty: kind.0, minutes_each: kind.1, count })
+  tallies.sorted_by(tally => (Int(tally.duty), -tally.count))
+}
+
+// The average, to the nearest minute.
+pub fn Roster.minutes_per_week(self) -> Int { (@minutes * 7 + @days.size / 2) / @days.size }
+
+pub fn Roster.shifts(self) -> Int { @days.size - @count(:off) }

@@ -1,0 +1,23 @@
+.months { display: grid; grid-template-columns: repeat(auto-fill, minmax(min(11.5rem, 45%), 1fr)); gap: 1rem min(1.4rem, 4%) }
+
+h3 { display: flex; justify-content: space-between; align-items: baseline; margin: 0 0 0.2rem; font-size: 0.9rem }
+h3 small { font-weight: 400; color: var(--muted-foreground) }
+
+.dates { display: grid; grid-template-columns: repeat(7, 1fr); gap: 2px; font-size: 0.7rem; text-align: center }
+.initial { color: var(--muted-foreground) }
+.date { border-radius: 3px; background: var(--duty); color: var(--on-duty); line-height: 1.3rem }
+.duty-off { --duty: var(--weekday); --on-duty: var(--muted-foreground) }
+.free { --duty: var(--success-soft); --on-duty: var(--success); --edge: var(--free) }
+.date.free { box-shadow: inset 0 0 0 2px var(--edge); font-weight: 700 }
+
+.legend { display: flex; flex-wrap: wrap; gap: 0.2rem 0.8rem; font-size: 0.8rem }
+.legend span { display: flex; align-items: center; gap: 0.3rem }
+
+.legend span::before {
+  content: "";
+  width: 0.85rem;
+  height: 0.85rem;
+  border-radius: 3px;
+  background: var(--duty);
+  box-shadow: inset 0 0 0 2px var(--edge, #8881);
+}

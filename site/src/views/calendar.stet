@@ -1,0 +1,60 @@
+// One crew's year as twelve months.
+import time
+import ../rules/roster { Day, Roster }
+import ../rules/shifts { Duty }
+import ../rules/year { weekday }
+import ./words
+
+pub view Calendar(roster: Roster) {
+  <div class="months">
+    for index, name in time.month_names key index {
+      days = roster.days.filter(day => day.date().month == index + 1)
+      <div class="month" data-month={index + 1}>
+        <h3>{name} <small>{words.duration(days.sum(day => day.minutes))}</small></h3>
+        <div class="dates">
+          for day_name in words.weekdays {
+            <span class="initial" aria-hidden="true">{day_name[..1]}</span>
+          }
+          for day in days {
+            <DateCell day={day} is_free={is_in_free_weekend(roster, day)}/>
+          }
+        </div>
+      </div>
+    }
+  </div>
+}
+
+fn is_in_free_weekend(roster: Roster, day: Day) -> Bool {
+  index = day.number - roster.days[0].number
+  day.begins_free_weekend or (index > 0 and roster.days[index - 1].begins_free_weekend)
+}
+
+view DateCell(day: Day, is_free: Bool) {
+  what = if is_free {
+    "Free weekend"
+  } else if day.duty == :off {
+    "Off"
+  } else {
+    "{day.duty.label}, {words.duration(day.minutes)}"
+  }
+
+  label = "{words.date(day.date())}: {what}"
+
+  <span
+    class="date duty-{day.duty.name}"
+    class.free={is_free}
+    style.grid-column={weekday(day.number) + 1}
+    role="img"
+    aria-label={label}
+    title={label}
+  >
+    "{day.date().day}"
+  </span>
+}
+
+pub view Legend() {
+  <div class="legend">
+    for duty in Duty.all { <span class="duty-{duty.name}">{duty.label}</span> }
+    <span class="free">"Free weekend"</span>
+  </div>
+}

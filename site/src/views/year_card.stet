@@ -1,0 +1,118 @@
+// The card that unrolls the pattern over a year, one crew at a time.
+import fields
+import extra/data_table { column }
+import ../rules/pattern { crew_names }
+import ../rules/review { Review }
+import ../rules/roster { Roster }
+import ../rules/shifts { Times }
+import ../rules/year { Clocks }
+import ../state
+import ./calendar { Calendar, Legend }
+import ./words { duration }
+
+pub view YearCard() {
+  var chosen = 0
+  live crew = min(@chosen, state.shown.rosters.size - 1)
+  live roster = state.shown.rosters[@crew]
+
+  <section class="card stack year">
+    <header>
+      <hgroup><h2>"Crew {crew_names[@crew]} in {state.review.year}"</h2></hgroup>
+      <YearFields/>
+    </header>
+    <div class="row spread">
+      <div class="segmented" role="group" aria-label="Crew">
+        for index in 0..state.shown.rosters.size {
+          <button
+            aria-label="Crew {crew_names[index]}"
+            aria-pressed={index == @crew}
+            on.click={@chosen = index}
+          >
+            {crew_names[index]}
+          </button>
+        }
+      </div>
+      <Legend/>
+    </div>
+    <dl class="stats">
+      <div><dt>"Shifts"</dt><dd>"{@roster.shifts()}"</dd></div>
+      <div><dt>"In the year"</dt><dd>{duration(@roster.minutes)}</dd></div>
+      <div><dt>"Average week"</dt><dd>{duration(@roster.minutes_per_week())}</dd></div>
+      <div>
+        <dt>"Free weekends"</dt><dd>"{@roster.free_weekends()} of {@roster.saturdays().size}"</dd>
+      </div>
+    </dl>
+    <Calendar roster={@roster}/>
+  </section>
+  <section class="card stack sum">
+    <header>
+      <hgroup>
+        <h2>"How the minutes add up"</h2>
+        <p>
+          "Each shift counts from its start to its end, breaks included, on the day that it’s drawn."
+        </p>
+      </hgroup>
+    </header>
+    <Sum roster={@roster} times={state.shown.pattern.times}/>
+  </section>
+}
+
+view YearFields() {
+  <div class="row settings">
+    <label>
+      "Year"
+      <input
+        type="number"
+        value={state.review.year}
+        on.change={state.save(Review { ..state.review, year: value })}
+      />
+    </label>
+    <label>
+      "Clocks"
+      <select
+        aria-label="Clocks"
+        value={state.review.clocks}
+        on.change={state.save(Review { ..state.review, clocks: value })}
+      >
+        for clocks in Clocks.all { <option value={clocks.name}>{clocks.label}</option> }
+      </select>
+    </label>
+  </div>
+}
+
+data SumRow { shift: Text, count: Text, length: Text, minutes: Text }
+SumRow is fields.Fields
+
+fn sum_rows(roster: Roster, times: Times) -> List<SumRow> {
+  var rows = roster.tallies().map(tally => {
+    is_usual = times.hours(tally.duty)?.minutes() == tally.minutes_each
+    SumRow {
+      shift: if is_usual { "{tally.duty.label}" } else { "{tally.duty.label}, clock change" },
+      count: "{tally.count}",
+      length: tally.minutes_each.with_commas(),
+      minutes: (tally.count * tally.minutes_each).with_commas(),
+    }
+  })
+
+  rows.push(SumRow {
+    shift: "Total",
+    count: "{roster.shifts()}",
+    length: "",
+    minutes: roster.minutes.with_commas(),
+  })
+
+  rows
+}
+
+view Sum(roster: Roster, times: Times) {
+  live columns = [
+    column("shift", "Shift", sortable: false, cell_class: "wrap"),
+    column("count", "Count", sortable: false, numeric: true),
+    column("length", "Each", sortable: false, numeric: true),
+    column("minutes", "Minutes", sortable: false, numeric: true),
+  ]
+  live table =
+    data_table.table(sum_rows(roster, times), row => "{row.shift} {row.length}", @columns)
+
+  <data_table.Table table={@table} label="Minutes by kind of shift" cards={false}/>
+}

@@ -1,0 +1,56 @@
+import test_tabs { BrowserTab, css }
+import ../helpers { open, open_cycle }
+
+with test_tabs
+
+fn dates(tab: BrowserTab, month: Int, class: Str) -> Text {
+  tab.texts(css("[data-month='{month}'] .{class}")).join(" ")
+}
+
+test "each crew's shifts and free weekends fall on the right dates" {
+  tab = open_cycle("EEEEL-- ---NN--", offsets: [0, 7])
+  tab.click("Unroll the year")
+  expect dates(tab, 1, "duty-night") == "1 14 15 28 29"
+  expect dates(tab, 1, "free") == "9 10 23 24"
+
+  // That's 104 earlies, 26 lates and 53 nights.
+  expect tab.texts(css(".year dd")) == ["183", "1,464 h", "28 h 05", "26 of 52"]
+  tab.click("Crew B")
+  expect dates(tab, 1, "duty-late") == "1 15 29"
+  expect dates(tab, 8, "free") == "1 14 15 28 29"
+  expect tab.texts(css(".month h3 small"))[..2] == ["120 h", "112 h"]
+}
+
+test "the sum shows the nights on which the clocks change" {
+  tab = open_cycle("E----N- -------")
+  tab.click("Unroll the year")
+  expect tab.texts(css(".sum td")).chunks(4).map(row => row.join("|")) == [
+    "Early|26|480|12,480",
+    "Night|25|480|12,000",
+    "Night, clock change|1|540|540",
+    "Total|52||25,020",
+  ]
+  tab.type("Clocks", "No clock changes")
+  expect tab.texts(css(".sum td")).last() == "24,960"
+}
+
+test "another year carries the same cycle on" {
+  tab = open_cycle("EEEEL-- ---NN--")
+  tab.click("Unroll the year")
+  for text in ["2028", "28"] {
+    tab.type("Year", text)
+    tab.press("enter")
+  }
+
+  expect dates(tab, 2, "duty-early") == "1 2 3 14 15 16 17 28 29"
+  expect tab.texts(css(".year dd")).last() == "26 of 53"
+}
+
+test "a crew that the other pattern lacks gives way to its last" {
+  tab = open_cycle("EEEEE--")
+  tab.click("Unroll the year")
+  tab.click(css("[data-side=present]"))
+  tab.click("Crew D")
+  tab.click(css("[data-side=proposed]"))
+  expect tab.is_visible("Crew A in 2027")
+}
