@@ -10,8 +10,6 @@ pub table Term  | title: Str                 | is_minimum: Bool | unit: Str {
   weekend_run   | "Weekends worked in a row" | false            | "weekends"
 }
 
-pub fn Term.is_about_rest(self) -> Bool { self is :rest | :recovery }
-
 pub type Limit = Int where 0 <= it <= 999, "Give a whole number from 0 to 999."
 
 // A limit is none if the council hasn't agreed on one.
