@@ -54,3 +54,15 @@ hgroup p { margin: 0; font-size: 0.85rem }
 
 [role="tablist"] { margin-bottom: 1rem }
 [role="tab"] { font-size: 1rem; font-weight: 600 }
+
+@media screen {
+  .print-only { display: none }
+}
+
+@page { margin: 15mm }
+
+@media print {
+  :root { --paper: white; font-size: 13px }
+  .app { padding: 0 }
+  .masthead, [role="tablist"], .workspace { display: none }
+}

@@ -5,6 +5,7 @@ import widgets/tooltips { Tooltips }
 import ./state
 import ./views/crews { CrewsCard }
 import ./views/cycle { CycleCard }
+import ./views/report { Report }
 import ./views/sides { Sides }
 import ./views/terms_card { TermsCard }
 import ./views/toolbar { Toolbar }
@@ -13,6 +14,7 @@ import ./views/year_card { YearCard }
 table Step | label: Str {
   draw     | "Draw"
   unroll   | "Unroll the year"
+  compare  | "Compare"
 }
 
 type Shortcut = undo | redo
@@ -56,7 +58,10 @@ view Page() {
         match @step {
           :draw => <Workspace><CycleCard/><CrewsCard/></Workspace>
           :unroll => <Workspace><YearCard/></Workspace>
+          :compare => {}
         }
+        // The comparison is what's printed, whichever step is on the screen.
+        <div class.print-only={@step != :compare}><Report/></div>
       </Panel>
     </main>
     <Tooltips/>

@@ -14,6 +14,13 @@ pub type Breach =
   | few_weekends(crew: Int, free: Int)
   | weekend_run(crew: Int, length: Int?)
 
+pub fn Breach.crew(self) -> Int? {
+  match self {
+    :clock_change(crew, _) | :few_weekends(crew, _) | :weekend_run(crew, _) => crew
+    :short_rest(_) | :long_run(_) => none
+  }
+}
+
 pub fn breaches(schedule: Schedule, term: Term, limit: Limit) -> List<Breach> {
   spec pattern = schedule.pattern
   spec is_kept = result.is_empty()
@@ -96,6 +103,10 @@ fn weekend_run_breaches(schedule: Schedule, limit: Limit) -> List<Breach> {
 pub data Verdict { key term: Term, limit: Limit?, breaches: List<Breach> }
 
 pub fn Verdict.is_broken(self) -> Bool { not @breaches.is_empty() }
+
+pub fn Verdict.is_broken_for(self, crew: Int) -> Bool {
+  @breaches.any(breach => breach.crew() is none or breach.crew() == crew)
+}
 
 pub fn verdicts(schedule: Schedule, terms: Terms) -> List<Verdict> {
   Term.all.map(term => {

@@ -1,20 +1,21 @@
 // The figures by which a crew's year is compared under two patterns.
+import fields
 import ./rest { After }
 import ./runs
 import ./schedule { Schedule }
 import ./terms { Term }
 
-pub table Measure | label: Str              | is_duration: Bool | term: Term? {
-  shifts          | "Shifts"                | false             | none
-  nights          | "Night shifts"          | false             | none
-  minutes         | "Minutes in the year"   | false             | none
-  week            | "Average week"          | true              | none
-  rest            | "Shortest rest"         | true              | :rest
-  recovery        | "Shortest after nights" | true              | :recovery
-  night_run       | "Nights in a row"       | false             | :night_run
-  shift_run       | "Working days in a row" | false             | :shift_run
-  free_weekends   | "Free weekends"         | false             | :free_weekends
-  weekend_run     | "Weekends in a row"     | false             | :weekend_run
+pub table Measure | label: Str                 | is_duration: Bool | term: Term? {
+  shifts          | "Shifts"                   | false             | none
+  nights          | "Night shifts"             | false             | none
+  minutes         | "Minutes in the year"      | false             | none
+  week            | "Average week"             | true              | none
+  rest            | "Shortest rest"            | true              | :rest
+  recovery        | "Shortest after nights"    | true              | :recovery
+  night_run       | "Nights in a row"          | false             | :night_run
+  shift_run       | "Working days in a row"    | false             | :shift_run
+  free_weekends   | "Free weekends"            | false             | :free_weekends
+  weekend_run     | "Weekends worked in a row" | false             | :weekend_run
 }
 
 // A figure is absent if the pattern has no such crew, or the crew has no such shift to rest after.
@@ -44,6 +45,7 @@ fn shortest_rest(schedule: Schedule, crew: Int, after: After) -> Figure {
 fn longest_run(marks: [Bool]) -> Figure { :amount(runs.longest(marks) else return :endless) }
 
 pub type Trend = better | worse | neither
+pub Trend is fields.Fields
 
 // Only the council's terms say which way is better, so hours and counts of shifts are neither.
 pub fn trend(measure: Measure, present: Figure, proposed: Figure) -> Trend {

@@ -9,7 +9,7 @@ import ../state
 import ./details { DetailsDialog }
 import ./stepper { Stepper }
 import ./timeline { pieces }
-import ./week { Bar, Week, WeekdayNames }
+import ./week { Bar, OffsetNote, Week, WeekdayNames }
 import ./words
 
 pub view CycleCard() {
@@ -41,11 +41,7 @@ pub view CycleCard() {
       <TemplateMenu/>
     </div>
     <Weeks pattern={@pattern}/>
-    if @pattern.offsets.any(offset => offset % 7 != 0) {
-      <small class="muted offset-note">
-        "A crew that isn’t offset by whole weeks works these shifts on other weekdays. The terms go by each crew’s own weekends."
-      </small>
-    }
+    <OffsetNote pattern={@pattern}/>
     if @is_describing {
       <DetailsDialog pattern={@pattern} on.close={@is_describing = false}/>
     }

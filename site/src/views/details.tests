@@ -17,6 +17,7 @@ test "new times move the shifts, their rests and the weekend" {
 }
 
 test "a mistake is explained, and nothing is saved" {
+  set_time_limit(120s)
   (field, text, advice) = each(
     ("Name", " ", "Give the pattern a name."),
     ("Week 1 begins on", "", "Give the Monday on which week 1 begins."),

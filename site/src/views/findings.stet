@@ -11,7 +11,7 @@ pub fn findings(pattern: Pattern, verdict: Verdict) -> List<Text> {
   var crews_by_text = Map<Text, List<Text>>()
   for breach in verdict.breaches {
     edit crews = crews_by_text.get_or_insert(describe(pattern, breach), [])
-    if crew_of(breach) is some(crew) { crews.push(crew_names[crew]) }
+    if breach.crew() is some(crew) { crews.push(crew_names[crew]) }
   }
 
   crews_by_text.map((text, crews) => match crews.size {
@@ -19,13 +19,6 @@ pub fn findings(pattern: Pattern, verdict: Verdict) -> List<Text> {
     1 => "Crew {crews[0]}: {text}"
     else => "Crews {crews.join(", ")}: {text}"
   })
-}
-
-fn crew_of(breach: Breach) -> Int? {
-  match breach {
-    :clock_change(crew, _) | :few_weekends(crew, _) | :weekend_run(crew, _) => crew
-    :short_rest(_) | :long_run(_) => none
-  }
 }
 
 fn describe(pattern: Pattern, breach: Breach) -> Text {

@@ -1,5 +1,6 @@
 // Small drawings that fit on one line.
 import ../rules/pattern { Pattern }
+import ../rules/roster { Roster }
 
 // What a crew works in the weeks of one cycle, from the pattern's first Monday.
 pub view CycleStrip(pattern: Pattern, crew: Int) {
@@ -7,6 +8,24 @@ pub view CycleStrip(pattern: Pattern, crew: Int) {
     for day in 0..pattern.days.size {
       duty = pattern.duty(day - pattern.offsets[crew])
       <span class="duty-{duty.name}">{duty.letter}</span>
+    }
+  </div>
+}
+
+// A mark for each weekend of the year, which is tall if it's free.
+pub view WeekendStrip(label: Str, roster: Roster?) {
+  <div class="weekend-strip">
+    <small>{label}</small>
+    if roster is some(year) {
+      <div
+        class="marks"
+        role="img"
+        aria-label="{year.free_weekends()} of {year.saturdays().size} weekends are free"
+      >
+        for day in year.saturdays() { <span class.free={day.begins_free_weekend}></span> }
+      </div>
+    } else {
+      <small>"This pattern has no such crew."</small>
     }
   </div>
 }

@@ -4,6 +4,7 @@ import ../rules/breaches { Verdict }
 import ../rules/terms { Limit, Term }
 import ../state
 import ./findings { findings }
+import ./words
 
 const findings_at_a_glance = 3
 
@@ -32,14 +33,14 @@ view TermRow(verdict: Verdict) {
     <Outcome verdict={verdict}/>
     <h3>{term.title}</h3>
     <label class="limit">
-      if term.is_minimum { "at least" } else { "at most" }
+      {words.bound(term)}
       <input
         aria-label={term.title}
         inputmode="numeric"
         value={verdict.limit}
         on.change={set_limit(term, value)}
       />
-      {term.unit}
+      {words.unit(term, verdict.limit)}
     </label>
     if verdict.is_broken() {
       <Findings sentences={findings(state.shown.pattern, verdict)}/>

@@ -22,5 +22,8 @@ pub view Toolbar() {
     >
       <Icon name={icons.redo_2}/>
     </button>
+    <button class="primary" on.click={Window.print()}>
+      <Icon name={icons.printer}/>"Print comparison"
+    </button>
   </div>
 }

@@ -99,3 +99,11 @@ view Weekend(pattern: Pattern, day: Int) {
     <span class="weekend">"Worked"</span>
   }
 }
+
+pub view OffsetNote(pattern: Pattern) {
+  if pattern.offsets.any(offset => offset % 7 != 0) {
+    <small class="muted offset-note">
+      "A crew that isn’t offset by whole weeks works these shifts on other weekdays. The terms go by each crew’s own weekends."
+    </small>
+  }
+}

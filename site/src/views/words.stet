@@ -1,11 +1,13 @@
 // How times and dates are written on the page.
 import time
 import ../rules/shifts { Hours }
+import ../rules/terms { Term }
 
 pub const weekdays = ["Monday", "Tuesday", "Wednesday", "Thursday", "Friday", "Saturday", "Sunday"]
 
 pub fn duration(minutes: Int) -> Text {
   if minutes < 0 { return "−{duration(-minutes)}" }
+  if 0 < minutes < 60 { return "{minutes} min" }
   hours = "{(minutes / 60).with_commas()} h"
   if minutes % 60 == 0 { hours } else { "{hours} {(minutes % 60).zero_pad(2)}" }
 }
@@ -21,5 +23,14 @@ pub fn cycle_day(day: Int, weeks: Int) -> Text {
   "{weekdays[day % 7]} of week {day / 7 % weeks + 1}"
 }
 
-expect [0, 485, -30, 131_040].map(duration) == ["0 h", "8 h 05", "−0 h 30", "2,184 h"]
+pub fn bound(term: Term) -> Str {
+  if term.is_minimum { "at least" } else { "at most" }
+}
+
+pub fn unit(term: Term, amount: Int?) -> Text {
+  if amount == 1 { term.unit.strip_suffix("s") else term.unit } else { term.unit }
+}
+
+expect unit(:night_run, 1) == "night" and unit(:free_weekends, 1) == "a year"
+expect [0, 485, -30, 131_040].map(duration) == ["0 h", "8 h 05", "−30 min", "2,184 h"]
 expect cycle_day(29, 4) == "Tuesday of week 1"

@@ -1,0 +1,135 @@
+// The comparison that the council prints and takes to the meeting.
+import fields
+import extra/data_table { column }
+import ../rules/breaches { Verdict }
+import ../rules/cover
+import ../rules/pattern { Pattern, crew_names }
+import ../rules/review { Side }
+import ../rules/shifts { Duty }
+import ../state
+import ./crew_comparison { CrewComparison }
+import ./findings { findings, staffing }
+import ./sides { Summary }
+import ./week { OffsetNote, Week, WeekdayNames }
+import ./words
+
+pub view Report() {
+  live crews = max(state.present.rosters.size, state.proposed.rosters.size)
+
+  <article class="card report">
+    <hgroup>
+      <h2>"The present and proposed shift patterns in {state.review.year}"</h2>
+      <p>"Tested against the works council’s terms"</p>
+    </hgroup>
+    <div class="pair">
+      <Outline side={:present} pattern={state.present.pattern} verdicts={state.present_verdicts}/>
+      <Outline
+        side={:proposed}
+        pattern={state.proposed.pattern}
+        verdicts={state.proposed_verdicts}
+      />
+    </div>
+    <section class="outcomes">
+      <h3>"Term by term"</h3>
+      <Outcomes/>
+    </section>
+    <section class="by-crew">
+      <hgroup>
+        <h3>"Crew by crew"</h3>
+        <p>
+          "✕ marks a figure that breaks a term. The strips show the year’s weekends, with a bar for each free one."
+        </p>
+      </hgroup>
+      <div class="pair">
+        for crew in 0..@crews { <CrewComparison crew={crew}/> }
+      </div>
+    </section>
+    <Method/>
+  </article>
+}
+
+view Outline(side: Side, pattern: Pattern, verdicts: [Verdict]) {
+  <section class="outline" data-outline={side.name}>
+    <div class="row"><small>"{side.label} pattern"</small><Summary verdicts={verdicts}/></div>
+    <h3>{pattern.name}</h3>
+    <div class="chart">
+      <WeekdayNames/>
+      for week in 0..pattern.weeks() {
+        <Week pattern={pattern} verdicts={verdicts} week={week}/>
+      }
+    </div>
+    <p>"{shift_times(pattern)}. {offsets(pattern)}. {staffing(pattern, cover.gaps(pattern))}"</p>
+    <OffsetNote pattern={pattern}/>
+  </section>
+}
+
+fn shift_times(pattern: Pattern) -> Text {
+  used = Duty.all.filter(duty => pattern.days.has(duty))
+  times = used.filter_map(duty => "{duty.label} {words.clock_range(try pattern.times.hours(duty))}")
+  if times.is_empty() { "No shifts" } else { times.join(", ") }
+}
+
+fn offsets(pattern: Pattern) -> Text {
+  crews =
+    List.filled_by(pattern.offsets.size, crew => "{crew_names[crew]}\u{a0}{pattern.offsets[crew]}")
+  "Offsets in days from {words.date(pattern.first_monday)}: {crews.join(", ")}"
+}
+
+data OutcomeRow { index: Int, term: Text, limit: Text }
+OutcomeRow is fields.Fields
+
+fn outcome_row(verdict: Verdict) -> OutcomeRow {
+  term = verdict.term
+  limit = verdict.limit.map(amount => "{words.bound(term)} {amount} {words.unit(term, amount)}")
+  OutcomeRow { index: Int(term), term: term.title, limit: limit else "none agreed" }
+}
+
+view Outcomes() {
+  live columns = [
+    column("term", "Term", sortable: false, cell_class: "wrap"),
+    column("limit", "Limit", sortable: false),
+    column("present", "Present", cell_class: "wrap", has_data: false),
+    column("proposed", "Proposed", cell_class: "wrap", has_data: false),
+  ]
+  live table = data_table.table(state.present_verdicts.map(outcome_row), row => row.term, @columns)
+
+  <data_table.Table table={@table} label="Term by term">
+    view cell(row, field) {
+      match field {
+        "present" => <Outcome
+          pattern={state.present.pattern}
+          verdict={state.present_verdicts[row.index]}
+        />
+        "proposed" => <Outcome
+          pattern={state.proposed.pattern}
+          verdict={state.proposed_verdicts[row.index]}
+        />
+        else => "{@table.cell_text(row, field)}"
+      }
+    }
+  </data_table.Table>
+}
+
+view Outcome(pattern: Pattern, verdict: Verdict) {
+  if verdict.limit is none {
+    <span class="muted">"Not checked"</span>
+  } else if verdict.is_broken() {
+    <div class="danger">
+      for sentence in findings(pattern, verdict) { <div>"✕ {sentence}"</div> }
+    </div>
+  } else {
+    <span class="success kept">"✓ Kept"</span>
+  }
+}
+
+view Method() {
+  <p class="method">
+    <strong>"How this was counted. "</strong>
+    "Rest and runs are followed across the join where the cycle repeats. "
+    "A weekend runs from Saturday 00:00 to Monday 00:00, and is free only if no shift touches it, including Friday’s night shift. "
+    "It belongs to the year of its Saturday. "
+    "A crew’s minutes are the sum of the shifts drawn on the year’s days, each from its start to its end. "
+    "Breaks, leave and public holidays aren’t taken off. "
+    "Clocks: {state.review.clocks.label}."
+  </p>
+}

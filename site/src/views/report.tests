@@ -1,0 +1,72 @@
+import test_tabs { BrowserTab, css }
+import ../helpers { open, open_cycle }
+import ../rules/review { example }
+
+with test_tabs
+
+fn rows(tab: BrowserTab, within: Str) -> List<Text> {
+  tab.texts(css("{within} tbody td")).chunks(4).map(row => row.join(" | "))
+}
+
+// 2027 is thirteen cycles and one more Friday, which is the Friday of crew B's third week. That
+// crew is between two early shifts when the clocks go forward.
+test "a crew's figures are set side by side" {
+  tab = open()
+  tab.click("Compare")
+  expect rows(tab, "[data-crew='1']") == [
+    "Shifts | 274 | 274 | same",
+    "Night shifts | 91 | 91 | same",
+    "Minutes in the year | 131,520 | 131,520 | same",
+    "Average week | 42 h 02 | 42 h 02 | same",
+    "Shortest rest | 15 h | ✕ 8 h | −7 h",
+    "Shortest after nights | 48 h | 56 h | +8 h",
+    "Nights in a row | 3 | ✕ 5 | +2",
+    "Working days in a row | 7 | 7 | same",
+    "Free weekends | 13 | ✕ 0 | −13",
+    "Weekends worked in a row | 3 | ✕ no end | more",
+  ]
+  expect tab.texts(css("[data-crew='1'] .trend-better")) == ["+8 h"]
+  expect tab.texts(css("[data-crew='1'] .trend-worse")) == ["−7 h", "+2", "−13", "more"]
+  expect tab.count(css("[data-crew='1'] .free")) == 13
+  expect tab.count(css("[data-crew='1'] .weekend-strip:not(:last-child) .free:nth-child(4n + 2)"))
+    == 13
+
+  // Crew A gains a shift on that Friday, and loses an hour on the night when the clocks go forward.
+  expect rows(tab, "[data-crew='0']")[2] == "Minutes in the year | 131,040 | 131,460 | +420"
+}
+
+test "each term has its limit and both outcomes" {
+  var review = example(2027)
+  (review.terms.recovery, review.terms.shift_run, review.terms.weekend_run) = (none, 8, 1)
+  tab = open(review: review)
+  tab.click("Compare")
+  expect rows(tab, ".outcomes") == [
+    "Rest between shifts | at least 11 hours | ✓ Kept | ✕ Only 8 h after the late shift on Friday of week 3.",
+    "Rest after nights | none agreed | Not checked | Not checked",
+    "Nights in a row | at most 4 nights | ✓ Kept | ✕ 5 in a row from Saturday of week 4, across the join.",
+    "Working days in a row | at most 8 days | ✓ Kept | ✓ Kept",
+    "Free weekends | at least 12 a year | ✓ Kept | ✕ Crews A, B, C, D: no free weekend all year.",
+    "Weekends worked in a row | at most 1 weekend | ✕ Crews A, B, C, D: 3 in a row. | ✕ Crews A, B, C, D: every weekend, without end.",
+  ]
+}
+
+test "a breach is marked only for the crews that have it, and a missing crew has dashes" {
+  tab = open_cycle("EEEEE--", offsets: [0, 2])
+  tab.click("Compare")
+  expect [0, 1, 2].map(crew => rows(tab, "[data-crew='{crew}']")[8]) == [
+    "Free weekends | 13 | 52 | +39",
+    "Free weekends | 13 | ✕ 0 | −13",
+    "Free weekends | 13 | – | –",
+  ]
+  expect tab.texts(css("[data-outline=proposed] p")) == [
+    "Early 06:00–14:00. Offsets in days from 4 January 2027: A 0, B 2. No crew is at work for 112 h of each cycle, first at 00:00 on Monday of week 1.",
+  ]
+  expect tab.count(css(".offset-note")) == 1
+}
+
+test "the comparison is what's printed, from any step" {
+  tab = open()
+  expect tab.is_visible(css(".cycle")) and not tab.is_visible(css(".report"))
+  tab.set_printing(true)
+  expect tab.is_visible(css(".report")) and not tab.is_visible(css(".cycle"))
+}
