@@ -1,6 +1,8 @@
 // The card that unrolls the pattern over a year, one crew at a time.
 import fields
+import icons { Icon }
 import extra/data_table { column }
+import ../files
 import ../rules/pattern { crew_names }
 import ../rules/review { Review }
 import ../rules/roster { Roster }
@@ -52,6 +54,9 @@ pub view YearCard() {
           "Each shift counts from its start to its end, breaks included, on the day that it’s drawn."
         </p>
       </hgroup>
+      <button class="small" on.click={files.save_shifts()}>
+        <Icon name={icons.download}/>"All crews’ shifts as CSV"
+      </button>
     </header>
     <Sum roster={@roster} times={state.shown.pattern.times}/>
   </section>

@@ -1,0 +1,51 @@
+// Files, by which a review is passed to other members, and its sums are checked elsewhere.
+import browser
+import csv
+import json
+import widgets/toasts
+import ./rules/pattern { crew_names }
+import ./rules/review { Review }
+import ./rules/schedule { Schedule }
+import ./state
+import ./views/words { clock }
+
+pub fn save_review() {
+  Files.download(File([json.encode(state.review)], "shift-review-{state.review.year}.json"))
+}
+
+pub action open_review(file: File) {
+  queue if running
+
+  if await Files.read_text(file) is some(text) and json.try_decode<Review>(text) is some(review) {
+    state.save(review)
+    toasts.show("Opened {Files.name(file)}.", kind: :success)
+  } else {
+    toasts.show("{Files.name(file)} isn’t a saved review, so nothing has changed.", kind: :error)
+  }
+}
+
+pub fn save_shifts() {
+  name = "{state.side.name}-shifts-{state.review.year}.csv"
+  Files.download(File([shifts_as_csv(state.shown)], name))
+}
+
+fn shifts_as_csv(schedule: Schedule) -> Text {
+  var writer = csv.Writer.for_people(',')
+  writer.write_row(["Crew", "Day", "Shift", "Start", "End", "Minutes"])
+  for crew, roster in schedule.rosters {
+    for day in roster.days {
+      hours = schedule.pattern.times.hours(day.duty) else continue
+      (start, end) = (clock(hours.start), clock(hours.end))
+      writer.write_row([
+        crew_names[crew],
+        "{day.date()}",
+        day.duty.label,
+        start,
+        end,
+        "{day.minutes}",
+      ])
+    }
+  }
+
+  writer.take_text()
+}
