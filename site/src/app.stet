@@ -40,11 +40,20 @@ view Page() {
     <header class="masthead">
       <hgroup>
         <h1>"Shift Pattern Review"</h1>
-        <p>"Test a rotating shift pattern against the works council’s terms."</p>
+        if state.is_example {
+          <p>"This is an example. Draw your patterns over it, and enter your terms."</p>
+        } else {
+          <p>"Test a rotating shift pattern against the works council’s terms."</p>
+        }
       </hgroup>
       <Toolbar/>
     </header>
     <main>
+      if state.is_unreadable {
+        <p class="alert warning" role="alert">
+          "The review kept in this browser couldn’t be read."
+        </p>
+      }
       <Tabs
         id="steps"
         aria-label="Steps"

@@ -9,3 +9,11 @@ test "the first visit draws the example proposal, with its faults marked" {
   expect tab.texts(css(".cycle [data-week] .weekend"))
     == ["Worked", "Lost to Friday night", "Worked", "Worked"]
 }
+
+test "a damaged save is reported, and the example stands in" {
+  tab = open_tab("/")
+  tab.store(:local, "shift-review", "damaged")
+  tab.reload()
+  expect tab.is_visible("The review kept in this browser couldn’t be read.")
+  expect tab.has_text(css(".masthead"), "This is an example.")
+}

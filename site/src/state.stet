@@ -13,6 +13,9 @@ live saved = storage.slot("shift-review", @first_review, on.outside_change: forg
 
 var history = History<Review>.new(max_steps: 200)
 
+// Whether the latest step is typing in the response, which further typing then joins.
+var is_writing = false
+
 // The pattern that's being looked at and changed.
 pub var side = Side.proposed
 
@@ -20,6 +23,8 @@ pub var side = Side.proposed
 pub var draft: Change? = none
 
 pub live review = @saved.value
+pub live is_example = @review == example(@review.year)
+pub live is_unreadable = @saved.is_unreadable
 pub live can_undo = @history.can_undo()
 pub live can_redo = @history.can_redo()
 
@@ -55,6 +60,14 @@ pub fn save(next: Review) {
   if next == @review { return }
   @history.record(@review)
   @saved.set(next)
+  @is_writing = false
+}
+
+pub fn write_response(response: Str) {
+  next = Review { ..@review, response }
+  if next == @review { return }
+  if @is_writing { @saved.set(next) } else { save(next) }
+  @is_writing = true
 }
 
 pub fn make(change: Change) {
@@ -92,10 +105,12 @@ fn restore(other: Review) {
   }
 
   @saved.set(other)
+  @is_writing = false
 }
 
 // Another tab has changed the review, and Undo here would erase its work.
 fn forget_steps() {
   drop_draft()
   @history.clear()
+  @is_writing = false
 }

@@ -33,6 +33,7 @@ pub view Report() {
       <h3>"Term by term"</h3>
       <Outcomes/>
     </section>
+    <Response/>
     <section class="by-crew">
       <hgroup>
         <h3>"Crew by crew"</h3>
@@ -120,6 +121,20 @@ view Outcome(pattern: Pattern, verdict: Verdict) {
   } else {
     <span class="success kept">"✓ Kept"</span>
   }
+}
+
+// A text area is cut off on paper, so a printout has a paragraph in its place.
+view Response() {
+  <section class="response" class.is-blank={state.review.response.is_blank()}>
+    <h3>"The council’s response"</h3>
+    <textarea
+      aria-label="The council’s response"
+      placeholder="What you write here is printed with the comparison."
+      value={state.review.response}
+      on.input={state.write_response(value)}
+    ></textarea>
+    <p class="print-only">{state.review.response}</p>
+  </section>
 }
 
 view Method() {

@@ -70,3 +70,15 @@ test "the comparison is what's printed, from any step" {
   tab.set_printing(true)
   expect tab.is_visible(css(".report")) and not tab.is_visible(css(".cycle"))
 }
+
+test "the response is printed and kept, and its typing is one step" {
+  tab = open()
+  tab.click("Compare")
+  for text in ["We", "We object."] { tab.type(css("textarea"), text) }
+  tab.click("Undo")
+  expect tab.value(css("textarea")) == "" and tab.is_disabled("Undo")
+  tab.click("Redo")
+  tab.reload()
+  tab.set_printing(true)
+  expect tab.texts(css(".response p")) == ["We object."]
+}
