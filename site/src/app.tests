@@ -1,4 +1,5 @@
 import test_tabs { css, open_tab }
+import ./helpers { open_cycle }
 
 with test_tabs
 
@@ -16,4 +17,19 @@ test "a damaged save is reported, and the example stands in" {
   tab.reload()
   expect tab.is_visible("The review kept in this browser couldn’t be read.")
   expect tab.has_text(css(".masthead"), "This is an example.")
+}
+
+test "every step fits a phone, even with the largest pattern" {
+  set_time_limit(120s)
+  tab = open_cycle("EELLNN--".repeat(14), offsets: [0, 1, 2, 3, 4, 5, 6, 7])
+  tab.resize(360, 740)
+  for step in Step.all {
+    tab.click(step.label)
+    expect not tab.overflows_horizontally(css("html"))
+  }
+}
+
+test "random use breaks nothing" {
+  set_time_limit(120s)
+  open_tab("/").run_random_steps(60)
 }

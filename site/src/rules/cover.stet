@@ -35,9 +35,10 @@ pub fn unstaffed_minutes(pattern: Pattern) -> Int { gaps(pattern).sum(gap => gap
 pub fn best_stagger(pattern: Pattern) -> List<Offset> {
   size = pattern.days.size
   crews = pattern.offsets.size
+  var trial = copy pattern
   best = List.filled_by(size, step => step).min_by(step => {
-    unstaffed = unstaffed_minutes(Pattern { ..pattern, offsets: staggered(pattern, step) })
-    (unstaffed, step % 7 != 0, (step * crews - size).abs())
+    trial.offsets = staggered(pattern, step)
+    (unstaffed_minutes(trial), step % 7 != 0, (step * crews - size).abs())
   })
 
   staggered(pattern, best else panic("a cycle has days"))

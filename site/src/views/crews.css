@@ -1,5 +1,6 @@
 .beside { display: flex; flex-wrap: wrap; align-items: center; justify-content: center; gap: 1rem 1.75rem }
-.wheel-box { flex: 0 1 23rem }
+/* The wheel mustn't move while it's being turned, though the text beside it changes. */
+.wheel-box { flex: 0 1 23rem; align-self: start }
 .offsets { flex: 1 1 18rem; display: grid; gap: 0.9rem }
 
 .crew { display: grid; gap: 0.3rem }

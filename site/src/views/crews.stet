@@ -7,6 +7,7 @@ import ../state
 import ./findings { staffing }
 import ./stepper { Stepper }
 import ./strips { CycleStrip }
+import ./week { OffsetNote }
 import ./wheel { Wheel }
 import ./words
 
@@ -49,6 +50,7 @@ pub view CrewsCard() {
         </div>
       </div>
     </div>
+    <OffsetNote pattern={@pattern}/>
   </section>
 }
 

@@ -9,7 +9,7 @@ import ../state
 import ./details { DetailsDialog }
 import ./stepper { Stepper }
 import ./timeline { pieces }
-import ./week { Bar, OffsetNote, Week, WeekdayNames }
+import ./week { Bar, Week, WeekdayNames }
 import ./words
 
 pub view CycleCard() {
@@ -41,7 +41,6 @@ pub view CycleCard() {
       <TemplateMenu/>
     </div>
     <Weeks pattern={@pattern}/>
-    <OffsetNote pattern={@pattern}/>
     if @is_describing {
       <DetailsDialog pattern={@pattern} on.close={@is_describing = false}/>
     }

@@ -35,10 +35,10 @@ fn describe(pattern: Pattern, breach: Breach) -> Text {
 
 fn describe_rest(pattern: Pattern, rest: Rest) -> Text {
   minutes = rest.span.minutes()
-  amount = if minutes < 0 {
-    "An overlap of {duration(-minutes)}"
-  } else {
-    "Only {duration(minutes)}"
+  amount = match minutes {
+    0 => "No rest at all"
+    _ if minutes < 0 => "An overlap of {duration(-minutes)}"
+    else => "Only {duration(minutes)}"
   }
 
   shift = "the {pattern.duty(rest.day).name} shift on {cycle_day(rest.day, pattern.weeks())}"

@@ -35,7 +35,7 @@ test "erasing Friday's night frees the weekend" {
 
 test "rest and working days are checked across the join" {
   tab = open_cycle("EEEEE-- ----NNN")
-  at_join = "Only 0 h after the night shift on Sunday of week 2, across the join."
+  at_join = "No rest at all after the night shift on Sunday of week 2, across the join."
   expect helpers.findings(tab, :rest) == [at_join]
   expect helpers.findings(tab, :recovery) == [at_join]
   expect helpers.findings(tab, :shift_run) == ["8 in a row from Friday of week 2, across the join."]

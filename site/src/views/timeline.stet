@@ -6,6 +6,9 @@ const minutes_per_week = 7 * minutes_per_day
 // `left` and `width` are percentages of the row.
 pub data Piece { left: F64, width: F64, is_first: Bool, is_last: Bool }
 
+// Whether the end of the row has cut this too small for a label.
+pub fn Piece.is_offcut(self) -> Bool { @width < 2.0 and not (@is_first and @is_last) }
+
 // The parts of a span that fall in one week. What runs past the last week comes back in the first.
 pub fn pieces(span: Span, week: Int, weeks: Int) -> List<Piece> {
   var found = List<Piece>()

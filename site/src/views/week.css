@@ -36,7 +36,7 @@
 }
 
 .block { background: var(--duty); color: var(--on-duty) }
-.flag { color: var(--destructive); font-size: 0.68rem }
+.flag { font-size: 0.68rem }
 
 .flag-rest, .flag-recovery {
   border: 1.5px dashed var(--destructive);
@@ -47,12 +47,14 @@
 .flag-night_run { top: calc(88% - 1px) }
 .flag-shift_run { top: calc(12% - 2px) }
 
-.flag-night_run span, .flag-shift_run span {
-  padding: 1px 6px;
+.flag span {
+  padding: 1px 0.45em;
   border-radius: 1rem;
   background: var(--breach);
   color: white;
 }
+
+:is(.flag-rest, .flag-recovery) .raised { position: absolute; bottom: 100% }
 
 .carried-in { border-top-left-radius: 0; border-bottom-left-radius: 0 }
 .carried-on { border-top-right-radius: 0; border-bottom-right-radius: 0 }
@@ -65,5 +67,5 @@
   .week { grid-template-columns: 0.8rem minmax(0, 1fr) 2.7rem; gap: 0.25rem; font-size: 0.62rem }
   .week-number span { display: none }
   .block, .flag { border-radius: 2px; font-size: 0.58rem }
-  .flag-rest span { translate: 0 -1.25rem }
+  :is(.flag-rest, .flag-recovery) span { position: absolute; bottom: 100% }
 }

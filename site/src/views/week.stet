@@ -3,7 +3,6 @@ import ../rules/breaches { Breach, Verdict }
 import ../rules/pattern { Pattern }
 import ../rules/roster { saturday }
 import ../rules/shifts { Span, minutes_per_day }
-import ../rules/terms { Term }
 import ../rules/weekends
 import ./timeline { Piece, pieces }
 import ./words
@@ -40,7 +39,7 @@ view Blocks(pattern: Pattern, week: Int) {
     shift = pattern.shift(day) else continue
     for i, piece in pieces(shift, week, pattern.weeks()) key i {
       <Bar piece={piece} class="block duty-{duty.name}">
-        if piece.width > 2.0 { {duty.letter} }
+        if not piece.is_offcut() { {duty.letter} }
       </Bar>
     }
   }
@@ -48,15 +47,18 @@ view Blocks(pattern: Pattern, week: Int) {
 
 view Flags(pattern: Pattern, verdict: Verdict, week: Int) {
   for n, breach in verdict.breaches key n {
-    (span, label) = flag(pattern, verdict.term, breach) else continue
+    (span, label) = flag(pattern, breach) else continue
     for i, piece in pieces(span, week, pattern.weeks()) key i {
-      <Bar piece={piece} class="flag flag-{verdict.term.name}"><span>{label}</span></Bar>
+      <Bar piece={piece} class="flag flag-{verdict.term.name}">
+        if not piece.is_offcut() { <span class.raised={piece.width < 4.0}>{label}</span> }
+      </Bar>
     }
   }
 }
 
 pub view Bar(piece: Piece, children: view(), ...div) {
   <div
+    role="presentation"
     style.left="{piece.left.round_to(2)}%"
     style.width="{piece.width.round_to(2)}%"
     class.carried-in={not piece.is_first}
@@ -68,7 +70,7 @@ pub view Bar(piece: Piece, children: view(), ...div) {
 }
 
 // Where to mark a breach, and what to write on it. One that's about a single crew has no mark.
-fn flag(pattern: Pattern, term: Term, breach: Breach) -> (Span, Text)? {
+fn flag(pattern: Pattern, breach: Breach) -> (Span, Text)? {
   match breach {
     :short_rest(rest) => {
       (start, end) = (rest.span.start, rest.span.end)
@@ -103,7 +105,7 @@ view Weekend(pattern: Pattern, day: Int) {
 pub view OffsetNote(pattern: Pattern) {
   if pattern.offsets.any(offset => offset % 7 != 0) {
     <small class="muted offset-note">
-      "A crew that isn’t offset by whole weeks works these shifts on other weekdays. The terms go by each crew’s own weekends."
+      "A crew that isn’t offset by whole weeks works the cycle on other weekdays than those drawn. The terms go by each crew’s own weekends."
     </small>
   }
 }

@@ -6,6 +6,7 @@ text { text-anchor: middle; dominant-baseline: central }
 .face { fill: var(--weekday) }
 .weekend-wedge { stroke: var(--weekend) }
 .gap { stroke: var(--breach); opacity: 0.3 }
+.notch { stroke: var(--breach); stroke-width: 6 }
 .caption { fill: var(--muted-foreground); font-size: 13px }
 
 .ring { cursor: grab }

@@ -39,7 +39,10 @@ pub view Wheel(pattern: Pattern, gaps: [Span]) {
     on.pointermove={turn(event)}
   >
     <Face pattern={pattern}/>
-    for gap in gaps key gap.start { <Wedge pattern={pattern} span={gap} class="gap"/> }
+    for gap in gaps key gap.start {
+      <Wedge pattern={pattern} span={gap} class="gap"/>
+      <path class="notch" d={arc(pattern, gap, outer_radius + 3.0)}/>
+    }
     for crew in 0..pattern.offsets.size { <Ring pattern={pattern} crew={crew}/> }
     <Hub unstaffed={gaps.sum(gap => gap.minutes())}/>
   </svg>
@@ -60,7 +63,7 @@ view Face(pattern: Pattern) {
   <circle class="face" cx={center} cy={center} r={outer_radius}/>
   for week in 0..weeks {
     degrees = (F64(week) + 0.5) * 360.0 / F64(weeks)
-    (x, y) = dial.point(degrees / 360.0, outer_radius + 13.0)
+    (x, y) = dial.point(degrees / 360.0, outer_radius + 15.0)
     upright = if 90.0 < degrees < 270.0 { degrees + 180.0 } else { degrees }
     <Wedge pattern={pattern} span={weekends.span(week * 7 + saturday)} class="weekend-wedge"/>
     <text class="caption" transform="translate({x} {y}) rotate({upright})">"Week {week + 1}"</text>
