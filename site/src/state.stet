@@ -96,7 +96,7 @@ pub fn redo() {
   if @history.redo(edit later) { restore(later) }
 }
 
-// This turns to the pattern that changes, so that nothing is undone out of sight.
+// This turns to the pattern that changes, so that the other one isn't mistaken for it.
 fn restore(other: Review) {
   if other.proposed != @review.proposed {
     @side = :proposed

@@ -1,6 +1,6 @@
 // Where a schedule breaks one of the council's terms. A term is kept if it has no breaches.
 import ./pattern { Pattern, duty_on }
-import ./rest { After, Rest, is_short, short_rests }
+import ./rest { After, Rest, always_rests, short_rests }
 import ./runs { Run }
 import ./schedule { Schedule }
 import ./shifts { Duty }
@@ -32,7 +32,7 @@ pub fn breaches(schedule: Schedule, term: Term, limit: Limit) -> List<Breach> {
     :free_weekends => is_kept == every roster in schedule.rosters {
       roster.days.count(day => day.begins_free_weekend) >= limit
     }
-    :weekend_run => true
+    :weekend_run => true  // This one is only tested.
   }
 
   match term {
@@ -42,12 +42,6 @@ pub fn breaches(schedule: Schedule, term: Term, limit: Limit) -> List<Breach> {
     :shift_run => run_breaches(schedule.pattern, [:early, :late, :night], limit)
     :free_weekends => free_weekend_breaches(schedule, limit)
     :weekend_run => weekend_run_breaches(schedule, limit)
-  }
-}
-
-pub spec fn always_rests(pattern: Pattern, after: After, least: Int) -> Bool {
-  every day: Int {
-    every next_day: Int { not is_short(pattern, after, day, next_day, least) }
   }
 }
 

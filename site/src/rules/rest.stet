@@ -29,6 +29,12 @@ pub spec fn is_short(pattern: Pattern, after: After, day: Int, next_day: Int, le
     and starts_at(pattern, next_day) - ends_at(pattern, day) < least
 }
 
+pub spec fn always_rests(pattern: Pattern, after: After, least: Int) -> Bool {
+  every day: Int {
+    every next_day: Int { not is_short(pattern, after, day, next_day, least) }
+  }
+}
+
 pub fn rest_after(pattern: Pattern, after: After, day: Int) -> Rest? {
   claim (result is not none) == (duty_on(pattern, day) != :off and applies(pattern, after, day))
   claim if result is some(rest) {
@@ -52,11 +58,7 @@ pub fn short_rests(pattern: Pattern, after: After, least: Int) -> List<Rest> {
   claim every rest in result { is_short(pattern, after, rest.day, rest.next_day, least) }
 
   // If none is found, then there's none on any day at all, however often the cycle repeats.
-  claim if result.is_empty() {
-    every day: Int {
-      every next_day: Int { not is_short(pattern, after, day, next_day, least) }
-    }
-  }
+  claim result.is_empty() == always_rests(pattern, after, least)
 
   var found = List<Rest>()
   for day in 0..pattern.days.size {
@@ -74,4 +76,23 @@ pub fn short_rests(pattern: Pattern, after: After, least: Int) -> List<Rest> {
   }
 
   found
+}
+
+// Under a pattern that passes, no two shifts are too close, whether or not one follows the other.
+pub proof fn all_shifts_are_apart(pattern: Pattern, least: Int, day: Int, later: Int) {
+  require least >= 0, always_rests(pattern, :any_shift, least)
+  require Int.min_value() <= day < later <= Int.max_value()
+  require duty_on(pattern, day) != :off, duty_on(pattern, later) != :off
+  claim starts_at(pattern, later) - ends_at(pattern, day) >= least
+  decreases later - day
+
+  prove not is_short(pattern, :any_shift, day, later, least)
+  prove every between in day + 1..later {
+    if duty_on(pattern, between) != :off {
+      starts_at(pattern, later) - ends_at(pattern, day) >= least
+    }
+  } by {
+    all_shifts_are_apart(pattern, least, day, between)
+    all_shifts_are_apart(pattern, least, between, later)
+  }
 }

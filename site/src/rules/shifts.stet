@@ -59,6 +59,18 @@ pub fn Times.span(self, duty: Duty) -> Span? {
   claim if result is some(span) { 0 <= span.start < span.end < 3 * minutes_per_day }
   claim if result is some(span) and duty == :night { span.end > minutes_per_day }
 
+  // It keeps the hours that were entered, and only a night can begin on the next day.
+  claim if result is some(span) and @hours(duty) is some(entered) {
+    span.start % minutes_per_day == entered.start
+      and span.end % minutes_per_day == entered.end
+      and span.end - span.start < minutes_per_day
+      and if duty == :night {
+        noon <= span.start < minutes_per_day + noon
+      } else {
+        span.start < minutes_per_day
+      }
+  }
+
   hours = try @hours(duty)
   is_after_midnight = duty == :night and hours.start < noon
   start = if is_after_midnight { hours.start + minutes_per_day } else { hours.start }

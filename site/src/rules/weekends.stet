@@ -23,6 +23,7 @@ pub fn is_free(pattern: Pattern, saturday: Int) -> Bool {
   // Whatever the shifts' hours, nobody who works Friday night is told that their weekend is free.
   claim if result { duty_on(pattern, saturday - 1) != :night }
   claim if result { duty_on(pattern, saturday) == :off }
+  claim if result { duty_on(pattern, saturday + 1) is :off | :night }
 
   // Even Thursday's night could reach Saturday, if it began on Friday morning and were very long.
   for day in saturday - 2..saturday + 2 {
