@@ -62,7 +62,6 @@ pub fn short_rests(pattern: Pattern, after: After, least: Int) -> List<Rest> {
 
   var found = List<Rest>()
   for day in 0..pattern.days.size {
-    invariant every rest in found { is_short(pattern, after, rest.day, rest.next_day, least) }
     invariant if found.is_empty() {
       every earlier in 0..day { is_rested(pattern, after, earlier, least) }
     }
@@ -86,7 +85,6 @@ pub proof fn all_shifts_are_apart(pattern: Pattern, least: Int, day: Int, later:
   claim starts_at(pattern, later) - ends_at(pattern, day) >= least
   decreases later - day
 
-  prove not is_short(pattern, :any_shift, day, later, least)
   prove every between in day + 1..later {
     if duty_on(pattern, between) != :off {
       starts_at(pattern, later) - ends_at(pattern, day) >= least

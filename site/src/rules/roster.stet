@@ -30,9 +30,6 @@ pub fn unroll(pattern: Pattern, crew: Int, year: Year) -> Roster {
   var days = List<Day>()
   for number in year.first_day..year.end_day {
     invariant days.size == number - year.first_day
-    invariant every i, day in days {
-      day.number == year.first_day + i and follows_pattern(day, pattern, origin, year)
-    }
 
     days.push(unroll_day(pattern, origin, year, number))
   }

@@ -30,10 +30,7 @@ pub fn length_from(marks: [Bool], first: Int) -> Int? {
     if not marks[place.floor_mod(marks.size)] { return place - first }
   }
 
-  prove every i in 0..marks.size { marks[i] } by {
-    one_lap_reaches(first, i, marks.size)
-    prove is_marked(marks, first + (i - first).floor_mod(marks.size))
-  }
+  prove every i in 0..marks.size { marks[i] } by { one_lap_reaches(first, i, marks.size) }
 
   none
 }

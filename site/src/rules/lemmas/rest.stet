@@ -17,13 +17,14 @@ proof fn repeats_first_lap(pattern: Pattern, after: After, day: Int, next_day: I
   runs.same_walk(day, 1, size)
   runs.same_walk(day, next_day - day, size)
   runs.same_walk(size, day, size)
+
+  // The same shift comes round one cycle later, so the next can't be further off than that.
   prove duty_on(pattern, day + size) != :off
   prove next_day - day <= size
   prove every between in first + 1..first + (next_day - day) {
     duty_on(pattern, between) == :off
   } by {
     runs.same_walk(day, between - first, size)
-    prove duty_on(pattern, day + (between - first)) == :off
   }
 
   prove is_short(pattern, after, first, first + (next_day - day), least)

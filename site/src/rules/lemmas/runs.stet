@@ -1,25 +1,14 @@
 part of runs
 
-// Whole laps don't change a place in the cycle.
-proof fn laps_are_ignored(place: Int, laps: Int, size: Int) {
-  require 0 <= place < size
-  claim (place + laps * size).floor_mod(size) == place
-}
-
 // A walk ends at the same place in the cycle, whichever lap it begins on.
 pub proof fn same_walk(from: Int, steps: Int, size: Int) {
   require size > 0
   claim (from + steps).floor_mod(size) == (from.floor_mod(size) + steps).floor_mod(size)
-
-  end = from.floor_mod(size) + steps
-  laps_are_ignored(end.floor_mod(size), from.floor_div(size) + end.floor_div(size), size)
 }
 
 proof fn one_lap_reaches(from: Int, place: Int, size: Int) {
   require 0 <= place < size
   claim (from + (place - from).floor_mod(size)).floor_mod(size) == place
-
-  same_walk(place - from, from, size)
 }
 
 // Walks back from `first` to where its run begins, which can't be before the gap.
@@ -36,8 +25,6 @@ proof fn stops_after_gap(marks: [Bool], gap: Int, first: Int, limit: Int) {
     stops_after_gap(marks, gap, first - 1, limit)
   } else {
     start = first.floor_mod(marks.size)
-    same_walk(first, -1, marks.size)
-    prove stops_within(marks, start, limit)
     prove every place in start..=start + limit {
       is_marked(marks, place) == is_marked(marks, first + (place - start))
     } by {
@@ -55,7 +42,6 @@ proof fn every_run_stops(marks: [Bool], gap: Int, limit: Int) {
 
   claim every first: Int { stops_within(marks, first, limit) } by {
     lap_before = first - marks.size
-    one_lap_reaches(lap_before, gap, marks.size)
     stops_after_gap(marks, lap_before + (gap - lap_before).floor_mod(marks.size), first, limit)
   }
 }
