@@ -11,6 +11,14 @@ test "the first visit draws the example proposal, with its faults marked" {
     == ["Worked", "Lost to Friday night", "Worked", "Worked"]
 }
 
+test "Friday's night is drawn from Friday 22:00 to Saturday 06:00" {
+  tab = open_cycle("----N--")
+  week = tab.bounding_box(css("[data-week] .track"))
+  block = tab.bounding_box(css("[data-week] .block"))
+  hour = week.width / 168.0
+  expect (((block.x - week.x) / hour).round(), (block.width / hour).round()) == (118.0, 8.0)
+}
+
 test "a damaged save is reported, and the example stands in" {
   tab = open_tab("/")
   tab.store(:local, "shift-review", "damaged")

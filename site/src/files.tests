@@ -4,11 +4,12 @@ import ./rules/review { example }
 
 with test_tabs
 
-data ListedShift { crew: Text, day: Text, minutes: Int }
+data ListedShift { crew: Text, day: Text, start: Text, minutes: Int }
 
 ListedShift is csv.Csv {
   crew as "Crew"
   day as "Day"
+  start as "Start"
   minutes as "Minutes"
 }
 
@@ -58,5 +59,5 @@ test "the listed shifts add up to each crew's yearly minutes" {
   }
 
   expect shifts.sum(shift => shift.minutes) == 365 * 24 * 60
-  expect shifts.has(ListedShift { crew: "A", day: "2027-03-27", minutes: 420 })
+  expect shifts.has(ListedShift { crew: "A", day: "2027-03-27", start: "22:00", minutes: 420 })
 }

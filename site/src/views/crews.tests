@@ -66,3 +66,8 @@ test "crews come and go at the end" {
   tab.click("Add a crew")
   expect offsets(tab) == ["0", "7", "14"] and tab.count(css(".ring")) == 3
 }
+
+test "Saturday 06:00 is three quarters of the way round a wheel of one week" {
+  tab = open_cycle("-----E-")
+  expect tab.attribute(css(".wheel .shift"), "d")?.starts_with("M80 200 ") == true
+}

@@ -50,3 +50,12 @@ test "a template replaces the pattern, and Undo brings it back" {
   tab.click("Undo")
   expect cycle(tab) == example_cycle
 }
+
+test "another first Monday moves the cycle on the calendar" {
+  tab = open_cycle("N------ -------")
+  tab.click("Name and times")
+  tab.type("Week 1 begins on", "2027-01-25")
+  tab.click("Save")
+  tab.click("Unroll the year")
+  expect tab.texts(css("[data-month='1'] .duty-night")) == ["11", "25"]
+}

@@ -40,6 +40,7 @@ test "each term has its limit and both outcomes" {
   (review.terms.recovery, review.terms.shift_run, review.terms.weekend_run) = (none, 8, 1)
   tab = open(review: review)
   tab.click("Compare")
+  expect tab.texts(css(".report .badge")) == ["Breaks 1 of 5 terms", "Breaks 4 of 5 terms"]
   expect rows(tab, ".outcomes") == [
     "Rest between shifts | at least 11 hours | ✓ Kept | ✕ Only 8 h after the late shift on Friday of week 3.",
     "Rest after nights | none agreed | Not checked | Not checked",
@@ -81,4 +82,15 @@ test "the response is printed and kept, and its typing is one step" {
   tab.reload()
   tab.set_printing(true)
   expect tab.texts(css(".response p")) == ["We object."]
+}
+
+test "typing that follows another change is a step of its own" {
+  tab = open()
+  tab.click("Compare")
+  tab.type(css("textarea"), "We object.")
+  for label in ["Draw", "Add a week", "Compare"] { tab.click(label) }
+  tab.type(css("textarea"), "We agree.")
+  tab.click("Undo")
+  expect tab.value(css("textarea")) == "We object."
+  expect tab.count(css("[data-outline=proposed] .track")) == 5
 }

@@ -78,3 +78,12 @@ test "each pattern is drawn by itself, and Undo turns to the one that it changes
   tab.click("Undo")
   expect cycle(tab) == "EELLNNN --EELLL NN--EEE LLNN---"
 }
+
+test "findings after the third are folded away" {
+  tab = open_cycle("LELELE- LE-----")
+  tab.click(css("summary", text: "1 more"))
+  expect helpers.findings(tab, :rest)[2..] == [
+    "Only 8 h after the late shift on Friday of week 1.",
+    "Only 8 h after the late shift on Monday of week 2.",
+  ]
+}
