@@ -62,7 +62,7 @@ hgroup p { margin: 0; font-size: 0.85rem }
 @page { margin: 15mm }
 
 @media print {
-  :root { --paper: white; font-size: 14px }
+  :root { color-scheme: light; --paper: white; font-size: 14px }
   .app { padding: 0 }
   .masthead, [role="tablist"], .workspace { display: none }
 }

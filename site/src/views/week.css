@@ -39,6 +39,7 @@
 .flag { font-size: 0.68rem }
 
 .flag-rest, .flag-recovery {
+  z-index: 1;
   border: 1.5px dashed var(--destructive);
   background: var(--destructive-soft);
 }
