@@ -46,7 +46,7 @@ view DateCell(day: Day, is_free: Bool) {
     style.grid-column={weekday(day.number) + 1}
     role="img"
     aria-label={label}
-    title={label}
+    data-tip={label}
   >
     "{day.date().day}"
   </span>

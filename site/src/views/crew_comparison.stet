@@ -51,7 +51,7 @@ pub view CrewComparison(crew: Int) {
 
 view Value(cell: Cell) {
   if cell.is_breach {
-    <strong class="breach" title="This breaks a term">"✕ {cell.text}"</strong>
+    <strong class="breach" data-tip="This breaks a term">"✕ {cell.text}"</strong>
   } else {
     {cell.text}
   }
