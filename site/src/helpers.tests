@@ -23,6 +23,11 @@ pub fn findings(tab: BrowserTab, term: Term) -> List<Text> {
   tab.texts(css("[data-term={term.name}] .findings p"))
 }
 
+// What each toast says, without its button.
+pub fn toasts(tab: BrowserTab) -> List<Text> {
+  tab.texts(css(".toast")).map(text => text.replace(" ×", ""))
+}
+
 pub fn day(number: Int) -> Text { css("#day-{number}") }
 
 // Reads the cycle back from its buttons' labels.

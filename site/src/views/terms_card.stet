@@ -1,5 +1,6 @@
 // The council's limits, and how the pattern that's shown fares against each.
 import icons { Icon }
+import widgets/toasts
 import ../rules/breaches { Verdict }
 import ../rules/terms { Limit, Term }
 import ../state
@@ -7,6 +8,7 @@ import ./findings { findings }
 import ./words
 
 const findings_at_a_glance = 3
+const limit_advice = "Give a whole number from 0 to 999."
 
 pub view TermsCard() {
   <aside class="card stack terms" aria-label="The council’s terms">
@@ -18,6 +20,17 @@ pub view TermsCard() {
       for verdict in state.shown_verdicts { <TermRow verdict={verdict}/> }
     </div>
   </aside>
+}
+
+// The field holds text, since one that holds a Limit only says "This isn't valid."
+fn enter_limit(term: Term, text: Str) {
+  if text.is_blank() {
+    set_limit(term, none)
+  } else if text.trim().to_int() is some(number) and Limit.of(number) is some(limit) {
+    set_limit(term, limit)
+  } else {
+    toasts.show("{term.title}: {limit_advice}", kind: :error)
+  }
 }
 
 fn set_limit(term: Term, limit: Limit?) {
@@ -37,8 +50,8 @@ view TermRow(verdict: Verdict) {
       <input
         aria-label={term.title}
         inputmode="numeric"
-        value={verdict.limit}
-        on.change={set_limit(term, value)}
+        value={verdict.limit.map(limit => "{limit}") else ""}
+        on.change={enter_limit(term, value)}
       />
       {words.unit(term, verdict.limit)}
     </label>

@@ -1,3 +1,4 @@
+import json
 import test_tabs { BrowserTab, css }
 import ../helpers { cycle, day, open, open_cycle }
 
@@ -62,10 +63,33 @@ test "a blank limit isn't checked" {
   expect summaries(tab) == ["No terms agreed", "No terms agreed"]
 }
 
-test "a limit that can't be read leaves the old one in force" {
+test "a refused limit gets advice, and leaves the old one in force" {
   tab = open()
-  enter(tab, :rest, each("eleven", "-1", "7.5", "1000"))
+  enter(tab, :rest, each("eleven", "-1", "7.5", "11.5", "1000"))
+  expect helpers.toasts(tab) == ["Rest between shifts: Give a whole number from 0 to 999."]
+  expect tab.value(Term.rest.title) == "11"
   expect summaries(tab)[1] == "Breaks 4 of 6 terms" and tab.is_disabled("Undo")
+}
+
+test "a limit that's refused as the member leaves its field gets the advice too" {
+  tab = open()
+  tab.type(Term.night_run.title, "4,5")
+  tab.press("tab")
+  expect helpers.toasts(tab) == ["Nights in a row: Give a whole number from 0 to 999."]
+  expect tab.value(Term.night_run.title) == "4"
+}
+
+test "the advice is what Limit itself gives" {
+  expect json.decode<Limit>("-1") fails json.Error { reason: limit_advice, .. }
+}
+
+test "the least and the greatest limit are taken" {
+  (text, summary) = each(("0", "Breaks 3 of 6 terms"), (" 999 ", "Breaks 4 of 6 terms"))
+  tab = open()
+  enter(tab, :rest, text)
+  expect helpers.toasts(tab) == []
+  tab.reload()
+  expect tab.value(Term.rest.title) == text.trim() and summaries(tab)[1] == summary
 }
 
 test "each pattern is drawn by itself, and Undo turns to the one that it changes" {

@@ -2,15 +2,18 @@
 import fields
 import icons { Icon }
 import extra/data_table { column }
+import widgets/toasts
 import ../files
 import ../rules/pattern { crew_names }
 import ../rules/review { Review }
 import ../rules/roster { Roster }
 import ../rules/shifts { Times }
-import ../rules/year { Clocks }
+import ../rules/year { Clocks, YearNumber }
 import ../state
 import ./calendar { Calendar, Legend }
 import ./words { duration }
+
+const year_advice = "Give a year from 2007 to 9998."
 
 pub view YearCard() {
   var chosen = 0
@@ -62,15 +65,20 @@ pub view YearCard() {
   </section>
 }
 
+// The field holds text, since one that holds a YearNumber only says "This isn't valid."
+fn enter_year(text: Str) {
+  if text.to_int() is some(number) and YearNumber.of(number) is some(year) {
+    state.save(Review { ..state.review, year })
+  } else {
+    toasts.show(year_advice, kind: :error)
+  }
+}
+
 view YearFields() {
   <div class="row settings">
     <label>
       "Year"
-      <input
-        type="number"
-        value={state.review.year}
-        on.change={state.save(Review { ..state.review, year: value })}
-      />
+      <input type="number" value="{state.review.year}" on.change={enter_year(value)}/>
     </label>
     <label>
       "Clocks"

@@ -1,3 +1,4 @@
+import json
 import test_tabs { BrowserTab, css }
 import ../helpers { open, open_cycle }
 
@@ -44,6 +45,19 @@ test "another year carries the same cycle on" {
 
   expect dates(tab, 2, "duty-early") == "1 2 3 14 15 16 17 28 29"
   expect tab.texts(css(".year dd")).last() == "26 of 53"
+}
+
+test "a refused year gets advice, and the old one comes back" {
+  tab = open()
+  tab.click("Unroll the year")
+  tab.type("Year", each("2006", "9999", "2028.5", ""))
+  tab.press("tab")
+  expect helpers.toasts(tab) == ["Give a year from 2007 to 9998."]
+  expect tab.value("Year") == "2027" and tab.is_disabled("Undo")
+}
+
+test "the advice is what YearNumber itself gives" {
+  expect json.decode<YearNumber>("0") fails json.Error { reason: year_advice, .. }
 }
 
 test "a crew that the other pattern lacks gives way to its last" {
