@@ -1,7 +1,8 @@
 // Files, by which a review is passed to other members, and its sums are checked elsewhere.
 import browser
 import csv
-import json
+import format { Flat }
+import json { Json }
 import widgets/toasts
 import ./rules/pattern { crew_names }
 import ./rules/review { Review }
@@ -9,14 +10,21 @@ import ./rules/schedule { Schedule }
 import ./state
 import ./views/words { clock }
 
+// Inside another type, a Review has no versions. So a file has to keep today's rules as it stands,
+// and isn't upgraded as the browser's own copy is.
+data ReviewFile is Json { review: Flat<Review> }
+
 pub fn save_review() {
-  Files.download(File([json.encode(state.review)], "shift-review-{state.review.year}.json"))
+  text = json.encode(ReviewFile { review: Flat(state.review) })
+  Files.download(File([text], "shift-review-{state.review.year}.json"))
 }
+
+fn read_review(text: Str) -> Review? { json.try_decode<ReviewFile>(text)?.review.value }
 
 pub action open_review(file: File) {
   queue if running
 
-  if await Files.read_text(file) is some(text) and json.try_decode<Review>(text) is some(review) {
+  if await Files.read_text(file) is some(text) and read_review(text) is some(review) {
     state.save(review)
     toasts.show("Opened {Files.name(file)}.", kind: :success)
   } else {

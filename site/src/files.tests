@@ -40,11 +40,40 @@ test "a file that breaks a pattern's own rules isn't a review" {
     (`["early",`, "["),
     ("[0,7,14,21]", "[]"),
     ("[0,7,14,21]", "[-1]"),
+    ("[0,7,14,21]", "[0,7,14,28]"),
     ("2027-01-04", "2027-01-05"),
     (`"end":360`, `"end":1380`),
     (`"end":840`, `"end":360`),
   )
-  expect json.try_decode<Review>(json.encode(example(2027)).replace(sound, damaged)) is none
+  example_file = json.encode(ReviewFile { review: Flat(example(2027)) })
+  expect read_review(example_file) == example(2027)
+  expect read_review(example_file.replace(sound, damaged)) is none
+}
+
+// A review of two one-week patterns, as the first release wrote it to a file and to the browser.
+fn with_offset(offset: Int) -> Text {
+  pattern = `{"name":"Sample","days":["early","late","night","off","off","off","off"],`
+    + `"times":{"early":{"start":360,"end":840},"late":{"start":840,"end":1320},`
+    + `"night":{"start":1320,"end":360}},"offsets":[0,OFFSET],"first_monday":"2027-01-04"}`
+  review = `{"present":PATTERN,"proposed":PATTERN,"terms":{"rest":11},"year":2027,`
+    + `"clocks":"central_europe","response":""}`
+  review.replace("PATTERN", pattern).replace("OFFSET", "{offset}")
+}
+
+test "a file opens only if its offsets are within the cycle" {
+  tab = open()
+  choose(tab, with_offset(each(7, 100)))
+  expect helpers.toasts(tab) == ["review.json isn’t a saved review, so nothing has changed."]
+  expect cycle(tab) == example_cycle and tab.is_disabled("Undo")
+  choose(tab, with_offset(6))
+  expect cycle(tab) == "ELN----" and tab.value("Offset of crew B, in days") == "6"
+}
+
+test "an offset past the cycle's end that a browser has already kept goes round it" {
+  tab = open()
+  tab.store(:local, "shift-review", with_offset(100))
+  tab.reload()
+  expect cycle(tab) == "ELN----" and tab.value("Offset of crew B, in days") == "2"
 }
 
 test "the listed shifts add up to each crew's yearly minutes" {

@@ -18,7 +18,7 @@ test "the gaps are the minutes that no shift covers" (
   late: Hours,
   night: Hours,
 ) {
-  var pattern = drawn(days.map(duty => duty.letter).join(""), offsets: [0, offset])
+  var pattern = drawn(days.map(duty => duty.letter).join(""), offsets: [0, offset % 7])
   pattern.times.late = late
   pattern.times.night = if night.suits_a_night() { night } else { hours(0, 8) }
   var is_empty = List.filled(7 * minutes_per_day, true)

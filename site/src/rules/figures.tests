@@ -92,7 +92,10 @@ fn plain_figures(pattern: Pattern) -> List<Figure> {
 fn in_2028(weeks: [[Duty; 7]], times: Times, offset: Offset) -> Schedule {
   days = weeks[..min(weeks.size, 16)].flat_map(week => week.map(duty => duty.letter))
   letters = if days.is_empty() { "NNNNNNN" } else { days.join("") }
-  Schedule(Pattern { ..drawn(letters, offsets: [offset]), times }, Year(2028, :central_europe))
+  Schedule(
+    Pattern { ..drawn(letters, offsets: [offset % letters.size]), times },
+    Year(2028, :central_europe),
+  )
 }
 
 test "every figure is what the walk finds" (weeks: List<[Duty; 7]>, times: Times, offset: Offset) {

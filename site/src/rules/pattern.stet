@@ -20,9 +20,40 @@ pub data Pattern {
   where 7 <= days.size <= max_weeks * 7
     and days.size % 7 == 0
     and 1 <= offsets.size <= max_crews
+    and offsets.all(offset => offset < days.size)
     and first_monday.weekday() == 1
 
-pub Pattern is Json
+pub Pattern is Json {
+  version = 2
+
+  // Going round the cycle leaves each crew with the shifts that it had.
+  fn upgrade(take old: PatternV1) -> Pattern {
+    size = old.days.size
+    Pattern {
+      name: old.name,
+      days: old.days,
+      times: old.times,
+      offsets: old.offsets.map(offset => Offset(offset % size)),
+      first_monday: old.first_monday,
+    }
+  }
+}
+
+// What a browser may have kept from a file that it opened when an offset could pass the cycle's
+// end.
+data PatternV1 {
+  name: Text,
+  days: List<Duty>,
+  times: Times,
+  offsets: List<Offset>,
+  first_monday: time.Date,
+}
+  where 7 <= days.size <= max_weeks * 7
+    and days.size % 7 == 0
+    and 1 <= offsets.size <= max_crews
+    and first_monday.weekday() == 1
+
+pub PatternV1 is Json
 
 pub fn Pattern.weeks(self) -> Int { @days.size / 7 }
 
@@ -34,21 +65,28 @@ pub fn Pattern.marks(self, duties: [Duty]) -> List<Bool> { @days.map(duty => dut
 
 pub fn Pattern.shift(self, day: Int) -> Span? { (try @times.span(@duty(day))).days_later(day) }
 
-// Adds a week of days off at the end of the cycle.
+// Adds a week of days off at the end of the cycle. An edit that broke the `where` above would
+// panic, so this one and those below claim that they never do.
 pub fn Pattern.add_week(edit self) {
+  claim never panics
+
   if @weeks() < max_weeks { @days += List.filled(7, Duty.off) }
 }
 
 // Takes away the last week. An offset that no longer fits goes round the shorter cycle.
 pub fn Pattern.remove_week(edit self) {
+  claim never panics
+
   if @weeks() == 1 { return }
   size = @days.size - 7
+  @offsets = @offsets.map(offset => Offset(offset % size))
   @days.truncate(size)
-  for edit offset in @offsets { offset = offset % size }
 }
 
 // The new crew follows the last by as much as that one follows the one before it.
 pub fn Pattern.add_crew(edit self) {
+  claim never panics
+
   count = @offsets.size
   if count == max_crews { return }
   last = @offsets[count - 1]
@@ -57,10 +95,15 @@ pub fn Pattern.add_crew(edit self) {
 }
 
 pub fn Pattern.remove_crew(edit self) {
+  claim never panics
+
   if @offsets.size > 1 { _ = @offsets.pop() }
 }
 
 pub fn Pattern.set_offset(edit self, crew: Int, days: Int) {
+  require 0 <= crew < @offsets.size
+  claim never panics
+
   @offsets[crew] = days.floor_mod(@days.size)
 }
 

@@ -21,7 +21,7 @@ pub data Review {
   response: Text,
 }
 
-pub Review is Json
+pub Review is Json { is_saved = true }
 
 pub fn Review.change(edit self, side: Side, change: Change) {
   match side {
