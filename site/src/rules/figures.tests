@@ -2,12 +2,13 @@
 // of joins and takes its clock changes from the zone library.
 import time
 import zone
-import ./breaches { breaches }
+import ./breaches { breaches, verdicts }
 import ./pattern { Offset, Pattern }
-import ./samples { date, drawn }
-import ./shifts { Duty, Times }
-import ./terms { Limit }
-import ./year { Year }
+import ./samples { Sketch, date, drawn, place_with }
+import ./shifts { Duty }
+import ./templates { Template }
+import ./terms { Limit, Terms }
+import ./year { Clocks, Year, YearNumber }
 
 data Shift { day: Int, duty: Duty, start: Int, end: Int }
 
@@ -19,16 +20,22 @@ fn real_minute(place: zone.Zone, day: Int, minute: Int) -> Int {
 
   match place.to_moment(wall) {
     :unique(moment) | :ambiguous(moment, _) => moment.ms() / 60_000
-    :skipped(_, _) => real_minute(place, day, 3 * 60)
+    :skipped(_, _) => real_minute(place, day, minute + 1)
   }
 }
 
-fn walk(place: zone.Zone, pattern: Pattern, from: Int, to: Int) -> List<Shift> {
+fn walk(place: zone.Zone, pattern: Pattern, crew: Int, from: Int, to: Int) -> List<Shift> {
   var shifts = List<Shift>()
   for day in from..to {
-    since_start = day - pattern.first_monday.day_number() - pattern.offsets[0]
+    since_start = day - pattern.first_monday.day_number() - pattern.offsets[crew]
     duty = pattern.days[since_start.floor_mod(pattern.days.size)]
-    clock = pattern.times.hours(duty) else continue
+    clock = match duty {
+      :early => pattern.times.early
+      :late => pattern.times.late
+      :night => pattern.times.night
+      :off => continue
+    }
+
     start_day = if duty == :night and clock.start < 720 { day + 1 } else { day }
     end_day = if clock.end < clock.start { start_day + 1 } else { start_day }
     (start, end) =
@@ -51,14 +58,15 @@ fn longest_of(days: [Int], step: Int, endless_from: Int) -> Figure {
 
 fn least_of(minutes: [Int]) -> Figure { :amount(minutes.min() else return :absent) }
 
-// The first crew's figures for 2028, in the order of `Measure.all`.
-fn plain_figures(pattern: Pattern) -> List<Figure> {
-  place = zone.parse_posix("CET-1CEST,M3.5.0,M10.5.0/3") else panic("that's a rule")
-  first: Int = date("2028-01-01").day_number()
-  all = walk(place, pattern, first - 7, first + 500)
+// A crew's figures, in the order of `Measure.all`.
+fn plain_figures(pattern: Pattern, crew: Int, year: YearNumber, clocks: Clocks) -> List<Figure> {
+  place = place_with(clocks)
+  first: Int = date("{year}-01-01").day_number()
+  length = date("{year}-12-31").day_number() + 1 - first
+  all = walk(place, pattern, crew, first - 7, first + 500)
   var shifts = List<Shift>(), rests = List<Int>(), recoveries = List<Int>(), worked = List<Int>()
   for i, shift in all {
-    if shift.day < first or shift.day >= first + 366 { continue }
+    if shift.day < first or shift.day >= first + length { continue }
     next = all[i + 1]
     shifts.push(shift)
     rests.push(next.start - shift.end)
@@ -67,8 +75,9 @@ fn plain_figures(pattern: Pattern) -> List<Figure> {
     }
   }
 
-  // 2028 begins on a Saturday.
-  for day in first..first + 366 by 7 {
+  days = List.filled_by(length, i => first + i)
+  saturdays = days.filter(day => time.Date.from_day_number(day).weekday() == 6)
+  for day in saturdays {
     (start, end) = (real_minute(place, day, 0), real_minute(place, day + 2, 0))
     if all.any(shift => shift.start < end and shift.end > start) { worked.push(day) }
   }
@@ -79,43 +88,80 @@ fn plain_figures(pattern: Pattern) -> List<Figure> {
     :amount(shifts.size),
     :amount(nights.size),
     :amount(minutes),
-    :amount((F64(minutes * 7) / 366.0).round().to_int_clamped(0, 99_999)),
+    :amount((F64(minutes * 7) / F64(length)).round().to_int_clamped(0, 99_999)),
     least_of(rests),
     least_of(recoveries),
-    longest_of(nights, 1, 366),
-    longest_of(shifts.map(shift => shift.day), 1, 366),
-    :amount(53 - worked.size),
-    longest_of(worked, 7, 53),
+    longest_of(nights, 1, length),
+    longest_of(shifts.map(shift => shift.day), 1, length),
+    :amount(saturdays.size - worked.size),
+    longest_of(worked, 7, saturdays.size),
   ]
 }
 
-fn in_2028(weeks: [[Duty; 7]], times: Times, offset: Offset) -> Schedule {
-  days = weeks[..min(weeks.size, 16)].flat_map(week => week.map(duty => duty.letter))
-  letters = if days.is_empty() { "NNNNNNN" } else { days.join("") }
-  Schedule(
-    Pattern { ..drawn(letters, offsets: [offset % letters.size]), times },
-    Year(2028, :central_europe),
-  )
+fn expect_plain_figures(pattern: Pattern, year: YearNumber, clocks: Clocks) {
+  schedule = Schedule(pattern, Year(year, clocks))
+  for crew in 0..pattern.offsets.size {
+    expect Measure.all.map(measure => figure(schedule, crew, measure))
+      == plain_figures(pattern, crew, year, clocks)
+  }
 }
 
-test "every figure is what the walk finds" (weeks: List<[Duty; 7]>, times: Times, offset: Offset) {
-  schedule = in_2028(weeks, times, offset)
-  expect Measure.all.map(measure => figure(schedule, 0, measure)) == plain_figures(schedule.pattern)
-}
-
-test "a term is kept at the crew's own figure, and broken one past it" (
-  weeks: List<[Duty; 7]>,
-  times: Times,
-  offset: Offset,
+test "every crew's figures are what the walk finds" (
+  sketch: Sketch,
+  year: YearNumber,
+  clocks: Clocks,
 ) {
-  schedule = in_2028(weeks, times, offset)
-  for measure in Measure.all {
-    term = measure.term else continue
-    :amount(amount) = figure(schedule, 0, measure) else continue
-    reached = if measure.is_duration { amount.floor_div(60) } else { amount }
-    stricter = if term.is_minimum { reached + 1 } else { reached - 1 }
-    if Limit.of(reached) is some(limit) { expect breaches(schedule, term, limit) == [] }
-    if Limit.of(stricter) is some(limit) { expect breaches(schedule, term, limit) != [] }
+  set_time_limit(120s)
+  expect_plain_figures(sketch.pattern(), year, clocks)
+}
+
+// These years begin on every day of the week, and two of them are leap years.
+test "each template's figures are what the walk finds, under every clock rule" {
+  set_time_limit(120s)
+  clocks = Clocks.all[each(0..5)]
+  for year in 2027..=2034 {
+    for template in Template.all {
+      expect_plain_figures(template.pattern(date("2030-06-03")), year, clocks)
+    }
+  }
+}
+
+test "the first Monday may be thousands of years from the year that's unrolled" {
+  pattern = Template.five_crews.pattern(date(each("0001-01-01", "9999-12-27")))
+  expect_plain_figures(pattern, each(2007, 9998), :north_america)
+}
+
+const no_terms = Terms {
+  rest: none,
+  recovery: none,
+  night_run: none,
+  shift_run: none,
+  free_weekends: none,
+  weekend_run: none,
+}
+
+fn is_broken(schedule: Schedule, crew: Int, term: Term, limit: Limit) -> Bool {
+  var terms = no_terms
+  terms.set(term, limit)
+  verdicts(schedule, terms).any(verdict => verdict.is_broken_for(crew))
+}
+
+test "a term is kept at each crew's own figure, and broken one past it" (
+  sketch: Sketch,
+  year: YearNumber,
+  clocks: Clocks,
+) {
+  set_time_limit(120s)
+  schedule = Schedule(sketch.pattern(), Year(year, clocks))
+  for crew in 0..schedule.rosters.size {
+    for measure in Measure.all {
+      term = measure.term else continue
+      :amount(amount) = figure(schedule, crew, measure) else continue
+      reached = if measure.is_duration { amount.floor_div(60) } else { amount }
+      stricter = if term.is_minimum { reached + 1 } else { reached - 1 }
+      if Limit.of(reached) is some(limit) { expect not is_broken(schedule, crew, term, limit) }
+      if Limit.of(stricter) is some(limit) { expect is_broken(schedule, crew, term, limit) }
+    }
   }
 }
 

@@ -1,8 +1,10 @@
 // Patterns for the tests of the rules.
 import time
+import zone
 import ./pattern { Offset, Pattern }
-import ./shifts { Hours, eight_hour_times }
+import ./shifts { Duty, Hours, Times, eight_hour_times }
 import ./templates { read_days }
+import ./year { Clocks }
 
 pub fn date(text: Str) -> time.Date { time.Date.parse(text) else panic("that isn't a date") }
 
@@ -17,4 +19,53 @@ pub fn drawn(letters: Str, offsets: List<Offset> = [0]) -> Pattern {
     offsets,
     first_monday: date("2027-01-04"),
   }
+}
+
+pub type Weeks = Int where 1 <= it <= 16
+pub type WeeksAway = Int where -100_000 <= it <= 400_000
+
+// Days that are drawn one by one seldom make a long run or a long rest, and strokes often do.
+pub type Drawing = days(List<[Duty; 7]>) | strokes(Weeks, List<(Offset, Offset, Duty)>)
+
+// What a generated pattern is made from.
+pub data Sketch { drawing: Drawing, times: Times?, offsets: List<Offset>, weeks_away: WeeksAway }
+
+fn Drawing.duties(self) -> List<Duty> {
+  match self {
+    :days(weeks) if weeks.is_empty() => List.filled(7, Duty.night)
+    :days(weeks) => weeks[..min(weeks.size, 16)].flat_map(week => week.map(duty => duty))
+    :strokes(weeks, strokes) => {
+      var days = List.filled(weeks * 7, Duty.off)
+      for (first, more, duty) in strokes {
+        for day in first..=first + more % days.size { days[day % days.size] = duty }
+      }
+
+      days
+    }
+  }
+}
+
+pub fn Sketch.pattern(self) -> Pattern {
+  days = @drawing.duties()
+  offsets = @offsets[..min(@offsets.size, 8)].map(offset => Offset(offset % days.size))
+  Pattern {
+    name: "Sample",
+    days,
+    times: @times else eight_hour_times,
+    offsets: if offsets.is_empty() { [0] } else { offsets },
+    first_monday: date("2027-01-04").plus_days(@weeks_away * 7) else panic("that's a date"),
+  }
+}
+
+table posix_rule(clocks: Clocks) -> Str {
+  :central_europe => "CET-1CEST,M3.5.0,M10.5.0/3"
+  :western_europe => "GMT0BST,M3.5.0/1,M10.5.0"
+  :eastern_europe => "EET-2EEST,M3.5.0/3,M10.5.0/4"
+  :north_america  => "EST5EDT,M3.2.0,M11.1.0"
+  :unchanging     => "UTC0"
+}
+
+// The zone library's own account of these clocks.
+pub fn place_with(clocks: Clocks) -> zone.Zone {
+  zone.parse_posix(posix_rule(clocks)) else panic("that's a rule")
 }

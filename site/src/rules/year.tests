@@ -1,17 +1,10 @@
 import zone
-
-table posix_rule(clocks: Clocks) -> Str {
-  :central_europe => "CET-1CEST,M3.5.0,M10.5.0/3"
-  :western_europe => "GMT0BST,M3.5.0/1,M10.5.0"
-  :eastern_europe => "EET-2EEST,M3.5.0/3,M10.5.0/4"
-  :north_america  => "EST5EDT,M3.2.0,M11.1.0"
-  :unchanging     => "UTC0"
-}
+import ./samples { place_with }
 
 test "each hour of the year is where the zone library puts it" {
   clocks = Clocks.all[each(0..5)]
   year = Year(each(2007, 2027, 2028, 2029), clocks)
-  place = zone.parse_posix(posix_rule(clocks)) else panic("that's a rule")
+  place = place_with(clocks)
   new_year = place.start_of_day(time.Date.from_day_number(year.first_day))
   for day in year.first_day..year.end_day {
     for hour in 0..6 {
