@@ -131,6 +131,11 @@ test "the first Monday may be thousands of years from the year that's unrolled" 
   expect_plain_figures(pattern, each(2007, 9998), :north_america)
 }
 
+test "a rest that lasts into the next year's spring loses its hour" {
+  pattern = Pattern { ..drawn("N" + "-".repeat(90)), first_monday: date("2027-12-27") }
+  expect_plain_figures(pattern, 2027, each(Clocks.central_europe, Clocks.north_america))
+}
+
 const no_terms = Terms {
   rest: none,
   recovery: none,

@@ -17,8 +17,9 @@ pub Clocks is Json
 // America has changed its clocks on the present dates since 2007.
 pub type YearNumber = Int where 2007 <= it <= 9998, "Give a year from 2007 to 9998."
 
-// What the clock reads as it's changed, in minutes from day 0.
-pub data Summer { begins: Int, ends: Int }
+// What the clock reads as it's changed, in minutes from day 0. The rest after a year's last shift
+// can last until the next summer begins.
+pub data Summer { begins: Int, ends: Int, next_begins: Int } where begins < ends < next_begins
 
 pub data Year { first_day: time.DayNumber, end_day: time.DayNumber, summer: Summer? }
   where first_day < end_day
@@ -41,35 +42,46 @@ pub fn weekday(day: Int) -> Int { (day.floor_mod(7) + 3) % 7 }
 fn sunday_from(day: Int) -> Int { day + 6 - weekday(day) }
 
 fn summer(year: YearNumber, clocks: Clocks) -> Summer? {
-  (earliest_start, earliest_end) = match clocks {
-    :unchanging => return none
-    :north_america => (day_number(year, 3, 8), day_number(year, 11, 1))
-    else => (day_number(year, 3, 25), day_number(year, 10, 25))
+  if clocks == :unchanging { return none }
+  Summer {
+    begins: goes_forward(year, clocks),
+    ends: goes_back(year, clocks),
+    next_begins: goes_forward(year + 1, clocks),
+  }
+}
+
+fn goes_forward(year: time.Year, clocks: Clocks) -> Int {
+  earliest = day_number(year, 3, if clocks == :north_america { 8 } else { 25 })
+  sunday_from(earliest) * minutes_per_day + clocks.hour * 60
+}
+
+fn goes_back(year: time.Year, clocks: Clocks) -> Int {
+  earliest = if clocks == :north_america {
+    day_number(year, 11, 1)
+  } else {
+    day_number(year, 10, 25)
   }
 
-  Summer {
-    begins: sunday_from(earliest_start) * minutes_per_day + clocks.hour * 60,
-    ends: sunday_from(earliest_end) * minutes_per_day + clocks.back_hour * 60,
-  }
+  sunday_from(earliest) * minutes_per_day + clocks.back_hour * 60
 }
 
 // How many minutes ahead of winter time the clock is when it reads `minute`. A time in the hour
 // that's skipped counts as the jump itself, and one in the hour that's repeated as its first pass.
 fn Year.lead(self, minute: Int) -> Int {
-  if @summer is some(summer) and summer.begins < minute < summer.ends {
-    min(minute - summer.begins, 60)
-  } else {
-    0
-  }
+  changes = @summer else return 0
+  forward_at = if minute < changes.ends { changes.begins } else { changes.next_begins }
+  (minute - forward_at).clamp(0, 60)
 }
 
 // What a clock that's never changed reads, when the one on the wall reads `minute`.
 pub spec fn winter_time(year: Year, minute: Int) -> Int {
   changes = year.summer else return minute
-  if minute <= changes.begins or minute >= changes.ends {
-    minute
-  } else {
+  if changes.begins < minute < changes.ends {
     max(minute - 60, changes.begins)
+  } else if minute > changes.next_begins {
+    max(minute - 60, changes.next_begins)
+  } else {
+    minute
   }
 }
 
