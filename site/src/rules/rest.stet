@@ -53,15 +53,34 @@ pub fn rest_after(pattern: Pattern, after: After, day: Int) -> Rest? {
   Rest { day, next_day, span: Span { start: shift.end, end: next.start } }
 }
 
+// A rest is named by the shift that it follows in the first lap, and runs up to the next one.
+pub spec fn is_too_short(pattern: Pattern, after: After, rest: Rest, least: Int) -> Bool {
+  0 <= rest.day < pattern.days.size
+    and is_short(pattern, after, rest.day, rest.next_day, least)
+    and rest.span.start == ends_at(pattern, rest.day)
+    and rest.span.end == starts_at(pattern, rest.next_day)
+}
+
 // The rests in one cycle that are shorter than `least` minutes.
 pub fn short_rests(pattern: Pattern, after: After, least: Int) -> List<Rest> {
-  claim every rest in result { is_short(pattern, after, rest.day, rest.next_day, least) }
+  claim every rest: Rest {
+    result.has(rest) == is_too_short(pattern, after, rest, least)
+  }
+
+  claim every later, rest in result {
+    every earlier in 0..later { result[earlier].day < rest.day }
+  }
 
   // If none is found, then there's none on any day at all, however often the cycle repeats.
   claim result.is_empty() == always_rests(pattern, after, least)
 
   var found = List<Rest>()
   for day in 0..pattern.days.size {
+    invariant every rest in found { rest.day < day and is_too_short(pattern, after, rest, least) }
+    invariant every rest: Rest {
+      if rest.day < day and is_too_short(pattern, after, rest, least) { found.has(rest) }
+    }
+
     invariant if found.is_empty() {
       every earlier in 0..day { is_rested(pattern, after, earlier, least) }
     }

@@ -15,6 +15,26 @@ pub spec fn stops_within(marks: [Bool], first: Int, limit: Int) -> Bool {
   any place in first..=first + limit { not is_marked(marks, place) }
 }
 
+pub spec fn never_exceeds(marks: [Bool], limit: Int) -> Bool {
+  every first: Int { stops_within(marks, first, limit) }
+}
+
+// Whether these places are all marked, and the one on each side of them isn't.
+pub spec fn is_whole_run(marks: [Bool], first: Int, length: Int) -> Bool {
+  not is_marked(marks, first - 1)
+    and not is_marked(marks, first + length)
+    and every place in first..first + length { is_marked(marks, place) }
+}
+
+// A run is named by where it begins in the first lap.
+pub spec fn is_too_long(marks: [Bool], run: Run, limit: Int) -> Bool {
+  if run.length is some(length) {
+    0 <= run.first < marks.size and length > limit and is_whole_run(marks, run.first, length)
+  } else {
+    run.first == 0 and every mark in marks { mark }
+  }
+}
+
 // How many places in a row are marked, from `first` on. It's none if they never stop.
 pub fn length_from(marks: [Bool], first: Int) -> Int? {
   claim (result is none) == every mark in marks { mark }
@@ -38,11 +58,16 @@ pub fn length_from(marks: [Bool], first: Int) -> Int? {
 // Each whole run that's longer than the limit, once.
 pub fn longer_than(marks: [Bool], limit: Size) -> List<Run> {
   require marks.size > 0
-  claim result.is_empty() == every first: Int { stops_within(marks, first, limit) }
+  claim result.is_empty() == never_exceeds(marks, limit)
+  claim every run: Run { result.has(run) == is_too_long(marks, run, limit) }
+  claim every later, run in result {
+    every earlier in 0..later { result[earlier].first < run.first }
+  }
 
   gap = marks.find(false) else return [Run { first: 0, length: none }]
   var found = List<Run>()
   for first in 0..marks.size {
+    invariant every run in found { run.first < first and is_too_long(marks, run, limit) }
     invariant found.is_empty() == every earlier in 0..first {
       is_marked(marks, earlier - 1) or stops_within(marks, earlier, limit)
     }
@@ -61,7 +86,23 @@ pub fn longer_than(marks: [Bool], limit: Size) -> List<Run> {
 
 // The length of the longest run, which is none if it never ends.
 pub fn longest(marks: [Bool]) -> Int? {
+  claim (result is none) == every mark in marks { mark }
+  claim if result is some(length) { length >= 0 }
+  claim every limit: Size {
+    never_exceeds(marks, limit) == (result is some(length) and length <= limit)
+  }
+
+  all = longer_than(marks, 0)
   var most = 0
-  for run in longer_than(marks, 0) { most = max(most, try run.length) }
+  for at, run in all {
+    invariant every seen in all[..at] { seen.length is some(length) and length <= most }
+    invariant 0 <= most <= marks.size
+    invariant every limit in 0..most { not never_exceeds(marks, limit) }
+
+    proof run_exceeds(marks, run)
+    most = max(most, try run.length)
+  }
+
+  proof none_is_longer(marks, most)
   most
 }

@@ -45,3 +45,49 @@ proof fn every_run_stops(marks: [Bool], gap: Int, limit: Int) {
     stops_after_gap(marks, lap_before + (gap - lap_before).floor_mod(marks.size), first, limit)
   }
 }
+
+proof fn run_exceeds(marks: [Bool], run: Run) {
+  require marks.size > 0, is_too_long(marks, run, 0)
+  claim if run.length is some(length) {
+    length <= marks.size and every limit in 0..length { not never_exceeds(marks, limit) }
+  }
+
+  if run.length is some(length) {
+    prove not is_marked(marks, run.first - 1 + marks.size)
+    prove every limit in 0..length { not stops_within(marks, run.first, limit) }
+  }
+}
+
+// Marks that went on past the limit would be part of a whole run that's too long.
+proof fn none_is_longer(marks: [Bool], limit: Int) {
+  require 0 < marks.size <= 1 << 56, limit >= 0
+  require every run: Run { not is_too_long(marks, run, limit) }
+  claim never_exceeds(marks, limit)
+
+  prove not is_too_long(marks, Run { first: 0, length: none }, limit)
+
+  if marks.find(false) is some(gap) {
+    prove every first in 0..marks.size {
+      is_marked(marks, first - 1) or stops_within(marks, first, limit)
+    } by {
+      one_lap_reaches(first, gap, marks.size)
+      length = steps_to_gap(marks, first, (gap - first).floor_mod(marks.size))
+      prove not is_too_long(marks, Run { first, length }, limit)
+    }
+
+    every_run_stops(marks, gap, limit)
+  }
+}
+
+spec fn steps_to_gap(marks: [Bool], first: Int, most: Int) -> Int {
+  decreases most
+  claim 0 <= result <= max(most, 0)
+  claim result >= most or not is_marked(marks, first + result)
+  claim every place in first..first + result { is_marked(marks, place) }
+
+  if most > 0 and is_marked(marks, first) {
+    1 + steps_to_gap(marks, first + 1, most - 1)
+  } else {
+    0
+  }
+}
