@@ -2,7 +2,7 @@
 import ./pattern { Pattern, duty_on }
 import ./rest { After, Rest, always_rests, short_rests }
 import ./runs { Run }
-import ./schedule { Schedule }
+import ./schedule { Schedule, gets_weekends_off }
 import ./shifts { Duty }
 import ./terms { Limit, Term, Terms }
 
@@ -32,7 +32,8 @@ pub fn breaches(schedule: Schedule, term: Term, limit: Limit) -> List<Breach> {
     :free_weekends => is_kept == every roster in schedule.rosters {
       roster.days.count(day => day.begins_free_weekend) >= limit
     }
-    :weekend_run => true  // This one is only tested.
+    :weekend_run => is_kept
+      == every crew in 0..pattern.offsets.size { gets_weekends_off(pattern, crew, limit) }
   }
 
   match term {

@@ -16,6 +16,11 @@ pub spec fn is_untouched(pattern: Pattern, saturday: Int) -> Bool {
   every day: Int { not is_touched_by(pattern, saturday, day) }
 }
 
+// The same for a Saturday whose number has no limit. No shift is long enough to reach it from afar.
+pub spec fn is_clear(pattern: Pattern, saturday: Int) -> Bool {
+  every day in saturday - 7..saturday + 7 { not is_touched_by(pattern, saturday, day) }
+}
+
 // `saturday` is the day of the cycle that a crew has reached on that Saturday.
 pub fn is_free(pattern: Pattern, saturday: Int) -> Bool {
   claim result == is_untouched(pattern, saturday)

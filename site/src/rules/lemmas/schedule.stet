@@ -1,0 +1,46 @@
+part of schedule
+
+proof fn weekend_repeats(pattern: Pattern, day: Int, other: Int) {
+  require day.floor_mod(pattern.days.size) == other.floor_mod(pattern.days.size)
+  require weekends.is_clear(pattern, day)
+  claim weekends.is_clear(pattern, other)
+
+  prove every near in other - 7..other + 7 { not weekends.is_touched_by(pattern, other, near) } by {
+    runs.same_walk(day, near - other, pattern.days.size)
+    runs.same_walk(other, near - other, pattern.days.size)
+    prove duty_on(pattern, near) == duty_on(pattern, day + (near - other))
+    prove not weekends.is_touched_by(pattern, day, day + (near - other))
+  }
+}
+
+proof fn week_repeats(pattern: Pattern, crew: Int, week: Int) {
+  require 0 <= crew < pattern.offsets.size
+  claim has_weekend_off(pattern, crew, week)
+    == has_weekend_off(pattern, crew, week.floor_mod(pattern.weeks()))
+
+  day = 7 * week + 5 - pattern.offsets[crew]
+  in_first_lap = 7 * week.floor_mod(pattern.weeks()) + 5 - pattern.offsets[crew]
+  prove day == in_first_lap + week.floor_div(pattern.weeks()) * pattern.days.size
+  prove day.floor_mod(pattern.days.size) == in_first_lap.floor_mod(pattern.days.size)
+  if weekends.is_clear(pattern, day) { weekend_repeats(pattern, day, in_first_lap) }
+  if weekends.is_clear(pattern, in_first_lap) { weekend_repeats(pattern, in_first_lap, day) }
+}
+
+proof fn one_lap_of_weekends(pattern: Pattern, crew: Int, worked: [Bool]) {
+  require 0 <= crew < pattern.offsets.size, worked.size == pattern.weeks()
+  require every week, is_worked in worked { is_worked != has_weekend_off(pattern, crew, week) }
+  claim every limit: Size {
+    never_exceeds(worked, limit) == gets_weekends_off(pattern, crew, limit)
+  } by {
+    prove every first: Int {
+      runs.stops_within(worked, first, limit)
+        == any week in first..=first + limit { has_weekend_off(pattern, crew, week) }
+    } by {
+      prove every week in first..=first + limit {
+        is_marked(worked, week) != has_weekend_off(pattern, crew, week)
+      } by {
+        week_repeats(pattern, crew, week)
+      }
+    }
+  }
+}
