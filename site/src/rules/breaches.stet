@@ -1,10 +1,13 @@
 // Where a schedule breaks one of the council's terms. A term is kept if it has no breaches.
 import ./pattern { Pattern, duty_on }
-import ./rest { After, Rest, always_rests, short_rests }
+import ./rest { After, Rest, always_rests, is_too_short, short_rests }
 import ./runs { Run }
-import ./schedule { Schedule, gets_weekends_off }
+import ./schedule { Schedule, gets_weekends_off, is_owed_rest, real_rest, rest_from, rest_until }
 import ./shifts { Duty }
 import ./terms { Limit, Term, Terms }
+import ./year { winter_time }
+
+part lemmas/breaches
 
 // The first two are in the cycle itself, so they happen to every crew.
 pub type Breach =
@@ -25,8 +28,12 @@ pub fn breaches(schedule: Schedule, term: Term, limit: Limit) -> List<Breach> {
   spec pattern = schedule.pattern
   spec is_kept = result.is_empty()
   claim match term {
-    :rest => if is_kept { always_rests(pattern, :any_shift, limit * 60) }
-    :recovery => if is_kept { always_rests(pattern, :last_night, limit * 60) }
+    :rest => is_kept == every crew in 0..schedule.rosters.size {
+      gets_rest(schedule, crew, :any_shift, limit * 60)
+    }
+    :recovery => is_kept == every crew in 0..schedule.rosters.size {
+      gets_rest(schedule, crew, :last_night, limit * 60)
+    }
     :night_run => is_kept == never_runs_over(pattern, [:night], limit)
     :shift_run => is_kept == never_runs_over(pattern, [:early, :late, :night], limit)
     :free_weekends => is_kept == every roster in schedule.rosters {
@@ -46,25 +53,126 @@ pub fn breaches(schedule: Schedule, term: Term, limit: Limit) -> List<Breach> {
   }
 }
 
+// No rest is short by the clock in any lap of the cycle, or in real minutes during the year.
+pub spec fn gets_rest(schedule: Schedule, crew: Int, after: After, least: Int) -> Bool {
+  always_rests(schedule.pattern, after, least)
+    and every day in schedule.year.first_day..schedule.year.end_day {
+      if is_owed_rest(schedule, crew, after, day) { real_rest(schedule, crew, day) >= least }
+    }
+}
+
+// One of the crew's rests is long enough by the clock, but really lasts only this many minutes.
+pub spec fn is_cut_short(
+  schedule: Schedule,
+  crew: Int,
+  after: After,
+  least: Int,
+  minutes: Int,
+) -> Bool {
+  any day in schedule.year.first_day..schedule.year.end_day {
+    is_owed_rest(schedule, crew, after, day)
+      and minutes == real_rest(schedule, crew, day)
+      and minutes < least <= rest_until(schedule, crew, day) - rest_from(schedule, crew, day)
+  }
+}
+
+pub spec fn is_rest_breach(schedule: Schedule, after: After, least: Int, breach: Breach) -> Bool {
+  match breach {
+    :short_rest(rest) => is_too_short(schedule.pattern, after, rest, least)
+    :clock_change(crew, minutes) =>
+      0 <= crew < schedule.rosters.size and is_cut_short(schedule, crew, after, least, minutes)
+    else => false
+  }
+}
+
+pub spec fn affects(found: [Breach], crew: Int) -> Bool {
+  any breach in found {
+    match breach {
+      :short_rest(_) | :long_run(_) => true
+      :clock_change(named, _) | :few_weekends(named, _) | :weekend_run(named, _) => named == crew
+    }
+  }
+}
+
+pub spec fn has_no_repeats<T: Equal>(items: [T]) -> Bool {
+  every later, item in items {
+    every earlier in 0..later { items[earlier] != item }
+  }
+}
+
 pub spec fn never_runs_over(pattern: Pattern, duties: [Duty], limit: Int) -> Bool {
   every first: Int {
     any day in first..=first + limit { not duties.has(duty_on(pattern, day)) }
   }
 }
 
-// A rest that's just long enough on paper falls short on the night when the clocks go forward.
 fn rest_breaches(schedule: Schedule, after: After, least: Int) -> List<Breach> {
-  claim if result.is_empty() { always_rests(schedule.pattern, after, least) }
+  claim every breach: Breach {
+    result.has(breach) == is_rest_breach(schedule, after, least, breach)
+  }
 
-  var in_spring = List<Breach>()
+  claim has_no_repeats(result)
+  claim every crew in 0..schedule.rosters.size {
+    affects(result, crew) != gets_rest(schedule, crew, after, least)
+  }
+
+  var found = short_rests(schedule.pattern, after, least).map(rest => Breach.short_rest(rest))
   for crew in 0..schedule.rosters.size {
-    for span in schedule.rests(crew, after) {
-      minutes = schedule.year.elapsed(span)
-      if minutes < least <= span.minutes() { in_spring.push(:clock_change(crew, minutes)) }
+    invariant every breach: Breach {
+      found.has(breach)
+        == (is_rest_breach(schedule, after, least, breach) and (breach.crew() else -1) < crew)
+    }
+
+    invariant has_no_repeats(found)
+    invariant (any breach in found { breach is :short_rest(_) })
+      != always_rests(schedule.pattern, after, least)
+
+    found += rests_cut_short(schedule, crew, after, least)
+      .map(minutes => Breach.clock_change(crew, minutes))
+  }
+
+  prove every crew in 0..schedule.rosters.size {
+    affects(found, crew) != gets_rest(schedule, crew, after, least)
+  } by {
+    short_or_cut_short(schedule, crew, after, least, found)
+  }
+
+  found
+}
+
+// A rest that's just long enough on paper falls short on the night when the clocks go forward.
+fn rests_cut_short(schedule: Schedule, crew: Int, after: After, least: Int) -> List<Int> {
+  require 0 <= crew < schedule.rosters.size
+  claim every minutes in result { is_cut_short(schedule, crew, after, least, minutes) }
+  claim every day in schedule.year.first_day..schedule.year.end_day {
+    if is_owed_rest(schedule, crew, after, day)
+        and real_rest(schedule, crew, day)
+          < least
+          <= rest_until(schedule, crew, day) - rest_from(schedule, crew, day) {
+      any minutes in result { minutes == real_rest(schedule, crew, day) }
     }
   }
 
-  short_rests(schedule.pattern, after, least).map(rest => Breach.short_rest(rest)) + in_spring
+  claim has_no_repeats(result)
+
+  spans = schedule.rests(crew, after)
+  var found = List<Int>()
+  for at, span in spans {
+    invariant every minutes in found { is_cut_short(schedule, crew, after, least, minutes) }
+    invariant every seen in spans[..at] {
+      real = winter_time(schedule.year, seen.end) - winter_time(schedule.year, seen.start)
+      if real < least <= seen.end - seen.start {
+        any minutes in found { minutes == real }
+      }
+    }
+
+    invariant has_no_repeats(found)
+
+    minutes = schedule.year.elapsed(span)
+    if minutes < least <= span.minutes() and not found.has(minutes) { found.push(minutes) }
+  }
+
+  found
 }
 
 fn run_breaches(pattern: Pattern, duties: [Duty], limit: Limit) -> List<Breach> {

@@ -1,4 +1,5 @@
 import ./samples { drawn }
+import ./shifts { Hours }
 import ./year { Clocks, Year }
 
 fn in_2027(pattern: Pattern, clocks: Clocks = :unchanging) -> Schedule {
@@ -15,6 +16,15 @@ test "the spring clock change shortens the rest of just the crew that it falls o
   pattern = drawn("-----LE", offsets: [2, 0])
   expect breaches(in_2027(pattern), :rest, 8) == []
   expect breaches(in_2027(pattern, clocks: :central_europe), :rest, 8) == [:clock_change(1, 420)]
+}
+
+// The rests on both sides of the early shift lose half of the hour that's skipped, less a minute.
+test "a crew is named once, even if the clock change cuts two of its rests to the same length" {
+  var pattern = drawn("L----LE")
+  pattern.times.early = Hours { start: 149, end: 151 }
+  pattern.times.late = Hours { start: 91, end: 209 }
+  expect breaches(in_2027(pattern, clocks: :central_europe), :rest, 23)
+    == [:clock_change(0, 23 * 60 - 29)]
 }
 
 test "an offset of a day costs one crew all its weekends" {

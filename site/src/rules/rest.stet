@@ -23,6 +23,19 @@ pub spec fn are_consecutive(pattern: Pattern, day: Int, next_day: Int) -> Bool {
     and every between in day + 1..next_day { duty_on(pattern, between) == :off }
 }
 
+// The day of the shift that follows this day's.
+pub spec fn next_shift(pattern: Pattern, day: Int) -> Int {
+  opaque
+
+  claim if duty_on(pattern, day) != :off {
+    are_consecutive(pattern, day, result) and result <= day + pattern.days.size
+  }
+
+  proof runs.same_walk(pattern.days.size, day, pattern.days.size)
+
+  first_shift_in(pattern, day + 1, day + pattern.days.size)
+}
+
 pub spec fn is_short(pattern: Pattern, after: After, day: Int, next_day: Int, least: Int) -> Bool {
   applies(pattern, after, day)
     and are_consecutive(pattern, day, next_day)

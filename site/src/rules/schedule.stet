@@ -1,11 +1,11 @@
 // A pattern, unrolled over a year for all of its crews.
-import ./pattern { Pattern, duty_on }
-import ./rest { After, Rest, rest_after }
+import ./pattern { Pattern, duty_on, ends_at, starts_at }
+import ./rest { After, Rest, applies, next_shift, rest_after }
 import ./roster { Roster, is_unrolled, saturday, unroll }
 import ./runs { is_marked, never_exceeds }
-import ./shifts { Span }
+import ./shifts { Span, minutes_per_day }
 import ./weekends
-import ./year { Year }
+import ./year { Year, winter_time }
 
 part lemmas/schedule
 
@@ -25,14 +25,78 @@ pub fn Schedule.new(pattern: Pattern, year: Year) -> Schedule {
   Schedule { pattern, year, rosters }
 }
 
+// A calendar day on which the crew begins the cycle.
+spec fn origin_of(schedule: Schedule, crew: Int) -> Int {
+  schedule.pattern.first_monday.day_number() + (schedule.pattern.offsets.get(crew) else 0)
+}
+
+// Whether the crew has a shift on this calendar day, of a kind that the limit applies after.
+pub spec fn is_owed_rest(schedule: Schedule, crew: Int, after: After, day: Int) -> Bool {
+  place = day - origin_of(schedule, crew)
+  duty_on(schedule.pattern, place) != :off and applies(schedule.pattern, after, place)
+}
+
+// What the clock reads as that shift ends, and as the crew's next one starts.
+pub spec fn rest_from(schedule: Schedule, crew: Int, day: Int) -> Int {
+  origin = origin_of(schedule, crew)
+  origin * minutes_per_day + ends_at(schedule.pattern, day - origin)
+}
+
+pub spec fn rest_until(schedule: Schedule, crew: Int, day: Int) -> Int {
+  origin = origin_of(schedule, crew)
+  origin * minutes_per_day + starts_at(schedule.pattern, next_shift(schedule.pattern, day - origin))
+}
+
+// The minutes that really pass between the two.
+pub spec fn real_rest(schedule: Schedule, crew: Int, day: Int) -> Int {
+  winter_time(schedule.year, rest_until(schedule, crew, day))
+    - winter_time(schedule.year, rest_from(schedule, crew, day))
+}
+
+pub spec fn is_rest(schedule: Schedule, crew: Int, after: After, day: Int, span: Span) -> Bool {
+  is_owed_rest(schedule, crew, after, day)
+    and span.start == rest_from(schedule, crew, day)
+    and span.end == rest_until(schedule, crew, day)
+}
+
 // The rest that follows each of a crew's shifts in the year, as it falls on the calendar.
 pub fn Schedule.rests(self, crew: Int, after: After) -> List<Span> {
+  require 0 <= crew < @rosters.size
+  claim every span in result {
+    any day in @year.first_day..@year.end_day { is_rest(self, crew, after, day, span) }
+  }
+
+  claim every day in @year.first_day..@year.end_day {
+    if is_owed_rest(self, crew, after, day) {
+      any span in result { is_rest(self, crew, after, day, span) }
+    }
+  }
+
   in_cycle = List.filled_by(@pattern.days.size, day => rest_after(@pattern, after, day))
-  roster = @rosters[crew]
-  roster.days.filter_map(day => {
-    rest = try in_cycle[(day.number - roster.origin).floor_mod(in_cycle.size)]
-    rest.span.days_later(day.number - rest.day)
-  })
+  origin = @rosters[crew].origin
+  var found = List<Span>()
+  for day in @year.first_day..@year.end_day {
+    invariant every span in found {
+      any earlier in @year.first_day..day { is_rest(self, crew, after, earlier, span) }
+    }
+
+    invariant every earlier in @year.first_day..day {
+      if is_owed_rest(self, crew, after, earlier) {
+        any span in found { is_rest(self, crew, after, earlier, span) }
+      }
+    }
+
+    proof rest.rest_repeats(@pattern, after, day - origin)
+    place = (day - origin).floor_mod(in_cycle.size)
+    prove (in_cycle[place] is not none) == is_owed_rest(self, crew, after, day)
+    first = in_cycle[place] else continue
+    prove first.next_day == next_shift(@pattern, place)
+    span = first.span.days_later(day - first.day)
+    prove is_rest(self, crew, after, day, span)
+    found.push(span)
+  }
+
+  found
 }
 
 // Weeks are counted from the pattern's first Monday, and `week` may be any number.

@@ -40,3 +40,36 @@ proof fn one_lap_is_enough(pattern: Pattern, after: After, least: Int) {
     }
   }
 }
+
+spec fn first_shift_in(pattern: Pattern, from: Int, to: Int) -> Int {
+  decreases to - from
+  claim from <= result <= max(from, to)
+  claim result >= to or duty_on(pattern, result) != :off
+  claim every day in from..result { duty_on(pattern, day) == :off }
+
+  if from < to and duty_on(pattern, from) == :off {
+    first_shift_in(pattern, from + 1, to)
+  } else {
+    from
+  }
+}
+
+// Each day has the rest of its place in the first lap, moved along.
+pub proof fn rest_repeats(pattern: Pattern, after: After, day: Int) {
+  spec first = day.floor_mod(pattern.days.size)
+  claim duty_on(pattern, day) == duty_on(pattern, first)
+  claim applies(pattern, after, day) == applies(pattern, after, first)
+  claim if duty_on(pattern, day) != :off {
+    next_shift(pattern, day) - day == next_shift(pattern, first) - first
+      and duty_on(pattern, next_shift(pattern, day)) == duty_on(pattern, next_shift(pattern, first))
+  }
+
+  size = pattern.days.size
+  runs.same_walk(day, 1, size)
+  runs.same_walk(day, next_shift(pattern, day) - day, size)
+  runs.same_walk(day, next_shift(pattern, first) - first, size)
+  if duty_on(pattern, day) != :off {
+    prove duty_on(pattern, first + (next_shift(pattern, day) - day)) != :off
+    prove duty_on(pattern, day + (next_shift(pattern, first) - first)) != :off
+  }
+}
