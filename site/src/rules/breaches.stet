@@ -1,4 +1,7 @@
 // Where a schedule breaks one of the council's terms. A term is kept if it has no breaches.
+import ./meaning {
+  affects, gets_rest, has_no_repeats, is_breach, is_cut_short, is_rest_breach, keeps,
+}
 import ./pattern { Pattern, duty_on }
 import ./rest { After, Rest, always_rests, is_too_short, short_rests }
 import ./runs { Run }
@@ -25,23 +28,20 @@ pub fn Breach.crew(self) -> Int? {
 }
 
 pub fn breaches(schedule: Schedule, term: Term, limit: Limit) -> List<Breach> {
-  spec pattern = schedule.pattern
-  spec is_kept = result.is_empty()
-  claim match term {
-    :rest => is_kept == every crew in 0..schedule.rosters.size {
-      gets_rest(schedule, crew, :any_shift, limit * 60)
-    }
-    :recovery => is_kept == every crew in 0..schedule.rosters.size {
-      gets_rest(schedule, crew, :last_night, limit * 60)
-    }
-    :night_run => is_kept == never_runs_over(pattern, [:night], limit)
-    :shift_run => is_kept == never_runs_over(pattern, [:early, :late, :night], limit)
-    :free_weekends => is_kept == every roster in schedule.rosters {
-      roster.days.count(day => day.begins_free_weekend) >= limit
-    }
-    :weekend_run => is_kept
-      == every crew in 0..pattern.offsets.size { gets_weekends_off(pattern, crew, limit) }
+  // Every breach is listed, once, and nothing else is.
+  claim every breach: Breach {
+    result.has(breach) == is_breach(schedule, term, limit, breach)
   }
+
+  claim has_no_repeats(result)
+
+  // So no crew's harm goes unreported, and no sound pattern is called broken.
+  claim every crew in 0..schedule.rosters.size {
+    affects(result, crew) != keeps(schedule, crew, term, limit)
+  }
+
+  claim result.is_empty()
+    == every crew in 0..schedule.rosters.size { keeps(schedule, crew, term, limit) }
 
   match term {
     :rest => rest_breaches(schedule, :any_shift, limit * 60)
@@ -50,59 +50,6 @@ pub fn breaches(schedule: Schedule, term: Term, limit: Limit) -> List<Breach> {
     :shift_run => run_breaches(schedule.pattern, [:early, :late, :night], limit)
     :free_weekends => free_weekend_breaches(schedule, limit)
     :weekend_run => weekend_run_breaches(schedule, limit)
-  }
-}
-
-// No rest is short by the clock in any lap of the cycle, or in real minutes during the year.
-pub spec fn gets_rest(schedule: Schedule, crew: Int, after: After, least: Int) -> Bool {
-  always_rests(schedule.pattern, after, least)
-    and every day in schedule.year.first_day..schedule.year.end_day {
-      if is_owed_rest(schedule, crew, after, day) { real_rest(schedule, crew, day) >= least }
-    }
-}
-
-// One of the crew's rests is long enough by the clock, but really lasts only this many minutes.
-pub spec fn is_cut_short(
-  schedule: Schedule,
-  crew: Int,
-  after: After,
-  least: Int,
-  minutes: Int,
-) -> Bool {
-  any day in schedule.year.first_day..schedule.year.end_day {
-    is_owed_rest(schedule, crew, after, day)
-      and minutes == real_rest(schedule, crew, day)
-      and minutes < least <= rest_until(schedule, crew, day) - rest_from(schedule, crew, day)
-  }
-}
-
-pub spec fn is_rest_breach(schedule: Schedule, after: After, least: Int, breach: Breach) -> Bool {
-  match breach {
-    :short_rest(rest) => is_too_short(schedule.pattern, after, rest, least)
-    :clock_change(crew, minutes) =>
-      0 <= crew < schedule.rosters.size and is_cut_short(schedule, crew, after, least, minutes)
-    else => false
-  }
-}
-
-pub spec fn affects(found: [Breach], crew: Int) -> Bool {
-  any breach in found {
-    match breach {
-      :short_rest(_) | :long_run(_) => true
-      :clock_change(named, _) | :few_weekends(named, _) | :weekend_run(named, _) => named == crew
-    }
-  }
-}
-
-pub spec fn has_no_repeats<T: Equal>(items: [T]) -> Bool {
-  every later, item in items {
-    every earlier in 0..later { items[earlier] != item }
-  }
-}
-
-pub spec fn never_runs_over(pattern: Pattern, duties: [Duty], limit: Int) -> Bool {
-  every first: Int {
-    any day in first..=first + limit { not duties.has(duty_on(pattern, day)) }
   }
 }
 
@@ -176,14 +123,40 @@ fn rests_cut_short(schedule: Schedule, crew: Int, after: After, least: Int) -> L
 }
 
 fn run_breaches(pattern: Pattern, duties: [Duty], limit: Limit) -> List<Breach> {
-  claim result.is_empty() == never_runs_over(pattern, duties, limit)
+  claim every breach: Breach {
+    result.has(breach) == meaning.is_run_breach(pattern, duties, limit, breach)
+  }
+
+  claim has_no_repeats(result)
+  claim every crew: Int {
+    affects(result, crew) != meaning.never_runs_over(pattern, duties, limit)
+  }
 
   runs.longer_than(pattern.marks(duties), limit).map(run => Breach.long_run(run))
 }
 
 fn free_weekend_breaches(schedule: Schedule, limit: Limit) -> List<Breach> {
+  claim every breach: Breach {
+    result.has(breach) == meaning.is_free_weekend_breach(schedule, limit, breach)
+  }
+
+  claim has_no_repeats(result)
+  claim every crew in 0..schedule.rosters.size {
+    affects(result, crew) == (meaning.free_weekends(schedule, crew) < limit)
+  }
+
   var found = List<Breach>()
   for crew, roster in schedule.rosters {
+    invariant every breach in found {
+      meaning.is_free_weekend_breach(schedule, limit, breach) and (breach.crew() else -1) < crew
+    }
+
+    invariant every earlier in 0..crew {
+      affects(found, earlier) == (meaning.free_weekends(schedule, earlier) < limit)
+    }
+
+    invariant has_no_repeats(found)
+
     free = roster.free_weekends()
     if free < limit { found.push(:few_weekends(crew, free)) }
   }
@@ -192,9 +165,32 @@ fn free_weekend_breaches(schedule: Schedule, limit: Limit) -> List<Breach> {
 }
 
 fn weekend_run_breaches(schedule: Schedule, limit: Limit) -> List<Breach> {
+  spec pattern = schedule.pattern
+  claim every breach: Breach {
+    result.has(breach) == meaning.is_weekend_run_breach(pattern, limit, breach)
+  }
+
+  claim has_no_repeats(result)
+  claim every crew in 0..schedule.rosters.size {
+    affects(result, crew) != gets_weekends_off(pattern, crew, limit)
+  }
+
   var found = List<Breach>()
   for crew in 0..schedule.rosters.size {
+    invariant every breach: Breach {
+      found.has(breach)
+        == (meaning.is_weekend_run_breach(pattern, limit, breach)
+          and (breach.crew() else -1) < crew)
+    }
+
+    invariant every earlier in 0..crew {
+      affects(found, earlier) != gets_weekends_off(pattern, earlier, limit)
+    }
+
+    invariant has_no_repeats(found)
+
     longest = runs.longest(schedule.worked_weekends(crew))
+    proof one_longest(pattern, crew, limit, longest)
     if longest is some(length) and length <= limit { continue }
     found.push(:weekend_run(crew, longest))
   }

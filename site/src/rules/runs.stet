@@ -87,7 +87,7 @@ pub fn longer_than(marks: [Bool], limit: Size) -> List<Run> {
 // The length of the longest run, which is none if it never ends.
 pub fn longest(marks: [Bool]) -> Int? {
   claim (result is none) == every mark in marks { mark }
-  claim if result is some(length) { length >= 0 }
+  claim if result is some(length) { 0 <= length <= marks.size }
   claim every limit: Size {
     never_exceeds(marks, limit) == (result is some(length) and length <= limit)
   }

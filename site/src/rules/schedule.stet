@@ -127,7 +127,7 @@ pub proof fn calendar_has_those_weekends(schedule: Schedule, crew: Int) {
 // For each weekend of one cycle, whether a shift of this crew's touches it.
 pub fn Schedule.worked_weekends(self, crew: Int) -> List<Bool> {
   require 0 <= crew < @rosters.size
-  claim result.size > 0
+  claim result.size == @pattern.weeks()
   claim every limit: Size {
     never_exceeds(result, limit) == gets_weekends_off(@pattern, crew, limit)
   }

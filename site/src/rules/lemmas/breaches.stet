@@ -36,3 +36,23 @@ proof fn short_or_cut_short(
     }
   }
 }
+
+proof fn one_longest(pattern: Pattern, crew: Int, limit: Limit, longest: Int?) {
+  require 0 <= crew < pattern.offsets.size
+  require if longest is some(length) { 0 <= length <= pattern.weeks() }
+  require every other: Size {
+    gets_weekends_off(pattern, crew, other) == meaning.is_within(longest, other)
+  }
+
+  claim every breach: Breach {
+    if breach is :weekend_run(named, quoted) and named == crew {
+      meaning.is_weekend_run_breach(pattern, limit, breach)
+        == (quoted == longest and not meaning.is_within(longest, limit))
+    }
+  } by {
+    prove gets_weekends_off(pattern, crew, longest else 0) == (longest is not none)
+    if breach is :weekend_run(_, some(count)) and 0 <= count <= pattern.weeks() {
+      prove gets_weekends_off(pattern, crew, count) == meaning.is_within(longest, count)
+    }
+  }
+}
