@@ -204,10 +204,43 @@ pub data Verdict { key term: Term, limit: Limit?, breaches: List<Breach> }
 pub fn Verdict.is_broken(self) -> Bool { not @breaches.is_empty() }
 
 pub fn Verdict.is_broken_for(self, crew: Int) -> Bool {
+  claim result == affects(@breaches, crew)
+
   @breaches.any(breach => breach.crew() is none or breach.crew() == crew)
 }
 
+// What the page prints beside a term.
+pub type Standing = not_checked | kept | broken
+
+pub fn Verdict.standing(self) -> Standing {
+  if @limit is none { :not_checked } else if @is_broken() { :broken } else { :kept }
+}
+
+pub spec fn is_true_verdict(schedule: Schedule, verdict: Verdict) -> Bool {
+  (term, listed, crews) = (verdict.term, verdict.breaches, schedule.rosters.size)
+  limit = verdict.limit else return listed.is_empty() and verdict.standing() == :not_checked
+  is_kept = every crew in 0..crews { keeps(schedule, crew, term, limit) }
+  verdict.standing() == (if is_kept { :kept } else { :broken })
+    and verdict.is_broken() != is_kept
+    and (every crew in 0..crews { affects(listed, crew) != keeps(schedule, crew, term, limit) })
+    and (every breach: Breach {
+      listed.has(breach) == is_breach(schedule, term, limit, breach)
+    })
+    and has_no_repeats(listed)
+}
+
+// There's one for each term, in order, and it's against the limit that was agreed for that term.
+pub spec fn are_true_verdicts(schedule: Schedule, terms: Terms, found: [Verdict]) -> Bool {
+  found.size == Term.all.size and every i, verdict in found {
+    verdict.term == Term.all[i]
+      and verdict.limit == terms.limit(verdict.term)
+      and is_true_verdict(schedule, verdict)
+  }
+}
+
 pub fn verdicts(schedule: Schedule, terms: Terms) -> List<Verdict> {
+  claim are_true_verdicts(schedule, terms, result)
+
   Term.all.map(term => {
     limit = terms.limit(term)
     Verdict {

@@ -56,6 +56,10 @@ fn join_note(pattern: Pattern, last_day: Int) -> Str {
 }
 
 pub fn summary(verdicts: [Verdict]) -> Text {
+  claim (result == "Keeps every term")
+    == ((any verdict in verdicts { verdict.standing() == :kept })
+      and every verdict in verdicts { not verdict.is_broken() })
+
   agreed = verdicts.count(verdict => verdict.limit is not none)
   broken = verdicts.count(verdict => verdict.is_broken())
   if agreed == 0 { return "No terms agreed" }

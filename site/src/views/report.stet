@@ -112,14 +112,12 @@ view Outcomes() {
 }
 
 view Outcome(pattern: Pattern, verdict: Verdict) {
-  if verdict.limit is none {
-    <span class="muted">"Not checked"</span>
-  } else if verdict.is_broken() {
-    <div class="danger">
+  match verdict.standing() {
+    :not_checked => <span class="muted">"Not checked"</span>
+    :kept => <span class="success kept">"✓ Kept"</span>
+    :broken => <div class="danger">
       for sentence in findings(pattern, verdict) { <div>"✕ {sentence}"</div> }
     </div>
-  } else {
-    <span class="success kept">"✓ Kept"</span>
   }
 }
 

@@ -62,12 +62,16 @@ view TermRow(verdict: Verdict) {
 }
 
 view Outcome(verdict: Verdict) {
-  if verdict.limit is none {
-    <span class="outcome" role="img" aria-label="Not checked"><Icon name={icons.minus}/></span>
-  } else if verdict.is_broken() {
-    <span class="outcome is-broken" role="img" aria-label="Broken"><Icon name={icons.x}/></span>
-  } else {
-    <span class="outcome is-kept" role="img" aria-label="Kept"><Icon name={icons.check}/></span>
+  match verdict.standing() {
+    :not_checked => <span class="outcome" role="img" aria-label="Not checked">
+      <Icon name={icons.minus}/>
+    </span>
+    :kept => <span class="outcome is-kept" role="img" aria-label="Kept">
+      <Icon name={icons.check}/>
+    </span>
+    :broken => <span class="outcome is-broken" role="img" aria-label="Broken">
+      <Icon name={icons.x}/>
+    </span>
   }
 }
 

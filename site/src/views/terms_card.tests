@@ -53,6 +53,14 @@ test "nights that never stop break any limit" {
   expect helpers.findings(tab, :night_run) == ["Every day of the cycle, without end."]
 }
 
+test "each term has its own limit and its own mark" {
+  tab = open()
+  expect Term.all.map(term => tab.value(term.title)) == ["11", "48", "4", "7", "12", "3"]
+  expect Term.all.filter_map(
+    term => tab.attribute(css("[data-term={term.name}] .outcome"), "aria-label")
+  ) == ["Broken", "Kept", "Broken", "Kept", "Broken", "Broken"]
+}
+
 test "a blank limit isn't checked" {
   tab = open()
   enter(tab, :rest, "")
