@@ -1,8 +1,11 @@
 // The figures by which a crew's year is compared under two patterns.
 import fields
+import ./meaning { is_within, never_runs_over }
+import ./pattern { Pattern }
 import ./rest { After }
 import ./runs
-import ./schedule { Schedule }
+import ./schedule { Schedule, gets_weekends_off, is_owed_rest, real_rest }
+import ./shifts { Duty }
 import ./terms { Term }
 
 pub table Measure | label: Str                 | is_duration: Bool | term: Term? {
@@ -21,7 +24,68 @@ pub table Measure | label: Str                 | is_duration: Bool | term: Term?
 // A figure is absent if the pattern has no such crew, or the crew has no such shift to rest after.
 pub type Figure = amount(Int) | endless | absent
 
+spec fn is_amount(figure: Figure, expected: Int) -> Bool {
+  figure is :amount(amount) and amount == expected
+}
+
+spec fn is_at_most(figure: Figure, limit: Int) -> Bool {
+  figure is :amount(amount) and amount <= limit
+}
+
+spec fn is_length(figure: Figure) -> Bool {
+  figure == :endless or (figure is :amount(amount) and 0 <= amount <= 1 << 56)
+}
+
+// None of the crew's rests in the year is really shorter, and one is just that long.
+spec fn is_shortest_rest(schedule: Schedule, crew: Int, after: After, figure: Figure) -> Bool {
+  (first, end) = (schedule.year.first_day, schedule.year.end_day)
+  match figure {
+    :amount(least) => (every day in first..end {
+      if is_owed_rest(schedule, crew, after, day) { real_rest(schedule, crew, day) >= least }
+    })
+      and any day in first..end {
+        is_owed_rest(schedule, crew, after, day) and real_rest(schedule, crew, day) == least
+      }
+    :absent => every day in first..end { not is_owed_rest(schedule, crew, after, day) }
+    :endless => false
+  }
+}
+
+// The longest run is the lowest limit that no run goes over.
+spec fn is_longest_run(pattern: Pattern, duties: [Duty], figure: Figure) -> Bool {
+  is_length(figure) and every limit: Size {
+    never_runs_over(pattern, duties, limit) == is_at_most(figure, limit)
+  }
+}
+
+pub spec fn is_true_figure(
+  schedule: Schedule,
+  crew: Int,
+  measure: Measure,
+  figure: Figure,
+) -> Bool {
+  roster = schedule.rosters.get(crew) else return figure == :absent
+  (days, minutes) = (roster.days, roster.days.sum(day => day.minutes))
+  match measure {
+    :shifts => is_amount(figure, days.count(day => day.duty != :off))
+    :nights => is_amount(figure, days.count(day => day.duty == :night))
+    :minutes => is_amount(figure, minutes)
+    :week =>
+      figure is :amount(average) and 2 * (average * days.size - minutes * 7).abs() <= days.size
+    :rest => is_shortest_rest(schedule, crew, :any_shift, figure)
+    :recovery => is_shortest_rest(schedule, crew, :last_night, figure)
+    :night_run => is_longest_run(schedule.pattern, [:night], figure)
+    :shift_run => is_longest_run(schedule.pattern, [:early, :late, :night], figure)
+    :free_weekends => is_amount(figure, meaning.free_weekends(schedule, crew))
+    :weekend_run => is_length(figure) and every limit: Size {
+      gets_weekends_off(schedule.pattern, crew, limit) == is_at_most(figure, limit)
+    }
+  }
+}
+
 pub fn figure(schedule: Schedule, crew: Int, measure: Measure) -> Figure {
+  claim is_true_figure(schedule, crew, measure, result)
+
   roster = schedule.rosters.get(crew) else return :absent
   match measure {
     :shifts => :amount(roster.shifts())
@@ -30,16 +94,25 @@ pub fn figure(schedule: Schedule, crew: Int, measure: Measure) -> Figure {
     :week => :amount(roster.minutes_per_week())
     :rest => shortest_rest(schedule, crew, :any_shift)
     :recovery => shortest_rest(schedule, crew, :last_night)
-    :night_run => longest_run(schedule.pattern.marks([:night]))
-    :shift_run => longest_run(schedule.pattern.marks([:early, :late, :night]))
+    :night_run => longest_run_of(schedule.pattern, [:night])
+    :shift_run => longest_run_of(schedule.pattern, [:early, :late, :night])
     :free_weekends => :amount(roster.free_weekends())
     :weekend_run => longest_run(schedule.worked_weekends(crew))
   }
 }
 
 fn shortest_rest(schedule: Schedule, crew: Int, after: After) -> Figure {
+  require 0 <= crew < schedule.rosters.size
+  claim is_shortest_rest(schedule, crew, after, result)
+
   lengths = schedule.rests(crew, after).map(span => schedule.year.elapsed(span))
   :amount(lengths.min() else return :absent)
+}
+
+fn longest_run_of(pattern: Pattern, duties: [Duty]) -> Figure {
+  claim is_longest_run(pattern, duties, result)
+
+  longest_run(pattern.marks(duties))
 }
 
 fn longest_run(marks: [Bool]) -> Figure { :amount(runs.longest(marks) else return :endless) }

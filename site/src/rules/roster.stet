@@ -21,6 +21,7 @@ pub type Roster {
   // A crew's yearly minutes are the sum of its actual shifts.
   claim @minutes == @days.sum(day => day.minutes)
   claim every day in @days { day.duty != :off or day.minutes == 0 }
+  claim every day in @days { day.minutes >= 0 }
 
 pub fn unroll(pattern: Pattern, crew: Int, year: Year) -> Roster {
   require 0 <= crew < pattern.offsets.size
@@ -96,6 +97,14 @@ pub fn Roster.tallies(self) -> List<Tally> {
 }
 
 // The average, to the nearest minute.
-pub fn Roster.minutes_per_week(self) -> Int { (@minutes * 7 + @days.size / 2) / @days.size }
+pub fn Roster.minutes_per_week(self) -> Int {
+  claim 2 * (result * @days.size - @minutes * 7).abs() <= @days.size
 
-pub fn Roster.shifts(self) -> Int { @days.size - @count(:off) }
+  (@minutes * 7 + @days.size / 2) / @days.size
+}
+
+pub fn Roster.shifts(self) -> Int {
+  claim result == @days.count(day => day.duty != :off)
+
+  @days.size - @count(:off)
+}
