@@ -1,12 +1,15 @@
 // The figures by which a crew's year is compared under two patterns.
 import fields
-import ./meaning { is_within, never_runs_over }
+import ./breaches { Verdict, are_true_verdicts, verdicts }
+import ./meaning { affects, gets_rest, keeps, is_within, never_runs_over }
 import ./pattern { Pattern }
-import ./rest { After }
+import ./rest { After, always_rests, is_short, next_shift }
 import ./runs
-import ./schedule { Schedule, gets_weekends_off, is_owed_rest, real_rest }
+import ./schedule { Schedule, gets_weekends_off, is_owed_rest, real_rest, rest_from, rest_until }
 import ./shifts { Duty }
-import ./terms { Term }
+import ./terms { Limit, Term, Terms }
+
+part lemmas/figures
 
 pub table Measure | label: Str                 | is_duration: Bool | term: Term? {
   shifts          | "Shifts"                   | false             | none
@@ -116,6 +119,45 @@ fn longest_run_of(pattern: Pattern, duties: [Duty]) -> Figure {
 }
 
 fn longest_run(marks: [Bool]) -> Figure { :amount(runs.longest(marks) else return :endless) }
+
+// Whether a crew's figure is printed with a ✕.
+pub fn is_crossed(found: [Verdict], crew: Int, measure: Measure, value: Figure) -> Bool {
+  value != :absent
+    and found.any(verdict => verdict.term == measure.term and verdict.is_broken_for(crew))
+}
+
+// What a reader sees by holding a printed figure against the agreed limits.
+spec fn is_past_limit(terms: Terms, measure: Measure, value: Figure) -> Bool {
+  match measure {
+    :shifts | :nights | :minutes | :week => false
+    :rest => terms.rest is some(hours) and is_under(value, hours * 60)
+    :recovery => terms.recovery is some(hours) and is_under(value, hours * 60)
+    :night_run => terms.night_run is some(most) and is_over(value, most)
+    :shift_run => terms.shift_run is some(most) and is_over(value, most)
+    :free_weekends => terms.free_weekends is some(least) and is_under(value, least)
+    :weekend_run => terms.weekend_run is some(most) and is_over(value, most)
+  }
+}
+
+spec fn is_under(value: Figure, limit: Int) -> Bool { value is :amount(amount) and amount < limit }
+
+spec fn is_over(value: Figure, limit: Int) -> Bool {
+  value == :endless or (value is :amount(amount) and amount > limit)
+}
+
+// The figures and the verdicts are worked out apart, and the printout must never contradict itself.
+pub proof fn crosses_agree_with_figures(
+  schedule: Schedule,
+  terms: Terms,
+  crew: Size,
+  measure: Measure,
+) {
+  spec value = figure(schedule, crew, measure)
+  claim is_crossed(verdicts(schedule, terms), crew, measure, value)
+    == is_past_limit(terms, measure, value)
+
+  true_ones_agree(schedule, terms, verdicts(schedule, terms), crew, measure, value)
+}
 
 pub type Trend = better | worse | neither
 pub Trend is fields.Fields

@@ -19,10 +19,11 @@ pub type YearNumber = Int where 2007 <= it <= 9998, "Give a year from 2007 to 99
 
 // What the clock reads as it's changed, in minutes from day 0. The rest after a year's last shift
 // can last until the next summer begins.
-pub data Summer { begins: Int, ends: Int, next_begins: Int } where begins < ends < next_begins
+pub data Summer { begins: Int, ends: Int, next_begins: Int }
+  where begins < ends < next_begins and next_begins - begins >= 364 * minutes_per_day
 
 pub data Year { first_day: time.DayNumber, end_day: time.DayNumber, summer: Summer? }
-  where first_day < end_day
+  where 365 <= end_day - first_day <= 366
 
 pub fn Year.new(number: YearNumber, clocks: Clocks) -> Year {
   Year {

@@ -2,7 +2,7 @@
 import fields
 import extra/data_table { column }
 import ../rules/breaches { Verdict }
-import ../rules/figures { Figure, Measure, Trend, figure, trend }
+import ../rules/figures { Figure, Measure, Trend, figure, is_crossed, trend }
 import ../rules/pattern { crew_names }
 import ../state
 import ./strips { WeekendStrip }
@@ -58,11 +58,11 @@ view Value(cell: Cell) {
 }
 
 fn cell_of(value: Figure, measure: Measure, crew: Int, verdicts: [Verdict]) -> Cell {
-  is_breach = verdicts.any(verdict => verdict.term == measure.term and verdict.is_broken_for(crew))
+  is_breach = is_crossed(verdicts, crew, measure, value)
   match value {
     :amount(amount) => Cell { text: written(measure, amount), is_breach }
     :endless => Cell { text: "no end", is_breach }
-    :absent => Cell { text: "–", is_breach: false }
+    :absent => Cell { text: "–", is_breach }
   }
 }
 

@@ -1,6 +1,7 @@
 import test_tabs { BrowserTab, css }
 import ../helpers { open, open_cycle }
-import ../rules/review { example }
+import ../rules/review { Review, example }
+import ../rules/samples { drawn }
 
 with test_tabs
 
@@ -63,6 +64,39 @@ test "a breach is marked only for the crews that have it, and a missing crew has
     "Early 06:00–14:00. Offsets in days from 4 January 2027: A 0, B 2. No crew is at work for 112 h of each cycle, first at 00:00 on Monday of week 1.",
   ]
   expect tab.count(css(".offset-note")) == 1
+}
+
+// The clocks go forward in the rest after crew A's night, and before crew B's.
+test "the present pattern has its own marks, and a clock change marks just the crew that it hits" {
+  present = drawn("E---N--", offsets: [0, 2])
+  proposed = drawn("EEEEE--", offsets: [0, 0, 0])
+  tab = open(review: Review { ..example(2027), present, proposed })
+  tab.click("Compare")
+  expect [0, 1, 2].map(crew => rows(tab, "[data-crew='{crew}']")[5]) == [
+    "Shortest after nights | ✕ 47 h | – | –",
+    "Shortest after nights | 48 h | – | –",
+    "Shortest after nights | – | – | –",
+  ]
+  expect rows(tab, "[data-crew='2']")[8] == "Free weekends | – | 52 | –"
+  expect rows(tab, ".outcomes")[1]
+    == "Rest after nights | at least 48 hours | ✕ Crew A: only 47 h when the clocks go forward. | ✓ Kept"
+}
+
+test "every breach is printed once, in the words of its own pattern" {
+  present = drawn("NN-NNNN NN-LE-- NNNN-LE ----NNN")
+  proposed = drawn("E-NNNNN")
+  tab = open(review: Review { ..example(2027), present, proposed })
+  tab.click("Compare")
+  expect tab.texts(css(".outcomes tbody tr:nth-child(1) .danger div")) == [
+    "✕ Only 8 h after the late shift on Thursday of week 2.",
+    "✕ Only 8 h after the late shift on Saturday of week 3.",
+    "✕ No rest at all after the night shift on Sunday of week 1, across the join.",
+  ]
+  expect tab.texts(css(".outcomes tbody tr:nth-child(3) .danger div")) == [
+    "✕ 6 in a row from Thursday of week 1.",
+    "✕ 5 in a row from Friday of week 4, across the join.",
+    "✕ 5 in a row from Wednesday of week 1.",
+  ]
 }
 
 test "the comparison is what's printed, from any step" {

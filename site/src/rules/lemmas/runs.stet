@@ -6,7 +6,7 @@ pub proof fn same_walk(from: Int, steps: Int, size: Int) {
   claim (from + steps).floor_mod(size) == (from.floor_mod(size) + steps).floor_mod(size)
 }
 
-proof fn one_lap_reaches(from: Int, place: Int, size: Int) {
+pub proof fn one_lap_reaches(from: Int, place: Int, size: Int) {
   require 0 <= place < size
   claim (from + (place - from).floor_mod(size)).floor_mod(size) == place
 }
