@@ -1,4 +1,4 @@
-import ./samples { date, drawn, hours }
+import ./samples { Sketch, date, drawn, hours }
 import ./shifts { Duty, Hours }
 import ./templates { Template }
 
@@ -12,19 +12,11 @@ test "the last night covers the first morning" {
   expect gaps(drawn("E-----N")) == [Span { start: 14 * 60, end: 166 * 60 }]
 }
 
-test "the gaps are the minutes that no shift covers" (
-  days: [Duty; 7],
-  offset: Offset,
-  late: Hours,
-  night: Hours,
-) {
-  var pattern = drawn(days.map(duty => duty.letter).join(""), offsets: [0, offset % 7])
-  pattern.times.late = late
-  pattern.times.night = if night.suits_a_night() { night } else { hours(0, 8) }
-  var is_empty = List.filled(7 * minutes_per_day, true)
-  for day, duty in days {
+fn expect_plain_gaps(pattern: Pattern) {
+  var is_empty = List.filled(pattern.days.size * minutes_per_day, true)
+  for day, duty in pattern.days {
     span = pattern.times.span(duty) else continue
-    for later in [0, offset] {
+    for later in pattern.offsets {
       for minute in span.start..span.end {
         is_empty[((day + later) * minutes_per_day + minute) % is_empty.size] = false
       }
@@ -34,6 +26,24 @@ test "the gaps are the minutes that no shift covers" (
   var is_gap = List.filled(is_empty.size, false)
   for gap in gaps(pattern) { is_gap[gap.start..gap.end].fill(true) }
   expect is_gap == is_empty
+  expect unstaffed_minutes(pattern) == is_empty.count(is_unstaffed => is_unstaffed)
+}
+
+test "the gaps are the minutes that no shift covers" (
+  days: [Duty; 7],
+  offset: Offset,
+  late: Hours,
+  night: Hours,
+) {
+  var pattern = drawn(days.map(duty => duty.letter).join(""), offsets: [0, offset % 7])
+  pattern.times.late = late
+  pattern.times.night = if night.suits_a_night() { night } else { hours(0, 8) }
+  expect_plain_gaps(pattern)
+}
+
+test "the gaps are right for any number of weeks and crews" (sketch: Sketch) {
+  set_time_limit(120s)
+  expect_plain_gaps(sketch.pattern())
 }
 
 test "staggering finds the step that staffs the works, in whole weeks if it can" {

@@ -164,6 +164,17 @@ pub Trend is fields.Fields
 
 // Only the council's terms say which way is better, so hours and counts of shifts are neither.
 pub fn trend(measure: Measure, present: Figure, proposed: Figure) -> Trend {
+  // A change that takes a crew past any limit is called worse, and one that brings it back, better.
+  claim every terms: Terms {
+    (was_past, is_past) =
+      (is_past_limit(terms, measure, present), is_past_limit(terms, measure, proposed))
+    if present != :absent and proposed != :absent and was_past != is_past {
+      result == if is_past { :worse } else { :better }
+    }
+  }
+
+  claim if present == proposed { result == :neither }
+
   term = measure.term else return :neither
   rises = match (present, proposed) {
     (:amount(before), :amount(after)) if before != after => after > before

@@ -87,8 +87,16 @@ pub data Tally { duty: Duty, minutes_each: Int, count: Int }
 
 // The sum behind the yearly minutes, in a form that can be checked by hand.
 pub fn Roster.tallies(self) -> List<Tally> {
+  claim result.sum(tally => tally.count * tally.minutes_each) == @minutes
+  claim result.sum(tally => tally.count) == @days.count(day => day.duty != :off)
+
   var counts = Map<(Duty, Int), Int>()
-  for day in @days {
+  for at, day in @days {
+    invariant counts.entry_list().sum(entry => entry.value * entry.key.1)
+      == @days[..at].sum(seen => seen.minutes)
+    invariant counts.entry_list().sum(entry => entry.value)
+      == @days[..at].count(seen => seen.duty != :off)
+
     if day.duty != :off { counts.get_or_insert((day.duty, day.minutes), 0) += 1 }
   }
 
