@@ -71,8 +71,6 @@ fn rest_breaches(schedule: Schedule, after: After, least: Int) -> List<Breach> {
     }
 
     invariant has_no_repeats(found)
-    invariant (any breach in found { breach is :short_rest(_) })
-      != always_rests(schedule.pattern, after, least)
 
     found += rests_cut_short(schedule, crew, after, least)
       .map(minutes => Breach.clock_change(crew, minutes))
@@ -105,15 +103,12 @@ fn rests_cut_short(schedule: Schedule, crew: Int, after: After, least: Int) -> L
   spans = schedule.rests(crew, after)
   var found = List<Int>()
   for at, span in spans {
-    invariant every minutes in found { is_cut_short(schedule, crew, after, least, minutes) }
     invariant every seen in spans[..at] {
       real = winter_time(schedule.year, seen.end) - winter_time(schedule.year, seen.start)
       if real < least <= seen.end - seen.start {
         any minutes in found { minutes == real }
       }
     }
-
-    invariant has_no_repeats(found)
 
     minutes = schedule.year.elapsed(span)
     if minutes < least <= span.minutes() and not found.has(minutes) { found.push(minutes) }
@@ -155,8 +150,6 @@ fn free_weekend_breaches(schedule: Schedule, limit: Limit) -> List<Breach> {
       affects(found, earlier) == (meaning.free_weekends(schedule, earlier) < limit)
     }
 
-    invariant has_no_repeats(found)
-
     free = roster.free_weekends()
     if free < limit { found.push(:few_weekends(crew, free)) }
   }
@@ -186,8 +179,6 @@ fn weekend_run_breaches(schedule: Schedule, limit: Limit) -> List<Breach> {
     invariant every earlier in 0..crew {
       affects(found, earlier) != gets_weekends_off(pattern, earlier, limit)
     }
-
-    invariant has_no_repeats(found)
 
     longest = runs.longest(schedule.worked_weekends(crew))
     proof one_longest(pattern, crew, limit, longest)

@@ -67,7 +67,6 @@ pub fn longer_than(marks: [Bool], limit: Size) -> List<Run> {
   gap = marks.find(false) else return [Run { first: 0, length: none }]
   var found = List<Run>()
   for first in 0..marks.size {
-    invariant every run in found { run.first < first and is_too_long(marks, run, limit) }
     invariant found.is_empty() == every earlier in 0..first {
       is_marked(marks, earlier - 1) or stops_within(marks, earlier, limit)
     }
@@ -96,8 +95,6 @@ pub fn longest(marks: [Bool]) -> Int? {
   var most = 0
   for at, run in all {
     invariant every seen in all[..at] { seen.length is some(length) and length <= most }
-    invariant 0 <= most <= marks.size
-    invariant every limit in 0..most { not never_exceeds(marks, limit) }
 
     proof run_exceeds(marks, run)
     most = max(most, try run.length)

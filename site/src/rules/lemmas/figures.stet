@@ -45,12 +45,12 @@ proof fn is_really_short(
 
   (size, origin) = (schedule.pattern.days.size, schedule.rosters[crew].origin)
   new_year = schedule.year.first_day - origin
-  runs.one_lap_reaches(new_year, place.floor_mod(size), size)
   first = schedule.year.first_day + (place.floor_mod(size) - new_year).floor_mod(size)
   third = first + 2 * size
-  prove (third - origin).floor_mod(size) == (first - origin).floor_mod(size)
   comes_round(schedule, crew, after, least, place, next, first)
   comes_round(schedule, crew, after, least, place, next, third)
+
+  // Autumn adds to a rest and spring takes from an overlap, but each comes only once a year.
   prove real_rest(schedule, crew, first) < least or real_rest(schedule, crew, third) < least
 }
 
@@ -84,16 +84,15 @@ proof fn figure_decides(
 ) {
   require 0 <= crew < schedule.rosters.size, is_true_figure(schedule, crew, measure, value)
   claim is_past_limit(terms, measure, value)
-      == (measure.term is some(term)
-        and terms.limit(term) is some(limit)
-        and not keeps(schedule, crew, term, limit)) by {
-    cases measure
-  }
+    == (measure.term is some(term)
+      and terms.limit(term) is some(limit)
+      and not keeps(schedule, crew, term, limit))
 
   if measure == :rest and terms.rest is some(hours) {
     shortest_rest_decides(schedule, crew, :any_shift, hours * 60, value)
   }
 
+  // The rest after nights goes the same way. The other figures' claims are already about limits.
   if measure == :recovery and terms.recovery is some(hours) {
     shortest_rest_decides(schedule, crew, :last_night, hours * 60, value)
   }

@@ -20,7 +20,6 @@ proof fn repeats_first_lap(pattern: Pattern, after: After, day: Int, next_day: I
 
   // The same shift comes round one cycle later, so the next can't be further off than that.
   prove duty_on(pattern, day + size) != :off
-  prove next_day - day <= size
   prove every between in first + 1..first + (next_day - day) {
     duty_on(pattern, between) == :off
   } by {
@@ -65,11 +64,6 @@ pub proof fn rest_repeats(pattern: Pattern, after: After, day: Int) {
   }
 
   size = pattern.days.size
-  runs.same_walk(day, 1, size)
   runs.same_walk(day, next_shift(pattern, day) - day, size)
   runs.same_walk(day, next_shift(pattern, first) - first, size)
-  if duty_on(pattern, day) != :off {
-    prove duty_on(pattern, first + (next_shift(pattern, day) - day)) != :off
-    prove duty_on(pattern, day + (next_shift(pattern, first) - first)) != :off
-  }
 }

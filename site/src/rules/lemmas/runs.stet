@@ -6,7 +6,7 @@ pub proof fn same_walk(from: Int, steps: Int, size: Int) {
   claim (from + steps).floor_mod(size) == (from.floor_mod(size) + steps).floor_mod(size)
 }
 
-pub proof fn one_lap_reaches(from: Int, place: Int, size: Int) {
+proof fn one_lap_reaches(from: Int, place: Int, size: Int) {
   require 0 <= place < size
   claim (from + (place - from).floor_mod(size)).floor_mod(size) == place
 }
@@ -46,6 +46,7 @@ proof fn every_run_stops(marks: [Bool], gap: Int, limit: Int) {
   }
 }
 
+// A run breaks every limit that's under its length.
 proof fn run_exceeds(marks: [Bool], run: Run) {
   require marks.size > 0, is_too_long(marks, run, 0)
   claim if run.length is some(length) {

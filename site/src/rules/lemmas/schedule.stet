@@ -1,5 +1,6 @@
 part of schedule
 
+// Two weekends at the same place in the cycle have the same shifts around them.
 proof fn weekend_repeats(pattern: Pattern, day: Int, other: Int) {
   require day.floor_mod(pattern.days.size) == other.floor_mod(pattern.days.size)
   require weekends.is_clear(pattern, day)
@@ -9,10 +10,10 @@ proof fn weekend_repeats(pattern: Pattern, day: Int, other: Int) {
     runs.same_walk(day, near - other, pattern.days.size)
     runs.same_walk(other, near - other, pattern.days.size)
     prove duty_on(pattern, near) == duty_on(pattern, day + (near - other))
-    prove not weekends.is_touched_by(pattern, day, day + (near - other))
   }
 }
 
+// A cycle is whole weeks, so its Saturdays come back to the same places in each lap.
 proof fn week_repeats(pattern: Pattern, crew: Int, week: Int) {
   require 0 <= crew < pattern.offsets.size
   claim has_weekend_off(pattern, crew, week)
@@ -20,9 +21,10 @@ proof fn week_repeats(pattern: Pattern, crew: Int, week: Int) {
 
   day = 7 * week + 5 - pattern.offsets[crew]
   in_first_lap = 7 * week.floor_mod(pattern.weeks()) + 5 - pattern.offsets[crew]
-  prove day == in_first_lap + week.floor_div(pattern.weeks()) * pattern.days.size
   prove day.floor_mod(pattern.days.size) == in_first_lap.floor_mod(pattern.days.size)
   if weekends.is_clear(pattern, day) { weekend_repeats(pattern, day, in_first_lap) }
+
+  // And the other way round.
   if weekends.is_clear(pattern, in_first_lap) { weekend_repeats(pattern, in_first_lap, day) }
 }
 
