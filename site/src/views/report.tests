@@ -99,6 +99,34 @@ test "every breach is printed once, in the words of its own pattern" {
   ]
 }
 
+// The crew works 27 Saturday nights in 2028, and the clocks go forward in one of them.
+test "both patterns follow the year and the clocks that are chosen" {
+  saturdays = drawn("------- -----N-")
+  tab = open(review: Review { ..example(2027), present: saturdays, proposed: saturdays })
+  tab.click("Unroll the year")
+  tab.type("Year", "2028")
+  tab.click("Compare")
+  expect rows(tab, "[data-crew='0']")[2] == "Minutes in the year | 12,900 | 12,900 | same"
+  tab.click("Unroll the year")
+  tab.type("Clocks", "No clock changes")
+  tab.click("Compare")
+  expect rows(tab, "[data-crew='0']")[2] == "Minutes in the year | 12,960 | 12,960 | same"
+}
+
+test "a proposal that ends an endless run is better, and only its badge is green" {
+  tab = open(review: Review {
+    ..example(2027),
+    present: drawn("----N--"),
+    proposed: drawn("EEEEE--"),
+  })
+
+  tab.click("Compare")
+  expect rows(tab, "[data-crew='0']")[9] == "Weekends worked in a row | ✕ no end | 0 | fewer"
+  expect tab.texts(css("[data-crew='0'] .trend-better")) == ["−1", "+52", "fewer"]
+  expect tab.texts(css(".report .badge.success")) == ["Keeps every term"]
+  expect tab.texts(css(".report .badge.danger")) == ["Breaks 2 of 6 terms"]
+}
+
 test "the comparison is what's printed, from any step" {
   tab = open()
   expect tab.is_visible(css(".cycle")) and not tab.is_visible(css(".report"))

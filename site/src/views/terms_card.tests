@@ -1,6 +1,8 @@
 import json
 import test_tabs { BrowserTab, css }
 import ../helpers { cycle, day, open, open_cycle }
+import ../rules/review { Review, example }
+import ../rules/samples { drawn }
 
 with test_tabs
 
@@ -45,6 +47,15 @@ test "rest and working days are checked across the join" {
 test "a rest that only the clock change shortens is reported" {
   tab = open_cycle("E---N--")
   expect helpers.findings(tab, :recovery) == ["Crew A: only 47 h when the clocks go forward."]
+}
+
+test "shifts that overlap break even a limit of no rest" {
+  var proposed = drawn("NE-----")
+  proposed.times.night.end = 6 * 60 + 30
+  tab = open(review: Review { ..example(2027), proposed })
+  enter(tab, :rest, "0")
+  expect helpers.findings(tab, :rest)
+    == ["An overlap of 30 min after the night shift on Monday of week 1."]
 }
 
 test "nights that never stop break any limit" {
