@@ -28,30 +28,43 @@ The brief leaves these open, and a council's agreement may settle them different
 - A weekend runs from Saturday 00:00 to Monday 00:00, and belongs to the year of its Saturday. A shift that ends at Friday midnight doesn't touch it.
 - A night shift runs past midnight or begins after it. A day's night is the one that follows it, so Friday's night from 00:00 to 08:00 is worked on Saturday.
 - A shift counts whole, with its breaks, in the year of the day that it's drawn on. Leave and public holidays aren't taken off.
-- Minutes are those that really pass, so a night is an hour shorter or longer when the clocks change. A rest that only the spring change takes under its limit is a breach.
+- Minutes are those that really pass, so a night is an hour shorter or longer when the clocks change. A rest that only the spring change takes under its limit is a breach. A rest belongs to the year of the shift before it, even if it lasts into the next spring.
+- A limit is a whole number from 0 to 999, so a rest of 11.5 hours can't be entered. Anything else is refused with advice, and the old limit stays.
 - A figure that equals its limit keeps the term. "Rest after nights" follows any night whose next day isn't a night.
 - A cycle has 1 to 16 whole weeks, so one of ten days is drawn as ten weeks. Each kind of shift has the same hours on every day.
 - There are 1 to 8 crews, which are compared by their letters. An offset of 7 means that a crew works everything seven days later.
+- An offset is always within its cycle. One that's typed, or left over from a longer cycle, goes round it, and a file that has one outside it doesn't open. If the browser had already kept such a file, its offsets go round too.
 
 ## What's proved, and what's only tested
 
-These are proved in site/src/rules, for any cycle, shift times, offsets and limits. A proof covers the calls that return, and doesn't rule out a panic.
+These are proved for any cycle, shift times, offsets and limits. site/src/rules/meaning.stet says what it means to keep each term.
 
-- **Rest.** If a rest term is kept, then no rest that it covers is shorter by the clock, on any day of any repeat of the cycle. Each short rest that's found in the cycle is a real one.
-- **Runs.** The terms on nights and working days in a row are kept exactly when the endlessly repeated cycle has no longer run.
+- **Rest.** A rest term is kept exactly when no rest that it covers is too short, either by the clock in any repeat of the cycle, or in real minutes in any crew's year.
+- **Runs.** The terms on nights, working days and weekends worked in a row are kept exactly when the endlessly repeated cycle gives no crew a longer run.
 - **Weekends.** A weekend is counted as free exactly when no shift overlaps it, and never after a Friday night shift. The term on free weekends is kept exactly when every crew has enough.
-- **Minutes.** A crew's year has each day once, with the shift that the cycle and its offset give it, and its minutes are the sum of those shifts' real lengths.
+- **Minutes.** A crew's year has each day once, with the shift that the cycle and its offset give it, and its minutes are the sum of those shifts' real lengths. The rows of "How the minutes add up" come to that total.
+- **Verdicts.** Each term's "Kept", ✕ or "Not checked" follows from those rules and its limit. "Keeps every term" is said exactly when a term is agreed and none is broken.
+- **Breaches.** Every breach is listed once, and nothing else is. A short rest has its true days and length, a long run its true start and whole length, and the others their true crew and number.
+- **Figures.** Each of a crew's ten figures is the true count, sum, rounded average, shortest rest or longest run. It has a ✕ exactly when it's past its limit. A change that takes it past a limit is called worse, and one that brings it back, better.
+- **Offsets.** Adding or removing a week or a crew, and setting an offset, leave every offset within the cycle.
+
+The proofs stop at the values that the views are given. Apart from that last one, they cover the calls that return, and don't rule out a panic.
+
+These are checked at run time.
+
+- A pattern's shape, whenever one is made or read: its whole weeks, its crews and their offsets, its first Monday and its shifts' hours. So are the ranges of a limit and of the year. A file that breaks one is refused.
+- That a year has 365 or 366 days, and that its clock changes are in order, with the springs a year apart.
 
 The rest is only tested.
 
-- Where the year begins and ends, which days are Saturdays, and when the clocks change. The proofs take these as given, and tests compare them with Stet's calendar and time zone libraries.
-- Rests that a clock change shortens, weekends worked in a row, and the other figures of the comparison. These are compared with a plain walk through the calendar, on generated patterns.
-- Unstaffed hours, and "Stagger evenly".
-- All that the page says and draws, and its gestures, undo, saving, files and printing.
+- Where the year begins and ends, and when the clocks change. The proofs take these as given, and tests compare them with Stet's calendar and time zone libraries. Every crew's figures are also compared with a plain walk through the calendar, on generated patterns, years, first Mondays and clock rules.
+- That each view is given the right pattern, year and limits, and how it words and draws the answers. That includes a breach's sentence, the count in "Breaks 4 of 6 terms", the differences in the "Change" column, and which shifts share a row of the sum.
+- Unstaffed hours, "Stagger evenly", the templates, and what each edit does to the cycle.
+- The advice for a refused entry, and the page's gestures, undo, saving, files and printing.
 
 ## The code
 
-site/src/rules has the rules, with no vars or views. state.stet holds the review and its history, painting.stet and files.stet act on it, and site/src/views draws it.
+site/src/rules has the rules, with no vars or views, and its lemmas/ has the longer proofs. state.stet holds the review and its history, painting.stet and files.stet act on it, and site/src/views draws it.
 
 The page uses Stet's look, icons, tabs, dialog, menus, toasts, tooltips, shortcuts, uploads, extra/undo and extra/data_table. It leaves these:
 

@@ -2,8 +2,8 @@
 import ./meaning {
   affects, gets_rest, has_no_repeats, is_breach, is_cut_short, is_rest_breach, keeps,
 }
-import ./pattern { Pattern, duty_on }
-import ./rest { After, Rest, always_rests, is_too_short, short_rests }
+import ./pattern { Pattern }
+import ./rest { After, Rest, always_rests, short_rests }
 import ./runs { Run }
 import ./schedule { Schedule, gets_weekends_off, is_owed_rest, real_rest, rest_from, rest_until }
 import ./shifts { Duty }

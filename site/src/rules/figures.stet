@@ -1,13 +1,13 @@
 // The figures by which a crew's year is compared under two patterns.
 import fields
 import ./breaches { Verdict, are_true_verdicts, verdicts }
-import ./meaning { affects, gets_rest, keeps, is_within, never_runs_over }
+import ./meaning { affects, gets_rest, keeps, never_runs_over }
 import ./pattern { Pattern }
 import ./rest { After, always_rests, is_short, next_shift }
 import ./runs
 import ./schedule { Schedule, gets_weekends_off, is_owed_rest, real_rest, rest_from, rest_until }
 import ./shifts { Duty }
-import ./terms { Limit, Term, Terms }
+import ./terms { Term, Terms }
 
 part lemmas/figures
 
