@@ -1,5 +1,5 @@
 import test_tabs { BrowserTab, css, open_blank_tab, open_tab }
-import ./helpers { cycle, day, example_cycle, open }
+import ./helpers { cycle, day, example_cycle, open, open_cycle }
 
 with test_tabs
 
@@ -47,6 +47,16 @@ test "a press on the morning end of a night erases that night, across the join t
   tab.click("Off")
   tab.click(css(`[data-week="1"] [data-day="27"]`))
   expect cycle(tab) == "NNN--LL LLLNN-- --ELLEE EE-EEN-"
+}
+
+test "an unsteady click on the morning end of a night leaves the next day alone" {
+  tab = open_cycle("NNN----")
+  tab.click("Off")
+  tab.point_at(css(`[data-day="0"]`), 25.0, 10.0)
+  tab.pointer_down()
+  tab.point_at(day(1), 17.0, 25.0)
+  tab.pointer_up()
+  expect cycle(tab) == "-NN----"
 }
 
 test "the keys draw and move on, round the join" {
