@@ -1,5 +1,7 @@
 import test_tabs { BrowserTab, css, open_blank_tab, open_tab }
 import ./helpers { cycle, day, example_cycle, open, open_cycle }
+import ./rules/review { Review, example }
+import ./rules/samples { drawn, hours }
 
 with test_tabs
 
@@ -57,6 +59,27 @@ test "an unsteady click on the morning end of a night leaves the next day alone"
   tab.point_at(day(1), 17.0, 25.0)
   tab.pointer_up()
   expect cycle(tab) == "-NN----"
+}
+
+test "a click anywhere on a night changes just its own day, whatever its hours and the brush" {
+  set_time_limit(120s)
+  var proposed = drawn("NNNNNNN")
+  proposed.times.night = each(hours(22, 6), hours(18, 6), hours(0, 8))
+  tab = open(review: Review { ..example(2027), proposed })
+  track = css("[data-week] .track")
+  for number, duty in [Duty.off, :early, :late, :off, :early, :late, :off] {
+    shift = proposed.shift(number) else panic("every day has a night")
+    minute = (shift.start + shift.minutes() * (2 * number + 1) / 15) % (7 * 24 * 60)
+    box = tab.bounding_box(track)
+    x = box.width * F64(minute) / F64(7 * 24 * 60)
+    tab.click(duty.label)
+    tab.point_at(track, x, box.height / 2.0)
+    tab.pointer_down()
+    tab.point_at(track, x, box.height / 2.0 + 1.0)
+    tab.pointer_up()
+    expect cycle(tab) == "N".repeat(number) + duty.letter + "N".repeat(6 - number)
+    tab.click("Undo")
+  }
 }
 
 test "the keys draw and move on, round the join" {
