@@ -47,6 +47,7 @@ pub live present_verdicts = verdicts(@present, @review.terms)
 pub live proposed_verdicts = verdicts(@proposed, @review.terms)
 
 pub live shown = if @side == :present { @present } else { @proposed }
+pub live before_draft = if @side == :present { @review.present } else { @review.proposed }
 pub live shown_verdicts = if @side == :present { @present_verdicts } else { @proposed_verdicts }
 
 pub fn show(chosen: Side) {

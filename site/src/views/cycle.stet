@@ -78,7 +78,7 @@ view Weeks(pattern: Pattern) {
     for week in 0..pattern.weeks() {
       <Week pattern={pattern} verdicts={state.shown_verdicts} week={week} data-week={week + 1}>
         for day in week * 7..week * 7 + 7 { <DayButton pattern={pattern} day={day}/> }
-        <NightHandles pattern={pattern} week={week}/>
+        <NightHandles pattern={state.before_draft} week={week}/>
       </Week>
     }
     <p class="join"><Icon name={icons.repeat}/>"The join, where the cycle begins again"</p>
@@ -102,6 +102,7 @@ view DayButton(pattern: Pattern, day: Int) {
 }
 
 // Most of a night lies over the next day, but a press on it means the day that it belongs to.
+// A handle stays until the stroke ends, or the pointer would enter the day beneath it.
 view NightHandles(pattern: Pattern, week: Int) {
   for day, duty in pattern.days key day {
     if duty != :night { continue }
