@@ -35,6 +35,13 @@ test "a drag is one step, even if it's let go outside the cycle" {
   expect cycle(tab) == example_cycle and tab.is_disabled("Undo") and not tab.is_disabled("Redo")
 }
 
+test "a quick drag from Monday to Friday draws all five days" {
+  tab = open_cycle("-------")
+  begin_stroke(tab, [0, 4])
+  tab.pointer_up()
+  expect cycle(tab) == "EEEEE--"
+}
+
 test "Escape or Undo drops a drag that's under way" {
   tab = open()
   begin_stroke(tab, [7, 8, 7])
