@@ -42,6 +42,25 @@ test "a quick drag from Monday to Friday draws all five days" {
   expect cycle(tab) == "EEEEE--"
 }
 
+test "a stroke along a week or a weekday draws what it passes, however seldom it's reported" {
+  set_time_limit(120s)
+  tab = open_cycle("-".repeat(28))
+
+  // The last stroke turns back on itself before it turns the corner.
+  for (reported, passed) in [
+    ([13, 10, 8, 7], [13, 12, 11, 10, 9, 8, 7]),
+    ([2, 23, 25, 26], [2, 9, 16, 23, 24, 25, 26]),
+    ([27, 13, 14, 17], [27, 20, 13, 14, 15, 16, 17]),
+    ([1, 4, 1, 22], [1, 2, 3, 4, 8, 15, 22]),
+  ] {
+    begin_stroke(tab, reported)
+    tab.pointer_up()
+    expect cycle(tab).replace(" ", "")
+      == List.filled_by(28, number => if passed.has(number) { "E" } else { "-" }).join("")
+    tab.click("Undo")
+  }
+}
+
 test "Escape or Undo drops a drag that's under way" {
   tab = open()
   begin_stroke(tab, [7, 8, 7])
