@@ -10,19 +10,31 @@ pub live cursor = min(@last_day, state.shown.pattern.days.size - 1)
 
 var was_finger = false
 
+// The day that a stroke has got to.
+var stroke_end = 0
+
 pub fn choose(duty: Duty) { @brush = duty }
 
 // A finger draws nothing until its tap, so that it can still scroll the page.
 pub fn press(day: Int, event: PointerEvent) {
   @was_finger = event.touch
   @last_day = day
+  @stroke_end = day
   if event.button == 0 and not event.touch { state.set_draft(:paint([day], @brush)) }
 }
 
 pub fn enter(day: Int) {
-  if state.draft is some(:paint(days, duty)) and not days.has(day) {
-    state.set_draft(:paint(days + [day], duty))
+  if state.draft is some(:paint(days, duty)) {
+    added = days_passed(@stroke_end, day).filter(passed => not days.has(passed))
+    @stroke_end = day
+    state.set_draft(:paint(days + added, duty))
   }
+}
+
+// A quick pointer isn't reported on every day of the row or column that it moves along.
+fn days_passed(from: Int, to: Int) -> List<Int> {
+  step = if from / 7 == to / 7 { 1 } else if from % 7 == to % 7 { 7 } else { return [to] }
+  List.filled_by((to - from).abs() / step + 1, count => min(from, to) + count * step)
 }
 
 // A mouse has already drawn by the time that it clicks. A key's click has no count.
