@@ -156,3 +156,11 @@ test "typing that follows another change is a step of its own" {
   expect tab.value(css("textarea")) == "We object."
   expect tab.count(css("[data-outline=proposed] .track")) == 5
 }
+
+test "Undo brings back a response that was typed over" {
+  tab = open()
+  tab.click("Compare")
+  for text in ["We object.", "x"] { tab.type(css("textarea"), text) }
+  tab.click("Undo")
+  expect tab.value(css("textarea")) == "We object."
+}
