@@ -1,3 +1,4 @@
+import random
 import test_tabs { BrowserTab, css }
 import ../helpers { open, open_cycle }
 import ../rules/review { Review, example }
@@ -163,4 +164,31 @@ test "Undo brings back a response that was typed over" {
   for text in ["We object.", "x"] { tab.type(css("textarea"), text) }
   tab.click("Undo")
   expect tab.value(css("textarea")) == "We object."
+}
+
+test "Undo can reach all that was ever written in the response" {
+  set_time_limit(120s)
+  var dice = random.new(each(1, 2, 3, 4, 5, 6))
+  tab = open_cycle("-------")
+  tab.click("Compare")
+  field = css("textarea")
+  var written = List<Text>()
+  for letter in "abcdefghijklmnopqrstuvwxyz".chars {
+    match dice.below(10) {
+      0..=4 => tab.press_in(field, "{letter}")
+      5..=7 => tab.press_in(field, "backspace")
+      8 => tab.type(field, "{letter}")
+      else => tab.type(field, "")
+    }
+
+    written.push(tab.value(field))
+  }
+
+  var reached: List<Text> = [tab.value(field)]
+  while tab.is_enabled("Undo") {
+    tab.click("Undo")
+    reached.push(tab.value(field))
+  }
+
+  expect written.filter(text => not reached.any(found => found.contains(text))) == []
 }
