@@ -6,15 +6,16 @@ import ./rules/breaches { verdicts }
 import ./rules/changes { Change, changed }
 import ./rules/review { Review, Side, example }
 import ./rules/schedule { Schedule }
+import ./rules/typing { Edit }
 import ./rules/year { Year, YearNumber }
 
 var first_review = example(YearNumber.of(time.date(Clock.now()).year) else 2027)
 live saved = storage.slot("shift-review", @first_review, on.outside_change: forget_steps())
 
-var history = History<Review>.new(max_steps: 200)
+var history = History<Review>.new(max_steps: 1000)
 
-// Whether the latest step is typing in the response, which further typing then joins.
-var is_writing = false
+// The latest edit to the response, if nothing else has changed since.
+var last_edit: Edit? = none
 
 // The pattern that's being looked at and changed.
 pub var side = Side.proposed
@@ -61,14 +62,16 @@ pub fn save(next: Review) {
   if next == @review { return }
   @history.record(@review)
   @saved.set(next)
-  @is_writing = false
+  @last_edit = none
 }
 
 pub fn write_response(response: Str) {
   next = Review { ..@review, response }
   if next == @review { return }
-  if @is_writing { @saved.set(next) } else { save(next) }
-  @is_writing = true
+  latest = Edit.between(@review.response, response)
+  is_same_step = @last_edit is some(previous) and typing.joins(previous, latest)
+  if is_same_step { @saved.set(next) } else { save(next) }
+  @last_edit = latest
 }
 
 pub fn make(change: Change) {
@@ -106,12 +109,12 @@ fn restore(other: Review) {
   }
 
   @saved.set(other)
-  @is_writing = false
+  @last_edit = none
 }
 
 // Another tab has changed the review, and Undo here would erase its work.
 fn forget_steps() {
   drop_draft()
   @history.clear()
-  @is_writing = false
+  @last_edit = none
 }

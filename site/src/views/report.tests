@@ -138,7 +138,8 @@ test "the comparison is what's printed, from any step" {
 test "the response is printed and kept, and its typing is one step" {
   tab = open()
   tab.click("Compare")
-  for text in ["We", "We object."] { tab.type(css("textarea"), text) }
+  tab.type(css("textarea"), "We object")
+  tab.press(".")
   tab.click("Undo")
   expect tab.value(css("textarea")) == "" and tab.is_disabled("Undo")
   tab.click("Redo")
@@ -152,7 +153,7 @@ test "typing that follows another change is a step of its own" {
   tab.click("Compare")
   tab.type(css("textarea"), "We object.")
   for label in ["Draw", "Add a week", "Compare"] { tab.click(label) }
-  tab.type(css("textarea"), "We agree.")
+  tab.press_in(css("textarea"), "x")
   tab.click("Undo")
   expect tab.value(css("textarea")) == "We object."
   expect tab.count(css("[data-outline=proposed] .track")) == 5
