@@ -1,7 +1,46 @@
-import test_tabs { css }
-import ./helpers { open }
+import test_tabs { BrowserTab, css, wait }
+import ./helpers { day, open }
 
 with test_tabs
+
+// Each way to change the review, the step that has its control, and the part that it changes.
+table Entry    | step: Str         | part: Str {
+  shift        | "Draw"            | "the proposed pattern"
+  offset       | "Draw"            | "the proposed pattern"
+  hours        | "Draw"            | "the proposed pattern"
+  present_week | "Draw"            | "the present pattern"
+  limit        | "Draw"            | "the council’s terms"
+  year         | "Unroll the year" | "the year"
+  clocks       | "Unroll the year" | "the clocks"
+  response     | "Compare"         | "the council’s response"
+  file         | "Draw"            | "the year, the council’s response"
+}
+
+fn carry_out(tab: BrowserTab, entry: Entry) {
+  tab.click(entry.step)
+  match entry {
+    :shift => tab.click(day(27))
+    :offset => tab.type("Offset of crew D, in days", "3")
+    :hours => {
+      tab.click("Name and times")
+      tab.type("Late shift ends", "23:00")
+      tab.click("Save")
+    }
+    :present_week => for target in [css("[data-side=present]"), "Add a week"] { tab.click(target) }
+    :limit => tab.type("Nights in a row", "2")
+    :year => tab.type("Year", "2028")
+    :clocks => tab.type("Clocks", "No clock changes")
+    :response => tab.press_in(css("textarea"), "x")
+    :file => {
+      tab.click("Save to a file")
+      text = tab.downloads()[0].text().replace(`"year":2027`, `"year":2030`)
+      tab.add_file("review.json", "application/json", text.replace(`:""`, `:"No."`).bytes)
+      tab.type(css("input[type=file]"), "review.json")
+    }
+  }
+
+  if entry is :offset | :limit | :year { tab.press("enter") }
+}
 
 test "an Undo that takes away the response from another step says so" {
   tab = open()
@@ -10,4 +49,18 @@ test "an Undo that takes away the response from another step says so" {
   tab.click("Draw")
   tab.click("Undo")
   expect helpers.toasts(tab) == ["Undid a change to the council’s response."]
+}
+
+test "Undo and Redo name the part that they change, whatever is on the screen" {
+  set_time_limit(120s)
+  tab = open()
+  for entry in Entry.all {
+    carry_out(tab, entry)
+    tab.click(if entry.step == "Draw" { "Unroll the year" } else { "Draw" })
+    wait(1m)
+    tab.click("Undo")
+    tab.click("Redo")
+    expect helpers.toasts(tab)
+      == ["Undid a change to {entry.part}.", "Redid a change to {entry.part}."]
+  }
 }
