@@ -2,6 +2,7 @@
 import storage
 import time
 import extra/undo { History }
+import widgets/toasts
 import ./rules/breaches { verdicts }
 import ./rules/changes { Change, changed }
 import ./rules/review { Review, Side, example }
@@ -90,18 +91,21 @@ pub fn keep_draft() {
 
 pub fn undo() {
   var earlier = copy @review
-  if @draft is none and @history.undo(edit earlier) { restore(earlier) }
+  if @draft is none and @history.undo(edit earlier) { restore(earlier, "Undid") }
   drop_draft()
 }
 
 pub fn redo() {
   var later = copy @review
   drop_draft()
-  if @history.redo(edit later) { restore(later) }
+  if @history.redo(edit later) { restore(later, "Redid") }
 }
 
-// This turns to the pattern that changes, so that the other one isn't mistaken for it.
-fn restore(other: Review) {
+// This says what changes, since that may be out of sight. It also turns to the pattern that
+// changes, so that the other one isn't mistaken for it.
+fn restore(other: Review, verb: Str) {
+  parts = @review.parts_unlike(other)
+  if not parts.is_empty() { toasts.show("{verb} a change to {parts.join(", ")}.") }
   if other.proposed != @review.proposed {
     @side = :proposed
   } else if other.present != @review.present {

@@ -33,8 +33,11 @@ fn carry_out(tab: BrowserTab, entry: Entry) {
     :response => tab.press_in(css("textarea"), "x")
     :file => {
       tab.click("Save to a file")
-      text = tab.downloads()[0].text().replace(`"year":2027`, `"year":2030`)
-      tab.add_file("review.json", "application/json", text.replace(`:""`, `:"No."`).bytes)
+      text = tab.downloads()[0]
+        .text()
+        .replace(`"year":202`, `"year":203`)
+        .replace(`"response":"`, `"response":"No.`)
+      tab.add_file("review.json", "application/json", text.bytes)
       tab.type(css("input[type=file]"), "review.json")
     }
   }
@@ -61,6 +64,6 @@ test "Undo and Redo name the part that they change, whatever is on the screen" {
     tab.click("Undo")
     tab.click("Redo")
     expect helpers.toasts(tab)
-      == ["Undid a change to {entry.part}.", "Redid a change to {entry.part}."]
+      == ["Redid a change to {entry.part}.", "Undid a change to {entry.part}."]
   }
 }

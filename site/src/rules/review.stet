@@ -30,6 +30,20 @@ pub fn Review.change(edit self, side: Side, change: Change) {
   }
 }
 
+pub fn Review.parts_unlike(self, other: Review) -> List<Text> {
+  // A field that's added later has to be named here too.
+  claim result.is_empty() == (self == other)
+
+  var parts = List<Text>()
+  if @present != other.present { parts.push("the present pattern") }
+  if @proposed != other.proposed { parts.push("the proposed pattern") }
+  if @terms != other.terms { parts.push("the council’s terms") }
+  if @year != other.year { parts.push("the year") }
+  if @clocks != other.clocks { parts.push("the clocks") }
+  if @response != other.response { parts.push("the council’s response") }
+  parts
+}
+
 // What a first visit shows. The proposal's faults are the kind that a wall chart hides.
 pub fn example(year: YearNumber) -> Review {
   first_monday = time.Date { year, month: 1, day: 7 }.monday()
