@@ -1,3 +1,4 @@
+import json
 import test_tabs { BrowserTab, css, wait }
 import ./helpers { day, open }
 
@@ -66,4 +67,20 @@ test "Undo and Redo name the part that they change, whatever is on the screen" {
     expect helpers.toasts(tab)
       == ["Redid a change to {entry.part}.", "Undid a change to {entry.part}."]
   }
+}
+
+fn kept(tab: BrowserTab) -> Review? {
+  json.try_decode<Review>(try tab.stored(:local, "shift-review"))
+}
+
+// A tab misses a save if it's frozen, or if the member has left it and comes Back.
+fn save_unheard(tab: BrowserTab, newer: Review) {
+  tab.store(:local, "shift-review", json.encode(newer), is_heard: false)
+}
+
+test "a tab that has missed another's response doesn't erase it" {
+  tab = open()
+  save_unheard(tab, Review { ..example(2027), response: "We object." })
+  tab.click("Add a week")
+  expect kept(tab)?.response == "We object."
 }
