@@ -1,6 +1,7 @@
 import json
 import test_tabs { BrowserTab, css, wait }
-import ./helpers { day, open }
+import ./helpers { cycle, day, example_cycle, open }
+import ./rules/samples { drawn }
 
 with test_tabs
 
@@ -83,4 +84,41 @@ test "a tab that has missed another's response doesn't erase it" {
   save_unheard(tab, Review { ..example(2027), response: "We object." })
   tab.click("Add a week")
   expect kept(tab)?.response == "We object."
+}
+
+// The newer review lacks the day and the crew that the entries are about.
+fn expect_to_catch_up(tab: BrowserTab, act: fn()) {
+  newer = Review { ..example(2031), proposed: drawn("ELN----"), response: "We object." }
+  save_unheard(tab, newer)
+  act()
+  expect kept(tab) == newer
+  expect helpers.toasts(tab)
+    == ["Another tab had changed the review, so that wasn’t done. This is the latest."]
+  tab.click("Compare")
+  expect tab.value(css("textarea")) == "We object." and tab.is_disabled("Undo")
+}
+
+test "no entry is saved over a review that the tab hasn't seen" {
+  set_time_limit(120s)
+  entry = Entry.all[each(0..Entry.all.size)]
+  tab = open()
+  expect_to_catch_up(tab, () => carry_out(tab, entry))
+}
+
+test "nor is an Undo, a Redo or further typing" {
+  set_time_limit(120s)
+  tab = open()
+  carry_out(tab, :response)
+  button = each("Undo", "Redo", "")
+  if button == "Redo" { tab.click("Undo") }
+  wait(1m)
+  expect_to_catch_up(tab, () => if button == "" { tab.press("x") } else { tab.click(button) })
+}
+
+test "work that a full browser can't keep stays on the screen" {
+  tab = open()
+  tab.set_storage_full(true)
+  for _ in 0..3 { tab.click("Add a week") }
+  tab.click("Undo")
+  expect cycle(tab) == "{example_cycle} ------- -------"
 }
