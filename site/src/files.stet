@@ -25,8 +25,7 @@ pub action open_review(file: File) {
   queue if running
 
   if await Files.read_text(file) is some(text) and read_review(text) is some(review) {
-    state.save(review)
-    toasts.show("Opened {Files.name(file)}.", kind: :success)
+    if state.save(review) { toasts.show("Opened {Files.name(file)}.", kind: :success) }
   } else {
     toasts.show("{Files.name(file)} isn’t a saved review, so nothing has changed.", kind: :error)
   }

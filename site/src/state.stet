@@ -57,13 +57,32 @@ pub fn show(chosen: Side) {
   @side = chosen
 }
 
-// Saves the review as one step that can be undone.
-pub fn save(next: Review) {
-  drop_draft()
-  if next == @review { return }
-  @history.record(@review)
+// Every write goes through here. A tab that was frozen may have missed another's saves, and a
+// change to its old copy would erase them. So it catches up instead, and returns false.
+fn store(next: Review) -> Bool {
+  seen = copy @review
+  @saved.read_again()
+  if @review != seen {
+    toasts.show(
+      "Another tab had changed the review, so that wasn’t done. This is the latest.",
+      kind: :warning,
+    )
+    return false
+  }
+
   @saved.set(next)
   @last_edit = none
+  true
+}
+
+// Saves the review as one step that can be undone. It returns false if this tab was behind.
+pub fn save(next: Review) -> ignorable Bool {
+  drop_draft()
+  if next == @review { return true }
+  before = copy @review
+  if not store(next) { return false }
+  @history.record(before)
+  true
 }
 
 pub fn write_response(response: Str) {
@@ -71,8 +90,8 @@ pub fn write_response(response: Str) {
   if next == @review { return }
   latest = Edit.between(@review.response, response)
   is_same_step = @last_edit is some(previous) and typing.joins(previous, latest)
-  if is_same_step { @saved.set(next) } else { save(next) }
-  @last_edit = latest
+  is_saved = if is_same_step { store(next) } else { save(next) }
+  if is_saved { @last_edit = latest }
 }
 
 pub fn make(change: Change) {
@@ -104,16 +123,14 @@ pub fn redo() {
 // This says what changes, since that may be out of sight. It also turns to the pattern that
 // changes, so that the other one isn't mistaken for it.
 fn restore(other: Review, verb: Str) {
-  parts = @review.parts_unlike(other)
-  if not parts.is_empty() { toasts.show("{verb} a change to {parts.join(", ")}.") }
-  if other.proposed != @review.proposed {
+  before = copy @review
+  if not store(other) or other == before { return }
+  toasts.show("{verb} a change to {before.parts_unlike(other).join(", ")}.")
+  if other.proposed != before.proposed {
     @side = :proposed
-  } else if other.present != @review.present {
+  } else if other.present != before.present {
     @side = :present
   }
-
-  @saved.set(other)
-  @last_edit = none
 }
 
 // Another tab has changed the review, and Undo here would erase its work.
