@@ -1,4 +1,4 @@
-import test_tabs { css, role }
+import test_tabs { css, open_tab, role }
 import ../helpers { cycle, example_cycle, findings, open, open_cycle }
 
 with test_tabs
@@ -58,4 +58,15 @@ test "another first Monday moves the cycle on the calendar" {
   tab.click("Save")
   tab.click("Unroll the year")
   expect tab.texts(css("[data-month='1'] .duty-night")) == ["11", "25"]
+}
+
+test "a new name doesn't put back the hours that another tab has changed" {
+  tab = open()
+  other = open_tab("/")
+  tab.click("Name and times")
+  for label in ["Start from", "Panama, 12 hours"] { other.click(label) }
+  tab.type("Name", "Second offer")
+  tab.click("Save")
+  expect other.texts(css(".brush small"))
+    == ["06:00–18:00", "14:00–22:00", "18:00–06:00", "No shift"]
 }
