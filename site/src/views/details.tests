@@ -70,3 +70,25 @@ test "a new name doesn't put back the hours that another tab has changed" {
   expect other.texts(css(".brush small"))
     == ["06:00–18:00", "14:00–22:00", "18:00–06:00", "No shift"]
 }
+
+const entries = [
+  ("Name", "Second offer"),
+  ("Week 1 begins on", "2027-01-25"),
+  ("Early shift starts", "05:00"),
+  ("Late shift ends", "23:00"),
+  ("Night shift ends", "07:00"),
+]
+
+test "when two tabs have the dialog open, what's entered in both is kept" {
+  set_time_limit(120s)
+  last = each(0..entries.size)
+  (tab, other) = (open(), open_tab("/"))
+  for each_tab in [tab, other] { each_tab.click("Name and times") }
+  for i, (field, text) in entries {
+    (if i == last { tab } else { other }).type(field, text)
+  }
+
+  for each_tab in [other, tab] { each_tab.click("Save") }
+  other.click("Name and times")
+  expect entries.map(entry => other.value(entry.0)) == entries.map(entry => "{entry.1}")
+}
