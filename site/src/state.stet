@@ -94,7 +94,7 @@ pub fn write_response(response: Str) {
   if is_saved { @last_edit = latest }
 }
 
-pub fn make(change: Change) {
+pub fn make(change: Change) -> ignorable Bool {
   var next = copy @review
   next.change(@side, change)
   save(next)

@@ -94,6 +94,7 @@ fn expect_to_catch_up(tab: BrowserTab, act: fn()) {
   expect kept(tab) == newer
   expect helpers.toasts(tab)
     == ["Another tab had changed the review, so that wasn’t done. This is the latest."]
+  if tab.is_visible(css("dialog")) { tab.click("Cancel") }
   tab.click("Compare")
   expect tab.value(css("textarea")) == "We object." and tab.is_disabled("Undo")
 }
@@ -113,6 +114,16 @@ test "nor is an Undo, a Redo or further typing" {
   if button == "Redo" { tab.click("Undo") }
   wait(1m)
   expect_to_catch_up(tab, () => if button == "" { tab.press("x") } else { tab.click(button) })
+}
+
+test "a dialog that was behind stays open, and can be saved again" {
+  tab = open()
+  var newer = Review { ..example(2027), proposed: drawn("ELN----") }
+  save_unheard(tab, newer)
+  carry_out(tab, :hours)
+  tab.click("Save")
+  newer.proposed.times.late.end = 23 * 60
+  expect kept(tab) == newer
 }
 
 test "work that a full browser can't keep stays on the screen" {

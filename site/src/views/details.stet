@@ -41,6 +41,21 @@ fn Form.new(pattern: Pattern) -> Form {
   }
 }
 
+// What the member has left alone follows the pattern, which another tab may have changed.
+fn Form.brought_up_to_date(self, opened: Form, latest: Form) -> Form {
+  Form {
+    name: if @name == opened.name { latest.name } else { @name },
+    first_monday: if @first_monday == opened.first_monday {
+      latest.first_monday
+    } else {
+      @first_monday
+    },
+    early: if @early == opened.early { latest.early } else { @early },
+    late: if @late == opened.late { latest.late } else { @late },
+    night: if @night == opened.night { latest.night } else { @night },
+  }
+}
+
 fn Form.change(self) -> Change {
   if @name.is_blank() { fail Mistake { advice: "Give the pattern a name." } }
   first = @first_monday else fail Mistake { advice: "Give the Monday on which week 1 begins." }
@@ -59,17 +74,17 @@ fn Form.change(self) -> Change {
 }
 
 pub view DetailsDialog(pattern: Pattern, on.close) {
+  var opened = Form(pattern)
   var entered = Form(pattern)
   var advice: Text? = none
 
   fn submit() {
-    change = @entered.change() catch mistake {
+    change = @entered.brought_up_to_date(@opened, Form(pattern)).change() catch mistake {
       @advice = mistake.advice
       return
     }
 
-    state.make(change)
-    on.close()
+    if state.make(change) { on.close() }
   }
 
   <Dialog aria-label="Name and times" on.close={on.close()}>
