@@ -92,3 +92,15 @@ test "when two tabs have the dialog open, what's entered in both is kept" {
   other.click("Name and times")
   expect entries.map(entry => other.value(entry.0)) == entries.map(entry => "{entry.1}")
 }
+
+test "a click beside the dialog keeps what's entered, and Escape drops it" {
+  tab = open()
+  tab.click("Name and times")
+  tab.type("Name", "Second offer")
+  tab.point_at(css("dialog"), -100.0, 20.0)
+  tab.pointer_down()
+  tab.pointer_up()
+  expect tab.count(css("dialog")) == 1 and tab.value("Name") == "Second offer"
+  tab.press("escape")
+  expect tab.count(css("dialog")) == 0 and tab.is_disabled("Undo")
+}
