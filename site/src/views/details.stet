@@ -1,7 +1,7 @@
 // A pattern's name, first Monday and shift times. They're saved together, since a time that's half
 // typed would otherwise be checked as if it were meant.
 import time { Date, TimeOfDay }
-import widgets/dialog { Dialog }
+import widgets/dialog { AlertDialog }
 import ../rules/changes { Change }
 import ../rules/pattern { Pattern }
 import ../rules/shifts { Duty, Hours, Times }
@@ -87,7 +87,7 @@ pub view DetailsDialog(pattern: Pattern, on.close) {
     if state.make(change) { on.close() }
   }
 
-  <Dialog aria-label="Name and times" on.close={on.close()}>
+  <AlertDialog aria-label="Name and times" on.close={on.close()}>
     <form on.submit={submit()}>
       <h2>"Name and times"</h2>
       <label>"Name" <input maxlength="60" value={edit @entered.name}/></label>
@@ -108,7 +108,7 @@ pub view DetailsDialog(pattern: Pattern, on.close) {
         <button class="primary">"Save"</button>
       </footer>
     </form>
-  </Dialog>
+  </AlertDialog>
 }
 
 view HoursFields(duty: Duty, edit hours: HoursForm) {
