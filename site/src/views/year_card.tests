@@ -1,6 +1,8 @@
 import json
 import test_tabs { BrowserTab, css }
 import ../helpers { open, open_cycle }
+import ../rules/review { example }
+import ../rules/samples { drawn, hours }
 
 with test_tabs
 
@@ -67,4 +69,13 @@ test "a crew that the other pattern lacks gives way to its last" {
   tab.click("Crew D")
   tab.click(css("[data-side=proposed]"))
   expect tab.is_visible("Crew A in 2027")
+}
+
+test "Sunday's night shows on the calendar, even if it begins after a free weekend" {
+  var proposed = drawn("NNNN--N")
+  proposed.times.night = hours(0, 8)
+  tab = open(review: Review { ..example(2027), proposed })
+  tab.click("Unroll the year")
+  expect tab.attribute(css("[aria-label^='10 January']"), "aria-label")
+    == "10 January 2027: Free weekend, then Night, 8 h"
 }
