@@ -10,6 +10,13 @@ pub fn date(text: Str) -> time.Date { time.Date.parse(text) else panic("that isn
 
 pub fn hours(start: Int, end: Int) -> Hours { Hours { start: start * 60, end: end * 60 } }
 
+// Hours that lie on each side of midnight, and across it.
+pub const unusual_times = [
+  Times { early: hours(8, 16), late: hours(16, 0), night: hours(0, 8) },
+  Times { early: hours(10, 18), late: hours(18, 2), night: hours(2, 10) },
+  Times { early: hours(0, 12), late: hours(12, 0), night: hours(18, 6) },
+]
+
 // A pattern of eight-hour shifts, which begins on Monday, 4 January 2027.
 pub fn drawn(letters: Str, offsets: List<Offset> = [0]) -> Pattern {
   Pattern {

@@ -2,7 +2,10 @@ import json
 import test_tabs { BrowserTab, css }
 import ../helpers { open, open_cycle }
 import ../rules/review { example }
-import ../rules/samples { drawn, hours }
+import ../rules/roster { unroll }
+import ../rules/samples { drawn, hours, unusual_times }
+import ../rules/shifts { Duty }
+import ../rules/year { Year }
 
 with test_tabs
 
@@ -78,4 +81,19 @@ test "Sunday's night shows on the calendar, even if it begins after a free weeke
   tab.click("Unroll the year")
   expect tab.attribute(css("[aria-label^='10 January']"), "aria-label")
     == "10 January 2027: Free weekend, then Night, 8 h"
+}
+
+test "the calendar names every shift that's counted, whatever its weekday and hours" {
+  set_time_limit(120s)
+  var proposed = drawn("E---L-- -N-----", offsets: [0, 1, 2, 3, 4, 5, 6])
+  proposed.times = unusual_times[each(0..unusual_times.size)]
+  tab = open(review: Review { ..example(2027), proposed })
+  tab.click("Unroll the year")
+  for crew in 0..7 {
+    tab.click("Crew {crew_names[crew]}")
+    counted = unroll(proposed, crew, Year(2027, :central_europe))
+    for duty in [Duty.early, :late, :night] {
+      expect tab.count(css(".date[aria-label*='{duty.label}, ']")) == counted.count(duty)
+    }
+  }
 }
