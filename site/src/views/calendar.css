@@ -7,7 +7,8 @@ h3 small { font-weight: 400; color: var(--muted-foreground) }
 .initial { color: var(--muted-foreground) }
 .date { border-radius: 3px; background: var(--duty); color: var(--on-duty); line-height: 1.3rem }
 .duty-off { --duty: var(--weekday); --on-duty: var(--muted-foreground) }
-.free { --duty: var(--success-soft); --on-duty: var(--success); --edge: var(--free) }
+.free { --edge: var(--free) }
+.free.duty-off, .legend .free { --duty: var(--success-soft); --on-duty: var(--success) }
 .date.free { box-shadow: inset 0 0 0 2px var(--edge); font-weight: 700 }
 
 .legend { display: flex; flex-wrap: wrap; gap: 0.2rem 0.8rem; font-size: 0.8rem }

@@ -30,12 +30,12 @@ fn is_in_free_weekend(roster: Roster, day: Day) -> Bool {
 }
 
 view DateCell(day: Day, is_free: Bool) {
-  what = if is_free {
-    "Free weekend"
-  } else if day.duty == :off {
-    "Off"
-  } else {
-    "{day.duty.label}, {words.duration(day.minutes)}"
+  shift = "{day.duty.label}, {words.duration(day.minutes)}"
+  what = match (is_free, day.duty) {
+    (true, :off) => "Free weekend"
+    (true, _) => "Free weekend, then {shift}"
+    (false, :off) => "Off"
+    (false, _) => shift
   }
 
   label = "{words.date(day.date())}: {what}"
