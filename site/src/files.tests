@@ -1,6 +1,8 @@
 import test_tabs { BrowserTab, css }
 import ./helpers { cycle, example_cycle, open, open_cycle }
 import ./rules/review { example }
+import ./rules/samples { drawn, hours }
+import ./rules/year { Year }
 
 with test_tabs
 
@@ -89,4 +91,11 @@ test "the listed shifts add up to each crew's yearly minutes" {
 
   expect shifts.sum(shift => shift.minutes) == 365 * 24 * 60
   expect shifts.has(ListedShift { crew: "A", day: "2027-03-27", start: "22:00", minutes: 420 })
+}
+
+test "Sunday's night from 00:00 is listed as worked on Monday" {
+  var pattern = drawn("------N")
+  pattern.times.night = hours(0, 8)
+  expect shifts_as_csv(Schedule(pattern, Year(2027, :central_europe))).lines()[1]
+    == "A,2027-01-03,Night,2027-01-04 00:00,2027-01-04 08:00,480"
 }
