@@ -1,17 +1,19 @@
 import test_tabs { BrowserTab, css }
+import time
 import ./helpers { cycle, example_cycle, open, open_cycle }
 import ./rules/review { example }
-import ./rules/samples { drawn, hours }
+import ./rules/samples { Sketch, drawn, hours }
 import ./rules/year { Year }
 
 with test_tabs
 
-data ListedShift { crew: Text, day: Text, start: Text, minutes: Int }
+data ListedShift { crew: Text, day: Text, start: Text, end: Text, minutes: Int }
 
 ListedShift is csv.Csv {
   crew as "Crew"
   day as "Day"
   start as "Start"
+  end as "End"
   minutes as "Minutes"
 }
 
@@ -90,7 +92,13 @@ test "the listed shifts add up to each crew's yearly minutes" {
   }
 
   expect shifts.sum(shift => shift.minutes) == 365 * 24 * 60
-  expect shifts.has(ListedShift { crew: "A", day: "2027-03-27", start: "22:00", minutes: 420 })
+  expect shifts.has(ListedShift {
+    crew: "A",
+    day: "2027-03-27",
+    start: "22:00",
+    end: "06:00",
+    minutes: 420,
+  })
 }
 
 test "Sunday's night from 00:00 is listed as worked on Monday" {
@@ -98,4 +106,26 @@ test "Sunday's night from 00:00 is listed as worked on Monday" {
   pattern.times.night = hours(0, 8)
   expect shifts_as_csv(Schedule(pattern, Year(2027, :central_europe))).lines()[1]
     == "A,2027-01-03,Night,2027-01-04 00:00,2027-01-04 08:00,480"
+}
+
+fn listed_minute(text: Str) -> Int {
+  moment = time.parse("{text.replace(" ", "T")}:00Z") else panic("{text} has no date")
+  moment.ms() / 60_000
+}
+
+test "the listed starts and ends give each crew's minutes and free weekends" (sketch: Sketch) {
+  set_time_limit(120s)
+  schedule = Schedule(sketch.pattern(), Year(2029, :unchanging))
+  listed = csv.decode<ListedShift>(shifts_as_csv(schedule), ',')
+  for crew, roster in schedule.rosters {
+    spans = listed
+      .filter(shift => shift.crew == crew_names[crew])
+      .map(shift => (listed_minute(shift.start), listed_minute(shift.end)))
+    expect spans.sum(((start, end)) => end - start) == roster.minutes
+    for day in roster.saturdays() {
+      saturday = Int(day.number) * 24 * 60
+      expect day.begins_free_weekend
+        == spans.all(((start, end)) => end <= saturday or start >= saturday + 48 * 60)
+    }
+  }
 }
