@@ -3,10 +3,12 @@ import browser
 import csv
 import format { Flat }
 import json { Json }
+import time
 import widgets/toasts
 import ./rules/pattern { crew_names }
 import ./rules/review { Review }
 import ./rules/schedule { Schedule }
+import ./rules/shifts { minutes_per_day }
 import ./state
 import ./views/words { clock }
 
@@ -36,23 +38,27 @@ pub fn save_shifts() {
   Files.download(File([shifts_as_csv(state.shown)], name))
 }
 
+// "Day" is the one that a shift is drawn on and counts for, though a night may begin on the next.
 fn shifts_as_csv(schedule: Schedule) -> Text {
   var writer = csv.Writer.for_people(',')
   writer.write_row(["Crew", "Day", "Shift", "Start", "End", "Minutes"])
   for crew, roster in schedule.rosters {
     for day in roster.days {
-      hours = schedule.pattern.times.hours(day.duty) else continue
-      (start, end) = (clock(hours.start), clock(hours.end))
+      shift = schedule.pattern.times.span(day.duty)?.days_later(day.number) else continue
       writer.write_row([
         crew_names[crew],
         "{day.date()}",
         day.duty.label,
-        start,
-        end,
+        date_and_time(shift.start),
+        date_and_time(shift.end),
         "{day.minutes}",
       ])
     }
   }
 
   writer.take_text()
+}
+
+fn date_and_time(minute: Int) -> Text {
+  "{time.Date.from_day_number(minute / minutes_per_day)} {clock(minute % minutes_per_day)}"
 }

@@ -95,8 +95,8 @@ test "the listed shifts add up to each crew's yearly minutes" {
   expect shifts.has(ListedShift {
     crew: "A",
     day: "2027-03-27",
-    start: "22:00",
-    end: "06:00",
+    start: "2027-03-27 22:00",
+    end: "2027-03-28 06:00",
     minutes: 420,
   })
 }
@@ -113,6 +113,7 @@ fn listed_minute(text: Str) -> Int {
   moment.ms() / 60_000
 }
 
+// 2029 begins and ends on a Monday, so no shift of another year touches its weekends.
 test "the listed starts and ends give each crew's minutes and free weekends" (sketch: Sketch) {
   set_time_limit(120s)
   schedule = Schedule(sketch.pattern(), Year(2029, :unchanging))
