@@ -1,9 +1,26 @@
 import ../rules/rest { short_rests }
 import ../rules/samples { drawn, hours }
+import ../rules/shifts { Duty, Times }
 
 test "a shift of eight hours isn't said to overlap another by fifteen" {
   var pattern = drawn("NE-----")
   pattern.times.night = hours(22, 21)
   expect describe_rest(pattern, short_rests(pattern, :any_shift, 0)[0])
     == "The next shift begins 15 h before the end of the night shift on Monday of week 1."
+}
+
+test "what's said of a rest is true of its two shifts, whatever their hours" (
+  times: Times,
+  first: Duty,
+  second: Duty,
+) {
+  pattern = Pattern { ..drawn("{first.letter}{second.letter}-----"), times }
+  (some(shift), some(next)) = (pattern.shift(0), pattern.shift(1)) else return
+  said = describe_rest(pattern, short_rests(pattern, :any_shift, 999 * 60)[0])
+  shared = min(shift.end, next.end) - max(shift.start, next.start)
+  expect said.starts_with("Only {duration(next.start - shift.end)} after")
+    == (next.start > shift.end)
+  expect said.starts_with("No rest at all") == (next.start == shift.end)
+  if said.contains("overlap") { expect said.contains("overlap of {duration(shared)} after") }
+  if next.start < shift.end { expect said.contains(" {duration(shift.end - next.start)} ") }
 }
