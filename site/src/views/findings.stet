@@ -36,13 +36,13 @@ fn describe(pattern: Pattern, breach: Breach) -> Text {
 fn describe_rest(pattern: Pattern, rest: Rest) -> Text {
   minutes = rest.span.minutes()
   amount = match minutes {
-    0 => "No rest at all"
-    _ if minutes < 0 => "An overlap of {duration(-minutes)}"
-    else => "Only {duration(minutes)}"
+    0 => "No rest at all after"
+    _ if minutes < 0 => "The next shift begins {duration(-minutes)} before the end of"
+    else => "Only {duration(minutes)} after"
   }
 
   shift = "the {pattern.duty(rest.day).name} shift on {cycle_day(rest.day, pattern.weeks())}"
-  "{amount} after {shift}{join_note(pattern, rest.next_day)}."
+  "{amount} {shift}{join_note(pattern, rest.next_day)}."
 }
 
 fn describe_run(pattern: Pattern, run: Run) -> Text {

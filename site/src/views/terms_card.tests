@@ -55,7 +55,7 @@ test "shifts that overlap break even a limit of no rest" {
   tab = open(review: Review { ..example(2027), proposed })
   enter(tab, :rest, "0")
   expect helpers.findings(tab, :rest)
-    == ["An overlap of 30 min after the night shift on Monday of week 1."]
+    == ["The next shift begins 30 min before the end of the night shift on Monday of week 1."]
 }
 
 test "nights that never stop break any limit" {
