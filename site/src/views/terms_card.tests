@@ -111,6 +111,12 @@ test "the least and the greatest limit are taken" {
   expect tab.value(Term.rest.title) == text.trim() and summaries(tab)[1] == summary
 }
 
+test "a limit can be typed in the digits of the member's keyboard" {
+  tab = open()
+  enter(tab, :rest, each("１２", "١٢", "१२"))
+  expect tab.value(Term.rest.title) == "12" and helpers.toasts(tab) == []
+}
+
 test "each pattern is drawn by itself, and Undo turns to the one that it changes" {
   tab = open()
   tab.click(css("[data-side=present]"))
