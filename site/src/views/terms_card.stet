@@ -1,5 +1,6 @@
 // The council's limits, and how the pattern that's shown fares against each.
 import icons { Icon }
+import unicode
 import widgets/toasts
 import ../rules/breaches { Verdict }
 import ../rules/terms { Limit, Term }
@@ -26,11 +27,20 @@ pub view TermsCard() {
 fn enter_limit(term: Term, text: Str) {
   if text.is_blank() {
     set_limit(term, none)
-  } else if text.trim().to_int() is some(number) and Limit.of(number) is some(limit) {
+  } else if whole_number(text) is some(number) and Limit.of(number) is some(limit) {
     set_limit(term, limit)
   } else {
     toasts.show("{term.title}: {limit_advice}", kind: :error)
   }
+}
+
+fn whole_number(text: Str) -> Int? {
+  var ascii = ""
+  for char in text.trim().chars {
+    ascii.add(if unicode.digit_value(char) is some(digit) { "{digit}" } else { "{char}" })
+  }
+
+  ascii.to_int()
 }
 
 fn set_limit(term: Term, limit: Limit?) {
