@@ -60,7 +60,8 @@ pub fn Times.span(self, duty: Duty) -> Span? {
   claim if result is some(span) and duty == :night { span.end > minutes_per_day }
 
   // It keeps the hours that were entered, and only a night can begin on the next day.
-  claim if result is some(span) and @hours(duty) is some(entered) {
+  spec entered = if duty == :early { @early } else if duty == :late { @late } else { @night }
+  claim if result is some(span) {
     span.start % minutes_per_day == entered.start
       and span.end % minutes_per_day == entered.end
       and span.end - span.start < minutes_per_day
