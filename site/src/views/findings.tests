@@ -17,10 +17,9 @@ test "what's said of a rest is true of its two shifts, whatever their hours" (
   pattern = Pattern { ..drawn("{first.letter}{second.letter}-----"), times }
   (some(shift), some(next)) = (pattern.shift(0), pattern.shift(1)) else return
   said = describe_rest(pattern, short_rests(pattern, :any_shift, 999 * 60)[0])
-  shared = min(shift.end, next.end) - max(shift.start, next.start)
   expect said.starts_with("Only {duration(next.start - shift.end)} after")
     == (next.start > shift.end)
   expect said.starts_with("No rest at all") == (next.start == shift.end)
-  if said.contains("overlap") { expect said.contains("overlap of {duration(shared)} after") }
-  if next.start < shift.end { expect said.contains(" {duration(shift.end - next.start)} ") }
+  expect said.starts_with("The next shift begins {duration(shift.end - next.start)} before the end")
+    == (next.start < shift.end)
 }
