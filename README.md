@@ -7,6 +7,16 @@ A page for a works council that has to answer a proposed round-the-clock shift p
     stet prove
     stet release        # writes the site to site/dist
 
+## Open questions
+
+The first two can print "Kept" for a term that a council would call broken, so settle them before a release.
+
+1. **What counts as a night?** Today it's only a block that's drawn as Night. Six late shifts from 22:00 to 06:00 keep a limit of four nights, and need no rest after nights. The alternative is to count any shift with enough hours in an agreed night period.
+2. **Can an agreed rest have part of an hour?** 11.5 is refused, and 11 in its place passes a rest of 11 h 15. Allowing it changes what's saved, and the files.
+3. **Should opening a file ask first?** It replaces the browser's one review, in every tab, and Undo only brings that back until the page is reloaded or closed. The alternatives are to ask, or to keep several reviews.
+4. **Should a review that can't be read be offered as a file?** The example stands in, with a warning until the first change. The old text is then kept as "shift-review.unread", which only the browser's developer tools can reach. A rollback to the first release causes this, so members should save to a file before one.
+5. **Must the last minute's work outlast a browser's crash?** Stet's `:local` storage doesn't promise that. Its `:unsent` storage does, but changes where reviews are kept.
+
 ## Using it
 
 The page opens on an example, whose limits are only examples and not legal advice. Choose the present or the proposed pattern, and replace it with your own.
@@ -15,7 +25,9 @@ The page opens on an example, whose limits are only examples and not legal advic
 2. **Unroll the year.** See each crew's calendar, and how its minutes add up. Choose the year and the clock changes here, which start as Central Europe's.
 3. **Compare.** Read the two patterns term by term and crew by crew, write the council's response, and print it.
 
-Every change can be undone, and is kept in the browser. "Save to a file" passes a review to another member.
+Every change is kept in the browser, and "Save to a file" passes a review to another member. In the CSV, "Day" is the day that a shift is drawn on, and its start and end have their own dates.
+
+The last 1,000 changes can be undone, until the page is reloaded or another tab changes the review. Undo and Redo say what they changed, and Undo can reach any text that was deleted from the response. If a tab has missed another's changes, its next change is refused with a notice, and it catches up.
 
 ## The rules that it keeps
 
@@ -44,8 +56,8 @@ These are proved for any cycle, shift times, offsets and limits. site/src/rules/
 - **Weekends.** A weekend is counted as free exactly when no shift overlaps it, and never after a Friday night shift. The term on free weekends is kept exactly when every crew has enough.
 - **Minutes.** A crew's year has each day once, with the shift that the cycle and its offset give it, and its minutes are the sum of those shifts' real lengths. The rows of "How the minutes add up" come to that total.
 - **Verdicts.** Each term's "Kept", ✕ or "Not checked" follows from those rules and its limit. "Keeps every term" is said exactly when a term is agreed and none is broken.
-- **Breaches.** Every breach is listed once, and nothing else is. A short rest has its true days and length, a long run its true start and whole length, and the others their true crew and number.
-- **Figures.** Each of a crew's ten figures is the true count, sum, rounded average, shortest rest or longest run. It has a ✕ exactly when it's past its limit. A change that takes it past a limit is called worse, and one that brings it back, better.
+- **Breaches.** Every breach is listed once, and nothing else is. A short rest has its true days and length, a long run its true start and whole length, and the others their true crew and number. Two of a crew's rests that a clock change cuts to the same length are one breach.
+- **Figures.** Each of a crew's ten figures is the true count, sum, rounded average, shortest rest or longest run. It has a ✕ exactly when it's past its limit. A change that takes it past a limit is called worse, and one that brings it back, better, if both patterns have that figure. So a first night shift or an added crew can get a ✕, but isn't called worse.
 - **Offsets.** Adding or removing a week or a crew, and setting an offset, leave every offset within the cycle.
 
 The proofs stop at the values that the views are given. Apart from that last one, they cover the calls that return, and don't rule out a panic.
@@ -60,7 +72,7 @@ The rest is only tested.
 - Where the year begins and ends, and when the clocks change. The proofs take these as given, and tests compare them with Stet's calendar and time zone libraries. Every crew's figures are also compared with a plain walk through the calendar, on generated patterns, years, first Mondays and clock rules.
 - That each view is given the right pattern, year and limits, and how it words and draws the answers. That includes a breach's sentence, the count in "Breaks 4 of 6 terms", the differences in the "Change" column, and which shifts share a row of the sum.
 - Unstaffed hours, "Stagger evenly", the templates, and what each edit does to the cycle.
-- The advice for a refused entry, and the page's gestures, undo, saving, files and printing.
+- The advice for a refused entry, and the page's gestures, undo, saving, several tabs, files and printing.
 
 ## The code
 
