@@ -7,16 +7,6 @@ A page for a works council that has to answer a proposed round-the-clock shift p
     stet prove
     stet release        # writes the site to site/dist
 
-## Open questions
-
-The first two can print "Kept" for a term that a council would call broken, so settle them before a release.
-
-1. **What counts as a night?** Today it's only a block that's drawn as Night. Six late shifts from 22:00 to 06:00 keep a limit of four nights, and need no rest after nights. The alternative is to count any shift with enough hours in an agreed night period.
-2. **Can an agreed rest have part of an hour?** 11.5 is refused, and 11 in its place passes a rest of 11 h 15. Allowing it changes what's saved, and the files.
-3. **Should opening a file ask first?** It replaces the browser's one review, in every tab, and Undo only brings that back until the page is reloaded or closed. The alternatives are to ask, or to keep several reviews.
-4. **Should a review that can't be read be offered as a file?** The example stands in, with a warning until the first change. The old text is then kept as "shift-review.unread", which only the browser's developer tools can reach. A rollback to the first release causes this, so members should save to a file before one.
-5. **Must the last minute's work outlast a browser's crash?** Stet's `:local` storage doesn't promise that. Its `:unsent` storage does, but changes where reviews are kept.
-
 ## Using it
 
 The page opens on an example, whose limits are only examples and not legal advice. Choose the present or the proposed pattern, and replace it with your own.
@@ -27,13 +17,24 @@ The page opens on an example, whose limits are only examples and not legal advic
 
 Every change is kept in the browser, and "Save to a file" passes a review to another member. In the CSV, "Day" is the day that a shift is drawn on, and its start and end have their own dates.
 
+Before a file replaces the review, the page asks whether to save the current one to a file first, open without saving, or cancel. It doesn't ask if the current review is the untouched example, or the same as the file's. Opening can be undone.
+
 The last 1,000 changes can be undone, until the page is reloaded or another tab changes the review. Undo and Redo say what they changed, and Undo can reach any text that was deleted from the response. If a tab has missed another's changes, its next change is refused with a notice, and it catches up.
+
+What the browser keeps has two limits, so save to a file whatever matters.
+
+- A kept review that can't be read, as after a rollback, isn't offered as a file. The example stands in, with a warning until the first change.
+- A browser's crash may lose the last minute's work.
 
 ## The rules that it keeps
 
 - Rest, nights in a row and working days in a row are checked across the join where the cycle repeats.
 - A weekend is free only if no shift touches it, including Friday's night shift.
 - Each crew's yearly minutes equal the sum of its actual shifts.
+- A shift counts as a night if it's drawn as Night, or if three hours or more of it in all, by the clock, fall between 23:00 and 06:00. That period and the three hours are fixed. Each pattern goes by its own hours, and a clock change alters nothing.
+- Such a shift is a night in every term and figure, but keeps its name, its letter and its time. Nights of any kind that are drawn on consecutive days are one run.
+- A rest keeps its term exactly when it's at least the limit, to the minute.
+- A review that was kept or saved when rest limits were whole hours still opens as it was.
 
 The brief leaves these open, and a council's agreement may settle them differently.
 
@@ -41,7 +42,7 @@ The brief leaves these open, and a council's agreement may settle them different
 - A night shift runs past midnight or begins after it. A day's night is the one that follows it, so Friday's night from 00:00 to 08:00 is worked on Saturday.
 - A shift counts whole, with its breaks, in the year of the day that it's drawn on. Leave and public holidays aren't taken off.
 - Minutes are those that really pass, so a night is an hour shorter or longer when the clocks change. A rest that only the spring change takes under its limit is a breach. A rest belongs to the year of the shift before it, even if it lasts into the next spring.
-- A limit is a whole number from 0 to 999, so a rest of 11.5 hours can't be entered. Anything else is refused with advice, and the old limit stays.
+- A rest limit is any whole number of minutes from 0 to 999 hours, typed as 11, 11.5, 11,5 or 11:30. A decimal has one or two places, and is never rounded. The other limits are whole numbers from 0 to 999. Anything else is refused with advice, and the old limit stays.
 - A figure that equals its limit keeps the term. "Rest after nights" follows any night whose next day isn't a night.
 - A cycle has 1 to 16 whole weeks, so one of ten days is drawn as ten weeks. Each kind of shift has the same hours on every day.
 - There are 1 to 8 crews, which are compared by their letters. An offset of 7 means that a crew works everything seven days later.
