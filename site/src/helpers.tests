@@ -1,6 +1,6 @@
 import json
 import test_tabs { BrowserTab, css, open_tab }
-import ./rules/pattern { Offset }
+import ./rules/pattern { Offset, Pattern }
 import ./rules/review { Review, example }
 import ./rules/samples { drawn }
 import ./rules/terms { Term }
@@ -17,6 +17,11 @@ pub fn open(review: Review = example(2027)) -> BrowserTab {
 // Opens the page with this cycle as the proposal.
 pub fn open_cycle(letters: Str, offsets: List<Offset> = [0]) -> BrowserTab {
   open(review: Review { ..example(2027), proposed: drawn(letters, offsets: offsets) })
+}
+
+// Opens the page with this proposal, in a place whose clocks don't change.
+pub fn open_proposal(proposed: Pattern) -> BrowserTab {
+  open(review: Review { ..example(2027), proposed, clocks: :unchanging })
 }
 
 pub fn findings(tab: BrowserTab, term: Term) -> List<Text> {

@@ -1,8 +1,10 @@
 import random
 import test_tabs { BrowserTab, css }
-import ../helpers { open, open_cycle }
+import ../helpers { open, open_cycle, open_proposal }
+import ../rules/figures { Measure }
 import ../rules/review { Review, example }
-import ../rules/samples { drawn }
+import ../rules/samples { drawn, hours }
+import ../rules/shifts { Hours }
 
 with test_tabs
 
@@ -98,6 +100,64 @@ test "every breach is printed once, in the words of its own pattern" {
     "✕ 5 in a row from Friday of week 4, across the join.",
     "✕ 5 in a row from Wednesday of week 1.",
   ]
+}
+
+fn compare(letters: Str, early: Hours = hours(6, 14), late: Hours = hours(14, 22)) -> BrowserTab {
+  var proposed = drawn(letters)
+  (proposed.times.early, proposed.times.late) = (early, late)
+  tab = open_proposal(proposed)
+  tab.click("Compare")
+  tab
+}
+
+// What the proposal has for the rest after nights, and for nights in a row.
+fn night_outcomes(tab: BrowserTab) -> List<Text> {
+  tab.texts(css(".outcomes tbody td:nth-child(4)"))[1..3]
+}
+
+// Crew A's night shifts under the proposal, its shortest rest after them, and its most in a row.
+fn night_figures(tab: BrowserTab) -> List<Text> {
+  [Measure.nights, :recovery, :night_run].map(measure => proposed_figure(tab, measure))
+}
+
+fn proposed_figure(tab: BrowserTab, measure: Measure) -> Text {
+  tab.texts(css("[data-crew='0'] tbody td:nth-child(3)"))[Int(measure)]
+}
+
+test "six late shifts from 22:00 to 06:00 are six nights" {
+  tab = compare("LLLLLL-", late: hours(22, 6))
+  expect night_outcomes(tab) == [
+    "✕ Only 40 h after the late shift on Saturday of week 1, across the join.",
+    "✕ 6 in a row from Monday of week 1.",
+  ]
+  expect night_figures(tab) == ["313", "✕ 40 h", "✕ 6"]
+  expect proposed_figure(tab, :minutes) == "150,240"
+}
+
+test "a late shift is a night with three hours after 23:00, and not with a minute less" {
+  tab = compare("LLLLL--", late: hours(18, 2))
+  expect night_outcomes(tab) == ["✓ Kept", "✕ 5 in a row from Monday of week 1."]
+  expect night_figures(tab) == ["261", "64 h", "✕ 5"]
+  shorter = compare("LLLLL--", late: Hours { start: 18 * 60, end: 119 })
+  expect night_outcomes(shorter) == ["✓ Kept", "✓ Kept"]
+  expect night_figures(shorter) == ["0", "–", "0"]
+}
+
+test "an early shift is a night with three hours before 06:00, and stays on its own day" {
+  tab = compare("EEEEE--", early: hours(3, 11))
+  expect night_figures(tab) == ["261", "64 h", "✕ 5"]
+  expect (proposed_figure(tab, :free_weekends), proposed_figure(tab, :minutes)) == ("52", "125,280")
+  later = compare("EEEEE--", early: Hours { start: 181, end: 11 * 60 })
+  expect night_figures(later) == ["0", "–", "0"]
+}
+
+test "nights of two kinds are one run across the join, and rest is owed after the last" {
+  tab = compare("NNN--LL", late: hours(18, 2))
+  expect night_outcomes(tab) == ["✓ Kept", "✕ 5 in a row from Saturday of week 1, across the join."]
+  expect night_figures(tab) == ["260", "60 h", "✕ 5"]
+
+  // The present pattern's late shifts keep their own hours, and aren't nights.
+  expect rows(tab, "[data-crew='0']")[6] == "Nights in a row | 3 | ✕ 5 | +2"
 }
 
 // The crew works 27 Saturday nights in 2028, and the clocks go forward in one of them.
