@@ -2,6 +2,7 @@
 import fields
 import ./breaches { Verdict, are_true_verdicts, verdicts }
 import ./meaning { affects, gets_rest, keeps, never_runs_over }
+import ./nights { counts_as_night, duties_that_count }
 import ./pattern { Pattern }
 import ./rest { After, always_rests, is_short, next_shift }
 import ./runs
@@ -69,15 +70,16 @@ pub spec fn is_true_figure(
 ) -> Bool {
   roster = schedule.rosters.get(crew) else return figure == :absent
   (days, minutes) = (roster.days, roster.days.sum(day => day.minutes))
+  times = schedule.pattern.times
   match measure {
     :shifts => is_amount(figure, days.count(day => day.duty != :off))
-    :nights => is_amount(figure, days.count(day => day.duty == :night))
+    :nights => is_amount(figure, days.count(day => counts_as_night(times, day.duty)))
     :minutes => is_amount(figure, minutes)
     :week =>
       figure is :amount(average) and 2 * (average * days.size - minutes * 7).abs() <= days.size
     :rest => is_shortest_rest(schedule, crew, :any_shift, figure)
     :recovery => is_shortest_rest(schedule, crew, :last_night, figure)
-    :night_run => is_longest_run(schedule.pattern, [:night], figure)
+    :night_run => is_longest_run(schedule.pattern, duties_that_count(times), figure)
     :shift_run => is_longest_run(schedule.pattern, [:early, :late, :night], figure)
     :free_weekends => is_amount(figure, meaning.free_weekends(schedule, crew))
     :weekend_run => is_length(figure) and every limit: Size {

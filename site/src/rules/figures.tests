@@ -5,12 +5,12 @@ import zone
 import ./breaches { breaches, verdicts }
 import ./pattern { Offset, Pattern }
 import ./samples { Sketch, date, drawn, place_with }
-import ./shifts { Duty }
+import ./shifts { Hours }
 import ./templates { Template }
 import ./terms { Limit, Terms }
 import ./year { Clocks, Year, YearNumber }
 
-data Shift { day: Int, duty: Duty, start: Int, end: Int }
+data Shift { day: Int, is_night: Bool, start: Int, end: Int }
 
 fn real_minute(place: zone.Zone, day: Int, minute: Int) -> Int {
   wall = zone.LocalTime {
@@ -24,15 +24,28 @@ fn real_minute(place: zone.Zone, day: Int, minute: Int) -> Int {
   }
 }
 
+// Follows the clock through a shift, a minute at a time.
+fn has_three_night_hours(clock: Hours) -> Bool {
+  var minute: Int = clock.start, at_night = 0
+  while minute != clock.end {
+    if minute / 60 is 23 | 0..=5 { at_night += 1 }
+    minute = (minute + 1) % 1440
+  }
+
+  at_night >= 180
+}
+
 fn walk(place: zone.Zone, pattern: Pattern, crew: Int, from: Int, to: Int) -> List<Shift> {
+  is_early_a_night = has_three_night_hours(pattern.times.early)
+  is_late_a_night = has_three_night_hours(pattern.times.late)
   var shifts = List<Shift>()
   for day in from..to {
     since_start = day - pattern.first_monday.day_number() - pattern.offsets[crew]
     duty = pattern.days[since_start.floor_mod(pattern.days.size)]
-    clock = match duty {
-      :early => pattern.times.early
-      :late => pattern.times.late
-      :night => pattern.times.night
+    (clock, is_night) = match duty {
+      :early => (pattern.times.early, is_early_a_night)
+      :late => (pattern.times.late, is_late_a_night)
+      :night => (pattern.times.night, true)
       :off => continue
     }
 
@@ -40,7 +53,7 @@ fn walk(place: zone.Zone, pattern: Pattern, crew: Int, from: Int, to: Int) -> Li
     end_day = if clock.end < clock.start { start_day + 1 } else { start_day }
     (start, end) =
       (real_minute(place, start_day, clock.start), real_minute(place, end_day, clock.end))
-    shifts.push(Shift { day, duty, start, end })
+    shifts.push(Shift { day, is_night, start, end })
   }
 
   shifts
@@ -70,7 +83,7 @@ fn plain_figures(pattern: Pattern, crew: Int, year: YearNumber, clocks: Clocks) 
     next = all[i + 1]
     shifts.push(shift)
     rests.push(next.start - shift.end)
-    if shift.duty == :night and (next.duty != :night or next.day > shift.day + 1) {
+    if shift.is_night and (not next.is_night or next.day > shift.day + 1) {
       recoveries.push(next.start - shift.end)
     }
   }
@@ -82,7 +95,7 @@ fn plain_figures(pattern: Pattern, crew: Int, year: YearNumber, clocks: Clocks) 
     if all.any(shift => shift.start < end and shift.end > start) { worked.push(day) }
   }
 
-  nights = shifts.filter(shift => shift.duty == :night).map(shift => shift.day)
+  nights = shifts.filter(shift => shift.is_night).map(shift => shift.day)
   minutes = shifts.sum(shift => shift.end - shift.start)
   [
     :amount(shifts.size),

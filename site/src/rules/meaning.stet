@@ -1,6 +1,7 @@
 // What it means to keep a term, and what counts as a breach of one. The claims about verdicts and
 // figures are made of these, and the code uses none of them.
 import ./breaches { Breach }
+import ./nights { duties_that_count }
 import ./pattern { Pattern, duty_on }
 import ./rest { After, always_rests, is_too_short }
 import ./runs { is_too_long }
@@ -11,10 +12,11 @@ import ./terms { Term }
 pub spec fn keeps(schedule: Schedule, crew: Int, term: Term, limit: Int) -> Bool {
   require 0 <= crew < schedule.rosters.size
 
+  night_duties = duties_that_count(schedule.pattern.times)
   match term {
     :rest => gets_rest(schedule, crew, :any_shift, limit * 60)
     :recovery => gets_rest(schedule, crew, :last_night, limit * 60)
-    :night_run => never_runs_over(schedule.pattern, [:night], limit)
+    :night_run => never_runs_over(schedule.pattern, night_duties, limit)
     :shift_run => never_runs_over(schedule.pattern, [:early, :late, :night], limit)
     :free_weekends => free_weekends(schedule, crew) >= limit
     :weekend_run => gets_weekends_off(schedule.pattern, crew, limit)
@@ -42,10 +44,11 @@ pub spec fn free_weekends(schedule: Schedule, crew: Int) -> Int {
 }
 
 pub spec fn is_breach(schedule: Schedule, term: Term, limit: Int, breach: Breach) -> Bool {
+  night_duties = duties_that_count(schedule.pattern.times)
   match term {
     :rest => is_rest_breach(schedule, :any_shift, limit * 60, breach)
     :recovery => is_rest_breach(schedule, :last_night, limit * 60, breach)
-    :night_run => is_run_breach(schedule.pattern, [:night], limit, breach)
+    :night_run => is_run_breach(schedule.pattern, night_duties, limit, breach)
     :shift_run => is_run_breach(schedule.pattern, [:early, :late, :night], limit, breach)
     :free_weekends => is_free_weekend_breach(schedule, limit, breach)
     :weekend_run => is_weekend_run_breach(schedule.pattern, limit, breach)

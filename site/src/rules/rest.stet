@@ -1,4 +1,5 @@
 // The rest between one shift and the next. After the cycle's last shift comes its first.
+import ./nights { counts_as_night }
 import ./pattern { Pattern, duty_on, ends_at, starts_at }
 import ./runs
 import ./shifts { Span }
@@ -12,7 +13,7 @@ pub data Rest { day: Int, next_day: Int, span: Span }
 pub type After = any_shift | last_night
 
 pub spec fn applies(pattern: Pattern, after: After, day: Int) -> Bool {
-  after == :any_shift or (duty_on(pattern, day) == :night and duty_on(pattern, day + 1) != :night)
+  after == :any_shift or (counts_as_night(pattern.times, duty_on(pattern, day)) and not counts_as_night(pattern.times, duty_on(pattern, day + 1)))
 }
 
 // Both days have a shift, and no day between them does.
