@@ -2,6 +2,7 @@
 import ./meaning {
   affects, gets_rest, has_no_repeats, is_breach, is_cut_short, is_rest_breach, keeps,
 }
+import ./nights { night_duties }
 import ./pattern { Pattern }
 import ./rest { After, Rest, always_rests, short_rests }
 import ./runs { Run }
@@ -46,7 +47,7 @@ pub fn breaches(schedule: Schedule, term: Term, limit: Limit) -> List<Breach> {
   match term {
     :rest => rest_breaches(schedule, :any_shift, limit * 60)
     :recovery => rest_breaches(schedule, :last_night, limit * 60)
-    :night_run => run_breaches(schedule.pattern, [:night], limit)
+    :night_run => run_breaches(schedule.pattern, night_duties(schedule.pattern.times), limit)
     :shift_run => run_breaches(schedule.pattern, [:early, :late, :night], limit)
     :free_weekends => free_weekend_breaches(schedule, limit)
     :weekend_run => weekend_run_breaches(schedule, limit)

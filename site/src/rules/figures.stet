@@ -2,7 +2,7 @@
 import fields
 import ./breaches { Verdict, are_true_verdicts, verdicts }
 import ./meaning { affects, gets_rest, keeps, never_runs_over }
-import ./nights { counts_as_night, duties_that_count }
+import ./nights { counts_as_night, duties_that_count, is_night, night_duties }
 import ./pattern { Pattern }
 import ./rest { After, always_rests, is_short, next_shift }
 import ./runs
@@ -92,14 +92,15 @@ pub fn figure(schedule: Schedule, crew: Int, measure: Measure) -> Figure {
   claim is_true_figure(schedule, crew, measure, result)
 
   roster = schedule.rosters.get(crew) else return :absent
+  times = schedule.pattern.times
   match measure {
     :shifts => :amount(roster.shifts())
-    :nights => :amount(roster.count(:night))
+    :nights => :amount(roster.days.count(day => is_night(times, day.duty)))
     :minutes => :amount(roster.minutes)
     :week => :amount(roster.minutes_per_week())
     :rest => shortest_rest(schedule, crew, :any_shift)
     :recovery => shortest_rest(schedule, crew, :last_night)
-    :night_run => longest_run_of(schedule.pattern, [:night])
+    :night_run => longest_run_of(schedule.pattern, night_duties(times))
     :shift_run => longest_run_of(schedule.pattern, [:early, :late, :night])
     :free_weekends => :amount(roster.free_weekends())
     :weekend_run => longest_run(schedule.worked_weekends(crew))

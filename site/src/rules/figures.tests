@@ -149,6 +149,13 @@ test "a rest that lasts into the next year's spring loses its hour" {
   expect_plain_figures(pattern, 2027, each(Clocks.central_europe, Clocks.north_america))
 }
 
+test "a clock change neither makes a shift a night nor stops it from being one" {
+  (end, count) = each((4 * 60, 52), (4 * 60 - 1, 0))
+  var pattern = drawn("------E")
+  pattern.times.early = Hours { start: 60, end }
+  expect figure(Schedule(pattern, Year(2027, :central_europe)), 0, :nights) == :amount(count)
+}
+
 const no_terms = Terms {
   rest: none,
   recovery: none,

@@ -1,5 +1,5 @@
 // The rest between one shift and the next. After the cycle's last shift comes its first.
-import ./nights { counts_as_night }
+import ./nights { counts_as_night, is_night }
 import ./pattern { Pattern, duty_on, ends_at, starts_at }
 import ./runs
 import ./shifts { Span }
@@ -13,7 +13,9 @@ pub data Rest { day: Int, next_day: Int, span: Span }
 pub type After = any_shift | last_night
 
 pub spec fn applies(pattern: Pattern, after: After, day: Int) -> Bool {
-  after == :any_shift or (counts_as_night(pattern.times, duty_on(pattern, day)) and not counts_as_night(pattern.times, duty_on(pattern, day + 1)))
+  after == :any_shift
+    or (counts_as_night(pattern.times, duty_on(pattern, day))
+      and not counts_as_night(pattern.times, duty_on(pattern, day + 1)))
 }
 
 // Both days have a shift, and no day between them does.
@@ -59,7 +61,8 @@ pub fn rest_after(pattern: Pattern, after: After, day: Int) -> Rest? {
   }
 
   shift = try pattern.shift(day)
-  is_last_night = pattern.duty(day) == :night and pattern.duty(day + 1) != :night
+  is_last_night = is_night(pattern.times, pattern.duty(day))
+    and not is_night(pattern.times, pattern.duty(day + 1))
   if after == :last_night and not is_last_night { return none }
   days_off = runs.length_from(pattern.marks([:off]), day + 1) else panic("this day is worked")
   next_day = day + 1 + days_off
