@@ -1,5 +1,5 @@
 import test_tabs { BrowserTab, css, open_blank_tab, open_tab }
-import ./helpers { cycle, day, example_cycle, open, open_cycle }
+import ./helpers { cycle, day, example_cycle, open, open_cycle, open_proposal }
 import ./rules/review { Review, example }
 import ./rules/samples { drawn, hours }
 
@@ -106,6 +106,19 @@ test "a click anywhere on a night changes just its own day, whatever its hours a
     expect cycle(tab) == "N".repeat(number) + duty.letter + "N".repeat(6 - number)
     tab.click("Undo")
   }
+}
+
+test "a brush says that it counts as a night once it's in use, and the days stay where they are" {
+  var proposed = drawn("LLN----")
+  (proposed.times.early, proposed.times.late) = (hours(3, 11), hours(18, 2))
+  tab = open_proposal(proposed)
+  expect tab.texts(css(".brush small"))
+    == ["03:00–11:00", "18:00–02:00", "counts as a night", "22:00–06:00", "No shift"]
+  place = tab.bounding_box(day(4))
+  for number in [0, 1] { tab.press_in(day(number), "o") }
+  expect not tab.is_visible("counts as a night") and tab.bounding_box(day(4)) == place
+  begin_stroke(tab, [4])
+  expect tab.texts(css(".brush.duty-early small")) == ["03:00–11:00", "counts as a night"]
 }
 
 test "the keys draw and move on, round the join" {

@@ -17,7 +17,7 @@
 .brush {
   display: grid;
   gap: 0;
-  justify-content: start;
+  place-content: start;
   padding: 0.3rem 0.5rem;
   border: 1px solid var(--border);
   border-left: 7px solid var(--duty);
@@ -27,6 +27,8 @@
 }
 
 .brush small { color: inherit; font-size: 0.72rem; white-space: nowrap }
+.brush .night-note { font-weight: 600; white-space: normal }
+.night-note.unused { visibility: hidden }
 
 .brush[aria-pressed="true"] {
   background: var(--duty);

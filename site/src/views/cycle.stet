@@ -2,6 +2,7 @@
 import icons { Icon }
 import widgets/menus { Menu, MenuItem }
 import ../painting
+import ../rules/nights { is_night }
 import ../rules/pattern { Pattern, max_weeks }
 import ../rules/shifts { Duty }
 import ../rules/templates { Template }
@@ -59,14 +60,19 @@ view TemplateMenu() {
 view Brushes(pattern: Pattern) {
   <div class="brushes" role="group" aria-label="Shift to draw">
     for duty in Duty.all {
+      is_night_too = duty != :night and is_night(pattern.times, duty)
+      is_used = pattern.days.has(duty)
       <button
         class="plain brush duty-{duty.name}"
         aria-label={duty.label}
+        aria-description={if is_night_too and is_used { words.night_note } else { none }}
         aria-pressed={duty == painting.brush}
         on.click={painting.choose(duty)}
       >
         <strong>{duty.label}</strong>
         <small>{pattern.times.hours(duty).map(words.clock_range) else "No shift"}</small>
+        // The note has its room before it's needed, or the first stroke would move the days.
+        if is_night_too { <small class="night-note" class.unused={not is_used}>{words.night_note}</small> }
       </button>
     }
   </div>

@@ -3,6 +3,7 @@ import fields
 import extra/data_table { column }
 import ../rules/breaches { Verdict }
 import ../rules/cover
+import ../rules/nights { is_night }
 import ../rules/pattern { Pattern, crew_names }
 import ../rules/review { Side }
 import ../rules/shifts { Duty }
@@ -66,7 +67,15 @@ view Outline(side: Side, pattern: Pattern, verdicts: [Verdict]) {
 
 fn shift_times(pattern: Pattern) -> Text {
   used = Duty.all.filter(duty => pattern.days.has(duty))
-  times = used.filter_map(duty => "{duty.label} {words.clock_range(try pattern.times.hours(duty))}")
+  times = used.filter_map(duty => {
+    shift = "{duty.label} {words.clock_range(try pattern.times.hours(duty))}"
+    if duty != :night and is_night(pattern.times, duty) {
+      "{shift} ({words.night_note})"
+    } else {
+      shift
+    }
+  })
+
   if times.is_empty() { "No shifts" } else { times.join(", ") }
 }
 
@@ -139,6 +148,8 @@ view Method() {
   <p class="method">
     <strong>"How this was counted. "</strong>
     "Rest and runs are followed across the join where the cycle repeats. "
+    "A shift counts as a night if it’s drawn as Night, or if three hours or more of it in all, by the clock, fall between 23:00 and 06:00. "
+    "Nights of any kind that are drawn on consecutive days are one run, and the rest after nights follows the last of them. "
     "A weekend runs from Saturday 00:00 to Monday 00:00, and is free only if no shift touches it, including Friday’s night shift. "
     "It belongs to the year of its Saturday. "
     "A crew’s minutes are the sum of the shifts drawn on the year’s days, each from its start to its end. "

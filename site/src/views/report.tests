@@ -160,6 +160,18 @@ test "nights of two kinds are one run across the join, and rest is owed after th
   expect rows(tab, "[data-crew='0']")[6] == "Nights in a row | 3 | ✕ 5 | +2"
 }
 
+test "the comparison says which shifts in use count as nights, and why" {
+  tab = compare("LLLLLN-", early: hours(3, 11), late: hours(22, 6))
+  expect tab.texts(css(".outline p")).map(text => text.cut('.').0) == [
+    "Early 06:00–14:00, Late 14:00–22:00, Night 22:00–06:00",
+    "Late 22:00–06:00 (counts as a night), Night 22:00–06:00",
+  ]
+  expect tab.has_text(
+    css(".method"),
+    "three hours or more of it in all, by the clock, fall between 23:00 and 06:00",
+  )
+}
+
 // The crew works 27 Saturday nights in 2028, and the clocks go forward in one of them.
 test "both patterns follow the year and the clocks that are chosen" {
   saturdays = drawn("------- -----N-")

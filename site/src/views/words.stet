@@ -5,6 +5,8 @@ import ../rules/terms { Term }
 
 pub const weekdays = ["Monday", "Tuesday", "Wednesday", "Thursday", "Friday", "Saturday", "Sunday"]
 
+pub const night_note = "counts as a night"
+
 pub fn duration(minutes: Int) -> Text {
   if minutes < 0 { return "−{duration(-minutes)}" }
   if 0 < minutes < 60 { return "{minutes} min" }
