@@ -61,6 +61,14 @@ test "a refused year gets advice, and the old one comes back" {
   expect tab.value("Year") == "2027" and tab.is_disabled("Undo")
 }
 
+test "a year can be typed in Arabic digits" {
+  tab = open()
+  tab.click("Unroll the year")
+  tab.type("Year", "٢٠٢٨")
+  tab.press("enter")
+  expect tab.value("Year") == "2028" and tab.is_visible("Crew A in 2028")
+}
+
 test "the advice is what YearNumber itself gives" {
   expect json.decode<YearNumber>("0") fails json.Error { reason: year_advice, .. }
 }
