@@ -1,5 +1,6 @@
 import test_tabs { css, open_tab }
-import ./helpers { open_cycle }
+import ./helpers { open, open_cycle }
+import ./rules/terms { Term }
 
 with test_tabs
 
@@ -35,6 +36,54 @@ test "every step fits a phone, even with the largest pattern" {
     tab.click(step.label)
     expect not tab.overflows_horizontally(css("html"))
   }
+}
+
+// `digits` are a script's own, from 0 to 9.
+fn written_in(digits: Str, number: Int) -> Text {
+  var text = "{number}", value = 0
+  for digit in digits.chars {
+    text = text.replace("{value}", "{digit}")
+    value += 1
+  }
+
+  text
+}
+
+test "every field for a number takes any script's digits" {
+  set_time_limit(120s)
+  digits = each("٠١٢٣٤٥٦٧٨٩", "۰۱۲۳۴۵۶۷۸۹", "०१२३४५६७८९", "０１２３４５６７８９")
+  tab = open_cycle("-".repeat(28))
+  limits = Term.all.map(term => (term.title, 14 + Int(term)))
+  for (step, field) in [
+    (Step.draw, ("Offset of crew A, in days", 23)),
+    (Step.unroll, ("Year", 2030)),
+  ] {
+    tab.click(step.label)
+    fields = limits + [field]
+
+    // A field that's added later has to be tried here too.
+    expect tab.count(css("main input")) == fields.size
+    for (label, number) in fields {
+      tab.type(label, written_in(digits, number))
+      tab.press("enter")
+      expect (label, tab.value(label)) == (label, "{number}")
+    }
+  }
+}
+
+test "the arrow keys step an offset and the year" {
+  tab = open()
+  offset = "Offset of crew A, in days"
+  tab.press_in(offset, "down")
+  expect tab.value(offset) == "27"
+  tab.type(offset, "10")
+  tab.press("up")
+  tab.press("tab")
+  tab.reload()
+  expect tab.value(offset) == "11"
+  tab.click("Unroll the year")
+  tab.press_in("Year", "up")
+  expect tab.is_visible("Crew A in 2028")
 }
 
 test "random use breaks nothing" {

@@ -72,7 +72,9 @@ view Brushes(pattern: Pattern) {
         <strong>{duty.label}</strong>
         <small>{pattern.times.hours(duty).map(words.clock_range) else "No shift"}</small>
         // The note has its room before it's needed, or the first stroke would move the days.
-        if is_night_too { <small class="night-note" class.unused={not is_used}>{words.night_note}</small> }
+        if is_night_too {
+          <small class="night-note" class.unused={not is_used}>{words.night_note}</small>
+        }
       </button>
     }
   </div>
