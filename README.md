@@ -43,6 +43,7 @@ The brief leaves these open, and a council's agreement may settle them different
 - A shift counts whole, with its breaks, in the year of the day that it's drawn on. Leave and public holidays aren't taken off.
 - Minutes are those that really pass, so a night is an hour shorter or longer when the clocks change. A rest that only the spring change takes under its limit is a breach. A rest belongs to the year of the shift before it, even if it lasts into the next spring.
 - A rest limit is any whole number of minutes from 0 to 999 hours, typed as 11, 11.5, 11,5 or 11:30. A decimal has one or two places, and is never rounded. The other limits are whole numbers from 0 to 999. Anything else is refused with advice, and the old limit stays.
+- Limits, offsets and the year can be typed in any script's digits.
 - A figure that equals its limit keeps the term. "Rest after nights" follows any night whose next day isn't a night.
 - A cycle has 1 to 16 whole weeks, so one of ten days is drawn as ten weeks. Each kind of shift has the same hours on every day.
 - There are 1 to 8 crews, which are compared by their letters. An offset of 7 means that a crew works everything seven days later.

@@ -6,6 +6,6 @@
 .crew { display: grid; gap: 0.3rem }
 label { display: flex; align-items: center; gap: 0.4rem; font-size: 0.85rem; font-weight: 400; color: var(--muted-foreground) }
 strong { flex: 1; font-size: 0.95rem; color: var(--foreground) }
-input { width: 4rem; min-height: 0; height: 1.8rem; padding: 0 0.2rem 0 0.5rem; font-weight: 600 }
+.crew :global(input) { width: 4rem; min-height: 0; height: 1.8rem; padding: 0 0.2rem 0 0.5rem; font-weight: 600 }
 
 .staffing { flex: 1 1 12rem; margin: 0; font-size: 0.85rem }

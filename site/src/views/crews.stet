@@ -5,6 +5,7 @@ import ../rules/cover
 import ../rules/pattern { Pattern, crew_names, max_crews }
 import ../state
 import ./findings { staffing }
+import ./number_field { NumberField }
 import ./stepper { Stepper }
 import ./strips { CycleStrip }
 import ./week { OffsetNote }
@@ -62,18 +63,23 @@ fn stagger() {
   }
 }
 
-view CrewRow(pattern: Pattern, crew: Int) {
-  offset: Int = pattern.offsets[crew]
+fn enter_offset(crew: Int, entered: Int?) {
+  if entered is some(days) {
+    state.make(:set_offset(crew, days))
+  } else {
+    toasts.show("Give the offset as a whole number of days.", kind: :error)
+  }
+}
 
+view CrewRow(pattern: Pattern, crew: Int) {
   <div class="crew">
     <label>
       <strong>"Crew {crew_names[crew]}"</strong>
       "offset by"
-      <input
-        type="number"
-        aria-label="Offset of crew {crew_names[crew]}, in days"
-        value={offset}
-        on.change={state.make(:set_offset(crew, value))}
+      <NumberField
+        label="Offset of crew {crew_names[crew]}, in days"
+        number={pattern.offsets[crew]}
+        on.enter={enter_offset(crew, value)}
       />
       "days"
     </label>

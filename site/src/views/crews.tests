@@ -35,6 +35,14 @@ test "an offset outside the cycle goes round it, and a blank one changes nothing
   expect offsets(tab) == ["27", "2", "14", "21"]
 }
 
+test "an offset that isn't a whole number gets advice, and the old one comes back" {
+  tab = open()
+  tab.type(field(1), each("1.5", "seven"))
+  tab.press("enter")
+  expect helpers.toasts(tab) == ["Give the offset as a whole number of days."]
+  expect tab.value(field(1)) == "7" and tab.is_disabled("Undo")
+}
+
 test "a ring turned a quarter, over the top of the wheel, moves its crew by a week" {
   tab = open()
   tab.point_at(css(".wheel"), 105.0, 105.0)

@@ -1,8 +1,8 @@
 // The council's limits, and how the pattern that's shown fares against each.
 import icons { Icon }
-import unicode
 import widgets/toasts
 import ../rules/breaches { Verdict }
+import ../rules/entries { whole_number }
 import ../rules/terms { Limit, Term }
 import ../state
 import ./findings { findings }
@@ -32,15 +32,6 @@ fn enter_limit(term: Term, text: Str) {
   } else {
     toasts.show("{term.title}: {limit_advice}", kind: :error)
   }
-}
-
-fn whole_number(text: Str) -> Int? {
-  var ascii = ""
-  for char in text.trim().chars {
-    ascii.add(if unicode.digit_value(char) is some(digit) { "{digit}" } else { "{char}" })
-  }
-
-  ascii.to_int()
 }
 
 fn set_limit(term: Term, limit: Limit?) {

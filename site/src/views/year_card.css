@@ -2,6 +2,6 @@
 .segmented button { min-width: min(2.75rem, 9vw); padding-inline: 0 }
 
 .settings label { display: flex; align-items: center; gap: 0.4rem }
-.settings input { width: 5.5rem }
+.settings :global(input) { width: 5.5rem }
 
 .sum :global(tbody tr:last-child) { font-weight: 700 }

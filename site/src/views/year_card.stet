@@ -11,6 +11,7 @@ import ../rules/shifts { Times }
 import ../rules/year { Clocks, YearNumber }
 import ../state
 import ./calendar { Calendar, Legend }
+import ./number_field { NumberField }
 import ./words { duration }
 
 const year_advice = "Give a year from 2007 to 9998."
@@ -65,9 +66,8 @@ pub view YearCard() {
   </section>
 }
 
-// The field holds text, since one that holds a YearNumber only says "This isn't valid."
-fn enter_year(text: Str) {
-  if text.to_int() is some(number) and YearNumber.of(number) is some(year) {
+fn enter_year(entered: Int?) {
+  if entered is some(number) and YearNumber.of(number) is some(year) {
     state.save(Review { ..state.review, year })
   } else {
     toasts.show(year_advice, kind: :error)
@@ -78,7 +78,7 @@ view YearFields() {
   <div class="row settings">
     <label>
       "Year"
-      <input type="number" value="{state.review.year}" on.change={enter_year(value)}/>
+      <NumberField label="Year" number={state.review.year} on.enter={enter_year(value)}/>
     </label>
     <label>
       "Clocks"
