@@ -3,6 +3,7 @@ import time
 import ./helpers { cycle, example_cycle, open, open_cycle }
 import ./rules/review { example }
 import ./rules/samples { Sketch, drawn, hours }
+import ./rules/terms { RestLimit, Term, Terms }
 import ./rules/year { Year }
 
 with test_tabs
@@ -78,6 +79,53 @@ test "an offset past the cycle's end that a browser has already kept goes round 
   tab.store(:local, "shift-review", with_offset(100))
   tab.reload()
   expect cycle(tab) == "ELN----" and tab.value("Offset of crew B, in days") == "2"
+}
+
+// As it was written when rest limits were whole hours. Only the browser's copy has versions.
+fn with_whole_hours(is_kept: Bool) -> Text {
+  text = with_offset(6)
+    .replace(`"rest":11`, `"rest":12,"recovery":999,"night_run":5,"shift_run":6,"weekend_run":0`)
+    .replace(`"response":""`, `"response":"We object."`)
+  if is_kept { text.replace(`{"name"`, `{"stet_version":2,"name"`) } else { text }
+}
+
+test "a review from when rests were whole hours opens as it was, and is saved as it was" {
+  tab = open()
+  if each(true, false) {
+    tab.store(:local, "shift-review", with_whole_hours(true))
+  } else {
+    choose(tab, with_whole_hours(false))
+  }
+
+  tab.reload()
+  expect cycle(tab) == "ELN----"
+  expect Term.all.map(term => tab.value(term.title)) == ["12", "999", "5", "6", "", "0"]
+  tab.click("Save to a file")
+  expect tab.downloads()[0].text() == with_whole_hours(false)
+}
+
+test "any limits come back from a file, and from the browser" (terms: Terms) {
+  review = Review { ..example(2027), terms }
+  expect read_review(json.encode(ReviewFile { review: Flat(review) })) == review
+  expect json.try_decode<Review>(json.encode(review)) == review
+}
+
+test "a file has a rest limit to the minute" {
+  var review = example(2027)
+  review.terms.rest = RestLimit { minutes: 690 }
+  tab = open(review: review)
+  tab.click("Save to a file")
+  text = tab.downloads()[0].text()
+  expect text.contains(`"rest":{"minutes":690},"recovery":48,`)
+  other = open()
+  choose(other, text)
+  other.click("Compare")
+  expect other.is_visible("at least 11 h 30")
+}
+
+test "a file whose rest limit is out of range isn't a review" {
+  limit = each("1000", "-1", "11.5", `{"minutes":59941}`, `{"minutes":-1}`, `{}`)
+  expect read_review(with_offset(6).replace(`"rest":11`, `"rest":` + limit)) is none
 }
 
 test "the listed shifts add up to each crew's yearly minutes" {

@@ -45,8 +45,8 @@ pub fn breaches(schedule: Schedule, term: Term, limit: Limit) -> List<Breach> {
     == every crew in 0..schedule.rosters.size { keeps(schedule, crew, term, limit) }
 
   match term {
-    :rest => rest_breaches(schedule, :any_shift, limit * 60)
-    :recovery => rest_breaches(schedule, :last_night, limit * 60)
+    :rest => rest_breaches(schedule, :any_shift, limit)
+    :recovery => rest_breaches(schedule, :last_night, limit)
     :night_run => run_breaches(schedule.pattern, night_duties(schedule.pattern.times), limit)
     :shift_run => run_breaches(schedule.pattern, [:early, :late, :night], limit)
     :free_weekends => free_weekend_breaches(schedule, limit)

@@ -14,8 +14,9 @@ test "nights at both ends of the cycle are one run" {
 
 test "the spring clock change shortens the rest of just the crew that it falls on" {
   pattern = drawn("-----LE", offsets: [2, 0])
-  expect breaches(in_2027(pattern), :rest, 8) == []
-  expect breaches(in_2027(pattern, clocks: :central_europe), :rest, 8) == [:clock_change(1, 420)]
+  expect breaches(in_2027(pattern), :rest, 8 * 60) == []
+  expect breaches(in_2027(pattern, clocks: :central_europe), :rest, 8 * 60)
+    == [:clock_change(1, 420)]
 }
 
 // The rests on both sides of the early shift lose half of the hour that's skipped, less a minute.
@@ -23,7 +24,7 @@ test "a crew is named once, even if the clock change cuts two of its rests to th
   var pattern = drawn("L----LE")
   pattern.times.early = Hours { start: 149, end: 151 }
   pattern.times.late = Hours { start: 91, end: 209 }
-  expect breaches(in_2027(pattern, clocks: :central_europe), :rest, 23)
+  expect breaches(in_2027(pattern, clocks: :central_europe), :rest, 23 * 60)
     == [:clock_change(0, 23 * 60 - 29)]
 }
 

@@ -133,8 +133,8 @@ pub fn is_crossed(found: [Verdict], crew: Int, measure: Measure, value: Figure) 
 spec fn is_past_limit(terms: Terms, measure: Measure, value: Figure) -> Bool {
   match measure {
     :shifts | :nights | :minutes | :week => false
-    :rest => terms.rest is some(hours) and is_under(value, hours * 60)
-    :recovery => terms.recovery is some(hours) and is_under(value, hours * 60)
+    :rest => terms.rest is some(least) and is_under(value, least.minutes)
+    :recovery => terms.recovery is some(least) and is_under(value, least.minutes)
     :night_run => terms.night_run is some(most) and is_over(value, most)
     :shift_run => terms.shift_run is some(most) and is_over(value, most)
     :free_weekends => terms.free_weekends is some(least) and is_under(value, least)

@@ -7,7 +7,7 @@ import ./pattern { Offset, Pattern }
 import ./samples { Sketch, date, drawn, place_with }
 import ./shifts { Hours }
 import ./templates { Template }
-import ./terms { Limit, Terms }
+import ./terms { Count, Limit, Terms }
 import ./year { Clocks, Year, YearNumber }
 
 data Shift { day: Int, is_night: Bool, start: Int, end: Int }
@@ -165,6 +165,10 @@ const no_terms = Terms {
   weekend_run: none,
 }
 
+fn as_limit(term: Term, amount: Int) -> Limit? {
+  if term.is_rest() { Limit.of(amount) } else { try Count.of(amount) }
+}
+
 fn is_broken(schedule: Schedule, crew: Int, term: Term, limit: Limit) -> Bool {
   var terms = no_terms
   terms.set(term, limit)
@@ -181,11 +185,13 @@ test "a term is kept at each crew's own figure, and broken one past it" (
   for crew in 0..schedule.rosters.size {
     for measure in Measure.all {
       term = measure.term else continue
-      :amount(amount) = figure(schedule, crew, measure) else continue
-      reached = if measure.is_duration { amount.floor_div(60) } else { amount }
+      :amount(reached) = figure(schedule, crew, measure) else continue
       stricter = if term.is_minimum { reached + 1 } else { reached - 1 }
-      if Limit.of(reached) is some(limit) { expect not is_broken(schedule, crew, term, limit) }
-      if Limit.of(stricter) is some(limit) { expect is_broken(schedule, crew, term, limit) }
+      if as_limit(term, reached) is some(limit) {
+        expect not is_broken(schedule, crew, term, limit)
+      }
+
+      if as_limit(term, stricter) is some(limit) { expect is_broken(schedule, crew, term, limit) }
     }
   }
 }

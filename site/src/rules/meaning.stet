@@ -14,8 +14,8 @@ pub spec fn keeps(schedule: Schedule, crew: Int, term: Term, limit: Int) -> Bool
 
   night_duties = duties_that_count(schedule.pattern.times)
   match term {
-    :rest => gets_rest(schedule, crew, :any_shift, limit * 60)
-    :recovery => gets_rest(schedule, crew, :last_night, limit * 60)
+    :rest => gets_rest(schedule, crew, :any_shift, limit)
+    :recovery => gets_rest(schedule, crew, :last_night, limit)
     :night_run => never_runs_over(schedule.pattern, night_duties, limit)
     :shift_run => never_runs_over(schedule.pattern, [:early, :late, :night], limit)
     :free_weekends => free_weekends(schedule, crew) >= limit
@@ -46,8 +46,8 @@ pub spec fn free_weekends(schedule: Schedule, crew: Int) -> Int {
 pub spec fn is_breach(schedule: Schedule, term: Term, limit: Int, breach: Breach) -> Bool {
   night_duties = duties_that_count(schedule.pattern.times)
   match term {
-    :rest => is_rest_breach(schedule, :any_shift, limit * 60, breach)
-    :recovery => is_rest_breach(schedule, :last_night, limit * 60, breach)
+    :rest => is_rest_breach(schedule, :any_shift, limit, breach)
+    :recovery => is_rest_breach(schedule, :last_night, limit, breach)
     :night_run => is_run_breach(schedule.pattern, night_duties, limit, breach)
     :shift_run => is_run_breach(schedule.pattern, [:early, :late, :night], limit, breach)
     :free_weekends => is_free_weekend_breach(schedule, limit, breach)

@@ -4,7 +4,7 @@ import time
 import ./changes { Change, changed }
 import ./pattern { Pattern }
 import ./templates { Template }
-import ./terms { Terms }
+import ./terms { RestLimit, Terms }
 import ./year { Clocks, YearNumber }
 
 pub table Side | label: Str {
@@ -51,8 +51,8 @@ pub fn example(year: YearNumber) -> Review {
     present: Template.continental.pattern(first_monday),
     proposed: Template.long_break.pattern(first_monday),
     terms: Terms {
-      rest: 11,
-      recovery: 48,
+      rest: RestLimit { minutes: 11 * 60 },
+      recovery: RestLimit { minutes: 48 * 60 },
       night_run: 4,
       shift_run: 7,
       free_weekends: 12,

@@ -1,4 +1,5 @@
 // The limits that the council has agreed on.
+import format
 import json { Json }
 
 pub table Term  | title: Str                 | is_minimum: Bool | unit: Str {
@@ -10,24 +11,56 @@ pub table Term  | title: Str                 | is_minimum: Bool | unit: Str {
   weekend_run   | "Weekends worked in a row" | false            | "weekends"
 }
 
-pub type Limit = Int where 0 <= it <= 999, "Give a whole number from 0 to 999."
+pub fn Term.is_rest(self) -> Bool { self is :rest | :recovery }
+
+// A limit is in minutes if it's on a rest, and any other is a Count.
+pub type Limit = Int where 0 <= it <= 999 * 60
+pub type Count = Int where 0 <= it <= 999, "Give a whole number from 0 to 999."
+
+pub data RestLimit { minutes: Limit }
+
+// Files have no versions, so a bare number has to go on meaning whole hours. A release that knows
+// only those refuses the other form, and so can't take it for a different limit.
+type SavedRest = hours(Count) | exact(SavedMinutes)
+data SavedMinutes { minutes: Limit }
+pub SavedRest is Json { tag = :untagged }
+pub SavedMinutes is Json
+
+pub RestLimit is Json {
+  fn put_to(self, edit out: json.Out, levels: format.Levels) {
+    saved: SavedRest = if @minutes % 60 == 0 {
+      :hours(@minutes / 60)
+    } else {
+      :exact(SavedMinutes { minutes: @minutes })
+    }
+
+    saved.put_to(edit out, levels)
+  }
+
+  fn get_from<I: format.Reader of json.In>(edit input: I, levels: format.Levels) -> RestLimit? {
+    match try SavedRest.get_from(edit input, levels) {
+      :hours(hours) => RestLimit { minutes: hours * 60 }
+      :exact(exact) => RestLimit { minutes: exact.minutes }
+    }
+  }
+}
 
 // A limit is none if the council hasn't agreed on one.
 pub data Terms {
-  rest: Limit?,
-  recovery: Limit?,
-  night_run: Limit?,
-  shift_run: Limit?,
-  free_weekends: Limit?,
-  weekend_run: Limit?,
+  rest: RestLimit?,
+  recovery: RestLimit?,
+  night_run: Count?,
+  shift_run: Count?,
+  free_weekends: Count?,
+  weekend_run: Count?,
 }
 
 pub Terms is Json
 
 pub fn Terms.limit(self, term: Term) -> Limit? {
   match term {
-    :rest => @rest
-    :recovery => @recovery
+    :rest => @rest?.minutes
+    :recovery => @recovery?.minutes
     :night_run => @night_run
     :shift_run => @shift_run
     :free_weekends => @free_weekends
@@ -36,13 +69,14 @@ pub fn Terms.limit(self, term: Term) -> Limit? {
 }
 
 pub fn Terms.set(edit self, term: Term, limit: Limit?) {
+  require term.is_rest() or Count.of(limit else 0) is not none
   claim every other: Term {
     @limit(other) == if other == term { limit } else { (old self).limit(other) }
   }
 
   match term {
-    :rest => @rest = limit
-    :recovery => @recovery = limit
+    :rest => @rest = limit.map(minutes => RestLimit { minutes })
+    :recovery => @recovery = limit.map(minutes => RestLimit { minutes })
     :night_run => @night_run = limit
     :shift_run => @shift_run = limit
     :free_weekends => @free_weekends = limit

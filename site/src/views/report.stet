@@ -90,7 +90,7 @@ OutcomeRow is fields.Fields
 
 fn outcome_row(verdict: Verdict) -> OutcomeRow {
   term = verdict.term
-  limit = verdict.limit.map(amount => "{words.bound(term)} {amount} {words.unit(term, amount)}")
+  limit = verdict.limit.map(amount => words.limit(term, amount))
   OutcomeRow { index: Int(term), term: term.title, limit: limit else "none agreed" }
 }
 

@@ -11,7 +11,7 @@
 h3 { margin: 0; font-size: 0.95rem }
 .limit, .findings { grid-column: 2; font-size: 0.85rem }
 .limit { display: flex; align-items: center; gap: 0.4rem; font-weight: 400; color: var(--muted-foreground) }
-.limit input { width: 3rem; min-height: 0; height: 1.8rem; padding: 0; text-align: center; font-weight: 600 }
+.limit input { width: 3.9rem; min-height: 0; height: 1.8rem; padding: 0; text-align: center; font-weight: 600 }
 
 .outcome { display: grid; place-items: center; height: 1.5rem; border-radius: 50%; background: var(--accent) }
 .is-kept { background: var(--free); color: var(--card) }

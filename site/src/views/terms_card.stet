@@ -2,14 +2,15 @@
 import icons { Icon }
 import widgets/toasts
 import ../rules/breaches { Verdict }
-import ../rules/entries { whole_number }
+import ../rules/entries { limit_text, read_limit }
 import ../rules/terms { Limit, Term }
 import ../state
 import ./findings { findings }
 import ./words
 
 const findings_at_a_glance = 3
-const limit_advice = "Give a whole number from 0 to 999."
+const count_advice = "Give a whole number from 0 to 999."
+const rest_advice = "Give 0 to 999 hours as “11”, “11.5”, “11,5” or “11:30”. A decimal has one or two places, and must come to whole minutes."
 
 pub view TermsCard() {
   <aside class="card stack terms" aria-label="The council’s terms">
@@ -27,10 +28,11 @@ pub view TermsCard() {
 fn enter_limit(term: Term, text: Str) {
   if text.is_blank() {
     set_limit(term, none)
-  } else if whole_number(text) is some(number) and Limit.of(number) is some(limit) {
+  } else if read_limit(term, text) is some(limit) {
     set_limit(term, limit)
   } else {
-    toasts.show("{term.title}: {limit_advice}", kind: :error)
+    advice = if term.is_rest() { rest_advice } else { count_advice }
+    toasts.show("{term.title}: {advice}", kind: :error)
   }
 }
 
@@ -48,10 +50,11 @@ view TermRow(verdict: Verdict) {
     <h3>{term.title}</h3>
     <label class="limit">
       {words.bound(term)}
+      // A phone's keypad has no colon, so a rest needs its whole keyboard.
       <input
         aria-label={term.title}
-        inputmode="numeric"
-        value={verdict.limit.map(limit => "{limit}") else ""}
+        inputmode={if term.is_rest() { "text" } else { "numeric" }}
+        value={verdict.limit.map(limit => limit_text(term, limit)) else ""}
         on.change={enter_limit(term, value)}
       />
       {words.unit(term, verdict.limit)}

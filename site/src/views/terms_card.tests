@@ -1,8 +1,10 @@
 import json
 import test_tabs { BrowserTab, css }
-import ../helpers { cycle, day, open, open_cycle }
+import ../helpers { cycle, day, open, open_cycle, open_proposal }
 import ../rules/review { Review, example }
 import ../rules/samples { drawn }
+import ../rules/shifts { Hours }
+import ../rules/terms { Count }
 
 with test_tabs
 
@@ -83,11 +85,57 @@ test "a blank limit isn't checked" {
 }
 
 test "a refused limit gets advice, and leaves the old one in force" {
+  set_time_limit(120s)
   tab = open()
-  enter(tab, :rest, each("eleven", "-1", "7.5", "11.5", "1000"))
-  expect helpers.toasts(tab) == ["Rest between shifts: Give a whole number from 0 to 999."]
+  enter(
+    tab,
+    :rest,
+    each("eleven", "-1", "1000", "11.33", "11:60", "11:5", "1,000", "-0.5", "999:01"),
+  )
+  expect helpers.toasts(tab) == [
+    "Rest between shifts: Give 0 to 999 hours as “11”, “11.5”, “11,5” or “11:30”. A decimal has one or two places, and must come to whole minutes.",
+  ]
   expect tab.value(Term.rest.title) == "11"
   expect summaries(tab)[1] == "Breaks 4 of 6 terms" and tab.is_disabled("Undo")
+}
+
+test "the other limits stay whole numbers" {
+  tab = open()
+  enter(tab, :night_run, each("four", "-1", "4.5", "4:00", "1000"))
+  expect helpers.toasts(tab) == ["Nights in a row: Give a whole number from 0 to 999."]
+  expect tab.value(Term.night_run.title) == "4" and tab.is_disabled("Undo")
+}
+
+test "a rest keeps its term when it's at least the limit, to the minute" {
+  var proposed = drawn("LE-----")
+  proposed.times.early = Hours { start: 9 * 60 + 15, end: 17 * 60 + 15 }
+  tab = open_proposal(proposed)
+  breach = "Only 11 h 15 after the late shift on Monday of week 1."
+  for (text, shown, found) in [
+    ("11.25", "11:15", ""),
+    ("11:16", "11:16", breach),
+    ("11:15", "11:15", ""),
+    ("11.5", "11:30", breach),
+    ("11,5", "11:30", breach),
+  ] {
+    enter(tab, :rest, text)
+    expect tab.value(Term.rest.title) == shown and helpers.findings(tab, :rest).join("") == found
+  }
+
+  tab.click("Compare")
+  expect tab.is_visible("at least 11 h 30")
+  tab.reload()
+  tab.click("Compare")
+  expect tab.is_visible("at least 11 h 30")
+}
+
+test "so does the rest after nights" {
+  tab = open_proposal(drawn("E---N--"))
+  enter(tab, :recovery, "48:01")
+  expect helpers.findings(tab, :recovery)
+    == ["Only 48 h after the night shift on Friday of week 1, across the join."]
+  enter(tab, :recovery, "48:00")
+  expect helpers.findings(tab, :recovery) == [] and tab.value(Term.recovery.title) == "48"
 }
 
 test "a limit that's refused as the member leaves its field gets the advice too" {
@@ -98,8 +146,8 @@ test "a limit that's refused as the member leaves its field gets the advice too"
   expect tab.value(Term.night_run.title) == "4"
 }
 
-test "the advice is what Limit itself gives" {
-  expect json.decode<Limit>("-1") fails json.Error { reason: limit_advice, .. }
+test "the advice is what Count itself gives" {
+  expect json.decode<Count>("-1") fails json.Error { reason: count_advice, .. }
 }
 
 test "the least and the greatest limit are taken" {

@@ -1,7 +1,8 @@
 // How times and dates are written on the page.
 import time
+import ../rules/entries { limit_text }
 import ../rules/shifts { Hours }
-import ../rules/terms { Term }
+import ../rules/terms { Limit, Term }
 
 pub const weekdays = ["Monday", "Tuesday", "Wednesday", "Thursday", "Friday", "Saturday", "Sunday"]
 
@@ -29,10 +30,21 @@ pub fn bound(term: Term) -> Str {
   if term.is_minimum { "at least" } else { "at most" }
 }
 
-pub fn unit(term: Term, amount: Int?) -> Text {
-  if amount == 1 { term.unit.strip_suffix("s") else term.unit } else { term.unit }
+pub fn limit(term: Term, amount: Limit) -> Text {
+  if term.is_rest() and amount % 60 != 0 { return "{bound(term)} {duration(amount)}" }
+  "{bound(term)} {limit_text(term, amount)} {unit(term, amount)}"
+}
+
+pub fn unit(term: Term, amount: Limit?) -> Text {
+  one = if term.is_rest() { 60 } else { 1 }
+  if amount == one { term.unit.strip_suffix("s") else term.unit } else { term.unit }
 }
 
 expect unit(:night_run, 1) == "night" and unit(:free_weekends, 1) == "a year"
+
+expect [0, 1, 60, 61, 660].map(minutes => limit(:rest, minutes)) == [
+  "at least 0 hours", "at least 1 min", "at least 1 hour", "at least 1 h 01", "at least 11 hours",
+]
+
 expect [0, 485, -30, 131_040].map(duration) == ["0 h", "8 h 05", "−30 min", "2,184 h"]
 expect cycle_day(29, 4) == "Tuesday of week 1"

@@ -88,13 +88,13 @@ proof fn figure_decides(
       and terms.limit(term) is some(limit)
       and not keeps(schedule, crew, term, limit))
 
-  if measure == :rest and terms.rest is some(hours) {
-    shortest_rest_decides(schedule, crew, :any_shift, hours * 60, value)
+  if measure == :rest and terms.rest is some(least) {
+    shortest_rest_decides(schedule, crew, :any_shift, least.minutes, value)
   }
 
   // The rest after nights goes the same way. The other figures' claims are already about limits.
-  if measure == :recovery and terms.recovery is some(hours) {
-    shortest_rest_decides(schedule, crew, :last_night, hours * 60, value)
+  if measure == :recovery and terms.recovery is some(least) {
+    shortest_rest_decides(schedule, crew, :last_night, least.minutes, value)
   }
 }
 
