@@ -2,9 +2,11 @@ import widgets/shortcuts { Command }
 import widgets/tabs { Panel, Tabs }
 import widgets/toasts { ToastList }
 import widgets/tooltips { Tooltips }
+import ./files
 import ./state
 import ./views/crews { CrewsCard }
 import ./views/cycle { CycleCard }
+import ./views/open_question { OpenQuestion }
 import ./views/report { Report }
 import ./views/sides { Sides }
 import ./views/terms_card { TermsCard }
@@ -29,6 +31,8 @@ view Page() {
   ]
 
   fn press_key(event: KeyEvent) {
+    // An Undo behind the question would take work out of the review that's about to be saved.
+    if files.waiting is not none { return }
     if event.key == "Escape" { state.drop_draft() }
     match @listener.press(event, @commands) else return {
       :undo => state.undo()
@@ -73,6 +77,7 @@ view Page() {
         <div class.print-only={@step != :compare}><Report/></div>
       </Panel>
     </main>
+    <OpenQuestion/>
     <Tooltips/>
     <ToastList/>
   </div>

@@ -16,6 +16,11 @@ import ./views/words { clock }
 // and isn't upgraded as the browser's own copy is.
 data ReviewFile is Json { review: Flat<Review> }
 
+pub data Chosen { name: Text, review: Review }
+
+// A file that the member is being asked about, since it would replace their work.
+pub var waiting: Chosen? = none
+
 pub fn save_review() {
   text = json.encode(ReviewFile { review: Flat(state.review) })
   Files.download(File([text], "shift-review-{state.review.year}.json"))
@@ -27,11 +32,32 @@ pub action open_review(file: File) {
   queue if running
 
   if await Files.read_text(file) is some(text) and read_review(text) is some(review) {
-    if state.save(review) { toasts.show("Opened {Files.name(file)}.", kind: :success) }
+    if not state.check_up_to_date() { return }
+    chosen = Chosen { name: Files.name(file), review }
+    if state.is_example or review == state.review {
+      replace_review(chosen)
+    } else {
+      @waiting = chosen
+    }
   } else {
     toasts.show("{Files.name(file)} isn’t a saved review, so nothing has changed.", kind: :error)
   }
 }
+
+// If this tab was behind, the question stays, and is now about the latest review.
+pub fn replace_review(chosen: Chosen) {
+  if not state.save(chosen.review) { return }
+  toasts.show("Opened {chosen.name}.", kind: :success)
+  @waiting = none
+}
+
+pub fn save_and_replace_review(chosen: Chosen) {
+  if not state.check_up_to_date() { return }
+  save_review()
+  replace_review(chosen)
+}
+
+pub fn cancel_opening() { @waiting = none }
 
 pub fn save_shifts() {
   name = "{state.side.name}-shifts-{state.review.year}.csv"

@@ -1,6 +1,6 @@
-import test_tabs { BrowserTab, css }
+import test_tabs { BrowserTab, css, open_tab }
 import time
-import ./helpers { cycle, example_cycle, open, open_cycle }
+import ./helpers { cycle, example_cycle, kept, open, open_cycle, save_unheard }
 import ./rules/review { example }
 import ./rules/samples { Sketch, drawn, hours }
 import ./rules/terms { RestLimit, Term, Terms }
@@ -23,14 +23,93 @@ fn choose(tab: BrowserTab, text: Str) {
   tab.type(css("input[type=file]"), "review.json")
 }
 
+fn is_asking(tab: BrowserTab) -> Bool { tab.is_visible("Open review.json?") }
+
 test "a saved file opens as it was, and Undo brings back what it replaced" {
   tab = open_cycle("ELN----")
   tab.click("Save to a file")
   tab.click("Add a week")
   choose(tab, tab.downloads()[0].text())
-  expect cycle(tab) == "ELN----"
+  tab.click("Open without saving")
+  expect cycle(tab) == "ELN----" and tab.downloads().size == 1 and not is_asking(tab)
   tab.click("Undo")
   expect cycle(tab) == "ELN---- -------"
+}
+
+const save_first = "Save to a file, then open"
+
+fn answered(response: Str) -> Review { Review { ..example(2027), response } }
+
+// Writes a response, and then chooses a file that holds a different review.
+fn object_and_choose() -> BrowserTab {
+  tab = open()
+  tab.click("Compare")
+  tab.type(css("textarea"), "We object.")
+  choose(tab, with_offset(6))
+  expect is_asking(tab) and kept(tab) == answered("We object.")
+  tab
+}
+
+test "Cancel or Escape changes nothing, and the same file can be chosen again" {
+  tab = object_and_choose()
+  if each(true, false) { tab.click("Cancel") } else { tab.press("escape") }
+  expect not is_asking(tab) and tab.downloads().is_empty() and helpers.toasts(tab) == []
+  choose(tab, with_offset(6))
+  expect is_asking(tab)
+  tab.reload()
+  tab.click("Compare")
+  expect tab.value(css("textarea")) == "We object." and kept(tab) == answered("We object.")
+}
+
+test "saving first downloads the current review and opens the other, which can be undone" {
+  tab = object_and_choose()
+  tab.click(save_first)
+  expect tab.downloads().map(file => read_review(file.text())) == [answered("We object.")]
+  expect tab.texts(css(".outline h3")) == ["Sample", "Sample"] and not is_asking(tab)
+  expect kept(tab) == read_review(with_offset(6))
+  tab.click("Undo")
+  expect tab.value(css("textarea")) == "We object."
+}
+
+test "the keys don't undo anything behind the question" {
+  tab = object_and_choose()
+  tab.press("ctrl+z")
+  expect kept(tab) == answered("We object.")
+}
+
+test "there's no question over the untouched example, or over the file's own review" {
+  tab = open_tab("/")
+  for _ in 0..2 {
+    choose(tab, with_offset(6))
+    expect not is_asking(tab) and cycle(tab) == "ELN----"
+  }
+}
+
+test "a file that isn't a review is refused with no question, even over a member's work" {
+  review = answered(each("", "We object."))
+  tab = open(review: review)
+  choose(tab, `{`)
+  expect helpers.toasts(tab) == ["review.json isn’t a saved review, so nothing has changed."]
+  expect not is_asking(tab) and kept(tab) == review
+}
+
+test "what another tab writes during the question is in the file that's saved first" {
+  tab = object_and_choose()
+  other = open_tab("/")
+  other.click("Compare")
+  other.type(css("textarea"), "We strongly object.")
+  tab.click(save_first)
+  expect read_review(tab.downloads()[0].text()) == answered("We strongly object.")
+}
+
+test "a tab that fell behind during the question catches up, and asks again" {
+  tab = object_and_choose()
+  newer = answered("We strongly object.")
+  save_unheard(tab, newer)
+  tab.click(each(save_first, "Open without saving"))
+  expect is_asking(tab) and kept(tab) == newer and tab.downloads().is_empty()
+  tab.click(save_first)
+  expect read_review(tab.downloads()[0].text()) == newer
 }
 
 test "a file that isn't a review changes nothing" {

@@ -24,6 +24,15 @@ pub fn open_proposal(proposed: Pattern) -> BrowserTab {
   open(review: Review { ..example(2027), proposed, clocks: :unchanging })
 }
 
+pub fn kept(tab: BrowserTab) -> Review? {
+  json.try_decode<Review>(try tab.stored(:local, "shift-review"))
+}
+
+// A tab misses a save if it's frozen, or if the member has left it and comes Back.
+pub fn save_unheard(tab: BrowserTab, newer: Review) {
+  tab.store(:local, "shift-review", json.encode(newer), is_heard: false)
+}
+
 pub fn findings(tab: BrowserTab, term: Term) -> List<Text> {
   tab.texts(css("[data-term={term.name}] .findings p"))
 }

@@ -57,9 +57,9 @@ pub fn show(chosen: Side) {
   @side = chosen
 }
 
-// Every write goes through here. A tab that was frozen may have missed another's saves, and a
-// change to its old copy would erase them. So it catches up instead, and returns false.
-fn store(next: Review) -> Bool {
+// A tab that was frozen may have missed another's saves, and a change to its old copy would erase
+// them. So it catches up instead, says so, and returns false.
+pub fn check_up_to_date() -> Bool {
   seen = copy @review
   @saved.read_again()
   if @review != seen {
@@ -70,6 +70,12 @@ fn store(next: Review) -> Bool {
     return false
   }
 
+  true
+}
+
+// Every write goes through here.
+fn store(next: Review) -> Bool {
+  if not check_up_to_date() { return false }
   @saved.set(next)
   @last_edit = none
   true

@@ -1,6 +1,5 @@
-import json
 import test_tabs { BrowserTab, css, wait }
-import ./helpers { cycle, day, example_cycle, open }
+import ./helpers { cycle, day, example_cycle, kept, open, save_unheard }
 import ./rules/samples { drawn }
 
 with test_tabs
@@ -41,6 +40,7 @@ fn carry_out(tab: BrowserTab, entry: Entry) {
         .replace(`"response":"`, `"response":"No.`)
       tab.add_file("review.json", "application/json", text.bytes)
       tab.type(css("input[type=file]"), "review.json")
+      if tab.is_visible("Open without saving") { tab.click("Open without saving") }
     }
   }
 
@@ -68,15 +68,6 @@ test "Undo and Redo name the part that they change, whatever is on the screen" {
     expect helpers.toasts(tab)
       == ["Redid a change to {entry.part}.", "Undid a change to {entry.part}."]
   }
-}
-
-fn kept(tab: BrowserTab) -> Review? {
-  json.try_decode<Review>(try tab.stored(:local, "shift-review"))
-}
-
-// A tab misses a save if it's frozen, or if the member has left it and comes Back.
-fn save_unheard(tab: BrowserTab, newer: Review) {
-  tab.store(:local, "shift-review", json.encode(newer), is_heard: false)
 }
 
 test "a tab that has missed another's response doesn't erase it" {

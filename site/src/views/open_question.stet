@@ -1,0 +1,22 @@
+// Asks before a file replaces a member's work.
+import widgets/dialog { AlertDialog }
+import ../files
+
+pub view OpenQuestion() {
+  chosen = files.waiting else return
+  title = "Open {chosen.name}?"
+
+  <AlertDialog aria-label={title} on.close={files.cancel_opening()}>
+    <h2>{title}</h2>
+    <p>
+      "It will replace the current review. Undo can bring that back, but not after the page is reloaded or closed."
+    </p>
+    <footer>
+      <button on.click={files.cancel_opening()}>"Cancel"</button>
+      <button on.click={files.replace_review(chosen)}>"Open without saving"</button>
+      <button class="primary" autofocus on.click={files.save_and_replace_review(chosen)}>
+        "Save to a file, then open"
+      </button>
+    </footer>
+  </AlertDialog>
+}
