@@ -86,6 +86,14 @@ test "the arrow keys step an offset and the year" {
   expect tab.is_visible("Crew A in 2028")
 }
 
+test "an arrow key can step what's typed back to the number that was there" {
+  tab = open()
+  offset = "Offset of crew B, in days"
+  tab.type(offset, "6")
+  for key in ["up", "tab"] { tab.press(key) }
+  expect tab.value(offset) == "7" and tab.is_disabled("Undo")
+}
+
 test "random use breaks nothing" {
   set_time_limit(120s)
   open_tab("/").run_random_steps(60)
