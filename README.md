@@ -23,7 +23,7 @@ The last 1,000 changes can be undone, until the page is reloaded or another tab 
 
 What the browser keeps has two limits, so save to a file whatever matters.
 
-- A kept review that can't be read, as after a rollback, isn't offered as a file. The example stands in, with a warning until the first change.
+- A kept review that can't be read, as after a rollback, isn't offered as a file. The example stands in, with a warning until the first change. Earlier releases can't read a review, kept or in a file, whose rest limits aren't whole hours.
 - A browser's crash may lose the last minute's work.
 
 ## The rules that it keeps
@@ -39,7 +39,7 @@ What the browser keeps has two limits, so save to a file whatever matters.
 The brief leaves these open, and a council's agreement may settle them differently.
 
 - A weekend runs from Saturday 00:00 to Monday 00:00, and belongs to the year of its Saturday. A shift that ends at Friday midnight doesn't touch it.
-- A night shift runs past midnight or begins after it. A day's night is the one that follows it, so Friday's night from 00:00 to 08:00 is worked on Saturday.
+- A shift that's drawn as Night runs past midnight or begins after it. A day's night is the one that follows it, so Friday's night from 00:00 to 08:00 is worked on Saturday. An Early or Late always begins on its own day.
 - A shift counts whole, with its breaks, in the year of the day that it's drawn on. Leave and public holidays aren't taken off.
 - Minutes are those that really pass, so a night is an hour shorter or longer when the clocks change. A rest that only the spring change takes under its limit is a breach. A rest belongs to the year of the shift before it, even if it lasts into the next spring.
 - A rest limit is any whole number of minutes from 0 to 999 hours, typed as 11, 11.5, 11,5 or 11:30. A decimal has one or two places, and is never rounded. The other limits are whole numbers from 0 to 999. Anything else is refused with advice, and the old limit stays.
@@ -53,6 +53,7 @@ The brief leaves these open, and a council's agreement may settle them different
 
 These are proved for any cycle, shift times, offsets and limits. site/src/rules/meaning.stet says what it means to keep each term.
 
+- **Nights.** A shift counts as a night exactly when it's drawn as Night or 180 or more of its minutes are between 23:00 and 06:00. Every term and figure below goes by that, as site/src/rules/nights.stet defines it.
 - **Rest.** A rest term is kept exactly when no rest that it covers is too short, either by the clock in any repeat of the cycle, or in real minutes in any crew's year.
 - **Runs.** The terms on nights, working days and weekends worked in a row are kept exactly when the endlessly repeated cycle gives no crew a longer run.
 - **Weekends.** A weekend is counted as free exactly when no shift overlaps it, and never after a Friday night shift. The term on free weekends is kept exactly when every crew has enough.
@@ -74,7 +75,8 @@ The rest is only tested.
 - Where the year begins and ends, and when the clocks change. The proofs take these as given, and tests compare them with Stet's calendar and time zone libraries. Every crew's figures are also compared with a plain walk through the calendar, on generated patterns, years, first Mondays and clock rules.
 - That each view is given the right pattern, year and limits, and how it words and draws the answers. That includes a breach's sentence, the count in "Breaks 4 of 6 terms", the differences in the "Change" column, and which shifts share a row of the sum.
 - Unstaffed hours, "Stagger evenly", the templates, and what each edit does to the cycle.
-- The advice for a refused entry, and the page's gestures, undo, saving, several tabs, files and printing.
+- How a typed number is read, and that saved limits keep their meaning. Tests try every rest that a field can show, and every one that was saved in whole hours.
+- The advice for a refused entry, and the page's gestures, undo, saving, several tabs, files, the question before one opens, and printing.
 
 ## The code
 
