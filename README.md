@@ -31,19 +31,24 @@ What the browser keeps has two limits, so save to a file whatever matters.
 - Rest, nights in a row and working days in a row are checked across the join where the cycle repeats.
 - A weekend is free only if no shift touches it, including Friday's night shift.
 - Each crew's yearly minutes equal the sum of its actual shifts.
-- A shift counts as a night if it's drawn as Night, or if three hours or more of it in all, by the clock, fall between 23:00 and 06:00. That period and the three hours are fixed. Each pattern goes by its own hours, and a clock change alters nothing.
+- A shift counts as a night if it's drawn as Night or marked as a night shift, or if three hours or more of it in all, by the clock, fall between 23:00 and 06:00. That period and the three hours are fixed. Each pattern goes by its own hours, and a clock change alters nothing.
 - Such a shift is a night in every term and figure, but keeps its name, its letter and its time. Nights of any kind that are drawn on consecutive days are one run.
 - A rest keeps its term exactly when it's at least the limit, to the minute.
-- A review that was kept or saved when rest limits were whole hours still opens as it was.
+- "Hours in seven days" adds up the shifts drawn on any seven consecutive days of the repeated cycle, each whole and by the clock. It's kept exactly when the largest sum is at most the limit. Otherwise that sum is its one breach, from the earliest day in the cycle on a tie.
+- An added shift is work in every term and figure. One that's marked as a night shift follows all of Night's rules. One that doesn't staff the works is left out only of staffed hours and "Stagger evenly".
+- A pattern has up to five added shifts. Each has a name of 1 to 20 characters, a letter from A to Z, and a start and a different end. Names and letters are unique in a pattern, ignoring case, and Early, Late, Night, Off, E, L, N and O are taken. An entry that breaks a rule is refused with advice, and such a file doesn't open.
+- Adding, editing or removing a shift never changes what's worked on a day that wasn't drawn with it. Nothing done to one pattern alters the other.
+- Every review that an earlier release kept or saved still opens, with the same answers.
 
 The brief leaves these open, and a council's agreement may settle them differently.
 
 - A weekend runs from Saturday 00:00 to Monday 00:00, and belongs to the year of its Saturday. A shift that ends at Friday midnight doesn't touch it.
-- A shift that's drawn as Night runs past midnight or begins after it. A day's night is the one that follows it, so Friday's night from 00:00 to 08:00 is worked on Saturday. An Early or Late always begins on its own day.
+- A shift that's drawn as Night runs past midnight or begins after it. A day's night is the one that follows it, so Friday's night from 00:00 to 08:00 is worked on Saturday. An Early, a Late or an added shift without the night mark always begins on its own day.
 - A shift counts whole, with its breaks, in the year of the day that it's drawn on. Leave and public holidays aren't taken off.
 - Minutes are those that really pass, so a night is an hour shorter or longer when the clocks change. A rest that only the spring change takes under its limit is a breach. A rest belongs to the year of the shift before it, even if it lasts into the next spring.
-- A rest limit is any whole number of minutes from 0 to 999 hours, typed as 11, 11.5, 11,5 or 11:30. A decimal has one or two places, and is never rounded. The other limits are whole numbers from 0 to 999. Anything else is refused with advice, and the old limit stays.
+- A limit on rest, or on hours in seven days, is any whole number of minutes from 0 to 999 hours, typed as 11, 11.5, 11,5 or 11:30. A decimal has one or two places, and is never rounded, so "11.30" means 11 h 18. The other limits are whole numbers from 0 to 999. Anything else is refused with advice, and the old limit stays.
 - Limits, offsets and the year can be typed in any script's digits.
+- Runs go by the day that a shift is drawn on, whenever it's worked.
 - A figure that equals its limit keeps the term. "Rest after nights" follows any night whose next day isn't a night.
 - A cycle has 1 to 16 whole weeks, so one of ten days is drawn as ten weeks. Each kind of shift has the same hours on every day.
 - There are 1 to 8 crews, which are compared by their letters. An offset of 7 means that a crew works everything seven days later.
