@@ -178,7 +178,7 @@ test "a review from when rests were whole hours opens as it was, and is saved as
 
   tab.reload()
   expect cycle(tab) == "ELN----"
-  expect Term.all.map(term => tab.value(term.title)) == ["12", "999", "5", "6", "", "0"]
+  expect Term.all.map(term => tab.value(term.title)) == ["12", "999", "5", "6", "", "0", ""]
   tab.click("Save to a file")
   expect tab.downloads()[0].text() == with_whole_hours(false)
 }

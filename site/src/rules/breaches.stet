@@ -1,4 +1,5 @@
 // Where a schedule breaks one of the council's terms. A term is kept if it has no breaches.
+import ./load { Load, heaviest, never_loads_over }
 import ./meaning {
   affects, gets_rest, has_no_repeats, is_breach, is_cut_short, is_rest_breach, keeps,
 }
@@ -13,10 +14,11 @@ import ./year { winter_time }
 
 part lemmas/breaches
 
-// The first two are in the cycle itself, so they happen to every crew.
+// The first three are in the cycle itself, so they happen to every crew.
 pub type Breach =
   | short_rest(Rest)
   | long_run(Run)
+  | heavy_load(Load)
   | clock_change(crew: Int, minutes: Int)
   | few_weekends(crew: Int, free: Int)
   | weekend_run(crew: Int, length: Int?)
@@ -24,7 +26,7 @@ pub type Breach =
 pub fn Breach.crew(self) -> Int? {
   match self {
     :clock_change(crew, _) | :few_weekends(crew, _) | :weekend_run(crew, _) => crew
-    :short_rest(_) | :long_run(_) => none
+    :short_rest(_) | :long_run(_) | :heavy_load(_) => none
   }
 }
 
@@ -51,6 +53,7 @@ pub fn breaches(schedule: Schedule, term: Term, limit: Limit) -> List<Breach> {
     :shift_run => run_breaches(schedule.pattern, [:early, :late, :night], limit)
     :free_weekends => free_weekend_breaches(schedule, limit)
     :weekend_run => weekend_run_breaches(schedule, limit)
+    :seven_days => load_breaches(schedule.pattern, limit)
   }
 }
 
@@ -188,6 +191,18 @@ fn weekend_run_breaches(schedule: Schedule, limit: Limit) -> List<Breach> {
   }
 
   found
+}
+
+fn load_breaches(pattern: Pattern, limit: Limit) -> List<Breach> {
+  claim every breach: Breach {
+    result.has(breach) == meaning.is_load_breach(pattern, limit, breach)
+  }
+
+  claim result.size <= 1
+  claim every crew: Int { affects(result, crew) != never_loads_over(pattern, limit) }
+
+  most = heaviest(pattern)
+  if most.minutes > limit { [:heavy_load(most)] } else { [] }
 }
 
 // How a schedule fares against one term.

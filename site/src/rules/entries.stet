@@ -6,7 +6,7 @@ pub fn whole_number(text: Str) -> Int? { with_ascii_digits(text.trim()).to_int()
 
 // Returns none for an entry that's refused.
 pub fn read_limit(term: Term, text: Str) -> Limit? {
-  if term.is_rest() {
+  if term.is_in_hours() {
     Limit.of(try rest_minutes(with_ascii_digits(text.trim())))
   } else {
     try Count.of(try whole_number(text))
@@ -38,7 +38,7 @@ fn decimal_minutes(places: Str) -> Int? {
 
 // What a limit's field shows.
 pub fn limit_text(term: Term, limit: Limit) -> Text {
-  if not term.is_rest() { return "{limit}" }
+  if not term.is_in_hours() { return "{limit}" }
   if limit % 60 == 0 { "{limit / 60}" } else { "{limit / 60}:{(limit % 60).zero_pad(2)}" }
 }
 

@@ -1,6 +1,7 @@
 // The figures by which a crew's year is compared under two patterns.
 import fields
 import ./breaches { Verdict, are_true_verdicts, verdicts }
+import ./load { heaviest, load_from, never_loads_over }
 import ./meaning { affects, gets_rest, keeps, never_runs_over }
 import ./nights { counts_as_night, duties_that_count, is_night, night_duties }
 import ./pattern { Pattern }
@@ -23,6 +24,7 @@ pub table Measure | label: Str                 | is_duration: Bool | term: Term?
   shift_run       | "Working days in a row"    | false             | :shift_run
   free_weekends   | "Free weekends"            | false             | :free_weekends
   weekend_run     | "Weekends worked in a row" | false             | :weekend_run
+  seven_days      | "Most hours in seven days" | true              | :seven_days
 }
 
 // A figure is absent if the pattern has no such crew, or the crew has no such shift to rest after.
@@ -85,6 +87,9 @@ pub spec fn is_true_figure(
     :weekend_run => is_length(figure) and every limit: Size {
       gets_weekends_off(schedule.pattern, crew, limit) == is_at_most(figure, limit)
     }
+    :seven_days => figure is :amount(most)
+      and never_loads_over(schedule.pattern, most)
+      and any first in 0..schedule.pattern.days.size { load_from(schedule.pattern, first) == most }
   }
 }
 
@@ -104,6 +109,7 @@ pub fn figure(schedule: Schedule, crew: Int, measure: Measure) -> Figure {
     :shift_run => longest_run_of(schedule.pattern, [:early, :late, :night])
     :free_weekends => :amount(roster.free_weekends())
     :weekend_run => longest_run(schedule.worked_weekends(crew))
+    :seven_days => :amount(heaviest(schedule.pattern).minutes)
   }
 }
 
@@ -139,6 +145,7 @@ spec fn is_past_limit(terms: Terms, measure: Measure, value: Figure) -> Bool {
     :shift_run => terms.shift_run is some(most) and is_over(value, most)
     :free_weekends => terms.free_weekends is some(least) and is_under(value, least)
     :weekend_run => terms.weekend_run is some(most) and is_over(value, most)
+    :seven_days => terms.seven_days is some(most) and is_over(value, most.minutes)
   }
 }
 

@@ -10,7 +10,7 @@ import ./templates { Template }
 import ./terms { Count, Limit, Terms }
 import ./year { Clocks, Year, YearNumber }
 
-data Shift { day: Int, is_night: Bool, start: Int, end: Int }
+data Shift { day: Int, is_night: Bool, start: Int, end: Int, by_the_clock: Int }
 
 fn real_minute(place: zone.Zone, day: Int, minute: Int) -> Int {
   wall = zone.LocalTime {
@@ -53,7 +53,8 @@ fn walk(place: zone.Zone, pattern: Pattern, crew: Int, from: Int, to: Int) -> Li
     end_day = if clock.end < clock.start { start_day + 1 } else { start_day }
     (start, end) =
       (real_minute(place, start_day, clock.start), real_minute(place, end_day, clock.end))
-    shifts.push(Shift { day, is_night, start, end })
+    by_the_clock = (end_day - start_day) * 1440 + clock.end - clock.start
+    shifts.push(Shift { day, is_night, start, end, by_the_clock })
   }
 
   shifts
@@ -70,6 +71,17 @@ fn longest_of(days: [Int], step: Int, endless_from: Int) -> Figure {
 }
 
 fn least_of(minutes: [Int]) -> Figure { :amount(minutes.min() else return :absent) }
+
+// Seven days that begin with a day off are no heavier than those from the next shift.
+fn most_in_seven_days(shifts: [Shift]) -> Figure {
+  var most = 0
+  for i, first in shifts {
+    within = shifts[i..min(i + 7, shifts.size)].filter(shift => shift.day < first.day + 7)
+    most = max(most, within.sum(shift => shift.by_the_clock))
+  }
+
+  :amount(most)
+}
 
 // A crew's figures, in the order of `Measure.all`.
 fn plain_figures(pattern: Pattern, crew: Int, year: YearNumber, clocks: Clocks) -> List<Figure> {
@@ -108,6 +120,7 @@ fn plain_figures(pattern: Pattern, crew: Int, year: YearNumber, clocks: Clocks) 
     longest_of(shifts.map(shift => shift.day), 1, length),
     :amount(saturdays.size - worked.size),
     longest_of(worked, 7, saturdays.size),
+    most_in_seven_days(shifts),
   ]
 }
 
@@ -163,10 +176,11 @@ const no_terms = Terms {
   shift_run: none,
   free_weekends: none,
   weekend_run: none,
+  seven_days: none,
 }
 
 fn as_limit(term: Term, amount: Int) -> Limit? {
-  if term.is_rest() { Limit.of(amount) } else { try Count.of(amount) }
+  if term.is_in_hours() { Limit.of(amount) } else { try Count.of(amount) }
 }
 
 fn is_broken(schedule: Schedule, crew: Int, term: Term, limit: Limit) -> Bool {

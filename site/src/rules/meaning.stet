@@ -1,6 +1,7 @@
 // What it means to keep a term, and what counts as a breach of one. The claims about verdicts and
 // figures are made of these, and the code uses none of them.
 import ./breaches { Breach }
+import ./load { is_heaviest, never_loads_over }
 import ./nights { duties_that_count }
 import ./pattern { Pattern, duty_on }
 import ./rest { After, always_rests, is_too_short }
@@ -20,6 +21,7 @@ pub spec fn keeps(schedule: Schedule, crew: Int, term: Term, limit: Int) -> Bool
     :shift_run => never_runs_over(schedule.pattern, [:early, :late, :night], limit)
     :free_weekends => free_weekends(schedule, crew) >= limit
     :weekend_run => gets_weekends_off(schedule.pattern, crew, limit)
+    :seven_days => never_loads_over(schedule.pattern, limit)
   }
 }
 
@@ -52,6 +54,7 @@ pub spec fn is_breach(schedule: Schedule, term: Term, limit: Int, breach: Breach
     :shift_run => is_run_breach(schedule.pattern, [:early, :late, :night], limit, breach)
     :free_weekends => is_free_weekend_breach(schedule, limit, breach)
     :weekend_run => is_weekend_run_breach(schedule.pattern, limit, breach)
+    :seven_days => is_load_breach(schedule.pattern, limit, breach)
   }
 }
 
@@ -99,6 +102,10 @@ pub spec fn is_weekend_run_breach(pattern: Pattern, limit: Int, breach: Breach) 
     }
 }
 
+pub spec fn is_load_breach(pattern: Pattern, limit: Int, breach: Breach) -> Bool {
+  breach is :heavy_load(most) and is_heaviest(pattern, most) and most.minutes > limit
+}
+
 // A run that never ends is within no limit.
 pub spec fn is_within(length: Int?, limit: Int) -> Bool { length is some(count) and count <= limit }
 
@@ -106,7 +113,7 @@ pub spec fn is_within(length: Int?, limit: Int) -> Bool { length is some(count) 
 pub spec fn affects(found: [Breach], crew: Int) -> Bool {
   any breach in found {
     match breach {
-      :short_rest(_) | :long_run(_) => true
+      :short_rest(_) | :long_run(_) | :heavy_load(_) => true
       :clock_change(named, _) | :few_weekends(named, _) | :weekend_run(named, _) => named == crew
     }
   }

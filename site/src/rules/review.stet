@@ -57,6 +57,7 @@ pub fn example(year: YearNumber) -> Review {
       shift_run: 7,
       free_weekends: 12,
       weekend_run: 3,
+      seven_days: none,
     },
     year,
     clocks: :central_europe,

@@ -9,14 +9,16 @@ pub table Term  | title: Str                 | is_minimum: Bool | unit: Str {
   shift_run     | "Working days in a row"    | false            | "days"
   free_weekends | "Free weekends"            | true             | "a year"
   weekend_run   | "Weekends worked in a row" | false            | "weekends"
+  seven_days    | "Hours in seven days"      | false            | "hours"
 }
 
-pub fn Term.is_rest(self) -> Bool { self is :rest | :recovery }
+pub fn Term.is_in_hours(self) -> Bool { self is :rest | :recovery | :seven_days }
 
-// A limit is in minutes if it's on a rest, and any other is a Count.
+// A limit is in minutes if its term is in hours, and any other is a Count.
 pub type Limit = Int where 0 <= it <= 999 * 60
 pub type Count = Int where 0 <= it <= 999, "Give a whole number from 0 to 999."
 
+// The limit on hours in seven days is saved in this form too.
 pub data RestLimit { minutes: Limit }
 
 // Files have no versions, so a bare number has to go on meaning whole hours. A release that knows
@@ -53,6 +55,7 @@ pub data Terms {
   shift_run: Count?,
   free_weekends: Count?,
   weekend_run: Count?,
+  seven_days: RestLimit?,
 }
 
 pub Terms is Json
@@ -65,11 +68,12 @@ pub fn Terms.limit(self, term: Term) -> Limit? {
     :shift_run => @shift_run
     :free_weekends => @free_weekends
     :weekend_run => @weekend_run
+    :seven_days => @seven_days?.minutes
   }
 }
 
 pub fn Terms.set(edit self, term: Term, limit: Limit?) {
-  require term.is_rest() or Count.of(limit else 0) is not none
+  require term.is_in_hours() or Count.of(limit else 0) is not none
   claim every other: Term {
     @limit(other) == if other == term { limit } else { (old self).limit(other) }
   }
@@ -81,5 +85,6 @@ pub fn Terms.set(edit self, term: Term, limit: Limit?) {
     :shift_run => @shift_run = limit
     :free_weekends => @free_weekends = limit
     :weekend_run => @weekend_run = limit
+    :seven_days => @seven_days = limit.map(minutes => RestLimit { minutes })
   }
 }

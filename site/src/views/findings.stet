@@ -1,5 +1,6 @@
 // Puts breaches into words.
 import ../rules/breaches { Breach, Verdict }
+import ../rules/load { Load }
 import ../rules/pattern { Pattern, crew_names }
 import ../rules/rest { Rest }
 import ../rules/runs { Run }
@@ -25,6 +26,7 @@ fn describe(pattern: Pattern, breach: Breach) -> Text {
   match breach {
     :short_rest(rest) => describe_rest(pattern, rest)
     :long_run(run) => describe_run(pattern, run)
+    :heavy_load(most) => describe_load(pattern, most)
     :clock_change(_, minutes) => "only {duration(minutes)} when the clocks go forward."
     :few_weekends(_, 0) => "no free weekend all year."
     :few_weekends(_, free) => "only {free.with_noun("free weekend", "free weekends")}."
@@ -49,6 +51,11 @@ fn describe_run(pattern: Pattern, run: Run) -> Text {
   length = run.length else return "Every day of the cycle, without end."
   last_day = run.first + length - 1
   "{length} in a row from {cycle_day(run.first, pattern.weeks())}{join_note(pattern, last_day)}."
+}
+
+fn describe_load(pattern: Pattern, most: Load) -> Text {
+  first_day = cycle_day(most.first, pattern.weeks())
+  "{duration(most.minutes)} from {first_day}{join_note(pattern, most.first + 6)}."
 }
 
 fn join_note(pattern: Pattern, last_day: Int) -> Str {

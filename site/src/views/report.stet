@@ -152,6 +152,7 @@ view Method() {
     "Nights of any kind that are drawn on consecutive days are one run, and the rest after nights follows the last of them. "
     "A weekend runs from Saturday 00:00 to Monday 00:00, and is free only if no shift touches it, including Friday’s night shift. "
     "It belongs to the year of its Saturday. "
+    "Hours in seven days are the largest sum of the shifts drawn on any seven consecutive days of the repeated cycle, each whole and by the clock, so a clock change doesn’t alter it. "
     "A crew’s minutes are the sum of the shifts drawn on the year’s days, each from its start to its end. "
     "Breaks, leave and public holidays aren’t taken off. "
     "Clocks: {state.review.clocks.label}."

@@ -28,6 +28,7 @@ test "a crew's figures are set side by side" {
     "Working days in a row | 7 | 7 | same",
     "Free weekends | 13 | ✕ 0 | −13",
     "Weekends worked in a row | 3 | ✕ no end | more",
+    "Most hours in seven days | 56 h | 56 h | same",
   ]
   expect tab.texts(css("[data-crew='1'] .trend-better")) == ["+8 h"]
   expect tab.texts(css("[data-crew='1'] .trend-worse")) == ["−7 h", "+2", "−13", "more"]
@@ -52,6 +53,7 @@ test "each term has its limit and both outcomes" {
     "Working days in a row | at most 8 days | ✓ Kept | ✓ Kept",
     "Free weekends | at least 12 a year | ✓ Kept | ✕ Crews A, B, C, D: no free weekend all year.",
     "Weekends worked in a row | at most 1 weekend | ✕ Crews A, B, C, D: 3 in a row. | ✕ Crews A, B, C, D: every weekend, without end.",
+    "Hours in seven days | none agreed | Not checked | Not checked",
   ]
 }
 

@@ -10,7 +10,7 @@ import ./words
 
 const findings_at_a_glance = 3
 const count_advice = "Give a whole number from 0 to 999."
-const rest_advice = "Give 0 to 999 hours as “11”, “11.5”, “11,5” or “11:30”. A decimal has one or two places, and must come to whole minutes."
+const hours_advice = "Give 0 to 999 hours as “11”, “11.5”, “11,5” or “11:30”. A decimal has one or two places, and must come to whole minutes."
 
 pub view TermsCard() {
   <aside class="card stack terms" aria-label="The council’s terms">
@@ -31,7 +31,7 @@ fn enter_limit(term: Term, text: Str) {
   } else if read_limit(term, text) is some(limit) {
     set_limit(term, limit)
   } else {
-    advice = if term.is_rest() { rest_advice } else { count_advice }
+    advice = if term.is_in_hours() { hours_advice } else { count_advice }
     toasts.show("{term.title}: {advice}", kind: :error)
   }
 }
@@ -50,10 +50,10 @@ view TermRow(verdict: Verdict) {
     <h3>{term.title}</h3>
     <label class="limit">
       {words.bound(term)}
-      // A phone's keypad has no colon, so a rest needs its whole keyboard.
+      // A phone's keypad has no colon, so hours need its whole keyboard.
       <input
         aria-label={term.title}
-        inputmode={if term.is_rest() { "text" } else { "numeric" }}
+        inputmode={if term.is_in_hours() { "text" } else { "numeric" }}
         value={verdict.limit.map(limit => limit_text(term, limit)) else ""}
         on.change={enter_limit(term, value)}
       />

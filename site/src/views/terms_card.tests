@@ -68,10 +68,10 @@ test "nights that never stop break any limit" {
 
 test "each term has its own limit and its own mark" {
   tab = open()
-  expect Term.all.map(term => tab.value(term.title)) == ["11", "48", "4", "7", "12", "3"]
+  expect Term.all.map(term => tab.value(term.title)) == ["11", "48", "4", "7", "12", "3", ""]
   expect Term.all.filter_map(
     term => tab.attribute(css("[data-term={term.name}] .outcome"), "aria-label")
-  ) == ["Broken", "Kept", "Broken", "Kept", "Broken", "Broken"]
+  ) == ["Broken", "Kept", "Broken", "Kept", "Broken", "Broken", "Not checked"]
 }
 
 test "a blank limit isn't checked" {
@@ -136,6 +136,28 @@ test "so does the rest after nights" {
     == ["Only 48 h after the night shift on Friday of week 1, across the join."]
   enter(tab, :recovery, "48:00")
   expect helpers.findings(tab, :recovery) == [] and tab.value(Term.recovery.title) == "48"
+}
+
+test "hours in seven days are typed as a rest is, and the heaviest days are their one breach" {
+  tab = open_cycle("EEEE--- ---EEEE")
+  enter(tab, :seven_days, "56")
+  expect tab.attribute(css("[data-term=seven_days] .outcome"), "aria-label") == "Kept"
+  enter(tab, :seven_days, "47,5")
+  expect helpers.findings(tab, :seven_days) == ["56 h from Thursday of week 2, across the join."]
+  expect tab.texts(css(`[data-week="2"] .flag-seven_days`)) == ["56 h in 7 days"]
+  enter(tab, :seven_days, "47:60")
+  expect helpers.toasts(tab) == ["Hours in seven days: {hours_advice}"]
+  tab.reload()
+  expect tab.value(Term.seven_days.title) == "47:30"
+  tab.click("Compare")
+  expect tab.is_visible("at most 47 h 30")
+  expect tab.has_text(css(".method"), "any seven consecutive days")
+}
+
+test "seven days that end with the cycle don't cross the join" {
+  tab = open_cycle("------- EEEEEEE")
+  enter(tab, :seven_days, "0")
+  expect helpers.findings(tab, :seven_days) == ["56 h from Monday of week 2."]
 }
 
 test "a limit that's refused as the member leaves its field gets the advice too" {

@@ -83,6 +83,10 @@ fn flag(pattern: Pattern, breach: Breach) -> (Span, Text)? {
       last = try pattern.shift(run.first + length - 1)
       (Span { start: first.start, end: last.end }, "{length} in a row")
     }
+    :heavy_load(most) => {
+      days = Span { start: 0, end: 7 * minutes_per_day }.days_later(most.first)
+      (days, "{words.duration(most.minutes)} in 7 days")
+    }
     else => none
   }
 }

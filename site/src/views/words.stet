@@ -31,12 +31,12 @@ pub fn bound(term: Term) -> Str {
 }
 
 pub fn limit(term: Term, amount: Limit) -> Text {
-  if term.is_rest() and amount % 60 != 0 { return "{bound(term)} {duration(amount)}" }
+  if term.is_in_hours() and amount % 60 != 0 { return "{bound(term)} {duration(amount)}" }
   "{bound(term)} {limit_text(term, amount)} {unit(term, amount)}"
 }
 
 pub fn unit(term: Term, amount: Limit?) -> Text {
-  one = if term.is_rest() { 60 } else { 1 }
+  one = if term.is_in_hours() { 60 } else { 1 }
   if amount == one { term.unit.strip_suffix("s") else term.unit } else { term.unit }
 }
 
