@@ -74,7 +74,7 @@ fn shifts_as_csv(schedule: Schedule) -> Text {
       writer.write_row([
         crew_names[crew],
         "{day.date()}",
-        day.duty.label,
+        schedule.pattern.times.label(day.duty),
         date_and_time(shift.start),
         date_and_time(shift.end),
         "{day.minutes}",

@@ -44,7 +44,7 @@ pub fn click(day: Int, event: PointerEvent) {
 
 pub fn press_key(day: Int, event: KeyEvent) {
   if event.ctrl or event.meta or event.alt { return }
-  if typed_duty(event.key.lower_ascii()) is some(duty) {
+  if typed_duty(event.key.upper_ascii()) is some(duty) {
     if state.draft is not none { return }
     state.make(:paint([day], duty))
     move_to(day + 1)
@@ -60,12 +60,8 @@ fn move_to(day: Int) {
   Window.focus("day-{@last_day}")
 }
 
-table typed_duty(key: Str) -> Duty? {
-  "e"                    => :early
-  "l"                    => :late
-  "n"                    => :night
-  "o" or "-" or "delete" => :off
-  else                   => none
+fn typed_duty(key: Str) -> Duty? {
+  if key is "O" | "DELETE" { :off } else { state.shown.pattern.times.with_letter(key) }
 }
 
 table arrow_step(key: Str) -> Int? {

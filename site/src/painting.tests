@@ -98,12 +98,12 @@ test "a click anywhere on a night changes just its own day, whatever its hours a
     minute = (shift.start + shift.minutes() * (2 * number + 1) / 15) % (7 * 24 * 60)
     box = tab.bounding_box(track)
     x = box.width * F64(minute) / F64(7 * 24 * 60)
-    tab.click(duty.label)
+    tab.click(proposed.times.label(duty))
     tab.point_at(track, x, box.height / 2.0)
     tab.pointer_down()
     tab.point_at(track, x, box.height / 2.0 + 1.0)
     tab.pointer_up()
-    expect cycle(tab) == "N".repeat(number) + duty.letter + "N".repeat(6 - number)
+    expect cycle(tab) == "N".repeat(number) + proposed.times.letter(duty) + "N".repeat(6 - number)
     tab.click("Undo")
   }
 }

@@ -8,7 +8,7 @@ import ./pattern { Pattern }
 import ./rest { After, Rest, always_rests, short_rests }
 import ./runs { Run }
 import ./schedule { Schedule, gets_weekends_off, is_owed_rest, real_rest, rest_from, rest_until }
-import ./shifts { Duty }
+import ./shifts { Duty, worked_duties }
 import ./terms { Limit, Term, Terms }
 import ./year { winter_time }
 
@@ -50,7 +50,7 @@ pub fn breaches(schedule: Schedule, term: Term, limit: Limit) -> List<Breach> {
     :rest => rest_breaches(schedule, :any_shift, limit)
     :recovery => rest_breaches(schedule, :last_night, limit)
     :night_run => run_breaches(schedule.pattern, night_duties(schedule.pattern.times), limit)
-    :shift_run => run_breaches(schedule.pattern, [:early, :late, :night], limit)
+    :shift_run => run_breaches(schedule.pattern, worked_duties, limit)
     :free_weekends => free_weekend_breaches(schedule, limit)
     :weekend_run => weekend_run_breaches(schedule, limit)
     :seven_days => load_breaches(schedule.pattern, limit)

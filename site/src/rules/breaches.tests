@@ -1,4 +1,4 @@
-import ./samples { drawn }
+import ./samples { drawn, spelled }
 import ./shifts { Hours }
 import ./year { Clocks, Year }
 
@@ -38,7 +38,7 @@ test "the limit on weekends in a row agrees with a walk through the year" (
   days: [Duty; 21],
   offset: u8,
 ) {
-  letters = days.map(duty => duty.letter).join("") + "---------" + "EEEEE"
+  letters = spelled(days) + "---------" + "EEEEE"
   schedule = in_2027(drawn(letters, offsets: [offset % 35]))
   var length = 0, most = 0
   for day in schedule.rosters[0].saturdays() {

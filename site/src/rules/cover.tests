@@ -1,4 +1,4 @@
-import ./samples { Sketch, date, drawn, hours }
+import ./samples { Sketch, date, drawn, hours, spelled }
 import ./shifts { Duty, Hours }
 import ./templates { Template }
 
@@ -35,7 +35,7 @@ test "the gaps are the minutes that no shift covers" (
   late: Hours,
   night: Hours,
 ) {
-  var pattern = drawn(days.map(duty => duty.letter).join(""), offsets: [0, offset % 7])
+  var pattern = drawn(spelled(days), offsets: [0, offset % 7])
   pattern.times.late = late
   pattern.times.night = if night.suits_a_night() { night } else { hours(0, 8) }
   expect_plain_gaps(pattern)

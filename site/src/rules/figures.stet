@@ -8,7 +8,7 @@ import ./pattern { Pattern }
 import ./rest { After, always_rests, is_short, next_shift }
 import ./runs
 import ./schedule { Schedule, gets_weekends_off, is_owed_rest, real_rest, rest_from, rest_until }
-import ./shifts { Duty }
+import ./shifts { Duty, worked_duties }
 import ./terms { Term, Terms }
 
 part lemmas/figures
@@ -82,7 +82,7 @@ pub spec fn is_true_figure(
     :rest => is_shortest_rest(schedule, crew, :any_shift, figure)
     :recovery => is_shortest_rest(schedule, crew, :last_night, figure)
     :night_run => is_longest_run(schedule.pattern, duties_that_count(times), figure)
-    :shift_run => is_longest_run(schedule.pattern, [:early, :late, :night], figure)
+    :shift_run => is_longest_run(schedule.pattern, meaning.all_but_off(), figure)
     :free_weekends => is_amount(figure, meaning.free_weekends(schedule, crew))
     :weekend_run => is_length(figure) and every limit: Size {
       gets_weekends_off(schedule.pattern, crew, limit) == is_at_most(figure, limit)
@@ -106,7 +106,7 @@ pub fn figure(schedule: Schedule, crew: Int, measure: Measure) -> Figure {
     :rest => shortest_rest(schedule, crew, :any_shift)
     :recovery => shortest_rest(schedule, crew, :last_night)
     :night_run => longest_run_of(schedule.pattern, night_duties(times))
-    :shift_run => longest_run_of(schedule.pattern, [:early, :late, :night])
+    :shift_run => longest_run_of(schedule.pattern, worked_duties)
     :free_weekends => :amount(roster.free_weekends())
     :weekend_run => longest_run(schedule.worked_weekends(crew))
     :seven_days => :amount(heaviest(schedule.pattern).minutes)

@@ -18,12 +18,15 @@ pub spec fn keeps(schedule: Schedule, crew: Int, term: Term, limit: Int) -> Bool
     :rest => gets_rest(schedule, crew, :any_shift, limit)
     :recovery => gets_rest(schedule, crew, :last_night, limit)
     :night_run => never_runs_over(schedule.pattern, night_duties, limit)
-    :shift_run => never_runs_over(schedule.pattern, [:early, :late, :night], limit)
+    :shift_run => never_runs_over(schedule.pattern, all_but_off(), limit)
     :free_weekends => free_weekends(schedule, crew) >= limit
     :weekend_run => gets_weekends_off(schedule.pattern, crew, limit)
     :seven_days => never_loads_over(schedule.pattern, limit)
   }
 }
+
+// Whatever isn't a day off is a working day.
+pub spec fn all_but_off() -> [Duty] { Duty.all.filter(duty => duty != :off) }
 
 // No rest is short by the clock in any lap of the cycle, or in real minutes during the year.
 pub spec fn gets_rest(schedule: Schedule, crew: Int, after: After, least: Int) -> Bool {
@@ -51,7 +54,7 @@ pub spec fn is_breach(schedule: Schedule, term: Term, limit: Int, breach: Breach
     :rest => is_rest_breach(schedule, :any_shift, limit, breach)
     :recovery => is_rest_breach(schedule, :last_night, limit, breach)
     :night_run => is_run_breach(schedule.pattern, night_duties, limit, breach)
-    :shift_run => is_run_breach(schedule.pattern, [:early, :late, :night], limit, breach)
+    :shift_run => is_run_breach(schedule.pattern, all_but_off(), limit, breach)
     :free_weekends => is_free_weekend_breach(schedule, limit, breach)
     :weekend_run => is_weekend_run_breach(schedule.pattern, limit, breach)
     :seven_days => is_load_breach(schedule.pattern, limit, breach)

@@ -1,4 +1,4 @@
-import ./samples { date, drawn }
+import ./samples { date, drawn, spelled }
 
 // 2027 begins and ends on a Friday, so it has 53 of those.
 test "New Year's Eve's night belongs, whole, to the old year" {
@@ -15,7 +15,7 @@ test "last year's Friday night takes this year's first weekend" {
 test "an offset makes a crew's shifts later" {
   pattern = drawn("EEEEE--", offsets: [0, 1])
   year = Year(2027, :unchanging)
-  expect unroll(pattern, 1, year).days[..5].map(day => day.duty.letter).join("") == "EE--E"
+  expect spelled(unroll(pattern, 1, year).days[..5].map(day => day.duty)) == "EE--E"
   expect [0, 1].map(crew => unroll(pattern, crew, year).free_weekends()) == [52, 0]
 }
 

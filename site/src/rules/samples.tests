@@ -21,12 +21,14 @@ pub const unusual_times = [
 pub fn drawn(letters: Str, offsets: List<Offset> = [0]) -> Pattern {
   Pattern {
     name: "Sample",
-    days: read_days(letters),
+    days: read_days(letters, eight_hour_times),
     times: eight_hour_times,
     offsets,
     first_monday: date("2027-01-04"),
   }
 }
+
+pub fn spelled(days: [Duty]) -> Text { days.map(duty => eight_hour_times.letter(duty)).join("") }
 
 pub type Weeks = Int where 1 <= it <= 16
 pub type WeeksAway = Int where -100_000 <= it <= 400_000

@@ -5,14 +5,10 @@ pub const minutes_per_day = 24 * 60
 const noon = 12 * 60
 
 // What a crew does on one day.
-pub table Duty | label: Str | letter: Str {
-  early        | "Early"    | "E"
-  late         | "Late"     | "L"
-  night        | "Night"    | "N"
-  off          | "Off"      | "-"
-}
-
+pub type Duty = early | late | night | off
 pub Duty is Json
+
+pub const worked_duties: List<Duty> = [:early, :late, :night]
 
 // A stretch of time, in minutes from the midnight that begins day 0. It stops just short of `end`.
 pub data Span { start: Int, end: Int }
@@ -42,6 +38,31 @@ pub fn Hours.suits_a_night(self) -> Bool { @start < noon or 0 < @end < @start }
 
 pub data Times { early: Hours, late: Hours, night: Hours } where night.suits_a_night()
 pub Times is Json
+
+// The duties that can be drawn, in the order that they're shown.
+pub fn Times.duties(self) -> List<Duty> { [:early, :late, :night, :off] }
+
+pub fn Times.label(self, duty: Duty) -> Text {
+  match duty {
+    :early => "Early"
+    :late => "Late"
+    :night => "Night"
+    :off => "Off"
+  }
+}
+
+pub fn Times.letter(self, duty: Duty) -> Text {
+  match duty {
+    :early => "E"
+    :late => "L"
+    :night => "N"
+    :off => "-"
+  }
+}
+
+pub fn Times.with_letter(self, letter: Str) -> Duty? {
+  @duties().first_where(duty => @letter(duty) == letter)
+}
 
 pub fn Times.hours(self, duty: Duty) -> Hours? {
   match duty {

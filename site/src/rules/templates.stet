@@ -26,20 +26,21 @@ const twelve_hour_times = Times {
 }
 
 // Reads a letter for each day, and skips the spaces between weeks.
-pub fn read_days(text: Str) -> List<Duty> {
+pub fn read_days(text: Str, times: Times) -> List<Duty> {
   var days = List<Duty>()
   for letter in text.chars {
-    if Duty.all.first_where(duty => duty.letter == "{letter}") is some(duty) { days.push(duty) }
+    if times.with_letter("{letter}") is some(duty) { days.push(duty) }
   }
 
   days
 }
 
 pub fn Template.pattern(self, first_monday: time.Date) -> Pattern {
+  times = if self == :panama { twelve_hour_times } else { eight_hour_times }
   Pattern {
     name: @label,
-    days: read_days(letters(self)),
-    times: if self == :panama { twelve_hour_times } else { eight_hour_times },
+    days: read_days(letters(self), times),
+    times,
     offsets: List.filled_by(@crews, crew => Offset(crew * @days_apart)),
     first_monday,
   }

@@ -1,11 +1,11 @@
 // One crew's year as twelve months.
 import time
 import ../rules/roster { Day, Roster }
-import ../rules/shifts { Duty }
+import ../rules/shifts { Times }
 import ../rules/year { weekday }
 import ./words
 
-pub view Calendar(roster: Roster) {
+pub view Calendar(roster: Roster, times: Times) {
   <div class="months">
     for index, name in time.month_names key index {
       days = roster.days.filter(day => day.date().month == index + 1)
@@ -16,7 +16,7 @@ pub view Calendar(roster: Roster) {
             <span class="initial" aria-hidden="true">{day_name[..1]}</span>
           }
           for day in days {
-            <DateCell day={day} is_free={is_in_free_weekend(roster, day)}/>
+            <DateCell day={day} times={times} is_free={is_in_free_weekend(roster, day)}/>
           }
         </div>
       </div>
@@ -29,8 +29,8 @@ fn is_in_free_weekend(roster: Roster, day: Day) -> Bool {
   day.begins_free_weekend or (index > 0 and roster.days[index - 1].begins_free_weekend)
 }
 
-view DateCell(day: Day, is_free: Bool) {
-  shift = "{day.duty.label}, {words.duration(day.minutes)}"
+view DateCell(day: Day, times: Times, is_free: Bool) {
+  shift = "{times.label(day.duty)}, {words.duration(day.minutes)}"
   what = match (is_free, day.duty) {
     (true, :off) => "Free weekend"
     (true, _) => "Free weekend, then {shift}"
@@ -52,9 +52,9 @@ view DateCell(day: Day, is_free: Bool) {
   </span>
 }
 
-pub view Legend() {
+pub view Legend(times: Times) {
   <div class="legend">
-    for duty in Duty.all { <span class="duty-{duty.name}">{duty.label}</span> }
+    for duty in times.duties() { <span class="duty-{duty.name}">{times.label(duty)}</span> }
     <span class="free">"Free weekend"</span>
   </div>
 }

@@ -4,7 +4,6 @@ import widgets/menus { Menu, MenuItem }
 import ../painting
 import ../rules/nights { is_night }
 import ../rules/pattern { Pattern, max_weeks }
-import ../rules/shifts { Duty }
 import ../rules/templates { Template }
 import ../state
 import ./details { DetailsDialog }
@@ -59,17 +58,17 @@ view TemplateMenu() {
 
 view Brushes(pattern: Pattern) {
   <div class="brushes" role="group" aria-label="Shift to draw">
-    for duty in Duty.all {
+    for duty in pattern.times.duties() {
       is_night_too = duty != :night and is_night(pattern.times, duty)
       is_used = pattern.days.has(duty)
       <button
         class="plain brush duty-{duty.name}"
-        aria-label={duty.label}
+        aria-label={pattern.times.label(duty)}
         aria-description={if is_night_too and is_used { words.night_note } else { none }}
         aria-pressed={duty == painting.brush}
         on.click={painting.choose(duty)}
       >
-        <strong>{duty.label}</strong>
+        <strong>{pattern.times.label(duty)}</strong>
         <small>{pattern.times.hours(duty).map(words.clock_range) else "No shift"}</small>
         // The note has its room before it's needed, or the first stroke would move the days.
         if is_night_too {
@@ -101,7 +100,7 @@ view DayButton(pattern: Pattern, day: Int) {
     id="day-{day}"
     class="plain day"
     tabindex={if day == painting.cursor { 0 } else { -1 }}
-    aria-label="{words.cycle_day(day, pattern.weeks())}: {pattern.duty(day).label}"
+    aria-label="{words.cycle_day(day, pattern.weeks())}: {pattern.times.label(pattern.duty(day))}"
     on.pointerdown={painting.press(day, event)}
     on.pointerenter={painting.enter(day)}
     on.click={painting.click(day, event)}

@@ -96,9 +96,9 @@ pub view DetailsDialog(pattern: Pattern, on.close) {
         <input type="date" aria-label="Week 1 begins on" value={edit @entered.first_monday}/>
         <small>"A Monday, for a crew with no offset. The cycle is unrolled before it too."</small>
       </label>
-      <HoursFields duty={:early} hours={edit @entered.early}/>
-      <HoursFields duty={:late} hours={edit @entered.late}/>
-      <HoursFields duty={:night} hours={edit @entered.night}/>
+      <HoursFields duty={:early} label="Early" hours={edit @entered.early}/>
+      <HoursFields duty={:late} label="Late" hours={edit @entered.late}/>
+      <HoursFields duty={:night} label="Night" hours={edit @entered.night}/>
       <small class="muted">
         "A day’s night shift is the one that follows it, even if it begins after midnight."
       </small>
@@ -111,11 +111,11 @@ pub view DetailsDialog(pattern: Pattern, on.close) {
   </AlertDialog>
 }
 
-view HoursFields(duty: Duty, edit hours: HoursForm) {
+view HoursFields(duty: Duty, label: Str, edit hours: HoursForm) {
   <div class="hours duty-{duty.name}">
-    <strong>{duty.label}</strong>
-    <input type="time" aria-label="{duty.label} shift starts" value={edit @hours.start}/>
+    <strong>{label}</strong>
+    <input type="time" aria-label="{label} shift starts" value={edit @hours.start}/>
     "to"
-    <input type="time" aria-label="{duty.label} shift ends" value={edit @hours.end}/>
+    <input type="time" aria-label="{label} shift ends" value={edit @hours.end}/>
   </div>
 }

@@ -14,7 +14,12 @@ test "what's said of a rest is true of its two shifts, whatever their hours" (
   first: Duty,
   second: Duty,
 ) {
-  pattern = Pattern { ..drawn("{first.letter}{second.letter}-----"), times }
+  pattern = Pattern {
+    ..drawn("-------"),
+    days: [first, second, :off, :off, :off, :off, :off],
+    times,
+  }
+
   (some(shift), some(next)) = (pattern.shift(0), pattern.shift(1)) else return
   said = describe_rest(pattern, short_rests(pattern, :any_shift, 999 * 60)[0])
   expect said.starts_with("Only {duration(next.start - shift.end)} after")

@@ -6,7 +6,6 @@ import ../rules/cover
 import ../rules/nights { is_night }
 import ../rules/pattern { Pattern, crew_names }
 import ../rules/review { Side }
-import ../rules/shifts { Duty }
 import ../state
 import ./crew_comparison { CrewComparison }
 import ./findings { findings, staffing }
@@ -66,9 +65,9 @@ view Outline(side: Side, pattern: Pattern, verdicts: [Verdict]) {
 }
 
 fn shift_times(pattern: Pattern) -> Text {
-  used = Duty.all.filter(duty => pattern.days.has(duty))
+  used = pattern.times.duties().filter(duty => pattern.days.has(duty))
   times = used.filter_map(duty => {
-    shift = "{duty.label} {words.clock_range(try pattern.times.hours(duty))}"
+    shift = "{pattern.times.label(duty)} {words.clock_range(try pattern.times.hours(duty))}"
     if duty != :night and is_night(pattern.times, duty) {
       "{shift} ({words.night_note})"
     } else {

@@ -20,6 +20,7 @@ pub view YearCard() {
   var chosen = 0
   live crew = min(@chosen, state.shown.rosters.size - 1)
   live roster = state.shown.rosters[@crew]
+  live times = state.shown.pattern.times
 
   <section class="card stack year">
     <header>
@@ -38,7 +39,7 @@ pub view YearCard() {
           </button>
         }
       </div>
-      <Legend/>
+      <Legend times={@times}/>
     </div>
     <dl class="stats">
       <div><dt>"Shifts"</dt><dd>"{@roster.shifts()}"</dd></div>
@@ -48,7 +49,7 @@ pub view YearCard() {
         <dt>"Free weekends"</dt><dd>"{@roster.free_weekends()} of {@roster.saturdays().size}"</dd>
       </div>
     </dl>
-    <Calendar roster={@roster}/>
+    <Calendar roster={@roster} times={@times}/>
   </section>
   <section class="card stack sum">
     <header>
@@ -62,7 +63,7 @@ pub view YearCard() {
         <Icon name={icons.download}/>"All crews’ shifts as CSV"
       </button>
     </header>
-    <Sum roster={@roster} times={state.shown.pattern.times}/>
+    <Sum roster={@roster} times={@times}/>
   </section>
 }
 
@@ -99,8 +100,9 @@ SumRow is fields.Fields
 fn sum_rows(roster: Roster, times: Times) -> List<SumRow> {
   var rows = roster.tallies().map(tally => {
     is_usual = times.hours(tally.duty)?.minutes() == tally.minutes_each
+    label = times.label(tally.duty)
     SumRow {
-      shift: if is_usual { "{tally.duty.label}" } else { "{tally.duty.label}, clock change" },
+      shift: if is_usual { label } else { "{label}, clock change" },
       count: "{tally.count}",
       length: tally.minutes_each.with_commas(),
       minutes: (tally.count * tally.minutes_each).with_commas(),

@@ -101,7 +101,8 @@ test "the calendar names every shift that's counted, whatever its weekday and ho
     tab.click("Crew {crew_names[crew]}")
     counted = unroll(proposed, crew, Year(2027, :central_europe))
     for duty in [Duty.early, :late, :night] {
-      expect tab.count(css(".date[aria-label*='{duty.label}, ']")) == counted.count(duty)
+      expect tab.count(css(".date[aria-label*='{proposed.times.label(duty)}, ']"))
+        == counted.count(duty)
     }
   }
 }
