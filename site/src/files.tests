@@ -2,7 +2,7 @@ import test_tabs { BrowserTab, css, open_tab }
 import time
 import ./helpers { cycle, example_cycle, kept, open, open_cycle, save_unheard }
 import ./rules/review { example }
-import ./rules/samples { Sketch, drawn, hours }
+import ./rules/samples { Sketch, drawn, hours, three_shifts }
 import ./rules/terms { RestLimit, Term, Terms }
 import ./rules/year { Year }
 
@@ -132,6 +132,39 @@ test "a file that breaks a pattern's own rules isn't a review" {
   example_file = json.encode(ReviewFile { review: Flat(example(2027)) })
   expect read_review(example_file) == example(2027)
   expect read_review(example_file.replace(sound, damaged)) is none
+}
+
+test "a file whose added shifts break a rule isn't a review" {
+  review = Review { ..example(2027), proposed: drawn("DDM----", added: three_shifts) }
+  file = json.encode(ReviewFile { review: Flat(review) })
+  expect read_review(file) == review
+  for (sound, damaged) in [
+    (`["added_1",`, `["added_4",`),
+    (`["early",`, `["added_1",`),
+    (`"duty":"added_3"`, `"duty":"added_2"`),
+    (`"duty":"added_3"`, `"duty":"added_6"`),
+    (`"duty":"added_3"`, `"duty":"off"`),
+    (`"Training"`, `"long DAY"`),
+    (`"Training"`, `"OFF"`),
+    (`"Training"`, `""`),
+    (`"Training"`, `"  "`),
+    (`"Training"`, `"Training and meetings"`),
+    (`"T"`, `"D"`),
+    (`"T"`, `"d"`),
+    (`"T"`, `"O"`),
+    (`"T"`, `"7"`),
+    (`"T"`, `"TT"`),
+    (`"end":960`, `"end":480`),
+    (`"start":1080,"end":360`, `"start":840,"end":1320`),
+  ] {
+    expect (damaged, read_review(file.replace(sound, damaged))) == (damaged, none)
+  }
+}
+
+test "any added shifts come back from a file, and from the browser" (sketch: Sketch) {
+  review = Review { ..example(2027), proposed: sketch.pattern() }
+  expect read_review(json.encode(ReviewFile { review: Flat(review) })) == review
+  expect json.try_decode<Review>(json.encode(review)) == review
 }
 
 // A review of two one-week patterns, as the first release wrote it to a file and to the browser.

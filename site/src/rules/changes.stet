@@ -26,7 +26,12 @@ pub fn changed(take pattern: Pattern, change: Change) -> Pattern {
     :remove_crew => pattern.remove_crew()
     :set_offset(crew, days) => pattern.set_offset(crew, days)
     :stagger => pattern.offsets = cover.best_stagger(pattern)
-    :describe(name, first_monday, times) => return Pattern { ..pattern, name, first_monday, times }
+    :describe(name, first_monday, times) => return Pattern {
+      ..pattern,
+      name,
+      first_monday,
+      times: Times { ..times, added: pattern.times.added },
+    }
     :start_from(template) => return template.pattern(pattern.first_monday)
   }
 

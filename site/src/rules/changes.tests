@@ -1,12 +1,13 @@
-import ./samples { Sketch }
+import ./samples { Sketch, drawable }
 
 type Changes = List<Change> where it.size <= 12
 
-// The page only offers the days and crews that a pattern has, and refuses a day that isn't a
-// Monday.
+// The page only offers the days, shifts and crews that a pattern has, and refuses a day that isn't
+// a Monday.
 fn as_offered(change: Change, pattern: Pattern) -> Change {
   match change {
-    :paint(days, duty) => :paint(days.map(day => day.floor_mod(pattern.days.size)), duty)
+    :paint(days, duty) =>
+      :paint(days.map(day => day.floor_mod(pattern.days.size)), drawable(pattern.times, duty))
     :set_offset(crew, days) => :set_offset(crew.floor_mod(pattern.offsets.size), days)
     :describe(name, _, times) => :describe(name, pattern.first_monday, times)
     else => change

@@ -2,11 +2,11 @@
 import ./pattern { Offset, Pattern }
 import ./shifts { Span, minutes_per_day }
 
-// The times when no crew is at work, in one cycle from the pattern's first Monday.
+// The times when no crew staffs the works, in one cycle from the pattern's first Monday.
 pub fn gaps(pattern: Pattern) -> List<Span> {
   cycle_end = pattern.days.size * minutes_per_day
   var found = List<Span>(), staffed_until = 0
-  for shift in all_shifts(pattern).sorted_by(shift => shift.start) {
+  for shift in staffing_shifts(pattern).sorted_by(shift => shift.start) {
     if shift.start >= cycle_end { break }
     if shift.start > staffed_until { found.push(Span { start: staffed_until, end: shift.start }) }
     staffed_until = max(staffed_until, shift.end)
@@ -17,10 +17,11 @@ pub fn gaps(pattern: Pattern) -> List<Span> {
 }
 
 // This begins two days early, since the last cycle's shifts run on into this one.
-fn all_shifts(pattern: Pattern) -> List<Span> {
+fn staffing_shifts(pattern: Pattern) -> List<Span> {
   var shifts = List<Span>()
   for day in -2..pattern.days.size {
     for offset in pattern.offsets {
+      if not pattern.times.staffs_works(pattern.duty(day - offset)) { continue }
       if pattern.shift(day - offset) is some(shift) { shifts.push(shift.days_later(offset)) }
     }
   }

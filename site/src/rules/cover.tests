@@ -1,4 +1,4 @@
-import ./samples { Sketch, date, drawn, hours, spelled }
+import ./samples { Sketch, date, drawn, hours, spelled, three_shifts }
 import ./shifts { Duty, Hours }
 import ./templates { Template }
 
@@ -16,6 +16,7 @@ fn expect_plain_gaps(pattern: Pattern) {
   var is_empty = List.filled(pattern.days.size * minutes_per_day, true)
   for day, duty in pattern.days {
     span = pattern.times.span(duty) else continue
+    if pattern.times.added.any(shift => shift.duty == duty and not shift.staffs_works) { continue }
     for later in pattern.offsets {
       for minute in span.start..span.end {
         is_empty[((day + later) * minutes_per_day + minute) % is_empty.size] = false
@@ -51,4 +52,9 @@ test "staggering finds the step that staffs the works, in whole weeks if it can"
     == [3, 10, 17, 24]
   expect best_stagger(drawn("EELLNN--".repeat(7), offsets: [0, 0, 0, 0])) == [0, 14, 28, 42]
   expect best_stagger(drawn("ELN----", offsets: [0, 0, 0, 0, 0, 0, 0])) == [0, 1, 2, 3, 4, 5, 6]
+}
+
+test "training is left out of the stagger, and a long day isn't" {
+  expect best_stagger(drawn("D--T---", offsets: [0, 0], added: three_shifts)) == [0, 3]
+  expect best_stagger(drawn("D--D---", offsets: [0, 0], added: three_shifts)) == [0, 2]
 }

@@ -38,18 +38,24 @@ fn has_three_night_hours(clock: Hours) -> Bool {
 fn walk(place: zone.Zone, pattern: Pattern, crew: Int, from: Int, to: Int) -> List<Shift> {
   is_early_a_night = has_three_night_hours(pattern.times.early)
   is_late_a_night = has_three_night_hours(pattern.times.late)
+  added = Map.of(pattern.times.added, shift => {
+    is_night = shift.is_night_shift or has_three_night_hours(shift.hours)
+    (shift.duty, (shift.hours, shift.is_night_shift, is_night))
+  })
+
   var shifts = List<Shift>()
   for day in from..to {
     since_start = day - pattern.first_monday.day_number() - pattern.offsets[crew]
     duty = pattern.days[since_start.floor_mod(pattern.days.size)]
-    (clock, is_night) = match duty {
-      :early => (pattern.times.early, is_early_a_night)
-      :late => (pattern.times.late, is_late_a_night)
-      :night => (pattern.times.night, true)
+    (clock, is_marked, is_night) = match duty {
+      :early => (pattern.times.early, false, is_early_a_night)
+      :late => (pattern.times.late, false, is_late_a_night)
+      :night => (pattern.times.night, true, true)
       :off => continue
+      else => added.get(duty) else panic("a pattern has its shifts")
     }
 
-    start_day = if duty == :night and clock.start < 720 { day + 1 } else { day }
+    start_day = if is_marked and clock.start < 720 { day + 1 } else { day }
     end_day = if clock.end < clock.start { start_day + 1 } else { start_day }
     (start, end) =
       (real_minute(place, start_day, clock.start), real_minute(place, end_day, clock.end))

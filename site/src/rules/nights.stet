@@ -5,11 +5,11 @@ const night_begins = 23 * 60
 const night_ends = 6 * 60
 const least_night_work = 3 * 60
 
-// A shift counts if it's drawn as Night, or if the clock reads from 23:00 to 06:00 for three hours
-// of it in all. Every claim about nights is made of this.
+// A shift counts if it's Night or is marked as a night shift, or if the clock reads from 23:00 to
+// 06:00 for three hours of it in all. Every claim about nights is made of this.
 pub spec fn counts_as_night(times: Times, duty: Duty) -> Bool {
   shift = times.span(duty) else return false
-  duty == :night or range_list(shift.start, shift.end).count(is_at_night) >= 3 * 60
+  times.is_night_shift(duty) or range_list(shift.start, shift.end).count(is_at_night) >= 3 * 60
 }
 
 spec fn is_at_night(minute: Int) -> Bool {
@@ -25,7 +25,7 @@ pub fn is_night(times: Times, duty: Duty) -> Bool {
 
   shift = times.span(duty) else return false
   proof night_minutes_add_up(shift.start, shift.end)
-  duty == :night
+  times.is_night_shift(duty)
     or night_minutes_before(shift.end) - night_minutes_before(shift.start) >= least_night_work
 }
 

@@ -21,6 +21,7 @@ pub data Pattern {
     and days.size % 7 == 0
     and 1 <= offsets.size <= max_crews
     and offsets.all(offset => offset < days.size)
+    and days.all(duty => times.has(duty))
     and first_monday.weekday() == 1
 
 pub Pattern is Json {
@@ -51,6 +52,7 @@ data PatternV1 {
   where 7 <= days.size <= max_weeks * 7
     and days.size % 7 == 0
     and 1 <= offsets.size <= max_crews
+    and days.all(duty => times.has(duty))
     and first_monday.weekday() == 1
 
 pub PatternV1 is Json

@@ -2,7 +2,7 @@
 import time
 import zone
 import ./pattern { Offset, Pattern }
-import ./shifts { Duty, Hours, Times, eight_hour_times }
+import ./shifts { AddedShift, Duty, Hours, Times, added_duties, eight_hour_times }
 import ./templates { read_days }
 import ./year { Clocks }
 
@@ -11,24 +11,72 @@ pub fn date(text: Str) -> time.Date { time.Date.parse(text) else panic("that isn
 pub fn hours(start: Int, end: Int) -> Hours { Hours { start: start * 60, end: end * 60 } }
 
 // Hours that lie on each side of midnight, and across it.
-pub const unusual_times = [
-  Times { early: hours(8, 16), late: hours(16, 0), night: hours(0, 8) },
-  Times { early: hours(10, 18), late: hours(18, 2), night: hours(2, 10) },
-  Times { early: hours(0, 12), late: hours(12, 0), night: hours(18, 6) },
-]
+pub fn unusual_times() -> List<Times> {
+  [
+    Times { early: hours(8, 16), late: hours(16, 0), night: hours(0, 8) },
+    Times { early: hours(10, 18), late: hours(18, 2), night: hours(2, 10) },
+    Times { early: hours(0, 12), late: hours(12, 0), night: hours(18, 6) },
+  ]
+}
 
-// A pattern of eight-hour shifts, which begins on Monday, 4 January 2027.
-pub fn drawn(letters: Str, offsets: List<Offset> = [0]) -> Pattern {
+pub const long_day = AddedShift {
+  duty: :added_1,
+  name: "Long day",
+  letter: "D",
+  hours: hours(6, 18),
+  is_night_shift: false,
+  staffs_works: true,
+}
+
+pub const long_night = AddedShift {
+  duty: :added_2,
+  name: "Long night",
+  letter: "M",
+  hours: hours(18, 6),
+  is_night_shift: true,
+  staffs_works: true,
+}
+
+pub const training = AddedShift {
+  duty: :added_3,
+  name: "Training",
+  letter: "T",
+  hours: hours(8, 16),
+  is_night_shift: false,
+  staffs_works: false,
+}
+
+pub const midnight = AddedShift {
+  duty: :added_4,
+  name: "Midnight",
+  letter: "X",
+  hours: hours(0, 8),
+  is_night_shift: true,
+  staffs_works: true,
+}
+
+pub const three_shifts: List<AddedShift> = [long_day, long_night, training]
+
+// A pattern whose Early, Late and Night have eight hours. It begins on Monday, 4 January 2027.
+pub fn drawn(letters: Str, offsets: List<Offset> = [0], added: List<AddedShift> = []) -> Pattern {
+  times = Times { ..eight_hour_times(), added }
   Pattern {
     name: "Sample",
-    days: read_days(letters, eight_hour_times),
-    times: eight_hour_times,
+    days: read_days(letters, times),
+    times,
     offsets,
     first_monday: date("2027-01-04"),
   }
 }
 
-pub fn spelled(days: [Duty]) -> Text { days.map(duty => eight_hour_times.letter(duty)).join("") }
+// Only a pattern's own duties can be drawn, so a generated one that it lacks stands for another.
+pub fn drawable(times: Times, duty: Duty) -> Duty {
+  if times.has(duty) { duty } else { times.duties()[Int(duty) % times.duties().size] }
+}
+
+pub fn spelled(days: [Duty]) -> Text {
+  days.map(duty => eight_hour_times().letter(drawable(eight_hour_times(), duty))).join("")
+}
 
 pub type Weeks = Int where 1 <= it <= 16
 pub type WeeksAway = Int where -100_000 <= it <= 400_000
@@ -36,8 +84,35 @@ pub type WeeksAway = Int where -100_000 <= it <= 400_000
 // Days that are drawn one by one seldom make a long run or a long rest, and strokes often do.
 pub type Drawing = days(List<[Duty; 7]>) | strokes(Weeks, List<(Offset, Offset, Duty)>)
 
+pub data ShiftSketch { hours: Hours, is_night_shift: Bool, staffs_works: Bool }
+
+// Generated names and letters are seldom allowed, so these times are given theirs.
+pub data TimesSketch { early: Hours, late: Hours, night: Hours, added: [ShiftSketch?; 5] }
+  where night.suits_a_night()
+
+pub fn ShiftSketch.shift(self, place: Int) -> AddedShift {
+  AddedShift {
+    duty: added_duties[place],
+    name: "Shift {place}",
+    letter: ["P", "Q", "R", "S", "U"][place],
+    hours: @hours,
+    is_night_shift: @is_night_shift and @hours.suits_a_night(),
+    staffs_works: @staffs_works,
+  }
+}
+
+pub fn TimesSketch.times(self) -> Times {
+  added = [3, 0, 4, 1, 2].filter_map(place => @added[place]?.shift(place))
+  Times { early: @early, late: @late, night: @night, added }
+}
+
 // What a generated pattern is made from.
-pub data Sketch { drawing: Drawing, times: Times?, offsets: List<Offset>, weeks_away: WeeksAway }
+pub data Sketch {
+  drawing: Drawing,
+  times: TimesSketch?,
+  offsets: List<Offset>,
+  weeks_away: WeeksAway,
+}
 
 fn Drawing.duties(self) -> List<Duty> {
   match self {
@@ -55,12 +130,13 @@ fn Drawing.duties(self) -> List<Duty> {
 }
 
 pub fn Sketch.pattern(self) -> Pattern {
-  days = @drawing.duties()
+  times = @times?.times() else eight_hour_times()
+  days = @drawing.duties().map(duty => drawable(times, duty))
   offsets = @offsets[..min(@offsets.size, 8)].map(offset => Offset(offset % days.size))
   Pattern {
     name: "Sample",
     days,
-    times: @times else eight_hour_times,
+    times,
     offsets: if offsets.is_empty() { [0] } else { offsets },
     first_monday: date("2027-01-04").plus_days(@weeks_away * 7) else panic("that's a date"),
   }

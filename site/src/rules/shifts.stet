@@ -1,14 +1,17 @@
-// The three kinds of shift, and the hours that each one keeps.
+// The kinds of shift, and the hours that each one keeps.
 import json { Json }
+import unicode
 
 pub const minutes_per_day = 24 * 60
 const noon = 12 * 60
 
-// What a crew does on one day.
-pub type Duty = early | late | night | off
+// What a crew does on one day. An added shift has one of the numbered duties for as long as it
+// lasts, so it keeps its days and its color through any edit to itself or to the others.
+pub type Duty = early | late | night | off | added_1 | added_2 | added_3 | added_4 | added_5
 pub Duty is Json
 
-pub const worked_duties: List<Duty> = [:early, :late, :night]
+pub const added_duties: List<Duty> = [:added_1, :added_2, :added_3, :added_4, :added_5]
+pub const worked_duties: List<Duty> = [Duty.early, :late, :night] + added_duties
 
 // A stretch of time, in minutes from the midnight that begins day 0. It stops just short of `end`.
 pub data Span { start: Int, end: Int }
@@ -36,11 +39,66 @@ pub fn Hours.minutes(self) -> Int {
 // A night shift either runs past midnight or begins after it.
 pub fn Hours.suits_a_night(self) -> Bool { @start < noon or 0 < @end < @start }
 
-pub data Times { early: Hours, late: Hours, night: Hours } where night.suits_a_night()
-pub Times is Json
+pub const max_name_length = 20
+
+pub type ShiftName = Text
+  where it == unicode.trim(it) and 1 <= unicode.grapheme_count(it) <= max_name_length
+
+pub type Letter = Text where it.size == 1 and 'A' <= it[0] <= 'Z'
+
+pub data AddedShift {
+  key duty: Duty,
+  name: ShiftName,
+  letter: Letter,
+  hours: Hours,
+  is_night_shift: Bool,
+  staffs_works: Bool,
+}
+  where duty is not (:early | :late | :night | :off)
+    and (not is_night_shift or hours.suits_a_night())
+
+pub AddedShift is Json
+
+pub fn is_name_taken(name: Str, others: [AddedShift]) -> Bool {
+  wanted = unicode.name_key(name)
+  wanted is "early" | "late" | "night" | "off"
+    or others.any(other => unicode.name_key(other.name) == wanted)
+}
+
+pub fn is_letter_taken(letter: Letter, others: [AddedShift]) -> Bool {
+  letter is "E" | "L" | "N" | "O" or others.any(other => other.letter == letter)
+}
+
+fn are_distinct(added: [AddedShift]) -> Bool {
+  for at, shift in added {
+    earlier = added[..at]
+    if earlier.any(other => other.duty == shift.duty)
+        or is_name_taken(shift.name, earlier)
+        or is_letter_taken(shift.letter, earlier) {
+      return false
+    }
+  }
+
+  true
+}
+
+pub data Times { early: Hours, late: Hours, night: Hours, added: List<AddedShift> = [] }
+  where night.suits_a_night() and are_distinct(added)
+
+pub Times is Json { omits_defaults = true }
+
+pub fn Times.added_shift(self, duty: Duty) -> read AddedShift? {
+  @added.first_where(shift => shift.duty == duty)
+}
+
+pub fn Times.has(self, duty: Duty) -> Bool {
+  duty is :early | :late | :night | :off or @added.any(shift => shift.duty == duty)
+}
 
 // The duties that can be drawn, in the order that they're shown.
-pub fn Times.duties(self) -> List<Duty> { [:early, :late, :night, :off] }
+pub fn Times.duties(self) -> List<Duty> {
+  [Duty.early, :late, :night] + @added.map(shift => shift.duty) + [Duty.off]
+}
 
 pub fn Times.label(self, duty: Duty) -> Text {
   match duty {
@@ -48,6 +106,7 @@ pub fn Times.label(self, duty: Duty) -> Text {
     :late => "Late"
     :night => "Night"
     :off => "Off"
+    else => @added_shift(duty)?.name else panic("there's no such shift")
   }
 }
 
@@ -57,6 +116,7 @@ pub fn Times.letter(self, duty: Duty) -> Text {
     :late => "L"
     :night => "N"
     :off => "-"
+    else => @added_shift(duty)?.letter else panic("there's no such shift")
   }
 }
 
@@ -70,23 +130,46 @@ pub fn Times.hours(self, duty: Duty) -> Hours? {
     :late => @late
     :night => @night
     :off => none
+    else => @added_shift(duty)?.hours
+  }
+}
+
+// Whether it's Night, or is marked to follow Night's rules. Other shifts may still count as nights.
+pub fn Times.is_night_shift(self, duty: Duty) -> Bool {
+  duty == :night or (@added_shift(duty) is some(shift) and shift.is_night_shift)
+}
+
+pub fn Times.staffs_works(self, duty: Duty) -> Bool {
+  duty is :early | :late | :night or (@added_shift(duty) is some(shift) and shift.staffs_works)
+}
+
+// The hours that were entered for a duty, and whether it has to follow Night's rules.
+spec fn entry(times: Times, duty: Duty) -> (Hours, Bool)? {
+  match duty {
+    :early => (times.early, false)
+    :late => (times.late, false)
+    :night => (times.night, true)
+    else => {
+      shift = try times.added.first_where(added => added.duty == duty)
+      (shift.hours, shift.is_night_shift)
+    }
   }
 }
 
 // When a duty is worked if it's drawn on day 0. A day's night is the one that follows it, so
 // Friday's night shift from 00:00 to 08:00 is worked on Saturday morning.
 pub fn Times.span(self, duty: Duty) -> Span? {
-  claim (result is none) == (duty == :off)
+  claim (result is none) == (duty == :off or not @has(duty))
   claim if result is some(span) { 0 <= span.start < span.end < 3 * minutes_per_day }
-  claim if result is some(span) and duty == :night { span.end > minutes_per_day }
+  claim if result is some(span) and @is_night_shift(duty) { span.end > minutes_per_day }
 
   // It keeps the hours that were entered, and only a night can begin on the next day.
-  spec entered = if duty == :early { @early } else if duty == :late { @late } else { @night }
   claim if result is some(span) {
-    span.start % minutes_per_day == entered.start
+    entry(self, duty) is some((entered, is_marked))
+      and span.start % minutes_per_day == entered.start
       and span.end % minutes_per_day == entered.end
       and span.end - span.start < minutes_per_day
-      and if duty == :night {
+      and if is_marked {
         noon <= span.start < minutes_per_day + noon
       } else {
         span.start < minutes_per_day
@@ -94,13 +177,15 @@ pub fn Times.span(self, duty: Duty) -> Span? {
   }
 
   hours = try @hours(duty)
-  is_after_midnight = duty == :night and hours.start < noon
+  is_after_midnight = @is_night_shift(duty) and hours.start < noon
   start = if is_after_midnight { hours.start + minutes_per_day } else { hours.start }
   Span { start, end: start + hours.minutes() }
 }
 
-pub const eight_hour_times = Times {
-  early: Hours { start: 6 * 60, end: 14 * 60 },
-  late: Hours { start: 14 * 60, end: 22 * 60 },
-  night: Hours { start: 22 * 60, end: 6 * 60 },
+pub fn eight_hour_times() -> Times {
+  Times {
+    early: Hours { start: 6 * 60, end: 14 * 60 },
+    late: Hours { start: 14 * 60, end: 22 * 60 },
+    night: Hours { start: 22 * 60, end: 6 * 60 },
+  }
 }

@@ -19,10 +19,12 @@ table letters(template: Template) -> Str {
   :blank       => "------- ------- ------- -------"
 }
 
-const twelve_hour_times = Times {
-  ..eight_hour_times,
-  early: Hours { start: 6 * 60, end: 18 * 60 },
-  night: Hours { start: 18 * 60, end: 6 * 60 },
+fn twelve_hour_times() -> Times {
+  Times {
+    ..eight_hour_times(),
+    early: Hours { start: 6 * 60, end: 18 * 60 },
+    night: Hours { start: 18 * 60, end: 6 * 60 },
+  }
 }
 
 // Reads a letter for each day, and skips the spaces between weeks.
@@ -36,7 +38,7 @@ pub fn read_days(text: Str, times: Times) -> List<Duty> {
 }
 
 pub fn Template.pattern(self, first_monday: time.Date) -> Pattern {
-  times = if self == :panama { twelve_hour_times } else { eight_hour_times }
+  times = if self == :panama { twelve_hour_times() } else { eight_hour_times() }
   Pattern {
     name: @label,
     days: read_days(letters(self), times),

@@ -26,9 +26,15 @@ pub fn is_free(pattern: Pattern, saturday: Int) -> Bool {
   claim result == is_untouched(pattern, saturday)
 
   // Whatever the shifts' hours, nobody who works Friday night is told that their weekend is free.
-  claim if result { duty_on(pattern, saturday - 1) != :night }
+  claim if result {
+    not pattern.times.is_night_shift(duty_on(pattern, saturday - 1))
+  }
+
   claim if result { duty_on(pattern, saturday) == :off }
-  claim if result { duty_on(pattern, saturday + 1) is :off | :night }
+  claim if result {
+    sunday = duty_on(pattern, saturday + 1)
+    sunday == :off or pattern.times.is_night_shift(sunday)
+  }
 
   // Even Thursday's night could reach Saturday, if it began on Friday morning and were very long.
   for day in saturday - 2..saturday + 2 {

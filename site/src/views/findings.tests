@@ -1,6 +1,6 @@
 import ../rules/rest { short_rests }
-import ../rules/samples { drawn, hours }
-import ../rules/shifts { Duty, Times }
+import ../rules/samples { TimesSketch, drawable, drawn, hours }
+import ../rules/shifts { Duty }
 
 test "a shift of eight hours isn't said to overlap another by fifteen" {
   var pattern = drawn("NE-----")
@@ -10,13 +10,14 @@ test "a shift of eight hours isn't said to overlap another by fifteen" {
 }
 
 test "what's said of a rest is true of its two shifts, whatever their hours" (
-  times: Times,
+  sketch: TimesSketch,
   first: Duty,
   second: Duty,
 ) {
+  times = sketch.times()
   pattern = Pattern {
     ..drawn("-------"),
-    days: [first, second, :off, :off, :off, :off, :off],
+    days: [first, second].map(duty => drawable(times, duty)) + List.filled(5, Duty.off),
     times,
   }
 

@@ -94,7 +94,7 @@ test "Sunday's night shows on the calendar, even if it begins after a free weeke
 test "the calendar names every shift that's counted, whatever its weekday and hours" {
   set_time_limit(120s)
   var proposed = drawn("E---L-- -N-----", offsets: [0, 1, 2, 3, 4, 5, 6])
-  proposed.times = unusual_times[each(0..unusual_times.size)]
+  proposed.times = unusual_times()[each(0..unusual_times().size)]
   tab = open(review: Review { ..example(2027), proposed })
   tab.click("Unroll the year")
   for crew in 0..7 {
