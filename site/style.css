@@ -2,7 +2,8 @@
 
 @palette { color: #34408f; gray: warm }
 
-/* The three shifts differ in lightness too, so that they can be told apart on a gray printout. */
+/* Early, Late and Night differ in lightness too, so that they can be told apart on a gray printout.
+   Added shifts rely on their letters there. */
 :root {
   --font-heading: "Iowan Old Style", Charter, Georgia, "Liberation Serif", serif;
   --paper: light-dark(#f5f2eb, #131211);
@@ -19,6 +20,11 @@
 .duty-early { --duty: var(--early); --on-duty: #453200 }
 .duty-late { --duty: var(--late); --on-duty: #3f1702 }
 .duty-night { --duty: var(--night); --on-duty: white }
+.duty-added_1 { --duty: #8fd0ee; --on-duty: #062f44 }
+.duty-added_2 { --duty: #8f3fa3; --on-duty: white }
+.duty-added_3 { --duty: #b3c95a; --on-duty: #272f04 }
+.duty-added_4 { --duty: #11707f; --on-duty: white }
+.duty-added_5 { --duty: #f5b5d8; --on-duty: #4a0f2f }
 .duty-off { --duty: var(--weekend); --on-duty: var(--foreground) }
 
 html, body { background: var(--paper) }

@@ -82,7 +82,9 @@ fn shifts_as_csv(schedule: Schedule) -> Text {
     }
   }
 
-  writer.take_text()
+  // Excel needs this mark to read a shift's name that isn't ASCII.
+  text = writer.take_text()
+  if text.bytes.all(byte => byte < 128) { text } else { "\u{feff}{text}" }
 }
 
 fn date_and_time(minute: Int) -> Text {

@@ -2,7 +2,8 @@ import test_tabs { BrowserTab, css, open_tab }
 import time
 import ./helpers { cycle, example_cycle, kept, open, open_cycle, save_unheard }
 import ./rules/review { example }
-import ./rules/samples { Sketch, drawn, hours, three_shifts }
+import ./rules/samples { Sketch, drawn, hours, long_day, midnight, three_shifts }
+import ./rules/shifts { AddedShift }
 import ./rules/terms { RestLimit, Term, Terms }
 import ./rules/year { Year }
 
@@ -266,6 +267,22 @@ test "Sunday's night from 00:00 is listed as worked on Monday" {
   pattern.times.night = hours(0, 8)
   expect shifts_as_csv(Schedule(pattern, Year(2027, :central_europe))).lines()[1]
     == "A,2027-01-03,Night,2027-01-04 00:00,2027-01-04 08:00,480"
+}
+
+test "a shift from midnight is worked on the next day only if it's marked as a night" {
+  (is_night_shift, start_day, free) = each((true, "2027-01-02", "✕ 0"), (false, "2027-01-01", "52"))
+  tab = helpers.open_proposal(drawn("----X--", added: [AddedShift { ..midnight, is_night_shift }]))
+  for label in ["Unroll the year", "All crews’ shifts as CSV", "Compare"] { tab.click(label) }
+  expect tab.downloads()[0].text().lines()[1]
+    == "A,2027-01-01,Midnight,{start_day} 00:00,{start_day} 08:00,480"
+  figures = tab.texts(css("[data-crew='0'] tbody td:nth-child(3)"))
+  expect (figures[1], figures[2], figures[8]) == ("53", "25,440", free)
+}
+
+test "a shift's name is safe to open in a spreadsheet" {
+  pattern = drawn("D------", added: [AddedShift { ..long_day, name: "=Früh, lang" }])
+  text = shifts_as_csv(Schedule(pattern, Year(2027, :unchanging)))
+  expect text.starts_with("\u{feff}Crew,") and text.contains(`"'=Früh, lang"`)
 }
 
 fn listed_minute(text: Str) -> Int {

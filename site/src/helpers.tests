@@ -2,7 +2,7 @@ import json
 import test_tabs { BrowserTab, css, open_tab }
 import ./rules/pattern { Offset, Pattern }
 import ./rules/review { Review, example }
-import ./rules/samples { drawn }
+import ./rules/samples { drawn, three_shifts }
 import ./rules/terms { Term }
 
 pub const example_cycle = "NNN--LL LLLNN-- --ELLEE EE-EENN"
@@ -22,6 +22,14 @@ pub fn open_cycle(letters: Str, offsets: List<Offset> = [0]) -> BrowserTab {
 // Opens the page with this proposal, in a place whose clocks don't change.
 pub fn open_proposal(proposed: Pattern) -> BrowserTab {
   open(review: Review { ..example(2027), proposed, clocks: :unchanging })
+}
+
+// A proposal of twelve-hour weekends, with limits on just rest and nights.
+pub fn long_weekends() -> Review {
+  proposed = drawn("EELLNMM --EEL-- NN--EDD LLNN---", offsets: [0, 7, 14, 21], added: three_shifts)
+  var review = Review { ..example(2027), proposed, clocks: :unchanging }
+  for term in [Term.shift_run, :free_weekends, :weekend_run] { review.terms.set(term, none) }
+  review
 }
 
 pub fn kept(tab: BrowserTab) -> Review? {
@@ -44,14 +52,16 @@ pub fn toasts(tab: BrowserTab) -> List<Text> {
 
 pub fn day(number: Int) -> Text { css("#day-{number}") }
 
-// Reads the cycle back from its buttons' labels.
+// Reads the cycle back from its buttons' labels, and an added shift's letter from its brush.
 pub fn cycle(tab: BrowserTab) -> Text {
+  brushes = tab.texts(css(".brush strong"))
   var letters = ""
   for number in 0..tab.count(css(".day")) {
     label = tab.attribute(day(number), "aria-label") else panic("a day has a label")
     duty = label.cut_text(": ").1 else panic("a label names the duty")
     if number > 0 and number % 7 == 0 { letters.add(" ") }
-    letters.add(if duty == "Off" { "-" } else { duty[..1] })
+    brush = brushes.first_where(text => text.ends_with(" = {duty}")) else duty
+    letters.add(if duty == "Off" { "-" } else { brush[..1] })
   }
 
   letters

@@ -2,7 +2,9 @@
 import ./rules/shifts { Duty }
 import ./state
 
-pub var brush = Duty.early
+// The chosen shift may since have been removed, or belong to the other pattern.
+var chosen = Duty.early
+pub live brush = if state.before_draft.times.has(@chosen) { @chosen } else { Duty.early }
 
 // The day that the Tab key stops at.
 var last_day = 0
@@ -13,7 +15,7 @@ var was_finger = false
 // The day that a stroke has got to.
 var stroke_end = 0
 
-pub fn choose(duty: Duty) { @brush = duty }
+pub fn choose(duty: Duty) { @chosen = duty }
 
 // A finger draws nothing until its tap, so that it can still scroll the page.
 pub fn press(day: Int, event: PointerEvent) {

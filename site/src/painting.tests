@@ -1,7 +1,7 @@
 import test_tabs { BrowserTab, css, open_blank_tab, open_tab }
 import ./helpers { cycle, day, example_cycle, open, open_cycle, open_proposal }
 import ./rules/review { Review, example }
-import ./rules/samples { drawn, hours }
+import ./rules/samples { drawn, hours, three_shifts }
 
 with test_tabs
 
@@ -127,6 +127,28 @@ test "the keys draw and move on, round the join" {
   for key in ["l", "o", "e", "down", "enter", "left", "n"] { tab.press(key) }
   expect cycle(tab) == "ENN--LL NELNN-- --ELLEE EE-EEL-"
   expect tab.is_focused(day(8))
+}
+
+test "an added shift is drawn by its brush or its letter, on the wheel and the strips too" {
+  tab = open_proposal(drawn("-------", added: three_shifts))
+  tab.click("Long day")
+  tab.click(day(0))
+  tab.focus(day(1))
+  for key in ["d", "x", "shift+t", "delete", "m"] { tab.press(key) }
+  expect cycle(tab) == "DDT-M--" and tab.texts(css("[data-week] .block")) == ["D", "D", "T", "M"]
+  expect tab.texts(css(".cycle-strip span")).join("") == "DDT-M--"
+  expect tab.count(css(".wheel .shift.duty-added_1")) == 2
+  expect tab.texts(css("[data-week] .weekend")) == ["Lost to Friday night"]
+  tab.click(css(`[data-day="4"]`))
+  expect cycle(tab) == "DDT-D--"
+}
+
+test "one pattern's added shift can't be drawn on the other" {
+  tab = open_proposal(drawn("-------", added: three_shifts))
+  for target in ["Long day", css("[data-side=present]"), day(7)] { tab.click(target) }
+  tab.press_in(day(8), "d")
+  expect cycle(tab) == "EELLNNN E-EELLL NN--EEE LLNN---"
+  expect tab.attribute("Early", "aria-pressed") == "true"
 }
 
 test "a finger draws with a tap" {

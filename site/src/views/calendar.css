@@ -5,7 +5,16 @@ h3 small { font-weight: 400; color: var(--muted-foreground) }
 
 .dates { display: grid; grid-template-columns: repeat(7, 1fr); gap: 2px; font-size: 0.7rem; text-align: center }
 .initial { color: var(--muted-foreground) }
-.date { border-radius: 3px; background: var(--duty); color: var(--on-duty); line-height: 1.3rem }
+.date {
+  display: grid;
+  grid-template-rows: repeat(2, 0.8rem);
+  padding-block: 0.1rem;
+  border-radius: 3px;
+  background: var(--duty);
+  color: var(--on-duty);
+  line-height: 0.8rem;
+}
+
 .duty-off { --duty: var(--weekday); --on-duty: var(--muted-foreground) }
 .free { --edge: var(--free) }
 .free.duty-off, .legend .free { --duty: var(--success-soft); --on-duty: var(--success) }
@@ -16,6 +25,7 @@ h3 small { font-weight: 400; color: var(--muted-foreground) }
 
 .legend span::before {
   content: "";
+  flex: none;
   width: 0.85rem;
   height: 0.85rem;
   border-radius: 3px;

@@ -48,13 +48,16 @@ view DateCell(day: Day, times: Times, is_free: Bool) {
     aria-label={label}
     data-tip={label}
   >
-    "{day.date().day}"
+    <span class="of-month">"{day.date().day}"</span>
+    if day.duty != :off { <b>{times.letter(day.duty)}</b> }
   </span>
 }
 
 pub view Legend(times: Times) {
   <div class="legend">
-    for duty in times.duties() { <span class="duty-{duty.name}">{times.label(duty)}</span> }
+    for duty in times.duties() {
+      <span class="duty-{duty.name}">{words.lettered(times, duty)}</span>
+    }
     <span class="free">"Free weekend"</span>
   </div>
 }

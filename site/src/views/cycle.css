@@ -12,7 +12,7 @@
 
 .join::before, .join::after { content: ""; flex: 1; border-top: 1px dashed var(--input) }
 
-.brushes { display: grid; grid-template-columns: repeat(4, 1fr); gap: 0.4rem; flex: 0 1 27rem }
+.brushes { display: grid; grid-template-columns: repeat(4, minmax(0, 1fr)); gap: 0.4rem; flex: 0 1 27rem }
 
 .brush {
   display: grid;
@@ -24,6 +24,7 @@
   border-radius: 7px;
   text-align: left;
   line-height: 1.25;
+  overflow-wrap: anywhere;
 }
 
 .brush small { color: inherit; font-size: 0.72rem; white-space: nowrap }

@@ -4,6 +4,7 @@ import widgets/menus { Menu, MenuItem }
 import ../painting
 import ../rules/nights { is_night }
 import ../rules/pattern { Pattern, max_weeks }
+import ../rules/shifts { Times }
 import ../rules/templates { Template }
 import ../state
 import ./details { DetailsDialog }
@@ -22,7 +23,9 @@ pub view CycleCard() {
         <h2>"The cycle"</h2>
         <p>
           "Pick a shift, then the days to work it."
-          <span class="wide-only">" You can drag, or type E, L, N and O from any day."</span>
+          <span class="wide-only">
+            " You can drag, or type {letters(@pattern.times)} and O from any day."
+          </span>
         </p>
       </hgroup>
       <Stepper
@@ -47,6 +50,10 @@ pub view CycleCard() {
   </section>
 }
 
+fn letters(times: Times) -> Text {
+  times.duties().filter(duty => duty != :off).map(duty => times.letter(duty)).join(", ")
+}
+
 view TemplateMenu() {
   <Menu class="ghost">
     view label() { "Start from" <Icon name={icons.chevron_down}/> }
@@ -68,7 +75,7 @@ view Brushes(pattern: Pattern) {
         aria-pressed={duty == painting.brush}
         on.click={painting.choose(duty)}
       >
-        <strong>{pattern.times.label(duty)}</strong>
+        <strong>{words.lettered(pattern.times, duty)}</strong>
         <small>{pattern.times.hours(duty).map(words.clock_range) else "No shift"}</small>
         // The note has its room before it's needed, or the first stroke would move the days.
         if is_night_too {
@@ -112,7 +119,7 @@ view DayButton(pattern: Pattern, day: Int) {
 // A handle stays until the stroke ends, or the pointer would enter the day beneath it.
 view NightHandles(pattern: Pattern, week: Int) {
   for day, duty in pattern.days key day {
-    if duty != :night { continue }
+    if not pattern.times.is_night_shift(duty) { continue }
     shift = pattern.shift(day) else continue
     for i, piece in pieces(shift, week, pattern.weeks()) key i {
       <Bar

@@ -57,7 +57,7 @@ test "another first Monday moves the cycle on the calendar" {
   tab.type("Week 1 begins on", "2027-01-25")
   tab.click("Save")
   tab.click("Unroll the year")
-  expect tab.texts(css("[data-month='1'] .duty-night")) == ["11", "25"]
+  expect tab.texts(css("[data-month='1'] .duty-night .of-month")) == ["11", "25"]
 }
 
 test "a new name doesn't put back the hours that another tab has changed" {

@@ -43,7 +43,9 @@ fn describe_rest(pattern: Pattern, rest: Rest) -> Text {
     else => "Only {duration(minutes)} after"
   }
 
-  shift = "the {pattern.duty(rest.day).name} shift on {cycle_day(rest.day, pattern.weeks())}"
+  duty = pattern.duty(rest.day)
+  name: Text = pattern.times.added_shift(duty)?.name else duty.name
+  shift = "the {name} shift on {cycle_day(rest.day, pattern.weeks())}"
   "{amount} {shift}{join_note(pattern, rest.next_day)}."
 }
 
@@ -81,5 +83,9 @@ pub fn staffing(pattern: Pattern, gaps: [Span]) -> Text {
   first = gaps.first() else return "A crew is at work at every hour."
   total = duration(gaps.sum(gap => gap.minutes()))
   day = cycle_day(first.start / minutes_per_day, pattern.weeks())
-  "No crew is at work for {total} of each cycle, first at {clock(first.start % minutes_per_day)} on {day}."
+
+  // A crew that's in training is at work, though it leaves a gap.
+  has_other_work = pattern.days.any(duty => duty != :off and not pattern.times.staffs_works(duty))
+  lack = if has_other_work { "No crew staffs the works" } else { "No crew is at work" }
+  "{lack} for {total} of each cycle, first at {clock(first.start % minutes_per_day)} on {day}."
 }

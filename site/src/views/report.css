@@ -8,7 +8,7 @@ h3 { margin: 0; font: 700 1.3rem var(--font-heading); break-after: avoid; overfl
 
 .outline .row { justify-content: space-between }
 .chart { display: grid; gap: 2px; margin-block: 0.5rem; container-type: inline-size; --track-height: 2.3rem }
-.outline p, .method { margin-bottom: 0; font-size: 0.8rem; color: var(--muted-foreground) }
+.outline p, .method { margin-bottom: 0; font-size: 0.8rem; color: var(--muted-foreground); overflow-wrap: anywhere }
 .response textarea { width: 100%; margin-top: 0.5rem }
 .response p { white-space: pre-wrap; overflow-wrap: anywhere }
 .kept { white-space: nowrap }

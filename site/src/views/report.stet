@@ -67,12 +67,12 @@ view Outline(side: Side, pattern: Pattern, verdicts: [Verdict]) {
 fn shift_times(pattern: Pattern) -> Text {
   used = pattern.times.duties().filter(duty => pattern.days.has(duty))
   times = used.filter_map(duty => {
-    shift = "{pattern.times.label(duty)} {words.clock_range(try pattern.times.hours(duty))}"
-    if duty != :night and is_night(pattern.times, duty) {
-      "{shift} ({words.night_note})"
-    } else {
-      shift
-    }
+    shift =
+      "{words.lettered(pattern.times, duty)} {words.clock_range(try pattern.times.hours(duty))}"
+    var notes = List<Text>()
+    if duty != :night and is_night(pattern.times, duty) { notes.push(words.night_note) }
+    if not pattern.times.staffs_works(duty) { notes.push("doesn’t staff the works") }
+    if notes.is_empty() { shift } else { "{shift} ({notes.join(", ")})" }
   })
 
   if times.is_empty() { "No shifts" } else { times.join(", ") }
@@ -147,12 +147,13 @@ view Method() {
   <p class="method">
     <strong>"How this was counted. "</strong>
     "Rest and runs are followed across the join where the cycle repeats. "
-    "A shift counts as a night if it’s drawn as Night, or if three hours or more of it in all, by the clock, fall between 23:00 and 06:00. "
+    "A shift counts as a night if it’s drawn as Night or marked as a night shift, or if three hours or more of it in all, by the clock, fall between 23:00 and 06:00. "
     "Nights of any kind that are drawn on consecutive days are one run, and the rest after nights follows the last of them. "
     "A weekend runs from Saturday 00:00 to Monday 00:00, and is free only if no shift touches it, including Friday’s night shift. "
     "It belongs to the year of its Saturday. "
     "Hours in seven days are the largest sum of the shifts drawn on any seven consecutive days of the repeated cycle, each whole and by the clock, so a clock change doesn’t alter it. "
     "A crew’s minutes are the sum of the shifts drawn on the year’s days, each from its start to its end. "
+    "A shift that doesn’t staff the works is left out of the staffed hours, and is work in every term and figure. "
     "Breaks, leave and public holidays aren’t taken off. "
     "Clocks: {state.review.clocks.label}."
   </p>

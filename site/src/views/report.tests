@@ -3,8 +3,8 @@ import test_tabs { BrowserTab, css }
 import ../helpers { open, open_cycle, open_proposal }
 import ../rules/figures { Measure }
 import ../rules/review { Review, example }
-import ../rules/samples { drawn, hours }
-import ../rules/shifts { Hours }
+import ../rules/samples { drawn, hours, long_day, long_night, three_shifts, training }
+import ../rules/shifts { AddedShift, Hours }
 
 with test_tabs
 
@@ -172,6 +172,73 @@ test "the comparison says which shifts in use count as nights, and why" {
     css(".method"),
     "three hours or more of it in all, by the clock, fall between 23:00 and 06:00",
   )
+}
+
+test "the comparison gives each added shift that's in use, and what's special about it" {
+  evening_class = AddedShift { ..training, hours: hours(18, 2) }
+  tab = open_proposal(drawn("ET-M---", added: [long_day, long_night, evening_class]))
+  tab.click("Compare")
+  expect tab.texts(css("[data-outline=proposed] p"))[0].cut('.').0
+    == "Early 06:00–14:00, M = Long night 18:00–06:00 (counts as a night), "
+      + "T = Training 18:00–02:00 (counts as a night, doesn’t staff the works)"
+}
+
+test "twelve-hour weekends keep the terms on rest and nights, but make seven days heavier" {
+  tab = open(review: helpers.long_weekends())
+  tab.click("Compare")
+  expect tab.texts(css(".report .badge")) == ["Keeps every term", "Keeps every term"]
+  expect tab.has_text(css("[data-outline=proposed] p"), "A crew is at work at every hour.")
+  expect [Measure.shifts, :nights, :minutes, :rest, :free_weekends].map(
+    measure => proposed_figure(tab, measure)
+  ) == ["247", "91", "131,040", "12 h", "26"]
+  expect rows(tab, "[data-crew='0']").last() == "Most hours in seven days | 56 h | 64 h | +8 h"
+  expect tab.texts(css("[data-crew='0'] .trend-worse")).last() == "+8 h"
+  tab.click("Draw")
+  tab.type("Hours in seven days", "60")
+  tab.click("Compare")
+  expect rows(tab, ".outcomes").last()
+    == "Hours in seven days | at most 60 hours | ✓ Kept | ✕ 64 h from Monday of week 1."
+  expect proposed_figure(tab, :seven_days) == "✕ 64 h"
+}
+
+test "long nights and ordinary ones are one run, and one heavy stretch, across the join" {
+  tab = open_proposal(drawn("NNN---- ---DDMM", added: three_shifts))
+  for (limit, outcome) in [
+    ("72", "✓ Kept"),
+    ("71:59", "✕ 72 h from Thursday of week 2, across the join."),
+  ] {
+    tab.click("Draw")
+    tab.type("Hours in seven days", limit)
+    tab.click("Compare")
+    expect tab.texts(css(".outcomes td")).last() == outcome
+  }
+
+  expect night_outcomes(tab) == ["✓ Kept", "✕ 5 in a row from Saturday of week 2, across the join."]
+  expect proposed_figure(tab, :recovery) == "168 h"
+}
+
+test "training is work in every term and figure, whether or not it staffs the works" {
+  var outcomes = List<List<Text>>()
+  for (staffs_works, gap) in [
+    (false, "No crew staffs the works for 160 h"),
+    (true, "No crew is at work for 152 h"),
+  ] {
+    tab = open_proposal(drawn("T-----L", added: [AddedShift { ..training, staffs_works }]))
+    tab.click("Compare")
+    expect tab.has_text(css("[data-outline=proposed] p"), gap)
+    expect tab.texts(css(".outcomes td"))[3]
+      == "✕ Only 10 h after the late shift on Sunday of week 1, across the join."
+    expect (proposed_figure(tab, :shifts), proposed_figure(tab, :minutes)) == ("104", "49,920")
+    outcomes.push(rows(tab, ".report"))
+  }
+
+  expect outcomes[0] == outcomes[1]
+}
+
+test "a breach names an added shift as it was typed" {
+  tab = open_proposal(drawn("MD-----", added: three_shifts))
+  expect helpers.findings(tab, :rest)
+    == ["No rest at all after the Long night shift on Monday of week 1."]
 }
 
 // The crew works 27 Saturday nights in 2028, and the clocks go forward in one of them.

@@ -97,7 +97,7 @@ view Weekend(pattern: Pattern, day: Int) {
 
   if weekends.is_free(pattern, day) {
     <span class="weekend is-free">"Free"</span>
-  } else if looks_free and friday == :night {
+  } else if looks_free and pattern.times.is_night_shift(friday) {
     <span class="weekend is-spoiled">"Lost to Friday night"</span>
   } else if looks_free {
     <span class="weekend is-spoiled">"A shift runs into it"</span>

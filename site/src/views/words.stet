@@ -1,7 +1,7 @@
 // How times and dates are written on the page.
 import time
 import ../rules/entries { limit_text }
-import ../rules/shifts { Hours }
+import ../rules/shifts { Duty, Hours, Times }
 import ../rules/terms { Limit, Term }
 
 pub const weekdays = ["Monday", "Tuesday", "Wednesday", "Thursday", "Friday", "Saturday", "Sunday"]
@@ -18,6 +18,12 @@ pub fn duration(minutes: Int) -> Text {
 pub fn clock(minute: Int) -> Text { "{(minute / 60).zero_pad(2)}:{(minute % 60).zero_pad(2)}" }
 
 pub fn clock_range(hours: Hours) -> Text { "{clock(hours.start)}–{clock(hours.end)}" }
+
+// An added shift's letter can't be guessed from its name.
+pub fn lettered(times: Times, duty: Duty) -> Text {
+  shift = times.added_shift(duty) else return times.label(duty)
+  "{shift.letter} = {shift.name}"
+}
 
 pub fn date(day: time.Date) -> Text { "{day.day} {time.month_names[day.month - 1]} {day.year}" }
 

@@ -94,14 +94,17 @@ view YearFields() {
   </div>
 }
 
-data SumRow { shift: Text, count: Text, length: Text, minutes: Text }
+data SumRow { id: Text, shift: Text, count: Text, length: Text, minutes: Text }
 SumRow is fields.Fields
 
 fn sum_rows(roster: Roster, times: Times) -> List<SumRow> {
-  var rows = roster.tallies().map(tally => {
+  tallies = roster.tallies()
+  in_order = times.duties().flat_map(duty => tallies.filter(tally => tally.duty == duty))
+  var rows = in_order.map(tally => {
     is_usual = times.hours(tally.duty)?.minutes() == tally.minutes_each
     label = times.label(tally.duty)
     SumRow {
+      id: "{tally.duty.name} {tally.minutes_each}",
       shift: if is_usual { label } else { "{label}, clock change" },
       count: "{tally.count}",
       length: tally.minutes_each.with_commas(),
@@ -110,6 +113,7 @@ fn sum_rows(roster: Roster, times: Times) -> List<SumRow> {
   })
 
   rows.push(SumRow {
+    id: "total",
     shift: "Total",
     count: "{roster.shifts()}",
     length: "",
@@ -126,8 +130,7 @@ view Sum(roster: Roster, times: Times) {
     column("length", "Each", sortable: false, numeric: true),
     column("minutes", "Minutes", sortable: false, numeric: true),
   ]
-  live table =
-    data_table.table(sum_rows(roster, times), row => "{row.shift} {row.length}", @columns)
+  live table = data_table.table(sum_rows(roster, times), row => row.id, @columns)
 
   <data_table.Table table={@table} label="Minutes by kind of shift" cards={false}/>
 }

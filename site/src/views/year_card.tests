@@ -3,14 +3,14 @@ import test_tabs { BrowserTab, css }
 import ../helpers { open, open_cycle }
 import ../rules/review { example }
 import ../rules/roster { unroll }
-import ../rules/samples { drawn, hours, unusual_times }
+import ../rules/samples { drawn, hours, three_shifts, unusual_times }
 import ../rules/shifts { Duty }
 import ../rules/year { Year }
 
 with test_tabs
 
 fn dates(tab: BrowserTab, month: Int, class: Str) -> Text {
-  tab.texts(css("[data-month='{month}'] .{class}")).join(" ")
+  tab.texts(css("[data-month='{month}'] .{class} .of-month")).join(" ")
 }
 
 test "each crew's shifts and free weekends fall on the right dates" {
@@ -105,4 +105,38 @@ test "the calendar names every shift that's counted, whatever its weekday and ho
         == counted.count(duty)
     }
   }
+}
+
+test "the calendar has each worked day's letter, and the legend explains the added ones" {
+  tab = helpers.open_proposal(drawn("EDM-TN-", added: three_shifts))
+  tab.click("Unroll the year")
+  expect tab.texts(css("[data-month='2'] .date b")).join("") == "EDMTN".repeat(4)
+  expect dates(tab, 2, "duty-added_2") == "3 10 17 24"
+  expect tab.count(css("[aria-label='2 February 2027: Long day, 12 h']")) == 1
+  expect tab.texts(css(".legend span"))[2..7]
+    == ["Night", "D = Long day", "M = Long night", "T = Training", "Off"]
+}
+
+test "the clocks change two long nights, but not the hours in seven days" {
+  var review = Review { ..example(2027), proposed: drawn("-----M-", added: three_shifts) }
+  review.terms.set(:seven_days, 12 * 60)
+  tab = open(review: review)
+  tab.click("Unroll the year")
+  expect tab.texts(css(".sum td")).chunks(4).map(row => row.join("|")) == [
+    "Long night|50|720|36,000",
+    "Long night, clock change|1|660|660",
+    "Long night, clock change|1|780|780",
+    "Total|52||37,440",
+  ]
+  expect tab.attribute(css("[data-term=seven_days] .outcome"), "aria-label") == "Kept"
+  tab.click("Compare")
+  expect tab.texts(css("[data-crew='0'] tbody td:nth-child(3)")).last() == "12 h"
+}
+
+test "a shift has its own row in the sum, even if it's named like another row" {
+  var shift = samples.long_day
+  (shift.name, shift.hours) = ("Night, clock change", hours(6, 15))
+  tab = open(review: Review { ..example(2027), proposed: drawn("D----N-", added: [shift]) })
+  tab.click("Unroll the year")
+  expect tab.texts(css(".sum td:nth-child(2)")) == ["50", "1", "1", "52", "104"]
 }
