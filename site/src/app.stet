@@ -33,6 +33,9 @@ view Page() {
   fn press_key(event: KeyEvent) {
     // An Undo behind the question would take work out of the review that's about to be saved.
     if files.waiting is not none { return }
+
+    // One behind a pattern's dialog could turn to the other pattern, which would get the entry.
+    if cycle.has_dialog { return }
     if event.key == "Escape" { state.drop_draft() }
     match @listener.press(event, @commands) else return {
       :undo => state.undo()

@@ -3,7 +3,7 @@
 import time
 import ./cover
 import ./pattern { Pattern }
-import ./shifts { Duty, Times }
+import ./shifts { AddedShift, Duty, Times }
 import ./templates { Template }
 
 pub type Change =
@@ -15,6 +15,7 @@ pub type Change =
   | set_offset(crew: Int, days: Int)
   | stagger
   | describe(name: Text, first_monday: time.Date, times: Times)
+  | set_shift(AddedShift)
   | start_from(Template)
 
 pub fn changed(take pattern: Pattern, change: Change) -> Pattern {
@@ -32,6 +33,7 @@ pub fn changed(take pattern: Pattern, change: Change) -> Pattern {
       first_monday,
       times: Times { ..times, added: pattern.times.added },
     }
+    :set_shift(shift) => pattern.set_shift(shift)
     :start_from(template) => return template.pattern(pattern.first_monday)
   }
 

@@ -1,15 +1,22 @@
-import ./samples { Sketch, drawable }
+import ./samples { ShiftSketch, Sketch, drawable }
 
 type Changes = List<Change> where it.size <= 12
 
 // The page only offers the days, shifts and crews that a pattern has, and refuses a day that isn't
-// a Monday.
+// a Monday, or a name or a letter that's taken.
 fn as_offered(change: Change, pattern: Pattern) -> Change {
   match change {
     :paint(days, duty) =>
       :paint(days.map(day => day.floor_mod(pattern.days.size)), drawable(pattern.times, duty))
     :set_offset(crew, days) => :set_offset(crew.floor_mod(pattern.offsets.size), days)
     :describe(name, _, times) => :describe(name, pattern.first_monday, times)
+    :set_shift(shift) => :set_shift(
+      ShiftSketch {
+        hours: shift.hours,
+        is_night_shift: shift.is_night_shift,
+        staffs_works: shift.staffs_works,
+      }.shift(Int(shift.duty) - Int(Duty.added_1))
+    )
     else => change
   }
 }

@@ -1,7 +1,7 @@
 // A shift pattern is one cycle of whole weeks, which every crew works from its own offset.
 import json { Json }
 import time
-import ./shifts { Duty, Span, Times, minutes_per_day }
+import ./shifts { AddedShift, Duty, Span, Times, minutes_per_day }
 
 pub const max_weeks = 16
 pub const crew_names = ["A", "B", "C", "D", "E", "F", "G", "H"]
@@ -107,6 +107,29 @@ pub fn Pattern.set_offset(edit self, crew: Int, days: Int) {
   claim never panics
 
   @offsets[crew] = days.floor_mod(@days.size)
+}
+
+// Adds a shift, or puts it in place of the one that has its duty.
+pub fn Pattern.set_shift(edit self, shift: AddedShift) {
+  claim self == Pattern { ..old self, times: @times }
+  claim @times.added_shift(shift.duty) == shift
+  claim every other: Duty {
+    other == shift.duty or is_same_work(old @times, @times, other)
+  }
+
+  var added = copy @times.added
+  if added.find_where(other => other.duty == shift.duty) is some(at) {
+    added[at] = shift
+  } else {
+    added.push(shift)
+  }
+
+  @times = Times { ..@times, added }
+}
+
+// A day that has this duty is worked at the same time under both, and counts in the same way.
+spec fn is_same_work(before: Times, after: Times, duty: Duty) -> Bool {
+  after.span(duty) == before.span(duty) and after.added_shift(duty) == before.added_shift(duty)
 }
 
 // The claims about rest and weekends are made of these three, whose numbers have no limit.

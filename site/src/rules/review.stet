@@ -24,6 +24,9 @@ pub data Review {
 pub Review is Json { is_saved = true }
 
 pub fn Review.change(edit self, side: Side, change: Change) {
+  // Nothing that's done to one pattern alters the other.
+  claim if side == :present { @proposed == old @proposed } else { @present == old @present }
+
   match side {
     :present => @present = changed(@present, change)
     :proposed => @proposed = changed(@proposed, change)

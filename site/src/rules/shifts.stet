@@ -91,9 +91,19 @@ pub fn Times.added_shift(self, duty: Duty) -> read AddedShift? {
   @added.first_where(shift => shift.duty == duty)
 }
 
+// What has become of a shift that was seen earlier. Its duty alone doesn't tell, since a shift
+// that's removed leaves that to the next one.
+pub fn Times.find_again(self, seen: AddedShift) -> AddedShift? {
+  shift = try @added_shift(seen.duty)
+  if shift.name == seen.name or shift.letter == seen.letter { shift } else { none }
+}
+
 pub fn Times.has(self, duty: Duty) -> Bool {
   duty is :early | :late | :night | :off or @added.any(shift => shift.duty == duty)
 }
+
+// The duty for a new shift, if there's room for one.
+pub fn Times.spare_duty(self) -> Duty? { added_duties.first_where(duty => not @has(duty)) }
 
 // The duties that can be drawn, in the order that they're shown.
 pub fn Times.duties(self) -> List<Duty> {

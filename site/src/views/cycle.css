@@ -13,6 +13,7 @@
 .join::before, .join::after { content: ""; flex: 1; border-top: 1px dashed var(--input) }
 
 .brushes { display: grid; grid-template-columns: repeat(4, minmax(0, 1fr)); gap: 0.4rem; flex: 0 1 27rem }
+.tools { --gap: 0 }
 
 .brush {
   display: grid;

@@ -1,20 +1,26 @@
 // The card on which the cycle is drawn.
 import icons { Icon }
 import widgets/menus { Menu, MenuItem }
+import widgets/toasts
 import ../painting
 import ../rules/nights { is_night }
 import ../rules/pattern { Pattern, max_weeks }
-import ../rules/shifts { Times }
+import ../rules/shifts { AddedShift, Times }
 import ../rules/templates { Template }
 import ../state
 import ./details { DetailsDialog }
+import ./shift_dialog { ShiftDialog, full_advice }
 import ./stepper { Stepper }
 import ./timeline { pieces }
 import ./week { Bar, Week, WeekdayNames }
 import ./words
 
+type Dialog = details | new_shift | edit_shift(AddedShift)
+
+var dialog: Dialog? = none
+pub live has_dialog = @dialog is not none
+
 pub view CycleCard() {
-  var is_describing = false
   live pattern = state.shown.pattern
 
   <section class="card stack cycle">
@@ -38,16 +44,50 @@ pub view CycleCard() {
     </header>
     <div class="row">
       <Brushes pattern={@pattern}/>
-      <button class="ghost end" on.click={@is_describing = true}>
-        <Icon name={icons.clock}/>"Name and times"
-      </button>
-      <TemplateMenu/>
+      <div class="row end tools">
+        <ShiftMenu times={@pattern.times}/>
+        <button class="ghost" on.click={@dialog = :details}>
+          <Icon name={icons.clock}/>"Name and times"
+        </button>
+        <TemplateMenu/>
+      </div>
     </div>
     <Weeks pattern={@pattern}/>
-    if @is_describing {
-      <DetailsDialog pattern={@pattern} on.close={@is_describing = false}/>
+    if @dialog is some(dialog) {
+      match dialog {
+        :details => <DetailsDialog pattern={@pattern} on.close={close()}/>
+        :new_shift => <ShiftDialog key={0} times={@pattern.times} edited={none} on.close={close()}/>
+        :edit_shift(shift) => <ShiftDialog
+          key={shift.duty}
+          times={@pattern.times}
+          edited={shift}
+          on.close={close()}
+        />
+      }
     }
   </section>
+}
+
+fn close() { @dialog = none }
+
+fn begin_adding(times: Times) {
+  if times.spare_duty() is none {
+    toasts.show(full_advice, kind: :error)
+  } else {
+    @dialog = :new_shift
+  }
+}
+
+view ShiftMenu(times: Times) {
+  <Menu class="ghost">
+    view label() { "More shifts" <Icon name={icons.chevron_down}/> }
+    <MenuItem on.click={begin_adding(times)}><Icon name={icons.plus}/>"Add a shift"</MenuItem>
+    for shift in times.added {
+      <MenuItem on.click={@dialog = :edit_shift(shift)}>
+        <Icon name={icons.pencil}/>"Edit {shift.name}"
+      </MenuItem>
+    }
+  </Menu>
 }
 
 fn letters(times: Times) -> Text {

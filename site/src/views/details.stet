@@ -1,35 +1,15 @@
 // A pattern's name, first Monday and shift times. They're saved together, since a time that's half
 // typed would otherwise be checked as if it were meant.
-import time { Date, TimeOfDay }
+import time { Date }
 import widgets/dialog { AlertDialog }
 import ../rules/changes { Change }
 import ../rules/pattern { Pattern }
-import ../rules/shifts { Duty, Hours, Times }
+import ../rules/shifts { Duty, Times }
 import ../state
+import ./hours_form { HoursForm, Mistake }
 import ./words
 
-data HoursForm { start: TimeOfDay?, end: TimeOfDay? }
 data Form { name: Text, first_monday: Date?, early: HoursForm, late: HoursForm, night: HoursForm }
-data Mistake { advice: Text }
-
-fn HoursForm.new(hours: Hours) -> HoursForm {
-  HoursForm {
-    start: TimeOfDay.of(hours.start / 60, hours.start % 60, 0),
-    end: TimeOfDay.of(hours.end / 60, hours.end % 60, 0),
-  }
-}
-
-fn HoursForm.hours(self, duty: Duty) -> Hours {
-  (some(start), some(end)) = (@start.map(minute_of_day), @end.map(minute_of_day))
-    else fail Mistake { advice: "Give the {duty.name} shift a start and an end." }
-  if start == end {
-    fail Mistake { advice: "The {duty.name} shift can’t end at the time it starts." }
-  }
-
-  Hours { start, end }
-}
-
-fn minute_of_day(time_of_day: TimeOfDay) -> Int { time_of_day.hour * 60 + time_of_day.minute }
 
 fn Form.new(pattern: Pattern) -> Form {
   Form {
@@ -65,7 +45,7 @@ fn Form.change(self) -> Change {
     }
   }
 
-  (early, late, night) = (@early.hours(:early), @late.hours(:late), @night.hours(:night))
+  (early, late, night) = (@early.hours("early"), @late.hours("late"), @night.hours("night"))
   if not night.suits_a_night() {
     fail Mistake { advice: "The night shift has to run past midnight, or begin after it." }
   }

@@ -1,0 +1,126 @@
+// Adds a shift to the pattern, or edits one that was added.
+import unicode
+import widgets/dialog { AlertDialog }
+import ../rules/shifts {
+  AddedShift, Duty, Letter, ShiftName, Times, is_letter_taken, is_name_taken, max_name_length,
+}
+import ../state
+import ./hours_form { HoursForm, Mistake }
+
+pub const full_advice = "A pattern can have up to five added shifts. Remove one to make room."
+pub const gone_advice = "Another tab has removed or replaced this shift."
+
+data Form { name: Text, letter: Text, hours: HoursForm, is_night_shift: Bool, staffs_works: Bool }
+
+const blank = Form {
+  name: "",
+  letter: "",
+  hours: HoursForm { start: none, end: none },
+  is_night_shift: false,
+  staffs_works: true,
+}
+
+fn Form.new(shift: AddedShift) -> Form {
+  Form {
+    name: shift.name,
+    letter: shift.letter,
+    hours: HoursForm(shift.hours),
+    is_night_shift: shift.is_night_shift,
+    staffs_works: shift.staffs_works,
+  }
+}
+
+// What the member has left alone follows the shift, which another tab may have changed.
+fn Form.brought_up_to_date(self, opened: Form, take latest: Form) -> Form {
+  if @name != opened.name { latest.name = @name }
+  if @letter != opened.letter { latest.letter = @letter }
+  if @hours != opened.hours { latest.hours = @hours }
+  if @is_night_shift != opened.is_night_shift { latest.is_night_shift = @is_night_shift }
+  if @staffs_works != opened.staffs_works { latest.staffs_works = @staffs_works }
+  latest
+}
+
+fn Form.shift(self, duty: Duty, times: Times) -> AddedShift {
+  others = times.added.filter(other => other.duty != duty)
+  name = ShiftName.of(unicode.trim(@name))
+    else fail Mistake { advice: "Give the shift a name of 1 to {max_name_length} characters." }
+  if is_name_taken(name, others) {
+    fail Mistake { advice: "The name “{name}” is taken. Choose another." }
+  }
+
+  letter = Letter.of(unicode.trim(@letter).upper_ascii())
+    else fail Mistake { advice: "Give the shift one letter from A to Z." }
+  if is_letter_taken(letter, others) {
+    fail Mistake { advice: "The letter {letter} is taken. Choose another." }
+  }
+
+  hours = @hours.hours(name)
+  if @is_night_shift and not hours.suits_a_night() {
+    fail Mistake { advice: "A night shift has to run past midnight, or begin after it." }
+  }
+
+  AddedShift {
+    duty,
+    name,
+    letter,
+    hours,
+    is_night_shift: @is_night_shift,
+    staffs_works: @staffs_works,
+  }
+}
+
+fn entered_shift(entered: Form, edited: AddedShift?, times: Times) -> AddedShift {
+  if edited is some(opened) {
+    latest = times.find_again(opened) else fail Mistake { advice: gone_advice }
+    entered.brought_up_to_date(Form(opened), Form(latest)).shift(latest.duty, times)
+  } else {
+    duty = times.spare_duty() else fail Mistake { advice: full_advice }
+    entered.shift(duty, times)
+  }
+}
+
+// `edited` is the shift as it was when the dialog opened, or none for a new one.
+pub view ShiftDialog(times: Times, edited: AddedShift?, on.close) {
+  var entered = edited.map(shift => Form(shift)) else blank
+  var advice: Text? = none
+  live title: Text = if edited is some(shift) { "Edit {shift.name}" } else { "A new shift" }
+
+  fn submit() {
+    shift = entered_shift(@entered, edited, times) catch mistake {
+      @advice = mistake.advice
+      return
+    }
+
+    if state.make(:set_shift(shift)) { on.close() }
+  }
+
+  <AlertDialog aria-label={@title} on.close={on.close()}>
+    <form on.submit={submit()}>
+      <h2>{@title}</h2>
+      <div class="fields">
+        <label>"Name" <input value={edit @entered.name}/></label>
+        <label>"Letter" <input class="letter" value={edit @entered.letter}/></label>
+        <label>"Starts" <input type="time" value={edit @entered.hours.start}/></label>
+        <label>"Ends" <input type="time" value={edit @entered.hours.end}/></label>
+      </div>
+      <Mark label="Night shift" is_on={edit @entered.is_night_shift}>
+        "Like Night, it always counts as a night, and follows the day that it’s drawn on even if it begins after midnight."
+      </Mark>
+      <Mark label="Staffs the works" is_on={edit @entered.staffs_works}>
+        "Take this off for training, say. It’s still work in every term and figure."
+      </Mark>
+      if @advice is some(advice) { <p class="alert danger" role="alert">{advice}</p> }
+      <footer>
+        <button type="button" on.click={on.close()}>"Cancel"</button>
+        <button class="primary">"Save"</button>
+      </footer>
+    </form>
+  </AlertDialog>
+}
+
+view Mark(label: Str, edit is_on: Bool, children: view()) {
+  <div class="mark">
+    <label><input type="checkbox" checked={edit @is_on}/>{label}</label>
+    <small class="muted">children()</small>
+  </div>
+}
