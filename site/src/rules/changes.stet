@@ -16,6 +16,7 @@ pub type Change =
   | stagger
   | describe(name: Text, first_monday: time.Date, times: Times)
   | set_shift(AddedShift)
+  | remove_shift(duty: Duty, heir: Duty)
   | start_from(Template)
 
 pub fn changed(take pattern: Pattern, change: Change) -> Pattern {
@@ -34,6 +35,7 @@ pub fn changed(take pattern: Pattern, change: Change) -> Pattern {
       times: Times { ..times, added: pattern.times.added },
     }
     :set_shift(shift) => pattern.set_shift(shift)
+    :remove_shift(duty, heir) => pattern.remove_shift(duty, heir)
     :start_from(template) => return template.pattern(pattern.first_monday)
   }
 

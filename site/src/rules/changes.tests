@@ -17,6 +17,10 @@ fn as_offered(change: Change, pattern: Pattern) -> Change {
         staffs_works: shift.staffs_works,
       }.shift(Int(shift.duty) - Int(Duty.added_1))
     )
+    :remove_shift(duty, heir) => {
+      if pattern.times.added_shift(duty) is none { return :add_week }
+      :remove_shift(duty, if heir != duty and pattern.times.has(heir) { heir } else { :off })
+    }
     else => change
   }
 }
@@ -27,5 +31,26 @@ test "no run of changes takes an offset out of its cycle" (sketch: Sketch, steps
   for change in steps {
     pattern = changed(pattern, as_offered(change, pattern))
     expect pattern.offsets.all(offset => offset < pattern.days.size)
+  }
+}
+
+type Place = Int where 0 <= it < 5
+
+test "adding, editing or removing a shift leaves every other day's work alone" (
+  sketch: Sketch,
+  entered: ShiftSketch,
+  place: Place,
+  heir: Duty,
+) {
+  (before, shift) = (sketch.pattern(), entered.shift(place))
+  edited = changed(before, :set_shift(shift))
+  removed = changed(edited, as_offered(:remove_shift(shift.duty, heir), edited))
+  expect edited.days == before.days and not removed.days.has(shift.duty)
+  for day, duty in before.days {
+    if duty == shift.duty { continue }
+    for after in [edited, removed] {
+      expect after.shift(day) == before.shift(day)
+      expect after.times.label(after.days[day]) == before.times.label(duty)
+    }
   }
 }

@@ -127,6 +127,21 @@ pub fn Pattern.set_shift(edit self, shift: AddedShift) {
   @times = Times { ..@times, added }
 }
 
+// Removes an added shift, and gives its days to `heir`.
+pub fn Pattern.remove_shift(edit self, duty: Duty, heir: Duty) {
+  require @times.added_shift(duty) is not none, @times.has(heir), heir != duty
+  claim self == Pattern { ..old self, days: @days, times: @times }
+  claim not @times.has(duty) and @days.size == old @days.size
+  claim every day, was in old @days {
+    @days[day] == if was == duty { heir } else { was }
+  }
+
+  claim every other: Duty { other == duty or is_same_work(old @times, @times, other) }
+
+  @days = @days.map(drawn => if drawn == duty { heir } else { drawn })
+  @times = Times { ..@times, added: @times.added.filter(shift => shift.duty != duty) }
+}
+
 // A day that has this duty is worked at the same time under both, and counts in the same way.
 spec fn is_same_work(before: Times, after: Times, duty: Duty) -> Bool {
   after.span(duty) == before.span(duty) and after.added_shift(duty) == before.added_shift(duty)

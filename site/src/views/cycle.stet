@@ -9,13 +9,14 @@ import ../rules/shifts { AddedShift, Times }
 import ../rules/templates { Template }
 import ../state
 import ./details { DetailsDialog }
+import ./remove_question { RemoveQuestion }
 import ./shift_dialog { ShiftDialog, full_advice }
 import ./stepper { Stepper }
 import ./timeline { pieces }
 import ./week { Bar, Week, WeekdayNames }
 import ./words
 
-type Dialog = details | new_shift | edit_shift(AddedShift)
+type Dialog = details | new_shift | edit_shift(AddedShift) | remove_shift(AddedShift)
 
 var dialog: Dialog? = none
 pub live has_dialog = @dialog is not none
@@ -45,7 +46,7 @@ pub view CycleCard() {
     <div class="row">
       <Brushes pattern={@pattern}/>
       <div class="row end tools">
-        <ShiftMenu times={@pattern.times}/>
+        <ShiftMenu pattern={@pattern}/>
         <button class="ghost" on.click={@dialog = :details}>
           <Icon name={icons.clock}/>"Name and times"
         </button>
@@ -63,6 +64,7 @@ pub view CycleCard() {
           edited={shift}
           on.close={close()}
         />
+        :remove_shift(shift) => <RemoveQuestion pattern={@pattern} seen={shift} on.close={close()}/>
       }
     }
   </section>
@@ -78,13 +80,28 @@ fn begin_adding(times: Times) {
   }
 }
 
-view ShiftMenu(times: Times) {
+fn begin_removing(pattern: Pattern, shift: AddedShift) {
+  if pattern.days.has(shift.duty) {
+    @dialog = :remove_shift(shift)
+  } else {
+    state.make(:remove_shift(shift.duty, :off))
+  }
+}
+
+view ShiftMenu(pattern: Pattern) {
   <Menu class="ghost">
     view label() { "More shifts" <Icon name={icons.chevron_down}/> }
-    <MenuItem on.click={begin_adding(times)}><Icon name={icons.plus}/>"Add a shift"</MenuItem>
-    for shift in times.added {
+    <MenuItem on.click={begin_adding(pattern.times)}>
+      <Icon name={icons.plus}/>"Add a shift"
+    </MenuItem>
+    for shift in pattern.times.added {
       <MenuItem on.click={@dialog = :edit_shift(shift)}>
         <Icon name={icons.pencil}/>"Edit {shift.name}"
+      </MenuItem>
+    }
+    for shift in pattern.times.added {
+      <MenuItem on.click={begin_removing(pattern, shift)}>
+        <Icon name={icons.trash_2}/>"Remove {shift.name}"
       </MenuItem>
     }
   </Menu>

@@ -1,0 +1,36 @@
+// Asks what takes the days of a shift that's being removed.
+import widgets/dialog { AlertDialog }
+import ../rules/pattern { Pattern }
+import ../rules/shifts { AddedShift, Duty }
+import ../state
+import ./shift_dialog { gone_advice }
+
+// `seen` is the shift as it was when the question came up.
+pub view RemoveQuestion(pattern: Pattern, seen: AddedShift, on.close) {
+  fn remove(heir: Duty) {
+    if state.make(:remove_shift(seen.duty, heir)) { on.close() }
+  }
+
+  <AlertDialog aria-label="Remove {seen.name}?" on.close={on.close()}>
+    <h2>"Remove {seen.name}?"</h2>
+    if pattern.times.find_again(seen) is none {
+      <p class="alert danger" role="alert">{gone_advice}</p>
+    } else {
+      days = pattern.days.count(duty => duty == seen.duty)
+      <p>"It’s drawn on {days.with_noun("day", "days")} of the cycle. What takes its place?"</p>
+      <div class="row">
+        for heir in pattern.times.duties() {
+          if heir == seen.duty { continue }
+          <button
+            class="heir duty-{heir.name}"
+            aria-label="Give its days to {pattern.times.label(heir)}"
+            on.click={remove(heir)}
+          >
+            {pattern.times.label(heir)}
+          </button>
+        }
+      </div>
+    }
+    <footer><button autofocus on.click={on.close()}>"Cancel"</button></footer>
+  </AlertDialog>
+}
