@@ -50,6 +50,7 @@ pub live proposed_verdicts = verdicts(@proposed, @review.terms)
 
 pub live shown = if @side == :present { @present } else { @proposed }
 pub live before_draft = if @side == :present { @review.present } else { @review.proposed }
+pub live other_pattern = if @side == :present { @review.proposed } else { @review.present }
 pub live shown_verdicts = if @side == :present { @present_verdicts } else { @proposed_verdicts }
 
 pub fn show(chosen: Side) {

@@ -18,6 +18,7 @@ pub type Change =
   | set_shift(AddedShift)
   | remove_shift(duty: Duty, heir: Duty)
   | start_from(Template)
+  | copy_of(Pattern)
 
 pub fn changed(take pattern: Pattern, change: Change) -> Pattern {
   match change {
@@ -37,6 +38,7 @@ pub fn changed(take pattern: Pattern, change: Change) -> Pattern {
     :set_shift(shift) => pattern.set_shift(shift)
     :remove_shift(duty, heir) => pattern.remove_shift(duty, heir)
     :start_from(template) => return template.pattern(pattern.first_monday)
+    :copy_of(other) => return other
   }
 
   pattern

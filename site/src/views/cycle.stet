@@ -114,6 +114,9 @@ fn letters(times: Times) -> Text {
 view TemplateMenu() {
   <Menu class="ghost">
     view label() { "Start from" <Icon name={icons.chevron_down}/> }
+    <MenuItem on.click={state.make(:copy_of(state.other_pattern))}>
+      if state.side == :present { "The proposed pattern" } else { "The present pattern" }
+    </MenuItem>
     for template in Template.all {
       <MenuItem on.click={state.make(:start_from(template))}>{template.label}</MenuItem>
     }

@@ -1,5 +1,7 @@
 import test_tabs { css, open_tab, role }
-import ../helpers { cycle, example_cycle, findings, open, open_cycle }
+import ../helpers { cycle, example_cycle, findings, kept, open, open_cycle, open_proposal }
+import ../rules/samples { date, drawn, long_day, long_night, three_shifts, training }
+import ../rules/shifts { AddedShift }
 
 with test_tabs
 
@@ -49,6 +51,33 @@ test "a template replaces the pattern, and Undo brings it back" {
   expect cycle(tab) == "EE--EEE --EE--- NN--NNN --NN---" and tab.is_visible("18:00–06:00")
   tab.click("Undo")
   expect cycle(tab) == example_cycle
+}
+
+test "a template replaces the added shifts too, and so does the other pattern" {
+  tab = open_proposal(drawn("DDM-T--", added: three_shifts))
+  for label in ["Start from", each("Continental 2-2-3", "The present pattern")] { tab.click(label) }
+  expect tab.count(css(".brush")) == 4 and kept(tab)?.proposed == kept(tab)?.present
+}
+
+test "a pattern that starts from the other is a whole copy, and then goes its own way" {
+  set_time_limit(120s)
+  added = [AddedShift { ..long_day, letter: "K" }, long_night, training]
+  var proposed = drawn("KKM-T--", offsets: [0, 3], added: added)
+  proposed.first_monday = date("2027-02-01")
+  tab = open_proposal(proposed)
+  for target in [css("[data-side=present]"), "Start from", "The proposed pattern", "Compare"] {
+    tab.click(target)
+  }
+
+  expect kept(tab)?.present == proposed
+  expect tab.texts(css(".comparison td:nth-child(4)")).join(" ") == ["same"; 22].join(" ")
+  for label in ["Draw", "More shifts", "Remove Training", "Give its days to Off"] {
+    tab.click(label)
+  }
+
+  expect cycle(tab) == "KKM----"
+  tab.click(css("[data-side=proposed]"))
+  expect cycle(tab) == "KKM-T--" and kept(tab)?.proposed == proposed
 }
 
 test "another first Monday moves the cycle on the calendar" {
