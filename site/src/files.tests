@@ -217,6 +217,55 @@ test "a review from when rests were whole hours opens as it was, and is saved as
   expect tab.downloads()[0].text() == with_whole_hours(false)
 }
 
+// The example with a rest of 11:30, as the last release without added shifts kept it.
+const before_added_shifts =
+  `{"present":{"stet_version":2,"name":"Continental 2-2-3","days":["early","early","late",`
+    + `"late","night","night","night","off","off","early","early","late","late","late","night",`
+    + `"night","off","off","early","early","early","late","late","night","night","off","off","off"],`
+    + `"times":{"early":{"start":360,"end":840},"late":{"start":840,"end":1320},`
+    + `"night":{"start":1320,"end":360}},"offsets":[0,7,14,21],"first_monday":"2027-01-04"},`
+    + `"proposed":{"stet_version":2,"name":"Four-day break","days":["night","night","night","off",`
+    + `"off","late","late","late","late","late","night","night","off","off","off","off","early",`
+    + `"late","late","early","early","early","early","off","early","early","night","night"],`
+    + `"times":{"early":{"start":360,"end":840},"late":{"start":840,"end":1320},`
+    + `"night":{"start":1320,"end":360}},"offsets":[0,7,14,21],"first_monday":"2027-01-04"},`
+    + `"terms":{"rest":{"minutes":690},"recovery":48,"night_run":4,"shift_run":7,"free_weekends":12,`
+    + `"weekend_run":3},"year":2027,"clocks":"central_europe","response":""}`
+
+test "a review from before added shifts opens with none, and with the same verdicts" {
+  tab = open()
+  if each(true, false) {
+    tab.store(:local, "shift-review", before_added_shifts)
+  } else {
+    choose(tab, before_added_shifts.replace(`"stet_version":2,`, ""))
+  }
+
+  tab.reload()
+  expect Term.all.map(term => tab.value(term.title)) == ["11:30", "48", "4", "7", "12", "3", ""]
+  expect cycle(tab) == example_cycle and tab.count(css(".brush")) == 4
+  expect tab.texts(css(".sides .badge")) == ["Keeps every term", "Breaks 4 of 6 terms"]
+  expect Term.all.filter_map(
+    term => tab.attribute(css("[data-term={term.name}] .outcome"), "aria-label")
+  ) == ["Broken", "Kept", "Broken", "Kept", "Broken", "Broken", "Not checked"]
+}
+
+test "added shifts and the seventh limit outlast a reload and a file, even a shift that's unused" {
+  set_time_limit(120s)
+  var review = helpers.long_weekends()
+  tab = open(review: review)
+  tab.type("Hours in seven days", "60")
+  tab.press("enter")
+  tab.reload()
+  tab.click("Save to a file")
+  other = open_tab("/", browser: "another member's")
+  choose(other, tab.downloads()[0].text())
+  review.terms.set(:seven_days, 60 * 60)
+  expect kept(other) == review and other.is_visible("Training")
+  other.click("Compare")
+  expect other.has_text(css(".report"), "Long day")
+    and not other.has_text(css(".report"), "Training")
+}
+
 test "any limits come back from a file, and from the browser" (terms: Terms) {
   review = Review { ..example(2027), terms }
   expect read_review(json.encode(ReviewFile { review: Flat(review) })) == review
