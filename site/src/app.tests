@@ -1,5 +1,8 @@
 import test_tabs { css, open_tab }
 import ./helpers { open, open_cycle }
+import ./rules/review { Review, example }
+import ./rules/samples { drawn, hours, training }
+import ./rules/shifts { AddedShift, added_duties }
 import ./rules/terms { Term }
 
 with test_tabs
@@ -35,6 +38,48 @@ test "every step fits a phone, even with the largest pattern" {
   for step in Step.all {
     tab.click(step.label)
     expect not tab.overflows_horizontally(css("html"))
+  }
+}
+
+test "five added shifts with the widest names fit a phone and the printout" {
+  set_time_limit(120s)
+  added = List.filled_by(5, i => AddedShift {
+    ..training,
+    duty: added_duties[i],
+    name: "W".repeat(19) + "{i}",
+    letter: ["P", "Q", "R", "S", "W"][i],
+    hours: hours(20, 9),
+  })
+
+  pattern = drawn("PQRSWE- LNPEWE-", offsets: [0, 7], added: added)
+  var review = Review { ..example(2027), present: pattern, proposed: pattern }
+  review.terms.set(:seven_days, 61)
+  tab = open(review: review)
+  tab.resize(360, 740)
+  for step in Step.all {
+    tab.click(step.label)
+    expect not tab.overflows_horizontally(css("html"))
+    if step == :unroll {
+      sum = tab.bounding_box(css(".sum table"))
+      expect sum.x + sum.width <= 360.0
+    }
+  }
+
+  tab.click("Draw")
+  for verb in ["Edit", "Remove"] {
+    for label in ["More shifts", "{verb} {added[0].name}"] { tab.click(label) }
+    expect not tab.overflows_horizontally(css("dialog"))
+    tab.click("Cancel")
+  }
+
+  // That's the width of A4 inside its margins. A table's box has blank padding that reaches into
+  // them, so this measures what's printed.
+  tab.resize(680, 1000)
+  tab.set_printing(true)
+  expect not tab.overflows_horizontally(css(".report > .pair"))
+  for section in [".outcomes", "[data-crew='1']"] {
+    box = tab.bounding_box(css("{section} table"))
+    expect box.x + box.width <= 680.0
   }
 }
 

@@ -13,7 +13,7 @@
 .join::before, .join::after { content: ""; flex: 1; border-top: 1px dashed var(--input) }
 
 .brushes { display: grid; grid-template-columns: repeat(4, minmax(0, 1fr)); gap: 0.4rem; flex: 0 1 27rem }
-.tools { --gap: 0 }
+.tools { align-self: start; --gap: 0 }
 
 .brush {
   display: grid;
@@ -28,6 +28,7 @@
   overflow-wrap: anywhere;
 }
 
+.brush.added { grid-column: span 2 }
 .brush small { color: inherit; font-size: 0.72rem; white-space: nowrap }
 .brush .night-note { font-weight: 600; white-space: normal }
 .night-note.unused { visibility: hidden }

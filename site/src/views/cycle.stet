@@ -5,7 +5,7 @@ import widgets/toasts
 import ../painting
 import ../rules/nights { is_night }
 import ../rules/pattern { Pattern, max_weeks }
-import ../rules/shifts { AddedShift, Times }
+import ../rules/shifts { AddedShift, Times, added_duties }
 import ../rules/templates { Template }
 import ../state
 import ./details { DetailsDialog }
@@ -125,11 +125,13 @@ view TemplateMenu() {
 
 view Brushes(pattern: Pattern) {
   <div class="brushes" role="group" aria-label="Shift to draw">
-    for duty in pattern.times.duties() {
+    // Added shifts come last, so that the other four brushes keep their row.
+    for duty in pattern.times.duties().sorted_by(duty => added_duties.has(duty)) {
       is_night_too = duty != :night and is_night(pattern.times, duty)
       is_used = pattern.days.has(duty)
       <button
         class="plain brush duty-{duty.name}"
+        class.added={added_duties.has(duty)}
         aria-label={pattern.times.label(duty)}
         aria-description={if is_night_too and is_used { words.night_note } else { none }}
         aria-pressed={duty == painting.brush}

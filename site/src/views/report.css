@@ -12,6 +12,7 @@ h3 { margin: 0; font: 700 1.3rem var(--font-heading); break-after: avoid; overfl
 .response textarea { width: 100%; margin-top: 0.5rem }
 .response p { white-space: pre-wrap; overflow-wrap: anywhere }
 .kept { white-space: nowrap }
+.outcomes .danger { overflow-wrap: anywhere }
 
 .report :global(table) { font-size: 0.85rem }
 

@@ -17,9 +17,9 @@ h3 { margin: 0; font-size: 0.95rem }
 .is-kept { background: var(--free); color: var(--card) }
 .is-broken { background: var(--breach); color: white }
 
-.findings p { margin: 0.2rem 0 0; color: var(--destructive); line-height: 1.35 }
+.findings p { margin: 0.2rem 0 0; color: var(--destructive); line-height: 1.35; overflow-wrap: anywhere }
 .findings details { margin-top: 0.25rem }
 
-@media (width >= 66rem) and (height >= 52rem) {
+@media (width >= 66rem) and (height >= 57rem) {
   .terms { position: sticky; top: 1rem }
 }

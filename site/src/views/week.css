@@ -49,8 +49,8 @@
 .flag-shift_run { top: calc(12% - 2px) }
 
 /* A frame round the seven days, whose label is in a corner to keep clear of the others. */
-.flag-seven_days { top: 0; height: 100%; align-items: start; justify-content: start; border: 1.5px solid var(--breach) }
-.flag-seven_days span { margin-top: -3px }
+.flag-seven_days { top: 0; height: 100%; align-items: end; justify-content: start; border: 1.5px solid var(--breach) }
+.flag-seven_days span { margin-bottom: -3px }
 .flag-seven_days.carried-on { justify-content: end; border-right: 0 }
 .flag-seven_days.carried-in { border-left: 0 }
 .flag-seven_days.carried-in span { display: none }

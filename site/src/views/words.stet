@@ -22,7 +22,7 @@ pub fn clock_range(hours: Hours) -> Text { "{clock(hours.start)}–{clock(hours.
 // An added shift's letter can't be guessed from its name.
 pub fn lettered(times: Times, duty: Duty) -> Text {
   shift = times.added_shift(duty) else return times.label(duty)
-  "{shift.letter} = {shift.name}"
+  "{shift.letter}\u{a0}=\u{a0}{shift.name}"
 }
 
 pub fn date(day: time.Date) -> Text { "{day.day} {time.month_names[day.month - 1]} {day.year}" }

@@ -5,3 +5,4 @@
 .settings :global(input) { width: 5.5rem }
 
 .sum :global(tbody tr:last-child) { font-weight: 700 }
+.sum :global(td:first-child) { overflow-wrap: anywhere }
