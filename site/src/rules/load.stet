@@ -1,5 +1,6 @@
 // The hours that are drawn on seven consecutive days, which may cross the join.
-import ./pattern { Pattern, ends_at, starts_at }
+import ./pattern { Pattern, duty_on, ends_at, starts_at }
+import ./runs
 
 pub data Load { first: Int, minutes: Int }
 
@@ -25,8 +26,16 @@ pub fn heaviest(pattern: Pattern) -> Load {
 
   var most = Load { first: 0, minutes: minutes_from(pattern, 0) }
   for first in 1..pattern.days.size {
+    invariant 0 <= most.first < first and most.minutes == load_from(pattern, most.first)
+    invariant every earlier in 0..first { load_from(pattern, earlier) <= most.minutes }
+    invariant every earlier in 0..most.first { load_from(pattern, earlier) < most.minutes }
+
     minutes = minutes_from(pattern, first)
     if minutes > most.minutes { most = Load { first, minutes } }
+  }
+
+  prove every first: Int { load_from(pattern, first) <= most.minutes } by {
+    load_repeats(pattern, first)
   }
 
   most
@@ -35,10 +44,17 @@ pub fn heaviest(pattern: Pattern) -> Load {
 fn minutes_from(pattern: Pattern, first: Int) -> Int {
   claim result == load_from(pattern, first)
 
-  var minutes = 0
-  for day in first..first + 7 {
-    if pattern.shift(day) is some(shift) { minutes += shift.minutes() }
-  }
+  [0, 1, 2, 3, 4, 5, 6].sum(day => pattern.shift(first + day)?.minutes() else 0)
+}
 
-  minutes
+// Seven days in any lap have their like in the first.
+proof fn load_repeats(pattern: Pattern, first: Int) {
+  claim load_from(pattern, first) == load_from(pattern, first.floor_mod(pattern.days.size))
+
+  size = pattern.days.size
+  prove every day in 0..7 {
+    duty_on(pattern, first + day) == duty_on(pattern, first.floor_mod(size) + day)
+  } by {
+    runs.same_walk(first, day, size)
+  }
 }

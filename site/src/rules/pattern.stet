@@ -65,7 +65,12 @@ pub fn Pattern.duty(self, day: Int) -> Duty { @days[day.floor_mod(@days.size)] }
 // Which days of the cycle have one of these duties.
 pub fn Pattern.marks(self, duties: [Duty]) -> List<Bool> { @days.map(duty => duties.has(duty)) }
 
-pub fn Pattern.shift(self, day: Int) -> Span? { (try @times.span(@duty(day))).days_later(day) }
+pub fn Pattern.shift(self, day: Int) -> Span? {
+  // No shift that's drawn, added or not, is ever taken for a day off.
+  claim (result is none) == (duty_on(self, day) == :off)
+
+  (try @times.span(@duty(day))).days_later(day)
+}
 
 // Adds a week of days off at the end of the cycle. An edit that broke the `where` above would
 // panic, so this one and those below claim that they never do.

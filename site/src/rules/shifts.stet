@@ -146,6 +146,8 @@ pub fn Times.hours(self, duty: Duty) -> Hours? {
 
 // Whether it's Night, or is marked to follow Night's rules. Other shifts may still count as nights.
 pub fn Times.is_night_shift(self, duty: Duty) -> Bool {
+  claim result == (entry(self, duty) is some((_, true)))
+
   duty == :night or (@added_shift(duty) is some(shift) and shift.is_night_shift)
 }
 
