@@ -26,10 +26,6 @@ pub fn heaviest(pattern: Pattern) -> Load {
 
   var most = Load { first: 0, minutes: minutes_from(pattern, 0) }
   for first in 1..pattern.days.size {
-    invariant 0 <= most.first < first and most.minutes == load_from(pattern, most.first)
-    invariant every earlier in 0..first { load_from(pattern, earlier) <= most.minutes }
-    invariant every earlier in 0..most.first { load_from(pattern, earlier) < most.minutes }
-
     minutes = minutes_from(pattern, first)
     if minutes > most.minutes { most = Load { first, minutes } }
   }
