@@ -51,3 +51,17 @@ test "the question follows what another tab removes" {
   tab.press("escape")
   expect cycle(tab) == "MM-----" and tab.count(css("dialog")) == 0
 }
+
+test "another tab's calendar, or its drag, outlasts a shift that's removed" {
+  set_time_limit(120s)
+  tab = open_proposal(drawn("DD-----", added: three_shifts))
+  (reading, dragging) = (open_tab("/"), open_tab("/"))
+  reading.click("Unroll the year")
+  dragging.click("Long day")
+  dragging.hover(day(4))
+  dragging.pointer_down()
+  click_through(tab, ["More shifts", "Remove Long day", "Give its days to Late"])
+  dragging.pointer_up()
+  expect cycle(dragging) == "LL-----"
+  expect reading.texts(css("[data-month='2'] .date b")).join("") == "L".repeat(8)
+}
