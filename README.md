@@ -15,7 +15,9 @@ The page opens on an example, whose limits are only examples and not legal advic
 2. **Unroll the year.** See each crew's calendar, and how its minutes add up. Choose the year and the clock changes here, which start as Central Europe's.
 3. **Compare.** Read the two patterns term by term and crew by crew, write the council's response, and print it.
 
-Every change is kept in the browser, and "Save to a file" passes a review to another member. In the CSV, "Day" is the day that a shift is drawn on, and its start and end have their own dates.
+"More shifts" adds, edits and removes a pattern's own shifts. Each gets a brush, a colour and a letter to type, and stays on its days when it's edited. Removing one that's drawn asks what takes its days, and one Undo restores both. "Start from" replaces the added shifts along with the rest, from a template or from a whole copy of the other pattern. The keys for Undo and Redo do nothing while a dialog is open.
+
+Every change is kept in the browser, and "Save to a file" passes a review to another member. In the CSV, "Day" is the day that a shift is drawn on, and its start and end have their own dates. It begins with a byte-order mark, for Excel, only if a name in it isn't ASCII.
 
 Before a file replaces the review, the page asks whether to save the current one to a file first, open without saving, or cancel. It doesn't ask if the current review is the untouched example, or the same as the file's. Opening can be undone.
 
@@ -23,7 +25,7 @@ The last 1,000 changes can be undone, until the page is reloaded or another tab 
 
 What the browser keeps has two limits, so save to a file whatever matters.
 
-- A kept review that can't be read, as after a rollback, isn't offered as a file. The example stands in, with a warning until the first change. Earlier releases can't read a review, kept or in a file, whose rest limits aren't whole hours.
+- A kept review that can't be read, as after a rollback, isn't offered as a file. The example stands in, with a warning until the first change. Earlier releases can't read a review, kept or in a file, that draws an added shift. If it draws none, they drop its added shifts and its limit on hours in seven days without a word, so reload any tab that's still open on one. The earliest also can't read a rest limit that isn't whole hours.
 - A browser's crash may lose the last minute's work.
 
 ## The rules that it keeps
@@ -50,36 +52,41 @@ The brief leaves these open, and a council's agreement may settle them different
 - Limits, offsets and the year can be typed in any script's digits.
 - Runs go by the day that a shift is drawn on, whenever it's worked.
 - A figure that equals its limit keeps the term. "Rest after nights" follows any night whose next day isn't a night.
+- A name's length is in characters as they're seen, so an accented letter is one, however it's typed.
+- The first of the heaviest seven days can be a day off, if that ties with a later one.
 - A cycle has 1 to 16 whole weeks, so one of ten days is drawn as ten weeks. Each kind of shift has the same hours on every day.
 - There are 1 to 8 crews, which are compared by their letters. An offset of 7 means that a crew works everything seven days later.
 - An offset is always within its cycle. One that's typed, or left over from a longer cycle, goes round it, and a file that has one outside it doesn't open. If the browser had already kept such a file, its offsets go round too.
 
 ## What's proved, and what's only tested
 
-These are proved for any cycle, shift times, offsets and limits. site/src/rules/meaning.stet says what it means to keep each term.
+These are proved for any cycle, shift times, added shifts, offsets and limits. site/src/rules/meaning.stet says what it means to keep each term.
 
-- **Nights.** A shift counts as a night exactly when it's drawn as Night or 180 or more of its minutes are between 23:00 and 06:00. Every term and figure below goes by that, as site/src/rules/nights.stet defines it.
+- **Nights.** A shift counts as a night exactly when it's drawn as Night, is marked as a night shift, or has 180 or more of its minutes between 23:00 and 06:00. Every term and figure below goes by that, as site/src/rules/nights.stet defines it.
 - **Rest.** A rest term is kept exactly when no rest that it covers is too short, either by the clock in any repeat of the cycle, or in real minutes in any crew's year.
 - **Runs.** The terms on nights, working days and weekends worked in a row are kept exactly when the endlessly repeated cycle gives no crew a longer run.
-- **Weekends.** A weekend is counted as free exactly when no shift overlaps it, and never after a Friday night shift. The term on free weekends is kept exactly when every crew has enough.
+- **Weekends.** A weekend is counted as free exactly when no shift overlaps it, and never after a Friday that has Night or a shift marked as one. The term on free weekends is kept exactly when every crew has enough.
+- **Seven days.** The term is kept exactly when no seven consecutive days, in any repeat of the cycle, have more hours drawn on them than the limit. Its one breach has the largest sum, and the earliest day of the cycle that begins such a sum.
 - **Minutes.** A crew's year has each day once, with the shift that the cycle and its offset give it, and its minutes are the sum of those shifts' real lengths. The rows of "How the minutes add up" come to that total.
 - **Verdicts.** Each term's "Kept", ✕ or "Not checked" follows from those rules and its limit. "Keeps every term" is said exactly when a term is agreed and none is broken.
 - **Breaches.** Every breach is listed once, and nothing else is. A short rest has its true days and length, a long run its true start and whole length, and the others their true crew and number. Two of a crew's rests that a clock change cuts to the same length are one breach.
-- **Figures.** Each of a crew's ten figures is the true count, sum, rounded average, shortest rest or longest run. It has a ✕ exactly when it's past its limit. A change that takes it past a limit is called worse, and one that brings it back, better, if both patterns have that figure. So a first night shift or an added crew can get a ✕, but isn't called worse.
+- **Figures.** Each of a crew's eleven figures is the true count, sum, rounded average, shortest rest, longest run or heaviest seven days. It has a ✕ exactly when it's past its limit. A change that takes it past a limit is called worse, and one that brings it back, better, if both patterns have that figure. So a first night shift or an added crew can get a ✕, but isn't called worse.
 - **Offsets.** Adding or removing a week or a crew, and setting an offset, leave every offset within the cycle.
+- **Added shifts.** A drawn shift is never taken for a day off, and is worked at the hours that it has. Adding or editing one changes no day's drawing, and no other shift's hours or marks. Removing one gives just its days to the chosen shift. No change to one pattern alters the other.
 
-The proofs stop at the values that the views are given. Apart from that last one, they cover the calls that return, and don't rule out a panic.
+The proofs stop at the values that the views are given. Apart from those on offsets, they cover the calls that return, and don't rule out a panic.
 
 These are checked at run time.
 
-- A pattern's shape, whenever one is made or read: its whole weeks, its crews and their offsets, its first Monday and its shifts' hours. So are the ranges of a limit and of the year. A file that breaks one is refused.
+- A pattern's shape, whenever one is made or read: its whole weeks, its crews and their offsets, its first Monday, its shifts' hours, names and letters, and that it has every shift that's drawn. So are the ranges of a limit and of the year. A file that breaks one is refused.
 - That a year has 365 or 366 days, and that its clock changes are in order, with the springs a year apart.
 
 The rest is only tested.
 
 - Where the year begins and ends, and when the clocks change. The proofs take these as given, and tests compare them with Stet's calendar and time zone libraries. Every crew's figures are also compared with a plain walk through the calendar, on generated patterns, years, first Mondays and clock rules.
 - That each view is given the right pattern, year and limits, and how it words and draws the answers. That includes a breach's sentence, the count in "Breaks 4 of 6 terms", the differences in the "Change" column, and which shifts share a row of the sum.
-- Unstaffed hours, "Stagger evenly", the templates, and what each edit does to the cycle.
+- Unstaffed hours, "Stagger evenly" and which shifts those two leave out, "Start from", and what the other edits do to the cycle.
+- That a shift's dialog passes on what was entered, for the right shift of the right pattern, and that older reviews open with the same answers.
 - How a typed number is read, and that saved limits keep their meaning. Tests try every rest that a field can show, and every one that was saved in whole hours.
 - The advice for a refused entry, and the page's gestures, undo, saving, several tabs, files, the question before one opens, and printing.
 
