@@ -7,6 +7,10 @@ A page for a works council that has to answer a proposed round-the-clock shift p
     stet prove
     stet release        # writes the site to site/dist
 
+## A question for the owner
+
+Should a weekend that begins on Saturday morning be free after Friday's night shift? By its hours alone, one that begins at 06:00 isn't touched by a night that ends then. But the brief names Friday's night shift, this page has always promised that it costs the weekend, and the ticket on the weekend's hours doesn't withdraw that. So it still does, and the page says so. The rule is `follows_a_night`, in site/src/rules/weekends.stet.
+
 ## Using it
 
 The page opens on an example, whose limits are only examples and not legal advice. Choose the present or the proposed pattern, and replace it with your own.
@@ -31,7 +35,9 @@ What the browser keeps has two limits, so save to a file whatever matters.
 ## The rules that it keeps
 
 - Rest, nights in a row and working days in a row are checked across the join where the cycle repeats.
-- A weekend is free only if no shift touches it, including Friday's night shift.
+- A weekend is free only if no shift touches it, including Friday's night shift. That shift costs the weekend even if it's over before the weekend begins. It's any shift drawn on Friday that counts as a night and ends after Saturday 00:00.
+- The council sets when the weekend begins, from Friday 12:00 to Saturday 12:00, and when it ends, from Sunday 12:00 to Monday 12:00, to the minute and by the clock. At first it's Saturday 00:00 to Monday 00:00. An entry that's blank or out of range is refused with advice, and such a file doesn't open.
+- Both patterns, and every crew, are judged by the same weekend. Moving it changes no shift, and no figure or verdict but those on weekends.
 - Each crew's yearly minutes equal the sum of its actual shifts.
 - A shift counts as a night if it's drawn as Night or marked as a night shift, or if three hours or more of it in all, by the clock, fall between 23:00 and 06:00. That period and the three hours are fixed. Each pattern goes by its own hours, and a clock change alters nothing.
 - Such a shift is a night in every term and figure, but keeps its name, its letter and its time. Nights of any kind that are drawn on consecutive days are one run.
@@ -44,7 +50,7 @@ What the browser keeps has two limits, so save to a file whatever matters.
 
 The brief leaves these open, and a council's agreement may settle them differently.
 
-- A weekend runs from Saturday 00:00 to Monday 00:00, and belongs to the year of its Saturday. A shift that ends at Friday midnight doesn't touch it.
+- A weekend belongs to the year of its Saturday, whenever it begins. A shift that meets it only at an edge doesn't touch it.
 - A shift that's drawn as Night runs past midnight or begins after it. A day's night is the one that follows it, so Friday's night from 00:00 to 08:00 is worked on Saturday. An Early, a Late or an added shift without the night mark always begins on its own day.
 - A shift counts whole, with its breaks, in the year of the day that it's drawn on. Leave and public holidays aren't taken off.
 - Minutes are those that really pass, so a night is an hour shorter or longer when the clocks change. A rest that only the spring change takes under its limit is a breach. A rest belongs to the year of the shift before it, even if it lasts into the next spring.
