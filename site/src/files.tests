@@ -2,9 +2,10 @@ import test_tabs { BrowserTab, css, open_tab }
 import time
 import ./helpers { cycle, example_cycle, kept, open, open_cycle, save_unheard }
 import ./rules/review { example }
-import ./rules/samples { Sketch, drawn, hours, long_day, midnight, three_shifts }
+import ./rules/samples { Sketch, between, drawn, hours, long_day, midnight, three_shifts }
 import ./rules/shifts { AddedShift }
 import ./rules/terms { RestLimit, Term, Terms }
+import ./rules/weekends { Weekend, saturday_and_sunday }
 import ./rules/year { Year }
 
 with test_tabs
@@ -272,6 +273,30 @@ test "any limits come back from a file, and from the browser" (terms: Terms) {
   expect json.try_decode<Review>(json.encode(review)) == review
 }
 
+test "any weekend comes back from a file, and from the browser" (weekend: Weekend) {
+  review = example(2027).with_weekend(weekend)
+  expect read_review(json.encode(ReviewFile { review: Flat(review) })) == review
+  expect json.try_decode<Review>(json.encode(review)) == review
+}
+
+fn with_weekend(begins: Str, ends: Str) -> Text {
+  with_offset(6).replace(`"year"`, "\"weekend_begins\":{begins},\"weekend_ends\":{ends},\"year\"")
+}
+
+test "a file whose weekend is blank or out of range isn't a review" {
+  expect read_review(with_weekend("-720", "3600"))?.weekend()
+    == between("Friday 12:00", "Monday 12:00")
+  expect read_review(with_weekend("720", "2160"))?.weekend()
+    == between("Saturday 12:00", "Sunday 12:00")
+  for begins in ["-721", "721", "0.5", `""`, "null"] {
+    expect (begins, read_review(with_weekend(begins, "2880"))) == (begins, none)
+  }
+
+  for ends in ["2159", "3601", "2880.5", `""`, "null"] {
+    expect (ends, read_review(with_weekend("0", ends))) == (ends, none)
+  }
+}
+
 test "a file has a rest limit to the minute" {
   var review = example(2027)
   review.terms.rest = RestLimit { minutes: 690 }
@@ -314,7 +339,8 @@ test "the listed shifts add up to each crew's yearly minutes" {
 test "Sunday's night from 00:00 is listed as worked on Monday" {
   var pattern = drawn("------N")
   pattern.times.night = hours(0, 8)
-  expect shifts_as_csv(Schedule(pattern, Year(2027, :central_europe))).lines()[1]
+  expect shifts_as_csv(Schedule(pattern, Year(2027, :central_europe), saturday_and_sunday))
+      .lines()[1]
     == "A,2027-01-03,Night,2027-01-04 00:00,2027-01-04 08:00,480"
 }
 
@@ -330,7 +356,7 @@ test "a shift from midnight is worked on the next day only if it's marked as a n
 
 test "a shift's name is safe to open in a spreadsheet" {
   pattern = drawn("D------", added: [AddedShift { ..long_day, name: "=Früh, lang" }])
-  text = shifts_as_csv(Schedule(pattern, Year(2027, :unchanging)))
+  text = shifts_as_csv(Schedule(pattern, Year(2027, :unchanging), saturday_and_sunday))
   expect text.starts_with("\u{feff}Crew,") and text.contains(`"'=Früh, lang"`)
 }
 
@@ -342,7 +368,7 @@ fn listed_minute(text: Str) -> Int {
 // 2029 begins and ends on a Monday, so no shift of another year touches its weekends.
 test "the listed starts and ends give each crew's minutes and free weekends" (sketch: Sketch) {
   set_time_limit(120s)
-  schedule = Schedule(sketch.pattern(), Year(2029, :unchanging))
+  schedule = Schedule(sketch.pattern(), Year(2029, :unchanging), saturday_and_sunday)
   listed = csv.decode<ListedShift>(shifts_as_csv(schedule), ',')
   for crew, roster in schedule.rosters {
     spans = listed

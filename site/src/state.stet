@@ -43,8 +43,9 @@ live proposed_pattern = if @side == :proposed and @draft is some(change) {
 }
 
 live year = Year(@review.year, @review.clocks)
-pub live present = Schedule(@present_pattern, @year)
-pub live proposed = Schedule(@proposed_pattern, @year)
+pub live weekend = @review.weekend()
+pub live present = Schedule(@present_pattern, @year, @weekend)
+pub live proposed = Schedule(@proposed_pattern, @year, @weekend)
 pub live present_verdicts = verdicts(@present, @review.terms)
 pub live proposed_verdicts = verdicts(@proposed, @review.terms)
 

@@ -10,6 +10,7 @@ import ./runs { Run }
 import ./schedule { Schedule, gets_weekends_off, is_owed_rest, real_rest, rest_from, rest_until }
 import ./shifts { Duty, worked_duties }
 import ./terms { Limit, Term, Terms }
+import ./weekends { Weekend }
 import ./year { winter_time }
 
 part lemmas/breaches
@@ -163,29 +164,30 @@ fn free_weekend_breaches(schedule: Schedule, limit: Limit) -> List<Breach> {
 
 fn weekend_run_breaches(schedule: Schedule, limit: Limit) -> List<Breach> {
   spec pattern = schedule.pattern
+  spec weekend = schedule.weekend
   claim every breach: Breach {
-    result.has(breach) == meaning.is_weekend_run_breach(pattern, limit, breach)
+    result.has(breach) == meaning.is_weekend_run_breach(pattern, weekend, limit, breach)
   }
 
   claim has_no_repeats(result)
   claim every crew in 0..schedule.rosters.size {
-    affects(result, crew) != gets_weekends_off(pattern, crew, limit)
+    affects(result, crew) != gets_weekends_off(pattern, weekend, crew, limit)
   }
 
   var found = List<Breach>()
   for crew in 0..schedule.rosters.size {
     invariant every breach: Breach {
       found.has(breach)
-        == (meaning.is_weekend_run_breach(pattern, limit, breach)
+        == (meaning.is_weekend_run_breach(pattern, weekend, limit, breach)
           and (breach.crew() else -1) < crew)
     }
 
     invariant every earlier in 0..crew {
-      affects(found, earlier) != gets_weekends_off(pattern, earlier, limit)
+      affects(found, earlier) != gets_weekends_off(pattern, weekend, earlier, limit)
     }
 
     longest = runs.longest(schedule.worked_weekends(crew))
-    proof one_longest(pattern, crew, limit, longest)
+    proof one_longest(pattern, weekend, crew, limit, longest)
     if longest is some(length) and length <= limit { continue }
     found.push(:weekend_run(crew, longest))
   }

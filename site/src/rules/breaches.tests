@@ -1,9 +1,10 @@
 import ./samples { drawn, spelled }
 import ./shifts { Hours }
+import ./weekends { saturday_and_sunday }
 import ./year { Clocks, Year }
 
 fn in_2027(pattern: Pattern, clocks: Clocks = :unchanging) -> Schedule {
-  Schedule(pattern, Year(2027, clocks))
+  Schedule(pattern, Year(2027, clocks), saturday_and_sunday)
 }
 
 test "nights at both ends of the cycle are one run" {

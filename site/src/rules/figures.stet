@@ -85,7 +85,8 @@ pub spec fn is_true_figure(
     :shift_run => is_longest_run(schedule.pattern, meaning.all_but_off(), figure)
     :free_weekends => is_amount(figure, meaning.free_weekends(schedule, crew))
     :weekend_run => is_length(figure) and every limit: Size {
-      gets_weekends_off(schedule.pattern, crew, limit) == is_at_most(figure, limit)
+      gets_weekends_off(schedule.pattern, schedule.weekend, crew, limit)
+        == is_at_most(figure, limit)
     }
     :seven_days => figure is :amount(most)
       and never_loads_over(schedule.pattern, most)

@@ -8,6 +8,7 @@ import ./samples { Sketch, date, drawn, place_with }
 import ./shifts { Hours }
 import ./templates { Template }
 import ./terms { Count, Limit, Terms }
+import ./weekends { Weekend, saturday_and_sunday }
 import ./year { Clocks, Year, YearNumber }
 
 data Shift { day: Int, is_night: Bool, start: Int, end: Int, by_the_clock: Int }
@@ -90,7 +91,13 @@ fn most_in_seven_days(shifts: [Shift]) -> Figure {
 }
 
 // A crew's figures, in the order of `Measure.all`.
-fn plain_figures(pattern: Pattern, crew: Int, year: YearNumber, clocks: Clocks) -> List<Figure> {
+fn plain_figures(
+  pattern: Pattern,
+  crew: Int,
+  year: YearNumber,
+  clocks: Clocks,
+  weekend: Weekend,
+) -> List<Figure> {
   place = place_with(clocks)
   first: Int = date("{year}-01-01").day_number()
   length = date("{year}-12-31").day_number() + 1 - first
@@ -109,8 +116,13 @@ fn plain_figures(pattern: Pattern, crew: Int, year: YearNumber, clocks: Clocks) 
   days = List.filled_by(length, i => first + i)
   saturdays = days.filter(day => time.Date.from_day_number(day).weekday() == 6)
   for day in saturdays {
-    (start, end) = (real_minute(place, day, 0), real_minute(place, day + 2, 0))
-    if all.any(shift => shift.start < end and shift.end > start) { worked.push(day) }
+    start = real_minute(place, day + weekend.begins.floor_div(1440), weekend.begins.floor_mod(1440))
+    end = real_minute(place, day + weekend.ends / 1440, weekend.ends % 1440)
+    midnight = real_minute(place, day, 0)
+    if all.any(shift => shift.start < end and shift.end > start)
+        or all.any(shift => shift.day == day - 1 and shift.is_night and shift.end > midnight) {
+      worked.push(day)
+    }
   }
 
   nights = shifts.filter(shift => shift.is_night).map(shift => shift.day)
@@ -130,11 +142,16 @@ fn plain_figures(pattern: Pattern, crew: Int, year: YearNumber, clocks: Clocks) 
   ]
 }
 
-fn expect_plain_figures(pattern: Pattern, year: YearNumber, clocks: Clocks) {
-  schedule = Schedule(pattern, Year(year, clocks))
+fn expect_plain_figures(
+  pattern: Pattern,
+  year: YearNumber,
+  clocks: Clocks,
+  weekend: Weekend = saturday_and_sunday,
+) {
+  schedule = Schedule(pattern, Year(year, clocks), weekend)
   for crew in 0..pattern.offsets.size {
     expect Measure.all.map(measure => figure(schedule, crew, measure))
-      == plain_figures(pattern, crew, year, clocks)
+      == plain_figures(pattern, crew, year, clocks, weekend)
   }
 }
 
@@ -142,9 +159,10 @@ test "every crew's figures are what the walk finds" (
   sketch: Sketch,
   year: YearNumber,
   clocks: Clocks,
+  moved: Weekend?,
 ) {
   set_time_limit(120s)
-  expect_plain_figures(sketch.pattern(), year, clocks)
+  expect_plain_figures(sketch.pattern(), year, clocks, weekend: moved else saturday_and_sunday)
 }
 
 // These years begin on every day of the week, and two of them are leap years.
@@ -172,7 +190,8 @@ test "a clock change neither makes a shift a night nor stops it from being one" 
   (end, count) = each((4 * 60, 52), (4 * 60 - 1, 0))
   var pattern = drawn("------E")
   pattern.times.early = Hours { start: 60, end }
-  expect figure(Schedule(pattern, Year(2027, :central_europe)), 0, :nights) == :amount(count)
+  expect figure(Schedule(pattern, Year(2027, :central_europe), saturday_and_sunday), 0, :nights)
+    == :amount(count)
 }
 
 const no_terms = Terms {
@@ -199,9 +218,10 @@ test "a term is kept at each crew's own figure, and broken one past it" (
   sketch: Sketch,
   year: YearNumber,
   clocks: Clocks,
+  moved: Weekend?,
 ) {
   set_time_limit(120s)
-  schedule = Schedule(sketch.pattern(), Year(year, clocks))
+  schedule = Schedule(sketch.pattern(), Year(year, clocks), moved else saturday_and_sunday)
   for crew in 0..schedule.rosters.size {
     for measure in Measure.all {
       term = measure.term else continue

@@ -9,6 +9,7 @@ import ./runs { is_too_long }
 import ./schedule { Schedule, gets_weekends_off, is_owed_rest, real_rest, rest_from, rest_until }
 import ./shifts { Duty }
 import ./terms { Term }
+import ./weekends { Weekend }
 
 pub spec fn keeps(schedule: Schedule, crew: Int, term: Term, limit: Int) -> Bool {
   require 0 <= crew < schedule.rosters.size
@@ -20,7 +21,7 @@ pub spec fn keeps(schedule: Schedule, crew: Int, term: Term, limit: Int) -> Bool
     :night_run => never_runs_over(schedule.pattern, night_duties, limit)
     :shift_run => never_runs_over(schedule.pattern, all_but_off(), limit)
     :free_weekends => free_weekends(schedule, crew) >= limit
-    :weekend_run => gets_weekends_off(schedule.pattern, crew, limit)
+    :weekend_run => gets_weekends_off(schedule.pattern, schedule.weekend, crew, limit)
     :seven_days => never_loads_over(schedule.pattern, limit)
   }
 }
@@ -56,7 +57,7 @@ pub spec fn is_breach(schedule: Schedule, term: Term, limit: Int, breach: Breach
     :night_run => is_run_breach(schedule.pattern, night_duties, limit, breach)
     :shift_run => is_run_breach(schedule.pattern, all_but_off(), limit, breach)
     :free_weekends => is_free_weekend_breach(schedule, limit, breach)
-    :weekend_run => is_weekend_run_breach(schedule.pattern, limit, breach)
+    :weekend_run => is_weekend_run_breach(schedule.pattern, schedule.weekend, limit, breach)
     :seven_days => is_load_breach(schedule.pattern, limit, breach)
   }
 }
@@ -96,12 +97,17 @@ pub spec fn is_free_weekend_breach(schedule: Schedule, limit: Int, breach: Breac
     and free < limit
 }
 
-pub spec fn is_weekend_run_breach(pattern: Pattern, limit: Int, breach: Breach) -> Bool {
+pub spec fn is_weekend_run_breach(
+  pattern: Pattern,
+  weekend: Weekend,
+  limit: Int,
+  breach: Breach,
+) -> Bool {
   breach is :weekend_run(crew, longest)
     and 0 <= crew < pattern.offsets.size
     and (if longest is some(length) { limit < length <= pattern.weeks() })
     and every other: Size {
-      gets_weekends_off(pattern, crew, other) == is_within(longest, other)
+      gets_weekends_off(pattern, weekend, crew, other) == is_within(longest, other)
     }
 }
 

@@ -5,6 +5,7 @@ import ./changes { Change, changed }
 import ./pattern { Pattern }
 import ./templates { Template }
 import ./terms { RestLimit, Terms }
+import ./weekends { Beginning, Ending, Weekend, saturday_and_sunday }
 import ./year { Clocks, YearNumber }
 
 pub table Side | label: Str {
@@ -16,12 +17,24 @@ pub data Review {
   present: Pattern,
   proposed: Pattern,
   terms: Terms,
+  weekend_begins: Beginning = saturday_and_sunday.begins,
+  weekend_ends: Ending = saturday_and_sunday.ends,
   year: YearNumber,
   clocks: Clocks,
   response: Text,
 }
 
-pub Review is Json { is_saved = true }
+// A review whose weekend hasn't been moved is written as it was before that could be done.
+pub Review is Json {
+  is_saved = true
+  omits_defaults = true
+}
+
+pub fn Review.weekend(self) -> Weekend { Weekend { begins: @weekend_begins, ends: @weekend_ends } }
+
+pub fn Review.with_weekend(self, weekend: Weekend) -> Review {
+  Review { ..self, weekend_begins: weekend.begins, weekend_ends: weekend.ends }
+}
 
 pub fn Review.change(edit self, side: Side, change: Change) {
   // Nothing that's done to one pattern alters the other.
@@ -41,6 +54,7 @@ pub fn Review.parts_unlike(self, other: Review) -> List<Text> {
   if @present != other.present { parts.push("the present pattern") }
   if @proposed != other.proposed { parts.push("the proposed pattern") }
   if @terms != other.terms { parts.push("the council’s terms") }
+  if @weekend() != other.weekend() { parts.push("the council’s weekend") }
   if @year != other.year { parts.push("the year") }
   if @clocks != other.clocks { parts.push("the clocks") }
   if @response != other.response { parts.push("the council’s response") }

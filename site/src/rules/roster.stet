@@ -3,7 +3,7 @@
 import time
 import ./pattern { Pattern, duty_on, ends_at, starts_at }
 import ./shifts { Duty, minutes_per_day }
-import ./weekends
+import ./weekends { Weekend }
 import ./year { Year, weekday, winter_time }
 
 pub const saturday = 5
@@ -23,16 +23,16 @@ pub type Roster {
   claim every day in @days { day.duty != :off or day.minutes == 0 }
   claim every day in @days { day.minutes >= 0 }
 
-pub fn unroll(pattern: Pattern, crew: Int, year: Year) -> Roster {
+pub fn unroll(pattern: Pattern, crew: Int, year: Year, weekend: Weekend) -> Roster {
   require 0 <= crew < pattern.offsets.size
-  claim is_unrolled(result, pattern, crew, year)
+  claim is_unrolled(result, pattern, crew, year, weekend)
 
   origin = pattern.first_monday.day_number() + pattern.offsets[crew]
   var days = List<Day>()
   for number in year.first_day..year.end_day {
     invariant days.size == number - year.first_day
 
-    days.push(unroll_day(pattern, origin, year, number))
+    days.push(unroll_day(pattern, origin, year, weekend, number))
   }
 
   minutes = days.sum(day => day.minutes)
@@ -40,16 +40,29 @@ pub fn unroll(pattern: Pattern, crew: Int, year: Year) -> Roster {
 }
 
 // Every day of the year is there once, and has what the cycle gives the crew on it.
-pub spec fn is_unrolled(roster: Roster, pattern: Pattern, crew: Int, year: Year) -> Bool {
+pub spec fn is_unrolled(
+  roster: Roster,
+  pattern: Pattern,
+  crew: Int,
+  year: Year,
+  weekend: Weekend,
+) -> Bool {
   0 <= crew < pattern.offsets.size
     and roster.origin == pattern.first_monday.day_number() + pattern.offsets[crew]
     and roster.days.size == year.end_day - year.first_day
     and every i, day in roster.days {
-      day.number == year.first_day + i and follows_pattern(day, pattern, roster.origin, year)
+      day.number == year.first_day + i
+        and follows_pattern(day, pattern, roster.origin, year, weekend)
     }
 }
 
-pub spec fn follows_pattern(day: Day, pattern: Pattern, origin: Int, year: Year) -> Bool {
+pub spec fn follows_pattern(
+  day: Day,
+  pattern: Pattern,
+  origin: Int,
+  year: Year,
+  weekend: Weekend,
+) -> Bool {
   place = day.number - origin
   midnight = origin * minutes_per_day
   day.duty == duty_on(pattern, place)
@@ -57,11 +70,17 @@ pub spec fn follows_pattern(day: Day, pattern: Pattern, origin: Int, year: Year)
       == winter_time(year, midnight + ends_at(pattern, place))
         - winter_time(year, midnight + starts_at(pattern, place))
     and day.begins_free_weekend
-      == (weekday(day.number) == saturday and weekends.is_untouched(pattern, place))
+      == (weekday(day.number) == saturday and weekends.is_off(pattern, weekend, place))
 }
 
-fn unroll_day(pattern: Pattern, origin: Int, year: Year, number: time.DayNumber) -> Day {
-  claim result.number == number and follows_pattern(result, pattern, origin, year)
+fn unroll_day(
+  pattern: Pattern,
+  origin: Int,
+  year: Year,
+  weekend: Weekend,
+  number: time.DayNumber,
+) -> Day {
+  claim result.number == number and follows_pattern(result, pattern, origin, year, weekend)
 
   place = number - origin
   Day {
@@ -72,7 +91,7 @@ fn unroll_day(pattern: Pattern, origin: Int, year: Year, number: time.DayNumber)
     } else {
       0
     },
-    begins_free_weekend: weekday(number) == saturday and weekends.is_free(pattern, place),
+    begins_free_weekend: weekday(number) == saturday and weekends.is_free(pattern, weekend, place),
   }
 }
 

@@ -4,11 +4,24 @@ import zone
 import ./pattern { Offset, Pattern }
 import ./shifts { AddedShift, Duty, Hours, Times, added_duties, eight_hour_times }
 import ./templates { read_days }
+import ./weekends { Weekend }
 import ./year { Clocks }
 
 pub fn date(text: Str) -> time.Date { time.Date.parse(text) else panic("that isn't a date") }
 
 pub fn hours(start: Int, end: Int) -> Hours { Hours { start: start * 60, end: end * 60 } }
+
+// A weekend from times such as "Friday 18:00".
+pub fn between(begins: Str, ends: Str) -> Weekend {
+  Weekend { begins: from_saturday(begins), ends: from_saturday(ends) }
+}
+
+fn from_saturday(text: Str) -> Int {
+  (day, some(clock)) = text.cut(' ') else panic("that has no time")
+  place = ["Friday", "Saturday", "Sunday", "Monday"].find(day) else panic("that isn't a day")
+  digits = clock.replace(":", "").to_int() else panic("that isn't a time")
+  (place - 1) * 1440 + digits / 100 * 60 + digits % 100
+}
 
 // Hours that lie on each side of midnight, and across it.
 pub fn unusual_times() -> List<Times> {

@@ -4,7 +4,7 @@ import ./rest { After, Rest, applies, next_shift, rest_after }
 import ./roster { Roster, is_unrolled, saturday, unroll }
 import ./runs { is_marked, never_exceeds }
 import ./shifts { Span, minutes_per_day }
-import ./weekends
+import ./weekends { Weekend }
 import ./year { Year, winter_time }
 
 part lemmas/schedule
@@ -12,17 +12,18 @@ part lemmas/schedule
 pub type Schedule {
   pub readonly pattern: Pattern,
   pub readonly year: Year,
+  pub readonly weekend: Weekend,
   pub readonly rosters: List<Roster>,
 }
   claim @rosters.size == @pattern.offsets.size
-  claim every crew, roster in @rosters { is_unrolled(roster, @pattern, crew, @year) }
+  claim every crew, roster in @rosters { is_unrolled(roster, @pattern, crew, @year, @weekend) }
 
-pub fn Schedule.new(pattern: Pattern, year: Year) -> Schedule {
-  claim result.pattern == pattern and result.year == year
+pub fn Schedule.new(pattern: Pattern, year: Year, weekend: Weekend) -> Schedule {
+  claim result.pattern == pattern and result.year == year and result.weekend == weekend
 
   var rosters = List<Roster>()
-  for crew in 0..pattern.offsets.size { rosters.push(unroll(pattern, crew, year)) }
-  Schedule { pattern, year, rosters }
+  for crew in 0..pattern.offsets.size { rosters.push(unroll(pattern, crew, year, weekend)) }
+  Schedule { pattern, year, weekend, rosters }
 }
 
 // A calendar day on which the crew begins the cycle.
@@ -100,17 +101,22 @@ pub fn Schedule.rests(self, crew: Int, after: After) -> List<Span> {
 }
 
 // Weeks are counted from the pattern's first Monday, and `week` may be any number.
-pub spec fn has_weekend_off(pattern: Pattern, crew: Int, week: Int) -> Bool {
+pub spec fn has_weekend_off(pattern: Pattern, weekend: Weekend, crew: Int, week: Int) -> Bool {
   require 0 <= crew < pattern.offsets.size
 
-  weekends.is_clear(pattern, 7 * week + 5 - pattern.offsets[crew])
+  weekends.is_clear(pattern, weekend, 7 * week + 5 - pattern.offsets[crew])
 }
 
-pub spec fn gets_weekends_off(pattern: Pattern, crew: Int, most_in_a_row: Int) -> Bool {
+pub spec fn gets_weekends_off(
+  pattern: Pattern,
+  weekend: Weekend,
+  crew: Int,
+  most_in_a_row: Int,
+) -> Bool {
   require 0 <= crew < pattern.offsets.size
 
   every first: Int {
-    any week in first..=first + most_in_a_row { has_weekend_off(pattern, crew, week) }
+    any week in first..=first + most_in_a_row { has_weekend_off(pattern, weekend, crew, week) }
   }
 }
 
@@ -120,21 +126,24 @@ pub proof fn calendar_has_those_weekends(schedule: Schedule, crew: Int) {
   claim every day in schedule.rosters[crew].days {
     since = day.number - schedule.pattern.first_monday.day_number()
     day.begins_free_weekend
-      == (since.floor_mod(7) == 5 and has_weekend_off(schedule.pattern, crew, since.floor_div(7)))
+      == (since.floor_mod(7) == 5
+        and has_weekend_off(schedule.pattern, schedule.weekend, crew, since.floor_div(7)))
   }
 }
 
-// For each weekend of one cycle, whether a shift of this crew's touches it.
+// For each weekend of one cycle, whether a shift of this crew's takes it.
 pub fn Schedule.worked_weekends(self, crew: Int) -> List<Bool> {
   require 0 <= crew < @rosters.size
   claim result.size == @pattern.weeks()
   claim every limit: Size {
-    never_exceeds(result, limit) == gets_weekends_off(@pattern, crew, limit)
+    never_exceeds(result, limit) == gets_weekends_off(@pattern, @weekend, crew, limit)
   }
 
   first = saturday - @pattern.offsets[crew]
-  worked =
-    List.filled_by(@pattern.weeks(), week => not weekends.is_free(@pattern, first + 7 * week))
-  proof one_lap_of_weekends(@pattern, crew, worked)
+  worked = List.filled_by(
+    @pattern.weeks(),
+    week => not weekends.is_free(@pattern, @weekend, first + 7 * week),
+  )
+  proof one_lap_of_weekends(@pattern, @weekend, crew, worked)
   worked
 }

@@ -1,50 +1,98 @@
-// A weekend runs from Saturday 00:00 to Monday 00:00, and is free only if no shift touches it.
+// A weekend has the hours that the council sets, and is free only if no shift touches it. Friday's
+// night shift costs it even if it's over by then.
+import ./nights { counts_as_night, is_night }
 import ./pattern { Pattern, duty_on, ends_at, starts_at }
 import ./shifts { Span, minutes_per_day }
 
-pub fn span(saturday: Int) -> Span {
-  Span { start: 0, end: 2 * minutes_per_day }.days_later(saturday)
+// These are minutes by the clock from Saturday 00:00. A weekend begins from Friday 12:00 to
+// Saturday 12:00, and ends from Sunday 12:00 to Monday 12:00.
+pub type Beginning = Int where -12 * 60 <= it <= 12 * 60
+pub type Ending = Int where 36 * 60 <= it <= 60 * 60
+
+pub data Weekend { begins: Beginning, ends: Ending }
+
+pub const saturday_and_sunday = Weekend { begins: 0, ends: 2 * minutes_per_day }
+
+pub fn Weekend.span(self, saturday: Int) -> Span {
+  Span { start: @begins, end: @ends }.days_later(saturday)
 }
 
-pub spec fn is_touched_by(pattern: Pattern, saturday: Int, day: Int) -> Bool {
+pub spec fn is_touched_by(pattern: Pattern, weekend: Weekend, saturday: Int, day: Int) -> Bool {
   duty_on(pattern, day) != :off
-    and ends_at(pattern, day) > saturday * minutes_per_day
-    and starts_at(pattern, day) < (saturday + 2) * minutes_per_day
+    and ends_at(pattern, day) > saturday * minutes_per_day + weekend.begins
+    and starts_at(pattern, day) < saturday * minutes_per_day + weekend.ends
 }
 
-pub spec fn is_untouched(pattern: Pattern, saturday: Int) -> Bool {
-  every day: Int { not is_touched_by(pattern, saturday, day) }
+pub spec fn is_untouched(pattern: Pattern, weekend: Weekend, saturday: Int) -> Bool {
+  every day: Int { not is_touched_by(pattern, weekend, saturday, day) }
+}
+
+pub spec fn works_friday_night(pattern: Pattern, saturday: Int) -> Bool {
+  counts_as_night(pattern.times, duty_on(pattern, saturday - 1))
+    and ends_at(pattern, saturday - 1) > saturday * minutes_per_day
+}
+
+pub spec fn is_off(pattern: Pattern, weekend: Weekend, saturday: Int) -> Bool {
+  is_untouched(pattern, weekend, saturday) and not works_friday_night(pattern, saturday)
 }
 
 // The same for a Saturday whose number has no limit. No shift is long enough to reach it from afar.
-pub spec fn is_clear(pattern: Pattern, saturday: Int) -> Bool {
-  every day in saturday - 7..saturday + 7 { not is_touched_by(pattern, saturday, day) }
+pub spec fn is_clear(pattern: Pattern, weekend: Weekend, saturday: Int) -> Bool {
+  not works_friday_night(pattern, saturday) and every day in saturday - 7..saturday + 7 {
+    not is_touched_by(pattern, weekend, saturday, day)
+  }
 }
 
 // `saturday` is the day of the cycle that a crew has reached on that Saturday.
-pub fn is_free(pattern: Pattern, saturday: Int) -> Bool {
-  claim result == is_untouched(pattern, saturday)
+pub fn is_free(pattern: Pattern, weekend: Weekend, saturday: Int) -> Bool {
+  claim result == is_off(pattern, weekend, saturday)
 
-  // Whatever the shifts' hours, nobody who works Friday night is told that their weekend is free.
+  // Only a weekend that begins after Saturday 00:00 can be lost without being touched.
+  claim if weekend.begins <= 0 { result == is_untouched(pattern, weekend, saturday) }
+
+  // Whatever the shifts' hours and the weekend's, nobody who works Friday night is told that their
+  // weekend is free.
   claim if result {
     not pattern.times.is_night_shift(duty_on(pattern, saturday - 1))
   }
 
-  claim if result { duty_on(pattern, saturday) == :off }
-  claim if result {
-    sunday = duty_on(pattern, saturday + 1)
-    sunday == :off or pattern.times.is_night_shift(sunday)
+  // Saturday's shift has to be over before it, and Sunday's has to begin after it.
+  claim if result and duty_on(pattern, saturday) != :off {
+    weekend.begins > 0 and ends_at(pattern, saturday) <= saturday * minutes_per_day + weekend.begins
   }
 
-  // Even Thursday's night could reach Saturday, if it began on Friday morning and were very long.
-  for day in saturday - 2..saturday + 2 {
-    invariant every earlier in saturday - 2..day { not is_touched_by(pattern, saturday, earlier) }
+  claim if result and duty_on(pattern, saturday + 1) != :off {
+    starts_at(pattern, saturday + 1) >= saturday * minutes_per_day + weekend.ends
+      and (weekend.ends < 2 * minutes_per_day
+        or pattern.times.is_night_shift(duty_on(pattern, saturday + 1)))
+  }
 
-    if pattern.shift(day) is some(shift) and shift.touches(span(saturday)) {
-      prove is_touched_by(pattern, saturday, day)
-      return false
+  not is_touched(pattern, weekend, saturday) and not follows_a_night(pattern, saturday)
+}
+
+pub fn is_touched(pattern: Pattern, weekend: Weekend, saturday: Int) -> Bool {
+  claim result != is_untouched(pattern, weekend, saturday)
+
+  // Thursday's night can last into Friday or even Saturday, and Monday's early can begin too soon.
+  for day in saturday - 2..saturday + 3 {
+    invariant every earlier in saturday - 2..day {
+      not is_touched_by(pattern, weekend, saturday, earlier)
+    }
+
+    if pattern.shift(day) is some(shift) and shift.touches(weekend.span(saturday)) {
+      prove is_touched_by(pattern, weekend, saturday, day)
+      return true
     }
   }
 
-  true
+  false
+}
+
+// An early shift in Friday's own small hours may count as a night, but isn't Friday's night shift.
+fn follows_a_night(pattern: Pattern, saturday: Int) -> Bool {
+  claim result == works_friday_night(pattern, saturday)
+
+  friday = pattern.duty(saturday - 1)
+  shift = pattern.times.span(friday) else return false
+  shift.end > minutes_per_day and is_night(pattern.times, friday)
 }

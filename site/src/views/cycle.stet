@@ -152,14 +152,20 @@ view Weeks(pattern: Pattern) {
   <div class="weeks duty-{painting.brush.name}" role="group" aria-label="Days of the cycle">
     <WeekdayNames/>
     for week in 0..pattern.weeks() {
-      <Week pattern={pattern} verdicts={state.shown_verdicts} week={week} data-week={week + 1}>
+      <Week
+        pattern={pattern}
+        weekend={state.weekend}
+        verdicts={state.shown_verdicts}
+        week={week}
+        data-week={week + 1}
+      >
         for day in week * 7..week * 7 + 7 { <DayButton pattern={pattern} day={day}/> }
         <NightHandles pattern={state.before_draft} week={week}/>
       </Week>
     }
     <p class="join"><Icon name={icons.repeat}/>"The join, where the cycle begins again"</p>
     <div class="again" aria-hidden="true">
-      <Week pattern={pattern} verdicts={state.shown_verdicts} week={0}/>
+      <Week pattern={pattern} weekend={state.weekend} verdicts={state.shown_verdicts} week={0}/>
     </div>
   </div>
 }

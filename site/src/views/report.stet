@@ -56,7 +56,7 @@ view Outline(side: Side, pattern: Pattern, verdicts: [Verdict]) {
     <div class="chart">
       <WeekdayNames/>
       for week in 0..pattern.weeks() {
-        <Week pattern={pattern} verdicts={verdicts} week={week}/>
+        <Week pattern={pattern} weekend={state.weekend} verdicts={verdicts} week={week}/>
       }
     </div>
     <p>"{shift_times(pattern)}. {offsets(pattern)}. {staffing(pattern, cover.gaps(pattern))}"</p>

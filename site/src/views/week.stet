@@ -3,7 +3,7 @@ import ../rules/breaches { Breach, Verdict }
 import ../rules/pattern { Pattern }
 import ../rules/roster { saturday }
 import ../rules/shifts { Span, minutes_per_day }
-import ../rules/weekends
+import ../rules/weekends { Weekend }
 import ./timeline { Piece, pieces }
 import ./words
 
@@ -18,7 +18,14 @@ pub view WeekdayNames() {
 }
 
 // `children` are laid under the drawing, one to a day.
-pub view Week(pattern: Pattern, verdicts: [Verdict], week: Int, children: view(), ...div) {
+pub view Week(
+  pattern: Pattern,
+  weekend: Weekend,
+  verdicts: [Verdict],
+  week: Int,
+  children: view(),
+  ...div,
+) {
   <div class="week" ...>
     <span class="week-number"><span>"Week "</span>"{week + 1}"</span>
     <div class="days track">
@@ -30,7 +37,7 @@ pub view Week(pattern: Pattern, verdicts: [Verdict], week: Int, children: view()
         }
       </div>
     </div>
-    <Weekend pattern={pattern} day={week * 7 + saturday}/>
+    <WeekendNote pattern={pattern} weekend={weekend} day={week * 7 + saturday}/>
   </div>
 }
 
@@ -91,11 +98,11 @@ fn flag(pattern: Pattern, breach: Breach) -> (Span, Text)? {
   }
 }
 
-view Weekend(pattern: Pattern, day: Int) {
+view WeekendNote(pattern: Pattern, weekend: Weekend, day: Int) {
   looks_free = pattern.duty(day) == :off and pattern.duty(day + 1) == :off
   friday = pattern.duty(day - 1)
 
-  if weekends.is_free(pattern, day) {
+  if weekends.is_free(pattern, weekend, day) {
     <span class="weekend is-free">"Free"</span>
   } else if looks_free and pattern.times.is_night_shift(friday) {
     <span class="weekend is-spoiled">"Lost to Friday night"</span>

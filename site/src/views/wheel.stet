@@ -2,7 +2,6 @@
 import ../rules/pattern { Pattern, crew_names }
 import ../rules/roster { saturday }
 import ../rules/shifts { Span, minutes_per_day }
-import ../rules/weekends
 import ../state
 import ./dial { center, inner_radius, outer_radius }
 import ./words
@@ -65,7 +64,7 @@ view Face(pattern: Pattern) {
     degrees = (F64(week) + 0.5) * 360.0 / F64(weeks)
     (x, y) = dial.point(degrees / 360.0, outer_radius + 15.0)
     upright = if 90.0 < degrees < 270.0 { degrees + 180.0 } else { degrees }
-    <Wedge pattern={pattern} span={weekends.span(week * 7 + saturday)} class="weekend-wedge"/>
+    <Wedge pattern={pattern} span={state.weekend.span(week * 7 + saturday)} class="weekend-wedge"/>
     <text class="caption" transform="translate({x} {y}) rotate({upright})">"Week {week + 1}"</text>
   }
 }

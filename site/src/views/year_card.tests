@@ -5,6 +5,7 @@ import ../rules/review { example }
 import ../rules/roster { unroll }
 import ../rules/samples { drawn, hours, three_shifts, unusual_times }
 import ../rules/shifts { Duty }
+import ../rules/weekends { saturday_and_sunday }
 import ../rules/year { Year }
 
 with test_tabs
@@ -99,7 +100,7 @@ test "the calendar names every shift that's counted, whatever its weekday and ho
   tab.click("Unroll the year")
   for crew in 0..7 {
     tab.click("Crew {crew_names[crew]}")
-    counted = unroll(proposed, crew, Year(2027, :central_europe))
+    counted = unroll(proposed, crew, Year(2027, :central_europe), saturday_and_sunday)
     for duty in [Duty.early, :late, :night] {
       expect tab.count(css(".date[aria-label*='{proposed.times.label(duty)}, ']"))
         == counted.count(duty)

@@ -27,16 +27,16 @@ proof fn short_or_cut_short(
 }
 
 // Only one length is within just those limits that a crew keeps, so it has at most one such breach.
-proof fn one_longest(pattern: Pattern, crew: Int, limit: Limit, longest: Int?) {
+proof fn one_longest(pattern: Pattern, weekend: Weekend, crew: Int, limit: Limit, longest: Int?) {
   require 0 <= crew < pattern.offsets.size
   require if longest is some(length) { 0 <= length <= pattern.weeks() }
   require every other: Size {
-    gets_weekends_off(pattern, crew, other) == meaning.is_within(longest, other)
+    gets_weekends_off(pattern, weekend, crew, other) == meaning.is_within(longest, other)
   }
 
   claim every breach: Breach {
     if breach is :weekend_run(named, quoted) and named == crew {
-      meaning.is_weekend_run_breach(pattern, limit, breach)
+      meaning.is_weekend_run_breach(pattern, weekend, limit, breach)
         == (quoted == longest and not meaning.is_within(longest, limit))
     }
   }
