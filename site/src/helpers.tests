@@ -2,7 +2,7 @@ import json
 import test_tabs { BrowserTab, css, open_tab }
 import ./rules/pattern { Offset, Pattern }
 import ./rules/review { Review, example }
-import ./rules/samples { drawn, three_shifts }
+import ./rules/samples { between, drawn, three_shifts }
 import ./rules/terms { Term }
 
 pub const example_cycle = "NNN--LL LLLNN-- --ELLEE EE-EENN"
@@ -30,6 +30,12 @@ pub fn long_weekends() -> Review {
   var review = Review { ..example(2027), proposed, clocks: :unchanging }
   for term in [Term.shift_run, :free_weekends, :weekend_run] { review.terms.set(term, none) }
   review
+}
+
+// The same with all of the example's limits, and a weekend from Friday 18:00 to Monday 06:00.
+pub fn with_longer_weekend() -> Review {
+  review = Review { ..long_weekends(), terms: example(2027).terms }
+  review.with_weekend(between("Friday 18:00", "Monday 06:00"))
 }
 
 pub fn kept(tab: BrowserTab) -> Review? {

@@ -33,6 +33,7 @@ view DateCell(day: Day, times: Times, is_free: Bool) {
   shift = "{times.label(day.duty)}, {words.duration(day.minutes)}"
   what = match (is_free, day.duty) {
     (true, :off) => "Free weekend"
+    (true, _) if day.begins_free_weekend => "{shift}, then a free weekend"
     (true, _) => "Free weekend, then {shift}"
     (false, :off) => "Off"
     (false, _) => shift

@@ -149,7 +149,10 @@ view Method() {
     "Rest and runs are followed across the join where the cycle repeats. "
     "A shift counts as a night if it’s drawn as Night or marked as a night shift, or if three hours or more of it in all, by the clock, fall between 23:00 and 06:00. "
     "Nights of any kind that are drawn on consecutive days are one run, and the rest after nights follows the last of them. "
-    "A weekend runs from Saturday 00:00 to Monday 00:00, and is free only if no shift touches it, including Friday’s night shift. "
+    "A weekend runs from {words.weekend_time(state.weekend.begins)} to {words.weekend_time(state.weekend.ends)}, and is free only if no shift touches it, including Friday’s night shift. "
+    if state.weekend.begins > 0 {
+      "That shift costs the weekend even if it ends before the weekend begins. "
+    }
     "It belongs to the year of its Saturday. "
     "Hours in seven days are the largest sum of the shifts drawn on any seven consecutive days of the repeated cycle, each whole and by the clock, so a clock change doesn’t alter it. "
     "A crew’s minutes are the sum of the shifts drawn on the year’s days, each from its start to its end. "

@@ -1,9 +1,10 @@
+import json
 import random
 import test_tabs { BrowserTab, css }
 import ../helpers { open, open_cycle, open_proposal }
 import ../rules/figures { Measure }
 import ../rules/review { Review, example }
-import ../rules/samples { drawn, hours, long_day, long_night, three_shifts, training }
+import ../rules/samples { between, drawn, hours, long_day, long_night, three_shifts, training }
 import ../rules/shifts { AddedShift, Hours }
 
 with test_tabs
@@ -199,6 +200,47 @@ test "twelve-hour weekends keep the terms on rest and nights, but make seven day
   expect rows(tab, ".outcomes").last()
     == "Hours in seven days | at most 60 hours | ✓ Kept | ✕ 64 h from Monday of week 1."
   expect proposed_figure(tab, :seven_days) == "✕ 64 h"
+}
+
+test "a longer weekend holds for both patterns, and changes only the figures on weekends" {
+  set_time_limit(120s)
+  longer = helpers.with_longer_weekend()
+  tab = open(review: longer.with_weekend(between("Saturday 00:00", "Monday 00:00")))
+  tab.click("Compare")
+  notes = css("[data-outline=proposed] .track + .weekend")
+  expect tab.texts(notes) == ["Worked", "Free", "Worked", "Free"]
+  expect tab.has_text(css(".method"), "from Saturday 00:00 to Monday 00:00, and")
+  var expected = rows(tab, ".by-crew")
+  for crew in 0..4 {
+    (free, run) = (crew * 11 + Int(Measure.free_weekends), crew * 11 + Int(Measure.weekend_run))
+    expect expected[free] == "Free weekends | 13 | 26 | +13"
+    expected[free] = "Free weekends | 13 | 13 | same"
+    expected[run] = "Weekends worked in a row | 3 | 3 | same"
+  }
+
+  tab.store(:local, "shift-review", json.encode(longer))
+  expect rows(tab, ".by-crew") == expected
+  expect tab.texts(notes) == ["Worked", "A shift runs into it", "Worked", "Free"]
+  expect tab.count(css(".marks[aria-label='13 of 52 weekends are free'] .free")) == 8 * 13
+  expect tab.has_text(css(".method"), "from Friday 18:00 to Monday 06:00, and")
+}
+
+test "the present pattern loses its weekends to the same hours" {
+  lates = drawn("LLLLL--")
+  review = Review { ..example(2027), present: lates, proposed: lates }
+  tab = open(review: review.with_weekend(between("Friday 21:59", "Monday 00:00")))
+  tab.click("Compare")
+  expect rows(tab, "[data-crew='0']")[8] == "Free weekends | ✕ 0 | ✕ 0 | same"
+  expect tab.texts(css(".outline .track + .weekend")).join(", ")
+    == "A shift runs into it, A shift runs into it"
+}
+
+test "the method says that Friday's night costs a weekend that begins after it" {
+  (begins, is_said) = each(("Saturday 00:00", false), ("Saturday 06:00", true))
+  tab = open(review: example(2027).with_weekend(between(begins, "Monday 00:00")))
+  tab.click("Compare")
+  expect tab.has_text(css(".method"), "even if it ends before the weekend begins") == is_said
+  expect proposed_figure(tab, :free_weekends) == "✕ 0"
 }
 
 test "long nights and ordinary ones are one run, and one heavy stretch, across the join" {

@@ -27,7 +27,7 @@ pub fn pieces(span: Span, week: Int, weeks: Int) -> List<Piece> {
   found
 }
 
-fn percent(minutes: Int) -> F64 { F64(minutes) * 100.0 / F64(minutes_per_week) }
+pub fn percent(minutes: Int) -> F64 { F64(minutes) * 100.0 / F64(minutes_per_week) }
 
 test "a span across the join ends the last row and begins the first" {
   span = Span { start: minutes_per_week * 7 / 4, end: minutes_per_week * 5 / 2 }

@@ -10,14 +10,21 @@
 .days { display: grid; grid-template-columns: repeat(7, minmax(0, 1fr)) }
 .names .days { text-align: center }
 
-/* The background has a line at each midnight, and a shade over Saturday and Sunday. */
+/* The background has a line at each midnight, and a shade over the weekend. One that ends on
+   Monday comes back at the start of the row. */
 .track {
   position: relative;
   height: var(--track-height, 3.7rem);
   border-radius: 6px;
   background:
     linear-gradient(to left, var(--card) 2px, transparent 2px) 1px 0 / calc(100% / 7) 100%,
-    linear-gradient(to right, var(--weekday) calc(500% / 7), var(--weekend) 0);
+    linear-gradient(
+      to right,
+      var(--weekend) calc(var(--ends) - 100%),
+      var(--weekday) 0 var(--begins),
+      var(--weekend) 0 var(--ends),
+      var(--weekday) 0
+    );
 }
 
 .drawing { position: absolute; inset: 0; pointer-events: none }

@@ -4,7 +4,7 @@ import ../rules/pattern { Pattern }
 import ../rules/roster { saturday }
 import ../rules/shifts { Span, minutes_per_day }
 import ../rules/weekends { Weekend }
-import ./timeline { Piece, pieces }
+import ./timeline { Piece, percent, pieces }
 import ./words
 
 pub view WeekdayNames() {
@@ -26,9 +26,15 @@ pub view Week(
   children: view(),
   ...div,
 ) {
+  shaded = weekend.span(saturday)
+
   <div class="week" ...>
     <span class="week-number"><span>"Week "</span>"{week + 1}"</span>
-    <div class="days track">
+    <div
+      class="days track"
+      style.--begins="{percent(shaded.start).round_to(2)}%"
+      style.--ends="{percent(shaded.end).round_to(2)}%"
+    >
       children()
       <div class="drawing" aria-hidden="true">
         <Blocks pattern={pattern} week={week}/>
@@ -99,18 +105,27 @@ fn flag(pattern: Pattern, breach: Breach) -> (Span, Text)? {
 }
 
 view WeekendNote(pattern: Pattern, weekend: Weekend, day: Int) {
-  looks_free = pattern.duty(day) == :off and pattern.duty(day + 1) == :off
-  friday = pattern.duty(day - 1)
+  hours = weekend.span(day)
+  looks_free = not is_drawn_in(pattern, day, hours) and not is_drawn_in(pattern, day + 1, hours)
+  is_lost_to_friday = pattern.times.is_night_shift(pattern.duty(day - 1))
+    or not weekends.is_touched(pattern, weekend, day)
 
   if weekends.is_free(pattern, weekend, day) {
     <span class="weekend is-free">"Free"</span>
-  } else if looks_free and pattern.times.is_night_shift(friday) {
+  } else if looks_free and is_lost_to_friday {
     <span class="weekend is-spoiled">"Lost to Friday night"</span>
   } else if looks_free {
     <span class="weekend is-spoiled">"A shift runs into it"</span>
   } else {
     <span class="weekend">"Worked"</span>
   }
+}
+
+// Whether a day has a shift, other than one in the part of it that the weekend leaves out.
+fn is_drawn_in(pattern: Pattern, day: Int, weekend: Span) -> Bool {
+  shift = pattern.shift(day) else return false
+  shift.touches(weekend)
+    or (weekend.start <= day * minutes_per_day and (day + 1) * minutes_per_day <= weekend.end)
 }
 
 pub view OffsetNote(pattern: Pattern) {

@@ -1,7 +1,8 @@
 // How times and dates are written on the page.
 import time
 import ../rules/entries { limit_text }
-import ../rules/shifts { Duty, Hours, Times }
+import ../rules/roster { saturday }
+import ../rules/shifts { Duty, Hours, Times, minutes_per_day }
 import ../rules/terms { Limit, Term }
 
 pub const weekdays = ["Monday", "Tuesday", "Wednesday", "Thursday", "Friday", "Saturday", "Sunday"]
@@ -18,6 +19,13 @@ pub fn duration(minutes: Int) -> Text {
 pub fn clock(minute: Int) -> Text { "{(minute / 60).zero_pad(2)}:{(minute % 60).zero_pad(2)}" }
 
 pub fn clock_range(hours: Hours) -> Text { "{clock(hours.start)}–{clock(hours.end)}" }
+
+// A weekend's beginning or end, which is in minutes from Saturday 00:00.
+pub fn weekend_time(minute: Int) -> Text {
+  "{weekend_day(minute.floor_div(minutes_per_day))} {clock(minute.floor_mod(minutes_per_day))}"
+}
+
+pub fn weekend_day(from_saturday: Int) -> Text { weekdays[(saturday + from_saturday) % 7] }
 
 // An added shift's letter can't be guessed from its name.
 pub fn lettered(times: Times, duty: Duty) -> Text {
@@ -54,3 +62,6 @@ expect [0, 1, 60, 61, 660].map(minutes => limit(:rest, minutes)) == [
 
 expect [0, 485, -30, 131_040].map(duration) == ["0 h", "8 h 05", "−30 min", "2,184 h"]
 expect cycle_day(29, 4) == "Tuesday of week 1"
+
+expect [-1, 0, 2879, 2880].map(weekend_time)
+  == ["Friday 23:59", "Saturday 00:00", "Sunday 23:59", "Monday 00:00"]

@@ -3,7 +3,7 @@ import test_tabs { BrowserTab, css }
 import ../helpers { open, open_cycle }
 import ../rules/review { example }
 import ../rules/roster { unroll }
-import ../rules/samples { drawn, hours, three_shifts, unusual_times }
+import ../rules/samples { between, drawn, hours, three_shifts, unusual_times }
 import ../rules/shifts { Duty }
 import ../rules/weekends { saturday_and_sunday }
 import ../rules/year { Year }
@@ -90,6 +90,27 @@ test "Sunday's night shows on the calendar, even if it begins after a free weeke
   tab.click("Unroll the year")
   expect tab.attribute(css("[aria-label^='10 January']"), "aria-label")
     == "10 January 2027: Free weekend, then Night, 8 h"
+}
+
+test "a free weekend's Saturday and Sunday are framed, whatever its hours" {
+  var proposed = drawn("-----EN ----L--")
+  proposed.times.early = hours(4, 12)
+  review = Review { ..example(2027), proposed }
+  tab = open(review: review.with_weekend(between("Saturday 12:00", "Sunday 22:00")))
+  tab.click("Unroll the year")
+  expect dates(tab, 2, "free") == "6 7 13 14 20 21 27 28"
+  expect [6, 7].map(
+    day => tab.attribute(css("[aria-label^='{day} February']"), "aria-label") else ""
+  )
+    == [
+      "6 February 2027: Early, 8 h, then a free weekend",
+      "7 February 2027: Free weekend, then Night, 8 h",
+    ]
+
+  idle = Review { ..example(2027), proposed: drawn("------- ----L--") }
+  other = open(review: idle.with_weekend(between("Friday 12:00", "Monday 12:00")))
+  other.click("Unroll the year")
+  expect dates(other, 2, "free") == "6 7 20 21"
 }
 
 test "the calendar names every shift that's counted, whatever its weekday and hours" {
