@@ -36,6 +36,9 @@ view Page() {
 
     // One behind a pattern's dialog could turn to the other pattern, which would get the entry.
     if cycle.has_dialog { return }
+
+    // One behind the weekend's would go unseen.
+    if terms_card.has_dialog { return }
     if event.key == "Escape" { state.drop_draft() }
     match @listener.press(event, @commands) else return {
       :undo => state.undo()

@@ -83,6 +83,16 @@ test "five added shifts with the widest names fit a phone and the printout" {
   }
 }
 
+test "the weekend's row and its dialog fit a phone" {
+  tab = open()
+  tab.resize(360, 740)
+  helpers.set_weekend(tab, begins: "Saturday 12:01")
+  box = tab.bounding_box(css("dialog"))
+  expect not tab.overflows_horizontally(css("dialog")) and 0.0 <= box.x <= 360.0 - box.width
+  tab.click("Cancel")
+  expect not tab.overflows_horizontally(css(".weekend-hours"))
+}
+
 // `digits` are a script's own, from 0 to 9.
 fn written_in(digits: Str, number: Int) -> Text {
   var text = "{number}", value = 0

@@ -244,6 +244,7 @@ test "a review from before added shifts opens with none, and with the same verdi
   tab.reload()
   expect Term.all.map(term => tab.value(term.title)) == ["11:30", "48", "4", "7", "12", "3", ""]
   expect cycle(tab) == example_cycle and tab.count(css(".brush")) == 4
+  expect helpers.shown_weekend(tab) == "Saturday 00:00 to Monday 00:00"
   expect tab.texts(css(".sides .badge")) == ["Keeps every term", "Breaks 4 of 6 terms"]
   expect Term.all.filter_map(
     term => tab.attribute(css("[data-term={term.name}] .outcome"), "aria-label")
@@ -271,6 +272,35 @@ test "any limits come back from a file, and from the browser" (terms: Terms) {
   review = Review { ..example(2027), terms }
   expect read_review(json.encode(ReviewFile { review: Flat(review) })) == review
   expect json.try_decode<Review>(json.encode(review)) == review
+}
+
+test "a longer weekend outlasts a reload and a file" {
+  set_time_limit(120s)
+  review = helpers.with_longer_weekend()
+  tab = open(review: review.with_weekend(saturday_and_sunday))
+  helpers.set_weekend(tab, begins: "Friday 18:00", ends: "Monday 06:00")
+  tab.click("Compare")
+  report = tab.texts(css(".report"))
+  tab.reload()
+  tab.click("Save to a file")
+  other = open_tab("/", browser: "another member's")
+  choose(other, tab.downloads()[0].text())
+  for each_tab in [tab, other] {
+    expect kept(each_tab) == review
+    expect helpers.shown_weekend(each_tab) == "Friday 18:00 to Monday 06:00"
+    each_tab.click("Compare")
+    expect each_tab.texts(css(".report")) == report
+  }
+}
+
+test "a review from before weekends could be moved brings back Saturday and Sunday" {
+  tab = open(review: helpers.with_longer_weekend())
+  choose(tab, before_added_shifts.replace(`"stet_version":2,`, ""))
+  tab.click("Open without saving")
+  expect helpers.shown_weekend(tab) == "Saturday 00:00 to Monday 00:00"
+  tab.click("Compare")
+  expect tab.texts(css("[data-crew='0'] tbody td"))[32..40].join(" | ")
+    == "Free weekends | 13 | ✕ 0 | −13 | Weekends worked in a row | 3 | ✕ no end | more"
 }
 
 test "any weekend comes back from a file, and from the browser" (weekend: Weekend) {

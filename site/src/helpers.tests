@@ -51,6 +51,20 @@ pub fn findings(tab: BrowserTab, term: Term) -> List<Text> {
   tab.texts(css("[data-term={term.name}] .findings p"))
 }
 
+// Enters times such as "Friday 18:00" in the dialog, and leaves alone one that's empty.
+pub fn set_weekend(tab: BrowserTab, begins: Str = "", ends: Str = "") {
+  tab.click("Change the weekend")
+  for (label, text) in [("Weekend begins", begins), ("Weekend ends", ends)] {
+    (day_name, some(clock)) = text.cut(' ') else continue
+    tab.type("{label} on", day_name)
+    tab.type("{label} at", clock)
+  }
+
+  tab.click("Save")
+}
+
+pub fn shown_weekend(tab: BrowserTab) -> Text { tab.texts(css(".weekend-hours dd")).join(" to ") }
+
 // What each toast says, without its button.
 pub fn toasts(tab: BrowserTab) -> List<Text> {
   tab.texts(css(".toast")).map(text => text.replace(" ×", ""))

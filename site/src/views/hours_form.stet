@@ -1,15 +1,12 @@
 // A shift's start and end, as they're entered in a dialog.
 import time { TimeOfDay }
-import ../rules/shifts { Hours }
+import ../rules/shifts { Hours, MinuteOfDay }
 
 pub data HoursForm { start: TimeOfDay?, end: TimeOfDay? }
 pub data Mistake { advice: Text }
 
 pub fn HoursForm.new(hours: Hours) -> HoursForm {
-  HoursForm {
-    start: TimeOfDay.of(hours.start / 60, hours.start % 60, 0),
-    end: TimeOfDay.of(hours.end / 60, hours.end % 60, 0),
-  }
+  HoursForm { start: time_of_day(hours.start), end: time_of_day(hours.end) }
 }
 
 pub fn HoursForm.hours(self, name: Str) -> Hours {
@@ -22,4 +19,6 @@ pub fn HoursForm.hours(self, name: Str) -> Hours {
   Hours { start, end }
 }
 
-fn minute_of_day(time_of_day: TimeOfDay) -> Int { time_of_day.hour * 60 + time_of_day.minute }
+pub fn time_of_day(minute: MinuteOfDay) -> TimeOfDay? { TimeOfDay.of(minute / 60, minute % 60, 0) }
+
+pub fn minute_of_day(clock: TimeOfDay) -> Int { clock.hour * 60 + clock.minute }

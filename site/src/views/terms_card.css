@@ -7,7 +7,6 @@
   border-top: 1px solid var(--border);
 }
 
-.term:last-child { padding-bottom: 0 }
 h3 { margin: 0; font-size: 0.95rem }
 .limit, .findings { grid-column: 2; font-size: 0.85rem }
 .limit { display: flex; align-items: center; gap: 0.4rem; font-weight: 400; color: var(--muted-foreground) }
@@ -19,6 +18,20 @@ h3 { margin: 0; font-size: 0.95rem }
 
 .findings p { margin: 0.2rem 0 0; color: var(--destructive); line-height: 1.35; overflow-wrap: anywhere }
 .findings details { margin-top: 0.25rem }
+
+.weekend-hours {
+  display: flex;
+  flex-wrap: wrap;
+  align-items: center;
+  justify-content: space-between;
+  gap: 0.4rem;
+  padding-top: 0.65rem;
+  border-top: 1px solid var(--border);
+}
+
+dl { display: grid; grid-template-columns: auto auto; gap: 0 0.5rem; margin: 0; font-size: 0.85rem }
+dt { margin: 0; font-weight: 400; color: var(--muted-foreground) }
+dd { margin: 0; font-weight: 600 }
 
 @media (width >= 66rem) and (height >= 57rem) {
   .terms { position: sticky; top: 1rem }

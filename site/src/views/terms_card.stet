@@ -6,11 +6,14 @@ import ../rules/entries { limit_text, read_limit }
 import ../rules/terms { Limit, Term }
 import ../state
 import ./findings { findings }
+import ./weekend_dialog { WeekendDialog }
 import ./words
 
 const findings_at_a_glance = 3
 const count_advice = "Give a whole number from 0 to 999."
 const hours_advice = "Give 0 to 999 hours as “11”, “11.5”, “11,5” or “11:30”. A decimal has one or two places, and must come to whole minutes."
+
+pub var has_dialog = false
 
 pub view TermsCard() {
   <aside class="card stack terms" aria-label="The council’s terms">
@@ -20,8 +23,22 @@ pub view TermsCard() {
     </hgroup>
     <div>
       for verdict in state.shown_verdicts { <TermRow verdict={verdict}/> }
+      <WeekendRow/>
     </div>
+    if @has_dialog { <WeekendDialog on.close={@has_dialog = false}/> }
   </aside>
+}
+
+view WeekendRow() {
+  <div class="weekend-hours">
+    <dl>
+      <dt>"Weekend begins"</dt><dd>{words.weekend_time(state.weekend.begins)}</dd>
+      <dt>"Weekend ends"</dt><dd>{words.weekend_time(state.weekend.ends)}</dd>
+    </dl>
+    <button class="small" aria-label="Change the weekend" on.click={@has_dialog = true}>
+      "Change"
+    </button>
+  </div>
 }
 
 // The field holds text, since one that holds a Limit only says "This isn't valid."
