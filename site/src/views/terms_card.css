@@ -33,6 +33,6 @@ dl { display: grid; grid-template-columns: auto auto; gap: 0 0.5rem; margin: 0; 
 dt { margin: 0; font-weight: 400; color: var(--muted-foreground) }
 dd { margin: 0; font-weight: 600 }
 
-@media (width >= 66rem) and (height >= 57rem) {
+@media (width >= 66rem) and (height >= 61rem) {
   .terms { position: sticky; top: 1rem }
 }
