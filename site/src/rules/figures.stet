@@ -1,15 +1,15 @@
 // The figures by which a crew's year is compared under two patterns.
 import fields
-import ./breaches { Verdict, are_true_verdicts, verdicts }
+import ./breaches { Breach, Verdict, are_true_verdicts, verdicts }
 import ./load { heaviest, load_from, never_loads_over }
-import ./meaning { affects, gets_rest, keeps, never_runs_over }
+import ./meaning { affects, gets_rest, is_breach, keeps, never_runs_over }
 import ./nights { counts_as_night, duties_that_count, is_night, night_duties }
 import ./pattern { Pattern }
 import ./rest { After, always_rests, is_short, next_shift }
 import ./runs
 import ./schedule { Schedule, gets_weekends_off, is_owed_rest, real_rest, rest_from, rest_until }
 import ./shifts { Duty, worked_duties }
-import ./terms { Term, Terms }
+import ./terms { Limit, Term, Terms }
 
 part lemmas/figures
 
@@ -168,6 +168,43 @@ pub proof fn crosses_agree_with_figures(
     == is_past_limit(terms, measure, value)
 
   true_ones_agree(schedule, terms, verdicts(schedule, terms), crew, measure, value)
+}
+
+// Moving the weekend changes no shift, and no figure or breach but those on weekends.
+pub proof fn only_weekends_move(before: Schedule, after: Schedule, crew: Int) {
+  require before.pattern == after.pattern, before.year == after.year
+  require 0 <= crew < before.rosters.size
+  claim after.rosters[crew].days.size == before.rosters[crew].days.size
+  claim every i, day in before.rosters[crew].days {
+    moved = after.rosters[crew].days[i]
+    moved.number == day.number and moved.duty == day.duty and moved.minutes == day.minutes
+  }
+
+  claim every measure: Measure {
+    every value: Figure {
+      measure is :free_weekends | :weekend_run
+        or is_true_figure(before, crew, measure, value)
+          == is_true_figure(after, crew, measure, value)
+    }
+  }
+
+  claim every term: Term {
+    every limit: Limit {
+      term is :free_weekends | :weekend_run or fare_alike(before, after, crew, term, limit)
+    }
+  } by {
+    if term is not (:free_weekends | :weekend_run) {
+      same_verdict(before, after, crew, term, limit)
+    }
+  }
+}
+
+spec fn fare_alike(before: Schedule, after: Schedule, crew: Int, term: Term, limit: Int) -> Bool {
+  require 0 <= crew < before.rosters.size, crew < after.rosters.size
+
+  keeps(before, crew, term, limit) == keeps(after, crew, term, limit) and every breach: Breach {
+    is_breach(before, term, limit, breach) == is_breach(after, term, limit, breach)
+  }
 }
 
 pub type Trend = better | worse | neither

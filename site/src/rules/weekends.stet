@@ -70,6 +70,12 @@ pub fn is_free(pattern: Pattern, weekend: Weekend, saturday: Int) -> Bool {
   not is_touched(pattern, weekend, saturday) and not follows_a_night(pattern, saturday)
 }
 
+// A council that asks for a longer weekend is never shown a free one that it didn't have before.
+pub proof fn longer_frees_none(pattern: Pattern, shorter: Weekend, longer: Weekend, saturday: Int) {
+  require longer.begins <= shorter.begins, longer.ends >= shorter.ends
+  claim if is_off(pattern, longer, saturday) { is_off(pattern, shorter, saturday) }
+}
+
 pub fn is_touched(pattern: Pattern, weekend: Weekend, saturday: Int) -> Bool {
   claim result != is_untouched(pattern, weekend, saturday)
 

@@ -117,3 +117,25 @@ proof fn true_ones_agree(
     if measure.term is some(term) { prove found[Int(term)].term == term }
   }
 }
+
+// A rest depends on the pattern and the year alone.
+proof fn same_rests(one: Schedule, other: Schedule, after: After, least: Int) {
+  require one.pattern == other.pattern, one.year == other.year
+  claim every crew: Int {
+    gets_rest(one, crew, after, least) == gets_rest(other, crew, after, least)
+  }
+
+  claim every breach: Breach {
+    meaning.is_rest_breach(one, after, least, breach)
+      == meaning.is_rest_breach(other, after, least, breach)
+  }
+}
+
+proof fn same_verdict(before: Schedule, after: Schedule, crew: Int, term: Term, limit: Int) {
+  require before.pattern == after.pattern, before.year == after.year
+  require 0 <= crew < before.rosters.size, term is not (:free_weekends | :weekend_run)
+  claim fare_alike(before, after, crew, term, limit)
+
+  if term == :rest { same_rests(before, after, :any_shift, limit) }
+  if term == :recovery { same_rests(before, after, :last_night, limit) }
+}
