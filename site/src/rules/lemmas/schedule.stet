@@ -10,7 +10,6 @@ proof fn weekend_repeats(pattern: Pattern, weekend: Weekend, day: Int, other: In
     not weekends.is_touched_by(pattern, weekend, other, near)
   } by {
     runs.same_walk(day, near - other, pattern.days.size)
-    runs.same_walk(other, near - other, pattern.days.size)
     prove duty_on(pattern, near) == duty_on(pattern, day + (near - other))
   }
 }
@@ -23,7 +22,6 @@ proof fn week_repeats(pattern: Pattern, weekend: Weekend, crew: Int, week: Int) 
 
   day = 7 * week + 5 - pattern.offsets[crew]
   in_first_lap = 7 * week.floor_mod(pattern.weeks()) + 5 - pattern.offsets[crew]
-  prove day.floor_mod(pattern.days.size) == in_first_lap.floor_mod(pattern.days.size)
   if weekends.is_clear(pattern, weekend, day) {
     weekend_repeats(pattern, weekend, day, in_first_lap)
   }
