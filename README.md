@@ -19,6 +19,8 @@ The page opens on an example, whose limits are only examples and not legal advic
 2. **Unroll the year.** See each crew's calendar, and how its minutes add up. Choose the year and the clock changes here, which start as Central Europe's.
 3. **Compare.** Read the two patterns term by term and crew by crew, write the council's response, and print it.
 
+"Change", at the foot of the council's terms, sets when the weekend begins and ends. Both are saved together, as one change. The shading on the cycle and the wheel follows those hours, and the calendar frames a free weekend's Saturday and Sunday, even if a shift lies before or after it on one of them.
+
 "More shifts" adds, edits and removes a pattern's own shifts. Each gets a brush, a colour and a letter to type, and stays on its days when it's edited. Removing one that's drawn asks what takes its days, and one Undo restores both. "Start from" replaces the added shifts along with the rest, from a template or from a whole copy of the other pattern. The keys for Undo and Redo do nothing while a dialog is open.
 
 Every change is kept in the browser, and "Save to a file" passes a review to another member. In the CSV, "Day" is the day that a shift is drawn on, and its start and end have their own dates. It begins with a byte-order mark, for Excel, only if a name in it isn't ASCII.
@@ -29,7 +31,7 @@ The last 1,000 changes can be undone, until the page is reloaded or another tab 
 
 What the browser keeps has two limits, so save to a file whatever matters.
 
-- A kept review that can't be read, as after a rollback, isn't offered as a file. The example stands in, with a warning until the first change. Earlier releases can't read a review, kept or in a file, that draws an added shift. If it draws none, they drop its added shifts and its limit on hours in seven days without a word, so reload any tab that's still open on one. The earliest also can't read a rest limit that isn't whole hours.
+- A kept review that can't be read, as after a rollback, isn't offered as a file. The example stands in, with a warning until the first change. Earlier releases can't read a review, kept or in a file, that draws an added shift. If it draws none, they drop its added shifts and its limit on hours in seven days without a word. They drop the weekend's hours in the same way, and count from Saturday 00:00 to Monday 00:00, so reload any tab that's still open on one. The earliest also can't read a rest limit that isn't whole hours.
 - A browser's crash may lose the last minute's work.
 
 ## The rules that it keeps
@@ -66,12 +68,13 @@ The brief leaves these open, and a council's agreement may settle them different
 
 ## What's proved, and what's only tested
 
-These are proved for any cycle, shift times, added shifts, offsets and limits. site/src/rules/meaning.stet says what it means to keep each term.
+These are proved for any cycle, shift times, added shifts, offsets, limits and weekend hours. site/src/rules/meaning.stet says what it means to keep each term.
 
 - **Nights.** A shift counts as a night exactly when it's drawn as Night, is marked as a night shift, or has 180 or more of its minutes between 23:00 and 06:00. Every term and figure below goes by that, as site/src/rules/nights.stet defines it.
 - **Rest.** A rest term is kept exactly when no rest that it covers is too short, either by the clock in any repeat of the cycle, or in real minutes in any crew's year.
 - **Runs.** The terms on nights, working days and weekends worked in a row are kept exactly when the endlessly repeated cycle gives no crew a longer run.
-- **Weekends.** A weekend is counted as free exactly when no shift overlaps it, and never after a Friday that has Night or a shift marked as one. The term on free weekends is kept exactly when every crew has enough.
+- **Weekends.** A weekend is counted as free exactly when no shift overlaps its hours, and Friday has no shift that counts as a night and ends after Saturday 00:00. So it's never free after a Friday that has Night or a shift marked as one. If it begins by Saturday 00:00, overlapping alone decides. The term on free weekends is kept exactly when every crew has enough.
+- **Moving the weekend.** It changes no crew's shifts or their minutes, and no figure, verdict or breach but those on weekends. Making it longer never frees one.
 - **Seven days.** The term is kept exactly when no seven consecutive days, in any repeat of the cycle, have more hours drawn on them than the limit. Its one breach has the largest sum, and the earliest day of the cycle that begins such a sum.
 - **Minutes.** A crew's year has each day once, with the shift that the cycle and its offset give it, and its minutes are the sum of those shifts' real lengths. The rows of "How the minutes add up" come to that total.
 - **Verdicts.** Each term's "Kept", ✕ or "Not checked" follows from those rules and its limit. "Keeps every term" is said exactly when a term is agreed and none is broken.
@@ -84,15 +87,15 @@ The proofs stop at the values that the views are given. Apart from those on offs
 
 These are checked at run time.
 
-- A pattern's shape, whenever one is made or read: its whole weeks, its crews and their offsets, its first Monday, its shifts' hours, names and letters, and that it has every shift that's drawn. So are the ranges of a limit and of the year. A file that breaks one is refused.
+- A pattern's shape, whenever one is made or read: its whole weeks, its crews and their offsets, its first Monday, its shifts' hours, names and letters, and that it has every shift that's drawn. So are the ranges of a limit, of the year and of the weekend's hours. A file that breaks one is refused.
 - That a year has 365 or 366 days, and that its clock changes are in order, with the springs a year apart.
 
 The rest is only tested.
 
-- Where the year begins and ends, and when the clocks change. The proofs take these as given, and tests compare them with Stet's calendar and time zone libraries. Every crew's figures are also compared with a plain walk through the calendar, on generated patterns, years, first Mondays and clock rules.
-- That each view is given the right pattern, year and limits, and how it words and draws the answers. That includes a breach's sentence, the count in "Breaks 4 of 6 terms", the differences in the "Change" column, and which shifts share a row of the sum.
+- Where the year begins and ends, and when the clocks change. The proofs take these as given, and tests compare them with Stet's calendar and time zone libraries. Every crew's figures are also compared with a plain walk through the calendar, on generated patterns, years, first Mondays, clock rules and weekend hours.
+- That both patterns are given the same weekend, that each view is given the right pattern, year and limits, and how it words and draws the answers. That includes a breach's sentence, the note beside a week, the weekend's shading, the count in "Breaks 4 of 6 terms", the differences in the "Change" column, and which shifts share a row of the sum.
 - Unstaffed hours, "Stagger evenly" and which shifts those two leave out, "Start from", and what the other edits do to the cycle.
-- That a shift's dialog passes on what was entered, for the right shift of the right pattern, and that older reviews open with the same answers.
+- That a shift's dialog passes on what was entered, for the right shift of the right pattern, that the weekend's dialog does too, and that older reviews open with the same answers.
 - How a typed number is read, and that saved limits keep their meaning. Tests try every rest that a field can show, and every one that was saved in whole hours.
 - The advice for a refused entry, and the page's gestures, undo, saving, several tabs, files, the question before one opens, and printing.
 
