@@ -70,20 +70,21 @@ The brief leaves these open, and a council's agreement may settle them different
 
 These are proved for any cycle, shift times, added shifts, offsets, limits and weekend hours. site/src/rules/meaning.stet says what it means to keep each term.
 
-- **Nights.** A shift counts as a night exactly when it's drawn as Night, is marked as a night shift, or has 180 or more of its minutes between 23:00 and 06:00. Every term and figure below goes by that, as site/src/rules/nights.stet defines it.
-- **Rest.** A rest term is kept exactly when no rest that it covers is too short, either by the clock in any repeat of the cycle, or in real minutes in any crew's year.
-- **Runs.** The terms on nights, working days and weekends worked in a row are kept exactly when the endlessly repeated cycle gives no crew a longer run.
-- **Weekends.** A weekend is counted as free exactly when no shift overlaps its hours, and Friday has no shift that counts as a night and ends after Saturday 00:00. So it's never free after a Friday that has Night or a shift marked as one. If it begins by Saturday 00:00, overlapping alone decides. The term on free weekends is kept exactly when every crew has enough.
-- **Moving the weekend.** It changes no crew's shifts or their minutes, and no figure, verdict or breach but those on weekends. Making it longer never frees one.
-- **Seven days.** The term is kept exactly when no seven consecutive days, in any repeat of the cycle, have more hours drawn on them than the limit. Its one breach has the largest sum, and the earliest day of the cycle that begins such a sum.
-- **Minutes.** A crew's year has each day once, with the shift that the cycle and its offset give it, and its minutes are the sum of those shifts' real lengths. The rows of "How the minutes add up" come to that total.
-- **Verdicts.** Each term's "Kept", ✕ or "Not checked" follows from those rules and its limit. "Keeps every term" is said exactly when a term is agreed and none is broken.
-- **Breaches.** Every breach is listed once, and nothing else is. A short rest has its true days and length, a long run its true start and whole length, and the others their true crew and number. Two of a crew's rests that a clock change cuts to the same length are one breach.
-- **Figures.** Each of a crew's eleven figures is the true count, sum, rounded average, shortest rest, longest run or heaviest seven days. It has a ✕ exactly when it's past its limit. A change that takes it past a limit is called worse, and one that brings it back, better, if both patterns have that figure. So a first night shift or an added crew can get a ✕, but isn't called worse.
+- **Nights.** A shift counts as a night exactly when it's drawn as Night, is marked as a night shift, or has three hours or more between 23:00 and 06:00. Every term and figure below goes by that.
+- **Rest.** A rest term is kept exactly when none of its rests is too short. Each is measured by the clock in every repeat of the cycle, and in real minutes in each crew's year.
+- **Runs.** The terms on nights, working days and weekends worked in a row are kept exactly when the repeating cycle gives no crew a run over the limit. Nights and working days go by the day that a shift is drawn on. So a day that's drawn as Off ends a run, even if the next day's shift begins that night.
+- **Weekends.** A weekend is free exactly when no shift overlaps its hours and the crew doesn't work Friday's night shift, as defined above. That second condition only matters if the weekend begins after Saturday 00:00. The term on free weekends is kept exactly when every crew has enough.
+- **Moving the weekend.** The same pattern has the same shifts and minutes under any weekend, and the same figures, verdicts and breaches, apart from those on weekends. Making the weekend longer never frees one.
+- **Seven days.** The term is kept exactly when no seven days in a row have more hours drawn on them than the limit, across the join too. Its one breach gives the largest sum, and the earliest day of the cycle that begins such a sum.
+- **Minutes.** A crew's year has each day once, with the shift that the cycle and its offset give it. Its minutes are the sum of those shifts' real lengths. The rows of "How the minutes add up" come to that total.
+- **Verdicts.** Each term's "Kept", ✕ or "Not checked" follows from those rules and its limit. "Keeps every term" is said exactly when at least one term has a limit and none is broken.
+- **Breaches.** Every breach is listed once, and nothing else is. A short rest has its true days and length, and a long run of nights or working days has its true start and whole length. The others have their true crew and number. For weekends in a row, only each crew's longest run is listed. Two of a crew's rests that a clock change cuts to the same length are one breach.
+- **Figures.** Each of a crew's eleven figures is right, with the average week rounded to the minute. A figure has a ✕ exactly when it's past its limit.
+- **Better or worse.** If both patterns have a figure, a change that takes it past a limit is marked as worse, and one that brings it back, as better. An added crew has nothing to be compared with, and nor has the rest after nights if one pattern has no nights. So those can get a ✕ without being marked as worse.
 - **Offsets.** Adding or removing a week or a crew, and setting an offset, leave every offset within the cycle.
-- **Added shifts.** A drawn shift is never taken for a day off, and is worked at the hours that it has. Adding or editing one changes no day's drawing, and no other shift's hours or marks. Removing one gives just its days to the chosen shift. No change to one pattern alters the other.
+- **Added shifts.** A drawn shift is never taken for a day off, and is worked at its own hours. Adding or editing one changes no day's drawing, and no other shift's hours or marks. Removing one gives just its days to the chosen shift. No change to one pattern alters the other.
 
-The proofs stop at the values that the views are given. Apart from those on offsets, they cover the calls that return, and don't rule out a panic.
+The proofs cover the calculations and the edits themselves. They don't cover which edit a click or a key makes, or how an answer is shown, and REVIEWS.md has two bugs in what a click does. Apart from those on offsets, they also don't rule out that the page stops with an error in place of an answer.
 
 These are checked at run time.
 
@@ -93,9 +94,11 @@ These are checked at run time.
 The rest is only tested.
 
 - Where the year begins and ends, and when the clocks change. The proofs take these as given, and tests compare them with Stet's calendar and time zone libraries. Every crew's figures are also compared with a plain walk through the calendar, on generated patterns, years, first Mondays, clock rules and weekend hours.
-- That both patterns are given the same weekend, that each view is given the right pattern, year and limits, and how it words and draws the answers. That includes a breach's sentence, the note beside a week, the weekend's shading, the count in "Breaks 4 of 6 terms", the differences in the "Change" column, and which shifts share a row of the sum.
+- That both patterns are judged by the weekend, year and limits that were set, and that each answer is shown under the right pattern.
+- How the answers are worded and drawn. That includes a breach's sentence, the note beside a week, the weekend's shading, the count in "Breaks 4 of 6 terms", the differences in the "Change" column, and which shifts share a row of the sum.
 - Unstaffed hours, "Stagger evenly" and which shifts those two leave out, "Start from", and what the other edits do to the cycle.
-- That a shift's dialog passes on what was entered, for the right shift of the right pattern, that the weekend's dialog does too, and that older reviews open with the same answers.
+- That each dialog makes just the change that was entered, to the right shift of the right pattern. That includes the weekend's dialog, and the question when a shift is removed.
+- That older reviews open with the same answers.
 - How a typed number is read, and that saved limits keep their meaning. Tests try every rest that a field can show, and every one that was saved in whole hours.
 - The advice for a refused entry, and the page's gestures, undo, saving, several tabs, files, the question before one opens, and printing.
 
