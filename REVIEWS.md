@@ -40,3 +40,54 @@ README.md names each of these, so I don't count them as bugs. The patterns have 
 - **A tab that's still on the previous release erases the weekend's hours.** `LLLLL--` with a weekend from Friday 18:00 breaks 2 of 6 terms. After one letter was typed in the old tab's response, the new tab went back to Saturday 00:00 and "Keeps every term", with no notice and no Undo.
 - **A rest typed as "11.30" is 11 h 18.** The field then shows 11:18, but a member who meant half past and doesn't look gets a limit that's 12 minutes too lax.
 - **Kept work can be lost.** A day that was drawn a second before the browser was killed was gone afterwards, with no notice. A kept review that's cut short gives way to the example, with a warning, and the page offers no way to get its text back.
+
+## 8 January 2027, a second review, at 62db541
+
+Four more bugs: three in drawing with a mouse, and one in how a shift's hours are shown. I found no wrong figure or verdict for a pattern as it's drawn. The code hasn't changed since the review above, so its two bugs are still open.
+
+### What I tried
+
+All of it was on the built page, in Chromium, where the first review didn't look.
+
+- Whether the days stay under the pointer as a verdict changes, at widths from 340 to 1,400. Clicks and drags on shifts that cross midnight, and Escape during a drag.
+- 750 random actions through the page's own controls, in 25 sessions. After every fifth, the comparison matched a fresh load of the kept review. Undo went back through each state to the example, Redo came forward again, and nothing stopped with an error.
+- An emulated phone: a tap on each worked day and each block, scrolling over the cycle, and turning a ring.
+- Fast typing on 16 weeks with a slowed processor, dates and times typed key by key, huge and odd numbers, and Ctrl+Z inside fields.
+- Storage that's full or blocked, which warns and lets the work go on. Going away and back, and files with a byte-order mark, CRLF or Latin-1.
+- Names in Arabic and Hebrew. PDFs on A4 and Letter, with a dialog open, with breaches that run over a page, and with wide figures.
+
+### Bugs, worst first
+
+**1. At some window widths, a click or a drag overwrites the week above.**
+
+- Input: on a first visit, in a viewport of 683 × 650, which is half of a 1366 screen, choose "Start from", then "Continental 2-2-3". Pick Late. Without scrolling, drag straight from Monday to Friday of week 2, a quarter of the way down its row.
+- Right answer: `EELLNNN LLLLLLL` for weeks 1 and 2, as at 1366 wide. The member only drew on week 2.
+- What it did: `LLLLLNN L-EELLL`, and that was kept. As the button went down, "Keeps every term" became "Breaks …" and the whole cycle jumped 25 px down. Four days of week 1 were overwritten, one of them a Night, and week 2 got only its Monday.
+- One click does it too, with the mouse held still. A click with Late, a fifth of the way down Tuesday of week 2, also turned Tuesday of week 1 from Early to Late, with no notice.
+- The cycle jumps at widths of 664–686 and 1056–1074 here, which may depend on the fonts. It took a press in about the top third of a row, when both patterns kept every term.
+
+**2. A click on a night that isn't drawn as Night changes the next day.**
+
+- Input: set Late to 22:00–06:00, so that its brush says "counts as a night", and draw `LLLLL--`. Pick Off, and click the middle of the first L.
+- Right answer: `-LLLL--`, which has four nights in a row. The shift that was clicked goes, as it does for a Night with the same hours.
+- What it did: `L-LLL--`. The shift that was clicked stayed, and Tuesday's was erased.
+- An added shift of 22:00–06:00 also stays when it's clicked with Off, unless it has the night mark, which is off at first.
+
+**3. The comparison shows a shift's hours backwards if its name is in Arabic or Hebrew.**
+
+- Input: add a shift named "تدريب", with the letter T, from 06:00 to 18:00. Draw it, and open "Compare".
+- Right answer: its hours read 06:00–18:00, like the others in that English sentence.
+- What it did: from left to right, the line read "Early 06:00–14:00, T = 18:00–06:00", and then the name. So a day shift reads as a night. A night named "לילה", from 18:00 to 06:00, read "M = 06:00–18:00". The figures are right.
+
+**4. A drag from right to left misses the night that it ends on.**
+
+- Input: on a first visit, pick Off. In week 1, drag from the middle of Wednesday's N to the middle of Monday's N, which lies over early Tuesday.
+- Right answer: `-----LL`, as the same drag gives from left to right.
+- What it did: `N----LL`.
+
+### For the owner to decide
+
+An owner could have wanted these, so I don't count them as bugs.
+
+- **Ctrl+Z in a limit's field takes back the text and not the limit.** On the example, enter 8 for "Rest between shifts", and press Enter and then Ctrl+Z. The row reads "at least 11 hours" with a tick, though the proposal has a rest of 8 h. It stays so until the field is left, and a reload before that brings back 8.
+- **A finger can't turn a ring from the side of the wheel,** where the drag begins straight down. It works from the top.
