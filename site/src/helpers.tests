@@ -63,6 +63,10 @@ pub fn set_weekend(tab: BrowserTab, begins: Str = "", ends: Str = "") {
   tab.click("Save")
 }
 
+pub fn start_from(tab: BrowserTab, template: Str) {
+  for label in ["Start from", template] { tab.click(label) }
+}
+
 pub fn shown_weekend(tab: BrowserTab) -> Text { tab.texts(css(".weekend-hours dd")).join(" to ") }
 
 // What each toast says, without its button.
