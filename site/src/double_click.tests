@@ -1,5 +1,7 @@
 import test_tabs { BrowserTab, css }
-import ./helpers { cycle, day, open, shown_weekend, start_from }
+import ./helpers { cycle, day, kept, open, open_cycle, open_proposal, shown_weekend, start_from }
+import ./rules/review { Review }
+import ./rules/samples { drawn, three_shifts }
 
 with test_tabs
 
@@ -42,4 +44,59 @@ test "a double click on a template gives just that template" {
   tab.point_at("Panama, 12 hours", 12.0, 12.0)
   tab.double_click("Panama, 12 hours")
   expect cycle(tab) == "EE--EEE --EE--- NN--NNN --NN---"
+}
+
+// Each way to close what lies over the page, as the clicks that lead to it. "file" chooses one.
+const closings: List<List<Text>> = [
+  ["Name and times", "Save"],
+  ["Name and times", "Cancel"],
+  ["Change the weekend", "Save"],
+  ["Change the weekend", "Cancel"],
+  ["More shifts", "Add a shift"],
+  ["More shifts", "Add a shift", "Cancel"],
+  ["More shifts", "Edit Training", "Save"],
+  ["More shifts", "Remove Training"],
+  ["More shifts", "Remove Long day", "Give its days to Night"],
+  ["More shifts", "Remove Long day", "Cancel"],
+  ["Start from", "The present pattern"],
+  ["Start from", "Blank cycle"],
+  ["Start from", css("[id$=veil]")],
+  ["file", "Cancel"],
+  ["file", "Open without saving"],
+  ["file", "Save to a file, then open"],
+]
+
+fn choose_older_file(tab: BrowserTab) {
+  for label in ["Save to a file", "Add a week"] { tab.click(label) }
+  tab.add_file("review.json", "application/json", tab.downloads()[0].body)
+  tab.type(css("input[type=file]"), "review.json")
+}
+
+// The cycle is long, so that days lie behind whatever opens, and a stroke would change any of them.
+fn outcome(clicks: [Text], is_double: Bool) -> (Review?, List<Text>, Int) {
+  tab = open_proposal(drawn("D" + "-".repeat(83), added: three_shifts))
+  for target in clicks[..clicks.size - 1] {
+    if target == "file" { choose_older_file(tab) } else { tab.click(target) }
+  }
+
+  last = clicks[clicks.size - 1]
+  expect tab.bounding_box(last).y < tab.bounding_box(day(83)).y
+  if is_double { tab.double_click(last) } else { tab.click(last) }
+  found = (kept(tab), tab.texts(css(":focus")), tab.count(css("dialog")))
+  tab.close()
+  found
+}
+
+test "whatever closes a dialog or a menu does the same for a double click as for one" {
+  set_time_limit(120s)
+  clicks = closings[each(0..closings.size)]
+  expect outcome(clicks, true) == outcome(clicks, false)
+}
+
+test "a double click on a block means the block, though the first click takes it away" {
+  tab = open_cycle("NNN----")
+  tab.click("Off")
+  tab.point_at(css("[data-week] .track"), tab.bounding_box(day(0)).width * 26.0 / 24.0, 30.0)
+  tab.double_click(css("[data-week] .track"))
+  expect cycle(tab) == "-NN----"
 }
