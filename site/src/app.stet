@@ -1,7 +1,9 @@
+import browser
 import widgets/shortcuts { Command }
 import widgets/tabs { Panel, Tabs }
 import widgets/toasts { ToastList }
 import widgets/tooltips { Tooltips }
+import ./double_click
 import ./files
 import ./state
 import ./views/crews { CrewsCard }
@@ -46,7 +48,7 @@ view Page() {
     }
   }
 
-  <div class="app" on.keydown={press_key(event)}>
+  <div class="app" on.mount={double_click.watch(element)} on.keydown={press_key(event)}>
     <header class="masthead">
       <hgroup>
         <h1>"Shift Pattern Review"</h1>

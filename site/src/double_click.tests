@@ -72,17 +72,21 @@ fn choose_older_file(tab: BrowserTab) {
   tab.type(css("input[type=file]"), "review.json")
 }
 
+fn focused(tab: BrowserTab) -> Text {
+  if tab.count(css(":focus")) == 0 { "nothing" } else { tab.name_of(css(":focus")) }
+}
+
 // The cycle is long, so that days lie behind whatever opens, and a stroke would change any of them.
-fn outcome(clicks: [Text], is_double: Bool) -> (Review?, List<Text>, Int) {
-  tab = open_proposal(drawn("D" + "-".repeat(83), added: three_shifts))
+fn outcome(clicks: [Text], is_double: Bool) -> (Review?, Text) {
+  tab = open_proposal(drawn("D" + "-".repeat(41), added: three_shifts))
   for target in clicks[..clicks.size - 1] {
     if target == "file" { choose_older_file(tab) } else { tab.click(target) }
   }
 
   last = clicks[clicks.size - 1]
-  expect tab.bounding_box(last).y < tab.bounding_box(day(83)).y
+  expect tab.bounding_box(last).y < tab.bounding_box(day(41)).y
   if is_double { tab.double_click(last) } else { tab.click(last) }
-  found = (kept(tab), tab.texts(css(":focus")), tab.count(css("dialog")))
+  found = (kept(tab), focused(tab))
   tab.close()
   found
 }
