@@ -1,5 +1,5 @@
 import test_tabs { BrowserTab, css, open_blank_tab, open_tab }
-import ./helpers { cycle, day, example_cycle, open, open_cycle, open_proposal }
+import ./helpers { cycle, day, example_cycle, open, open_cycle, open_proposal, start_from }
 import ./rules/review { Review, example }
 import ./rules/samples { drawn, hours, three_shifts }
 
@@ -119,6 +119,31 @@ test "a brush says that it counts as a night once it's in use, and the days stay
   expect not tab.is_visible("counts as a night") and tab.bounding_box(day(4)) == place
   begin_stroke(tab, [4])
   expect tab.texts(css(".brush.duty-early small")) == ["03:00–11:00", "counts as a night"]
+}
+
+// Points at a place in the window, whatever has moved there since.
+fn point_in_window(tab: BrowserTab, x: F64, y: F64) {
+  page = tab.bounding_box(css(".app"))
+  tab.point_at(css(".app"), x - page.x, y - page.y)
+}
+
+test "in half of a laptop's screen, a stroke that changes the verdict stays in its week" {
+  (first, last, down, weeks) =
+    each((7, 11, 0.25, "EELLNNN LLLLLLL"), (8, 8, 0.2, "EELLNNN -LEELLL"))
+  tab = open()
+
+  // A test's window has no scroll bar, which would take 15 of its 683 pixels.
+  tab.resize(each(683, 668), 650)
+  start_from(tab, "Continental 2-2-3")
+  tab.click("Late")
+  places = tab.bounding_boxes(css(".day"))[first..=last]
+  for i, box in places {
+    point_in_window(tab, box.x + box.width / 2.0, box.y + box.height * down)
+    if i == 0 { tab.pointer_down() }
+  }
+
+  tab.pointer_up()
+  expect cycle(tab)[..15] == weeks
 }
 
 test "the keys draw and move on, round the join" {
