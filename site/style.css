@@ -29,6 +29,13 @@
 
 html, body { background: var(--paper) }
 
+/* No change may move the days, so the scroll bar stays, and words that come and go keep their room. */
+html { overflow-y: scroll }
+.unsaid { visibility: hidden }
+.either { display: grid }
+.either > * { grid-area: 1 / 1 }
+.prop { position: absolute; top: 0; width: 1px; visibility: hidden }
+
 .app { max-width: 90rem; margin-inline: auto; padding: 1.1rem clamp(0.6rem, 2.5vw, 2rem) 3rem }
 
 .masthead, .card > header {
@@ -70,5 +77,6 @@ hgroup p { margin: 0; font-size: 0.85rem }
 @media print {
   :root { color-scheme: light; --paper: white; font-size: 14px }
   .app { padding: 0 }
-  .masthead, [role="tablist"], .workspace { display: none }
+  html { overflow-y: visible }
+  .masthead, [role="tablist"], .workspace, .unsaid, .prop { display: none }
 }

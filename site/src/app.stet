@@ -1,4 +1,5 @@
 import browser
+import page
 import widgets/shortcuts { Command }
 import widgets/tabs { Panel, Tabs }
 import widgets/toasts { ToastList }
@@ -52,20 +53,19 @@ view Page() {
     <header class="masthead">
       <hgroup>
         <h1>"Shift Pattern Review"</h1>
-        if state.is_example {
-          <p>"This is an example. Draw your patterns over it, and enter your terms."</p>
-        } else {
-          <p>"Test a rotating shift pattern against the works council’s terms."</p>
-        }
+        <div class="either">
+          <p class.unsaid={not state.is_example}>
+            "This is an example. Draw your patterns over it, and enter your terms."
+          </p>
+          <p class.unsaid={state.is_example}>
+            "Test a rotating shift pattern against the works council’s terms."
+          </p>
+        </div>
       </hgroup>
       <Toolbar/>
     </header>
     <main>
-      if state.is_unreadable {
-        <p class="alert warning" role="alert">
-          "The review kept in this browser couldn’t be read."
-        </p>
-      }
+      <UnreadableWarning/>
       <Tabs
         id="steps"
         aria-label="Steps"
@@ -85,10 +85,42 @@ view Page() {
         <div class.print-only={@step != :compare}><Report/></div>
       </Panel>
     </main>
+    <Prop/>
     <OpenQuestion/>
     <Tooltips/>
     <ToastList/>
   </div>
+}
+
+view UnreadableWarning() {
+  var has_shown = false
+
+  task remember {
+    await until state.is_unreadable
+    @has_shown = true
+  }
+
+  if @has_shown {
+    <p class="alert warning" class.unsaid={not state.is_unreadable} role="alert">
+      "The review kept in this browser couldn’t be read."
+    </p>
+  }
+}
+
+// Holds the page open to the foot of the window. Otherwise a stroke that mends a breach could
+// shorten it, and the browser would scroll the days away from the pointer.
+view Prop() {
+  var height = 0.0
+
+  task follow_window {
+    loop {
+      await Window.wait_for(["scroll", "resize"])
+      app = page.rect(".app") else continue
+      @height = min(F64(Window.size().1) - app.y, max(app.height, @height))
+    }
+  }
+
+  <div class="prop" style.height="{@height}px"></div>
 }
 
 view Workspace(children: view()) {
