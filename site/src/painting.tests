@@ -1,7 +1,9 @@
 import test_tabs { BrowserTab, css, open_blank_tab, open_tab }
 import ./helpers { cycle, day, example_cycle, open, open_cycle, open_proposal, start_from }
+import ./rules/pattern { Pattern }
 import ./rules/review { Review, example }
-import ./rules/samples { drawn, hours, three_shifts }
+import ./rules/samples { drawn, hours, midnight, three_shifts }
+import ./rules/shifts { AddedShift }
 
 with test_tabs
 
@@ -106,6 +108,43 @@ test "a click anywhere on a night changes just its own day, whatever its hours a
     expect cycle(tab) == "N".repeat(number) + proposed.times.letter(duty) + "N".repeat(6 - number)
     tab.click("Undo")
   }
+}
+
+// Late and X both run from 22:00 to 06:00, and neither is marked as a night shift.
+fn with_late_nights(letters: Str) -> Pattern {
+  unmarked = AddedShift { ..midnight, hours: hours(22, 6), is_night_shift: false }
+  var pattern = drawn(letters, added: [unmarked])
+  pattern.times.late = hours(22, 6)
+  pattern
+}
+
+// Where a time of the week lies, halfway down its row.
+fn place_of(tab: BrowserTab, week: Int, hour: Int) -> (Text, F64, F64) {
+  track = css("[data-week='{week}'] .track")
+  box = tab.bounding_box(track)
+  (track, box.width * F64(hour) / 168.0, box.height / 2.0)
+}
+
+test "a click or a tap on a shift that runs past midnight means the day that it's drawn on" {
+  set_time_limit(120s)
+  (before, hour, after) = each(
+    ("LLLLL--", 26, "-LLLL--"),
+    ("LLLLL--", 36, "L-LLL--"),
+    ("XXXXX--", 26, "-XXXX--"),
+    ("L-----L", 3, "L------"),
+  )
+
+  tab = open_proposal(with_late_nights(before))
+  tab.click("Off")
+  (track, x, y) = place_of(tab, 1, hour)
+  tab.point_at(track, x, y)
+  tab.pointer_down()
+  tab.pointer_up()
+  expect cycle(tab) == after
+  tab.click("Undo")
+  tab.finger_down(track, x, y)
+  tab.finger_up()
+  expect cycle(tab) == after
 }
 
 test "a brush says that it counts as a night once it's in use, and the days stay where they are" {
