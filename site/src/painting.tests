@@ -1,9 +1,11 @@
+import random
 import test_tabs { BrowserTab, css, open_blank_tab, open_tab }
-import ./helpers { cycle, day, example_cycle, open, open_cycle, open_proposal, start_from }
+import ./helpers { cycle, day, example_cycle, kept, open, open_cycle, open_proposal, start_from }
+import ./rules/changes { changed }
 import ./rules/pattern { Pattern }
 import ./rules/review { Review, example }
 import ./rules/samples { drawn, hours, midnight, three_shifts }
-import ./rules/shifts { AddedShift }
+import ./rules/shifts { AddedShift, added_duties }
 
 with test_tabs
 
@@ -145,6 +147,98 @@ test "a click or a tap on a shift that runs past midnight means the day that it'
   tab.finger_down(track, x, y)
   tab.finger_up()
   expect cycle(tab) == after
+}
+
+// Seven shifts at random hours, each drawn once. In two weeks, they lie on both sides of the join.
+fn with_random_shifts(seed: Int) -> Pattern {
+  var dice = random.new(seed)
+  spans = List.filled_by(6, _ => {
+    start = dice.below(24)
+    hours(start, (start + 4 + dice.below(20)) % 24)
+  })
+
+  added = List.filled_by(4, i => AddedShift {
+    ..midnight,
+    duty: added_duties[i],
+    name: "Shift {i}",
+    letter: ["P", "Q", "R", "S"][i],
+    hours: spans[i],
+    is_night_shift: spans[i].suits_a_night() and dice.below(2) == 0,
+  })
+
+  var pattern = drawn(if seed % 2 == 0 { "PEQNLRS" } else { "PEQN--- ----LRS" }, added: added)
+  (pattern.times.early, pattern.times.late) = (spans[4], spans[5])
+  pattern
+}
+
+// This goes by the blocks as they're drawn, and tries each stretch between two of their edges.
+test "a click means the day of the block on top, or else the day beneath, at any hours" {
+  set_time_limit(120s)
+  pattern = with_random_shifts(each(1..=4))
+  tab = open_proposal(pattern)
+  tab.click("Off")
+  days = tab.bounding_boxes(css(".day"))
+  var layers = List.filled_by(days.size, number => (number, days[number]))
+  for number, duty in pattern.days {
+    if duty == :off { continue }
+    for box in tab.bounding_boxes(css("[data-week] .block.duty-{duty.name}")) {
+      layers.push((number, box))
+    }
+  }
+
+  for week in 0..pattern.weeks() {
+    row = layers.filter(((_, box)) => (box.y - days[week * 7].y - 10.0).abs() < 20.0)
+    edges = row.flat_map(((_, box)) => [box.x, box.x + box.width]).sorted()
+    for i in 1..edges.size {
+      if edges[i] - edges[i - 1] < 2.0 { continue }
+      x = (edges[i - 1] + edges[i]) / 2.0
+      (meant, _) = row.last_where(((_, box)) => box.x < x < box.x + box.width) else panic("no day")
+      point_in_window(tab, x, days[week * 7].y + days[week * 7].height / 2.0)
+      tab.pointer_down()
+      tab.pointer_up()
+      expect kept(tab)?.proposed == changed(pattern, :paint([meant], :off))
+      if tab.is_enabled("Undo") { tab.press("ctrl+z") }
+    }
+  }
+}
+
+test "a drag along a week draws from the day of one block to that of another, either way" {
+  set_time_limit(120s)
+  (before, week, ends, after) = each(
+    ("LLLLL--", 1, [26, 74], "---LL--"),
+    ("NNN--LL", 1, [26, 74], "-----LL"),
+    ("XXXXXXX", 1, [3, 60], "---XXX-"),
+    ("NNNNNNN NNNNNNN", 2, [3, 74], "NNNNNN- ---NNNN"),
+  )
+
+  tab = open_proposal(with_late_nights(before))
+  tab.click("Off")
+  for (from, to) in [(ends[0], ends[1]), (ends[1], ends[0])] {
+    for moves in [1, 12] {
+      for move in 0..=moves {
+        (track, x, y) = place_of(tab, week, from + (to - from) * move / moves)
+        tab.point_at(track, x, y)
+        if move == 0 { tab.pointer_down() }
+      }
+
+      tab.pointer_up()
+      expect (from, moves, cycle(tab)) == (from, moves, after)
+      tab.click("Undo")
+    }
+  }
+}
+
+test "a drag down a weekday leaves the nights that reach into it, even one that it ends on" {
+  tab = open_proposal(with_late_nights("LL----- NN-----"))
+  tab.click("Off")
+  for i, (week, down) in [(1, 0.2), (1, 1.0), (1, 1.8), (2, 0.2), (2, 1.0)] {
+    (track, x, y) = place_of(tab, week, 27)
+    tab.point_at(track, x, y * down)
+    if i == 0 { tab.pointer_down() }
+  }
+
+  tab.pointer_up()
+  expect cycle(tab) == "L------ N------"
 }
 
 test "a brush says that it counts as a night once it's in use, and the days stay where they are" {
