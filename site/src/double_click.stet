@@ -19,6 +19,9 @@ pub fn watch(page: HTMLElement) {
 
   // A key's click has no count.
   page.on_click(event => if @is_dropping and event.detail > 0 { drop(event) }, capture: true)
+
+  // What a key changes between two presses, as Undo's does, is the member's own doing.
+  document.on_keydown(_ => @first = none, capture: true)
 }
 
 fn press(event: MouseEvent) {
@@ -31,7 +34,7 @@ fn press(event: MouseEvent) {
   }
 }
 
-// No time passes between a test's steps, so there only the count tells.
+// A test's separate clicks can come at one instant, and then only the count tells.
 fn is_repeat(earlier: MouseEvent, event: MouseEvent) -> Bool {
   (event.detail > 1 or 0.0 < event.time_stamp - earlier.time_stamp < repeat_ms)
     and (event.client_x - earlier.client_x).abs() <= slack
