@@ -12,24 +12,50 @@ pub live cursor = min(@last_day, state.shown.pattern.days.size - 1)
 
 var was_finger = false
 
-// The day that a stroke has got to.
-var stroke_end = 0
+// What the pointer is on: a day, or the part of its block that lies over a later one. `place` is
+// the day too, unless the block is carried over from the week before, and so opens its row.
+pub data Spot { day: Int, place: Int, is_overhang: Bool }
+
+// `end` is the place that it has got to, and `days` are those that it has passed.
+data Stroke { start: Spot, end: Int, days: List<Int> }
+
+var stroke: Stroke? = none
 
 pub fn choose(duty: Duty) { @chosen = duty }
 
 // A finger draws nothing until its tap, so that it can still scroll the page.
-pub fn press(day: Int, event: PointerEvent) {
+pub fn press(spot: Spot, event: PointerEvent) {
   @was_finger = event.touch
-  @last_day = day
-  @stroke_end = day
-  if event.button == 0 and not event.touch { state.set_draft(:paint([day], @brush)) }
+  @last_day = spot.day
+  if event.button != 0 or event.touch { return }
+  @stroke = Stroke { start: spot, end: spot.place, days: [spot.day] }
+  state.set_draft(:paint([spot.day], @brush))
 }
 
 pub fn enter(day: Int) {
-  if state.draft is some(:paint(days, duty)) {
-    added = days_passed(@stroke_end, day).filter(passed => not days.has(passed))
-    @stroke_end = day
-    state.set_draft(:paint(days + added, duty))
+  so_far = @stroke else return
+  added = days_passed(so_far.end, day).filter(passed => not so_far.days.has(passed))
+  @stroke = Stroke { ..so_far, end: day, days: so_far.days + added }
+  redraft([])
+}
+
+// A stroke along a week takes in the day of an overhang that it ends on, but not of one that it
+// only crosses, or that an unsteady click slips onto.
+pub fn enter_overhang(spot: Spot) {
+  so_far = @stroke else return
+  beneath = (spot.day + 1) % state.before_draft.days.size
+  has_slipped = not so_far.start.is_overhang and so_far.days == [beneath]
+  if spot.place / 7 == so_far.start.place / 7 and not has_slipped {
+    redraft(days_passed(so_far.end, spot.place) + [spot.day])
+  }
+}
+
+pub fn leave_overhang() { redraft([]) }
+
+// A stroke only counts while its draft lasts, so that ending the draft ends the drag.
+fn redraft(further: [Int]) {
+  if @stroke is some(so_far) and state.draft is some(:paint(_, duty)) {
+    state.set_draft(:paint(so_far.days + further, duty))
   }
 }
 

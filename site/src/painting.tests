@@ -84,11 +84,21 @@ test "a press on the morning end of a night erases that night, across the join t
 test "an unsteady click on the morning end of a night leaves the next day alone" {
   tab = open_cycle("NNN----")
   tab.click("Off")
-  tab.point_at(css(`[data-day="0"]`), 25.0, 10.0)
+  tab.point_at(css(`[data-day="0"]`), 17.0, 10.0)
   tab.pointer_down()
   tab.point_at(day(1), 17.0, 25.0)
   tab.pointer_up()
   expect cycle(tab) == "-NN----"
+}
+
+test "an unsteady click just beside a night leaves the night alone" {
+  tab = open_cycle("NNN----")
+  tab.click("Off")
+  tab.point_at(day(1), 10.0, 13.0)
+  tab.pointer_down()
+  tab.point_at(day(1), 10.0, 17.0)
+  tab.pointer_up()
+  expect cycle(tab) == "N-N----"
 }
 
 test "a click anywhere on a night changes just its own day, whatever its hours and the brush" {

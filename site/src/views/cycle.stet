@@ -2,7 +2,7 @@
 import icons { Icon }
 import widgets/menus { Menu, MenuItem }
 import widgets/toasts
-import ../painting
+import ../painting { Spot }
 import ../rules/nights { is_night }
 import ../rules/pattern { Pattern, max_weeks }
 import ../rules/shifts { AddedShift, Times, added_duties }
@@ -12,7 +12,7 @@ import ./details { DetailsDialog }
 import ./remove_question { RemoveQuestion }
 import ./shift_dialog { ShiftDialog, full_advice }
 import ./stepper { Stepper }
-import ./timeline { pieces }
+import ./timeline { overhangs, piece_of }
 import ./week { Bar, Week, WeekdayNames }
 import ./words
 
@@ -160,7 +160,7 @@ view Weeks(pattern: Pattern) {
         data-week={week + 1}
       >
         for day in week * 7..week * 7 + 7 { <DayButton pattern={pattern} day={day}/> }
-        <NightHandles pattern={state.before_draft} week={week}/>
+        <Handles pattern={state.before_draft} week={week}/>
       </Week>
     }
     <p class="join"><Icon name={icons.repeat}/>"The join, where the cycle begins again"</p>
@@ -176,27 +176,31 @@ view DayButton(pattern: Pattern, day: Int) {
     class="plain day"
     tabindex={if day == painting.cursor { 0 } else { -1 }}
     aria-label="{words.cycle_day(day, pattern.weeks())}: {pattern.times.label(pattern.duty(day))}"
-    on.pointerdown={painting.press(day, event)}
+    on.pointerdown={painting.press(Spot { day, place: day, is_overhang: false }, event)}
     on.pointerenter={painting.enter(day)}
     on.click={painting.click(day, event)}
     on.keydown={painting.press_key(day, event)}
   ></button>
 }
 
-// Most of a night lies over the next day, but a press on it means the day that it belongs to.
+// A shift may lie over a later day, but a press on it there means the day that it's drawn on.
 // A handle stays until the stroke ends, or the pointer would enter the day beneath it.
-view NightHandles(pattern: Pattern, week: Int) {
-  for day, duty in pattern.days key day {
-    if not pattern.times.is_night_shift(duty) { continue }
-    shift = pattern.shift(day) else continue
-    for i, piece in pieces(shift, week, pattern.weeks()) key i {
-      <Bar
-        piece={piece}
-        class="night-handle"
-        data-day={day}
-        on.pointerdown={painting.press(day, event)}
-        on.click={painting.click(day, event)}
-      />
+view Handles(pattern: Pattern, week: Int) {
+  for unrolled in week * 7 - 2..week * 7 + 7 {
+    day = unrolled.floor_mod(pattern.days.size)
+    spot = Spot { day, place: max(unrolled, week * 7), is_overhang: true }
+    for part in overhangs(pattern, day) key part.start {
+      if piece_of(part.days_later(unrolled - day), week) is some(piece) {
+        <Bar
+          piece={piece}
+          class="handle"
+          data-day={day}
+          on.pointerdown={painting.press(spot, event)}
+          on.pointerenter={painting.enter_overhang(spot)}
+          on.pointerleave={painting.leave_overhang()}
+          on.click={painting.click(day, event)}
+        />
+      }
     }
   }
 }

@@ -1,4 +1,5 @@
 // Lays spans of the cycle out on rows of one week each, to scale.
+import ../rules/pattern { Pattern }
 import ../rules/shifts { Span, minutes_per_day }
 
 const minutes_per_week = 7 * minutes_per_day
@@ -11,20 +12,39 @@ pub fn Piece.is_offcut(self) -> Bool { @width < 2.0 and not (@is_first and @is_l
 
 // The parts of a span that fall in one week. What runs past the last week comes back in the first.
 pub fn pieces(span: Span, week: Int, weeks: Int) -> List<Piece> {
-  var found = List<Piece>()
-  for lap in 0..=2 {
-    moved = span.days_later(-7 * (week + lap * weeks))
-    if moved.start >= minutes_per_week or (moved.start < 0 and moved.end <= 0) { continue }
-    (start, end) = (max(moved.start, 0), min(moved.end, minutes_per_week))
-    found.push(Piece {
-      left: percent(start),
-      width: percent(end - start),
-      is_first: start == moved.start,
-      is_last: end == moved.end,
-    })
+  [0, 1, 2].filter_map(lap => piece_of(span, week + lap * weeks))
+}
+
+pub fn piece_of(span: Span, week: Int) -> Piece? {
+  moved = span.days_later(-7 * week)
+  if moved.start >= minutes_per_week or (moved.start < 0 and moved.end <= 0) { return none }
+  (start, end) = (max(moved.start, 0), min(moved.end, minutes_per_week))
+  Piece {
+    left: percent(start),
+    width: percent(end - start),
+    is_first: start == moved.start,
+    is_last: end == moved.end,
+  }
+}
+
+// The parts of a day's block that lie past its midnight, and that no other block covers. Blocks are
+// drawn in the order of their days, so the later one is on top, and the last day's across the join.
+pub fn overhangs(pattern: Pattern, day: Int) -> List<Span> {
+  shift = pattern.shift(day) else return []
+  var parts = without(shift, Span { start: 0, end: minutes_per_day }.days_later(day))
+  for other in day - 2..=day + 2 {
+    if other.floor_mod(pattern.days.size) > day and pattern.shift(other) is some(cover) {
+      parts = parts.flat_map(part => without(part, cover))
+    }
   }
 
-  found
+  parts
+}
+
+fn without(span: Span, cut: Span) -> List<Span> {
+  before = Span { start: span.start, end: min(span.end, cut.start) }
+  after = Span { start: max(span.start, cut.end), end: span.end }
+  [before, after].filter(part => part.minutes() > 0)
 }
 
 pub fn percent(minutes: Int) -> F64 { F64(minutes) * 100.0 / F64(minutes_per_week) }
