@@ -289,6 +289,30 @@ test "in half of a laptop's screen, a stroke that changes the verdict stays in i
   expect cycle(tab)[..15] == weeks
 }
 
+const rest_field = "Rest between shifts"
+
+test "a limit that's typed and the stroke straight after it are two changes, in that order" {
+  set_time_limit(120s)
+  tab = open()
+  tab.type(rest_field, "12")
+  begin_stroke(tab, [14, 18])
+  tab.pointer_up()
+  expect (tab.value(rest_field), cycle(tab)[16..23]) == ("12", "EEEEEEE")
+  tab.click("Undo")
+  expect (tab.value(rest_field), cycle(tab)) == ("12", example_cycle)
+  tab.click("Undo")
+  expect tab.value(rest_field) == "11" and tab.is_disabled("Undo")
+}
+
+test "a limit that's refused gets its advice, and the stroke straight after it draws" {
+  tab = open()
+  tab.type(rest_field, "abc")
+  begin_stroke(tab, [14, 18])
+  tab.pointer_up()
+  expect tab.has_text(css(".toast"), "Rest between shifts: Give 0 to 999 hours")
+  expect (tab.value(rest_field), cycle(tab)[16..23]) == ("11", "EEEEEEE")
+}
+
 test "the keys draw and move on, round the join" {
   tab = open()
   tab.focus(day(26))

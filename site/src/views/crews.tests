@@ -56,6 +56,16 @@ test "a ring turned a quarter, over the top of the wheel, moves its crew by a we
   expect offsets(tab) == ["0", "7", "14", "21"] and tab.is_disabled("Undo")
 }
 
+test "a ring that's turned straight after an offset is typed counts too" {
+  tab = open()
+  tab.type(field(1), "8")
+  tab.point_at(css(".wheel"), 85.0, 85.0)
+  tab.pointer_down()
+  tab.point_at(css(".wheel"), 315.0, 85.0)
+  tab.pointer_up()
+  expect offsets(tab) == ["7", "8", "14", "21"]
+}
+
 test "a ring that's dropped with Escape stays dropped" {
   tab = open()
   tab.point_at(css(".wheel"), 105.0, 105.0)
