@@ -117,6 +117,94 @@ test "a dialog that was behind stays open, and can be saved again" {
   expect kept(tab) == newer
 }
 
+type Gesture = click | drag | tap | ring | held_ring | ring_by_finger
+
+// The rings are crew B's, whose offset is among the fields.
+fn make_gesture(tab: BrowserTab, gesture: Gesture) {
+  wheel = css(".wheel")
+  match gesture {
+    :click => tab.click(day(3))
+    :drag => tab.drag(day(2), day(4))
+    :tap => tab.tap(day(3))
+    :ring | :held_ring => {
+      tab.point_at(wheel, 105.0, 105.0)
+      tab.pointer_down()
+      if gesture == :ring { tab.point_at(wheel, 295.0, 105.0) }
+      tab.pointer_up()
+    }
+    :ring_by_finger => {
+      tab.finger_down(wheel, 105.0, 105.0)
+      tab.finger_move(wheel, 295.0, 105.0)
+      tab.finger_up()
+    }
+  }
+}
+
+// Undoes all that was done. It gives the review at each step, from the last, and any advice.
+fn unwind(tab: BrowserTab) -> (List<Review?>, List<Text>) {
+  advice = helpers.toasts(tab)
+  var reviews: List<Review?> = [kept(tab)]
+  while tab.is_enabled("Undo") {
+    tab.click("Undo")
+    reviews.push(kept(tab))
+  }
+
+  wait(1m)
+  (reviews, advice)
+}
+
+test "any gesture straight after any entry does what it does after Enter" {
+  set_time_limit(120s)
+  gesture = Gesture.all[each(0..Gesture.all.size)]
+  tab = helpers.open_cycle("ELN----", offsets: [0, 1, 2, 3])
+  for (field, text) in [
+    ("Rest after nights", "50"),
+    ("Nights in a row", ""),
+    ("Free weekends", "many"),
+    ("Offset of crew A, in days", "4"),
+    ("Offset of crew B, in days", "4"),
+    ("Offset of crew B, in days", "four"),
+  ] {
+    outcomes = [true, false].map(has_enter => {
+      tab.type(field, text)
+      if has_enter { tab.press("enter") }
+      make_gesture(tab, gesture)
+      unwind(tab)
+    })
+
+    expect (field, outcomes[1]) == (field, outcomes[0])
+  }
+}
+
+test "advice that comes up over the days doesn't stop the gesture that brought it" {
+  tab = open()
+  tab.resize(390, 600)
+  tab.type("Offset of crew A, in days", "four")
+  last_week = tab.bounding_box(day(21))
+  tab.scroll_by(css(".crews h2"), 0.0, last_week.y - 530.0)
+  if each(true, false) {
+    tab.tap(day(23))
+  } else {
+    tab.hover(day(21))
+    tab.pointer_down()
+    wait(1s)
+    tab.point_at(day(23), 20.0, 30.0)
+    tab.pointer_up()
+  }
+
+  wait(1s)
+  expect tab.bounding_box(css(".toast")).overlaps(tab.bounding_box(day(23)))
+  expect cycle(tab).ends_with(" EEEEENN")
+}
+
+test "a stroke is dropped if the entry before it finds that the tab is behind" {
+  tab = open()
+  expect_to_catch_up(tab, () => {
+    tab.type("Nights in a row", "2")
+    tab.click(day(27))
+  })
+}
+
 test "work that a full browser can't keep stays on the screen" {
   tab = open()
   tab.set_storage_full(true)
