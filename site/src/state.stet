@@ -86,6 +86,12 @@ fn store(next: Review) -> Bool {
 // Saves the review as one step that can be undone. It returns false if this tab was behind.
 pub fn save(next: Review) -> ignorable Bool {
   drop_draft()
+  save_entry(next)
+}
+
+// A field saves its entry as it loses the focus, which may be to a drag that has just begun. So
+// this leaves the draft to follow as a step of its own. An entry mustn't remove a day or a crew.
+pub fn save_entry(next: Review) -> ignorable Bool {
   if next == @review { return true }
   before = copy @review
   if not store(next) { return false }
@@ -102,10 +108,12 @@ pub fn write_response(response: Str) {
   if is_saved { @last_edit = latest }
 }
 
-pub fn make(change: Change) -> ignorable Bool {
+pub fn make(change: Change) -> ignorable Bool { save(review_after(change)) }
+
+pub fn review_after(change: Change) -> Review {
   var next = copy @review
   next.change(@side, change)
-  save(next)
+  next
 }
 
 pub fn set_draft(change: Change) { @draft = change }

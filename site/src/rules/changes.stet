@@ -13,6 +13,7 @@ pub type Change =
   | add_crew
   | remove_crew
   | set_offset(crew: Int, days: Int)
+  | turn(crew: Int, days: Int)
   | stagger
   | describe(name: Text, first_monday: time.Date, times: Times)
   | set_shift(AddedShift)
@@ -28,6 +29,7 @@ pub fn changed(take pattern: Pattern, change: Change) -> Pattern {
     :add_crew => pattern.add_crew()
     :remove_crew => pattern.remove_crew()
     :set_offset(crew, days) => pattern.set_offset(crew, days)
+    :turn(crew, days) => pattern.set_offset(crew, pattern.offsets[crew] + days % pattern.days.size)
     :stagger => pattern.offsets = cover.best_stagger(pattern)
     :describe(name, first_monday, times) => return Pattern {
       ..pattern,

@@ -9,6 +9,7 @@ fn as_offered(change: Change, pattern: Pattern) -> Change {
     :paint(days, duty) =>
       :paint(days.map(day => day.floor_mod(pattern.days.size)), drawable(pattern.times, duty))
     :set_offset(crew, days) => :set_offset(crew.floor_mod(pattern.offsets.size), days)
+    :turn(crew, days) => :turn(crew.floor_mod(pattern.offsets.size), days)
     :describe(name, _, times) => :describe(name, pattern.first_monday, times)
     :set_shift(shift) => :set_shift(
       ShiftSketch {

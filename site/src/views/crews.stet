@@ -65,7 +65,7 @@ fn stagger() {
 
 fn enter_offset(crew: Int, entered: Int?) {
   if entered is some(days) {
-    state.make(:set_offset(crew, days))
+    state.save_entry(state.review_after(:set_offset(crew, days)))
   } else {
     toasts.show("Give the offset as a whole number of days.", kind: :error)
   }

@@ -56,7 +56,7 @@ fn enter_limit(term: Term, text: Str) {
 fn set_limit(term: Term, limit: Limit?) {
   var next = copy state.review
   next.terms.set(term, limit)
-  state.save(next)
+  state.save_entry(next)
 }
 
 view TermRow(verdict: Verdict) {

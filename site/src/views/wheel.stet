@@ -1,4 +1,5 @@
 // The cycle as a wheel with a ring for each crew. Turning a ring sets that crew's offset.
+import browser
 import ../rules/pattern { Pattern, crew_names }
 import ../rules/roster { saturday }
 import ../rules/shifts { Span, minutes_per_day }
@@ -6,8 +7,8 @@ import ../state
 import ./dial { center, inner_radius, outer_radius }
 import ./words
 
-// Where a ring was taken hold of, and its offset at the time.
-data Grip { crew: Int, turns: F64, offset: Int, pointer: Int }
+// Where a ring was taken hold of.
+data Grip { crew: Int, turns: F64, pointer: Int }
 
 pub view Wheel(pattern: Pattern, gaps: [Span]) {
   var grip: Grip? = none
@@ -16,17 +17,20 @@ pub view Wheel(pattern: Pattern, gaps: [Span]) {
     if event.button != 0 or state.draft is not none { return }
     (turns, radius) = position(event)
     crew = dial.ring_at(radius, pattern.offsets.size) else return
-    @grip = Grip { crew, turns, offset: pattern.offsets[crew], pointer: event.id }
-    state.set_draft(:set_offset(crew, pattern.offsets[crew]))
+    @grip = Grip { crew, turns, pointer: event.id }
+    state.set_draft(:turn(crew, 0))
+
+    // A finger's drag wouldn't take the focus from a field, whose entry has to come first.
+    if event.touch and document.active_element is some(focused) { focused.blur() }
   }
 
   // The grip only counts while its draft lasts, so that ending the draft ends the drag.
   fn turn(event: PointerEvent) {
     held = @grip else return
-    if state.draft is not some(:set_offset(_, _)) or event.id != held.pointer { return }
+    if state.draft is not some(:turn(_, _)) or event.id != held.pointer { return }
     size = pattern.days.size
     days = ((position(event).0 - held.turns) * F64(size)).round().to_int_clamped(-size, size)
-    state.set_draft(:set_offset(held.crew, held.offset + days))
+    state.set_draft(:turn(held.crew, days))
   }
 
   <svg
