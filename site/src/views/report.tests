@@ -283,6 +283,19 @@ test "a breach names an added shift as it was typed" {
     == ["No rest at all after the Long night shift on Monday of week 1."]
 }
 
+// A browser sets the text between U+2068 and U+2069 apart, so that what's round it keeps its order.
+test "an Arabic or Hebrew name is set apart from its hours, on the screen and on paper" {
+  added = [
+    AddedShift { ..long_day, name: "تدريب", letter: "T" },
+    AddedShift { ..long_night, name: "לילה" },
+  ]
+
+  tab = open_proposal(drawn("TTT-MM-", added: added))
+  if each(true, false) { tab.click("Compare") } else { tab.set_printing(true) }
+  expect tab.texts(css("[data-outline=proposed] p"))[0].replace("\u{a0}", " ").cut('.').0
+    == "T = \u{2068}تدريب\u{2069} 06:00–18:00, M = \u{2068}לילה\u{2069} 18:00–06:00 (counts as a night)"
+}
+
 // The crew works 27 Saturday nights in 2028, and the clocks go forward in one of them.
 test "both patterns follow the year and the clocks that are chosen" {
   saturdays = drawn("------- -----N-")
