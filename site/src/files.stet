@@ -40,14 +40,14 @@ pub action open_review(file: File) {
       @waiting = chosen
     }
   } else {
-    toasts.show("{Files.name(file)} isn’t a saved review, so nothing has changed.", kind: :error)
+    toasts.show("{words.typed(Files.name(file))} isn’t a saved review, so nothing has changed.", kind: :error)
   }
 }
 
 // If this tab was behind, the question stays, and is now about the latest review.
 pub fn replace_review(chosen: Chosen) {
   if not state.save(chosen.review) { return }
-  toasts.show("Opened {chosen.name}.", kind: :success)
+  toasts.show("Opened {words.typed(chosen.name)}.", kind: :success)
   @waiting = none
 }
 

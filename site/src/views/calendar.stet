@@ -30,7 +30,7 @@ fn is_in_free_weekend(roster: Roster, day: Day) -> Bool {
 }
 
 view DateCell(day: Day, times: Times, is_free: Bool) {
-  shift = "{times.label(day.duty)}, {words.duration(day.minutes)}"
+  shift = "{words.shift_name(times, day.duty)}, {words.duration(day.minutes)}"
   what = match (is_free, day.duty) {
     (true, :off) => "Free weekend"
     (true, _) if day.begins_free_weekend => "{shift}, then a free weekend"

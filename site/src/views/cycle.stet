@@ -96,12 +96,12 @@ view ShiftMenu(pattern: Pattern) {
     </MenuItem>
     for shift in pattern.times.added {
       <MenuItem on.click={@dialog = :edit_shift(shift)}>
-        <Icon name={icons.pencil}/>"Edit {shift.name}"
+        <Icon name={icons.pencil}/>"Edit {words.typed(shift.name)}"
       </MenuItem>
     }
     for shift in pattern.times.added {
       <MenuItem on.click={begin_removing(pattern, shift)}>
-        <Icon name={icons.trash_2}/>"Remove {shift.name}"
+        <Icon name={icons.trash_2}/>"Remove {words.typed(shift.name)}"
       </MenuItem>
     }
   </Menu>

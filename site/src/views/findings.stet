@@ -45,7 +45,7 @@ fn describe_rest(pattern: Pattern, rest: Rest) -> Text {
 
   duty = pattern.duty(rest.day)
   name: Text = pattern.times.added_shift(duty)?.name else duty.name
-  shift = "the {name} shift on {cycle_day(rest.day, pattern.weeks())}"
+  shift = "the {words.typed(name)} shift on {cycle_day(rest.day, pattern.weeks())}"
   "{amount} {shift}{join_note(pattern, rest.next_day)}."
 }
 

@@ -1,10 +1,11 @@
 // Asks before a file replaces a member's work.
 import widgets/dialog { AlertDialog }
 import ../files
+import ./words
 
 pub view OpenQuestion() {
   chosen = files.waiting else return
-  title = "Open {chosen.name}?"
+  title = "Open {words.typed(chosen.name)}?"
 
   <AlertDialog aria-label={title} on.close={files.cancel_opening()}>
     <h2>{title}</h2>

@@ -4,6 +4,7 @@ import ../rules/pattern { Pattern }
 import ../rules/shifts { AddedShift, Duty }
 import ../state
 import ./shift_dialog { gone_advice }
+import ./words
 
 // `seen` is the shift as it was when the question came up.
 pub view RemoveQuestion(pattern: Pattern, seen: AddedShift, on.close) {
@@ -11,8 +12,10 @@ pub view RemoveQuestion(pattern: Pattern, seen: AddedShift, on.close) {
     if state.make(:remove_shift(seen.duty, heir)) { on.close() }
   }
 
-  <AlertDialog aria-label="Remove {seen.name}?" on.close={on.close()}>
-    <h2>"Remove {seen.name}?"</h2>
+  title = "Remove {words.typed(seen.name)}?"
+
+  <AlertDialog aria-label={title} on.close={on.close()}>
+    <h2>{title}</h2>
     if pattern.times.find_again(seen) is none {
       <p class="alert danger" role="alert">{gone_advice}</p>
     } else {
@@ -26,7 +29,7 @@ pub view RemoveQuestion(pattern: Pattern, seen: AddedShift, on.close) {
             aria-label="Give its days to {pattern.times.label(heir)}"
             on.click={remove(heir)}
           >
-            {pattern.times.label(heir)}
+            {words.shift_name(pattern.times, heir)}
           </button>
         }
       </div>

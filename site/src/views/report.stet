@@ -52,7 +52,7 @@ pub view Report() {
 view Outline(side: Side, pattern: Pattern, verdicts: [Verdict]) {
   <section class="outline" data-outline={side.name}>
     <div class="row"><small>"{side.label} pattern"</small><Summary verdicts={verdicts}/></div>
-    <h3>{pattern.name}</h3>
+    <h3>{words.typed(pattern.name)}</h3>
     <div class="chart">
       <WeekdayNames/>
       for week in 0..pattern.weeks() {

@@ -6,6 +6,7 @@ import ../rules/shifts {
 }
 import ../state
 import ./hours_form { HoursForm, Mistake }
+import ./words
 
 pub const full_advice = "A pattern can have up to five added shifts. Remove one to make room."
 pub const gone_advice = "Another tab has removed or replaced this shift."
@@ -45,7 +46,7 @@ fn Form.shift(self, duty: Duty, times: Times) -> AddedShift {
   name = ShiftName.of(unicode.trim(@name))
     else fail Mistake { advice: "Give the shift a name of 1 to {max_name_length} characters." }
   if is_name_taken(name, others) {
-    fail Mistake { advice: "The name “{name}” is taken. Choose another." }
+    fail Mistake { advice: "The name “{words.typed(name)}” is taken. Choose another." }
   }
 
   letter = Letter.of(unicode.trim(@letter).upper_ascii())
@@ -54,7 +55,7 @@ fn Form.shift(self, duty: Duty, times: Times) -> AddedShift {
     fail Mistake { advice: "The letter {letter} is taken. Choose another." }
   }
 
-  hours = @hours.hours(name)
+  hours = @hours.hours(words.typed(name))
   if @is_night_shift and not hours.suits_a_night() {
     fail Mistake { advice: "A night shift has to run past midnight, or begin after it." }
   }
@@ -83,7 +84,7 @@ fn entered_shift(entered: Form, edited: AddedShift?, times: Times) -> AddedShift
 pub view ShiftDialog(times: Times, edited: AddedShift?, on.close) {
   var entered = edited.map(shift => Form(shift)) else blank
   var advice: Text? = none
-  live title: Text = if edited is some(shift) { "Edit {shift.name}" } else { "A new shift" }
+  live title: Text = if edited is some(shift) { "Edit {words.typed(shift.name)}" } else { "A new shift" }
 
   fn submit() {
     shift = entered_shift(@entered, edited, times) catch mistake {

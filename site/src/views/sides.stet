@@ -3,6 +3,7 @@ import ../rules/breaches { Verdict }
 import ../rules/review { Side }
 import ../state
 import ./findings { summary }
+import ./words
 
 pub view Sides() {
   <div class="sides" role="group" aria-label="Pattern to work on">
@@ -22,7 +23,7 @@ view SideButton(side: Side, name: Str, verdicts: [Verdict]) {
     aria-pressed={side == state.side}
     on.click={state.show(side)}
   >
-    <span class="names"><small>"{side.label} pattern"</small><strong>{name}</strong></span>
+    <span class="names"><small>"{side.label} pattern"</small><strong>{words.typed(name)}</strong></span>
     <Summary verdicts={verdicts}/>
   </button>
 }

@@ -1,4 +1,4 @@
-// How times and dates are written on the page.
+// How times, dates and names are written on the page.
 import time
 import ../rules/entries { limit_text }
 import ../rules/roster { saturday }
@@ -27,10 +27,36 @@ pub fn weekend_time(minute: Int) -> Text {
 
 pub fn weekend_day(from_saturday: Int) -> Text { weekdays[(saturday + from_saturday) % 7] }
 
+// Every name that somebody typed is shown through this. One that runs from right to left would turn
+// round the hours and numbers beside it, so it goes between the marks that isolate it.
+pub fn typed(name: Str) -> Text {
+  var inside = "", can_reorder = false
+  for char in name.chars {
+    can_reorder = can_reorder or is_directional(char)
+    match char {
+      // An isolate of the name's own, or a paragraph's end, could undo those marks.
+      '\u{2066}'..='\u{2069}' => {}
+      '\n' | '\r' | '\u{1c}'..='\u{1e}' | '\u{85}' | '\u{2029}' => inside.push(' ')
+      else => inside.push_char(char)
+    }
+  }
+
+  if can_reorder { "\u{2068}{inside}\u{2069}" } else { name }
+}
+
+// The blocks that Unicode keeps for right-to-left scripts, and the marks that set a direction.
+fn is_directional(char: Char) -> Bool {
+  char is '\u{590}'..='\u{8ff}' | '\u{fb1d}'..='\u{fdff}' | '\u{fe70}'..='\u{fefc}'
+    or char is '\u{10800}'..='\u{10fff}' | '\u{1e800}'..='\u{1efff}'
+    or char is '\u{200f}' | '\u{202a}'..='\u{202e}' | '\u{2066}'..='\u{2069}'
+}
+
+pub fn shift_name(times: Times, duty: Duty) -> Text { typed(times.label(duty)) }
+
 // An added shift's letter can't be guessed from its name.
 pub fn lettered(times: Times, duty: Duty) -> Text {
   shift = times.added_shift(duty) else return times.label(duty)
-  "{shift.letter}\u{a0}=\u{a0}{shift.name}"
+  "{shift.letter}\u{a0}=\u{a0}{typed(shift.name)}"
 }
 
 pub fn date(day: time.Date) -> Text { "{day.day} {time.month_names[day.month - 1]} {day.year}" }

@@ -69,5 +69,5 @@ test "no typed name reorders what's shown round it, anywhere" with test_tabs {
   // What's kept or saved has the name just as it was typed.
   expect kept(tab)?.proposed == proposed
   for target in ["Unroll the year", "All crews’ shifts as CSV"] { tab.click(target) }
-  expect tab.downloads()[1].text().contains(",{name},")
+  expect tab.downloads()[1].text().replace(`"`, "").contains(",{name},")
 }

@@ -102,7 +102,7 @@ fn sum_rows(roster: Roster, times: Times) -> List<SumRow> {
   in_order = times.duties().flat_map(duty => tallies.filter(tally => tally.duty == duty))
   var rows = in_order.map(tally => {
     is_usual = times.hours(tally.duty)?.minutes() == tally.minutes_each
-    label = times.label(tally.duty)
+    label = words.shift_name(times, tally.duty)
     SumRow {
       id: "{tally.duty.name} {tally.minutes_each}",
       shift: if is_usual { label } else { "{label}, clock change" },
