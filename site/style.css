@@ -65,8 +65,8 @@ hgroup p { margin: 0; font-size: 0.85rem }
   .card { padding: 0.75rem }
 }
 
-/* A press on a day may bring up advice on what was typed before it, which mustn't get in its way. */
-.app:has(.weeks:active) :is([data-toasts], .toast) { pointer-events: none }
+/* A press may bring up advice on what was typed before it, which mustn't get in its way. */
+main:active ~ [data-toasts], main:active ~ [data-toasts] .toast { pointer-events: none }
 
 [role="tablist"] { margin-bottom: 1rem }
 [role="tab"] { font-size: 1rem; font-weight: 600 }
