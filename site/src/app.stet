@@ -53,14 +53,14 @@ view Page() {
     <header class="masthead">
       <hgroup>
         <h1>"Shift Pattern Review"</h1>
-        <div class="either">
-          <p class.unsaid={not state.is_example}>
+        <p class="either">
+          <span class.unsaid={not state.is_example}>
             "This is an example. Draw your patterns over it, and enter your terms."
-          </p>
-          <p class.unsaid={state.is_example}>
+          </span>
+          <span class.unsaid={state.is_example}>
             "Test a rotating shift pattern against the works council’s terms."
-          </p>
-        </div>
+          </span>
+        </p>
       </hgroup>
       <Toolbar/>
     </header>
