@@ -7,10 +7,6 @@ A page for a works council that has to answer a proposed round-the-clock shift p
     stet prove
     stet release        # writes the site to site/dist
 
-## A question for the owner
-
-Should a weekend that begins on Saturday morning be free after Friday's night shift? By its hours alone, one that begins at 06:00 isn't touched by a night that ends then. But the brief names Friday's night shift, this page has always promised that it costs the weekend, and the ticket on the weekend's hours doesn't withdraw that. So it still does, and the page says so. The rule is `follows_a_night`, in site/src/rules/weekends.stet.
-
 ## Using it
 
 The page opens on an example, whose limits are only examples and not legal advice. Choose the present or the proposed pattern, and replace it with your own.
@@ -37,7 +33,7 @@ What the browser keeps has two limits, so save to a file whatever matters.
 ## The rules that it keeps
 
 - Rest, nights in a row and working days in a row are checked across the join where the cycle repeats.
-- A weekend is free only if no shift touches it, including Friday's night shift. That shift costs the weekend even if it's over before the weekend begins. It's any shift drawn on Friday that counts as a night and ends after Saturday 00:00.
+- A weekend is free only if no shift touches it, including Friday's night shift. That shift always costs the weekend, even if it's over before the weekend begins. It's any shift drawn on Friday, marked or not, that counts as a night and ends after Saturday 00:00.
 - The council sets when the weekend begins, from Friday 12:00 to Saturday 12:00, and when it ends, from Sunday 12:00 to Monday 12:00, to the minute and by the clock. At first it's Saturday 00:00 to Monday 00:00. An entry that's blank or out of range is refused with advice, and such a file doesn't open.
 - Both patterns, and every crew, are judged by the same weekend. Moving it changes no shift, and no figure or verdict but those on weekends.
 - Each crew's yearly minutes equal the sum of its actual shifts.
@@ -49,6 +45,12 @@ What the browser keeps has two limits, so save to a file whatever matters.
 - A pattern has up to five added shifts. Each has a name of 1 to 20 characters, a letter from A to Z, and a start and a different end. Names and letters are unique in a pattern, ignoring case, and Early, Late, Night, Off, E, L, N and O are taken. An entry that breaks a rule is refused with advice, and such a file doesn't open.
 - Adding, editing or removing a shift never changes what's worked on a day that wasn't drawn with it. Nothing done to one pattern alters the other.
 - Every review that an earlier release kept or saved still opens, with the same answers.
+- A click, a tap or a drag changes only what the member pointed at. A press on a shift's block means the day that the shift is drawn on, across the join too. Where blocks overlap it means the one on top, and beside a block, the day under the pointer.
+- A drag doesn't take in an earlier day's block that it only crosses. It does take in one that it's let go on, in the week where it began.
+- A double click does what one click does if the first takes away what it was on, such as a dialog, a menu or a block. Quick clicks on different days all draw.
+- Drawing never moves the days, at any width. So the warning about an unreadable review leaves a gap until the page is reloaded.
+- A stroke or a turn of a ring counts even straight after typing. The entry is one change and the stroke the next, and an entry that's refused still gets its advice.
+- A typed name never changes the order of the hours, numbers and words round it, on screen or on paper. Saved reviews and the CSV hold it as it was typed.
 
 The brief leaves these open, and a council's agreement may settle them differently.
 
@@ -84,7 +86,7 @@ These are proved for any cycle, shift times, added shifts, offsets, limits and w
 - **Offsets.** Adding or removing a week or a crew, and setting an offset, leave every offset within the cycle.
 - **Added shifts.** A drawn shift is never taken for a day off, and is worked at its own hours. Adding or editing one changes no day's drawing, and no other shift's hours or marks. Removing one gives just its days to the chosen shift. No change to one pattern alters the other.
 
-The proofs cover the calculations and the edits themselves. They don't cover which edit a click or a key makes, or how an answer is shown, and REVIEWS.md has two bugs in what a click does. Apart from those on offsets, they also don't rule out that the page stops with an error in place of an answer.
+The proofs cover the calculations and the edits themselves. They don't cover which edit a click or a key makes, or how an answer is shown. Apart from those on offsets, they also don't rule out that the page stops with an error in place of an answer.
 
 These are checked at run time.
 
@@ -100,11 +102,15 @@ The rest is only tested.
 - That each dialog makes just the change that was entered, to the right shift of the right pattern. That includes the weekend's dialog, and the question when a shift is removed.
 - That older reviews open with the same answers.
 - How a typed number is read, and that saved limits keep their meaning. Tests try every rest that a field can show, and every one that was saved in whole hours.
-- The advice for a refused entry, and the page's gestures, undo, saving, several tabs, files, the question before one opens, and printing.
+- Which day a click, a tap or a drag means, double clicks, and a stroke straight after typing. That the days stay in place is tried at every tenth width from 340 to 1,400 pixels.
+- That a name which runs from right to left is set apart wherever it's shown. The tests look for Unicode's isolate marks round it, and leave the ordering to the browser.
+- The advice for a refused entry, and the page's other gestures, undo, saving, several tabs, files, the question before one opens, and printing.
+
+No known bug is open. The six in REVIEWS.md are fixed.
 
 ## The code
 
-site/src/rules has the rules, with no vars or views, and its lemmas/ has the longer proofs. state.stet holds the review and its history, painting.stet and files.stet act on it, and site/src/views draws it.
+site/src/rules has the rules, with no vars or views, and its lemmas/ has the longer proofs. state.stet holds the review and its history, painting.stet and files.stet act on it, and site/src/views draws it. double_click.stet watches the whole page for the second half of a double click. Show any name that was typed through `words.typed`.
 
 The page uses Stet's look, icons, tabs, dialog, menus, toasts, tooltips, shortcuts, uploads, extra/undo and extra/data_table. It leaves these:
 

@@ -1,5 +1,7 @@
 # Reviews
 
+Each describes the page as it was then. All six bugs have since been fixed, and the owner has kept the rule on Friday's night.
+
 ## 8 January 2027, at 6eb03db
 
 Two bugs, both in drawing with a mouse. I found no wrong figure or verdict for a pattern as it's drawn.
