@@ -66,7 +66,7 @@ hgroup p { margin: 0; font-size: 0.85rem }
 }
 
 /* A press may bring up advice on what was typed before it, which mustn't get in its way. */
-main:active ~ [data-toasts], main:active ~ [data-toasts] .toast { pointer-events: none }
+main:active ~ * :is(.toasts, .toast) { pointer-events: none }
 
 [role="tablist"] { margin-bottom: 1rem }
 [role="tab"] { font-size: 1rem; font-weight: 600 }

@@ -88,7 +88,7 @@ view Page() {
     <Prop/>
     <OpenQuestion/>
     <Tooltips/>
-    <ToastList data-toasts=""/>
+    <ToastList/>
   </div>
 }
 
