@@ -40,7 +40,10 @@ pub action open_review(file: File) {
       @waiting = chosen
     }
   } else {
-    toasts.show("{words.typed(Files.name(file))} isn’t a saved review, so nothing has changed.", kind: :error)
+    toasts.show(
+      "{words.typed(Files.name(file))} isn’t a saved review, so nothing has changed.",
+      kind: :error,
+    )
   }
 }
 

@@ -84,7 +84,11 @@ fn entered_shift(entered: Form, edited: AddedShift?, times: Times) -> AddedShift
 pub view ShiftDialog(times: Times, edited: AddedShift?, on.close) {
   var entered = edited.map(shift => Form(shift)) else blank
   var advice: Text? = none
-  live title: Text = if edited is some(shift) { "Edit {words.typed(shift.name)}" } else { "A new shift" }
+  live title: Text = if edited is some(shift) {
+    "Edit {words.typed(shift.name)}"
+  } else {
+    "A new shift"
+  }
 
   fn submit() {
     shift = entered_shift(@entered, edited, times) catch mistake {

@@ -23,7 +23,9 @@ view SideButton(side: Side, name: Str, verdicts: [Verdict]) {
     aria-pressed={side == state.side}
     on.click={state.show(side)}
   >
-    <span class="names"><small>"{side.label} pattern"</small><strong>{words.typed(name)}</strong></span>
+    <span class="names">
+      <small>"{side.label} pattern"</small><strong>{words.typed(name)}</strong>
+    </span>
     <Summary verdicts={verdicts}/>
   </button>
 }
