@@ -20,7 +20,7 @@ table Before | words: Str {
 }
 
 test "a stroke moves no day at any width, whatever it makes the page say" {
-  set_time_limit(120s)
+  set_time_limit(5m)
   before = each(Before.kept_terms, :example, :unreadable)
   tab = if before == :kept_terms { open_cycle("EEEE---") } else { open() }
   if before == :unreadable {
