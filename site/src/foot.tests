@@ -168,7 +168,7 @@ fn make_change(tab: BrowserTab, change: Change) {
     }
     :other_tab_missed => {
       save_unheard(tab, newer)
-      tab.click(day(0))
+      tab.click(day(3))
     }
   }
 }

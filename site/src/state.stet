@@ -24,6 +24,9 @@ pub var side = Side.proposed
 // What a drag that's under way would do. It's shown and checked, but it isn't saved.
 pub var draft: Change? = none
 
+// Counts each Undo, each Redo and each change from another tab.
+pub var jumps = 0
+
 pub live review = @saved.value
 pub live is_example = @review == example(@review.year)
 pub live is_unreadable = @saved.is_unreadable
@@ -128,12 +131,14 @@ pub fn undo() {
   var earlier = copy @review
   if @draft is none and @history.undo(edit earlier) { restore(earlier, "Undid") }
   drop_draft()
+  @jumps += 1
 }
 
 pub fn redo() {
   var later = copy @review
   drop_draft()
   if @history.redo(edit later) { restore(later, "Redid") }
+  @jumps += 1
 }
 
 // This says what changes, since that may be out of sight. It also turns to the pattern that
@@ -154,4 +159,5 @@ fn forget_steps() {
   drop_draft()
   @history.clear()
   @last_edit = none
+  @jumps += 1
 }
