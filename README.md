@@ -48,7 +48,8 @@ What the browser keeps has two limits, so save to a file whatever matters.
 - A click, a tap or a drag changes only what the member pointed at. A press on a shift's block means the day that the shift is drawn on, across the join too. Where blocks overlap it means the one on top, and beside a block, the day under the pointer.
 - A drag doesn't take in an earlier day's block that it only crosses. It does take in one that it's let go on, in the week where it began.
 - A double click does what one click does if the first takes away what it was on, such as a dialog, a menu or a block. Quick clicks on different days all draw.
-- Drawing never moves the days, at any width. So the warning about an unreadable review leaves a gap until the page is reloaded.
+- Drawing never moves the days, at any width, wherever the page is scrolled to. So the warning about an unreadable review leaves a gap until the page is reloaded, and a stroke that shortens the page may leave room under its foot. So may another edit in this tab.
+- There's no room under the page's foot, beyond its margin, after the window is resized, turned or zoomed, after an Undo or a Redo, or after a change from another tab. That includes the browser's own Undo and Redo in a field. A page that fits in the window is then shown from its top.
 - A stroke or a turn of a ring counts even straight after typing. The entry is one change and the stroke the next, and an entry that's refused still gets its advice.
 - A typed name never changes the order of the hours, numbers and words round it, on screen or on paper. Saved reviews and the CSV hold it as it was typed.
 
@@ -103,6 +104,7 @@ The rest is only tested.
 - That older reviews open with the same answers.
 - How a typed number is read, and that saved limits keep their meaning. Tests try every rest that a field can show, and every one that was saved in whole hours.
 - Which day a click, a tap or a drag means, double clicks, and a stroke straight after typing. That the days stay in place is tried at every tenth width from 340 to 1,400 pixels.
+- That no room is left under the page's foot, and that the strokes after it has gone move no day. Turning and zooming are tried as the changes of size that they make.
 - That a name which runs from right to left is set apart wherever it's shown. The tests look for Unicode's isolate marks round it, and leave the ordering to the browser.
 - The advice for a refused entry, and the page's other gestures, undo, saving, several tabs, files, the question before one opens, and printing.
 
