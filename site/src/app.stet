@@ -141,7 +141,9 @@ view Prop() {
 
     // In a field, Undo and Redo are the browser's own, and they may shorten the response.
     document.on_input(event => {
-      if event.as<InputEvent>()?.input_type is some("historyUndo" | "historyRedo") { give_up_room() }
+      if event.as<InputEvent>()?.input_type is some("historyUndo" | "historyRedo") {
+        give_up_room()
+      }
     })
   }
 
