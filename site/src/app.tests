@@ -1,5 +1,5 @@
 import test_tabs { css, open_tab }
-import ./helpers { open, open_cycle }
+import ./helpers { click_through, open, open_cycle }
 import ./rules/review { Review, example }
 import ./rules/samples { drawn, hours, training }
 import ./rules/shifts { AddedShift, added_duties }
@@ -67,7 +67,7 @@ test "five added shifts with the widest names fit a phone and the printout" {
 
   tab.click("Draw")
   for verb in ["Edit", "Remove"] {
-    for label in ["More shifts", "{verb} {added[0].name}"] { tab.click(label) }
+    click_through(tab, ["More shifts", "{verb} {added[0].name}"])
     expect not tab.overflows_horizontally(css("dialog"))
     tab.click("Cancel")
   }

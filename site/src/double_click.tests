@@ -1,5 +1,7 @@
 import test_tabs { BrowserTab, css }
-import ./helpers { cycle, day, kept, open, open_cycle, open_proposal, shown_weekend, start_from }
+import ./helpers {
+  choose_file, click_through, cycle, day, kept, open, open_cycle, open_proposal, shown_weekend,
+}
 import ./rules/review { Review }
 import ./rules/samples { drawn, three_shifts }
 
@@ -13,7 +15,7 @@ test "a double click on Save sets the weekend, and leaves the night behind the b
   set_time_limit(120s)
   tab = open()
   tab.resize(1366, 768)
-  start_from(tab, "Five crews, 2-2-2-4")
+  click_through(tab, ["Start from", "Five crews, 2-2-2-4"])
   change = tab.bounding_box("Change the weekend")
   tab.scroll_by(css("h1"), 0.0, change.y + change.height - 768.0)
   tab.click("Change the weekend")
@@ -28,7 +30,7 @@ test "a double click on Save sets the weekend, and leaves the night behind the b
 test "a double click on Cancel changes nothing, and quick clicks on two days then draw both" {
   tab = open()
   tab.resize(1366, 768)
-  for target in [css("[data-side=present]"), "Name and times"] { tab.click(target) }
+  click_through(tab, [css("[data-side=present]"), "Name and times"])
   expect lies_over(tab, "Cancel", 27)
   tab.double_click("Cancel")
   expect cycle(tab) == "EELLNNN --EELLL NN--EEE LLNN---" and tab.is_disabled("Undo")
@@ -67,9 +69,8 @@ const closings: List<List<Text>> = [
 ]
 
 fn choose_older_file(tab: BrowserTab) {
-  for label in ["Save to a file", "Add a week"] { tab.click(label) }
-  tab.add_file("review.json", "application/json", tab.downloads()[0].body)
-  tab.type(css("input[type=file]"), "review.json")
+  click_through(tab, ["Save to a file", "Add a week"])
+  choose_file(tab, tab.downloads()[0].text())
 }
 
 fn focused(tab: BrowserTab) -> Text {

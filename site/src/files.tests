@@ -1,6 +1,8 @@
 import test_tabs { BrowserTab, css, open_tab }
 import time
-import ./helpers { cycle, example_cycle, kept, open, open_cycle, save_unheard }
+import ./helpers {
+  choose_file, click_through, cycle, example_cycle, kept, open, open_cycle, save_unheard,
+}
 import ./rules/review { example }
 import ./rules/samples { Sketch, between, drawn, hours, long_day, midnight, three_shifts }
 import ./rules/shifts { AddedShift }
@@ -20,18 +22,13 @@ ListedShift is csv.Csv {
   minutes as "Minutes"
 }
 
-fn choose(tab: BrowserTab, text: Str) {
-  tab.add_file("review.json", "application/json", text.bytes)
-  tab.type(css("input[type=file]"), "review.json")
-}
-
 fn is_asking(tab: BrowserTab) -> Bool { tab.is_visible("Open review.json?") }
 
 test "a saved file opens as it was, and Undo brings back what it replaced" {
   tab = open_cycle("ELN----")
   tab.click("Save to a file")
   tab.click("Add a week")
-  choose(tab, tab.downloads()[0].text())
+  choose_file(tab, tab.downloads()[0].text())
   tab.click("Open without saving")
   expect cycle(tab) == "ELN----" and tab.downloads().size == 1 and not is_asking(tab)
   tab.click("Undo")
@@ -47,7 +44,7 @@ fn object_and_choose() -> BrowserTab {
   tab = open()
   tab.click("Compare")
   tab.type(css("textarea"), "We object.")
-  choose(tab, with_offset(6))
+  choose_file(tab, with_offset(6))
   expect is_asking(tab) and kept(tab) == answered("We object.")
   tab
 }
@@ -56,7 +53,7 @@ test "Cancel or Escape changes nothing, and the same file can be chosen again" {
   tab = object_and_choose()
   if each(true, false) { tab.click("Cancel") } else { tab.press("escape") }
   expect not is_asking(tab) and tab.downloads().is_empty() and helpers.toasts(tab) == []
-  choose(tab, with_offset(6))
+  choose_file(tab, with_offset(6))
   expect is_asking(tab)
   tab.reload()
   tab.click("Compare")
@@ -82,7 +79,7 @@ test "the keys don't undo anything behind the question" {
 test "there's no question over the untouched example, or over the file's own review" {
   tab = open_tab("/")
   for _ in 0..2 {
-    choose(tab, with_offset(6))
+    choose_file(tab, with_offset(6))
     expect not is_asking(tab) and cycle(tab) == "ELN----"
   }
 }
@@ -90,7 +87,7 @@ test "there's no question over the untouched example, or over the file's own rev
 test "a file that isn't a review is refused with no question, even over a member's work" {
   review = answered(each("", "We object."))
   tab = open(review: review)
-  choose(tab, `{`)
+  choose_file(tab, `{`)
   expect helpers.toasts(tab) == ["review.json isn’t a saved review, so nothing has changed."]
   expect not is_asking(tab) and kept(tab) == review
 }
@@ -116,7 +113,7 @@ test "a tab that fell behind during the question catches up, and asks again" {
 
 test "a file that isn't a review changes nothing" {
   tab = open()
-  choose(tab, "Dear colleagues")
+  choose_file(tab, "Dear colleagues")
   expect tab.has_text(css(".toast"), "isn’t a saved review")
   expect cycle(tab) == example_cycle and tab.is_disabled("Undo")
 }
@@ -181,10 +178,10 @@ fn with_offset(offset: Int) -> Text {
 
 test "a file opens only if its offsets are within the cycle" {
   tab = open()
-  choose(tab, with_offset(each(7, 100)))
+  choose_file(tab, with_offset(each(7, 100)))
   expect helpers.toasts(tab) == ["review.json isn’t a saved review, so nothing has changed."]
   expect cycle(tab) == example_cycle and tab.is_disabled("Undo")
-  choose(tab, with_offset(6))
+  choose_file(tab, with_offset(6))
   expect cycle(tab) == "ELN----" and tab.value("Offset of crew B, in days") == "6"
 }
 
@@ -208,7 +205,7 @@ test "a review from when rests were whole hours opens as it was, and is saved as
   if each(true, false) {
     tab.store(:local, "shift-review", with_whole_hours(true))
   } else {
-    choose(tab, with_whole_hours(false))
+    choose_file(tab, with_whole_hours(false))
   }
 
   tab.reload()
@@ -238,7 +235,7 @@ test "a review from before added shifts opens with none, and with the same verdi
   if each(true, false) {
     tab.store(:local, "shift-review", before_added_shifts)
   } else {
-    choose(tab, before_added_shifts.replace(`"stet_version":2,`, ""))
+    choose_file(tab, before_added_shifts.replace(`"stet_version":2,`, ""))
   }
 
   tab.reload()
@@ -260,7 +257,7 @@ test "added shifts and the seventh limit outlast a reload and a file, even a shi
   tab.reload()
   tab.click("Save to a file")
   other = open_tab("/", browser: "another member's")
-  choose(other, tab.downloads()[0].text())
+  choose_file(other, tab.downloads()[0].text())
   review.terms.set(:seven_days, 60 * 60)
   expect kept(other) == review and other.is_visible("Training")
   other.click("Compare")
@@ -284,7 +281,7 @@ test "a longer weekend outlasts a reload and a file" {
   tab.reload()
   tab.click("Save to a file")
   other = open_tab("/", browser: "another member's")
-  choose(other, tab.downloads()[0].text())
+  choose_file(other, tab.downloads()[0].text())
   for each_tab in [tab, other] {
     expect kept(each_tab) == review
     expect helpers.shown_weekend(each_tab) == "Friday 18:00 to Monday 06:00"
@@ -295,7 +292,7 @@ test "a longer weekend outlasts a reload and a file" {
 
 test "a review from before weekends could be moved brings back Saturday and Sunday" {
   tab = open(review: helpers.with_longer_weekend())
-  choose(tab, before_added_shifts.replace(`"stet_version":2,`, ""))
+  choose_file(tab, before_added_shifts.replace(`"stet_version":2,`, ""))
   tab.click("Open without saving")
   expect helpers.shown_weekend(tab) == "Saturday 00:00 to Monday 00:00"
   tab.click("Compare")
@@ -335,7 +332,7 @@ test "a file has a rest limit to the minute" {
   text = tab.downloads()[0].text()
   expect text.contains(`"rest":{"minutes":690},"recovery":48,`)
   other = open()
-  choose(other, text)
+  choose_file(other, text)
   other.click("Compare")
   expect other.is_visible("at least 11 h 30")
 }
@@ -377,7 +374,7 @@ test "Sunday's night from 00:00 is listed as worked on Monday" {
 test "a shift from midnight is worked on the next day only if it's marked as a night" {
   (is_night_shift, start_day, free) = each((true, "2027-01-02", "✕ 0"), (false, "2027-01-01", "52"))
   tab = helpers.open_proposal(drawn("----X--", added: [AddedShift { ..midnight, is_night_shift }]))
-  for label in ["Unroll the year", "All crews’ shifts as CSV", "Compare"] { tab.click(label) }
+  click_through(tab, ["Unroll the year", "All crews’ shifts as CSV", "Compare"])
   expect tab.downloads()[0].text().lines()[1]
     == "A,2027-01-01,Midnight,{start_day} 00:00,{start_day} 08:00,480"
   figures = tab.texts(css("[data-crew='0'] tbody td:nth-child(3)"))

@@ -1,7 +1,8 @@
 // Where the page's foot is, after a change that makes the page shorter.
-import json
 import test_tabs { BrowserTab, css, open_tab }
-import ./helpers { cycle, day, kept, open, open_cycle, save_unheard }
+import ./helpers {
+  begin_stroke, cycle, day, kept, open, open_cycle, save_in_another_tab, save_unheard,
+}
 import ./rules/review { Review }
 
 with test_tabs
@@ -123,14 +124,7 @@ const window_height = 1900
 // week off again, or a stroke already has, and has left room. The brush is left at Night.
 fn prepare(tab: BrowserTab, change: Change) {
   tab.click("Night")
-  if change == :undo_of_drag {
-    tab.hover(day(21))
-    tab.pointer_down()
-    tab.point_at(day(27), 40.0, 5.0)
-  } else {
-    draw_week_in_place(tab, 4)
-  }
-
+  if change == :undo_of_drag { begin_stroke(tab, [21, 27]) } else { draw_week_in_place(tab, 4) }
   scroll_to_foot(tab)
   if change is :undo_key | :undo_button | :undo_of_drag { return }
   tab.click("Off")
@@ -160,10 +154,10 @@ fn make_change(tab: BrowserTab, change: Change) {
     }
     :redo_key => tab.press("ctrl+shift+z")
     :other_redo_key => tab.press("ctrl+y")
-    :other_tab => tab.store(:local, "shift-review", json.encode(newer))
+    :other_tab => save_in_another_tab(tab, newer)
     :other_tab_while_hidden => {
       tab.hide()
-      tab.store(:local, "shift-review", json.encode(newer))
+      save_in_another_tab(tab, newer)
       tab.show()
     }
     :other_tab_missed => {

@@ -42,9 +42,61 @@ pub fn kept(tab: BrowserTab) -> Review? {
   json.try_decode<Review>(try tab.stored(:local, "shift-review"))
 }
 
+pub fn save_in_another_tab(tab: BrowserTab, newer: Review) {
+  tab.store(:local, "shift-review", json.encode(newer))
+}
+
 // A tab misses a save if it's frozen, or if the member has left it and comes Back.
 pub fn save_unheard(tab: BrowserTab, newer: Review) {
   tab.store(:local, "shift-review", json.encode(newer), is_heard: false)
+}
+
+pub fn click_through(tab: BrowserTab, targets: [Str]) {
+  for target in targets { tab.click(target) }
+}
+
+// Gives "Open" a file that holds this text.
+pub fn choose_file(tab: BrowserTab, text: Str, name: Str = "review.json") {
+  tab.add_file(name, "application/json", text.bytes)
+  tab.type(css("input[type=file]"), name)
+}
+
+// Presses on the first of these days, and moves on to each of the others, above its block. The
+// button stays down.
+pub fn begin_stroke(tab: BrowserTab, days: [Int]) {
+  tab.hover(day(days[0]))
+  tab.pointer_down()
+  for number in days[1..] { tab.point_at(day(number), 20.0, 5.0) }
+}
+
+pub fn draw_stroke(tab: BrowserTab, days: [Int]) {
+  begin_stroke(tab, days)
+  tab.pointer_up()
+}
+
+// In a wheel of four rings, a crew's passes through (near, near) at the top left, and through
+// (far, near) a quarter of a turn later.
+pub fn ring_corners(crew: Int) -> (F64, F64) {
+  near = 85.0 + 20.0 * F64(crew)
+  (near, 400.0 - near)
+}
+
+pub fn hold_ring(tab: BrowserTab, crew: Int) {
+  (near, _) = ring_corners(crew)
+  tab.point_at(css(".wheel"), near, near)
+  tab.pointer_down()
+}
+
+// Turns a crew's ring by a quarter, over the top of the wheel. The button stays down.
+pub fn begin_turn(tab: BrowserTab, crew: Int) {
+  hold_ring(tab, crew)
+  (near, far) = ring_corners(crew)
+  tab.point_at(css(".wheel"), far, near)
+}
+
+pub fn turn_ring(tab: BrowserTab, crew: Int) {
+  begin_turn(tab, crew)
+  tab.pointer_up()
 }
 
 pub fn findings(tab: BrowserTab, term: Term) -> List<Text> {
@@ -61,10 +113,6 @@ pub fn set_weekend(tab: BrowserTab, begins: Str = "", ends: Str = "") {
   }
 
   tab.click("Save")
-}
-
-pub fn start_from(tab: BrowserTab, template: Str) {
-  for label in ["Start from", template] { tab.click(label) }
 }
 
 pub fn shown_weekend(tab: BrowserTab) -> Text { tab.texts(css(".weekend-hours dd")).join(" to ") }

@@ -1,6 +1,9 @@
 import random
 import test_tabs { BrowserTab, css, open_blank_tab, open_tab }
-import ./helpers { cycle, day, example_cycle, kept, open, open_cycle, open_proposal, start_from }
+import ./helpers {
+  begin_stroke, click_through, cycle, day, draw_stroke, example_cycle, kept, open, open_cycle,
+  open_proposal,
+}
 import ./rules/changes { changed }
 import ./rules/pattern { Pattern }
 import ./rules/review { Review, example }
@@ -8,12 +11,6 @@ import ./rules/samples { drawn, hours, midnight, three_shifts }
 import ./rules/shifts { AddedShift, added_duties }
 
 with test_tabs
-
-fn begin_stroke(tab: BrowserTab, days: [Int]) {
-  tab.hover(day(days[0]))
-  tab.pointer_down()
-  for number in days[1..] { tab.point_at(day(number), 20.0, 5.0) }
-}
 
 test "a click draws the chosen shift, and a second click adds no step" {
   tab = open()
@@ -41,8 +38,7 @@ test "a drag is one step, even if it's let go outside the cycle" {
 
 test "a quick drag from Monday to Friday draws all five days" {
   tab = open_cycle("-------")
-  begin_stroke(tab, [0, 4])
-  tab.pointer_up()
+  draw_stroke(tab, [0, 4])
   expect cycle(tab) == "EEEEE--"
 }
 
@@ -57,8 +53,7 @@ test "a stroke along a week or a weekday draws what it passes, however seldom it
     ([27, 13, 14, 17], [27, 20, 13, 14, 15, 16, 17]),
     ([1, 4, 1, 22], [1, 2, 3, 4, 8, 15, 22]),
   ] {
-    begin_stroke(tab, reported)
-    tab.pointer_up()
+    draw_stroke(tab, reported)
     expect cycle(tab).replace(" ", "")
       == List.filled_by(28, number => if passed.has(number) { "E" } else { "-" }).join("")
     tab.click("Undo")
@@ -277,7 +272,7 @@ test "in half of a laptop's screen, a stroke that changes the verdict stays in i
 
   // A test's window has no scroll bar, which would take 15 of its 683 pixels.
   tab.resize(each(683, 668), 650)
-  start_from(tab, "Continental 2-2-3")
+  click_through(tab, ["Start from", "Continental 2-2-3"])
   tab.click("Late")
   places = tab.bounding_boxes(css(".day"))[first..=last]
   for i, box in places {
@@ -295,8 +290,7 @@ test "a limit that's typed and the stroke straight after it are two changes, in 
   set_time_limit(120s)
   tab = open()
   tab.type(rest_field, "12")
-  begin_stroke(tab, [14, 18])
-  tab.pointer_up()
+  draw_stroke(tab, [14, 18])
   expect (tab.value(rest_field), cycle(tab)[16..23]) == ("12", "EEEEEEE")
   tab.click("Undo")
   expect (tab.value(rest_field), cycle(tab)) == ("12", example_cycle)
@@ -307,8 +301,7 @@ test "a limit that's typed and the stroke straight after it are two changes, in 
 test "a limit that's refused gets its advice, and the stroke straight after it draws" {
   tab = open()
   tab.type(rest_field, "abc")
-  begin_stroke(tab, [14, 18])
-  tab.pointer_up()
+  draw_stroke(tab, [14, 18])
   expect tab.has_text(css(".toast"), "Rest between shifts: Give 0 to 999 hours")
   expect (tab.value(rest_field), cycle(tab)[16..23]) == ("11", "EEEEEEE")
 }
@@ -337,7 +330,7 @@ test "an added shift is drawn by its brush or its letter, on the wheel and the s
 
 test "one pattern's added shift can't be drawn on the other" {
   tab = open_proposal(drawn("-------", added: three_shifts))
-  for target in ["Long day", css("[data-side=present]"), day(7)] { tab.click(target) }
+  click_through(tab, ["Long day", css("[data-side=present]"), day(7)])
   tab.press_in(day(8), "d")
   expect cycle(tab) == "EELLNNN E-EELLL NN--EEE LLNN---"
   expect tab.attribute("Early", "aria-pressed") == "true"

@@ -1,5 +1,8 @@
 import test_tabs { BrowserTab, css, wait }
-import ./helpers { cycle, day, example_cycle, kept, open, save_unheard }
+import ./helpers {
+  begin_stroke, choose_file, click_through, cycle, day, example_cycle, hold_ring, kept, open,
+  ring_corners, save_unheard, turn_ring,
+}
 import ./rules/samples { drawn }
 
 with test_tabs
@@ -27,7 +30,7 @@ fn carry_out(tab: BrowserTab, entry: Entry) {
       tab.type("Late shift ends", "23:00")
       tab.click("Save")
     }
-    :present_week => for target in [css("[data-side=present]"), "Add a week"] { tab.click(target) }
+    :present_week => click_through(tab, [css("[data-side=present]"), "Add a week"])
     :limit => tab.type("Nights in a row", "2")
     :year => tab.type("Year", "2028")
     :clocks => tab.type("Clocks", "No clock changes")
@@ -38,8 +41,7 @@ fn carry_out(tab: BrowserTab, entry: Entry) {
         .text()
         .replace(`"year":202`, `"year":203`)
         .replace(`"response":"`, `"response":"No.`)
-      tab.add_file("review.json", "application/json", text.bytes)
-      tab.type(css("input[type=file]"), "review.json")
+      choose_file(tab, text)
       if tab.is_visible("Open without saving") { tab.click("Open without saving") }
     }
   }
@@ -126,15 +128,15 @@ fn make_gesture(tab: BrowserTab, gesture: Gesture) {
     :click => tab.click(day(3))
     :drag => tab.drag(day(2), day(4))
     :tap => tab.tap(day(3))
-    :ring | :held_ring => {
-      tab.point_at(wheel, 105.0, 105.0)
-      tab.pointer_down()
-      if gesture == :ring { tab.point_at(wheel, 295.0, 105.0) }
+    :ring => turn_ring(tab, 1)
+    :held_ring => {
+      hold_ring(tab, 1)
       tab.pointer_up()
     }
     :ring_by_finger => {
-      tab.finger_down(wheel, 105.0, 105.0)
-      tab.finger_move(wheel, 295.0, 105.0)
+      (near, far) = ring_corners(1)
+      tab.finger_down(wheel, near, near)
+      tab.finger_move(wheel, far, near)
       tab.finger_up()
     }
   }
@@ -185,8 +187,7 @@ test "advice that comes up over the days doesn't stop the gesture that brought i
   if each(true, false) {
     tab.tap(day(23))
   } else {
-    tab.hover(day(21))
-    tab.pointer_down()
+    begin_stroke(tab, [21])
     wait(1s)
     tab.point_at(day(23), 20.0, 30.0)
     tab.pointer_up()

@@ -1,5 +1,5 @@
 import test_tabs { BrowserTab, css }
-import ../helpers { open, open_cycle }
+import ../helpers { begin_turn, open, open_cycle, turn_ring }
 
 with test_tabs
 
@@ -45,10 +45,7 @@ test "an offset that isn't a whole number gets advice, and the old one comes bac
 
 test "a ring turned a quarter, over the top of the wheel, moves its crew by a week" {
   tab = open()
-  tab.point_at(css(".wheel"), 105.0, 105.0)
-  tab.pointer_down()
-  tab.point_at(css(".wheel"), 295.0, 105.0)
-  tab.pointer_up()
+  turn_ring(tab, 1)
   tab.point_at(css(".wheel"), 295.0, 295.0)
   expect offsets(tab) == ["0", "14", "14", "21"]
   expect tab.attribute(css(`[data-ring="1"]`), "transform") == "rotate(180 200 200)"
@@ -59,18 +56,13 @@ test "a ring turned a quarter, over the top of the wheel, moves its crew by a we
 test "a ring that's turned straight after an offset is typed counts too" {
   tab = open()
   tab.type(field(1), "8")
-  tab.point_at(css(".wheel"), 85.0, 85.0)
-  tab.pointer_down()
-  tab.point_at(css(".wheel"), 315.0, 85.0)
-  tab.pointer_up()
+  turn_ring(tab, 0)
   expect offsets(tab) == ["7", "8", "14", "21"]
 }
 
 test "a ring that's dropped with Escape stays dropped" {
   tab = open()
-  tab.point_at(css(".wheel"), 105.0, 105.0)
-  tab.pointer_down()
-  tab.point_at(css(".wheel"), 295.0, 105.0)
+  begin_turn(tab, 1)
   tab.press("escape")
   tab.point_at(css(".wheel"), 295.0, 295.0)
   tab.pointer_up()

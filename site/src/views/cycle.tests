@@ -1,5 +1,5 @@
 import test_tabs { BoundingBox, BrowserTab, css }
-import ../helpers { cycle, day, open, open_cycle }
+import ../helpers { begin_stroke, cycle, day, open, open_cycle }
 
 with test_tabs
 
@@ -43,9 +43,7 @@ test "a stroke that shortens the page moves no day, though the page is scrolled 
   tab.scroll_by(css("h1"), 0.0, 2000.0)
   expect tab.bounding_box(css(".app")).y < 0.0
   (place, terms) = (tab.bounding_box(day(21)), tab.bounding_box(css(".terms")))
-  tab.hover(day(21))
-  tab.pointer_down()
-  tab.point_at(day(27), 40.0, 5.0)
+  begin_stroke(tab, [21, 27])
   expect tab.bounding_box(css(".terms")).height < terms.height
   expect tab.bounding_box(day(21)) == place
   tab.pointer_up()

@@ -1,5 +1,7 @@
 import test_tabs { css, open_tab, role }
-import ../helpers { cycle, example_cycle, findings, kept, open, open_cycle, open_proposal }
+import ../helpers {
+  click_through, cycle, example_cycle, findings, kept, open, open_cycle, open_proposal,
+}
 import ../rules/samples { date, drawn, long_day, long_night, three_shifts, training }
 import ../rules/shifts { AddedShift }
 
@@ -55,7 +57,7 @@ test "a template replaces the pattern, and Undo brings it back" {
 
 test "a template replaces the added shifts too, and so does the other pattern" {
   tab = open_proposal(drawn("DDM-T--", added: three_shifts))
-  for label in ["Start from", each("Continental 2-2-3", "The present pattern")] { tab.click(label) }
+  click_through(tab, ["Start from", each("Continental 2-2-3", "The present pattern")])
   expect tab.count(css(".brush")) == 4 and kept(tab)?.proposed == kept(tab)?.present
 }
 
@@ -65,15 +67,11 @@ test "a pattern that starts from the other is a whole copy, and then goes its ow
   var proposed = drawn("KKM-T--", offsets: [0, 3], added: added)
   proposed.first_monday = date("2027-02-01")
   tab = open_proposal(proposed)
-  for target in [css("[data-side=present]"), "Start from", "The proposed pattern", "Compare"] {
-    tab.click(target)
-  }
+  click_through(tab, [css("[data-side=present]"), "Start from", "The proposed pattern", "Compare"])
 
   expect kept(tab)?.present == proposed
   expect tab.texts(css(".comparison td:nth-child(4)")).join(" ") == ["same"; 22].join(" ")
-  for label in ["Draw", "More shifts", "Remove Training", "Give its days to Off"] {
-    tab.click(label)
-  }
+  click_through(tab, ["Draw", "More shifts", "Remove Training", "Give its days to Off"])
 
   expect cycle(tab) == "KKM----"
   tab.click(css("[data-side=proposed]"))
@@ -93,7 +91,7 @@ test "a new name doesn't put back the hours that another tab has changed" {
   tab = open()
   other = open_tab("/")
   tab.click("Name and times")
-  for label in ["Start from", "Panama, 12 hours"] { other.click(label) }
+  click_through(other, ["Start from", "Panama, 12 hours"])
   tab.type("Name", "Second offer")
   tab.click("Save")
   expect other.texts(css(".brush small"))

@@ -1,12 +1,8 @@
 import test_tabs { BrowserTab, css, open_tab }
-import ../helpers { cycle, day, kept, open_proposal }
+import ../helpers { begin_stroke, click_through, cycle, day, kept, open_proposal }
 import ../rules/samples { drawn, long_day, three_shifts, training }
 
 with test_tabs
-
-fn click_through(tab: BrowserTab, labels: [Str]) {
-  for label in labels { tab.click(label) }
-}
 
 fn minutes(tab: BrowserTab) -> Text? {
   tab.click("Unroll the year")
@@ -58,8 +54,7 @@ test "another tab's calendar, or its drag, outlasts a shift that's removed" {
   (reading, dragging) = (open_tab("/"), open_tab("/"))
   reading.click("Unroll the year")
   dragging.click("Long day")
-  dragging.hover(day(4))
-  dragging.pointer_down()
+  begin_stroke(dragging, [4])
   click_through(tab, ["More shifts", "Remove Long day", "Give its days to Late"])
   dragging.pointer_up()
   expect cycle(dragging) == "LL-----"

@@ -1,7 +1,6 @@
-import json
 import random
 import test_tabs { BrowserTab, css }
-import ../helpers { open, open_cycle, open_proposal }
+import ../helpers { click_through, open, open_cycle, open_proposal, save_in_another_tab }
 import ../rules/figures { Measure }
 import ../rules/review { Review, example }
 import ../rules/samples { between, drawn, hours, long_day, long_night, three_shifts, training }
@@ -218,7 +217,7 @@ test "a longer weekend holds for both patterns, and changes only the figures on 
     expected[run] = "Weekends worked in a row | 3 | 3 | same"
   }
 
-  tab.store(:local, "shift-review", json.encode(longer))
+  save_in_another_tab(tab, longer)
   expect rows(tab, ".by-crew") == expected
   expect tab.texts(notes) == ["Worked", "A shift runs into it", "Worked", "Free"]
   expect tab.count(css(".marks[aria-label='13 of 52 weekends are free'] .free")) == 8 * 13
@@ -348,7 +347,7 @@ test "typing that follows another change is a step of its own" {
   tab = open()
   tab.click("Compare")
   tab.type(css("textarea"), "We object.")
-  for label in ["Draw", "Add a week", "Compare"] { tab.click(label) }
+  click_through(tab, ["Draw", "Add a week", "Compare"])
   tab.press_in(css("textarea"), "x")
   tab.click("Undo")
   expect tab.value(css("textarea")) == "We object."

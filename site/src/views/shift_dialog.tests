@@ -1,20 +1,16 @@
 import test_tabs { BrowserTab, css, open_tab }
-import ../helpers { cycle, day, kept, open, open_proposal, save_unheard }
+import ../helpers { click_through, cycle, day, kept, open, open_proposal, save_unheard }
 import ../rules/review { Review, example }
 import ../rules/samples { drawn, hours, long_day, long_night, three_shifts, training }
 
 with test_tabs
-
-fn choose(tab: BrowserTab, item: Str) {
-  for label in ["More shifts", item] { tab.click(label) }
-}
 
 fn fill(tab: BrowserTab, entries: [Str]) {
   for i, field in ["Name", "Letter", "Starts", "Ends"] { tab.type(field, entries[i]) }
 }
 
 fn add(tab: BrowserTab, entries: [Str], marks: [Str] = []) {
-  choose(tab, "Add a shift")
+  click_through(tab, ["More shifts", "Add a shift"])
   fill(tab, entries)
   for mark in marks { tab.click(mark) }
   tab.click("Save")
@@ -37,7 +33,7 @@ test "shifts are added in order, to just the pattern that's shown" {
 test "an entry that breaks a rule gets advice, and changes nothing" {
   set_time_limit(120s)
   tab = open_three()
-  choose(tab, "Add a shift")
+  click_through(tab, ["More shifts", "Add a shift"])
   tab.click("Night shift")
   name_advice = "Give the shift a name of 1 to 20 characters."
   letter_advice = "Give the shift one letter from A to Z."
@@ -76,10 +72,10 @@ test "a name's case and length go by its characters, in any script" {
 test "a fourth and a fifth shift can be added, and a sixth can't, even from another tab" {
   set_time_limit(120s)
   (tab, other) = (open_three(), open_tab("/"))
-  choose(other, "Add a shift")
+  click_through(other, ["More shifts", "Add a shift"])
   add(tab, ["Fourth", "F", "08:00", "16:00"])
   add(tab, ["Fifth", "G", "08:00", "16:00"])
-  choose(tab, "Add a shift")
+  click_through(tab, ["More shifts", "Add a shift"])
   expect helpers.toasts(tab) == [full_advice] and tab.count(css("dialog")) == 0
   fill(other, ["Sixth", "S", "08:00", "16:00"])
   other.click("Save")
@@ -89,7 +85,7 @@ test "a fourth and a fifth shift can be added, and a sixth can't, even from anot
 
 test "a shift keeps its days under a new letter, and the old letter draws nothing" {
   tab = open_three()
-  choose(tab, "Edit Long day")
+  click_through(tab, ["More shifts", "Edit Long day"])
   tab.type("Letter", "k")
   tab.click("Save")
   tab.press_in(day(6), "d")
@@ -109,7 +105,7 @@ test "new times for the first three shifts leave the added ones alone" {
 test "when two tabs edit one shift, what's entered in both is kept" {
   set_time_limit(120s)
   (tab, other) = (open_three(), open_tab("/"))
-  for each_tab in [tab, other] { choose(each_tab, "Edit Long day") }
+  for each_tab in [tab, other] { click_through(each_tab, ["More shifts", "Edit Long day"]) }
   tab.type("Name", "Weekend")
   tab.click("Staffs the works")
   other.type("Letter", "W")
@@ -133,7 +129,7 @@ test "when two tabs edit one shift, what's entered in both is kept" {
 
 test "an edit doesn't go to a shift that another tab has put in that one's place" {
   tab = open_three()
-  choose(tab, "Edit Long day")
+  click_through(tab, ["More shifts", "Edit Long day"])
   tab.type("Ends", "17:00")
   proposed = drawn("T------", added: [AddedShift { ..training, duty: long_day.duty }])
   save_unheard(tab, Review { ..example(2027), proposed })
@@ -143,8 +139,13 @@ test "an edit doesn't go to a shift that another tab has put in that one's place
 
 test "the keys don't turn to the other pattern behind a dialog" {
   tab = open()
-  for target in ["Add a week", css("[data-side=present]")] { tab.click(target) }
-  if each(true, false) { choose(tab, "Add a shift") } else { tab.click("Name and times") }
+  click_through(tab, ["Add a week", css("[data-side=present]")])
+  if each(true, false) {
+    click_through(tab, ["More shifts", "Add a shift"])
+  } else {
+    tab.click("Name and times")
+  }
+
   tab.press_in("Cancel", "ctrl+z")
   expect tab.attribute(css("[data-side=present]"), "aria-pressed") == "true"
 }

@@ -1,5 +1,7 @@
 import test_tabs { BrowserTab, css, open_tab }
-import ../helpers { findings, kept, open, open_proposal, save_unheard, set_weekend, shown_weekend }
+import ../helpers {
+  click_through, findings, kept, open, open_proposal, save_unheard, set_weekend, shown_weekend,
+}
 import ../rules/review { Review, example }
 import ../rules/samples { between, drawn }
 
@@ -65,7 +67,7 @@ test "a minute decides both weekend terms, and changes no hours" {
 
 test "the keys don't undo anything behind the dialog" {
   tab = open()
-  for label in ["Add a week", "Change the weekend"] { tab.click(label) }
+  click_through(tab, ["Add a week", "Change the weekend"])
   tab.press_in("Cancel", "ctrl+z")
   expect kept(tab)?.proposed.weeks() == 5
   tab.click("Cancel")

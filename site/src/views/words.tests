@@ -1,5 +1,5 @@
 import test_tabs { BrowserTab, css }
-import ../helpers { kept, open }
+import ../helpers { choose_file, click_through, kept, open }
 import ../rules/review { Review, example }
 import ../rules/samples { drawn, long_night }
 import ../rules/shifts { AddedShift }
@@ -28,7 +28,7 @@ fn expect_name_apart(part: Str, text: Str) {
 }
 
 fn look(tab: BrowserTab, clicks: [Str], within: Str) {
-  for target in clicks { tab.click(target) }
+  click_through(tab, clicks)
   expect_name_apart(within, tab.texts(css(within)).join(" "))
 }
 
@@ -51,16 +51,14 @@ test "no typed name reorders what's shown round it, anywhere" with test_tabs {
   look(tab, ["Save"], "dialog .alert")
   tab.type("Ends", "")
   look(tab, ["Save"], "dialog .alert")
-  for target in ["Cancel", "More shifts", "Add a shift"] { tab.click(target) }
+  click_through(tab, ["Cancel", "More shifts", "Add a shift"])
   tab.paste("Name", name)
   look(tab, ["Save"], "dialog .alert")
 
   // A file has a name that somebody typed too.
-  for target in ["Cancel", "Save to a file", "Add a week"] { tab.click(target) }
+  click_through(tab, ["Cancel", "Save to a file", "Add a week"])
   for body in ["damaged", tab.downloads()[0].text()] {
-    file = "{name} {body.size}.json"
-    tab.add_file(file, "application/json", body.bytes)
-    tab.type(css("input[type=file]"), file)
+    choose_file(tab, body, name: "{name} {body.size}.json")
   }
 
   look(tab, [], "dialog h2")
@@ -68,6 +66,6 @@ test "no typed name reorders what's shown round it, anywhere" with test_tabs {
 
   // What's kept or saved has the name just as it was typed.
   expect kept(tab)?.proposed == proposed
-  for target in ["Unroll the year", "All crews’ shifts as CSV"] { tab.click(target) }
+  click_through(tab, ["Unroll the year", "All crews’ shifts as CSV"])
   expect tab.downloads()[1].text().replace(`"`, "").contains(",{name},")
 }
