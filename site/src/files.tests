@@ -1,7 +1,8 @@
 import test_tabs { BrowserTab, css, open_tab }
 import time
 import ./helpers {
-  choose_file, click_through, cycle, example_cycle, kept, open, open_cycle, save_unheard,
+  choose_file, click_through, cycle, example_cycle, figure_row, kept, open, open_cycle,
+  proposed_figure, save_unheard,
 }
 import ./rules/review { example }
 import ./rules/samples { Sketch, between, drawn, hours, long_day, midnight, three_shifts }
@@ -44,7 +45,7 @@ fn object_and_choose() -> BrowserTab {
   tab = open()
   tab.click("Compare")
   tab.type(css("textarea"), "We object.")
-  choose_file(tab, with_offset(6))
+  choose_file(tab, first_release_review())
   expect is_asking(tab) and kept(tab) == answered("We object.")
   tab
 }
@@ -53,7 +54,7 @@ test "Cancel or Escape changes nothing, and the same file can be chosen again" {
   tab = object_and_choose()
   if each(true, false) { tab.click("Cancel") } else { tab.press("escape") }
   expect not is_asking(tab) and tab.downloads().is_empty() and helpers.toasts(tab) == []
-  choose_file(tab, with_offset(6))
+  choose_file(tab, first_release_review())
   expect is_asking(tab)
   tab.reload()
   tab.click("Compare")
@@ -65,7 +66,7 @@ test "saving first downloads the current review and opens the other, which can b
   tab.click(save_first)
   expect tab.downloads().map(file => read_review(file.text())) == [answered("We object.")]
   expect tab.texts(css(".outline h3")) == ["Sample", "Sample"] and not is_asking(tab)
-  expect kept(tab) == read_review(with_offset(6))
+  expect kept(tab) == read_review(first_release_review())
   tab.click("Undo")
   expect tab.value(css("textarea")) == "We object."
 }
@@ -79,7 +80,7 @@ test "the keys don't undo anything behind the question" {
 test "there's no question over the untouched example, or over the file's own review" {
   tab = open_tab("/")
   for _ in 0..2 {
-    choose_file(tab, with_offset(6))
+    choose_file(tab, first_release_review())
     expect not is_asking(tab) and cycle(tab) == "ELN----"
   }
 }
@@ -167,7 +168,8 @@ test "any added shifts come back from a file, and from the browser" (sketch: Ske
 }
 
 // A review of two one-week patterns, as the first release wrote it to a file and to the browser.
-fn with_offset(offset: Int) -> Text {
+// `offset` is crew B's.
+fn first_release_review(offset: Int = 6) -> Text {
   pattern = `{"name":"Sample","days":["early","late","night","off","off","off","off"],`
     + `"times":{"early":{"start":360,"end":840},"late":{"start":840,"end":1320},`
     + `"night":{"start":1320,"end":360}},"offsets":[0,OFFSET],"first_monday":"2027-01-04"}`
@@ -178,23 +180,23 @@ fn with_offset(offset: Int) -> Text {
 
 test "a file opens only if its offsets are within the cycle" {
   tab = open()
-  choose_file(tab, with_offset(each(7, 100)))
+  choose_file(tab, first_release_review(offset: each(7, 100)))
   expect helpers.toasts(tab) == ["review.json isn’t a saved review, so nothing has changed."]
   expect cycle(tab) == example_cycle and tab.is_disabled("Undo")
-  choose_file(tab, with_offset(6))
+  choose_file(tab, first_release_review())
   expect cycle(tab) == "ELN----" and tab.value("Offset of crew B, in days") == "6"
 }
 
 test "an offset past the cycle's end that a browser has already kept goes round it" {
   tab = open()
-  tab.store(:local, "shift-review", with_offset(100))
+  tab.store(:local, "shift-review", first_release_review(offset: 100))
   tab.reload()
   expect cycle(tab) == "ELN----" and tab.value("Offset of crew B, in days") == "2"
 }
 
 // As it was written when rest limits were whole hours. Only the browser's copy has versions.
 fn with_whole_hours(is_kept: Bool) -> Text {
-  text = with_offset(6)
+  text = first_release_review()
     .replace(`"rest":11`, `"rest":12,"recovery":999,"night_run":5,"shift_run":6,"weekend_run":0`)
     .replace(`"response":""`, `"response":"We object."`)
   if is_kept { text.replace(`{"name"`, `{"stet_version":2,"name"`) } else { text }
@@ -296,8 +298,8 @@ test "a review from before weekends could be moved brings back Saturday and Sund
   tab.click("Open without saving")
   expect helpers.shown_weekend(tab) == "Saturday 00:00 to Monday 00:00"
   tab.click("Compare")
-  expect tab.texts(css("[data-crew='0'] tbody td"))[32..40].join(" | ")
-    == "Free weekends | 13 | ✕ 0 | −13 | Weekends worked in a row | 3 | ✕ no end | more"
+  expect figure_row(tab, :free_weekends) == "Free weekends | 13 | ✕ 0 | −13"
+  expect figure_row(tab, :weekend_run) == "Weekends worked in a row | 3 | ✕ no end | more"
 }
 
 test "any weekend comes back from a file, and from the browser" (weekend: Weekend) {
@@ -307,7 +309,8 @@ test "any weekend comes back from a file, and from the browser" (weekend: Weeken
 }
 
 fn with_weekend(begins: Str, ends: Str) -> Text {
-  with_offset(6).replace(`"year"`, "\"weekend_begins\":{begins},\"weekend_ends\":{ends},\"year\"")
+  first_release_review()
+    .replace(`"year"`, "\"weekend_begins\":{begins},\"weekend_ends\":{ends},\"year\"")
 }
 
 test "a file whose weekend is blank or out of range isn't a review" {
@@ -339,7 +342,7 @@ test "a file has a rest limit to the minute" {
 
 test "a file whose rest limit is out of range isn't a review" {
   limit = each("1000", "-1", "11.5", `{"minutes":59941}`, `{"minutes":-1}`, `{}`)
-  expect read_review(with_offset(6).replace(`"rest":11`, `"rest":` + limit)) is none
+  expect read_review(first_release_review().replace(`"rest":11`, `"rest":` + limit)) is none
 }
 
 test "the listed shifts add up to each crew's yearly minutes" {
@@ -377,8 +380,8 @@ test "a shift from midnight is worked on the next day only if it's marked as a n
   click_through(tab, ["Unroll the year", "All crews’ shifts as CSV", "Compare"])
   expect tab.downloads()[0].text().lines()[1]
     == "A,2027-01-01,Midnight,{start_day} 00:00,{start_day} 08:00,480"
-  figures = tab.texts(css("[data-crew='0'] tbody td:nth-child(3)"))
-  expect (figures[1], figures[2], figures[8]) == ("53", "25,440", free)
+  expect (proposed_figure(tab, :nights), proposed_figure(tab, :minutes)) == ("53", "25,440")
+  expect proposed_figure(tab, :free_weekends) == free
 }
 
 test "a shift's name is safe to open in a spreadsheet" {

@@ -103,8 +103,8 @@ test "no change of the window's size leaves room, and a page that fits is shown 
   }
 }
 
-// Each kind of change after which there's to be no room.
-type Change =
+// Each kind of event after which there's to be no room.
+type Trigger =
   | wider
   | narrower
   | lower
@@ -120,25 +120,25 @@ type Change =
 
 const window_height = 1900
 
-// Lengthens the page with a week of nights, and scrolls to its foot. Either `change` will take that
-// week off again, or a stroke already has, and has left room. The brush is left at Night.
-fn prepare(tab: BrowserTab, change: Change) {
+// Lengthens the page with a week of nights, and scrolls to its foot. Either `trigger` will take
+// that week off again, or a stroke already has, and has left room. The brush is left at Night.
+fn prepare(tab: BrowserTab, trigger: Trigger) {
   tab.click("Night")
-  if change == :undo_of_drag { begin_stroke(tab, [21, 27]) } else { draw_week_in_place(tab, 4) }
+  if trigger == :undo_of_drag { begin_stroke(tab, [21, 27]) } else { draw_week_in_place(tab, 4) }
   scroll_to_foot(tab)
-  if change is :undo_key | :undo_button | :undo_of_drag { return }
+  if trigger is :undo_key | :undo_button | :undo_of_drag { return }
   tab.click("Off")
   draw_week_in_place(tab, 4)
   tab.click("Night")
-  if change is :redo_key | :other_redo_key | :redo_button {
+  if trigger is :redo_key | :other_redo_key | :redo_button {
     tab.press("ctrl+z")
     scroll_to_foot(tab)
   }
 }
 
-fn make_change(tab: BrowserTab, change: Change) {
+fn set_off(tab: BrowserTab, trigger: Trigger) {
   newer = Review { ..(kept(tab) else panic("a review is kept")), response: "We object." }
-  match change {
+  match trigger {
     :wider => tab.resize(810, window_height)
     :narrower => tab.resize(790, window_height)
     :lower => tab.resize(800, window_height - 5)
@@ -148,7 +148,7 @@ fn make_change(tab: BrowserTab, change: Change) {
       tab.pointer_up()
     }
     :undo_button | :redo_button => {
-      tab.focus(if change == :undo_button { "Undo" } else { "Redo" })
+      tab.focus(if trigger == :undo_button { "Undo" } else { "Redo" })
       scroll_to_foot(tab)
       tab.press("enter")
     }
@@ -169,13 +169,13 @@ fn make_change(tab: BrowserTab, change: Change) {
 
 test "each change brings the foot to the window's bottom, and the strokes after it move no day" {
   set_time_limit(120s)
-  change = Change.all[each(0..Change.all.size)]
+  trigger = Trigger.all[each(0..Trigger.all.size)]
   tab = open_cycle("NNN--LL LLLNN-- --ELLEE -------", offsets: [0, 7, 14, 21])
   tab.resize(800, window_height)
-  prepare(tab, change)
+  prepare(tab, trigger)
   before = tab.bounding_box(css(".app"))
-  make_change(tab, change)
-  height = if change == :lower { window_height - 5 } else { window_height }
+  set_off(tab, trigger)
+  height = if trigger == :lower { window_height - 5 } else { window_height }
   expect before.y < tab.bounding_box(css(".app")).y < 0.0 and -1.0 <= room(tab, height) <= 0.0
 
   // The page gets long enough to be scrolled back to where it was, and then shorter than ever.

@@ -1,5 +1,6 @@
 import json
 import test_tabs { BrowserTab, css, open_tab }
+import ./rules/figures { Measure }
 import ./rules/pattern { Offset, Pattern }
 import ./rules/review { Review, example }
 import ./rules/samples { between, drawn, three_shifts }
@@ -101,6 +102,21 @@ pub fn turn_ring(tab: BrowserTab, crew: Int) {
 
 pub fn findings(tab: BrowserTab, term: Term) -> List<Text> {
   tab.texts(css("[data-term={term.name}] .findings p"))
+}
+
+// A row of a crew's comparison: its label, the present figure, the proposed one and the change.
+fn figure_cells(tab: BrowserTab, measure: Measure, crew: Int) -> List<Text> {
+  tab.texts(css("[data-crew='{crew}'] tbody tr:nth-child({Int(measure) + 1}) td"))
+}
+
+pub fn figure_row(tab: BrowserTab, measure: Measure, crew: Int = 0) -> Text {
+  figure_cells(tab, measure, crew).join(" | ")
+}
+
+// Crew A's figure under the proposal.
+pub fn proposed_figure(tab: BrowserTab, measure: Measure) -> Text {
+  [_, _, proposed, _] = figure_cells(tab, measure, 0) else panic("a row has four cells")
+  proposed
 }
 
 // Enters times such as "Friday 18:00" in the dialog, and leaves alone one that's empty.

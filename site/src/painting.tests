@@ -7,8 +7,8 @@ import ./helpers {
 import ./rules/changes { changed }
 import ./rules/pattern { Pattern }
 import ./rules/review { Review, example }
-import ./rules/samples { drawn, hours, midnight, three_shifts }
-import ./rules/shifts { AddedShift, added_duties }
+import ./rules/samples { ShiftSketch, drawn, hours, midnight, three_shifts }
+import ./rules/shifts { AddedShift }
 
 with test_tabs
 
@@ -162,13 +162,9 @@ fn with_random_shifts(seed: Int) -> Pattern {
     hours(start, (start + 4 + dice.below(20)) % 24)
   })
 
-  added = List.filled_by(4, i => AddedShift {
-    ..midnight,
-    duty: added_duties[i],
-    name: "Shift {i}",
-    letter: ["P", "Q", "R", "S"][i],
-    hours: spans[i],
-    is_night_shift: spans[i].suits_a_night() and dice.below(2) == 0,
+  added = List.filled_by(4, place => {
+    is_night_shift = spans[place].suits_a_night() and dice.below(2) == 0
+    ShiftSketch { hours: spans[place], is_night_shift, staffs_works: true }.shift(place)
   })
 
   var pattern = drawn(if seed % 2 == 0 { "PEQNLRS" } else { "PEQN--- ----LRS" }, added: added)

@@ -1,15 +1,29 @@
 import random
 import test_tabs { BrowserTab, css }
-import ../helpers { click_through, open, open_cycle, open_proposal, save_in_another_tab }
+import ../helpers {
+  click_through, figure_row, open, open_cycle, open_proposal, proposed_figure, save_in_another_tab,
+}
 import ../rules/figures { Measure }
 import ../rules/review { Review, example }
 import ../rules/samples { between, drawn, hours, long_day, long_night, three_shifts, training }
 import ../rules/shifts { AddedShift, Hours }
+import ../rules/terms { Term }
 
 with test_tabs
 
 fn rows(tab: BrowserTab, within: Str) -> List<Text> {
   tab.texts(css("{within} tbody td")).chunks(4).map(row => row.join(" | "))
+}
+
+fn term_row(tab: BrowserTab, term: Term) -> Text { rows(tab, ".outcomes")[Int(term)] }
+
+fn proposed_outcome(tab: BrowserTab, term: Term) -> Text {
+  tab.texts(css(".outcomes tbody td:last-child"))[Int(term)]
+}
+
+// The present pattern's come first.
+fn printed_breaches(tab: BrowserTab, term: Term) -> List<Text> {
+  tab.texts(css(".outcomes tbody tr:nth-child({Int(term) + 1}) .danger div"))
 }
 
 // 2027 is thirteen cycles and one more Friday, which is the Friday of crew B's third week. That
@@ -37,7 +51,7 @@ test "a crew's figures are set side by side" {
     == 13
 
   // Crew A gains a shift on that Friday, and loses an hour on the night when the clocks go forward.
-  expect rows(tab, "[data-crew='0']")[2] == "Minutes in the year | 131,040 | 131,460 | +420"
+  expect figure_row(tab, :minutes) == "Minutes in the year | 131,040 | 131,460 | +420"
 }
 
 test "each term has its limit and both outcomes" {
@@ -60,7 +74,7 @@ test "each term has its limit and both outcomes" {
 test "a breach is marked only for the crews that have it, and a missing crew has dashes" {
   tab = open_cycle("EEEEE--", offsets: [0, 2])
   tab.click("Compare")
-  expect [0, 1, 2].map(crew => rows(tab, "[data-crew='{crew}']")[8]) == [
+  expect [0, 1, 2].map(crew => figure_row(tab, :free_weekends, crew: crew)) == [
     "Free weekends | 13 | 52 | +39",
     "Free weekends | 13 | ✕ 0 | −13",
     "Free weekends | 13 | – | –",
@@ -77,13 +91,13 @@ test "the present pattern has its own marks, and a clock change marks just the c
   proposed = drawn("EEEEE--", offsets: [0, 0, 0])
   tab = open(review: Review { ..example(2027), present, proposed })
   tab.click("Compare")
-  expect [0, 1, 2].map(crew => rows(tab, "[data-crew='{crew}']")[5]) == [
+  expect [0, 1, 2].map(crew => figure_row(tab, :recovery, crew: crew)) == [
     "Shortest after nights | ✕ 47 h | – | –",
     "Shortest after nights | 48 h | – | –",
     "Shortest after nights | – | – | –",
   ]
-  expect rows(tab, "[data-crew='2']")[8] == "Free weekends | – | 52 | –"
-  expect rows(tab, ".outcomes")[1]
+  expect figure_row(tab, :free_weekends, crew: 2) == "Free weekends | – | 52 | –"
+  expect term_row(tab, :recovery)
     == "Rest after nights | at least 48 hours | ✕ Crew A: only 47 h when the clocks go forward. | ✓ Kept"
 }
 
@@ -92,12 +106,12 @@ test "every breach is printed once, in the words of its own pattern" {
   proposed = drawn("E-NNNNN")
   tab = open(review: Review { ..example(2027), present, proposed })
   tab.click("Compare")
-  expect tab.texts(css(".outcomes tbody tr:nth-child(1) .danger div")) == [
+  expect printed_breaches(tab, :rest) == [
     "✕ Only 8 h after the late shift on Thursday of week 2.",
     "✕ Only 8 h after the late shift on Saturday of week 3.",
     "✕ No rest at all after the night shift on Sunday of week 1, across the join.",
   ]
-  expect tab.texts(css(".outcomes tbody tr:nth-child(3) .danger div")) == [
+  expect printed_breaches(tab, :night_run) == [
     "✕ 6 in a row from Thursday of week 1.",
     "✕ 5 in a row from Friday of week 4, across the join.",
     "✕ 5 in a row from Wednesday of week 1.",
@@ -114,16 +128,12 @@ fn compare(letters: Str, early: Hours = hours(6, 14), late: Hours = hours(14, 22
 
 // What the proposal has for the rest after nights, and for nights in a row.
 fn night_outcomes(tab: BrowserTab) -> List<Text> {
-  tab.texts(css(".outcomes tbody td:nth-child(4)"))[1..3]
+  [Term.recovery, :night_run].map(term => proposed_outcome(tab, term))
 }
 
 // Crew A's night shifts under the proposal, its shortest rest after them, and its most in a row.
 fn night_figures(tab: BrowserTab) -> List<Text> {
   [Measure.nights, :recovery, :night_run].map(measure => proposed_figure(tab, measure))
-}
-
-fn proposed_figure(tab: BrowserTab, measure: Measure) -> Text {
-  tab.texts(css("[data-crew='0'] tbody td:nth-child(3)"))[Int(measure)]
 }
 
 test "six late shifts from 22:00 to 06:00 are six nights" {
@@ -159,7 +169,7 @@ test "nights of two kinds are one run across the join, and rest is owed after th
   expect night_figures(tab) == ["260", "60 h", "✕ 5"]
 
   // The present pattern's late shifts keep their own hours, and aren't nights.
-  expect rows(tab, "[data-crew='0']")[6] == "Nights in a row | 3 | ✕ 5 | +2"
+  expect figure_row(tab, :night_run) == "Nights in a row | 3 | ✕ 5 | +2"
 }
 
 test "the comparison says which shifts in use count as nights, and why" {
@@ -191,12 +201,12 @@ test "twelve-hour weekends keep the terms on rest and nights, but make seven day
   expect [Measure.shifts, :nights, :minutes, :rest, :free_weekends].map(
     measure => proposed_figure(tab, measure)
   ) == ["247", "91", "131,040", "12 h", "26"]
-  expect rows(tab, "[data-crew='0']").last() == "Most hours in seven days | 56 h | 64 h | +8 h"
+  expect figure_row(tab, :seven_days) == "Most hours in seven days | 56 h | 64 h | +8 h"
   expect tab.texts(css("[data-crew='0'] .trend-worse")).last() == "+8 h"
   tab.click("Draw")
   tab.type("Hours in seven days", "60")
   tab.click("Compare")
-  expect rows(tab, ".outcomes").last()
+  expect term_row(tab, :seven_days)
     == "Hours in seven days | at most 60 hours | ✓ Kept | ✕ 64 h from Monday of week 1."
   expect proposed_figure(tab, :seven_days) == "✕ 64 h"
 }
@@ -211,7 +221,8 @@ test "a longer weekend holds for both patterns, and changes only the figures on 
   expect tab.has_text(css(".method"), "from Saturday 00:00 to Monday 00:00, and")
   var expected = rows(tab, ".by-crew")
   for crew in 0..4 {
-    (free, run) = (crew * 11 + Int(Measure.free_weekends), crew * 11 + Int(Measure.weekend_run))
+    first = crew * Measure.all.size
+    (free, run) = (first + Int(Measure.free_weekends), first + Int(Measure.weekend_run))
     expect expected[free] == "Free weekends | 13 | 26 | +13"
     expected[free] = "Free weekends | 13 | 13 | same"
     expected[run] = "Weekends worked in a row | 3 | 3 | same"
@@ -229,7 +240,7 @@ test "the present pattern loses its weekends to the same hours" {
   review = Review { ..example(2027), present: lates, proposed: lates }
   tab = open(review: review.with_weekend(between("Friday 21:59", "Monday 00:00")))
   tab.click("Compare")
-  expect rows(tab, "[data-crew='0']")[8] == "Free weekends | ✕ 0 | ✕ 0 | same"
+  expect figure_row(tab, :free_weekends) == "Free weekends | ✕ 0 | ✕ 0 | same"
   expect tab.texts(css(".outline .track + .weekend")).join(", ")
     == "A shift runs into it, A shift runs into it"
 }
@@ -251,7 +262,7 @@ test "long nights and ordinary ones are one run, and one heavy stretch, across t
     tab.click("Draw")
     tab.type("Hours in seven days", limit)
     tab.click("Compare")
-    expect tab.texts(css(".outcomes td")).last() == outcome
+    expect proposed_outcome(tab, :seven_days) == outcome
   }
 
   expect night_outcomes(tab) == ["✓ Kept", "✕ 5 in a row from Saturday of week 2, across the join."]
@@ -267,7 +278,7 @@ test "training is work in every term and figure, whether or not it staffs the wo
     tab = open_proposal(drawn("T-----L", added: [AddedShift { ..training, staffs_works }]))
     tab.click("Compare")
     expect tab.has_text(css("[data-outline=proposed] p"), gap)
-    expect tab.texts(css(".outcomes td"))[3]
+    expect proposed_outcome(tab, :rest)
       == "✕ Only 10 h after the late shift on Sunday of week 1, across the join."
     expect (proposed_figure(tab, :shifts), proposed_figure(tab, :minutes)) == ("104", "49,920")
     outcomes.push(rows(tab, ".report"))
@@ -302,11 +313,11 @@ test "both patterns follow the year and the clocks that are chosen" {
   tab.click("Unroll the year")
   tab.type("Year", "2028")
   tab.click("Compare")
-  expect rows(tab, "[data-crew='0']")[2] == "Minutes in the year | 12,900 | 12,900 | same"
+  expect figure_row(tab, :minutes) == "Minutes in the year | 12,900 | 12,900 | same"
   tab.click("Unroll the year")
   tab.type("Clocks", "No clock changes")
   tab.click("Compare")
-  expect rows(tab, "[data-crew='0']")[2] == "Minutes in the year | 12,960 | 12,960 | same"
+  expect figure_row(tab, :minutes) == "Minutes in the year | 12,960 | 12,960 | same"
 }
 
 test "a proposal that ends an endless run is better, and only its badge is green" {
@@ -317,7 +328,7 @@ test "a proposal that ends an endless run is better, and only its badge is green
   })
 
   tab.click("Compare")
-  expect rows(tab, "[data-crew='0']")[9] == "Weekends worked in a row | ✕ no end | 0 | fewer"
+  expect figure_row(tab, :weekend_run) == "Weekends worked in a row | ✕ no end | 0 | fewer"
   expect tab.texts(css("[data-crew='0'] .trend-better")) == ["−1", "+52", "fewer"]
   expect tab.texts(css(".report .badge.success")) == ["Keeps every term"]
   expect tab.texts(css(".report .badge.danger")) == ["Breaks 2 of 6 terms"]

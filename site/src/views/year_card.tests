@@ -152,7 +152,7 @@ test "the clocks change two long nights, but not the hours in seven days" {
   ]
   expect tab.attribute(css("[data-term=seven_days] .outcome"), "aria-label") == "Kept"
   tab.click("Compare")
-  expect tab.texts(css("[data-crew='0'] tbody td:nth-child(3)")).last() == "12 h"
+  expect helpers.proposed_figure(tab, :seven_days) == "12 h"
 }
 
 test "a shift has its own row in the sum, even if it's named like another row" {
