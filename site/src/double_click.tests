@@ -1,6 +1,7 @@
-import test_tabs { BrowserTab, css }
+import test_tabs { BrowserTab, css, open_tab }
 import ./helpers {
-  choose_file, click_through, cycle, day, kept, open, open_cycle, open_proposal, shown_weekend,
+  choose_file, click_through, cycle, day, example_cycle, kept, open, open_cycle, open_proposal,
+  shown_weekend,
 }
 import ./rules/review { Review }
 import ./rules/samples { drawn, three_shifts }
@@ -104,4 +105,12 @@ test "a double click on a block means the block, though the first click takes it
   tab.point_at(css("[data-week] .track"), tab.bounding_box(day(0)).width * 26.0 / 24.0, 30.0)
   tab.double_click(css("[data-week] .track"))
   expect cycle(tab) == "-NN----"
+}
+
+test "a double click on a button that stays where it is counts twice" {
+  tab = open_tab("/")
+  tab.double_click("Add a week")
+  expect cycle(tab) == "{example_cycle} ------- -------"
+  tab.click("Undo")
+  expect cycle(tab) == "{example_cycle} -------"
 }

@@ -36,6 +36,16 @@ test "a saved file opens as it was, and Undo brings back what it replaced" {
   expect cycle(tab) == "ELN---- -------"
 }
 
+test "files are named for the year, and the CSV for its pattern too" {
+  tab = open_tab("/")
+  click_through(tab, [css("[data-side=present]"), "Unroll the year"])
+  tab.type("Year", "2028")
+  tab.press("enter")
+  click_through(tab, ["All crews’ shifts as CSV", "Save to a file"])
+  expect tab.downloads().map(file => file.name)
+    == ["present-shifts-2028.csv", "shift-review-2028.json"]
+}
+
 const save_first = "Save to a file, then open"
 
 fn answered(response: Str) -> Review { Review { ..example(2027), response } }

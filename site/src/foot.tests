@@ -38,6 +38,17 @@ test "the foot is in place once half of a laptop's screen is made whole, on ever
   expect room(tab, 650) <= 0.0
 }
 
+test "no room is left by a scroll to the foot and back before the window is widened" {
+  tab = open_tab("/")
+  tab.resize(683, 650)
+  scroll_to_foot(tab)
+  tab.scroll_by(css(".app"), 0.0, -20000.0)
+  expect tab.bounding_box(css(".app")).y == 0.0
+  tab.resize(1366, 650)
+  scroll_to_foot(tab)
+  expect -1.0 <= room(tab, 650) <= 0.0
+}
+
 test "the foot is in place after zooming out" {
   tab = open()
   tab.resize(1024, 600, pixel_ratio: 1.25)

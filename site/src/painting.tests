@@ -69,6 +69,29 @@ test "Escape or Undo drops a drag that's under way" {
   expect cycle(tab) == example_cycle and tab.is_disabled("Undo")
 }
 
+test "a right click draws nothing, and a drag is dropped if the window loses the focus" {
+  tab = open_tab("/")
+  tab.right_click(day(3))
+  expect cycle(tab) == example_cycle
+  begin_stroke(tab, [7, 8, 9])
+  expect cycle(tab) == "NNN--LL EEENN-- --ELLEE EE-EENN"
+  tab.hide()
+  tab.show()
+  tab.pointer_up()
+  expect cycle(tab) == example_cycle and tab.is_disabled("Undo")
+}
+
+test "a letter that's typed during a drag does nothing" {
+  tab = open_tab("/")
+  begin_stroke(tab, [7, 8, 9])
+  expect tab.is_focused(day(7))
+  tab.press("n")
+  tab.pointer_up()
+  expect cycle(tab) == "NNN--LL EEENN-- --ELLEE EE-EENN"
+  tab.click("Undo")
+  expect cycle(tab) == example_cycle and tab.is_disabled("Undo")
+}
+
 test "a press on the morning end of a night erases that night, across the join too" {
   tab = open()
   tab.click("Off")
@@ -338,6 +361,19 @@ test "a finger draws with a tap" {
   tab.visit("/")
   tab.tap(day(4))
   expect cycle(tab) == "NNN-ELL LLLNN-- --ELLEE EE-EENN"
+}
+
+test "a finger that swipes over the days scrolls the page, and draws nothing" {
+  tab = open_blank_tab()
+  tab.add_touch_screen()
+  tab.resize(390, 800)
+  tab.visit("/")
+  tab.finger_down(day(17), 20.0, 30.0)
+  top = tab.bounding_box(css(".app")).y
+  tab.finger_move(day(17), 20.0, -170.0)
+  tab.finger_up()
+  expect tab.bounding_box(css(".app")).y < top - 100.0
+  expect cycle(tab) == example_cycle and tab.is_disabled("Undo")
 }
 
 test "weeks come and go at the end, and one always stays" {

@@ -84,6 +84,19 @@ test "when two tabs have the dialog open, what's entered in both is kept" {
   expect entries.map(entry => other.value(entry.0)) == entries.map(entry => "{entry.1}")
 }
 
+test "a shift's start and end are saved together, over another tab's change to one of them" {
+  (tab, other) = (open_tab("/"), open_tab("/"))
+  tab.click("Name and times")
+  tab.type("Late shift ends", "23:00")
+  other.click("Name and times")
+  other.type("Early shift starts", "05:00")
+  other.type("Late shift starts", "13:00")
+  other.click("Save")
+  expect tab.texts(css(".brush small")) == ["05:00–14:00", "13:00–22:00", "22:00–06:00", "No shift"]
+  tab.click("Save")
+  expect tab.texts(css(".brush small")) == ["05:00–14:00", "14:00–23:00", "22:00–06:00", "No shift"]
+}
+
 test "a click beside the dialog keeps what's entered, and Escape drops it" {
   tab = open()
   tab.click("Name and times")

@@ -1,5 +1,5 @@
 import random
-import test_tabs { BrowserTab, css }
+import test_tabs { BrowserTab, css, open_tab }
 import ../helpers {
   click_through, figure_row, open, open_cycle, open_proposal, proposed_figure, save_in_another_tab,
 }
@@ -83,6 +83,15 @@ test "a breach is marked only for the crews that have it, and a missing crew has
     "Early 06:00–14:00. Offsets in days from 4 January 2027: A 0, B 2. No crew is at work for 112 h of each cycle, first at 00:00 on Monday of week 1.",
   ]
   expect tab.count(css(".offset-note")) == 1
+}
+
+test "a crew that only the proposal has gets a dash for each present figure, and no strip" {
+  tab = open_tab("/")
+  click_through(tab, ["Start from", "Five crews, 2-2-2-4", "Compare"])
+  expect tab.texts(css("[data-crew='4'] tbody td:nth-child(2)"))
+    == List<Text>.filled(Measure.all.size, "–")
+  expect tab.texts(css("[data-crew='4'] .weekend-strip small"))
+    == ["Present", "This pattern has no such crew.", "Proposed"]
 }
 
 // The clocks go forward in the rest after crew A's night, and before crew B's.
@@ -352,6 +361,15 @@ test "the response is printed and kept, and its typing is one step" {
   tab.reload()
   tab.set_printing(true)
   expect tab.texts(css(".response p")) == ["We object."]
+}
+
+test "the response's heading is printed only if there's a response" {
+  (response, is_printed) = each(("", false), ("   ", false), ("No.", true))
+  tab = open_tab("/")
+  click_through(tab, ["Start from", "Five crews, 2-2-2-4", "Compare"])
+  tab.type(css("textarea"), response)
+  tab.set_printing(true)
+  expect tab.is_visible(css("h3", text: "The council’s response")) == is_printed
 }
 
 test "typing that follows another change is a step of its own" {
