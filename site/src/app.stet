@@ -5,10 +5,10 @@ import widgets/tabs { Panel, Tabs }
 import widgets/toasts { ToastList }
 import widgets/tooltips { Tooltips }
 import ./double_click
-import ./files
 import ./state
 import ./views/crews { CrewsCard }
 import ./views/cycle { CycleCard }
+import ./views/dialogs
 import ./views/open_question { OpenQuestion }
 import ./views/report { Report }
 import ./views/sides { Sides }
@@ -34,14 +34,9 @@ view Page() {
   ]
 
   fn press_key(event: KeyEvent) {
-    // An Undo behind the question would take work out of the review that's about to be saved.
-    if files.waiting is not none { return }
-
-    // One behind a pattern's dialog could turn to the other pattern, which would get the entry.
-    if cycle.has_dialog { return }
-
-    // One behind the weekend's would go unseen.
-    if terms_card.has_dialog { return }
+    // An Undo behind a dialog would go unseen. It could also take work out of a review that's about
+    // to be saved, or turn to the other pattern, which would then get the dialog's entries.
+    if dialogs.is_any_open() { return }
     if event.key == "Escape" { state.drop_draft() }
     match @listener.press(event, @commands) else return {
       :undo => state.undo()

@@ -19,7 +19,6 @@ import ./words
 type Dialog = details | new_shift | edit_shift(AddedShift) | remove_shift(AddedShift)
 
 var dialog: Dialog? = none
-pub live has_dialog = @dialog is not none
 
 pub view CycleCard() {
   live pattern = state.shown.pattern

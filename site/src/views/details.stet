@@ -1,12 +1,12 @@
 // A pattern's name, first Monday and shift times. They're saved together, since a time that's half
 // typed would otherwise be checked as if it were meant.
 import time { Date }
-import widgets/dialog { AlertDialog }
 import ../rules/changes { Change }
 import ../rules/pattern { Pattern }
 import ../rules/shifts { Duty, Times }
 import ../state
-import ./hours_form { HoursForm, Mistake }
+import ./dialogs { FormDialog, Mistake, merged }
+import ./hours_form { HoursForm }
 import ./words
 
 data Form { name: Text, first_monday: Date?, early: HoursForm, late: HoursForm, night: HoursForm }
@@ -21,18 +21,13 @@ fn Form.new(pattern: Pattern) -> Form {
   }
 }
 
-// What the member has left alone follows the pattern, which another tab may have changed.
-fn Form.brought_up_to_date(self, opened: Form, latest: Form) -> Form {
+fn Form.merged(self, opened: Form, latest: Form) -> Form {
   Form {
-    name: if @name == opened.name { latest.name } else { @name },
-    first_monday: if @first_monday == opened.first_monday {
-      latest.first_monday
-    } else {
-      @first_monday
-    },
-    early: if @early == opened.early { latest.early } else { @early },
-    late: if @late == opened.late { latest.late } else { @late },
-    night: if @night == opened.night { latest.night } else { @night },
+    name: merged(@name, opened.name, latest.name),
+    first_monday: merged(@first_monday, opened.first_monday, latest.first_monday),
+    early: merged(@early, opened.early, latest.early),
+    late: merged(@late, opened.late, latest.late),
+    night: merged(@night, opened.night, latest.night),
   }
 }
 
@@ -56,39 +51,23 @@ fn Form.change(self) -> Change {
 pub view DetailsDialog(pattern: Pattern, on.close) {
   var opened = Form(pattern)
   var entered = Form(pattern)
-  var advice: Text? = none
 
-  fn submit() {
-    change = @entered.brought_up_to_date(@opened, Form(pattern)).change() catch mistake {
-      @advice = mistake.advice
-      return
-    }
+  fn save() -> Bool { state.make(@entered.merged(@opened, Form(pattern)).change()) }
 
-    if state.make(change) { on.close() }
-  }
-
-  <AlertDialog aria-label="Name and times" on.close={on.close()}>
-    <form on.submit={submit()}>
-      <h2>"Name and times"</h2>
-      <label>"Name" <input maxlength="60" value={edit @entered.name}/></label>
-      <label>
-        "Week 1 begins on"
-        <input type="date" aria-label="Week 1 begins on" value={edit @entered.first_monday}/>
-        <small>"A Monday, for a crew with no offset. The cycle is unrolled before it too."</small>
-      </label>
-      <HoursFields duty={:early} label="Early" hours={edit @entered.early}/>
-      <HoursFields duty={:late} label="Late" hours={edit @entered.late}/>
-      <HoursFields duty={:night} label="Night" hours={edit @entered.night}/>
-      <small class="muted">
-        "A day’s night shift is the one that follows it, even if it begins after midnight."
-      </small>
-      if @advice is some(advice) { <p class="alert danger" role="alert">{advice}</p> }
-      <footer>
-        <button type="button" on.click={on.close()}>"Cancel"</button>
-        <button class="primary">"Save"</button>
-      </footer>
-    </form>
-  </AlertDialog>
+  <FormDialog title="Name and times" save={save} on.close={on.close()}>
+    <label>"Name" <input maxlength="60" value={edit @entered.name}/></label>
+    <label>
+      "Week 1 begins on"
+      <input type="date" aria-label="Week 1 begins on" value={edit @entered.first_monday}/>
+      <small>"A Monday, for a crew with no offset. The cycle is unrolled before it too."</small>
+    </label>
+    <HoursFields duty={:early} label="Early" hours={edit @entered.early}/>
+    <HoursFields duty={:late} label="Late" hours={edit @entered.late}/>
+    <HoursFields duty={:night} label="Night" hours={edit @entered.night}/>
+    <small class="muted">
+      "A day’s night shift is the one that follows it, even if it begins after midnight."
+    </small>
+  </FormDialog>
 }
 
 view HoursFields(duty: Duty, label: Str, edit hours: HoursForm) {

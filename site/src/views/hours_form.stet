@@ -1,9 +1,9 @@
 // A shift's start and end, as they're entered in a dialog.
 import time { TimeOfDay }
 import ../rules/shifts { Hours, MinuteOfDay }
+import ./dialogs { Mistake }
 
 pub data HoursForm { start: TimeOfDay?, end: TimeOfDay? }
-pub data Mistake { advice: Text }
 
 pub fn HoursForm.new(hours: Hours) -> HoursForm {
   HoursForm { start: time_of_day(hours.start), end: time_of_day(hours.end) }

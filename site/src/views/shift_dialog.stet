@@ -1,11 +1,11 @@
 // Adds a shift to the pattern, or edits one that was added.
 import unicode
-import widgets/dialog { AlertDialog }
 import ../rules/shifts {
   AddedShift, Duty, Letter, ShiftName, Times, is_letter_taken, is_name_taken, max_name_length,
 }
 import ../state
-import ./hours_form { HoursForm, Mistake }
+import ./dialogs { FormDialog, Mistake, merged }
+import ./hours_form { HoursForm }
 import ./words
 
 pub const full_advice = "A pattern can have up to five added shifts. Remove one to make room."
@@ -31,14 +31,14 @@ fn Form.new(shift: AddedShift) -> Form {
   }
 }
 
-// What the member has left alone follows the shift, which another tab may have changed.
-fn Form.brought_up_to_date(self, opened: Form, take latest: Form) -> Form {
-  if @name != opened.name { latest.name = @name }
-  if @letter != opened.letter { latest.letter = @letter }
-  if @hours != opened.hours { latest.hours = @hours }
-  if @is_night_shift != opened.is_night_shift { latest.is_night_shift = @is_night_shift }
-  if @staffs_works != opened.staffs_works { latest.staffs_works = @staffs_works }
-  latest
+fn Form.merged(self, opened: Form, latest: Form) -> Form {
+  Form {
+    name: merged(@name, opened.name, latest.name),
+    letter: merged(@letter, opened.letter, latest.letter),
+    hours: merged(@hours, opened.hours, latest.hours),
+    is_night_shift: merged(@is_night_shift, opened.is_night_shift, latest.is_night_shift),
+    staffs_works: merged(@staffs_works, opened.staffs_works, latest.staffs_works),
+  }
 }
 
 fn Form.shift(self, duty: Duty, times: Times) -> AddedShift {
@@ -73,7 +73,7 @@ fn Form.shift(self, duty: Duty, times: Times) -> AddedShift {
 fn entered_shift(entered: Form, edited: AddedShift?, times: Times) -> AddedShift {
   if edited is some(opened) {
     latest = times.find_again(opened) else fail Mistake { advice: gone_advice }
-    entered.brought_up_to_date(Form(opened), Form(latest)).shift(latest.duty, times)
+    entered.merged(Form(opened), Form(latest)).shift(latest.duty, times)
   } else {
     duty = times.spare_duty() else fail Mistake { advice: full_advice }
     entered.shift(duty, times)
@@ -83,44 +83,30 @@ fn entered_shift(entered: Form, edited: AddedShift?, times: Times) -> AddedShift
 // `edited` is the shift as it was when the dialog opened, or none for a new one.
 pub view ShiftDialog(times: Times, edited: AddedShift?, on.close) {
   var entered = edited.map(shift => Form(shift)) else blank
-  var advice: Text? = none
   live title: Text = if edited is some(shift) {
     "Edit {words.typed(shift.name)}"
   } else {
     "A new shift"
   }
 
-  fn submit() {
-    shift = entered_shift(@entered, edited, times) catch mistake {
-      @advice = mistake.advice
-      return
-    }
-
-    if state.make(:set_shift(shift)) { on.close() }
+  fn save() -> Bool {
+    state.make(:set_shift(entered_shift(@entered, edited, times)))
   }
 
-  <AlertDialog aria-label={@title} on.close={on.close()}>
-    <form on.submit={submit()}>
-      <h2>{@title}</h2>
-      <div class="fields">
-        <label>"Name" <input value={edit @entered.name}/></label>
-        <label>"Letter" <input class="letter" value={edit @entered.letter}/></label>
-        <label>"Starts" <input type="time" value={edit @entered.hours.start}/></label>
-        <label>"Ends" <input type="time" value={edit @entered.hours.end}/></label>
-      </div>
-      <Mark label="Night shift" is_on={edit @entered.is_night_shift}>
-        "Like Night, it always counts as a night, and follows the day that it’s drawn on even if it begins after midnight."
-      </Mark>
-      <Mark label="Staffs the works" is_on={edit @entered.staffs_works}>
-        "Take this off for training, say. It’s still work in every term and figure."
-      </Mark>
-      if @advice is some(advice) { <p class="alert danger" role="alert">{advice}</p> }
-      <footer>
-        <button type="button" on.click={on.close()}>"Cancel"</button>
-        <button class="primary">"Save"</button>
-      </footer>
-    </form>
-  </AlertDialog>
+  <FormDialog title={@title} save={save} on.close={on.close()}>
+    <div class="fields">
+      <label>"Name" <input value={edit @entered.name}/></label>
+      <label>"Letter" <input class="letter" value={edit @entered.letter}/></label>
+      <label>"Starts" <input type="time" value={edit @entered.hours.start}/></label>
+      <label>"Ends" <input type="time" value={edit @entered.hours.end}/></label>
+    </div>
+    <Mark label="Night shift" is_on={edit @entered.is_night_shift}>
+      "Like Night, it always counts as a night, and follows the day that it’s drawn on even if it begins after midnight."
+    </Mark>
+    <Mark label="Staffs the works" is_on={edit @entered.staffs_works}>
+      "Take this off for training, say. It’s still work in every term and figure."
+    </Mark>
+  </FormDialog>
 }
 
 view Mark(label: Str, edit is_on: Bool, children: view()) {

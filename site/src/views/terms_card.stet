@@ -13,9 +13,9 @@ const findings_at_a_glance = 3
 const count_advice = "Give a whole number from 0 to 999."
 const hours_advice = "Give 0 to 999 hours as “11”, “11.5”, “11,5” or “11:30”. A decimal has one or two places, and must come to whole minutes."
 
-pub var has_dialog = false
-
 pub view TermsCard() {
+  var is_changing_weekend = false
+
   <aside class="card stack terms" aria-label="The council’s terms">
     <hgroup>
       <h2>"The council’s terms"</h2>
@@ -23,21 +23,19 @@ pub view TermsCard() {
     </hgroup>
     <div>
       for verdict in state.shown_verdicts { <TermRow verdict={verdict}/> }
-      <WeekendRow/>
+      <WeekendRow on.change={@is_changing_weekend = true}/>
     </div>
-    if @has_dialog { <WeekendDialog on.close={@has_dialog = false}/> }
+    if @is_changing_weekend { <WeekendDialog on.close={@is_changing_weekend = false}/> }
   </aside>
 }
 
-view WeekendRow() {
+view WeekendRow(on.change) {
   <div class="weekend-hours">
     <dl>
       <dt>"Weekend begins"</dt><dd>{words.weekend_time(state.weekend.begins)}</dd>
       <dt>"Weekend ends"</dt><dd>{words.weekend_time(state.weekend.ends)}</dd>
     </dl>
-    <button class="small" aria-label="Change the weekend" on.click={@has_dialog = true}>
-      "Change"
-    </button>
+    <button class="small" aria-label="Change the weekend" on.click={on.change()}>"Change"</button>
   </div>
 }
 

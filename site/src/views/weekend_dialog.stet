@@ -1,11 +1,11 @@
 // When the weekend begins and ends. A day and its time are saved together, since either may be out
 // of range until the other has changed.
 import time { TimeOfDay }
-import widgets/dialog { AlertDialog }
 import ../rules/shifts { minutes_per_day }
 import ../rules/weekends { Beginning, Ending, Weekend }
 import ../state
-import ./hours_form { Mistake, minute_of_day, time_of_day }
+import ./dialogs { FormDialog, Mistake, merged }
+import ./hours_form { minute_of_day, time_of_day }
 import ./words
 
 const begins_advice = "Weekend begins: give a time from Friday 12:00 to Saturday 12:00."
@@ -29,11 +29,11 @@ fn Form.new(weekend: Weekend) -> Form {
   Form { begins: Entry(weekend.begins), ends: Entry(weekend.ends) }
 }
 
-// What the member has left alone follows the review, which another tab may have changed.
-fn Form.brought_up_to_date(self, opened: Form, take latest: Form) -> Form {
-  if @begins != opened.begins { latest.begins = @begins }
-  if @ends != opened.ends { latest.ends = @ends }
-  latest
+fn Form.merged(self, opened: Form, latest: Form) -> Form {
+  Form {
+    begins: merged(@begins, opened.begins, latest.begins),
+    ends: merged(@ends, opened.ends, latest.ends),
+  }
 }
 
 fn Form.weekend(self) -> Weekend {
@@ -47,32 +47,19 @@ fn Form.weekend(self) -> Weekend {
 pub view WeekendDialog(on.close) {
   var opened = Form(state.weekend)
   var entered = Form(state.weekend)
-  var advice: Text? = none
 
-  fn submit() {
-    weekend = @entered.brought_up_to_date(@opened, Form(state.weekend)).weekend() catch mistake {
-      @advice = mistake.advice
-      return
-    }
-
-    if state.save(state.review.with_weekend(weekend)) { on.close() }
+  fn save() -> Bool {
+    weekend = @entered.merged(@opened, Form(state.weekend)).weekend()
+    state.save(state.review.with_weekend(weekend))
   }
 
-  <AlertDialog aria-label="The weekend" on.close={on.close()}>
-    <form on.submit={submit()}>
-      <h2>"The weekend"</h2>
-      <EntryFields label="Weekend begins" first_day={-1} entry={edit @entered.begins}/>
-      <EntryFields label="Weekend ends" first_day={1} entry={edit @entered.ends}/>
-      <small class="muted">
-        "It holds for both patterns. A shift that touches these hours costs the crew that weekend, and Friday’s night shift always does."
-      </small>
-      if @advice is some(advice) { <p class="alert danger" role="alert">{advice}</p> }
-      <footer>
-        <button type="button" on.click={on.close()}>"Cancel"</button>
-        <button class="primary">"Save"</button>
-      </footer>
-    </form>
-  </AlertDialog>
+  <FormDialog title="The weekend" save={save} on.close={on.close()}>
+    <EntryFields label="Weekend begins" first_day={-1} entry={edit @entered.begins}/>
+    <EntryFields label="Weekend ends" first_day={1} entry={edit @entered.ends}/>
+    <small class="muted">
+      "It holds for both patterns. A shift that touches these hours costs the crew that weekend, and Friday’s night shift always does."
+    </small>
+  </FormDialog>
 }
 
 view EntryFields(label: Str, first_day: Int, edit entry: Entry) {

@@ -1,0 +1,1 @@
+h2, .alert { overflow-wrap: anywhere }
