@@ -34,7 +34,6 @@ html { overflow-y: scroll }
 .unsaid { visibility: hidden }
 .either { display: grid }
 .either > * { grid-area: 1 / 1 }
-.prop { position: absolute; top: 0; width: 1px; visibility: hidden }
 
 .app { max-width: 90rem; margin-inline: auto; padding: 1.1rem clamp(0.6rem, 2.5vw, 2rem) 3rem }
 
@@ -81,5 +80,5 @@ main:active ~ * :is(.toasts, .toast) { pointer-events: none }
   :root { color-scheme: light; --paper: white; font-size: 14px }
   .app { padding: 0 }
   html { overflow-y: visible }
-  .masthead, [role="tablist"], .workspace, .unsaid, .prop { display: none }
+  .masthead, [role="tablist"], .workspace, .unsaid { display: none }
 }

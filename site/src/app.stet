@@ -1,10 +1,10 @@
 import browser
-import page
 import widgets/shortcuts { Command }
 import widgets/tabs { Panel, Tabs }
 import widgets/toasts { ToastList }
 import widgets/tooltips { Tooltips }
 import ./double_click
+import ./foot { Prop }
 import ./state
 import ./views/crews { CrewsCard }
 import ./views/cycle { CycleCard }
@@ -102,62 +102,6 @@ view UnreadableWarning() {
   }
 }
 
-// Holds the page open to the foot of the window. Otherwise a stroke that mends a breach could
-// shorten it, and the browser would scroll the days away from the pointer. The room that this
-// leaves goes at the next resize, Undo, Redo or change from another tab.
-view Prop() {
-  var height = 0.0
-
-  task follow_window {
-    loop {
-      await Window.wait_for(["scroll", "resize"])
-      app = page.rect(".app") else continue
-      @height = min(F64(Window.size().1) - app.y, max(app.height, @height))
-    }
-  }
-
-  action give_up_room() {
-    restart if running
-
-    // The page has never been scrolled, so it needn't be measured.
-    if @height == 0.0 { return }
-    await next_draw()
-    scroll_back_to_foot()
-  }
-
-  task follow_review {
-    restart on state.jumps
-
-    give_up_room()
-  }
-
-  fn listen() {
-    window.on_resize(_ => give_up_room())
-
-    // In a field, Undo and Redo are the browser's own, and they may shorten the response.
-    document.on_input(event => {
-      if event.as<InputEvent>()?.input_type is some("historyUndo" | "historyRedo") {
-        give_up_room()
-      }
-    })
-  }
-
-  <div class="prop" style.height="{@height}px" on.mount={listen()}></div>
-}
-
-// If the window reaches the page's foot, this puts the foot at its bottom, or a page that fits at
-// its top. The prop then follows, as it does any scroll.
-fn scroll_back_to_foot() {
-  app = page.rect(".app") else return
-  below = app.y + app.height - F64(Window.size().1)
-  if below >= 1.0 { return }
-
-  // A browser that has had to pull the page back returns it as soon as there's room, which would
-  // move the days in the next stroke. Only a real scroll makes it forget, so this goes by the top.
-  window.scroll_by(0.0, app.y)
-  window.scroll_by(0.0, below - app.y)
-}
-
 view Workspace(children: view()) {
   <div class="workspace">
     <div class="stack">
@@ -166,19 +110,4 @@ view Workspace(children: view()) {
     </div>
     <TermsCard/>
   </div>
-}
-
-// A drag may be let go anywhere, even outside the window.
-task keep_finished_drags {
-  loop {
-    await Window.wait_for(["pointerup"])
-    state.keep_draft()
-  }
-}
-
-task drop_interrupted_drags {
-  loop {
-    await Window.wait_for(["pointercancel", "blur", "contextmenu"])
-    state.drop_draft()
-  }
 }

@@ -3,6 +3,7 @@ import storage
 import time
 import extra/undo { History }
 import widgets/toasts
+import ./foot
 import ./rules/breaches { verdicts }
 import ./rules/changes { Change, changed }
 import ./rules/review { Review, Side, example }
@@ -23,9 +24,6 @@ pub var side = Side.proposed
 
 // What a drag that's under way would do. It's shown and checked, but it isn't saved.
 pub var draft: Change? = none
-
-// Counts each Undo, each Redo and each change from another tab.
-pub var jumps = 0
 
 pub live review = @saved.value
 pub live is_example = @review == example(@review.year)
@@ -123,22 +121,33 @@ pub fn set_draft(change: Change) { @draft = change }
 
 pub fn drop_draft() { @draft = none }
 
-pub fn keep_draft() {
-  if @draft.take() is some(change) { make(change) }
+// A drag may be let go anywhere, even outside the window.
+task keep_finished_drags {
+  loop {
+    await Window.wait_for(["pointerup"])
+    if @draft.take() is some(change) { make(change) }
+  }
+}
+
+task drop_interrupted_drags {
+  loop {
+    await Window.wait_for(["pointercancel", "blur", "contextmenu"])
+    drop_draft()
+  }
 }
 
 pub fn undo() {
   var earlier = copy @review
   if @draft is none and @history.undo(edit earlier) { restore(earlier, "Undid") }
   drop_draft()
-  @jumps += 1
+  foot.give_up_room()
 }
 
 pub fn redo() {
   var later = copy @review
   drop_draft()
   if @history.redo(edit later) { restore(later, "Redid") }
-  @jumps += 1
+  foot.give_up_room()
 }
 
 // This says what changes, since that may be out of sight. It also turns to the pattern that
@@ -159,5 +168,5 @@ fn forget_steps() {
   drop_draft()
   @history.clear()
   @last_edit = none
-  @jumps += 1
+  foot.give_up_room()
 }
