@@ -8,6 +8,7 @@ import ./rules/breaches { verdicts }
 import ./rules/changes { Change, changed }
 import ./rules/review { Review, Side, example }
 import ./rules/schedule { Schedule }
+import ./rules/strokes { Stroke }
 import ./rules/typing { Edit }
 import ./rules/year { Year, YearNumber }
 
@@ -22,8 +23,19 @@ var last_edit: Edit? = none
 // The pattern that's being looked at and changed.
 pub var side = Side.proposed
 
-// What a drag that's under way would do. It's shown and checked, but it isn't saved.
-pub var draft: Change? = none
+// A drag that's under way, over the days or round the wheel.
+pub type Draft = stroke(Stroke) | turn(crew: Int, days: Int)
+
+fn Draft.change(self) -> Change {
+  match self {
+    :stroke(stroke) => :paint(stroke.days(), stroke.duty)
+    :turn(crew, days) => :turn(crew, days)
+  }
+}
+
+// What it would do is shown and checked, but isn't saved until it's let go.
+pub var draft: Draft? = none
+live drafted_change = @draft?.change()
 
 pub live review = @saved.value
 pub live is_example = @review == example(@review.year)
@@ -31,13 +43,13 @@ pub live is_unreadable = @saved.is_unreadable
 pub live can_undo = @history.can_undo()
 pub live can_redo = @history.can_redo()
 
-live present_pattern = if @side == :present and @draft is some(change) {
+live present_pattern = if @side == :present and @drafted_change is some(change) {
   changed(@review.present, change)
 } else {
   @review.present
 }
 
-live proposed_pattern = if @side == :proposed and @draft is some(change) {
+live proposed_pattern = if @side == :proposed and @drafted_change is some(change) {
   changed(@review.proposed, change)
 } else {
   @review.proposed
@@ -117,7 +129,7 @@ pub fn review_after(change: Change) -> Review {
   next
 }
 
-pub fn set_draft(change: Change) { @draft = change }
+pub fn set_draft(latest: Draft) { @draft = latest }
 
 pub fn drop_draft() { @draft = none }
 
@@ -125,7 +137,7 @@ pub fn drop_draft() { @draft = none }
 task keep_finished_drags {
   loop {
     await Window.wait_for(["pointerup"])
-    if @draft.take() is some(change) { make(change) }
+    if @draft.take() is some(finished) { make(finished.change()) }
   }
 }
 

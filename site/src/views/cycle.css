@@ -41,7 +41,7 @@
 }
 
 .day { height: 100%; min-width: 0; border-radius: 5px; cursor: cell }
-.handle { position: absolute; top: 25%; height: 50%; cursor: cell }
+.overhang { position: absolute; top: 25%; height: 50%; cursor: cell }
 
 @media (hover: hover) {
   .day:hover { background: color-mix(in srgb, var(--duty) 25%, transparent) }

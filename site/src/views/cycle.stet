@@ -2,17 +2,18 @@
 import icons { Icon }
 import widgets/menus { Menu, MenuItem }
 import widgets/toasts
-import ../painting { Spot }
+import ../painting
 import ../rules/nights { is_night }
 import ../rules/pattern { Pattern, max_weeks }
 import ../rules/shifts { AddedShift, Times, added_duties }
+import ../rules/strokes { Spot }
 import ../rules/templates { Template }
 import ../state
 import ./details { DetailsDialog }
 import ./remove_question { RemoveQuestion }
 import ./shift_dialog { ShiftDialog, full_advice }
 import ./stepper { Stepper }
-import ./timeline { overhangs, piece_of }
+import ./timeline { longest_overhang, overhangs, piece_of }
 import ./week { Bar, Week, WeekdayNames }
 import ./words
 
@@ -159,7 +160,7 @@ view Weeks(pattern: Pattern) {
         data-week={week + 1}
       >
         for day in week * 7..week * 7 + 7 { <DayButton pattern={pattern} day={day}/> }
-        <Handles pattern={state.before_draft} week={week}/>
+        <Overhangs pattern={state.before_draft} week={week}/>
       </Week>
     }
     <p class="join"><Icon name={icons.repeat}/>"The join, where the cycle begins again"</p>
@@ -176,23 +177,24 @@ view DayButton(pattern: Pattern, day: Int) {
     tabindex={if day == painting.cursor { 0 } else { -1 }}
     aria-label="{words.cycle_day(day, pattern.weeks())}: {pattern.times.label(pattern.duty(day))}"
     on.pointerdown={painting.press(Spot { day, place: day, is_overhang: false }, event)}
-    on.pointerenter={painting.enter(day)}
+    on.pointerenter={painting.enter_day(day)}
     on.click={painting.click(day, event)}
     on.keydown={painting.press_key(day, event)}
   ></button>
 }
 
-// A shift may lie over a later day, but a press on it there means the day that it's drawn on.
-// A handle stays until the stroke ends, or the pointer would enter the day beneath it.
-view Handles(pattern: Pattern, week: Int) {
-  for unrolled in week * 7 - 2..week * 7 + 7 {
+// A press on a block's overhang means the day that the shift is drawn on, so each has an unseen
+// element over it. These stay until the stroke ends, or the pointer would enter the day beneath.
+view Overhangs(pattern: Pattern, week: Int) {
+  // The last shifts of the week before may reach into this one.
+  for unrolled in week * 7 - longest_overhang..week * 7 + 7 {
     day = unrolled.floor_mod(pattern.days.size)
     spot = Spot { day, place: max(unrolled, week * 7), is_overhang: true }
     for part in overhangs(pattern, day) key part.start {
       if piece_of(part.days_later(unrolled - day), week) is some(piece) {
         <Bar
           piece={piece}
-          class="handle"
+          class="overhang"
           data-day={day}
           on.pointerdown={painting.press(spot, event)}
           on.pointerenter={painting.enter_overhang(spot)}

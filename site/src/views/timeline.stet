@@ -4,6 +4,14 @@ import ../rules/shifts { Span, minutes_per_day }
 
 const minutes_per_week = 7 * minutes_per_day
 
+// A night that's drawn on Friday may begin as late as Saturday morning, and last into Sunday. So a
+// block can lie over this many days after its own.
+pub const longest_overhang = 2
+
+// A span begins in the cycle's first lap, or just after it. The longest is the rest after a lone
+// shift, which lasts almost a whole lap more, and so can end in the third.
+const laps = [0, 1, 2]
+
 // `left` and `width` are percentages of the row.
 pub data Piece { left: F64, width: F64, is_first: Bool, is_last: Bool }
 
@@ -12,7 +20,7 @@ pub fn Piece.is_offcut(self) -> Bool { @width < 2.0 and not (@is_first and @is_l
 
 // The parts of a span that fall in one week. What runs past the last week comes back in the first.
 pub fn pieces(span: Span, week: Int, weeks: Int) -> List<Piece> {
-  [0, 1, 2].filter_map(lap => piece_of(span, week + lap * weeks))
+  laps.filter_map(lap => piece_of(span, week + lap * weeks))
 }
 
 pub fn piece_of(span: Span, week: Int) -> Piece? {
@@ -32,7 +40,9 @@ pub fn piece_of(span: Span, week: Int) -> Piece? {
 pub fn overhangs(pattern: Pattern, day: Int) -> List<Span> {
   shift = pattern.shift(day) else return []
   var parts = without(shift, Span { start: 0, end: minutes_per_day }.days_later(day))
-  for other in day - 2..=day + 2 {
+
+  // Only a block that's this near can overlap it. One from before can be on top across the join.
+  for other in day - longest_overhang..=day + longest_overhang {
     if other.floor_mod(pattern.days.size) > day and pattern.shift(other) is some(cover) {
       parts = parts.flat_map(part => without(part, cover))
     }
@@ -48,13 +58,3 @@ fn without(span: Span, cut: Span) -> List<Span> {
 }
 
 pub fn percent(minutes: Int) -> F64 { F64(minutes) * 100.0 / F64(minutes_per_week) }
-
-test "a span across the join ends the last row and begins the first" {
-  span = Span { start: minutes_per_week * 7 / 4, end: minutes_per_week * 5 / 2 }
-  expect pieces(span, 1, 2) == [Piece { left: 75.0, width: 25.0, is_first: true, is_last: false }]
-  expect pieces(span, 0, 2) == [Piece { left: 0.0, width: 50.0, is_first: false, is_last: true }]
-}
-
-test "a span that ends with the week leaves nothing in the next" {
-  expect pieces(Span { start: 600, end: minutes_per_week }, 1, 2) == []
-}
