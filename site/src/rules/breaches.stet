@@ -225,6 +225,20 @@ pub fn Verdict.standing(self) -> Standing {
   if @limit is none { :not_checked } else if @is_broken() { :broken } else { :kept }
 }
 
+// How a schedule fares against all of the terms together.
+pub type Overall = nothing_agreed | all_kept | some_broken(broken: Int, agreed: Int)
+
+pub fn overall(found: [Verdict]) -> Overall {
+  claim (result == :all_kept)
+    == ((any verdict in found { verdict.standing() == :kept })
+      and every verdict in found { not verdict.is_broken() })
+
+  agreed = found.count(verdict => verdict.limit is not none)
+  broken = found.count(verdict => verdict.is_broken())
+  if agreed == 0 { return :nothing_agreed }
+  if broken == 0 { :all_kept } else { :some_broken(broken, agreed) }
+}
+
 pub spec fn is_true_verdict(schedule: Schedule, verdict: Verdict) -> Bool {
   (term, listed, crews) = (verdict.term, verdict.breaches, schedule.rosters.size)
   limit = verdict.limit else return listed.is_empty() and verdict.standing() == :not_checked

@@ -76,7 +76,7 @@ pub proof fn longer_frees_none(pattern: Pattern, shorter: Weekend, longer: Weeke
   claim if is_off(pattern, longer, saturday) { is_off(pattern, shorter, saturday) }
 }
 
-pub fn is_touched(pattern: Pattern, weekend: Weekend, saturday: Int) -> Bool {
+fn is_touched(pattern: Pattern, weekend: Weekend, saturday: Int) -> Bool {
   claim result != is_untouched(pattern, weekend, saturday)
 
   // Thursday's night can last into Friday or even Saturday, and Monday's early can begin too soon.
@@ -101,4 +101,37 @@ fn follows_a_night(pattern: Pattern, saturday: Int) -> Bool {
   friday = pattern.duty(saturday - 1)
   shift = pattern.times.span(friday) else return false
   shift.end > minutes_per_day and is_night(pattern.times, friday)
+}
+
+// What becomes of a weekend. The last two are lost to a shift that's drawn on another day, which is
+// easy to miss on a chart.
+pub type Fate = free | worked | lost_to_friday_night | run_into
+
+pub fn fate(pattern: Pattern, weekend: Weekend, saturday: Int) -> Fate {
+  claim (result == :free) == is_off(pattern, weekend, saturday)
+  claim if result == :lost_to_friday_night { works_friday_night(pattern, saturday) }
+  claim if result == :run_into { not is_untouched(pattern, weekend, saturday) }
+
+  if is_free(pattern, weekend, saturday) { return :free }
+  hours = weekend.span(saturday)
+  if looks_worked(pattern, saturday, hours) or looks_worked(pattern, saturday + 1, hours) {
+    return :worked
+  }
+
+  // A marked night would cost the weekend whatever else touched it. A shift that's a night only by
+  // its hours, such as a long Late, is named as one only if nothing touches the weekend.
+  is_marked = pattern.times.is_night_shift(pattern.duty(saturday - 1))
+  if is_marked or not is_touched(pattern, weekend, saturday) {
+    :lost_to_friday_night
+  } else {
+    :run_into
+  }
+}
+
+// Whether a shift is drawn on this day of the weekend. One that misses the weekend's hours is left
+// out if those take in only part of the day, as it's then in the part that may be worked.
+fn looks_worked(pattern: Pattern, day: Int, hours: Span) -> Bool {
+  shift = pattern.shift(day) else return false
+  is_whole_day = hours.start <= day * minutes_per_day and (day + 1) * minutes_per_day <= hours.end
+  is_whole_day or shift.touches(hours)
 }

@@ -70,3 +70,27 @@ test "a night in the small hours of Friday or Saturday costs only a weekend that
   expect is_free(pattern, between("Saturday 11:00", "Monday 00:00"), 5)
   expect not is_free(pattern, between("Saturday 10:59", "Monday 00:00"), 5)
 }
+
+test "a weekend that's lost to Friday's shift is put down to its mark, or else to its hours" {
+  var pattern = drawn("----N-- ----L--")
+  pattern.times.late = hours(18, 2)
+  later = between("Saturday 06:00", "Monday 00:00")
+  expect [5, 12].map(day => fate(pattern, saturday_and_sunday, day))
+    == [:lost_to_friday_night, :run_into]
+  expect [5, 12].map(day => fate(pattern, later, day))
+    == [:lost_to_friday_night, :lost_to_friday_night]
+}
+
+test "a lost weekend is worked if a shift is drawn on a whole day of it, even one that misses it" {
+  var pattern = drawn("----N-N")
+  pattern.times.night = hours(0, 8)
+  expect fate(pattern, saturday_and_sunday, 5) == :worked
+  expect fate(pattern, between("Saturday 00:00", "Sunday 23:59"), 5) == :lost_to_friday_night
+}
+
+test "with a weekend from Saturday 06:00, the hours before it cost it only as Friday's night" {
+  var pattern = drawn("----N-- -----E-")
+  (pattern.times.early, pattern.times.night) = (hours(0, 6), hours(0, 6))
+  weekend = between("Saturday 06:00", "Monday 00:00")
+  expect [5, 12].map(day => fate(pattern, weekend, day)) == [:lost_to_friday_night, :free]
+}

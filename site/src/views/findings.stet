@@ -1,5 +1,5 @@
 // Puts breaches into words.
-import ../rules/breaches { Breach, Verdict }
+import ../rules/breaches { Breach, Overall, Verdict }
 import ../rules/load { Load }
 import ../rules/pattern { Pattern, crew_names }
 import ../rules/rest { Rest }
@@ -64,18 +64,13 @@ fn join_note(pattern: Pattern, last_day: Int) -> Str {
   if last_day >= pattern.days.size { ", across the join" } else { "" }
 }
 
-pub fn summary(verdicts: [Verdict]) -> Text {
-  claim (result == "Keeps every term")
-    == ((any verdict in verdicts { verdict.standing() == :kept })
-      and every verdict in verdicts { not verdict.is_broken() })
+pub fn summary(overall: Overall) -> Text {
+  claim (result == "Keeps every term") == (overall == :all_kept)
 
-  agreed = verdicts.count(verdict => verdict.limit is not none)
-  broken = verdicts.count(verdict => verdict.is_broken())
-  if agreed == 0 { return "No terms agreed" }
-  if broken == 0 {
-    "Keeps every term"
-  } else {
-    "Breaks {broken} of {agreed.with_noun("term", "terms")}"
+  match overall {
+    :nothing_agreed => "No terms agreed"
+    :all_kept => "Keeps every term"
+    :some_broken(broken, agreed) => "Breaks {broken} of {agreed.with_noun("term", "terms")}"
   }
 }
 

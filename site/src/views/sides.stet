@@ -31,10 +31,13 @@ view SideButton(side: Side, name: Str, verdicts: [Verdict]) {
 }
 
 pub view Summary(verdicts: [Verdict]) {
-  is_broken = verdicts.any(verdict => verdict.is_broken())
-  is_checked = verdicts.any(verdict => verdict.limit is not none)
+  overall = breaches.overall(verdicts)
 
-  <span class="badge" class.danger={is_broken} class.success={is_checked and not is_broken}>
-    {summary(verdicts)}
+  <span
+    class="badge"
+    class.danger={overall is :some_broken(_, _)}
+    class.success={overall == :all_kept}
+  >
+    {summary(overall)}
   </span>
 }

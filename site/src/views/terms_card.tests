@@ -82,6 +82,7 @@ test "a blank limit isn't checked" {
   for term in Term.all { enter(tab, term, "") }
   tab.reload()
   expect summaries(tab) == ["No terms agreed", "No terms agreed"]
+  expect tab.count(css(".sides .badge:is(.success, .danger)")) == 0
 }
 
 test "a refused limit gets advice, and leaves the old one in force" {

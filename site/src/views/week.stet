@@ -3,7 +3,7 @@ import ../rules/breaches { Breach, Verdict }
 import ../rules/pattern { Pattern }
 import ../rules/roster { saturday }
 import ../rules/shifts { Span, minutes_per_day }
-import ../rules/weekends { Weekend }
+import ../rules/weekends { Fate, Weekend }
 import ./timeline { Piece, percent, pieces }
 import ./words
 
@@ -43,7 +43,7 @@ pub view Week(
         }
       </div>
     </div>
-    <WeekendNote pattern={pattern} weekend={weekend} day={week * 7 + saturday}/>
+    <WeekendNote fate={weekends.fate(pattern, weekend, week * 7 + saturday)}/>
   </div>
 }
 
@@ -104,28 +104,13 @@ fn flag(pattern: Pattern, breach: Breach) -> (Span, Text)? {
   }
 }
 
-view WeekendNote(pattern: Pattern, weekend: Weekend, day: Int) {
-  hours = weekend.span(day)
-  looks_free = not is_drawn_in(pattern, day, hours) and not is_drawn_in(pattern, day + 1, hours)
-  is_lost_to_friday = pattern.times.is_night_shift(pattern.duty(day - 1))
-    or not weekends.is_touched(pattern, weekend, day)
-
-  if weekends.is_free(pattern, weekend, day) {
-    <span class="weekend is-free">"Free"</span>
-  } else if looks_free and is_lost_to_friday {
-    <span class="weekend is-spoiled">"Lost to Friday night"</span>
-  } else if looks_free {
-    <span class="weekend is-spoiled">"A shift runs into it"</span>
-  } else {
-    <span class="weekend">"Worked"</span>
+view WeekendNote(fate: Fate) {
+  match fate {
+    :free => <span class="weekend is-free">"Free"</span>
+    :worked => <span class="weekend">"Worked"</span>
+    :lost_to_friday_night => <span class="weekend is-spoiled">"Lost to Friday night"</span>
+    :run_into => <span class="weekend is-spoiled">"A shift runs into it"</span>
   }
-}
-
-// Whether a day has a shift, other than one in the part of it that the weekend leaves out.
-fn is_drawn_in(pattern: Pattern, day: Int, weekend: Span) -> Bool {
-  shift = pattern.shift(day) else return false
-  shift.touches(weekend)
-    or (weekend.start <= day * minutes_per_day and (day + 1) * minutes_per_day <= weekend.end)
 }
 
 pub view OffsetNote(pattern: Pattern) {
