@@ -260,6 +260,31 @@ test "a review from before added shifts opens with none, and with the same verdi
   ) == ["Broken", "Kept", "Broken", "Kept", "Broken", "Broken", "Not checked"]
 }
 
+// The first release's review with all that has been added since, as January 2027's release wrote
+// it.
+fn with_every_field() -> Text {
+  added = `"added":[{"duty":"added_2","name":"Long night","letter":"M",`
+    + `"hours":{"start":1080,"end":360},"is_night_shift":true,"staffs_works":true}]`
+  with_weekend("-360", "3240")
+    .replace(`"night","off"`, `"night","added_2"`)
+    .replace(`"end":360}}`, `"end":360},` + added + `}`)
+    .replace(`"rest":11`, `"rest":{"minutes":690},"recovery":48,"seven_days":{"minutes":3630}`)
+}
+
+test "a review with every field is read, kept and saved under the names that it has always had" {
+  pattern = drawn("ELNM---", offsets: [0, 6], added: [samples.long_night])
+  tab = open_tab("/")
+  choose_file(tab, with_every_field())
+  review = kept(tab) else panic("a review is kept")
+  expect review.present == pattern and review.proposed == pattern
+  expect review.weekend() == between("Friday 18:00", "Monday 06:00")
+  expect Term.all.filter_map(term => review.terms.limit(term)) == [690, 48 * 60, 3630]
+  expect tab.stored(:local, "shift-review")
+    == with_every_field().replace(`{"name":"Sample"`, `{"stet_version":2,"name":"Sample"`)
+  tab.click("Save to a file")
+  expect tab.downloads()[0].text() == with_every_field()
+}
+
 test "added shifts and the seventh limit outlast a reload and a file, even a shift that's unused" {
   set_time_limit(120s)
   var review = helpers.long_weekends()
