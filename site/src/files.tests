@@ -7,7 +7,7 @@ import ./helpers {
 import ./rules/review { example }
 import ./rules/samples { Sketch, between, drawn, hours, long_day, midnight, three_shifts }
 import ./rules/shifts { AddedShift }
-import ./rules/terms { RestLimit, Term, Terms }
+import ./rules/terms { HoursLimit, Term, Terms }
 import ./rules/weekends { Weekend, saturday_and_sunday }
 import ./rules/year { Year }
 
@@ -364,7 +364,7 @@ test "a file whose weekend is blank or out of range isn't a review" {
 
 test "a file has a rest limit to the minute" {
   var review = example(2027)
-  review.terms.rest = RestLimit { minutes: 690 }
+  review.terms.rest = HoursLimit { minutes: 690 }
   tab = open(review: review)
   tab.click("Save to a file")
   text = tab.downloads()[0].text()
@@ -410,8 +410,8 @@ test "Sunday's night from 00:00 is listed as worked on Monday" {
 }
 
 test "a shift from midnight is worked on the next day only if it's marked as a night" {
-  (is_night_shift, start_day, free) = each((true, "2027-01-02", "✕ 0"), (false, "2027-01-01", "52"))
-  tab = helpers.open_proposal(drawn("----X--", added: [AddedShift { ..midnight, is_night_shift }]))
+  (has_night_mark, start_day, free) = each((true, "2027-01-02", "✕ 0"), (false, "2027-01-01", "52"))
+  tab = helpers.open_proposal(drawn("----X--", added: [AddedShift { ..midnight, has_night_mark }]))
   click_through(tab, ["Unroll the year", "All crews’ shifts as CSV", "Compare"])
   expect tab.downloads()[0].text().lines()[1]
     == "A,2027-01-01,Midnight,{start_day} 00:00,{start_day} 08:00,480"

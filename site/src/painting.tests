@@ -142,7 +142,7 @@ test "a click anywhere on a night changes just its own day, whatever its hours a
 
 // Late and X both run from 22:00 to 06:00, and neither is marked as a night shift.
 fn with_late_nights(letters: Str) -> Pattern {
-  unmarked = AddedShift { ..midnight, hours: hours(22, 6), is_night_shift: false }
+  unmarked = AddedShift { ..midnight, hours: hours(22, 6), has_night_mark: false }
   var pattern = drawn(letters, added: [unmarked])
   pattern.times.late = hours(22, 6)
   pattern
@@ -186,8 +186,8 @@ fn with_random_shifts(seed: Int) -> Pattern {
   })
 
   added = List.filled_by(4, place => {
-    is_night_shift = spans[place].suits_a_night() and dice.below(2) == 0
-    ShiftSketch { hours: spans[place], is_night_shift, staffs_works: true }.shift(place)
+    has_night_mark = spans[place].suits_a_night() and dice.below(2) == 0
+    ShiftSketch { hours: spans[place], has_night_mark, staffs_works: true }.shift(place)
   })
 
   var pattern = drawn(if seed % 2 == 0 { "PEQNLRS" } else { "PEQN--- ----LRS" }, added: added)

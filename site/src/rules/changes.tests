@@ -14,7 +14,7 @@ fn as_offered(change: Change, pattern: Pattern) -> Change {
     :set_shift(shift) => :set_shift(
       ShiftSketch {
         hours: shift.hours,
-        is_night_shift: shift.is_night_shift,
+        has_night_mark: shift.has_night_mark,
         staffs_works: shift.staffs_works,
       }.shift(Int(shift.duty) - Int(Duty.added_1))
     )

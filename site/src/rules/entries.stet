@@ -7,14 +7,14 @@ pub fn whole_number(text: Str) -> Int? { with_ascii_digits(text.trim()).to_int()
 // Returns none for an entry that's refused.
 pub fn read_limit(term: Term, text: Str) -> Limit? {
   if term.is_in_hours() {
-    Limit.of(try rest_minutes(with_ascii_digits(text.trim())))
+    Limit.of(try read_hours(with_ascii_digits(text.trim())))
   } else {
     try Count.of(try whole_number(text))
   }
 }
 
 // Reads hours that are written as 11, 11.5, 11,5 or 11:30. Nothing is rounded.
-fn rest_minutes(text: Str) -> Int? {
+fn read_hours(text: Str) -> Int? {
   pointed = text.replace(",", ".")
   (hours, minutes) = match (pointed.cut(':'), pointed.cut('.')) {
     ((whole, some(digits)), _) => (whole, try clock_minutes(digits))

@@ -3,7 +3,7 @@ import fields
 import ./breaches { Breach, Verdict, are_true_verdicts, verdicts }
 import ./load { heaviest, load_from, never_loads_over }
 import ./meaning { affects, gets_rest, is_breach, keeps, never_runs_over }
-import ./nights { counts_as_night, duties_that_count, is_night, night_duties }
+import ./nights { counts_as_night, duties_that_count, is_counted_as_night, night_duties }
 import ./pattern { Pattern }
 import ./rest { After, always_rests, is_short, next_shift }
 import ./runs
@@ -101,7 +101,7 @@ pub fn figure(schedule: Schedule, crew: Int, measure: Measure) -> Figure {
   times = schedule.pattern.times
   match measure {
     :shifts => :amount(roster.shifts())
-    :nights => :amount(roster.days.count(day => is_night(times, day.duty)))
+    :nights => :amount(roster.days.count(day => is_counted_as_night(times, day.duty)))
     :minutes => :amount(roster.minutes)
     :week => :amount(roster.minutes_per_week())
     :rest => shortest_rest(schedule, crew, :any_shift)

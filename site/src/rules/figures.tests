@@ -40,8 +40,8 @@ fn walk(place: zone.Zone, pattern: Pattern, crew: Int, from: Int, to: Int) -> Li
   is_early_a_night = has_three_night_hours(pattern.times.early)
   is_late_a_night = has_three_night_hours(pattern.times.late)
   added = Map.of(pattern.times.added, shift => {
-    is_night = shift.is_night_shift or has_three_night_hours(shift.hours)
-    (shift.duty, (shift.hours, shift.is_night_shift, is_night))
+    is_night = shift.has_night_mark or has_three_night_hours(shift.hours)
+    (shift.duty, (shift.hours, shift.has_night_mark, is_night))
   })
 
   var shifts = List<Shift>()

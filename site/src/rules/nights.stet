@@ -5,11 +5,11 @@ const night_begins = 23 * 60
 const night_ends = 6 * 60
 const least_night_work = 3 * 60
 
-// A shift counts if it's Night or is marked as a night shift, or if the clock reads from 23:00 to
-// 06:00 for three hours of it in all. Every claim about nights is made of this.
+// A shift counts if it has the night mark, or if the clock reads from 23:00 to 06:00 for three
+// hours of it in all. Every claim about nights is made of this.
 pub spec fn counts_as_night(times: Times, duty: Duty) -> Bool {
   shift = times.span(duty) else return false
-  times.is_night_shift(duty) or range_list(shift.start, shift.end).count(is_at_night) >= 3 * 60
+  times.has_night_mark(duty) or range_list(shift.start, shift.end).count(is_at_night) >= 3 * 60
 }
 
 spec fn is_at_night(minute: Int) -> Bool {
@@ -20,19 +20,19 @@ pub spec fn duties_that_count(times: Times) -> [Duty] {
   Duty.all.filter(duty => counts_as_night(times, duty))
 }
 
-pub fn is_night(times: Times, duty: Duty) -> Bool {
+pub fn is_counted_as_night(times: Times, duty: Duty) -> Bool {
   claim result == counts_as_night(times, duty)
 
   shift = times.span(duty) else return false
   proof night_minutes_add_up(shift.start, shift.end)
-  times.is_night_shift(duty)
+  times.has_night_mark(duty)
     or night_minutes_before(shift.end) - night_minutes_before(shift.start) >= least_night_work
 }
 
 pub fn night_duties(times: Times) -> List<Duty> {
   claim result == duties_that_count(times)
 
-  Duty.all.filter(duty => is_night(times, duty))
+  Duty.all.filter(duty => is_counted_as_night(times, duty))
 }
 
 // How much of the time since the midnight that begins day 0 has been at night.

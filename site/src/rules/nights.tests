@@ -1,7 +1,7 @@
 import ./shifts { Hours, eight_hour_times }
 
 fn is_late_a_night(start: Int, end: Int) -> Bool {
-  is_night(Times { ..eight_hour_times(), late: Hours { start, end } }, :late)
+  is_counted_as_night(Times { ..eight_hour_times(), late: Hours { start, end } }, :late)
 }
 
 test "a long shift's morning and evening are added together" {

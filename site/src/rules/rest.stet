@@ -1,5 +1,5 @@
 // The rest between one shift and the next. After the cycle's last shift comes its first.
-import ./nights { counts_as_night, is_night }
+import ./nights { counts_as_night, is_counted_as_night }
 import ./pattern { Pattern, duty_on, ends_at, starts_at }
 import ./runs
 import ./shifts { Span }
@@ -61,8 +61,8 @@ pub fn rest_after(pattern: Pattern, after: After, day: Int) -> Rest? {
   }
 
   shift = try pattern.shift(day)
-  is_last_night = is_night(pattern.times, pattern.duty(day))
-    and not is_night(pattern.times, pattern.duty(day + 1))
+  is_last_night = is_counted_as_night(pattern.times, pattern.duty(day))
+    and not is_counted_as_night(pattern.times, pattern.duty(day + 1))
   if after == :last_night and not is_last_night { return none }
   days_off = runs.length_from(pattern.marks([:off]), day + 1) else panic("this day is worked")
   next_day = day + 1 + days_off

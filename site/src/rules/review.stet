@@ -4,7 +4,7 @@ import time
 import ./changes { Change, changed }
 import ./pattern { Pattern }
 import ./templates { Template }
-import ./terms { RestLimit, Terms }
+import ./terms { HoursLimit, Terms }
 import ./weekends { Beginning, Ending, Weekend, saturday_and_sunday }
 import ./year { Clocks, YearNumber }
 
@@ -68,8 +68,8 @@ pub fn example(year: YearNumber) -> Review {
     present: Template.continental.pattern(first_monday),
     proposed: Template.long_break.pattern(first_monday),
     terms: Terms {
-      rest: RestLimit { minutes: 11 * 60 },
-      recovery: RestLimit { minutes: 48 * 60 },
+      rest: HoursLimit { minutes: 11 * 60 },
+      recovery: HoursLimit { minutes: 48 * 60 },
       night_run: 4,
       shift_run: 7,
       free_weekends: 12,

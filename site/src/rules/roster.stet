@@ -70,7 +70,8 @@ pub spec fn follows_pattern(
       == winter_time(year, midnight + ends_at(pattern, place))
         - winter_time(year, midnight + starts_at(pattern, place))
     and day.begins_free_weekend
-      == (weekday(day.number) == saturday and weekends.is_off(pattern, weekend, place))
+      == (weekday(day.number) == saturday
+        and weekends.is_free_of_all_shifts(pattern, weekend, place))
 }
 
 fn unroll_day(

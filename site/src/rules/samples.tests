@@ -37,7 +37,7 @@ pub const long_day = AddedShift {
   name: "Long day",
   letter: "D",
   hours: hours(6, 18),
-  is_night_shift: false,
+  has_night_mark: false,
   staffs_works: true,
 }
 
@@ -46,7 +46,7 @@ pub const long_night = AddedShift {
   name: "Long night",
   letter: "M",
   hours: hours(18, 6),
-  is_night_shift: true,
+  has_night_mark: true,
   staffs_works: true,
 }
 
@@ -55,7 +55,7 @@ pub const training = AddedShift {
   name: "Training",
   letter: "T",
   hours: hours(8, 16),
-  is_night_shift: false,
+  has_night_mark: false,
   staffs_works: false,
 }
 
@@ -64,7 +64,7 @@ pub const midnight = AddedShift {
   name: "Midnight",
   letter: "X",
   hours: hours(0, 8),
-  is_night_shift: true,
+  has_night_mark: true,
   staffs_works: true,
 }
 
@@ -97,7 +97,7 @@ pub type WeeksAway = Int where -100_000 <= it <= 400_000
 // Days that are drawn one by one seldom make a long run or a long rest, and strokes often do.
 pub type Drawing = days(List<[Duty; 7]>) | strokes(Weeks, List<(Offset, Offset, Duty)>)
 
-pub data ShiftSketch { hours: Hours, is_night_shift: Bool, staffs_works: Bool }
+pub data ShiftSketch { hours: Hours, has_night_mark: Bool, staffs_works: Bool }
 
 // Generated names and letters are seldom allowed, so these times are given theirs.
 pub data TimesSketch { early: Hours, late: Hours, night: Hours, added: [ShiftSketch?; 5] }
@@ -109,7 +109,7 @@ pub fn ShiftSketch.shift(self, place: Int) -> AddedShift {
     name: "Shift {place}",
     letter: ["P", "Q", "R", "S", "U"][place],
     hours: @hours,
-    is_night_shift: @is_night_shift and @hours.suits_a_night(),
+    has_night_mark: @has_night_mark and @hours.suits_a_night(),
     staffs_works: @staffs_works,
   }
 }

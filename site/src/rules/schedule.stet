@@ -104,7 +104,7 @@ pub fn Schedule.rests(self, crew: Int, after: After) -> List<Span> {
 pub spec fn has_weekend_off(pattern: Pattern, weekend: Weekend, crew: Int, week: Int) -> Bool {
   require 0 <= crew < pattern.offsets.size
 
-  weekends.is_clear(pattern, weekend, 7 * week + 5 - pattern.offsets[crew])
+  weekends.is_free_of_nearby_shifts(pattern, weekend, 7 * week + 5 - pattern.offsets[crew])
 }
 
 pub spec fn gets_weekends_off(

@@ -51,13 +51,13 @@ pub data AddedShift {
   name: ShiftName,
   letter: Letter,
   hours: Hours,
-  is_night_shift: Bool,
+  has_night_mark: Bool,
   staffs_works: Bool,
 }
   where duty is not (:early | :late | :night | :off)
-    and (not is_night_shift or hours.suits_a_night())
+    and (not has_night_mark or hours.suits_a_night())
 
-pub AddedShift is Json
+pub AddedShift is Json { has_night_mark as "is_night_shift" }
 
 pub fn is_name_taken(name: Str, others: [AddedShift]) -> Bool {
   wanted = unicode.name_key(name)
@@ -144,18 +144,19 @@ pub fn Times.hours(self, duty: Duty) -> Hours? {
   }
 }
 
-// Whether it's Night, or is marked to follow Night's rules. Other shifts may still count as nights.
-pub fn Times.is_night_shift(self, duty: Duty) -> Bool {
+// Night always has the night mark, and an added shift may be given it. A shift that has it follows
+// the day that it's drawn on. One without it may still count as a night, as nights.stet says.
+pub fn Times.has_night_mark(self, duty: Duty) -> Bool {
   claim result == (entry(self, duty) is some((_, true)))
 
-  duty == :night or (@added_shift(duty) is some(shift) and shift.is_night_shift)
+  duty == :night or (@added_shift(duty) is some(shift) and shift.has_night_mark)
 }
 
 pub fn Times.staffs_works(self, duty: Duty) -> Bool {
   duty is :early | :late | :night or (@added_shift(duty) is some(shift) and shift.staffs_works)
 }
 
-// The hours that were entered for a duty, and whether it has to follow Night's rules.
+// The hours that were entered for a duty, and whether it has the night mark.
 spec fn entry(times: Times, duty: Duty) -> (Hours, Bool)? {
   match duty {
     :early => (times.early, false)
@@ -163,7 +164,7 @@ spec fn entry(times: Times, duty: Duty) -> (Hours, Bool)? {
     :night => (times.night, true)
     else => {
       shift = try times.added.first_where(added => added.duty == duty)
-      (shift.hours, shift.is_night_shift)
+      (shift.hours, shift.has_night_mark)
     }
   }
 }
@@ -173,7 +174,7 @@ spec fn entry(times: Times, duty: Duty) -> (Hours, Bool)? {
 pub fn Times.span(self, duty: Duty) -> Span? {
   claim (result is none) == (duty == :off or not @has(duty))
   claim if result is some(span) { 0 <= span.start < span.end < 3 * minutes_per_day }
-  claim if result is some(span) and @is_night_shift(duty) { span.end > minutes_per_day }
+  claim if result is some(span) and @has_night_mark(duty) { span.end > minutes_per_day }
 
   // It keeps the hours that were entered, and only a night can begin on the next day.
   claim if result is some(span) {
@@ -189,7 +190,7 @@ pub fn Times.span(self, duty: Duty) -> Span? {
   }
 
   hours = try @hours(duty)
-  is_after_midnight = @is_night_shift(duty) and hours.start < noon
+  is_after_midnight = @has_night_mark(duty) and hours.start < noon
   start = if is_after_midnight { hours.start + minutes_per_day } else { hours.start }
   Span { start, end: start + hours.minutes() }
 }

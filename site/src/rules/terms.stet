@@ -18,19 +18,19 @@ pub fn Term.is_in_hours(self) -> Bool { self is :rest | :recovery | :seven_days 
 pub type Limit = Int where 0 <= it <= 999 * 60
 pub type Count = Int where 0 <= it <= 999, "Give a whole number from 0 to 999."
 
-// The limit on hours in seven days is saved in this form too.
-pub data RestLimit { minutes: Limit }
+// The limit of a term that's in hours: either rest, or the hours in seven days.
+pub data HoursLimit { minutes: Limit }
 
 // Files have no versions, so a bare number has to go on meaning whole hours. A release that knows
 // only those refuses the other form, and so can't take it for a different limit.
-type SavedRest = hours(Count) | exact(SavedMinutes)
+type SavedHoursLimit = hours(Count) | exact(SavedMinutes)
 data SavedMinutes { minutes: Limit }
-pub SavedRest is Json { tag = :untagged }
+pub SavedHoursLimit is Json { tag = :untagged }
 pub SavedMinutes is Json
 
-pub RestLimit is Json {
+pub HoursLimit is Json {
   fn put_to(self, edit out: json.Out, levels: format.Levels) {
-    saved: SavedRest = if @minutes % 60 == 0 {
+    saved: SavedHoursLimit = if @minutes % 60 == 0 {
       :hours(@minutes / 60)
     } else {
       :exact(SavedMinutes { minutes: @minutes })
@@ -39,23 +39,23 @@ pub RestLimit is Json {
     saved.put_to(edit out, levels)
   }
 
-  fn get_from<I: format.Reader of json.In>(edit input: I, levels: format.Levels) -> RestLimit? {
-    match try SavedRest.get_from(edit input, levels) {
-      :hours(hours) => RestLimit { minutes: hours * 60 }
-      :exact(exact) => RestLimit { minutes: exact.minutes }
+  fn get_from<I: format.Reader of json.In>(edit input: I, levels: format.Levels) -> HoursLimit? {
+    match try SavedHoursLimit.get_from(edit input, levels) {
+      :hours(hours) => HoursLimit { minutes: hours * 60 }
+      :exact(exact) => HoursLimit { minutes: exact.minutes }
     }
   }
 }
 
 // A limit is none if the council hasn't agreed on one.
 pub data Terms {
-  rest: RestLimit?,
-  recovery: RestLimit?,
+  rest: HoursLimit?,
+  recovery: HoursLimit?,
   night_run: Count?,
   shift_run: Count?,
   free_weekends: Count?,
   weekend_run: Count?,
-  seven_days: RestLimit?,
+  seven_days: HoursLimit?,
 }
 
 pub Terms is Json
@@ -79,12 +79,12 @@ pub fn Terms.set(edit self, term: Term, limit: Limit?) {
   }
 
   match term {
-    :rest => @rest = limit.map(minutes => RestLimit { minutes })
-    :recovery => @recovery = limit.map(minutes => RestLimit { minutes })
+    :rest => @rest = limit.map(minutes => HoursLimit { minutes })
+    :recovery => @recovery = limit.map(minutes => HoursLimit { minutes })
     :night_run => @night_run = limit
     :shift_run => @shift_run = limit
     :free_weekends => @free_weekends = limit
     :weekend_run => @weekend_run = limit
-    :seven_days => @seven_days = limit.map(minutes => RestLimit { minutes })
+    :seven_days => @seven_days = limit.map(minutes => HoursLimit { minutes })
   }
 }

@@ -1,6 +1,6 @@
 // A weekend has the hours that the council sets, and is free only if no shift touches it. Friday's
 // night shift costs it even if it's over by then.
-import ./nights { counts_as_night, is_night }
+import ./nights { counts_as_night, is_counted_as_night }
 import ./pattern { Pattern, duty_on, ends_at, starts_at }
 import ./shifts { Span, minutes_per_day }
 
@@ -32,12 +32,14 @@ pub spec fn works_friday_night(pattern: Pattern, saturday: Int) -> Bool {
     and ends_at(pattern, saturday - 1) > saturday * minutes_per_day
 }
 
-pub spec fn is_off(pattern: Pattern, weekend: Weekend, saturday: Int) -> Bool {
+// What it means for a weekend to be free.
+pub spec fn is_free_of_all_shifts(pattern: Pattern, weekend: Weekend, saturday: Int) -> Bool {
   is_untouched(pattern, weekend, saturday) and not works_friday_night(pattern, saturday)
 }
 
-// The same for a Saturday whose number has no limit. No shift is long enough to reach it from afar.
-pub spec fn is_clear(pattern: Pattern, weekend: Weekend, saturday: Int) -> Bool {
+// The same by just the week on each side, since no shift is long enough to reach it from afar. This
+// is for a Saturday whose number has no limit, and so may lie past every day that an Int can name.
+pub spec fn is_free_of_nearby_shifts(pattern: Pattern, weekend: Weekend, saturday: Int) -> Bool {
   not works_friday_night(pattern, saturday) and every day in saturday - 7..saturday + 7 {
     not is_touched_by(pattern, weekend, saturday, day)
   }
@@ -45,7 +47,7 @@ pub spec fn is_clear(pattern: Pattern, weekend: Weekend, saturday: Int) -> Bool 
 
 // `saturday` is the day of the cycle that a crew has reached on that Saturday.
 pub fn is_free(pattern: Pattern, weekend: Weekend, saturday: Int) -> Bool {
-  claim result == is_off(pattern, weekend, saturday)
+  claim result == is_free_of_all_shifts(pattern, weekend, saturday)
 
   // Only a weekend that begins after Saturday 00:00 can be lost without being touched.
   claim if weekend.begins <= 0 { result == is_untouched(pattern, weekend, saturday) }
@@ -53,7 +55,7 @@ pub fn is_free(pattern: Pattern, weekend: Weekend, saturday: Int) -> Bool {
   // Whatever the shifts' hours and the weekend's, nobody who works Friday night is told that their
   // weekend is free.
   claim if result {
-    not pattern.times.is_night_shift(duty_on(pattern, saturday - 1))
+    not pattern.times.has_night_mark(duty_on(pattern, saturday - 1))
   }
 
   // Saturday's shift has to be over before it, and Sunday's has to begin after it.
@@ -64,16 +66,18 @@ pub fn is_free(pattern: Pattern, weekend: Weekend, saturday: Int) -> Bool {
   claim if result and duty_on(pattern, saturday + 1) != :off {
     starts_at(pattern, saturday + 1) >= saturday * minutes_per_day + weekend.ends
       and (weekend.ends < 2 * minutes_per_day
-        or pattern.times.is_night_shift(duty_on(pattern, saturday + 1)))
+        or pattern.times.has_night_mark(duty_on(pattern, saturday + 1)))
   }
 
-  not is_touched(pattern, weekend, saturday) and not follows_a_night(pattern, saturday)
+  not is_touched(pattern, weekend, saturday) and not has_friday_night_shift(pattern, saturday)
 }
 
 // A council that asks for a longer weekend is never shown a free one that it didn't have before.
 pub proof fn longer_frees_none(pattern: Pattern, shorter: Weekend, longer: Weekend, saturday: Int) {
   require longer.begins <= shorter.begins, longer.ends >= shorter.ends
-  claim if is_off(pattern, longer, saturday) { is_off(pattern, shorter, saturday) }
+  claim if is_free_of_all_shifts(pattern, longer, saturday) {
+    is_free_of_all_shifts(pattern, shorter, saturday)
+  }
 }
 
 fn is_touched(pattern: Pattern, weekend: Weekend, saturday: Int) -> Bool {
@@ -94,13 +98,14 @@ fn is_touched(pattern: Pattern, weekend: Weekend, saturday: Int) -> Bool {
   false
 }
 
-// An early shift in Friday's own small hours may count as a night, but isn't Friday's night shift.
-fn follows_a_night(pattern: Pattern, saturday: Int) -> Bool {
+// Friday's night shift is drawn on Friday, counts as a night, and ends after Saturday 00:00. An
+// early shift in Friday's own small hours may count as a night too, but isn't that.
+fn has_friday_night_shift(pattern: Pattern, saturday: Int) -> Bool {
   claim result == works_friday_night(pattern, saturday)
 
   friday = pattern.duty(saturday - 1)
   shift = pattern.times.span(friday) else return false
-  shift.end > minutes_per_day and is_night(pattern.times, friday)
+  shift.end > minutes_per_day and is_counted_as_night(pattern.times, friday)
 }
 
 // What becomes of a weekend. The last two are lost to a shift that's drawn on another day, which is
@@ -108,7 +113,7 @@ fn follows_a_night(pattern: Pattern, saturday: Int) -> Bool {
 pub type Fate = free | worked | lost_to_friday_night | run_into
 
 pub fn fate(pattern: Pattern, weekend: Weekend, saturday: Int) -> Fate {
-  claim (result == :free) == is_off(pattern, weekend, saturday)
+  claim (result == :free) == is_free_of_all_shifts(pattern, weekend, saturday)
   claim if result == :lost_to_friday_night { works_friday_night(pattern, saturday) }
   claim if result == :run_into { not is_untouched(pattern, weekend, saturday) }
 
@@ -120,8 +125,8 @@ pub fn fate(pattern: Pattern, weekend: Weekend, saturday: Int) -> Fate {
 
   // A marked night would cost the weekend whatever else touched it. A shift that's a night only by
   // its hours, such as a long Late, is named as one only if nothing touches the weekend.
-  is_marked = pattern.times.is_night_shift(pattern.duty(saturday - 1))
-  if is_marked or not is_touched(pattern, weekend, saturday) {
+  has_mark = pattern.times.has_night_mark(pattern.duty(saturday - 1))
+  if has_mark or not is_touched(pattern, weekend, saturday) {
     :lost_to_friday_night
   } else {
     :run_into

@@ -3,7 +3,7 @@ import icons { Icon }
 import widgets/menus { Menu, MenuItem }
 import widgets/toasts
 import ../painting
-import ../rules/nights { is_night }
+import ../rules/nights { is_counted_as_night }
 import ../rules/pattern { Pattern, max_weeks }
 import ../rules/shifts { AddedShift, Times, added_duties }
 import ../rules/strokes { Spot }
@@ -127,7 +127,7 @@ view Brushes(pattern: Pattern) {
   <div class="brushes" role="group" aria-label="Shift to draw">
     // Added shifts come last, so that the other four brushes keep their row.
     for duty in pattern.times.duties().sorted_by(duty => added_duties.has(duty)) {
-      is_night_too = duty != :night and is_night(pattern.times, duty)
+      is_night_too = duty != :night and is_counted_as_night(pattern.times, duty)
       is_used = pattern.days.has(duty)
       <button
         class="plain brush duty-{duty.name}"

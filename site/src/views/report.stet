@@ -3,7 +3,7 @@ import fields
 import extra/data_table { column }
 import ../rules/breaches { Verdict }
 import ../rules/cover
-import ../rules/nights { is_night }
+import ../rules/nights { is_counted_as_night }
 import ../rules/pattern { Pattern, crew_names }
 import ../rules/review { Side }
 import ../state
@@ -70,7 +70,7 @@ fn shift_times(pattern: Pattern) -> Text {
     shift =
       "{words.lettered(pattern.times, duty)} {words.clock_range(try pattern.times.hours(duty))}"
     var notes = List<Text>()
-    if duty != :night and is_night(pattern.times, duty) { notes.push(words.night_note) }
+    if duty != :night and is_counted_as_night(pattern.times, duty) { notes.push(words.night_note) }
     if not pattern.times.staffs_works(duty) { notes.push("doesn’t staff the works") }
     if notes.is_empty() { shift } else { "{shift} ({notes.join(", ")})" }
   })

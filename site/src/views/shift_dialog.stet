@@ -11,13 +11,13 @@ import ./words
 pub const full_advice = "A pattern can have up to five added shifts. Remove one to make room."
 pub const gone_advice = "Another tab has removed or replaced this shift."
 
-data Form { name: Text, letter: Text, hours: HoursForm, is_night_shift: Bool, staffs_works: Bool }
+data Form { name: Text, letter: Text, hours: HoursForm, has_night_mark: Bool, staffs_works: Bool }
 
 const blank = Form {
   name: "",
   letter: "",
   hours: HoursForm { start: none, end: none },
-  is_night_shift: false,
+  has_night_mark: false,
   staffs_works: true,
 }
 
@@ -26,7 +26,7 @@ fn Form.new(shift: AddedShift) -> Form {
     name: shift.name,
     letter: shift.letter,
     hours: HoursForm(shift.hours),
-    is_night_shift: shift.is_night_shift,
+    has_night_mark: shift.has_night_mark,
     staffs_works: shift.staffs_works,
   }
 }
@@ -36,7 +36,7 @@ fn Form.merged(self, opened: Form, latest: Form) -> Form {
     name: merged(@name, opened.name, latest.name),
     letter: merged(@letter, opened.letter, latest.letter),
     hours: merged(@hours, opened.hours, latest.hours),
-    is_night_shift: merged(@is_night_shift, opened.is_night_shift, latest.is_night_shift),
+    has_night_mark: merged(@has_night_mark, opened.has_night_mark, latest.has_night_mark),
     staffs_works: merged(@staffs_works, opened.staffs_works, latest.staffs_works),
   }
 }
@@ -56,7 +56,7 @@ fn Form.shift(self, duty: Duty, times: Times) -> AddedShift {
   }
 
   hours = @hours.hours(words.typed(name))
-  if @is_night_shift and not hours.suits_a_night() {
+  if @has_night_mark and not hours.suits_a_night() {
     fail Mistake { advice: "A night shift has to run past midnight, or begin after it." }
   }
 
@@ -65,7 +65,7 @@ fn Form.shift(self, duty: Duty, times: Times) -> AddedShift {
     name,
     letter,
     hours,
-    is_night_shift: @is_night_shift,
+    has_night_mark: @has_night_mark,
     staffs_works: @staffs_works,
   }
 }
@@ -100,7 +100,7 @@ pub view ShiftDialog(times: Times, edited: AddedShift?, on.close) {
       <label>"Starts" <input type="time" value={edit @entered.hours.start}/></label>
       <label>"Ends" <input type="time" value={edit @entered.hours.end}/></label>
     </div>
-    <Mark label="Night shift" is_on={edit @entered.is_night_shift}>
+    <Mark label="Night shift" is_on={edit @entered.has_night_mark}>
       "Like Night, it always counts as a night, and follows the day that it’s drawn on even if it begins after midnight."
     </Mark>
     <Mark label="Staffs the works" is_on={edit @entered.staffs_works}>

@@ -120,7 +120,7 @@ test "when two tabs edit one shift, what's entered in both is kept" {
     name: "Weekend",
     letter: "W",
     hours: hours(6, 17),
-    is_night_shift: true,
+    has_night_mark: true,
     staffs_works: false,
   }
 

@@ -3,8 +3,8 @@ part of schedule
 // Two weekends at the same place in the cycle have the same shifts around them.
 proof fn weekend_repeats(pattern: Pattern, weekend: Weekend, day: Int, other: Int) {
   require day.floor_mod(pattern.days.size) == other.floor_mod(pattern.days.size)
-  require weekends.is_clear(pattern, weekend, day)
-  claim weekends.is_clear(pattern, weekend, other)
+  require weekends.is_free_of_nearby_shifts(pattern, weekend, day)
+  claim weekends.is_free_of_nearby_shifts(pattern, weekend, other)
 
   prove every near in other - 7..other + 7 {
     not weekends.is_touched_by(pattern, weekend, other, near)
@@ -22,12 +22,12 @@ proof fn week_repeats(pattern: Pattern, weekend: Weekend, crew: Int, week: Int) 
 
   day = 7 * week + 5 - pattern.offsets[crew]
   in_first_lap = 7 * week.floor_mod(pattern.weeks()) + 5 - pattern.offsets[crew]
-  if weekends.is_clear(pattern, weekend, day) {
+  if weekends.is_free_of_nearby_shifts(pattern, weekend, day) {
     weekend_repeats(pattern, weekend, day, in_first_lap)
   }
 
   // And the other way round.
-  if weekends.is_clear(pattern, weekend, in_first_lap) {
+  if weekends.is_free_of_nearby_shifts(pattern, weekend, in_first_lap) {
     weekend_repeats(pattern, weekend, in_first_lap, day)
   }
 }
