@@ -73,11 +73,11 @@ fn shifts_as_csv(schedule: Schedule) -> Text {
   writer.write_row(["Crew", "Day", "Shift", "Start", "End", "Minutes"])
   for crew, roster in schedule.rosters {
     for day in roster.days {
-      shift = schedule.pattern.times.span(day.duty)?.days_later(day.number) else continue
+      shift = schedule.pattern.kinds.span(day.duty)?.days_later(day.number) else continue
       writer.write_row([
         crew_names[crew],
         "{day.date()}",
-        schedule.pattern.times.label(day.duty),
+        schedule.pattern.kinds.label(day.duty),
         date_and_time(shift.start),
         date_and_time(shift.end),
         "{day.minutes}",

@@ -403,7 +403,7 @@ test "the listed shifts add up to each crew's yearly minutes" {
 
 test "Sunday's night from 00:00 is listed as worked on Monday" {
   var pattern = drawn("------N")
-  pattern.times.night = hours(0, 8)
+  pattern.kinds.night = hours(0, 8)
   expect shifts_as_csv(Schedule(pattern, Year(2027, :central_europe), saturday_and_sunday))
       .lines()[1]
     == "A,2027-01-03,Night,2027-01-04 00:00,2027-01-04 08:00,480"

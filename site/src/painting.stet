@@ -5,7 +5,7 @@ import ./state
 
 // The chosen shift may since have been removed, or belong to the other pattern.
 var chosen = Duty.early
-pub live brush = if state.before_draft.times.has(@chosen) { @chosen } else { Duty.early }
+pub live brush = if state.before_draft.kinds.has(@chosen) { @chosen } else { Duty.early }
 
 // The day that the Tab key stops at.
 var last_day = 0
@@ -63,7 +63,7 @@ fn move_to(day: Int) {
 }
 
 fn typed_duty(key: Str) -> Duty? {
-  if key is "O" | "DELETE" { :off } else { state.shown.pattern.times.with_letter(key) }
+  if key is "O" | "DELETE" { :off } else { state.shown.pattern.kinds.with_letter(key) }
 }
 
 table arrow_step(key: Str) -> Int? {

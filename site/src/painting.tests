@@ -122,7 +122,7 @@ test "an unsteady click just beside a night leaves the night alone" {
 test "a click anywhere on a night changes just its own day, whatever its hours and the brush" {
   set_time_limit(120s)
   var proposed = drawn("NNNNNNN")
-  proposed.times.night = each(hours(22, 6), hours(18, 6), hours(0, 8))
+  proposed.kinds.night = each(hours(22, 6), hours(18, 6), hours(0, 8))
   tab = open(review: Review { ..example(2027), proposed })
   track = css("[data-week] .track")
   for number, duty in [Duty.off, :early, :late, :off, :early, :late, :off] {
@@ -130,12 +130,12 @@ test "a click anywhere on a night changes just its own day, whatever its hours a
     minute = (shift.start + shift.minutes() * (2 * number + 1) / 15) % (7 * 24 * 60)
     box = tab.bounding_box(track)
     x = box.width * F64(minute) / F64(7 * 24 * 60)
-    tab.click(proposed.times.label(duty))
+    tab.click(proposed.kinds.label(duty))
     tab.point_at(track, x, box.height / 2.0)
     tab.pointer_down()
     tab.point_at(track, x, box.height / 2.0 + 1.0)
     tab.pointer_up()
-    expect cycle(tab) == "N".repeat(number) + proposed.times.letter(duty) + "N".repeat(6 - number)
+    expect cycle(tab) == "N".repeat(number) + proposed.kinds.letter(duty) + "N".repeat(6 - number)
     tab.click("Undo")
   }
 }
@@ -144,7 +144,7 @@ test "a click anywhere on a night changes just its own day, whatever its hours a
 fn with_late_nights(letters: Str) -> Pattern {
   unmarked = AddedShift { ..midnight, hours: hours(22, 6), has_night_mark: false }
   var pattern = drawn(letters, added: [unmarked])
-  pattern.times.late = hours(22, 6)
+  pattern.kinds.late = hours(22, 6)
   pattern
 }
 
@@ -191,7 +191,7 @@ fn with_random_shifts(seed: Int) -> Pattern {
   })
 
   var pattern = drawn(if seed % 2 == 0 { "PEQNLRS" } else { "PEQN--- ----LRS" }, added: added)
-  (pattern.times.early, pattern.times.late) = (spans[4], spans[5])
+  (pattern.kinds.early, pattern.kinds.late) = (spans[4], spans[5])
   pattern
 }
 
@@ -267,7 +267,7 @@ test "a drag down a weekday leaves the nights that reach into it, even one that 
 
 test "a brush says that it counts as a night once it's in use, and the days stay where they are" {
   var proposed = drawn("LLN----")
-  (proposed.times.early, proposed.times.late) = (hours(3, 11), hours(18, 2))
+  (proposed.kinds.early, proposed.kinds.late) = (hours(3, 11), hours(18, 2))
   tab = open_proposal(proposed)
   expect tab.texts(css(".brush small"))
     == ["03:00–11:00", "18:00–02:00", "counts as a night", "22:00–06:00", "No shift"]

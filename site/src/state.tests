@@ -115,7 +115,7 @@ test "a dialog that was behind stays open, and can be saved again" {
   save_unheard(tab, newer)
   carry_out(tab, :hours)
   tab.click("Save")
-  newer.proposed.times.late.end = 23 * 60
+  newer.proposed.kinds.late.end = 23 * 60
   expect kept(tab) == newer
 }
 

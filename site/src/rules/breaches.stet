@@ -50,7 +50,7 @@ pub fn breaches(schedule: Schedule, term: Term, limit: Limit) -> List<Breach> {
   match term {
     :rest => rest_breaches(schedule, :any_shift, limit)
     :recovery => rest_breaches(schedule, :last_night, limit)
-    :night_run => run_breaches(schedule.pattern, night_duties(schedule.pattern.times), limit)
+    :night_run => run_breaches(schedule.pattern, night_duties(schedule.pattern.kinds), limit)
     :shift_run => run_breaches(schedule.pattern, worked_duties, limit)
     :free_weekends => free_weekend_breaches(schedule, limit)
     :weekend_run => weekend_run_breaches(schedule, limit)

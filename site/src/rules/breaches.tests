@@ -23,8 +23,8 @@ test "the spring clock change shortens the rest of just the crew that it falls o
 // The rests on both sides of the early shift lose half of the hour that's skipped, less a minute.
 test "a crew is named once, even if the clock change cuts two of its rests to the same length" {
   var pattern = drawn("L----LE")
-  pattern.times.early = Hours { start: 149, end: 151 }
-  pattern.times.late = Hours { start: 91, end: 209 }
+  pattern.kinds.early = Hours { start: 149, end: 151 }
+  pattern.kinds.late = Hours { start: 91, end: 209 }
   expect breaches(in_2027(pattern, clocks: :central_europe), :rest, 23 * 60)
     == [:clock_change(0, 23 * 60 - 29)]
 }

@@ -3,8 +3,12 @@
 import time
 import ./cover
 import ./pattern { Pattern }
-import ./shifts { AddedShift, Duty, Times }
+import ./shifts { AddedShift, Duty, Hours, ShiftKinds }
 import ./templates { Template }
+
+// What "Name and times" sets. Added shifts have a dialog and changes of their own.
+pub data Details { name: Text, first_monday: time.Date, early: Hours, late: Hours, night: Hours }
+  where night.suits_a_night()
 
 pub type Change =
   | paint(days: List<Int>, duty: Duty)
@@ -15,7 +19,7 @@ pub type Change =
   | set_offset(crew: Int, days: Int)
   | turn(crew: Int, days: Int)
   | stagger
-  | describe(name: Text, first_monday: time.Date, times: Times)
+  | set_details(Details)
   | set_shift(AddedShift)
   | remove_shift(duty: Duty, heir: Duty)
   | start_from(Template)
@@ -31,11 +35,11 @@ pub fn changed(take pattern: Pattern, change: Change) -> Pattern {
     :set_offset(crew, days) => pattern.set_offset(crew, days)
     :turn(crew, days) => pattern.set_offset(crew, pattern.offsets[crew] + days % pattern.days.size)
     :stagger => pattern.offsets = cover.best_stagger(pattern)
-    :describe(name, first_monday, times) => return Pattern {
+    :set_details(Details { name, first_monday, early, late, night }) => return Pattern {
       ..pattern,
       name,
       first_monday,
-      times: Times { ..times, added: pattern.times.added },
+      kinds: ShiftKinds { ..pattern.kinds, early, late, night },
     }
     :set_shift(shift) => pattern.set_shift(shift)
     :remove_shift(duty, heir) => pattern.remove_shift(duty, heir)

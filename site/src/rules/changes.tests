@@ -7,10 +7,10 @@ type Changes = List<Change> where it.size <= 12
 fn as_offered(change: Change, pattern: Pattern) -> Change {
   match change {
     :paint(days, duty) =>
-      :paint(days.map(day => day.floor_mod(pattern.days.size)), drawable(pattern.times, duty))
+      :paint(days.map(day => day.floor_mod(pattern.days.size)), drawable(pattern.kinds, duty))
     :set_offset(crew, days) => :set_offset(crew.floor_mod(pattern.offsets.size), days)
     :turn(crew, days) => :turn(crew.floor_mod(pattern.offsets.size), days)
-    :describe(name, _, times) => :describe(name, pattern.first_monday, times)
+    :set_details(details) => :set_details(Details { ..details, first_monday: pattern.first_monday })
     :set_shift(shift) => :set_shift(
       ShiftSketch {
         hours: shift.hours,
@@ -19,8 +19,8 @@ fn as_offered(change: Change, pattern: Pattern) -> Change {
       }.shift(Int(shift.duty) - Int(Duty.added_1))
     )
     :remove_shift(duty, heir) => {
-      if pattern.times.added_shift(duty) is none { return :add_week }
-      :remove_shift(duty, if heir != duty and pattern.times.has(heir) { heir } else { :off })
+      if pattern.kinds.added_shift(duty) is none { return :add_week }
+      :remove_shift(duty, if heir != duty and pattern.kinds.has(heir) { heir } else { :off })
     }
     else => change
   }
@@ -51,7 +51,7 @@ test "adding, editing or removing a shift leaves every other day's work alone" (
     if duty == shift.duty { continue }
     for after in [edited, removed] {
       expect after.shift(day) == before.shift(day)
-      expect after.times.label(after.days[day]) == before.times.label(duty)
+      expect after.kinds.label(after.days[day]) == before.kinds.label(duty)
     }
   }
 }

@@ -21,7 +21,7 @@ fn staffing_shifts(pattern: Pattern) -> List<Span> {
   var shifts = List<Span>()
   for day in -2..pattern.days.size {
     for offset in pattern.offsets {
-      if not pattern.times.staffs_works(pattern.duty(day - offset)) { continue }
+      if not pattern.kinds.staffs_works(pattern.duty(day - offset)) { continue }
       if pattern.shift(day - offset) is some(shift) { shifts.push(shift.days_later(offset)) }
     }
   }

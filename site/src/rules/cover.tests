@@ -15,8 +15,8 @@ test "the last night covers the first morning" {
 fn expect_plain_gaps(pattern: Pattern) {
   var is_empty = List.filled(pattern.days.size * minutes_per_day, true)
   for day, duty in pattern.days {
-    span = pattern.times.span(duty) else continue
-    if pattern.times.added.any(shift => shift.duty == duty and not shift.staffs_works) { continue }
+    span = pattern.kinds.span(duty) else continue
+    if pattern.kinds.added.any(shift => shift.duty == duty and not shift.staffs_works) { continue }
     for later in pattern.offsets {
       for minute in span.start..span.end {
         is_empty[((day + later) * minutes_per_day + minute) % is_empty.size] = false
@@ -37,8 +37,8 @@ test "the gaps are the minutes that no shift covers" (
   night: Hours,
 ) {
   var pattern = drawn(spelled(days), offsets: [0, offset % 7])
-  pattern.times.late = late
-  pattern.times.night = if night.suits_a_night() { night } else { hours(0, 8) }
+  pattern.kinds.late = late
+  pattern.kinds.night = if night.suits_a_night() { night } else { hours(0, 8) }
   expect_plain_gaps(pattern)
 }
 

@@ -72,16 +72,16 @@ pub spec fn is_true_figure(
 ) -> Bool {
   roster = schedule.rosters.get(crew) else return figure == :absent
   (days, minutes) = (roster.days, roster.days.sum(day => day.minutes))
-  times = schedule.pattern.times
+  kinds = schedule.pattern.kinds
   match measure {
     :shifts => is_amount(figure, days.count(day => day.duty != :off))
-    :nights => is_amount(figure, days.count(day => counts_as_night(times, day.duty)))
+    :nights => is_amount(figure, days.count(day => counts_as_night(kinds, day.duty)))
     :minutes => is_amount(figure, minutes)
     :week =>
       figure is :amount(average) and 2 * (average * days.size - minutes * 7).abs() <= days.size
     :rest => is_shortest_rest(schedule, crew, :any_shift, figure)
     :recovery => is_shortest_rest(schedule, crew, :last_night, figure)
-    :night_run => is_longest_run(schedule.pattern, duties_that_count(times), figure)
+    :night_run => is_longest_run(schedule.pattern, duties_that_count(kinds), figure)
     :shift_run => is_longest_run(schedule.pattern, meaning.all_but_off(), figure)
     :free_weekends => is_amount(figure, meaning.free_weekends(schedule, crew))
     :weekend_run => is_length(figure) and every limit: Size {
@@ -98,15 +98,15 @@ pub fn figure(schedule: Schedule, crew: Int, measure: Measure) -> Figure {
   claim is_true_figure(schedule, crew, measure, result)
 
   roster = schedule.rosters.get(crew) else return :absent
-  times = schedule.pattern.times
+  kinds = schedule.pattern.kinds
   match measure {
     :shifts => :amount(roster.shifts())
-    :nights => :amount(roster.days.count(day => is_counted_as_night(times, day.duty)))
+    :nights => :amount(roster.days.count(day => is_counted_as_night(kinds, day.duty)))
     :minutes => :amount(roster.minutes)
     :week => :amount(roster.minutes_per_week())
     :rest => shortest_rest(schedule, crew, :any_shift)
     :recovery => shortest_rest(schedule, crew, :last_night)
-    :night_run => longest_run_of(schedule.pattern, night_duties(times))
+    :night_run => longest_run_of(schedule.pattern, night_duties(kinds))
     :shift_run => longest_run_of(schedule.pattern, worked_duties)
     :free_weekends => :amount(roster.free_weekends())
     :weekend_run => longest_run(schedule.worked_weekends(crew))

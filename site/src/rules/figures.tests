@@ -37,9 +37,9 @@ fn has_three_night_hours(clock: Hours) -> Bool {
 }
 
 fn walk(place: zone.Zone, pattern: Pattern, crew: Int, from: Int, to: Int) -> List<Shift> {
-  is_early_a_night = has_three_night_hours(pattern.times.early)
-  is_late_a_night = has_three_night_hours(pattern.times.late)
-  added = Map.of(pattern.times.added, shift => {
+  is_early_a_night = has_three_night_hours(pattern.kinds.early)
+  is_late_a_night = has_three_night_hours(pattern.kinds.late)
+  added = Map.of(pattern.kinds.added, shift => {
     is_night = shift.has_night_mark or has_three_night_hours(shift.hours)
     (shift.duty, (shift.hours, shift.has_night_mark, is_night))
   })
@@ -49,9 +49,9 @@ fn walk(place: zone.Zone, pattern: Pattern, crew: Int, from: Int, to: Int) -> Li
     since_start = day - pattern.first_monday.day_number() - pattern.offsets[crew]
     duty = pattern.days[since_start.floor_mod(pattern.days.size)]
     (clock, is_marked, is_night) = match duty {
-      :early => (pattern.times.early, false, is_early_a_night)
-      :late => (pattern.times.late, false, is_late_a_night)
-      :night => (pattern.times.night, true, true)
+      :early => (pattern.kinds.early, false, is_early_a_night)
+      :late => (pattern.kinds.late, false, is_late_a_night)
+      :night => (pattern.kinds.night, true, true)
       :off => continue
       else => added.get(duty) else panic("a pattern has its shifts")
     }
@@ -189,7 +189,7 @@ test "a rest that lasts into the next year's spring loses its hour" {
 test "a clock change neither makes a shift a night nor stops it from being one" {
   (end, count) = each((4 * 60, 52), (4 * 60 - 1, 0))
   var pattern = drawn("------E")
-  pattern.times.early = Hours { start: 60, end }
+  pattern.kinds.early = Hours { start: 60, end }
   expect figure(Schedule(pattern, Year(2027, :central_europe), saturday_and_sunday), 0, :nights)
     == :amount(count)
 }

@@ -8,13 +8,13 @@ test "the heaviest days may cross the join, and the earliest wins a tie" {
 
 test "a night counts whole on the day that it's drawn on, even if it's worked on the eighth" {
   var pattern = drawn("E-----N -------")
-  pattern.times.night = hours(0, 9)
+  pattern.kinds.night = hours(0, 9)
   expect heaviest(pattern) == Load { first: 0, minutes: 17 * 60 }
 }
 
 test "they're the first that are heaviest in the cycle written out twice" (sketch: Sketch) {
   pattern = sketch.pattern()
-  lengths = (pattern.days + pattern.days).map(duty => pattern.times.hours(duty)?.minutes() else 0)
+  lengths = (pattern.days + pattern.days).map(duty => pattern.kinds.hours(duty)?.minutes() else 0)
   sums = List.filled_by(pattern.days.size, first => lengths[first..first + 7].sum())
   found = heaviest(pattern)
   expect sums.max() == found.minutes and sums.find(found.minutes) == found.first

@@ -14,7 +14,7 @@ import ./weekends { Weekend }
 pub spec fn keeps(schedule: Schedule, crew: Int, term: Term, limit: Int) -> Bool {
   require 0 <= crew < schedule.rosters.size
 
-  night_duties = duties_that_count(schedule.pattern.times)
+  night_duties = duties_that_count(schedule.pattern.kinds)
   match term {
     :rest => gets_rest(schedule, crew, :any_shift, limit)
     :recovery => gets_rest(schedule, crew, :last_night, limit)
@@ -50,7 +50,7 @@ pub spec fn free_weekends(schedule: Schedule, crew: Int) -> Int {
 }
 
 pub spec fn is_breach(schedule: Schedule, term: Term, limit: Int, breach: Breach) -> Bool {
-  night_duties = duties_that_count(schedule.pattern.times)
+  night_duties = duties_that_count(schedule.pattern.kinds)
   match term {
     :rest => is_rest_breach(schedule, :any_shift, limit, breach)
     :recovery => is_rest_breach(schedule, :last_night, limit, breach)

@@ -1,7 +1,7 @@
-import ./shifts { Hours, eight_hour_times }
+import ./shifts { Hours, eight_hour_shifts }
 
 fn is_late_a_night(start: Int, end: Int) -> Bool {
-  is_counted_as_night(Times { ..eight_hour_times(), late: Hours { start, end } }, :late)
+  is_counted_as_night(ShiftKinds { ..eight_hour_shifts(), late: Hours { start, end } }, :late)
 }
 
 test "a long shift's morning and evening are added together" {
@@ -11,6 +11,6 @@ test "a long shift's morning and evening are added together" {
 }
 
 test "a block that's drawn as Night counts, even with no hours at night" {
-  times = Times { ..eight_hour_times(), night: Hours { start: 8 * 60, end: 16 * 60 } }
-  expect night_duties(times) == [:night]
+  kinds = ShiftKinds { ..eight_hour_shifts(), night: Hours { start: 8 * 60, end: 16 * 60 } }
+  expect night_duties(kinds) == [:night]
 }

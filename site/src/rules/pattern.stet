@@ -1,7 +1,7 @@
 // A shift pattern is one cycle of whole weeks, which every crew works from its own offset.
 import json { Json }
 import time
-import ./shifts { AddedShift, Duty, Span, Times, minutes_per_day }
+import ./shifts { AddedShift, Duty, ShiftKinds, Span, minutes_per_day }
 
 pub const max_weeks = 16
 pub const crew_names = ["A", "B", "C", "D", "E", "F", "G", "H"]
@@ -13,7 +13,7 @@ pub type Offset = Int where 0 <= it < max_weeks * 7
 pub data Pattern {
   name: Text,
   days: List<Duty>,
-  times: Times,
+  kinds: ShiftKinds,
   offsets: List<Offset>,
   first_monday: time.Date,
 }
@@ -21,11 +21,12 @@ pub data Pattern {
     and days.size % 7 == 0
     and 1 <= offsets.size <= max_crews
     and offsets.all(offset => offset < days.size)
-    and days.all(duty => times.has(duty))
+    and days.all(duty => kinds.has(duty))
     and first_monday.weekday() == 1
 
 pub Pattern is Json {
   version = 2
+  kinds as "times"
 
   // Going round the cycle leaves each crew with the shifts that it had.
   fn upgrade(take old: PatternV1) -> Pattern {
@@ -33,7 +34,7 @@ pub Pattern is Json {
     Pattern {
       name: old.name,
       days: old.days,
-      times: old.times,
+      kinds: old.kinds,
       offsets: old.offsets.map(offset => Offset(offset % size)),
       first_monday: old.first_monday,
     }
@@ -45,17 +46,17 @@ pub Pattern is Json {
 data PatternV1 {
   name: Text,
   days: List<Duty>,
-  times: Times,
+  kinds: ShiftKinds,
   offsets: List<Offset>,
   first_monday: time.Date,
 }
   where 7 <= days.size <= max_weeks * 7
     and days.size % 7 == 0
     and 1 <= offsets.size <= max_crews
-    and days.all(duty => times.has(duty))
+    and days.all(duty => kinds.has(duty))
     and first_monday.weekday() == 1
 
-pub PatternV1 is Json
+pub PatternV1 is Json { kinds as "times" }
 
 pub fn Pattern.weeks(self) -> Int { @days.size / 7 }
 
@@ -69,7 +70,7 @@ pub fn Pattern.shift(self, day: Int) -> Span? {
   // No shift that's drawn, added or not, is ever taken for a day off.
   claim (result is none) == (duty_on(self, day) == :off)
 
-  (try @times.span(@duty(day))).days_later(day)
+  (try @kinds.span(@duty(day))).days_later(day)
 }
 
 // Adds a week of days off at the end of the cycle. An edit that broke the `where` above would
@@ -116,39 +117,39 @@ pub fn Pattern.set_offset(edit self, crew: Int, days: Int) {
 
 // Adds a shift, or puts it in place of the one that has its duty.
 pub fn Pattern.set_shift(edit self, shift: AddedShift) {
-  claim self == Pattern { ..old self, times: @times }
-  claim @times.added_shift(shift.duty) == shift
+  claim self == Pattern { ..old self, kinds: @kinds }
+  claim @kinds.added_shift(shift.duty) == shift
   claim every other: Duty {
-    other == shift.duty or is_same_work(old @times, @times, other)
+    other == shift.duty or is_same_work(old @kinds, @kinds, other)
   }
 
-  var added = copy @times.added
+  var added = copy @kinds.added
   if added.find_where(other => other.duty == shift.duty) is some(at) {
     added[at] = shift
   } else {
     added.push(shift)
   }
 
-  @times = Times { ..@times, added }
+  @kinds = ShiftKinds { ..@kinds, added }
 }
 
 // Removes an added shift, and gives its days to `heir`.
 pub fn Pattern.remove_shift(edit self, duty: Duty, heir: Duty) {
-  require @times.added_shift(duty) is not none, @times.has(heir), heir != duty
-  claim self == Pattern { ..old self, days: @days, times: @times }
-  claim not @times.has(duty) and @days.size == old @days.size
+  require @kinds.added_shift(duty) is not none, @kinds.has(heir), heir != duty
+  claim self == Pattern { ..old self, days: @days, kinds: @kinds }
+  claim not @kinds.has(duty) and @days.size == old @days.size
   claim every day, was in old @days {
     @days[day] == if was == duty { heir } else { was }
   }
 
-  claim every other: Duty { other == duty or is_same_work(old @times, @times, other) }
+  claim every other: Duty { other == duty or is_same_work(old @kinds, @kinds, other) }
 
   @days = @days.map(drawn => if drawn == duty { heir } else { drawn })
-  @times = Times { ..@times, added: @times.added.filter(shift => shift.duty != duty) }
+  @kinds = ShiftKinds { ..@kinds, added: @kinds.added.filter(shift => shift.duty != duty) }
 }
 
 // A day that has this duty is worked at the same time under both, and counts in the same way.
-spec fn is_same_work(before: Times, after: Times, duty: Duty) -> Bool {
+spec fn is_same_work(before: ShiftKinds, after: ShiftKinds, duty: Duty) -> Bool {
   after.span(duty) == before.span(duty) and after.added_shift(duty) == before.added_shift(duty)
 }
 
@@ -158,9 +159,9 @@ pub spec fn duty_on(pattern: Pattern, day: Int) -> Duty {
 }
 
 pub spec fn starts_at(pattern: Pattern, day: Int) -> Int {
-  day * minutes_per_day + (pattern.times.span(duty_on(pattern, day))?.start else 0)
+  day * minutes_per_day + (pattern.kinds.span(duty_on(pattern, day))?.start else 0)
 }
 
 pub spec fn ends_at(pattern: Pattern, day: Int) -> Int {
-  day * minutes_per_day + (pattern.times.span(duty_on(pattern, day))?.end else 0)
+  day * minutes_per_day + (pattern.kinds.span(duty_on(pattern, day))?.end else 0)
 }

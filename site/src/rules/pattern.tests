@@ -9,7 +9,7 @@ test "the cycle repeats in both directions" {
 
 test "a night that begins at midnight follows the day that it's drawn on" {
   var pattern = drawn("N------")
-  pattern.times.night = hours(0, 8)
+  pattern.kinds.night = hours(0, 8)
   expect pattern.shift(0) == Span { start: 24 * 60, end: 32 * 60 }
 }
 

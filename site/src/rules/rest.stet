@@ -14,8 +14,8 @@ pub type After = any_shift | last_night
 
 pub spec fn applies(pattern: Pattern, after: After, day: Int) -> Bool {
   after == :any_shift
-    or (counts_as_night(pattern.times, duty_on(pattern, day))
-      and not counts_as_night(pattern.times, duty_on(pattern, day + 1)))
+    or (counts_as_night(pattern.kinds, duty_on(pattern, day))
+      and not counts_as_night(pattern.kinds, duty_on(pattern, day + 1)))
 }
 
 // Both days have a shift, and no day between them does.
@@ -61,8 +61,8 @@ pub fn rest_after(pattern: Pattern, after: After, day: Int) -> Rest? {
   }
 
   shift = try pattern.shift(day)
-  is_last_night = is_counted_as_night(pattern.times, pattern.duty(day))
-    and not is_counted_as_night(pattern.times, pattern.duty(day + 1))
+  is_last_night = is_counted_as_night(pattern.kinds, pattern.duty(day))
+    and not is_counted_as_night(pattern.kinds, pattern.duty(day + 1))
   if after == :last_night and not is_last_night { return none }
   days_off = runs.length_from(pattern.marks([:off]), day + 1) else panic("this day is worked")
   next_day = day + 1 + days_off

@@ -25,6 +25,6 @@ test "a lone shift is followed by itself, and an empty cycle has no rests" {
 
 test "shifts that overlap have less than no rest" {
   var pattern = drawn("NE-----")
-  pattern.times.night = hours(22, 7)
+  pattern.kinds.night = hours(22, 7)
   expect hours_short(pattern, :any_shift, 0) == [(0, 1, -1)]
 }

@@ -2,7 +2,7 @@
 import time
 import zone
 import ./pattern { Offset, Pattern }
-import ./shifts { AddedShift, Duty, Hours, Times, added_duties, eight_hour_times }
+import ./shifts { AddedShift, Duty, Hours, ShiftKinds, added_duties, eight_hour_shifts }
 import ./templates { read_days }
 import ./weekends { Weekend }
 import ./year { Clocks }
@@ -24,11 +24,11 @@ fn from_saturday(text: Str) -> Int {
 }
 
 // Hours that lie on each side of midnight, and across it.
-pub fn unusual_times() -> List<Times> {
+pub fn unusual_shifts() -> List<ShiftKinds> {
   [
-    Times { early: hours(8, 16), late: hours(16, 0), night: hours(0, 8) },
-    Times { early: hours(10, 18), late: hours(18, 2), night: hours(2, 10) },
-    Times { early: hours(0, 12), late: hours(12, 0), night: hours(18, 6) },
+    ShiftKinds { early: hours(8, 16), late: hours(16, 0), night: hours(0, 8) },
+    ShiftKinds { early: hours(10, 18), late: hours(18, 2), night: hours(2, 10) },
+    ShiftKinds { early: hours(0, 12), late: hours(12, 0), night: hours(18, 6) },
   ]
 }
 
@@ -72,23 +72,23 @@ pub const three_shifts: List<AddedShift> = [long_day, long_night, training]
 
 // A pattern whose Early, Late and Night have eight hours. It begins on Monday, 4 January 2027.
 pub fn drawn(letters: Str, offsets: List<Offset> = [0], added: List<AddedShift> = []) -> Pattern {
-  times = Times { ..eight_hour_times(), added }
+  kinds = ShiftKinds { ..eight_hour_shifts(), added }
   Pattern {
     name: "Sample",
-    days: read_days(letters, times),
-    times,
+    days: read_days(letters, kinds),
+    kinds,
     offsets,
     first_monday: date("2027-01-04"),
   }
 }
 
 // Only a pattern's own duties can be drawn, so a generated one that it lacks stands for another.
-pub fn drawable(times: Times, duty: Duty) -> Duty {
-  if times.has(duty) { duty } else { times.duties()[Int(duty) % times.duties().size] }
+pub fn drawable(kinds: ShiftKinds, duty: Duty) -> Duty {
+  if kinds.has(duty) { duty } else { kinds.duties()[Int(duty) % kinds.duties().size] }
 }
 
 pub fn spelled(days: [Duty]) -> Text {
-  days.map(duty => eight_hour_times().letter(drawable(eight_hour_times(), duty))).join("")
+  days.map(duty => eight_hour_shifts().letter(drawable(eight_hour_shifts(), duty))).join("")
 }
 
 pub type Weeks = Int where 1 <= it <= 16
@@ -99,8 +99,8 @@ pub type Drawing = days(List<[Duty; 7]>) | strokes(Weeks, List<(Offset, Offset, 
 
 pub data ShiftSketch { hours: Hours, has_night_mark: Bool, staffs_works: Bool }
 
-// Generated names and letters are seldom allowed, so these times are given theirs.
-pub data TimesSketch { early: Hours, late: Hours, night: Hours, added: [ShiftSketch?; 5] }
+// Generated names and letters are seldom allowed, so these shifts are given theirs.
+pub data KindsSketch { early: Hours, late: Hours, night: Hours, added: [ShiftSketch?; 5] }
   where night.suits_a_night()
 
 pub fn ShiftSketch.shift(self, place: Int) -> AddedShift {
@@ -114,15 +114,15 @@ pub fn ShiftSketch.shift(self, place: Int) -> AddedShift {
   }
 }
 
-pub fn TimesSketch.times(self) -> Times {
+pub fn KindsSketch.kinds(self) -> ShiftKinds {
   added = [3, 0, 4, 1, 2].filter_map(place => @added[place]?.shift(place))
-  Times { early: @early, late: @late, night: @night, added }
+  ShiftKinds { early: @early, late: @late, night: @night, added }
 }
 
 // What a generated pattern is made from.
 pub data Sketch {
   drawing: Drawing,
-  times: TimesSketch?,
+  kinds: KindsSketch?,
   offsets: List<Offset>,
   weeks_away: WeeksAway,
 }
@@ -143,13 +143,13 @@ fn Drawing.duties(self) -> List<Duty> {
 }
 
 pub fn Sketch.pattern(self) -> Pattern {
-  times = @times?.times() else eight_hour_times()
-  days = @drawing.duties().map(duty => drawable(times, duty))
+  kinds = @kinds?.kinds() else eight_hour_shifts()
+  days = @drawing.duties().map(duty => drawable(kinds, duty))
   offsets = @offsets[..min(@offsets.size, 8)].map(offset => Offset(offset % days.size))
   Pattern {
     name: "Sample",
     days,
-    times,
+    kinds,
     offsets: if offsets.is_empty() { [0] } else { offsets },
     first_monday: date("2027-01-04").plus_days(@weeks_away * 7) else panic("that's a date"),
   }

@@ -82,35 +82,36 @@ fn are_distinct(added: [AddedShift]) -> Bool {
   true
 }
 
-pub data Times { early: Hours, late: Hours, night: Hours, added: List<AddedShift> = [] }
+// The shifts that a pattern can draw. This knows each one's name, letter, hours and marks.
+pub data ShiftKinds { early: Hours, late: Hours, night: Hours, added: List<AddedShift> = [] }
   where night.suits_a_night() and are_distinct(added)
 
-pub Times is Json { omits_defaults = true }
+pub ShiftKinds is Json { omits_defaults = true }
 
-pub fn Times.added_shift(self, duty: Duty) -> read AddedShift? {
+pub fn ShiftKinds.added_shift(self, duty: Duty) -> read AddedShift? {
   @added.first_where(shift => shift.duty == duty)
 }
 
 // What has become of a shift that was seen earlier. Its duty alone doesn't tell, since a shift
 // that's removed leaves that to the next one.
-pub fn Times.find_again(self, seen: AddedShift) -> AddedShift? {
+pub fn ShiftKinds.find_again(self, seen: AddedShift) -> AddedShift? {
   shift = try @added_shift(seen.duty)
   if shift.name == seen.name or shift.letter == seen.letter { shift } else { none }
 }
 
-pub fn Times.has(self, duty: Duty) -> Bool {
+pub fn ShiftKinds.has(self, duty: Duty) -> Bool {
   duty is :early | :late | :night | :off or @added.any(shift => shift.duty == duty)
 }
 
 // The duty for a new shift, if there's room for one.
-pub fn Times.spare_duty(self) -> Duty? { added_duties.first_where(duty => not @has(duty)) }
+pub fn ShiftKinds.spare_duty(self) -> Duty? { added_duties.first_where(duty => not @has(duty)) }
 
 // The duties that can be drawn, in the order that they're shown.
-pub fn Times.duties(self) -> List<Duty> {
+pub fn ShiftKinds.duties(self) -> List<Duty> {
   [Duty.early, :late, :night] + @added.map(shift => shift.duty) + [Duty.off]
 }
 
-pub fn Times.label(self, duty: Duty) -> Text {
+pub fn ShiftKinds.label(self, duty: Duty) -> Text {
   match duty {
     :early => "Early"
     :late => "Late"
@@ -120,7 +121,7 @@ pub fn Times.label(self, duty: Duty) -> Text {
   }
 }
 
-pub fn Times.letter(self, duty: Duty) -> Text {
+pub fn ShiftKinds.letter(self, duty: Duty) -> Text {
   match duty {
     :early => "E"
     :late => "L"
@@ -130,11 +131,11 @@ pub fn Times.letter(self, duty: Duty) -> Text {
   }
 }
 
-pub fn Times.with_letter(self, letter: Str) -> Duty? {
+pub fn ShiftKinds.with_letter(self, letter: Str) -> Duty? {
   @duties().first_where(duty => @letter(duty) == letter)
 }
 
-pub fn Times.hours(self, duty: Duty) -> Hours? {
+pub fn ShiftKinds.hours(self, duty: Duty) -> Hours? {
   match duty {
     :early => @early
     :late => @late
@@ -146,24 +147,24 @@ pub fn Times.hours(self, duty: Duty) -> Hours? {
 
 // Night always has the night mark, and an added shift may be given it. A shift that has it follows
 // the day that it's drawn on. One without it may still count as a night, as nights.stet says.
-pub fn Times.has_night_mark(self, duty: Duty) -> Bool {
+pub fn ShiftKinds.has_night_mark(self, duty: Duty) -> Bool {
   claim result == (entry(self, duty) is some((_, true)))
 
   duty == :night or (@added_shift(duty) is some(shift) and shift.has_night_mark)
 }
 
-pub fn Times.staffs_works(self, duty: Duty) -> Bool {
+pub fn ShiftKinds.staffs_works(self, duty: Duty) -> Bool {
   duty is :early | :late | :night or (@added_shift(duty) is some(shift) and shift.staffs_works)
 }
 
 // The hours that were entered for a duty, and whether it has the night mark.
-spec fn entry(times: Times, duty: Duty) -> (Hours, Bool)? {
+spec fn entry(kinds: ShiftKinds, duty: Duty) -> (Hours, Bool)? {
   match duty {
-    :early => (times.early, false)
-    :late => (times.late, false)
-    :night => (times.night, true)
+    :early => (kinds.early, false)
+    :late => (kinds.late, false)
+    :night => (kinds.night, true)
     else => {
-      shift = try times.added.first_where(added => added.duty == duty)
+      shift = try kinds.added.first_where(added => added.duty == duty)
       (shift.hours, shift.has_night_mark)
     }
   }
@@ -171,7 +172,7 @@ spec fn entry(times: Times, duty: Duty) -> (Hours, Bool)? {
 
 // When a duty is worked if it's drawn on day 0. A day's night is the one that follows it, so
 // Friday's night shift from 00:00 to 08:00 is worked on Saturday morning.
-pub fn Times.span(self, duty: Duty) -> Span? {
+pub fn ShiftKinds.span(self, duty: Duty) -> Span? {
   claim (result is none) == (duty == :off or not @has(duty))
   claim if result is some(span) { 0 <= span.start < span.end < 3 * minutes_per_day }
   claim if result is some(span) and @has_night_mark(duty) { span.end > minutes_per_day }
@@ -195,8 +196,8 @@ pub fn Times.span(self, duty: Duty) -> Span? {
   Span { start, end: start + hours.minutes() }
 }
 
-pub fn eight_hour_times() -> Times {
-  Times {
+pub fn eight_hour_shifts() -> ShiftKinds {
+  ShiftKinds {
     early: Hours { start: 6 * 60, end: 14 * 60 },
     late: Hours { start: 14 * 60, end: 22 * 60 },
     night: Hours { start: 22 * 60, end: 6 * 60 },

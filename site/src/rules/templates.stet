@@ -1,7 +1,7 @@
 // Well-known patterns to start from.
 import time
 import ./pattern { Offset, Pattern }
-import ./shifts { Duty, Hours, Times, eight_hour_times }
+import ./shifts { Duty, Hours, ShiftKinds, eight_hour_shifts }
 
 pub table Template | label: Str            | crews: Int | days_apart: Int {
   continental      | "Continental 2-2-3"   | 4          | 7
@@ -19,30 +19,30 @@ table letters(template: Template) -> Str {
   :blank       => "------- ------- ------- -------"
 }
 
-fn twelve_hour_times() -> Times {
-  Times {
-    ..eight_hour_times(),
+fn twelve_hour_shifts() -> ShiftKinds {
+  ShiftKinds {
+    ..eight_hour_shifts(),
     early: Hours { start: 6 * 60, end: 18 * 60 },
     night: Hours { start: 18 * 60, end: 6 * 60 },
   }
 }
 
 // Reads a letter for each day, and skips the spaces between weeks.
-pub fn read_days(text: Str, times: Times) -> List<Duty> {
+pub fn read_days(text: Str, kinds: ShiftKinds) -> List<Duty> {
   var days = List<Duty>()
   for letter in text.chars {
-    if times.with_letter("{letter}") is some(duty) { days.push(duty) }
+    if kinds.with_letter("{letter}") is some(duty) { days.push(duty) }
   }
 
   days
 }
 
 pub fn Template.pattern(self, first_monday: time.Date) -> Pattern {
-  times = if self == :panama { twelve_hour_times() } else { eight_hour_times() }
+  kinds = if self == :panama { twelve_hour_shifts() } else { eight_hour_shifts() }
   Pattern {
     name: @label,
-    days: read_days(letters(self), times),
-    times,
+    days: read_days(letters(self), kinds),
+    kinds,
     offsets: List.filled_by(@crews, crew => Offset(crew * @days_apart)),
     first_monday,
   }

@@ -28,7 +28,7 @@ pub spec fn is_untouched(pattern: Pattern, weekend: Weekend, saturday: Int) -> B
 }
 
 pub spec fn works_friday_night(pattern: Pattern, saturday: Int) -> Bool {
-  counts_as_night(pattern.times, duty_on(pattern, saturday - 1))
+  counts_as_night(pattern.kinds, duty_on(pattern, saturday - 1))
     and ends_at(pattern, saturday - 1) > saturday * minutes_per_day
 }
 
@@ -55,7 +55,7 @@ pub fn is_free(pattern: Pattern, weekend: Weekend, saturday: Int) -> Bool {
   // Whatever the shifts' hours and the weekend's, nobody who works Friday night is told that their
   // weekend is free.
   claim if result {
-    not pattern.times.has_night_mark(duty_on(pattern, saturday - 1))
+    not pattern.kinds.has_night_mark(duty_on(pattern, saturday - 1))
   }
 
   // Saturday's shift has to be over before it, and Sunday's has to begin after it.
@@ -66,7 +66,7 @@ pub fn is_free(pattern: Pattern, weekend: Weekend, saturday: Int) -> Bool {
   claim if result and duty_on(pattern, saturday + 1) != :off {
     starts_at(pattern, saturday + 1) >= saturday * minutes_per_day + weekend.ends
       and (weekend.ends < 2 * minutes_per_day
-        or pattern.times.has_night_mark(duty_on(pattern, saturday + 1)))
+        or pattern.kinds.has_night_mark(duty_on(pattern, saturday + 1)))
   }
 
   not is_touched(pattern, weekend, saturday) and not has_friday_night_shift(pattern, saturday)
@@ -104,8 +104,8 @@ fn has_friday_night_shift(pattern: Pattern, saturday: Int) -> Bool {
   claim result == works_friday_night(pattern, saturday)
 
   friday = pattern.duty(saturday - 1)
-  shift = pattern.times.span(friday) else return false
-  shift.end > minutes_per_day and is_counted_as_night(pattern.times, friday)
+  shift = pattern.kinds.span(friday) else return false
+  shift.end > minutes_per_day and is_counted_as_night(pattern.kinds, friday)
 }
 
 // What becomes of a weekend. The last two are lost to a shift that's drawn on another day, which is
@@ -125,7 +125,7 @@ pub fn fate(pattern: Pattern, weekend: Weekend, saturday: Int) -> Fate {
 
   // A marked night would cost the weekend whatever else touched it. A shift that's a night only by
   // its hours, such as a long Late, is named as one only if nothing touches the weekend.
-  has_mark = pattern.times.has_night_mark(pattern.duty(saturday - 1))
+  has_mark = pattern.kinds.has_night_mark(pattern.duty(saturday - 1))
   if has_mark or not is_touched(pattern, weekend, saturday) {
     :lost_to_friday_night
   } else {

@@ -1,11 +1,11 @@
 // One crew's year as twelve months.
 import time
 import ../rules/roster { Day, Roster }
-import ../rules/shifts { Times }
+import ../rules/shifts { ShiftKinds }
 import ../rules/year { weekday }
 import ./words
 
-pub view Calendar(roster: Roster, times: Times) {
+pub view Calendar(roster: Roster, kinds: ShiftKinds) {
   <div class="months">
     for index, name in time.month_names key index {
       days = roster.days.filter(day => day.date().month == index + 1)
@@ -16,7 +16,7 @@ pub view Calendar(roster: Roster, times: Times) {
             <span class="initial" aria-hidden="true">{day_name[..1]}</span>
           }
           for day in days {
-            <DateCell day={day} times={times} is_free={is_in_free_weekend(roster, day)}/>
+            <DateCell day={day} kinds={kinds} is_free={is_in_free_weekend(roster, day)}/>
           }
         </div>
       </div>
@@ -29,8 +29,8 @@ fn is_in_free_weekend(roster: Roster, day: Day) -> Bool {
   day.begins_free_weekend or (index > 0 and roster.days[index - 1].begins_free_weekend)
 }
 
-view DateCell(day: Day, times: Times, is_free: Bool) {
-  shift = "{words.shift_name(times, day.duty)}, {words.duration(day.minutes)}"
+view DateCell(day: Day, kinds: ShiftKinds, is_free: Bool) {
+  shift = "{words.shift_name(kinds, day.duty)}, {words.duration(day.minutes)}"
   what = match (is_free, day.duty) {
     (true, :off) => "Free weekend"
     (true, _) if day.begins_free_weekend => "{shift}, then a free weekend"
@@ -50,14 +50,14 @@ view DateCell(day: Day, times: Times, is_free: Bool) {
     data-tip={label}
   >
     <span class="of-month">"{day.date().day}"</span>
-    if day.duty != :off { <b>{times.letter(day.duty)}</b> }
+    if day.duty != :off { <b>{kinds.letter(day.duty)}</b> }
   </span>
 }
 
-pub view Legend(times: Times) {
+pub view Legend(kinds: ShiftKinds) {
   <div class="legend">
-    for duty in times.duties() {
-      <span class="duty-{duty.name}">{words.lettered(times, duty)}</span>
+    for duty in kinds.duties() {
+      <span class="duty-{duty.name}">{words.lettered(kinds, duty)}</span>
     }
     <span class="free">"Free weekend"</span>
   </div>

@@ -5,7 +5,7 @@ import widgets/toasts
 import ../painting
 import ../rules/nights { is_counted_as_night }
 import ../rules/pattern { Pattern, max_weeks }
-import ../rules/shifts { AddedShift, Times, added_duties }
+import ../rules/shifts { AddedShift, ShiftKinds, added_duties }
 import ../rules/strokes { Spot }
 import ../rules/templates { Template }
 import ../state
@@ -31,7 +31,7 @@ pub view CycleCard() {
         <p>
           "Pick a shift, then the days to work it."
           <span class="wide-only">
-            " You can drag, or type {letters(@pattern.times)} and O from any day."
+            " You can drag, or type {letters(@pattern.kinds)} and O from any day."
           </span>
         </p>
       </hgroup>
@@ -57,10 +57,10 @@ pub view CycleCard() {
     if @dialog is some(dialog) {
       match dialog {
         :details => <DetailsDialog pattern={@pattern} on.close={close()}/>
-        :new_shift => <ShiftDialog key={0} times={@pattern.times} edited={none} on.close={close()}/>
+        :new_shift => <ShiftDialog key={0} kinds={@pattern.kinds} edited={none} on.close={close()}/>
         :edit_shift(shift) => <ShiftDialog
           key={shift.duty}
-          times={@pattern.times}
+          kinds={@pattern.kinds}
           edited={shift}
           on.close={close()}
         />
@@ -72,8 +72,8 @@ pub view CycleCard() {
 
 fn close() { @dialog = none }
 
-fn begin_adding(times: Times) {
-  if times.spare_duty() is none {
+fn begin_adding(kinds: ShiftKinds) {
+  if kinds.spare_duty() is none {
     toasts.show(full_advice, kind: :error)
   } else {
     @dialog = :new_shift
@@ -91,15 +91,15 @@ fn begin_removing(pattern: Pattern, shift: AddedShift) {
 view ShiftMenu(pattern: Pattern) {
   <Menu class="ghost">
     view label() { "More shifts" <Icon name={icons.chevron_down}/> }
-    <MenuItem on.click={begin_adding(pattern.times)}>
+    <MenuItem on.click={begin_adding(pattern.kinds)}>
       <Icon name={icons.plus}/>"Add a shift"
     </MenuItem>
-    for shift in pattern.times.added {
+    for shift in pattern.kinds.added {
       <MenuItem on.click={@dialog = :edit_shift(shift)}>
         <Icon name={icons.pencil}/>"Edit {words.typed(shift.name)}"
       </MenuItem>
     }
-    for shift in pattern.times.added {
+    for shift in pattern.kinds.added {
       <MenuItem on.click={begin_removing(pattern, shift)}>
         <Icon name={icons.trash_2}/>"Remove {words.typed(shift.name)}"
       </MenuItem>
@@ -107,8 +107,8 @@ view ShiftMenu(pattern: Pattern) {
   </Menu>
 }
 
-fn letters(times: Times) -> Text {
-  times.duties().filter(duty => duty != :off).map(duty => times.letter(duty)).join(", ")
+fn letters(kinds: ShiftKinds) -> Text {
+  kinds.duties().filter(duty => duty != :off).map(duty => kinds.letter(duty)).join(", ")
 }
 
 view TemplateMenu() {
@@ -126,19 +126,19 @@ view TemplateMenu() {
 view Brushes(pattern: Pattern) {
   <div class="brushes" role="group" aria-label="Shift to draw">
     // Added shifts come last, so that the other four brushes keep their row.
-    for duty in pattern.times.duties().sorted_by(duty => added_duties.has(duty)) {
-      is_night_too = duty != :night and is_counted_as_night(pattern.times, duty)
+    for duty in pattern.kinds.duties().sorted_by(duty => added_duties.has(duty)) {
+      is_night_too = duty != :night and is_counted_as_night(pattern.kinds, duty)
       is_used = pattern.days.has(duty)
       <button
         class="plain brush duty-{duty.name}"
         class.added={added_duties.has(duty)}
-        aria-label={pattern.times.label(duty)}
+        aria-label={pattern.kinds.label(duty)}
         aria-description={if is_night_too and is_used { words.night_note } else { none }}
         aria-pressed={duty == painting.brush}
         on.click={painting.choose(duty)}
       >
-        <strong>{words.lettered(pattern.times, duty)}</strong>
-        <small>{pattern.times.hours(duty).map(words.clock_range) else "No shift"}</small>
+        <strong>{words.lettered(pattern.kinds, duty)}</strong>
+        <small>{pattern.kinds.hours(duty).map(words.clock_range) else "No shift"}</small>
         // The note has its room before it's needed, or the first stroke would move the days.
         if is_night_too {
           <small class="night-note" class.unused={not is_used}>{words.night_note}</small>
@@ -175,7 +175,7 @@ view DayButton(pattern: Pattern, day: Int) {
     id="day-{day}"
     class="plain day"
     tabindex={if day == painting.cursor { 0 } else { -1 }}
-    aria-label="{words.cycle_day(day, pattern.weeks())}: {pattern.times.label(pattern.duty(day))}"
+    aria-label="{words.cycle_day(day, pattern.weeks())}: {pattern.kinds.label(pattern.duty(day))}"
     on.pointerdown={painting.press(Spot { day, place: day, is_overhang: false }, event)}
     on.pointerenter={painting.enter_day(day)}
     on.click={painting.click(day, event)}

@@ -1,9 +1,9 @@
 // A pattern's name, first Monday and shift times. They're saved together, since a time that's half
 // typed would otherwise be checked as if it were meant.
 import time { Date }
-import ../rules/changes { Change }
+import ../rules/changes { Details }
 import ../rules/pattern { Pattern }
-import ../rules/shifts { Duty, Times }
+import ../rules/shifts { Duty }
 import ../state
 import ./dialogs { FormDialog, Mistake, merged }
 import ./hours_form { HoursForm }
@@ -15,9 +15,9 @@ fn Form.new(pattern: Pattern) -> Form {
   Form {
     name: pattern.name,
     first_monday: pattern.first_monday,
-    early: HoursForm(pattern.times.early),
-    late: HoursForm(pattern.times.late),
-    night: HoursForm(pattern.times.night),
+    early: HoursForm(pattern.kinds.early),
+    late: HoursForm(pattern.kinds.late),
+    night: HoursForm(pattern.kinds.night),
   }
 }
 
@@ -31,7 +31,7 @@ fn Form.merged(self, opened: Form, latest: Form) -> Form {
   }
 }
 
-fn Form.change(self) -> Change {
+fn Form.details(self) -> Details {
   if @name.is_blank() { fail Mistake { advice: "Give the pattern a name." } }
   first = @first_monday else fail Mistake { advice: "Give the Monday on which week 1 begins." }
   if first.weekday() != 1 {
@@ -45,14 +45,17 @@ fn Form.change(self) -> Change {
     fail Mistake { advice: "The night shift has to run past midnight, or begin after it." }
   }
 
-  :describe(@name.trim(), first, Times { early, late, night })
+  Details { name: @name.trim(), first_monday: first, early, late, night }
 }
 
 pub view DetailsDialog(pattern: Pattern, on.close) {
   var opened = Form(pattern)
   var entered = Form(pattern)
 
-  fn save() -> Bool { state.make(@entered.merged(@opened, Form(pattern)).change()) }
+  fn save() -> Bool {
+    details = @entered.merged(@opened, Form(pattern)).details()
+    state.make(:set_details(details))
+  }
 
   <FormDialog title="Name and times" save={save} on.close={on.close()}>
     <label>"Name" <input maxlength="60" value={edit @entered.name}/></label>

@@ -44,7 +44,7 @@ fn describe_rest(pattern: Pattern, rest: Rest) -> Text {
   }
 
   duty = pattern.duty(rest.day)
-  name: Text = pattern.times.added_shift(duty)?.name else duty.name
+  name: Text = pattern.kinds.added_shift(duty)?.name else duty.name
   shift = "the {words.typed(name)} shift on {cycle_day(rest.day, pattern.weeks())}"
   "{amount} {shift}{join_note(pattern, rest.next_day)}."
 }
@@ -80,7 +80,7 @@ pub fn staffing(pattern: Pattern, gaps: [Span]) -> Text {
   day = cycle_day(first.start / minutes_per_day, pattern.weeks())
 
   // A crew that's in training is at work, though it leaves a gap.
-  has_other_work = pattern.days.any(duty => duty != :off and not pattern.times.staffs_works(duty))
+  has_other_work = pattern.days.any(duty => duty != :off and not pattern.kinds.staffs_works(duty))
   lack = if has_other_work { "No crew staffs the works" } else { "No crew is at work" }
   "{lack} for {total} of each cycle, first at {clock(first.start % minutes_per_day)} on {day}."
 }

@@ -16,20 +16,20 @@ pub view RemoveQuestion(pattern: Pattern, seen: AddedShift, on.close) {
 
   <AlertDialog aria-label={title} on.close={on.close()}>
     <h2>{title}</h2>
-    if pattern.times.find_again(seen) is none {
+    if pattern.kinds.find_again(seen) is none {
       <p class="alert danger" role="alert">{gone_advice}</p>
     } else {
       days = pattern.days.count(duty => duty == seen.duty)
       <p>"It’s drawn on {days.with_noun("day", "days")} of the cycle. What takes its place?"</p>
       <div class="row">
-        for heir in pattern.times.duties() {
+        for heir in pattern.kinds.duties() {
           if heir == seen.duty { continue }
           <button
             class="heir duty-{heir.name}"
-            aria-label="Give its days to {pattern.times.label(heir)}"
+            aria-label="Give its days to {pattern.kinds.label(heir)}"
             on.click={remove(heir)}
           >
-            {words.shift_name(pattern.times, heir)}
+            {words.shift_name(pattern.kinds, heir)}
           </button>
         }
       </div>

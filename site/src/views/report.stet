@@ -65,17 +65,17 @@ view Outline(side: Side, pattern: Pattern, verdicts: [Verdict]) {
 }
 
 fn shift_times(pattern: Pattern) -> Text {
-  used = pattern.times.duties().filter(duty => pattern.days.has(duty))
-  times = used.filter_map(duty => {
+  used = pattern.kinds.duties().filter(duty => pattern.days.has(duty))
+  kinds = used.filter_map(duty => {
     shift =
-      "{words.lettered(pattern.times, duty)} {words.clock_range(try pattern.times.hours(duty))}"
+      "{words.lettered(pattern.kinds, duty)} {words.clock_range(try pattern.kinds.hours(duty))}"
     var notes = List<Text>()
-    if duty != :night and is_counted_as_night(pattern.times, duty) { notes.push(words.night_note) }
-    if not pattern.times.staffs_works(duty) { notes.push("doesn’t staff the works") }
+    if duty != :night and is_counted_as_night(pattern.kinds, duty) { notes.push(words.night_note) }
+    if not pattern.kinds.staffs_works(duty) { notes.push("doesn’t staff the works") }
     if notes.is_empty() { shift } else { "{shift} ({notes.join(", ")})" }
   })
 
-  if times.is_empty() { "No shifts" } else { times.join(", ") }
+  if kinds.is_empty() { "No shifts" } else { kinds.join(", ") }
 }
 
 fn offsets(pattern: Pattern) -> Text {

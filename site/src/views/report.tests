@@ -129,7 +129,7 @@ test "every breach is printed once, in the words of its own pattern" {
 
 fn compare(letters: Str, early: Hours = hours(6, 14), late: Hours = hours(14, 22)) -> BrowserTab {
   var proposed = drawn(letters)
-  (proposed.times.early, proposed.times.late) = (early, late)
+  (proposed.kinds.early, proposed.kinds.late) = (early, late)
   tab = open_proposal(proposed)
   tab.click("Compare")
   tab

@@ -1,7 +1,7 @@
 // Adds a shift to the pattern, or edits one that was added.
 import unicode
 import ../rules/shifts {
-  AddedShift, Duty, Letter, ShiftName, Times, is_letter_taken, is_name_taken, max_name_length,
+  AddedShift, Duty, Letter, ShiftKinds, ShiftName, is_letter_taken, is_name_taken, max_name_length,
 }
 import ../state
 import ./dialogs { FormDialog, Mistake, merged }
@@ -41,8 +41,8 @@ fn Form.merged(self, opened: Form, latest: Form) -> Form {
   }
 }
 
-fn Form.shift(self, duty: Duty, times: Times) -> AddedShift {
-  others = times.added.filter(other => other.duty != duty)
+fn Form.shift(self, duty: Duty, kinds: ShiftKinds) -> AddedShift {
+  others = kinds.added.filter(other => other.duty != duty)
   name = ShiftName.of(unicode.trim(@name))
     else fail Mistake { advice: "Give the shift a name of 1 to {max_name_length} characters." }
   if is_name_taken(name, others) {
@@ -70,18 +70,18 @@ fn Form.shift(self, duty: Duty, times: Times) -> AddedShift {
   }
 }
 
-fn entered_shift(entered: Form, edited: AddedShift?, times: Times) -> AddedShift {
+fn entered_shift(entered: Form, edited: AddedShift?, kinds: ShiftKinds) -> AddedShift {
   if edited is some(opened) {
-    latest = times.find_again(opened) else fail Mistake { advice: gone_advice }
-    entered.merged(Form(opened), Form(latest)).shift(latest.duty, times)
+    latest = kinds.find_again(opened) else fail Mistake { advice: gone_advice }
+    entered.merged(Form(opened), Form(latest)).shift(latest.duty, kinds)
   } else {
-    duty = times.spare_duty() else fail Mistake { advice: full_advice }
-    entered.shift(duty, times)
+    duty = kinds.spare_duty() else fail Mistake { advice: full_advice }
+    entered.shift(duty, kinds)
   }
 }
 
 // `edited` is the shift as it was when the dialog opened, or none for a new one.
-pub view ShiftDialog(times: Times, edited: AddedShift?, on.close) {
+pub view ShiftDialog(kinds: ShiftKinds, edited: AddedShift?, on.close) {
   var entered = edited.map(shift => Form(shift)) else blank
   live title: Text = if edited is some(shift) {
     "Edit {words.typed(shift.name)}"
@@ -90,7 +90,7 @@ pub view ShiftDialog(times: Times, edited: AddedShift?, on.close) {
   }
 
   fn save() -> Bool {
-    state.make(:set_shift(entered_shift(@entered, edited, times)))
+    state.make(:set_shift(entered_shift(@entered, edited, kinds)))
   }
 
   <FormDialog title={@title} save={save} on.close={on.close()}>

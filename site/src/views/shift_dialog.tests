@@ -26,7 +26,7 @@ test "shifts are added in order, to just the pattern that's shown" {
   add(tab, ["Long night", "M", "18:00", "06:00"], marks: ["Night shift"])
   add(tab, ["Training", "T", "08:00", "16:00"], marks: ["Staffs the works"])
   var expected = example(2027)
-  expected.proposed.times.added = three_shifts
+  expected.proposed.kinds.added = three_shifts
   expect kept(tab) == expected
 }
 
@@ -59,14 +59,14 @@ test "an entry that breaks a rule gets advice, and changes nothing" {
   }
 
   tab.click("Cancel")
-  expect tab.is_disabled("Undo") and kept(tab)?.proposed.times.added == three_shifts
+  expect tab.is_disabled("Undo") and kept(tab)?.proposed.kinds.added == three_shifts
 }
 
 test "a name's case and length go by its characters, in any script" {
   tab = open()
   add(tab, ["ü".repeat(20), "U", "08:00", "16:00"])
   add(tab, ["U\u{308}".repeat(20), "V", "08:00", "16:00"])
-  expect advice(tab).contains("is taken") and kept(tab)?.proposed.times.added.size == 1
+  expect advice(tab).contains("is taken") and kept(tab)?.proposed.kinds.added.size == 1
 }
 
 test "a fourth and a fifth shift can be added, and a sixth can't, even from another tab" {
@@ -80,7 +80,7 @@ test "a fourth and a fifth shift can be added, and a sixth can't, even from anot
   fill(other, ["Sixth", "S", "08:00", "16:00"])
   other.click("Save")
   expect advice(other) == full_advice
-  expect kept(tab)?.proposed.times.added.map(shift => "{shift.letter}").join("") == "DMTFG"
+  expect kept(tab)?.proposed.kinds.added.map(shift => "{shift.letter}").join("") == "DMTFG"
 }
 
 test "a shift keeps its days under a new letter, and the old letter draws nothing" {
@@ -99,7 +99,7 @@ test "new times for the first three shifts leave the added ones alone" {
   tab.click("Name and times")
   tab.type("Late shift ends", "23:00")
   tab.click("Save")
-  expect kept(tab)?.proposed.times.added == three_shifts and tab.is_visible("14:00–23:00")
+  expect kept(tab)?.proposed.kinds.added == three_shifts and tab.is_visible("14:00–23:00")
 }
 
 test "when two tabs edit one shift, what's entered in both is kept" {

@@ -7,7 +7,7 @@ pub view CycleStrip(pattern: Pattern, crew: Int) {
   <div class="cycle-strip" style.--days={pattern.days.size}>
     for day in 0..pattern.days.size {
       duty = pattern.duty(day - pattern.offsets[crew])
-      <span class="duty-{duty.name}">{pattern.times.letter(duty)}</span>
+      <span class="duty-{duty.name}">{pattern.kinds.letter(duty)}</span>
     }
   </div>
 }

@@ -53,7 +53,7 @@ test "a rest that only the clock change shortens is reported" {
 
 test "shifts that overlap break even a limit of no rest" {
   var proposed = drawn("NE-----")
-  proposed.times.night.end = 6 * 60 + 30
+  proposed.kinds.night.end = 6 * 60 + 30
   tab = open(review: Review { ..example(2027), proposed })
   enter(tab, :rest, "0")
   expect helpers.findings(tab, :rest)
@@ -109,7 +109,7 @@ test "the other limits stay whole numbers" {
 
 test "a rest keeps its term when it's at least the limit, to the minute" {
   var proposed = drawn("LE-----")
-  proposed.times.early = Hours { start: 9 * 60 + 15, end: 17 * 60 + 15 }
+  proposed.kinds.early = Hours { start: 9 * 60 + 15, end: 17 * 60 + 15 }
   tab = open_proposal(proposed)
   breach = "Only 11 h 15 after the late shift on Monday of week 1."
   for (text, shown, found) in [

@@ -13,13 +13,13 @@ test "a span that ends with the week leaves nothing in the next" {
 
 test "the rest after a lone night can be drawn in the cycle's third lap" {
   var pattern = drawn("------N")
-  pattern.times.night = hours(8, 16)
+  pattern.kinds.night = hours(8, 16)
   rest = short_rests(pattern, :any_shift, 999 * 60)[0]
   expect pieces(rest.span, 0, 1).map(piece => piece.width) == [percent(152 * 60), percent(8 * 60)]
 }
 
 test "a night can lie over the second day after its own" {
   var pattern = drawn("N------")
-  pattern.times.night = hours(11, 10)
+  pattern.kinds.night = hours(11, 10)
   expect overhangs(pattern, 0).map(part => part.end / minutes_per_day) == [longest_overhang]
 }

@@ -52,7 +52,7 @@ view Blocks(pattern: Pattern, week: Int) {
     shift = pattern.shift(day) else continue
     for i, piece in pieces(shift, week, pattern.weeks()) key i {
       <Bar piece={piece} class="block duty-{duty.name}">
-        if not piece.is_offcut() { {pattern.times.letter(duty)} }
+        if not piece.is_offcut() { {pattern.kinds.letter(duty)} }
       </Bar>
     }
   }

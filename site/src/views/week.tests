@@ -14,7 +14,7 @@ fn notes(tab: BrowserTab) -> List<Text> { tab.texts(css(".cycle [data-week] .wee
 
 test "a shift outside the weekend's hours doesn't make it read as worked" {
   var pattern = drawn("-----EN ----N-N ----L-- -----L-")
-  (pattern.times.early, pattern.times.late) = (hours(4, 12), hours(18, 2))
+  (pattern.kinds.early, pattern.kinds.late) = (hours(4, 12), hours(18, 2))
   expect notes(open_with(pattern, "Saturday 12:00", "Sunday 22:00"))
     == ["Free", "Lost to Friday night", "Lost to Friday night", "Worked"]
   expect notes(open_with(pattern, "Saturday 01:00", "Sunday 22:01"))

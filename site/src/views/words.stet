@@ -2,7 +2,7 @@
 import time
 import ../rules/entries { limit_text }
 import ../rules/roster { saturday }
-import ../rules/shifts { Duty, Hours, Times, minutes_per_day }
+import ../rules/shifts { Duty, Hours, ShiftKinds, minutes_per_day }
 import ../rules/terms { Limit, Term }
 
 pub const weekdays = ["Monday", "Tuesday", "Wednesday", "Thursday", "Friday", "Saturday", "Sunday"]
@@ -51,11 +51,11 @@ fn is_directional(char: Char) -> Bool {
     or char is '\u{200f}' | '\u{202a}'..='\u{202e}' | '\u{2066}'..='\u{2069}'
 }
 
-pub fn shift_name(times: Times, duty: Duty) -> Text { typed(times.label(duty)) }
+pub fn shift_name(kinds: ShiftKinds, duty: Duty) -> Text { typed(kinds.label(duty)) }
 
 // An added shift's letter can't be guessed from its name.
-pub fn lettered(times: Times, duty: Duty) -> Text {
-  shift = times.added_shift(duty) else return times.label(duty)
+pub fn lettered(kinds: ShiftKinds, duty: Duty) -> Text {
+  shift = kinds.added_shift(duty) else return kinds.label(duty)
   "{shift.letter}\u{a0}=\u{a0}{typed(shift.name)}"
 }
 

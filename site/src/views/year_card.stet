@@ -7,7 +7,7 @@ import ../files
 import ../rules/pattern { crew_names }
 import ../rules/review { Review }
 import ../rules/roster { Roster }
-import ../rules/shifts { Times }
+import ../rules/shifts { ShiftKinds }
 import ../rules/year { Clocks, YearNumber }
 import ../state
 import ./calendar { Calendar, Legend }
@@ -20,7 +20,7 @@ pub view YearCard() {
   var chosen = 0
   live crew = min(@chosen, state.shown.rosters.size - 1)
   live roster = state.shown.rosters[@crew]
-  live times = state.shown.pattern.times
+  live kinds = state.shown.pattern.kinds
 
   <section class="card stack year">
     <header>
@@ -39,7 +39,7 @@ pub view YearCard() {
           </button>
         }
       </div>
-      <Legend times={@times}/>
+      <Legend kinds={@kinds}/>
     </div>
     <dl class="stats">
       <div><dt>"Shifts"</dt><dd>"{@roster.shifts()}"</dd></div>
@@ -49,7 +49,7 @@ pub view YearCard() {
         <dt>"Free weekends"</dt><dd>"{@roster.free_weekends()} of {@roster.saturdays().size}"</dd>
       </div>
     </dl>
-    <Calendar roster={@roster} times={@times}/>
+    <Calendar roster={@roster} kinds={@kinds}/>
   </section>
   <section class="card stack sum">
     <header>
@@ -63,7 +63,7 @@ pub view YearCard() {
         <Icon name={icons.download}/>"All crews’ shifts as CSV"
       </button>
     </header>
-    <Sum roster={@roster} times={@times}/>
+    <Sum roster={@roster} kinds={@kinds}/>
   </section>
 }
 
@@ -97,12 +97,12 @@ view YearFields() {
 data SumRow { id: Text, shift: Text, count: Text, length: Text, minutes: Text }
 SumRow is fields.Fields
 
-fn sum_rows(roster: Roster, times: Times) -> List<SumRow> {
+fn sum_rows(roster: Roster, kinds: ShiftKinds) -> List<SumRow> {
   tallies = roster.tallies()
-  in_order = times.duties().flat_map(duty => tallies.filter(tally => tally.duty == duty))
+  in_order = kinds.duties().flat_map(duty => tallies.filter(tally => tally.duty == duty))
   var rows = in_order.map(tally => {
-    is_usual = times.hours(tally.duty)?.minutes() == tally.minutes_each
-    label = words.shift_name(times, tally.duty)
+    is_usual = kinds.hours(tally.duty)?.minutes() == tally.minutes_each
+    label = words.shift_name(kinds, tally.duty)
     SumRow {
       id: "{tally.duty.name} {tally.minutes_each}",
       shift: if is_usual { label } else { "{label}, clock change" },
@@ -123,14 +123,14 @@ fn sum_rows(roster: Roster, times: Times) -> List<SumRow> {
   rows
 }
 
-view Sum(roster: Roster, times: Times) {
+view Sum(roster: Roster, kinds: ShiftKinds) {
   live columns = [
     column("shift", "Shift", sortable: false, cell_class: "wrap"),
     column("count", "Count", sortable: false, numeric: true),
     column("length", "Each", sortable: false, numeric: true),
     column("minutes", "Minutes", sortable: false, numeric: true),
   ]
-  live table = data_table.table(sum_rows(roster, times), row => row.id, @columns)
+  live table = data_table.table(sum_rows(roster, kinds), row => row.id, @columns)
 
   <data_table.Table table={@table} label="Minutes by kind of shift" cards={false}/>
 }

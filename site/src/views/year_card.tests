@@ -3,7 +3,7 @@ import test_tabs { BrowserTab, css }
 import ../helpers { open, open_cycle }
 import ../rules/review { example }
 import ../rules/roster { unroll }
-import ../rules/samples { between, drawn, hours, three_shifts, unusual_times }
+import ../rules/samples { between, drawn, hours, three_shifts, unusual_shifts }
 import ../rules/shifts { Duty }
 import ../rules/weekends { saturday_and_sunday }
 import ../rules/year { Year }
@@ -85,7 +85,7 @@ test "a crew that the other pattern lacks gives way to its last" {
 
 test "Sunday's night shows on the calendar, even if it begins after a free weekend" {
   var proposed = drawn("NNNN--N")
-  proposed.times.night = hours(0, 8)
+  proposed.kinds.night = hours(0, 8)
   tab = open(review: Review { ..example(2027), proposed })
   tab.click("Unroll the year")
   expect tab.attribute(css("[aria-label^='10 January']"), "aria-label")
@@ -94,7 +94,7 @@ test "Sunday's night shows on the calendar, even if it begins after a free weeke
 
 test "a free weekend's Saturday and Sunday are framed, whatever its hours" {
   var proposed = drawn("-----EN ----L--")
-  proposed.times.early = hours(4, 12)
+  proposed.kinds.early = hours(4, 12)
   review = Review { ..example(2027), proposed }
   tab = open(review: review.with_weekend(between("Saturday 12:00", "Sunday 22:00")))
   tab.click("Unroll the year")
@@ -116,14 +116,14 @@ test "a free weekend's Saturday and Sunday are framed, whatever its hours" {
 test "the calendar names every shift that's counted, whatever its weekday and hours" {
   set_time_limit(120s)
   var proposed = drawn("E---L-- -N-----", offsets: [0, 1, 2, 3, 4, 5, 6])
-  proposed.times = unusual_times()[each(0..unusual_times().size)]
+  proposed.kinds = unusual_shifts()[each(0..unusual_shifts().size)]
   tab = open(review: Review { ..example(2027), proposed })
   tab.click("Unroll the year")
   for crew in 0..7 {
     tab.click("Crew {crew_names[crew]}")
     counted = unroll(proposed, crew, Year(2027, :central_europe), saturday_and_sunday)
     for duty in [Duty.early, :late, :night] {
-      expect tab.count(css(".date[aria-label*='{proposed.times.label(duty)}, ']"))
+      expect tab.count(css(".date[aria-label*='{proposed.kinds.label(duty)}, ']"))
         == counted.count(duty)
     }
   }
