@@ -1,7 +1,7 @@
 // The buttons that are about the whole review.
 import icons { Icon }
 import uploads { FileButton }
-import ../files
+import ../review_files
 import ../state
 
 pub view Toolbar() {
@@ -29,11 +29,11 @@ pub view Toolbar() {
       aria-label="Open a file"
       accept=".json"
       multiple={false}
-      on.files={for file in value { files.open_review(file) }}
+      on.files={for file in value { review_files.open_review(file) }}
     >
       <Icon name={icons.folder_open}/><span class="wide-only">"Open"</span>
     </FileButton>
-    <button class="ghost" aria-label="Save to a file" on.click={files.save_review()}>
+    <button class="ghost" aria-label="Save to a file" on.click={review_files.save_review()}>
       <Icon name={icons.download}/><span class="wide-only">"Save to a file"</span>
     </button>
     <button class="primary" on.click={Window.print()}>

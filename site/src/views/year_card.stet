@@ -3,12 +3,12 @@ import fields
 import icons { Icon }
 import extra/data_table { column }
 import widgets/toasts
-import ../files
 import ../rules/pattern { crew_names }
 import ../rules/review { Review }
 import ../rules/roster { Roster }
 import ../rules/shifts { ShiftKinds }
 import ../rules/year { Clocks, YearNumber }
+import ../shifts_csv
 import ../state
 import ./calendar { Calendar, Legend }
 import ./number_field { NumberField }
@@ -59,7 +59,7 @@ pub view YearCard() {
           "Each shift counts from its start to its end, breaks included, on the day that it’s drawn."
         </p>
       </hgroup>
-      <button class="small" on.click={files.save_shifts()}>
+      <button class="small" on.click={shifts_csv.download()}>
         <Icon name={icons.download}/>"All crews’ shifts as CSV"
       </button>
     </header>
