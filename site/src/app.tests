@@ -15,6 +15,26 @@ test "the first visit draws the example proposal, with its faults marked" {
     == ["Worked", "Lost to Friday night", "Worked", "Worked"]
 }
 
+test "the example in README.md runs as it's shown" {
+  set_time_limit(120s)
+  tab = open()
+  (badge, note) = (css("[data-side=proposed] .badge"), css(`.cycle [data-week="2"] .weekend`))
+  expect tab.texts(badge) == ["Breaks 4 of 6 terms"] and tab.texts(note) == ["Lost to Friday night"]
+  expect helpers.findings(tab, :free_weekends) == ["Crews A, B, C, D: no free weekend all year."]
+  click_through(tab, ["Off", "Friday of week 2: Night"])
+  expect tab.texts(badge) == ["Breaks 2 of 6 terms"] and tab.texts(note) == ["Free"]
+  expect tab.texts(css(".hub text")) == ["32 h", "unstaffed"]
+  tab.click("Unroll the year")
+  expect tab.is_visible("Crew A in 2027") and tab.is_visible("13 of 52")
+  tab.click("Compare")
+  expect helpers.figure_row(tab, :night_run) == "Nights in a row | 3 | ✕ 5 | +2"
+  tab.type(css("textarea"), "We object.")
+  tab.click("Print comparison")
+  tab.set_printing(true)
+  expect tab.texts(css(".report .badge")) == ["Keeps every term", "Breaks 2 of 6 terms"]
+  expect tab.texts(css(".response p")) == ["We object."]
+}
+
 test "Friday's night is drawn from Friday 22:00 to Saturday 06:00" {
   tab = open_cycle("----N--")
   week = tab.bounding_box(css("[data-week] .track"))
