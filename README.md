@@ -116,7 +116,7 @@ A rule that's marked † settles something that the brief leaves open, and a cou
 These are proved for any cycle, shifts, offsets, limits and weekend.
 
 - **Nights and weekends.** A shift counts as a night, and a weekend is free, exactly when the rules above say so. A weekend is only said to be lost to Friday night, or to a shift that runs into it, if that's so. Moving the weekend changes no shift, and no figure or verdict but those on weekends, and making it longer never frees one.
-- **Verdicts.** Each of the seven terms is kept exactly when every crew is within its limit, across the join too. Rest is measured by the clock in the repeating cycle, and in real minutes in each crew's year. "Keeps every term" is said exactly when some term has a limit and none is broken.
+- **Verdicts.** A term that has a limit is kept exactly when every crew is within it, across the join too, and any other is "Not checked". Rest is measured by the clock in the repeating cycle, and in real minutes in each crew's year. "Keeps every term" is said exactly when some term has a limit and none is broken.
 - **Breaches.** Every breach is listed once, with its true days, length, crew or number, and nothing else is. For weekends in a row, only each crew's longest run is listed. Two of a crew's rests that a clock change cuts to the same length are one breach.
 - **Minutes.** A crew's year has each day once, with the right shift. Its minutes are the sum of those shifts' real lengths, and the rows of "How the minutes add up" come to that total.
 - **Figures.** Each of a crew's eleven figures is right, with the average week rounded to the minute, and has a ✕ exactly when it's past its limit. If both patterns have the figure, a change that takes it past a limit is marked as worse, and one that brings it back as better. One that only the proposal has can get a ✕ without being marked as worse.
